@@ -1,0 +1,43 @@
+// Short ways to write the sessions and guides that tests need.
+import ./days { Day, Minute }
+import ./guide { Guide, GuideId, Hours }
+import ./measures { Distance, Pace }
+import ./session { Cover, Kind, Session, SessionId }
+
+// January 11, 2027.
+pub const monday: Day = 20_832
+pub const tuesday = monday + 1
+pub const wednesday = monday + 2
+pub const thursday = monday + 3
+pub const friday = monday + 4
+pub const saturday = monday + 5
+pub const sunday = monday + 6
+
+pub const ana = GuideId(101)
+pub const ben = GuideId(102)
+pub const cat = GuideId(103)
+
+// It starts at 8 am, and each kilometer takes six minutes.
+pub fn run(
+  id: Int,
+  kind: Kind,
+  day: Day,
+  distance: Distance,
+  cover: Cover = :unguided,
+  start: Minute = 480,
+) -> Session {
+  Session { id: SessionId(id), kind, day, start, distance, pace: 360, cover }
+}
+
+pub fn free(day: Day, from_hour: Int, to_hour: Int) -> Hours {
+  Hours { weekday: days.weekday_of(day), from: from_hour * 60, to: to_hour * 60 }
+}
+
+pub fn volunteer(
+  id: GuideId,
+  hours: [Hours],
+  fastest: Pace = 300,
+  longest: Distance = 300,
+) -> Guide {
+  Guide { id, name: ["Ana", "Ben", "Cat"][Int(id) - Int(ana)], fastest, longest, hours: copy hours }
+}
