@@ -81,6 +81,8 @@ pub fn Session.stretched_to(self, distance: Distance) -> Session {
 // What one guide is asked to do. The times are rounded outward, to whole minutes.
 pub data Leg { from: Int, to: Int, distance: Distance }
 
+pub fn Leg.overlaps(self, other: Leg) -> Bool { @from < other.to and other.from < @to }
+
 pub fn Session.guides(self) -> List<GuideId> {
   match @cover {
     :treadmill | :unguided => []

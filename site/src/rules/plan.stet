@@ -1,0 +1,86 @@
+// Everything that the runner enters: her sessions, her guides and her limits.
+import ./days { Day, Week }
+import ./guide { Absence, Guide, GuideId }
+import ./session { Session, SessionId }
+
+pub type Percent = Int where 0 <= it <= 100
+pub type RecoveryDays = Int where 0 <= it <= 6
+pub type LookBack = Int where 1 <= it <= 4
+
+// In tenths of a kilometer. Unlike a Distance, it can be zero.
+pub type Growth = Int where 0 <= it <= 2000
+
+// A week may be `weekly_growth` bigger, and its longest run `long_run_growth` longer, than the most
+// in the `look_back` weeks before it. `recovery_days` whole days lie between two hard sessions.
+pub data Limits {
+  weekly_growth: Percent = 10,
+  long_run_growth: Growth = 20,
+  look_back: LookBack = 1,
+  recovery_days: RecoveryDays = 1,
+}
+
+pub data Plan { sessions: List<Session> = [], guides: List<Guide> = [], limits: Limits = Limits {} }
+
+pub fn Plan.session(self, id: SessionId) -> Session? { @sessions.first_where(it => it.id == id) }
+
+pub fn Plan.guide(self, id: GuideId) -> Guide? { @guides.first_where(it => it.id == id) }
+
+pub fn Plan.sessions_on(self, day: Day) -> List<Session> {
+  @sessions.filter(it => it.day == day).sorted_by(it => it.start)
+}
+
+pub fn Plan.sessions_in(self, week: Week) -> List<Session> {
+  @sessions.filter(it => it.week() == week).sorted_by(it => (it.day, it.start))
+}
+
+pub fn Plan.distance_in(self, week: Week) -> Int {
+  @sessions.sum(it => if it.week() == week { it.distance } else { 0 })
+}
+
+// Replaces the session that has this one's id, or else adds it.
+pub fn Plan.put_session(edit self, session: Session) {
+  if @sessions.find_where(it => it.id == session.id) is some(at) {
+    @sessions[at] = session
+  } else {
+    @sessions.push(session)
+  }
+}
+
+pub fn Plan.remove_session(edit self, id: SessionId) { @sessions.retain(it => it.id != id) }
+
+// Replaces the guide that has this one's id, or else adds them.
+pub fn Plan.put_guide(edit self, guide: Guide) {
+  if @guides.find_where(it => it.id == guide.id) is some(at) {
+    @guides[at] = guide
+  } else {
+    @guides.push(guide)
+  }
+}
+
+// Half of a relay is no use alone, so the other guide is let off too.
+fn without_guide(session: Session, id: GuideId) -> Session {
+  if session.guides().has(id) { Session { ..session, cover: :unguided } } else { session }
+}
+
+pub fn Plan.remove_guide(edit self, id: GuideId) {
+  claim every session in @sessions { not session.guides().has(id) }
+
+  @guides.retain(it => it.id != id)
+  @sessions = @sessions.map(it => without_guide(it, id))
+}
+
+// Takes a guide off every run on those days, and marks them as away so that they aren't suggested.
+pub fn Plan.cancel(edit self, id: GuideId, absence: Absence) {
+  claim every session in @sessions { not (absence.has(session.day) and session.guides().has(id)) }
+
+  @sessions = @sessions.map(it => if absence.has(it.day) { without_guide(it, id) } else { it })
+  for edit guide in @guides {
+    if guide.id == id and not guide.absences.has(absence) { guide.absences.push(absence) }
+  }
+}
+
+pub fn Plan.remove_absence(edit self, id: GuideId, absence: Absence) {
+  for edit guide in @guides {
+    if guide.id == id { guide.absences.retain(it => it != absence) }
+  }
+}
