@@ -1,0 +1,81 @@
+// Finds the times on one day at which a session could be guided, and by whom.
+import ./days { Day, Minute, Slot, minutes_per_day }
+import ./fit { misfit, solo_misfit }
+import ./guide { Guide }
+import ./measures { Distance, kilometer }
+import ./plan { Plan }
+import ./session { Session }
+
+const start_step = 15
+
+// Nobody is asked to come out for less.
+const shortest_leg = kilometer
+
+// The session at each time on that day when she's free to run it, the nearest to its own time
+// first.
+pub fn open_times(plan: Plan, session: Session, day: Day, now: Slot) -> List<Session> {
+  var starts = Set<Minute>()
+  starts.add(session.start)
+  for start in 0..minutes_per_day by start_step { starts.add(start) }
+  for hours in plan.guides.flat_map(guide => guide.hours_on(day)) { starts.add(hours.from) }
+
+  var found = List<Session>()
+  for start in starts {
+    moved = session.moved_to(Slot { day, start })
+    is_busy = plan.sessions.any(other => other.id != session.id and other.overlaps(moved))
+    if not is_busy and not moved.has_begun(now) { found.push(moved) }
+  }
+
+  found.sorted_by(it => (it.start - session.start).abs())
+}
+
+// The ways to have the session guided on that day, the nearest to its own time first. Each guide
+// who can run it alone is there once. A relay asks more of everyone, so it's there only if it comes
+// nearer to the session's time than any of those.
+pub fn placements(plan: Plan, session: Session, day: Day, now: Slot) -> List<Session> {
+  guides = plan.guides.filter(guide => not guide.hours_on(day).is_empty())
+  var found = List<Session>()
+  for timed in open_times(plan, session, day, now) {
+    for guide in guides {
+      is_new = found.all(it => it.cover != :solo(guide.id))
+      if is_new and solo_misfit(plan, guide, timed) is none {
+        found.push(Session { ..timed, cover: :solo(guide.id) })
+      }
+    }
+
+    if found.is_empty() { found = relays(plan, guides, timed) }
+  }
+
+  found
+}
+
+// One relay for each pair of guides who can share the session at its present time.
+fn relays(plan: Plan, guides: [Guide], session: Session) -> List<Session> {
+  var found = List<Session>()
+  for at, one in guides {
+    for other in guides[at + 1..] {
+      if relay(plan, one, other, session) is some(shared) {
+        found.push(shared)
+      } else if relay(plan, other, one, session) is some(shared) {
+        found.push(shared)
+      }
+    }
+  }
+
+  found
+}
+
+// The handover is as near halfway as both guides allow, and at a whole kilometer if it can be.
+fn relay(plan: Plan, first: Guide, second: Guide, session: Session) -> Session? {
+  var handovers = List<Distance>()
+  for handover in shortest_leg..=session.distance - shortest_leg {
+    // A guide who can't get this far can't get any further.
+    if misfit(first, session.leg_until(handover), session, plan.sessions) is not none { break }
+    if misfit(second, session.leg_after(handover), session, plan.sessions) is none {
+      handovers.push(handover)
+    }
+  }
+
+  best = try handovers.min_by(it => (it % kilometer != 0, (2 * it - session.distance).abs()))
+  Session { ..session, cover: :relay(first.id, second.id, best) }
+}
