@@ -18,7 +18,7 @@ fn Offer.version_of(self, session: Session) -> Session {
 }
 
 pub fn Offer.applied_to(self, plan: Plan) -> Plan {
-  Plan { ..plan, sessions: plan.sessions.map(it => @version_of(it)) }
+  Plan { ..copy plan, sessions: plan.sessions.map(it => @version_of(it)) }
 }
 
 // Each run that the offer changes is on the treadmill, or has guides who are within their limits.
