@@ -53,6 +53,11 @@ pub fn list(items: [Text]) -> Text {
   "{items[..items.size - 1].join(", ")} and {items[items.size - 1]}"
 }
 
+pub fn capitalized(text: Str) -> Text {
+  first = text.first_bytes(1)
+  "{first.upper_ascii()}{text[first.size..]}"
+}
+
 expect distance(50) == "5 km" and distance(211) == "21.1 km" and distance(5) == "0.5 km"
 expect pace(305) == "5:05 per km"
 expect span(0, 725) == "12 am to 12:05 pm" and span(1380, 1470) == "11 pm to 12:30 am"
@@ -61,3 +66,5 @@ expect date(20_837) == "Saturday, January 16" and week(2976) == "week of January
 expect list([]) == ""
   and list(["Ana"]) == "Ana"
   and list(["Ana", "Ben", "Cat"]) == "Ana, Ben and Cat"
+
+expect capitalized("the long run") == "The long run"

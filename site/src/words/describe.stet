@@ -1,0 +1,91 @@
+// Sessions, weeks and concerns as sentences.
+import ../rules/concerns { Concern }
+import ../rules/days { Day, Week }
+import ../rules/fit { Misfit }
+import ../rules/guide { Guide, GuideId }
+import ../rules/load { Load }
+import ../rules/plan { Plan }
+import ../rules/session { Session }
+import ./say
+
+pub fn name_of(plan: Plan, id: GuideId) -> Text {
+  plan.guide(id)?.name else panic("a session names a guide who isn't in the plan")
+}
+
+// The day's name is enough for a session in the week that she's looking at.
+pub fn mention(session: Session, shown: Week) -> Text {
+  if session.week() == shown { return "{say.day_name(session.day)}'s {session.kind.noun}" }
+  "the {session.kind.noun} on {say.month_and_day(session.day)}"
+}
+
+pub fn cover(plan: Plan, session: Session) -> Text {
+  match session.cover {
+    :treadmill => "on the treadmill"
+    :unguided => "with no guide yet"
+    :solo(guide) => "with {name_of(plan, guide)}"
+    :relay(first, second, handover) => "with {name_of(plan, first)} for {say.distance(handover)}, "
+      + "then {name_of(plan, second)} for {say.distance(session.distance - handover)}"
+  }
+}
+
+pub fn effort(session: Session) -> Text {
+  if session.top_pace() == session.pace { return say.pace(session.pace) }
+  "{say.pace(session.pace)}, {say.minutes_and_seconds(session.top_pace())} at its fastest"
+}
+
+pub fn session_in_brief(plan: Plan, session: Session) -> Text {
+  "{say.slot(session.slot())}: {session.kind.noun}, {say.distance(session.distance)}, {cover(plan, session)}."
+}
+
+pub fn who_is_free(plan: Plan, day: Day) -> Text {
+  var sentences = List<Text>()
+  for guide in plan.guides {
+    hours = guide.hours_on(day)
+    if guide.is_away(day) { sentences.push("{guide.name} is away.") }
+    if not hours.is_empty() { sentences.push("{guide.name} is free {say.spans(hours)}.") }
+  }
+
+  if sentences.is_empty() { "No guide is free." } else { sentences.join(" ") }
+}
+
+pub fn growth(load: Load) -> Text {
+  (some(base), some(percent)) = (load.base, load.growth_percent()) else return "the first week"
+  before = say.distance(base.total)
+  if percent == 0 { return "level with {before}" }
+  "{if percent > 0 { "up" } else { "down" }} {percent.abs()}% on {before}"
+}
+
+pub fn misfit(guide: Guide, reason: Misfit) -> Text {
+  match reason {
+    :away => "is away that day"
+    :too_fast => "runs no faster than {say.pace(guide.fastest)}"
+    :too_far(total) => "runs up to {say.distance(guide.longest)} a day, not {say.kilometers(total)}"
+    :not_free => "isn't free for all of it"
+    :double_booked => "is on another of your runs then"
+  }
+}
+
+pub fn concern(plan: Plan, found: Concern, shown: Week) -> Text {
+  say.capitalized(match found {
+    :no_guide(session) => "{mention(session, shown)} needs a guide."
+    :wrong_guide(session, guide, reason) =>
+      "{mention(session, shown)}: {guide.name} {misfit(guide, reason)}."
+    :overlap(earlier, later) => "{mention(earlier, shown)} overlaps {mention(later, shown)}."
+    :short_recovery(earlier, later) =>
+      "{recovery_between(earlier, later)} between {mention(earlier, shown)} and "
+        + "{mention(later, shown)}. You want {plan.limits.recovery_days}."
+    :big_week(load, _) =>
+      "the {say.week(load.week)} is {growth(load)}. Your limit is {plan.limits.weekly_growth}%."
+    :big_run(load, base) => "the longest run in the {say.week(load.week)} is up {say.distance(load.volume.longest - base.longest)}. "
+      + "Your limit is {say.distance(plan.limits.long_run_growth)}."
+  })
+}
+
+fn recovery_between(earlier: Session, later: Session) -> Text {
+  count = later.day - earlier.day - 1
+  if count <= 0 {
+    "no recovery day"
+  } else {
+    "only {count.with_noun("recovery day", "recovery days")}"
+  }
+}

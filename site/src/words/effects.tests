@@ -1,0 +1,72 @@
+import ../rules/days { week_of }
+import ../rules/example { example_plan }
+import ../rules/fixtures { friday, monday, sunday }
+import ../rules/session { Session }
+
+const usual = example_plan(week_of(monday))
+const long = usual.sessions[3]
+
+fn holding(session: Session) -> Plan {
+  var changed = usual
+  changed.put_session(session)
+  changed
+}
+
+fn heard(before: Plan, after: Plan) -> List<Text> {
+  knock_on_effects(before, after, week_of(monday)).map(it => it.text)
+}
+
+test "all that's wrong with the example is that some runs have no guide" {
+  expect concerns_of(usual).size == 5 and concerns_of(usual).all(it => it is :no_guide(_))
+}
+
+test "a harmless move has no effects, and old problems aren't repeated" {
+  expect heard(usual, holding(Session { ..long, start: 495 })).is_empty()
+}
+
+test "a move to Friday loses the guide and the recovery, and moving back restores them" {
+  moved = holding(Session { ..long, day: friday })
+  expect heard(usual, moved) == [
+    "Friday's long run: Marcus isn't free for all of it.",
+    "No recovery day between Thursday's tempo run and Friday's long run. You want 1.",
+  ]
+  expect heard(moved, usual) == [
+    "Saturday's long run is covered now.",
+    "Recovery is fine now between Thursday's tempo run and Saturday's long run.",
+  ]
+}
+
+test "an overlap is announced as it comes and goes" {
+  moved = holding(Session { ..long, day: sunday, start: 540 })
+  expect heard(usual, moved) == ["Sunday's long run overlaps Sunday's easy run."]
+  expect heard(moved, usual) == ["Saturday's long run is clear of Sunday's easy run now."]
+}
+
+test "shortening this week can put next week over her limits" {
+  shortened = holding(long.stretched_to(120))
+  expect heard(usual, shortened) == [
+    "The week of January 18 is up 11% on 34 km. Your limit is 10%.",
+    "The longest run in the week of January 18 is up 3.5 km. Your limit is 2 km.",
+    "The week is now 34 km.",
+  ]
+  expect heard(shortened, usual) == [
+    "The week of January 18 is back within your limit.",
+    "The longest run in the week of January 18 is back within your limit.",
+    "The week is now 36 km.",
+  ]
+}
+
+test "a guide's pace and distance are named when a run outgrows them" {
+  intervals = usual.sessions[0]
+  expect heard(usual, holding(intervals.stretched_to(125)))[0]
+    == "Tuesday's interval session: Priya runs up to 12 km a day, not 12.5."
+  expect heard(usual, holding(Session { ..usual.sessions[5], surge: 280 }))
+    == ["The interval session on January 19: Priya runs no faster than 4:45 per km."]
+}
+
+test "a deleted run isn't said to be covered" {
+  var without_tempo = usual
+  without_tempo.remove_session(usual.sessions[2].id)
+  expect heard(usual, without_tempo)
+    == ["The week of January 18 is up 25% on 30 km. Your limit is 10%.", "The week is now 30 km."]
+}
