@@ -3,7 +3,7 @@ import ../rules/concerns { Concern }
 import ../rules/days { Day, Week }
 import ../rules/fit { Misfit }
 import ../rules/guide { Guide, GuideId }
-import ../rules/load { Load }
+import ../rules/load { Load, weekly_loads }
 import ../rules/plan { Plan }
 import ../rules/session { Session }
 import ./say
@@ -55,6 +55,12 @@ pub fn growth(load: Load) -> Text {
   "{if percent > 0 { "up" } else { "down" }} {percent.abs()}% on {before}"
 }
 
+pub fn week_total(plan: Plan, week: Week) -> Text {
+  found = weekly_loads(plan).first_where(it => it.week == week) else return "Nothing planned yet."
+  count = plan.sessions_in(week).size.with_noun("session", "sessions")
+  "{say.distance(found.volume.total)} in {count}, {growth(found)}."
+}
+
 pub fn misfit(guide: Guide, reason: Misfit) -> Text {
   match reason {
     :away => "is away that day"
@@ -87,5 +93,17 @@ fn recovery_between(earlier: Session, later: Session) -> Text {
     "no recovery day"
   } else {
     "only {count.with_noun("recovery day", "recovery days")}"
+  }
+}
+
+// For a session's own row, where there's no need to name it.
+pub fn concern_in_brief(found: Concern) -> Text {
+  match found {
+    :no_guide(_) => "Needs a guide."
+    :wrong_guide(_, guide, reason) => "{guide.name} {misfit(guide, reason)}."
+    :overlap(_, _) => "Overlaps another run."
+    :short_recovery(_, _) => "Too close to another hard session."
+    :big_week(_, _) => "Over your weekly limit."
+    :big_run(_, _) => "Longest run over your limit."
   }
 }

@@ -1,0 +1,20 @@
+// The day and time on the runner's own clock.
+import locale
+import ../rules/days { Slot, day_of, minutes_per_day }
+
+pub var now = read_clock()
+
+task keep_time {
+  loop {
+    await sleep(30s)
+    @now = read_clock()
+  }
+}
+
+fn read_clock() -> Slot {
+  moment = Clock.now()
+  (some(date), some(offset)) =
+    (locale.local_date(moment), locale.utc_offset(moment)) else panic("the device has no time zone")
+  day = day_of(date) else panic("the device's clock is outside the years 1970 to 2199")
+  Slot { day, start: (moment + offset).ms().floor_div(60_000).floor_mod(minutes_per_day) }
+}

@@ -1,0 +1,18 @@
+// Page tests start at 9 am on Monday, March 1, 2027, so the example begins on March 8, and the
+// cursor starts on the intervals of Tuesday, March 9.
+import test_tabs { BrowserTab, css, open_tab }
+
+pub fn open_calendar() -> BrowserTab {
+  tab = open_tab("/")
+  tab.focus(css(".current .entry"))
+  tab
+}
+
+// Presses each of the keys, which have spaces between them.
+pub fn press(tab: BrowserTab, keys: Str) {
+  for key in keys.split(' ') { tab.press(key) }
+}
+
+pub fn text_of(tab: BrowserTab, selector: Str) -> Text { tab.texts(css(selector)).join(" | ") }
+
+pub fn focused(tab: BrowserTab) -> Text { text_of(tab, ":focus") }
