@@ -11,13 +11,31 @@
   --better: light-dark(#0a5f34, #8fe3b0);
   --night: #0d2b2a;
   --vest: #ffd83d;
+  --gutter: max(min(1.25rem, 3vw), 50vw - 41rem);
+
+  /* The focus mustn't end up behind the bar of announcements. */
+  scroll-padding-bottom: 28dvh;
 }
 
 body { background: light-dark(#f6f3ec, #121514); }
 
 :focus-visible { outline: 3px solid var(--foreground); outline-offset: 2px; }
 
-main { max-width: 84rem; margin-inline: auto; padding: 1.25rem; }
+h2 { font-size: 1.5rem; }
+h3 { font-size: 1.15rem; }
+
+.card { padding: 1rem; }
+
+.screen-header {
+  display: flex;
+  flex-wrap: wrap;
+  align-items: center;
+  justify-content: space-between;
+  gap: 0.75rem;
+}
+
+/* A button that shows its key. */
+.keyed { justify-content: space-between; gap: 0.3rem; padding-inline: 0.55rem; font-size: 0.88rem; }
 
 /* Each guide has a color, which is always shown with their name. */
 .tint-0 { --tint: light-dark(#ffd9a0, #6b4410); }

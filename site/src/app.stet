@@ -1,9 +1,47 @@
 // A training calendar for a blind runner and her guides.
+import icons { Icon }
+import widgets/shortcuts
+import ./state/commands { page_shortcuts, perform, session_shortcuts }
+import ./state/dialogs
+import ./views/announcer { Announcer }
 import ./views/calendar { Calendar }
+import ./views/keys_dialog { KeysDialog }
 
 view Page() {
-  <div class="page">
-    <header class="masthead"><h1>"Runner and Guide Weeks"</h1></header>
+  var listener = shortcuts.Listener()
+
+  <div
+    class="page"
+    on.keydown={if @listener.press(event, page_shortcuts) is some(command) { perform(command) }}
+  >
+    <header class="masthead dark">
+      <h1><Logo/>"Runner and Guide Weeks"</h1>
+      <button on.click={perform(:page(:help))}><Icon name={icons.keyboard}/>"Keys"</button>
+    </header>
     <main><Calendar/></main>
+    <Announcer/>
+    <OpenDialog/>
   </div>
+}
+
+// A running tether: two hand loops and the cord between them.
+view Logo() {
+  <svg viewBox="0 0 48 24" aria-hidden="true">
+    <circle cx="8" cy="9" r="6"/>
+    <path d="M12 14 Q24 27 36 14"/>
+    <circle cx="40" cy="9" r="6"/>
+  </svg>
+}
+
+view OpenDialog() {
+  open = dialogs.current else return
+
+  match open {
+    :keys => <KeysDialog/>
+    :palette => <shortcuts.Palette
+      commands={session_shortcuts + page_shortcuts}
+      on.run={perform(value)}
+      on.close={dialogs.close()}
+    />
+  }
 }

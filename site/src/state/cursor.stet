@@ -48,4 +48,10 @@ pub fn step(change: Int) {
   if @rows.get(at + change) is some(next) { select(next) } else { select_day(@row.day + change) }
 }
 
+// A change can remove or reorder the row that has the focus, which then has to follow the cursor.
+pub fn follow(target: Row) {
+  select(target)
+  if not Window.find("[role=grid] :focus", "id").is_empty() { focus() }
+}
+
 pub fn focus() { Window.focus(@row.id()) }

@@ -1,16 +1,28 @@
-// Her plan, which is saved in the browser.
+// Her plan, which is saved in the browser. Every change to it is announced, and can be undone.
 import json { Json }
 import storage
+import extra/undo { History }
 import ../rules/concerns { concerns_of }
 import ../rules/days { week_of }
 import ../rules/example { example_plan }
 import ../rules/plan { Plan }
+import ../words/describe
+import ../words/effects { Sentence, knock_on_effects }
+import ./cursor
 import ./today
+import ./voice
 
 data Saved { plan: Plan, is_example: Bool = false }
 Saved is Json
 
-live slot = storage.slot("runner-and-guide-weeks", first_visit())
+// A plan, with where the cursor was in it.
+data Version { plan: Plan, row: cursor.Row }
+
+var history = History<Version>.new(max_steps: 200)
+
+// Undo would erase another tab's work, so that clears the history.
+live slot =
+  storage.slot("runner-and-guide-weeks", first_visit(), on.outside_change: @history.clear())
 
 pub live current = @slot.value.plan
 live all_concerns = concerns_of(@current)
@@ -19,4 +31,42 @@ pub live open_concerns = @all_concerns.filter(it => not it.is_over(today.now.day
 // The example begins next Monday, so that none of it is in the past.
 fn first_visit() -> Saved {
   Saved { plan: example_plan(week_of(today.now.day) + 1), is_example: true }
+}
+
+// Saves `next`, and says what was done and then each effect of it. The cursor goes to `row`.
+pub fn commit(next: Plan, summary: Str, row: cursor.Row? = none) {
+  if next != @current { @history.record(Version { plan: @current, row: cursor.row }) }
+  show(Version { plan: next, row: row else cursor.row }, summary)
+}
+
+pub fn undo_change() {
+  var version = Version { plan: @current, row: cursor.row }
+  if @history.undo(edit version) {
+    revisit(version, "Undone.")
+  } else {
+    voice.tell("There's nothing to undo.")
+  }
+}
+
+pub fn redo_change() {
+  var version = Version { plan: @current, row: cursor.row }
+  if @history.redo(edit version) {
+    revisit(version, "Redone.")
+  } else {
+    voice.tell("There's nothing to redo.")
+  }
+}
+
+// If just one session differs, she hears how it now stands.
+fn revisit(version: Version, word: Str) {
+  differing = version.plan.sessions.filter(it => not @current.sessions.has(it))
+  [only] = differing else return show(version, word)
+  show(version, "{word} {describe.session_in_brief(version.plan, only)}")
+}
+
+fn show(version: Version, summary: Str) {
+  effects = knock_on_effects(@current, version.plan, week_of(version.row.day))
+  @slot.change(it => it.plan = version.plan)
+  cursor.follow(version.row)
+  voice.announce([Sentence { text: summary }] + effects)
 }

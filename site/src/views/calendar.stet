@@ -1,37 +1,51 @@
 // The main screen, which shows one week.
 import icons { Icon }
+import widgets/shortcuts
+import ../state/commands { calendar_shortcuts, perform }
 import ../state/cursor
 import ../state/store
 import ../state/today
 import ../words/describe
 import ../words/say
+import ./session_panel { SessionPanel }
 import ./week_grid { WeekGrid }
 
+// Single keys work only while the focus is in here, so a stray one elsewhere changes nothing.
 pub view Calendar() {
-  <div class="calendar">
-    <header>
-      <hgroup>
-        <h2 id="week-title">{say.capitalized(say.week(cursor.week))}</h2>
-        <p id="week-total">{describe.week_total(store.current, cursor.week)}</p>
-      </hgroup>
-      <div class="row">
-        <button
-          class="icon"
-          aria-label="Previous week"
-          on.click={cursor.select_day(cursor.row.day - 7)}
-        >
-          <Icon name={icons.chevron_left}/>
-        </button>
-        <button on.click={cursor.select_day(today.now.day)}>"Today"</button>
-        <button
-          class="icon"
-          aria-label="Next week"
-          on.click={cursor.select_day(cursor.row.day + 7)}
-        >
-          <Icon name={icons.chevron_right}/>
-        </button>
-      </div>
-    </header>
-    <WeekGrid/>
+  var listener = shortcuts.Listener()
+
+  <div
+    class="calendar"
+    on.keydown={if @listener.press(event, calendar_shortcuts) is some(command) { perform(command) }}
+  >
+    <div class="stack">
+      <WeekHeader/>
+      <WeekGrid/>
+    </div>
+    <div class="stack">
+      <SessionPanel/>
+    </div>
   </div>
+}
+
+view WeekHeader() {
+  <header class="screen-header">
+    <hgroup>
+      <h2 id="week-title">{say.capitalized(say.week(cursor.week))}</h2>
+      <p id="week-total">{describe.week_total(store.current, cursor.week)}</p>
+    </hgroup>
+    <div class="row">
+      <button
+        class="icon"
+        aria-label="Previous week"
+        on.click={cursor.select_day(cursor.row.day - 7)}
+      >
+        <Icon name={icons.chevron_left}/>
+      </button>
+      <button on.click={cursor.select_day(today.now.day)}>"Today"</button>
+      <button class="icon" aria-label="Next week" on.click={cursor.select_day(cursor.row.day + 7)}>
+        <Icon name={icons.chevron_right}/>
+      </button>
+    </div>
+  </header>
 }

@@ -1,6 +1,6 @@
 // Page tests start at 9 am on Monday, March 1, 2027, so the example begins on March 8, and the
 // cursor starts on the intervals of Tuesday, March 9.
-import test_tabs { BrowserTab, css, open_tab }
+import test_tabs { BrowserTab, css, open_tab, wait }
 
 pub fn open_calendar() -> BrowserTab {
   tab = open_tab("/")
@@ -16,3 +16,9 @@ pub fn press(tab: BrowserTab, keys: Str) {
 pub fn text_of(tab: BrowserTab, selector: Str) -> Text { tab.texts(css(selector)).join(" | ") }
 
 pub fn focused(tab: BrowserTab) -> Text { text_of(tab, ":focus") }
+
+// What a screen reader was last told.
+pub fn heard(tab: BrowserTab) -> Text {
+  wait(200ms)
+  text_of(tab, "#spoken")
+}

@@ -1,0 +1,81 @@
+// Everything that a key can do. The keys, the buttons, the palette and the help sheet all come from
+// these tables, so they can't disagree.
+import widgets/shortcuts
+import ../rules/session { Session }
+import ./cursor
+import ./dialogs
+import ./nudges
+import ./store
+import ./voice
+
+pub table SessionCommand | label: Str                              | keys: Str {
+  day_earlier            | "Move a day earlier"                    | "shift+up"
+  day_later              | "Move a day later"                      | "shift+down"
+  start_earlier          | "Start 15 minutes earlier"              | "shift+left"
+  start_later            | "Start 15 minutes later"                | "shift+right"
+  shorter                | "Make it 0.5 km shorter"                | "-"
+  longer                 | "Make it 0.5 km longer"                 | "plus"
+  slower                 | "Run 5 seconds per km slower"           | "s"
+  faster                 | "Run 5 seconds per km faster"           | "f"
+  switch_place           | "Switch between treadmill and outdoors" | "t"
+  delete                 | "Delete the session"                    | "delete"
+}
+
+pub table PageCommand | label: Str               | keys: Str {
+  undo                | "Undo"                   | "mod+z"
+  redo                | "Redo"                   | "mod+shift+z"
+  palette             | "Find a command by name" | "mod+k"
+  help                | "List the keys"          | "?"
+}
+
+pub type Command = session(SessionCommand) | page(PageCommand)
+pub type Shortcut = shortcuts.Command<Command>
+
+pub const session_shortcuts: List<Shortcut> =
+  SessionCommand.all.map(it => shortcut(:session(it), it.label, it.keys))
+
+pub const page_shortcuts: List<Shortcut> =
+  PageCommand.all.map(it => shortcut(:page(it), it.label, it.keys))
+
+// Plus needs Shift on many keyboards, and the key that a Mac calls Delete is Backspace.
+const spare_keys: List<Shortcut> = [
+  shortcut(:session(:longer), "", "="),
+  shortcut(:session(:delete), "", "backspace"),
+]
+
+pub const calendar_shortcuts = session_shortcuts + spare_keys
+
+fn shortcut(id: Command, label: Str, keys: Str) -> Shortcut {
+  shortcuts.Command { id, label, keys }
+}
+
+pub fn perform(command: Command) {
+  match command {
+    :session(chosen) => {
+      run = cursor.row.session else return voice.tell("There's no session on this day.")
+      perform_on(run, chosen)
+    }
+    :page(:undo) => store.undo_change()
+    :page(:redo) => store.redo_change()
+    :page(:palette) => dialogs.open(:palette)
+    :page(:help) => dialogs.open(:keys)
+  }
+}
+
+fn perform_on(run: Session, command: SessionCommand) {
+  match command {
+    :day_earlier => nudges.move_by_days(run, -1)
+    :day_later => nudges.move_by_days(run, 1)
+    :start_earlier => nudges.move_by_minutes(run, -15)
+    :start_later => nudges.move_by_minutes(run, 15)
+    :shorter => nudges.stretch(run, -5)
+    :longer => nudges.stretch(run, 5)
+    :slower => nudges.change_pace(run, 5)
+    :faster => nudges.change_pace(run, -5)
+    :switch_place => nudges.switch_place(run)
+    :delete => {
+      nudges.delete(run)
+      cursor.focus()
+    }
+  }
+}

@@ -1,0 +1,88 @@
+import test_tabs { css, open_tab, role }
+import ./helpers { focused, heard, open_calendar, press, text_of }
+
+with test_tabs
+
+test "moving a session keeps the focus on it, and announces each effect" {
+  tab = open_calendar()
+  press(tab, "shift+down")
+  expect heard(tab)
+    == "Intervals moved to Wednesday, March 10. "
+      + "Wednesday's interval session: Priya isn't free for all of it. "
+      + "No recovery day between Wednesday's interval session and Thursday's tempo run. You want 1."
+  expect tab.texts(css(".sentences li")).join(" ") == heard(tab)
+  expect focused(tab)
+    .ends_with("Priya isn't free for all of it. Too close to another hard session.")
+
+  press(tab, "shift+down shift+down")
+  expect focused(tab).starts_with("Intervals")
+    and text_of(tab, ".current .date") == "Friday March 12"
+}
+
+test "a session that's moved into another week takes her with it" {
+  tab = open_calendar()
+  press(tab, "end shift+down")
+  expect text_of(tab, "#week-title") == "Week of March 15"
+    and focused(tab).starts_with("Easy run, 4 km")
+  expect heard(tab).ends_with("The week of March 8 is now 32 km. The week is now 41.5 km.")
+  press(tab, "ctrl+z")
+  expect text_of(tab, "#week-title") == "Week of March 8"
+    and focused(tab).starts_with("Easy run, 4 km")
+}
+
+test "each key, and its button, makes the change that it names" {
+  (key, button, words) = each(
+    ("shift+left", "Start earlier", "Now 6:15 am to 6:56 am."),
+    ("shift+right", "Start later", "Now 6:45 am to 7:26 am."),
+    ("=", "Longer", "Now 7.5 km, ending at 7:14 am. The week is now 36.5 km."),
+    ("-", "Shorter", "Now 6.5 km, ending at 7:08 am. The week is now 35.5 km."),
+    ("f", "Faster", "Now 5:40 per km, ending at 7:10 am."),
+    ("s", "Slower", "Now 5:50 per km, ending at 7:11 am."),
+    ("t", "Use treadmill", "Intervals moved to the treadmill."),
+  )
+  tab = open_calendar()
+  press(tab, key)
+  expect heard(tab) == words
+  press(tab, "ctrl+z")
+  expect heard(tab).starts_with("Undone. Tuesday at 6:30 am: interval session, 7 km, with Priya.")
+  tab.click(button)
+  expect heard(tab) == words
+}
+
+test "a run can't be shortened to nothing" {
+  tab = open_calendar()
+  press(tab, "end - - - - - - - -")
+  expect heard(tab) == "It can't be any shorter." and focused(tab).starts_with("Easy run, 0.5 km")
+}
+
+test "deleting leaves the focus on that day, and Undo and Redo both work" {
+  tab = open_calendar()
+  press(tab, "delete")
+  expect focused(tab) == "Rest day" and text_of(tab, ".current .date") == "Tuesday March 9"
+  press(tab, "delete")
+  expect heard(tab) == "There's no session on this day."
+  press(tab, "ctrl+z")
+  expect focused(tab).starts_with("Intervals")
+  press(tab, "ctrl+z")
+  expect heard(tab) == "There's nothing to undo."
+  press(tab, "ctrl+shift+z")
+  expect focused(tab) == "Rest day"
+}
+
+test "changes outlast a reload, and Undo can't erase another tab's" {
+  (first, second) = (open_calendar(), open_calendar())
+  press(first, "=")
+  press(second, "= =")
+  press(first, "ctrl+z")
+  expect heard(first) == "There's nothing to undo."
+  first.reload()
+  expect text_of(first, "#panel-title") == "Intervals, 8.5 km"
+}
+
+test "the list of keys opens, and gives the focus back" {
+  tab = open_calendar()
+  press(tab, "?")
+  expect tab.has_text(role(:dialog), "Move a day earlier")
+  press(tab, "t escape")
+  expect focused(tab).ends_with("with Priya.")
+}
