@@ -44,3 +44,15 @@ h3 { font-size: 1.15rem; }
 .tint-3 { --tint: light-dark(#c5e8ae, #33591f); }
 .tint-4 { --tint: light-dark(#d9ccff, #4a3a85); }
 .tint-5 { --tint: light-dark(#aee9e3, #135a54); }
+
+/* A button needs an edge to be found with low vision. */
+button:not(.primary, .link, [role="tab"]), a.button { border: 1px solid var(--input); }
+
+dialog { width: 40rem; }
+
+.pairs {
+  display: grid;
+  grid-template-columns: repeat(auto-fit, minmax(min(14rem, 100%), 1fr));
+  align-items: start;
+  gap: 0.9rem 1rem;
+}

@@ -13,5 +13,5 @@ main { flex: 1; padding: 1.1rem var(--gutter) 2rem; }
   color: white;
 }
 
-h1 { display: flex; align-items: center; gap: 0.6rem; font-size: 1.25rem; }
+h1 { display: flex; align-items: center; gap: 0.6rem; margin: 0; font-size: 1.25rem; }
 h1 svg { flex: none; width: 2.4rem; fill: none; stroke: var(--vest); stroke-width: 3; }

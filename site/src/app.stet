@@ -1,11 +1,12 @@
 // A training calendar for a blind runner and her guides.
 import icons { Icon }
 import widgets/shortcuts
-import ./state/commands { page_shortcuts, perform, session_shortcuts }
+import ./state/commands { page_shortcuts, perform, session_shortcuts, week_shortcuts }
 import ./state/dialogs
 import ./views/announcer { Announcer }
 import ./views/calendar { Calendar }
 import ./views/keys_dialog { KeysDialog }
+import ./views/session_form { SessionForm }
 
 view Page() {
   var listener = shortcuts.Listener()
@@ -38,8 +39,9 @@ view OpenDialog() {
 
   match open {
     :keys => <KeysDialog/>
+    :session_form(run) => <SessionForm key={run.id} run={run}/>
     :palette => <shortcuts.Palette
-      commands={session_shortcuts + page_shortcuts}
+      commands={session_shortcuts + week_shortcuts + page_shortcuts}
       on.run={perform(value)}
       on.close={dialogs.close()}
     />

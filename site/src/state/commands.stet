@@ -1,7 +1,8 @@
 // Everything that a key can do. The keys, the buttons, the palette and the help sheet all come from
 // these tables, so they can't disagree.
 import widgets/shortcuts
-import ../rules/session { Session }
+import ../rules/session { Session, SessionId }
+import ../words/session_draft { new_session }
 import ./cursor
 import ./dialogs
 import ./nudges
@@ -9,6 +10,7 @@ import ./store
 import ./voice
 
 pub table SessionCommand | label: Str                              | keys: Str {
+  open                   | "Edit the session"                      | "e"
   day_earlier            | "Move a day earlier"                    | "shift+up"
   day_later              | "Move a day later"                      | "shift+down"
   start_earlier          | "Start 15 minutes earlier"              | "shift+left"
@@ -21,6 +23,10 @@ pub table SessionCommand | label: Str                              | keys: Str {
   delete                 | "Delete the session"                    | "delete"
 }
 
+pub table WeekCommand | label: Str      | keys: Str {
+  add                 | "Add a session" | "n"
+}
+
 pub table PageCommand | label: Str               | keys: Str {
   undo                | "Undo"                   | "mod+z"
   redo                | "Redo"                   | "mod+shift+z"
@@ -28,11 +34,14 @@ pub table PageCommand | label: Str               | keys: Str {
   help                | "List the keys"          | "?"
 }
 
-pub type Command = session(SessionCommand) | page(PageCommand)
+pub type Command = session(SessionCommand) | week(WeekCommand) | page(PageCommand)
 pub type Shortcut = shortcuts.Command<Command>
 
 pub const session_shortcuts: List<Shortcut> =
   SessionCommand.all.map(it => shortcut(:session(it), it.label, it.keys))
+
+pub const week_shortcuts: List<Shortcut> =
+  WeekCommand.all.map(it => shortcut(:week(it), it.label, it.keys))
 
 pub const page_shortcuts: List<Shortcut> =
   PageCommand.all.map(it => shortcut(:page(it), it.label, it.keys))
@@ -43,7 +52,7 @@ const spare_keys: List<Shortcut> = [
   shortcut(:session(:delete), "", "backspace"),
 ]
 
-pub const calendar_shortcuts = session_shortcuts + spare_keys
+pub const calendar_shortcuts = session_shortcuts + week_shortcuts + spare_keys
 
 fn shortcut(id: Command, label: Str, keys: Str) -> Shortcut {
   shortcuts.Command { id, label, keys }
@@ -55,6 +64,9 @@ pub fn perform(command: Command) {
       run = cursor.row.session else return voice.tell("There's no session on this day.")
       perform_on(run, chosen)
     }
+    :week(:add) => dialogs.open(
+      :session_form(new_session(store.current, SessionId(store.new_id()), cursor.row.day))
+    )
     :page(:undo) => store.undo_change()
     :page(:redo) => store.redo_change()
     :page(:palette) => dialogs.open(:palette)
@@ -64,6 +76,7 @@ pub fn perform(command: Command) {
 
 fn perform_on(run: Session, command: SessionCommand) {
   match command {
+    :open => dialogs.open(:session_form(run))
     :day_earlier => nudges.move_by_days(run, -1)
     :day_later => nudges.move_by_days(run, 1)
     :start_earlier => nudges.move_by_minutes(run, -15)

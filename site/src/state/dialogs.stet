@@ -1,5 +1,7 @@
 // Which dialog is open. There's never more than one.
-pub type Open = keys | palette
+import ../rules/session { Session }
+
+pub type Open = keys | palette | session_form(Session)
 
 pub var current: Open? = none
 

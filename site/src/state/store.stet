@@ -70,3 +70,6 @@ fn show(version: Version, summary: Str) {
   cursor.follow(version.row)
   voice.announce([Sentence { text: summary }] + effects)
 }
+
+// Ids are random, since a counter would give the same one out again after an Undo.
+pub fn new_id() -> Int { Random.below(1 << 50) }

@@ -46,6 +46,7 @@ view WeekHeader() {
       <button class="icon" aria-label="Next week" on.click={cursor.select_day(cursor.row.day + 7)}>
         <Icon name={icons.chevron_right}/>
       </button>
+      <button on.click={perform(:week(:add))}><Icon name={icons.plus}/>"Add session"</button>
     </div>
   </header>
 }

@@ -50,6 +50,7 @@ view Controls(run: Session) {
       command={:switch_place}
       text={if run.cover == :treadmill { "Go outdoors" } else { "Use treadmill" }}
     />
+    <Control command={:open} text="Edit"/>
     <Control command={:delete} text="Delete"/>
   </div>
 }

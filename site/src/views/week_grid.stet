@@ -2,12 +2,17 @@
 // in which screen readers pass every key on to the page.
 import icons { Icon }
 import ../rules/session { Session }
+import ../state/commands { perform }
 import ../state/cursor { Row }
 import ../state/store
 import ../state/today
 import ../words/describe
 import ../words/say
 import ./timeline { TimeAxis, Timeline }
+
+fn open_row() {
+  perform(if cursor.row.session is none { :week(:add) } else { :session(:open) })
+}
 
 fn navigate(key: KeyEvent) {
   if key.shift or key.ctrl or key.alt or key.meta { return }
@@ -28,7 +33,13 @@ fn navigate(key: KeyEvent) {
 }
 
 pub view WeekGrid() {
-  <div class="week" role="grid" aria-labelledby="week-title" on.keydown={navigate(event)}>
+  <div
+    class="week"
+    role="grid"
+    aria-labelledby="week-title"
+    on.keydown={navigate(event)}
+    on.keydown.enter.prevent={open_row()}
+  >
     <div class="day heading" role="row">
       <div role="columnheader">"Day"</div>
       <div role="columnheader">"Session"</div>
@@ -41,8 +52,14 @@ pub view WeekGrid() {
 view DayRow(row: Row) {
   live is_current = row == cursor.row
 
-  <div class="day" class.current={@is_current} role="row" on.focusin={cursor.select(row)}>
-    <div class="date" role="rowheader">
+  <div
+    class="day"
+    class.current={@is_current}
+    role="row"
+    on.focusin={cursor.select(row)}
+    on.dblclick={open_row()}
+  >
+    <div class="date" role="rowheader" tabindex="-1">
       <strong>"{say.day_name(row.day)} "</strong>
       <span>{say.month_and_day(row.day)}</span>
       if row.day == today.now.day { <span class="today">" Today"</span> }

@@ -6,6 +6,14 @@ import ../rules/measures { Distance, Pace, kilometer }
 
 const half_a_day = minutes_per_day / 2
 
+pub const distance_advice = "Give a distance from 0.1 to 200, such as 8 or 21.1."
+pub const pace_advice = "Give minutes and seconds from 2:00 to 20:00, such as 6:15."
+
+// A field of a form that can't be read, and what to type there instead.
+pub data Mistake { field: Text, advice: Text }
+
+pub fn Mistake.new(field: Str, advice: Str) -> Mistake { Mistake { field, advice } }
+
 // No entry needs more than four digits, and that limit keeps the sums here from overflowing.
 pub fn whole_number(text: Str) -> Int? {
   digits = text.trim()
