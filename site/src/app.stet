@@ -3,9 +3,11 @@ import icons { Icon }
 import widgets/shortcuts
 import ./state/commands { page_shortcuts, perform, session_shortcuts, week_shortcuts }
 import ./state/dialogs
+import ./state/store
 import ./views/announcer { Announcer }
 import ./views/calendar { Calendar }
 import ./views/keys_dialog { KeysDialog }
+import ./views/offers_dialog { OffersDialog, WhoCanceledDialog }
 import ./views/session_form { SessionForm }
 
 view Page() {
@@ -40,6 +42,11 @@ view OpenDialog() {
   match open {
     :keys => <KeysDialog/>
     :session_form(run) => <SessionForm key={run.id} run={run}/>
+    :who_canceled(run) => <WhoCanceledDialog run={run}/>
+    :offers(id, follows_cancellation) => {
+      run = store.current.session(id) else return
+      <OffersDialog run={run} follows_cancellation={follows_cancellation}/>
+    }
     :palette => <shortcuts.Palette
       commands={session_shortcuts + week_shortcuts + page_shortcuts}
       on.run={perform(value)}

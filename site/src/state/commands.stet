@@ -3,6 +3,7 @@
 import widgets/shortcuts
 import ../rules/session { Session, SessionId }
 import ../words/session_draft { new_session }
+import ./booking
 import ./cursor
 import ./dialogs
 import ./nudges
@@ -10,6 +11,8 @@ import ./store
 import ./voice
 
 pub table SessionCommand | label: Str                              | keys: Str {
+  find_guide             | "Find a guide, a relay or a swap"       | "g"
+  guide_canceled         | "My guide canceled"                     | "c"
   open                   | "Edit the session"                      | "e"
   day_earlier            | "Move a day earlier"                    | "shift+up"
   day_later              | "Move a day later"                      | "shift+down"
@@ -23,8 +26,9 @@ pub table SessionCommand | label: Str                              | keys: Str {
   delete                 | "Delete the session"                    | "delete"
 }
 
-pub table WeekCommand | label: Str      | keys: Str {
-  add                 | "Add a session" | "n"
+pub table WeekCommand | label: Str                         | keys: Str {
+  add                 | "Add a session"                    | "n"
+  fit                 | "Find guides for all of this week" | "a"
 }
 
 pub table PageCommand | label: Str               | keys: Str {
@@ -67,6 +71,7 @@ pub fn perform(command: Command) {
     :week(:add) => dialogs.open(
       :session_form(new_session(store.current, SessionId(store.new_id()), cursor.row.day))
     )
+    :week(:fit) => booking.fit_this_week()
     :page(:undo) => store.undo_change()
     :page(:redo) => store.redo_change()
     :page(:palette) => dialogs.open(:palette)
@@ -76,6 +81,8 @@ pub fn perform(command: Command) {
 
 fn perform_on(run: Session, command: SessionCommand) {
   match command {
+    :find_guide => dialogs.open(:offers(run.id, false))
+    :guide_canceled => booking.begin_cancellation(run)
     :open => dialogs.open(:session_form(run))
     :day_earlier => nudges.move_by_days(run, -1)
     :day_later => nudges.move_by_days(run, 1)

@@ -1,7 +1,12 @@
 // Which dialog is open. There's never more than one.
-import ../rules/session { Session }
+import ../rules/session { Session, SessionId }
 
-pub type Open = keys | palette | session_form(Session)
+pub type Open =
+  | keys
+  | palette
+  | session_form(Session)
+  | who_canceled(Session)
+  | offers(id: SessionId, follows_cancellation: Bool)
 
 pub var current: Open? = none
 

@@ -9,6 +9,7 @@ import ../rules/plan { Plan }
 import ../words/describe
 import ../words/effects { Sentence, knock_on_effects }
 import ./cursor
+import ./dialogs
 import ./today
 import ./voice
 
@@ -20,13 +21,18 @@ data Version { plan: Plan, row: cursor.Row }
 
 var history = History<Version>.new(max_steps: 200)
 
-// Undo would erase another tab's work, so that clears the history.
 live slot =
-  storage.slot("runner-and-guide-weeks", first_visit(), on.outside_change: @history.clear())
+  storage.slot("runner-and-guide-weeks", first_visit(), on.outside_change: forget_old_plan())
 
 pub live current = @slot.value.plan
 live all_concerns = concerns_of(@current)
 pub live open_concerns = @all_concerns.filter(it => not it.is_over(today.now.day))
+
+// Another tab has changed the plan. Undo, or a dialog that was opened before, would erase its work.
+fn forget_old_plan() {
+  @history.clear()
+  dialogs.close()
+}
 
 // The example begins next Monday, so that none of it is in the past.
 fn first_visit() -> Saved {

@@ -38,6 +38,8 @@ view Facts(run: Session) {
 
 view Controls(run: Session) {
   <div class="controls">
+    <Control command={:find_guide} text="Find a guide" class="primary"/>
+    <Control command={:guide_canceled} text="Guide canceled"/>
     <Control command={:day_earlier} text="Day earlier"/>
     <Control command={:day_later} text="Day later"/>
     <Control command={:start_earlier} text="Start earlier"/>
@@ -55,8 +57,8 @@ view Controls(run: Session) {
   </div>
 }
 
-view Control(command: SessionCommand, text: Str) {
-  <button class="keyed" on.click={perform(:session(command))}>
+view Control(command: SessionCommand, text: Str, ...button) {
+  <button class="keyed" on.click={perform(:session(command))} ...>
     {text}
     <span class="wide-only" aria-hidden="true"><KeyCaps keys={command.keys}/></span>
   </button>

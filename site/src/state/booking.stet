@@ -1,0 +1,55 @@
+// Losing a guide, and finding one.
+import ../rules/guide { Absence, GuideId }
+import ../rules/offer { Offer }
+import ../rules/search { fit_week, wanting_guides }
+import ../rules/session { Session }
+import ../words/describe
+import ../words/offer_words { details }
+import ../words/say
+import ./cursor { Row }
+import ./dialogs
+import ./store
+import ./today
+import ./voice
+
+pub fn begin_cancellation(run: Session) {
+  match run.cover {
+    :treadmill | :unguided => voice.tell("This session has no guide.")
+    :solo(id) => cancel(run, id)
+    :relay(_, _, _) => dialogs.open(:who_canceled(run))
+  }
+}
+
+pub fn cancel(run: Session, id: GuideId) {
+  var next = copy store.current
+  next.cancel(id, Absence { first: run.day, last: run.day })
+  store.commit(next, "{describe.name_of(next, id)} is marked as away on {say.date(run.day)}.")
+  dialogs.open(:offers(run.id, true))
+}
+
+pub fn accept(suggestion: Offer) {
+  dialogs.close()
+  run = suggestion.session
+  summary = details(store.current, suggestion).join(" ")
+  store.commit(suggestion.applied_to(store.current), summary, row: Row {
+    day: run.day,
+    session: run,
+  })
+
+  cursor.focus()
+}
+
+pub fn fit_this_week() {
+  if wanting_guides(store.current, cursor.week, today.now).is_empty() {
+    return voice.tell("No coming run in this week needs a guide.")
+  }
+
+  var next = copy store.current
+  taken = fit_week(edit next, cursor.week, today.now)
+  var sentences = taken.flat_map(it => details(next, it))
+  for run in wanting_guides(next, cursor.week, today.now) {
+    sentences.push("No guide was found for {describe.mention(run, cursor.week)}.")
+  }
+
+  store.commit(next, sentences.join(" "))
+}

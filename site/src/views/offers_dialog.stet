@@ -1,0 +1,83 @@
+// The choices for a session that needs a guide.
+import widgets/dialog { Dialog }
+import ../rules/fit { solo_misfit }
+import ../rules/offer { Offer }
+import ../rules/search { offers_for }
+import ../rules/session { Session }
+import ../state/booking
+import ../state/dialogs
+import ../state/store
+import ../state/today
+import ../state/voice
+import ../words/describe
+import ../words/offer_words { details, headline }
+import ../words/say
+
+pub view OffersDialog(run: Session, follows_cancellation: Bool) {
+  live offers = offers_for(store.current, run, today.now)
+
+  <Dialog aria-labelledby="offers-title" aria-describedby="offers-intro" on.close={dialogs.close()}>
+    <h2 id="offers-title">"Choices for {describe.mention(run, run.week())}"</h2>
+    <p id="offers-intro">
+      // Announcements aren't heard from behind a dialog, so the latest is repeated here.
+      if follows_cancellation { "{voice.shown.map(it => it.text).join(" ")} " }
+      if @offers.is_empty() {
+        "Nothing fits in what's left of this week. Try a shorter or slower run, or add a guide."
+      } else {
+        "{@offers.size.with_noun("choice", "choices")}. The week stays at "
+        "{say.distance(store.current.distance_in(run.week()))}, and nothing moves into your recovery gap."
+      }
+    </p>
+    <ul class="offers">
+      for suggestion in @offers key key_of(suggestion) {
+        <li><Choice run={run} suggestion={suggestion}/></li>
+      }
+    </ul>
+    <Reasons run={run}/>
+    <footer><button on.click={dialogs.close()}>"Decide later"</button></footer>
+  </Dialog>
+}
+
+// The list shrinks as time passes, and the button that she's on mustn't turn into another choice.
+fn key_of(suggestion: Offer) -> Text {
+  "{Int(suggestion.partner?.id else suggestion.session.id)} {details(store.current, suggestion).join(" ")}"
+}
+
+view Choice(run: Session, suggestion: Offer) {
+  <button class="plain choice" on.click={booking.accept(suggestion)}>
+    <strong>"{headline(store.current, run, suggestion)}. "</strong>
+    for index, sentence in details(store.current, suggestion) key index {
+      <span>"{sentence} "</span>
+    }
+  </button>
+}
+
+view Reasons(run: Session) {
+  if store.current.guides.is_empty() { return }
+  <details>
+    <summary>"Who could run all of it on {say.slot(run.slot())}?"</summary>
+    <ul class="reasons">
+      for person in store.current.guides {
+        if solo_misfit(store.current, person, run) is some(reason) {
+          <li>"{person.name} {describe.misfit(person, reason)}."</li>
+        } else {
+          <li>"{person.name} could."</li>
+        }
+      }
+    </ul>
+  </details>
+}
+
+pub view WhoCanceledDialog(run: Session) {
+  <Dialog aria-labelledby="who-title" on.close={dialogs.close()}>
+    <h2 id="who-title">"Who canceled?"</h2>
+    <div class="row">
+      for id in run.guides() key Int(id) {
+        <button class="primary" on.click={booking.cancel(run, id)}>
+          {describe.name_of(store.current, id)}
+        </button>
+      }
+      <button on.click={dialogs.close()}>"Neither"</button>
+    </div>
+  </Dialog>
+}

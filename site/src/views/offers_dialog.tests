@@ -1,0 +1,84 @@
+import test_tabs { css, role }
+import ./helpers { focused, heard, open_calendar, press, text_of }
+
+with test_tabs
+
+test "a cancellation offers a relay, a swap and the treadmill" {
+  tab = open_calendar()
+  press(tab, "end up c")
+  expect text_of(tab, "#offers-intro").starts_with(
+    "Marcus is marked as away on Saturday, March 13. Saturday's long run needs a guide."
+  )
+
+  // Marcus is free on Wednesday too, but that's between two hard sessions.
+  expect tab.texts(css(".choice")) == [
+    "Relay of Priya and Elena. Saturday at 8 am: long run, 14 km, with Priya for 7 km, then Elena for 7 km.",
+    "Swap with Sunday's easy run. Sunday at 8 am: long run, 14 km, with Marcus. Saturday at 10 am: easy run, 4 km, with Elena.",
+    "Run on the treadmill. Saturday at 8 am: long run, 14 km, on the treadmill.",
+  ]
+  tab.click(css("dialog summary"))
+  expect tab.texts(css(".reasons li"))[..2]
+    == ["Priya runs up to 12 km a day, not 14.", "Marcus is away that day."]
+}
+
+test "taking a swap moves both runs, and leaves her on the one that she was fixing" {
+  tab = open_calendar()
+  press(tab, "end up c tab enter")
+  expect focused(tab) == "Long run, 14 km Hard 8 am to 9:29 am, with Marcus."
+  expect text_of(tab, ".current .date") == "Sunday March 14"
+  expect text_of(tab, "#week-total") == "36 km in 5 sessions, the first week."
+  expect heard(tab).contains("Sunday's long run is covered now.")
+  press(tab, "up")
+  expect focused(tab) == "Easy run, 4 km 10 am to 10:26 am, with Elena."
+  expect text_of(tab, ".current .guides .sr-only").contains("Marcus is away.")
+}
+
+test "she can decide later, and can undo a cancellation" {
+  tab = open_calendar()
+  press(tab, "end up c escape")
+  expect focused(tab).ends_with("Needs a guide.")
+  press(tab, "c")
+  expect heard(tab) == "This session has no guide."
+  press(tab, "ctrl+z")
+  expect focused(tab).ends_with("with Marcus.")
+}
+
+test "when a relay loses a guide, she's asked which" {
+  tab = open_calendar()
+  press(tab, "end up c enter c")
+  tab.click(role(:button, "Elena"))
+  expect text_of(tab, "#offers-intro").starts_with("Elena is marked as away")
+  expect focused(tab).ends_with("Saturday at 8:30 am: easy run, 4 km, with Priya.")
+  press(tab, "escape")
+  expect focused(tab).starts_with("Long run")
+}
+
+test "a run is moved to the hours of a guide who's fast enough" {
+  tab = open_calendar()
+  press(tab, "down down g")
+  expect focused(tab)
+    == "Run with Priya at 7:15 am. Thursday at 7:15 am: tempo run, 6 km, with Priya."
+  expect not text_of(tab, ".choice").contains("Elena")
+}
+
+test "one key fits a whole week, key sessions first" {
+  tab = open_calendar()
+  press(tab, "pagedown pagedown")
+  expect tab.count(css(".entry .problem")) == 4
+  press(tab, "a")
+  expect heard(tab).starts_with("Saturday at 8 am: long run, 17 km, with Marcus.")
+  expect tab.count(css(".entry .problem")) == 0
+  press(tab, "a")
+  expect heard(tab) == "No coming run in this week needs a guide."
+  press(tab, "ctrl+z")
+  expect tab.count(css(".entry .problem")) == 4
+}
+
+test "nothing is offered in a week that's over" {
+  tab = open_calendar()
+  press(tab, "pageup pageup n")
+  tab.click("Save")
+  press(tab, "g")
+  expect text_of(tab, "#offers-intro").starts_with("Nothing fits")
+    and tab.count(css(".choice")) == 0
+}
