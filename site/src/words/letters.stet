@@ -1,0 +1,53 @@
+// The message that she sends to a guide.
+import ../rules/outbox { Duty, Update }
+import ./say
+
+pub fn letter(update: Update, signature: Str) -> Text {
+  var paragraphs: List<Text> = ["Hi {update.guide.name},"]
+  var requests = copy update.added
+
+  for was in update.dropped {
+    run = "the {was.kind.noun} on {say.date(was.day)} at {say.clock(was.leg.from)}"
+    if update.guide.is_away(was.day) {
+      paragraphs.push("Thanks for telling me that you can't make {run}. I've taken you off it.")
+    } else if requests.find_where(it => it.session == was.session) is some(at) {
+      paragraphs.push("I've changed {run}. Does this work instead?\n{details(requests.remove(at))}")
+    } else {
+      paragraphs.push("I won't need you for {run} after all.")
+    }
+  }
+
+  if not requests.is_empty() {
+    runs = if requests.size == 1 { "this run" } else { "these {requests.size} runs" }
+    paragraphs.push("Could you guide me on {runs}?\n{requests.map(details).join("\n")}")
+  }
+
+  paragraphs.push(
+    if signature.is_blank() { "Thank you!" } else { "Thank you!\n{signature.trim()}" }
+  )
+  paragraphs.join("\n\n")
+}
+
+fn details(duty: Duty) -> Text {
+  surge = if duty.top_pace == duty.pace {
+    ""
+  } else {
+    ", {say.minutes_and_seconds(duty.top_pace)} at its fastest"
+  }
+
+  when = "{say.date(duty.day)}, {say.span(duty.leg.from, duty.leg.to)}"
+  "{when}: {duty.kind.noun}, {say.distance(duty.leg.distance)} at {say.pace(duty.pace)}{surge}.{meeting(duty)}"
+}
+
+fn meeting(duty: Duty) -> Text {
+  place = duty.meeting_place
+  at_start = if place.is_empty() { "" } else { " We'd meet at {place}." }
+  match duty.part {
+    :whole => at_start
+    :first_leg(partner) => "{at_start} It's a relay, and you'd hand over to {partner} after {say.distance(duty.leg.distance)}."
+    :second_leg(partner, handover) => {
+      origin = if place.is_empty() { "" } else { " from {place}" }
+      " It's a relay, and you'd take over from {partner}, {say.distance(handover)} into the route{origin}."
+    }
+  }
+}

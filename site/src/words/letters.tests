@@ -1,0 +1,62 @@
+import ../rules/days { Day }
+import ../rules/fixtures { ana, ben, cat, monday, run, saturday, sunday, volunteer }
+import ../rules/guide { Absence }
+import ../rules/outbox { briefing_for, updates }
+import ../rules/plan { Plan }
+import ../rules/session { Session }
+
+const long = Session {
+  ..run(1, :long, saturday, 150, cover: :solo(ana)),
+  meeting_place: "the pier",
+}
+
+const agreed = Plan {
+  sessions: [long],
+  guides: [volunteer(ana, []), volunteer(ben, []), volunteer(cat, [])],
+}
+
+// The messages that a change calls for, if everyone knew the plan before it.
+fn letters_after(change: fn(edit Plan), today: Day = monday) -> List<Text> {
+  var changed = copy agreed
+  change(edit changed)
+  told = agreed.guides.map(it => briefing_for(agreed, it))
+  updates(changed, told, today).map(it => letter(it, "Jo").replace("\n\n", " ").replace("\n", " "))
+}
+
+test "a guide who cancels is thanked, and each guide of the relay gets their own leg" {
+  written = letters_after(changed => {
+    changed.cancel(ana, Absence { first: saturday, last: saturday })
+    changed.put_session(Session { ..long, cover: :relay(ben, cat, 60) })
+  })
+
+  expect written == [
+    "Hi Ana, Thanks for telling me that you can't make the long run on Saturday, January 16 at 8 am. "
+      + "I've taken you off it. Thank you! Jo",
+    "Hi Ben, Could you guide me on this run? "
+      + "Saturday, January 16, 8 am to 8:36 am: long run, 6 km at 6:00 per km. We'd meet at the pier. "
+      + "It's a relay, and you'd hand over to Cat after 6 km. Thank you! Jo",
+    "Hi Cat, Could you guide me on this run? "
+      + "Saturday, January 16, 8:36 am to 9:30 am: long run, 9 km at 6:00 per km. "
+      + "It's a relay, and you'd take over from Ben, 6 km into the route from the pier. Thank you! Jo",
+  ]
+}
+
+test "a run that has changed is given as it was and as it is" {
+  expect letters_after(it => it.put_session(Session { ..long, day: sunday, surge: 330 })) == [
+    "Hi Ana, I've changed the long run on Saturday, January 16 at 8 am. Does this work instead? "
+      + "Sunday, January 17, 8 am to 9:30 am: long run, 15 km at 6:00 per km, 5:30 at its fastest. "
+      + "We'd meet at the pier. Thank you! Jo",
+  ]
+}
+
+test "a guide who's removed is still told not to come" {
+  expect letters_after(it => it.remove_guide(ana)) == [
+    "Hi Ana, I won't need you for the long run on Saturday, January 16 at 8 am after all. Thank you! Jo",
+  ]
+}
+
+test "nobody is written to about a day that's over, or about nothing" {
+  expect letters_after(it => it.remove_session(long.id), today: saturday).size == 1
+  expect letters_after(it => it.remove_session(long.id), today: sunday).is_empty()
+  expect letters_after(it => it.put_session(long)).is_empty()
+}
