@@ -56,3 +56,11 @@ dialog { width: 40rem; }
   align-items: start;
   gap: 0.9rem 1rem;
 }
+
+.cards {
+  display: grid;
+  grid-template-columns: repeat(auto-fill, minmax(min(var(--card-width, 24rem), 100%), 1fr));
+  align-items: start;
+  gap: 1rem;
+  overflow-wrap: anywhere;
+}

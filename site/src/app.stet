@@ -1,12 +1,15 @@
 // A training calendar for a blind runner and her guides.
 import icons { Icon }
 import widgets/shortcuts
-import ./state/commands { page_shortcuts, perform, session_shortcuts, week_shortcuts }
+import widgets/tabs { Panel, Tabs }
+import ./state/commands { page_shortcuts, perform }
 import ./state/dialogs
+import ./state/screens { Screen }
 import ./state/store
 import ./views/announcer { Announcer }
 import ./views/calendar { Calendar }
 import ./views/keys_dialog { KeysDialog }
+import ./views/messages_screen { MessagesScreen }
 import ./views/offers_dialog { OffersDialog, WhoCanceledDialog }
 import ./views/session_form { SessionForm }
 
@@ -19,12 +22,35 @@ view Page() {
   >
     <header class="masthead dark">
       <h1><Logo/>"Runner and Guide Weeks"</h1>
+      <Tabs
+        id="screens"
+        aria-label="Screens"
+        items={Screen.all}
+        selected={screens.current}
+        on.select={screens.show(value)}
+      >
+        view label(screen) { <TabLabel screen={screen}/> }
+      </Tabs>
       <button on.click={perform(:page(:help))}><Icon name={icons.keyboard}/>"Keys"</button>
     </header>
-    <main><Calendar/></main>
+    <main>
+      <Panel id="screens">
+        match screens.current {
+          :calendar => <Calendar/>
+          :messages => <MessagesScreen/>
+        }
+      </Panel>
+    </main>
     <Announcer/>
     <OpenDialog/>
   </div>
+}
+
+view TabLabel(screen: Screen) {
+  "{screen.title} "
+  if screen == :messages and not store.unsent.is_empty() {
+    <span class="count">"{store.unsent.size}" <span class="sr-only">" to send"</span></span>
+  }
 }
 
 // A running tether: two hand loops and the cord between them.
@@ -48,7 +74,7 @@ view OpenDialog() {
       <OffersDialog run={run} follows_cancellation={follows_cancellation}/>
     }
     :palette => <shortcuts.Palette
-      commands={session_shortcuts + week_shortcuts + page_shortcuts}
+      commands={commands.available}
       on.run={perform(value)}
       on.close={dialogs.close()}
     />

@@ -7,6 +7,7 @@ import ./booking
 import ./cursor
 import ./dialogs
 import ./nudges
+import ./screens
 import ./store
 import ./voice
 
@@ -57,6 +58,12 @@ const spare_keys: List<Shortcut> = [
 ]
 
 pub const calendar_shortcuts = session_shortcuts + week_shortcuts + spare_keys
+
+pub live available = if screens.current == :calendar {
+  session_shortcuts + week_shortcuts + page_shortcuts
+} else {
+  page_shortcuts
+}
 
 fn shortcut(id: Command, label: Str, keys: Str) -> Shortcut {
   shortcuts.Command { id, label, keys }

@@ -5,15 +5,17 @@ import extra/undo { History }
 import ../rules/concerns { concerns_of }
 import ../rules/days { week_of }
 import ../rules/example { example_plan }
+import ../rules/outbox { Briefing, briefing_for, updates }
 import ../rules/plan { Plan }
 import ../words/describe
 import ../words/effects { Sentence, knock_on_effects }
+import ../words/say
 import ./cursor
 import ./dialogs
 import ./today
 import ./voice
 
-data Saved { plan: Plan, is_example: Bool = false }
+data Saved { plan: Plan, told: List<Briefing> = [], signature: Text = "", is_example: Bool = false }
 Saved is Json
 
 // A plan, with where the cursor was in it.
@@ -25,6 +27,8 @@ live slot =
   storage.slot("runner-and-guide-weeks", first_visit(), on.outside_change: forget_old_plan())
 
 pub live current = @slot.value.plan
+pub live signature = @slot.value.signature
+pub live unsent = updates(@current, @slot.value.told, today.now.day)
 live all_concerns = concerns_of(@current)
 pub live open_concerns = @all_concerns.filter(it => not it.is_over(today.now.day))
 
@@ -36,7 +40,8 @@ fn forget_old_plan() {
 
 // The example begins next Monday, so that none of it is in the past.
 fn first_visit() -> Saved {
-  Saved { plan: example_plan(week_of(today.now.day) + 1), is_example: true }
+  sample = example_plan(week_of(today.now.day) + 1)
+  Saved { plan: sample, told: sample.guides.map(it => briefing_for(sample, it)), is_example: true }
 }
 
 // Saves `next`, and says what was done and then each effect of it. The cursor goes to `row`.
@@ -71,11 +76,33 @@ fn revisit(version: Version, word: Str) {
 }
 
 fn show(version: Version, summary: Str) {
-  effects = knock_on_effects(@current, version.plan, week_of(version.row.day))
+  were_waiting = @unsent.map(it => it.guide.id)
+  var effects = knock_on_effects(@current, version.plan, week_of(version.row.day))
   @slot.change(it => it.plan = version.plan)
   cursor.follow(version.row)
+
+  if @unsent.any(it => not were_waiting.has(it.guide.id)) {
+    opening = if @unsent.size == 1 { "A message is" } else { "Messages are" }
+    effects.push(Sentence {
+      text: "{opening} ready for {say.list(@unsent.map(it => it.guide.name))}.",
+    })
+  }
+
   voice.announce([Sentence { text: summary }] + effects)
 }
+
+// Returns what the guide knew before. This is outside the history, since Undo can't unsend a
+// message.
+pub fn record_told(briefing: Briefing) -> Briefing {
+  @slot.change(saved => {
+    earlier = copy (saved.told.first_where(it => it.guide.id == briefing.guide.id)?.duties else [])
+    saved.told.retain(it => it.guide.id != briefing.guide.id)
+    if not briefing.duties.is_empty() { saved.told.push(briefing) }
+    Briefing { ..briefing, duties: earlier }
+  })
+}
+
+pub fn sign_as(name: Str) { @slot.change(it => it.signature = name) }
 
 // Ids are random, since a counter would give the same one out again after an Undo.
 pub fn new_id() -> Int { Random.below(1 << 50) }

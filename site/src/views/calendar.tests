@@ -9,7 +9,8 @@ test "moving a session keeps the focus on it, and announces each effect" {
   expect heard(tab)
     == "Intervals moved to Wednesday, March 10. "
       + "Wednesday's interval session: Priya isn't free for all of it. "
-      + "No recovery day between Wednesday's interval session and Thursday's tempo run. You want 1."
+      + "No recovery day between Wednesday's interval session and Thursday's tempo run. You want 1. "
+      + "A message is ready for Priya."
   expect tab.texts(css(".sentences li")).join(" ") == heard(tab)
   expect focused(tab)
     .ends_with("Priya isn't free for all of it. Too close to another hard session.")
@@ -24,7 +25,9 @@ test "a session that's moved into another week takes her with it" {
   press(tab, "end shift+down")
   expect text_of(tab, "#week-title") == "Week of March 15"
     and focused(tab).starts_with("Easy run, 4 km")
-  expect heard(tab).ends_with("The week of March 8 is now 32 km. The week is now 41.5 km.")
+  expect heard(tab).ends_with(
+    "The week of March 8 is now 32 km. The week is now 41.5 km. A message is ready for Elena."
+  )
   press(tab, "ctrl+z")
   expect text_of(tab, "#week-title") == "Week of March 8"
     and focused(tab).starts_with("Easy run, 4 km")
@@ -42,11 +45,11 @@ test "each key, and its button, makes the change that it names" {
   )
   tab = open_calendar()
   press(tab, key)
-  expect heard(tab) == words
+  expect heard(tab) == "{words} A message is ready for Priya."
   press(tab, "ctrl+z")
   expect heard(tab).starts_with("Undone. Tuesday at 6:30 am: interval session, 7 km, with Priya.")
   tab.click(button)
-  expect heard(tab) == words
+  expect heard(tab) == "{words} A message is ready for Priya."
 }
 
 test "a run can't be shortened to nothing" {

@@ -22,3 +22,5 @@ pub fn heard(tab: BrowserTab) -> Text {
   wait(200ms)
   text_of(tab, "#spoken")
 }
+
+pub fn go_to(tab: BrowserTab, screen: Str) { tab.click(css("[role=tab]", showing: screen)) }

@@ -13,7 +13,8 @@ test "a new session gets the focus, and its effects are announced" {
   tab.click("Save")
   expect heard(tab)
     == "Saved. Friday at 12:15 pm: easy run, 8.5 km, with Tom. "
-      + "Friday's easy run: Tom runs up to 8 km a day, not 8.5. The week is now 44.5 km."
+      + "Friday's easy run: Tom runs up to 8 km a day, not 8.5. The week is now 44.5 km. "
+      + "A message is ready for Tom."
   expect focused(tab).starts_with("Easy run, 8.5 km")
   expect text_of(tab, ".current .date") == "Friday March 12"
 }

@@ -1,0 +1,9 @@
+// Which of the page's tabs is showing.
+pub table Screen | title: Str {
+  calendar       | "Calendar"
+  messages       | "Messages"
+}
+
+pub var current = Screen.calendar
+
+pub fn show(screen: Screen) { @current = screen }

@@ -1,0 +1,7 @@
+.letter {
+  padding: 0.8rem 1rem;
+  border-radius: 1rem 1rem 1rem 0.2rem;
+  background: color-mix(in srgb, var(--primary) 10%, var(--card));
+  line-height: 1.4;
+  white-space: pre-wrap;
+}

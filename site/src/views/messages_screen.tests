@@ -1,0 +1,54 @@
+import test_tabs { css }
+import ./helpers { focused, go_to, heard, open_calendar, press, text_of }
+
+with test_tabs
+
+test "a relay after a cancellation writes to all three guides" {
+  tab = open_calendar()
+  press(tab, "end up c enter")
+  expect heard(tab).ends_with("Messages are ready for Priya, Marcus and Elena.")
+  go_to(tab, "Messages")
+  expect text_of(tab, "[aria-selected=true]") == "Messages 3 to send"
+  expect tab.texts(css("article h3")) == ["To Priya", "To Marcus", "To Elena"]
+
+  tab.type("Sign them as", "Jo & Rex")
+  tab.click("Copy Elena's message")
+  copied = tab.copied() else ""
+  expect copied.contains("Saturday, March 13, 8:44 am to 9:29 am: long run, 7 km at 6:20 per km.")
+  expect copied.ends_with("Thank you!\nJo & Rex")
+
+  email = tab.attribute("Email Marcus", "href") else ""
+  expect email.starts_with("mailto:marcus@example.com?") and email.ends_with("Jo%20%26%20Rex")
+  expect (tab.attribute("Text Priya", "href") else "").starts_with("sms:2025550114?body=Hi%20Priya")
+}
+
+test "a change that's taken back needs no message" {
+  tab = open_calendar()
+  press(tab, "shift+right = shift+left -")
+  go_to(tab, "Messages")
+  expect tab.count(css("article")) == 0 and text_of(tab, ".empty").starts_with("There's nothing")
+}
+
+test "undoing a change that a guide has been told of writes to them again" {
+  tab = open_calendar()
+  press(tab, "t")
+  go_to(tab, "Messages")
+  expect text_of(tab, ".letter").contains("I won't need you")
+  tab.click("Mark as sent to Priya")
+  expect heard(tab) == "Priya's message is marked as sent. 0 left."
+    and focused(tab) == "Messages to send"
+  tab.click("Undo")
+  expect text_of(tab, ".letter").contains("Could you guide me on this run?")
+}
+
+test "a message that's marked as sent by mistake can be brought back" {
+  tab = open_calendar()
+  press(tab, "t")
+  go_to(tab, "Messages")
+  written = text_of(tab, ".letter")
+  tab.click("Mark as sent to Priya")
+  tab.click("Bring back Priya's message")
+  tab.reload()
+  go_to(tab, "Messages")
+  expect text_of(tab, ".letter") == written
+}
