@@ -8,6 +8,8 @@ import ./state/screens { Screen }
 import ./state/store
 import ./views/announcer { Announcer }
 import ./views/calendar { Calendar }
+import ./views/guide_form { AbsenceForm, GuideForm }
+import ./views/guides_screen { GuidesScreen }
 import ./views/keys_dialog { KeysDialog }
 import ./views/messages_screen { MessagesScreen }
 import ./views/offers_dialog { OffersDialog, WhoCanceledDialog }
@@ -37,6 +39,7 @@ view Page() {
       <Panel id="screens">
         match screens.current {
           :calendar => <Calendar/>
+          :guides => <GuidesScreen/>
           :messages => <MessagesScreen/>
         }
       </Panel>
@@ -68,6 +71,8 @@ view OpenDialog() {
   match open {
     :keys => <KeysDialog/>
     :session_form(run) => <SessionForm key={run.id} run={run}/>
+    :guide_form(id) => <GuideForm key={id} id={id}/>
+    :absence_form(person) => <AbsenceForm key={person.id} person={person}/>
     :who_canceled(run) => <WhoCanceledDialog run={run}/>
     :offers(id, follows_cancellation) => {
       run = store.current.session(id) else return

@@ -5,9 +5,9 @@ import ../rules/search { fit_week, wanting_guides }
 import ../rules/session { Session }
 import ../words/describe
 import ../words/offer_words { details }
-import ../words/say
 import ./cursor { Row }
 import ./dialogs
+import ./roster
 import ./store
 import ./today
 import ./voice
@@ -21,9 +21,8 @@ pub fn begin_cancellation(run: Session) {
 }
 
 pub fn cancel(run: Session, id: GuideId) {
-  var next = copy store.current
-  next.cancel(id, Absence { first: run.day, last: run.day })
-  store.commit(next, "{describe.name_of(next, id)} is marked as away on {say.date(run.day)}.")
+  person = store.current.guide(id) else panic("a session names a guide who isn't in the plan")
+  roster.mark_away(person, Absence { first: run.day, last: run.day })
   dialogs.open(:offers(run.id, true))
 }
 

@@ -1,10 +1,13 @@
 // Which dialog is open. There's never more than one.
+import ../rules/guide { Guide, GuideId }
 import ../rules/session { Session, SessionId }
 
 pub type Open =
   | keys
   | palette
   | session_form(Session)
+  | guide_form(GuideId)
+  | absence_form(Guide)
   | who_canceled(Session)
   | offers(id: SessionId, follows_cancellation: Bool)
 

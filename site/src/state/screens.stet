@@ -1,6 +1,7 @@
 // Which of the page's tabs is showing.
 pub table Screen | title: Str {
   calendar       | "Calendar"
+  guides         | "Guides"
   messages       | "Messages"
 }
 

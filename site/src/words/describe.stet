@@ -48,6 +48,18 @@ pub fn who_is_free(plan: Plan, day: Day) -> Text {
   if sentences.is_empty() { "No guide is free." } else { sentences.join(" ") }
 }
 
+pub fn weekly_hours(guide: Guide) -> List<Text> {
+  var sentences = List<Text>()
+  for weekday in 0..7 {
+    hours = guide.hours.filter(it => it.weekday == weekday)
+    if not hours.is_empty() {
+      sentences.push("{say.weekday(weekday)}, {say.spans(hours)}.")
+    }
+  }
+
+  if sentences.is_empty() { ["No free hours yet."] } else { sentences }
+}
+
 pub fn growth(load: Load) -> Text {
   (some(base), some(percent)) = (load.base, load.growth_percent()) else return "the first week"
   before = say.distance(base.total)

@@ -45,7 +45,11 @@ pub fn slot(at: Slot) -> Text { "{day_name(at.day)} at {clock(at.start)}" }
 pub fn week(number: Week) -> Text { "week of {month_and_day(monday_of(number))}" }
 
 pub fn absence(away: Absence) -> Text {
-  if away.first == away.last { date(away.first) } else { "{date(away.first)} to {date(away.last)}" }
+  if away.first == away.last {
+    "on {date(away.first)}"
+  } else {
+    "from {date(away.first)} to {date(away.last)}"
+  }
 }
 
 pub fn list(items: [Text]) -> Text {

@@ -1,0 +1,30 @@
+// Changes to her guides.
+import ../rules/guide { Absence, Guide }
+import ../words/describe
+import ../words/say
+import ./store
+
+// The hours are read back, so that she hears it if "5-8" was taken for the morning.
+pub fn save(person: Guide) {
+  var next = copy store.current
+  next.put_guide(person)
+  store.commit(next, "Saved {person.name}. {describe.weekly_hours(person).join(" ")}")
+}
+
+pub fn remove(person: Guide) {
+  var next = copy store.current
+  next.remove_guide(person.id)
+  store.commit(next, "Removed {person.name}.")
+}
+
+pub fn mark_away(person: Guide, absence: Absence) {
+  var next = copy store.current
+  next.cancel(person.id, absence)
+  store.commit(next, "{person.name} is marked as away {say.absence(absence)}.")
+}
+
+pub fn mark_back(person: Guide, absence: Absence) {
+  var next = copy store.current
+  next.remove_absence(person.id, absence)
+  store.commit(next, "Removed {person.name}'s time away {say.absence(absence)}.")
+}

@@ -1,0 +1,89 @@
+// A card for each guide.
+import icons { Icon }
+import ../rules/guide { Absence, Guide, GuideId }
+import ../rules/outbox { briefing_for }
+import ../state/dialogs
+import ../state/roster
+import ../state/store
+import ../state/today
+import ../words/describe
+import ../words/say
+import ./timeline { hue_of }
+
+pub view GuidesScreen() {
+  <div class="stack">
+    <header class="screen-header">
+      <hgroup>
+        <h2 id="guides-title" tabindex="-1">"Your guides"</h2>
+        <p>
+          "Nobody is suggested for a run beyond the pace, distance and hours that you give here."
+        </p>
+      </hgroup>
+      <button class="primary" on.click={dialogs.open(:guide_form(GuideId(store.new_id())))}>
+        <Icon name={icons.plus}/>"Add a guide"
+      </button>
+    </header>
+    if store.current.guides.is_empty() {
+      <p class="empty">
+        "You have no guides yet. Add one, and their free hours will show in the calendar."
+      </p>
+    }
+    <div class="cards">
+      for person in store.current.guides { <GuideCard person={person}/> }
+    </div>
+  </div>
+}
+
+view GuideCard(person: Guide) {
+  live coming = briefing_for(store.current, person).duties.filter(it => it.day >= today.now.day)
+
+  fn remove() {
+    roster.remove(person)
+    Window.focus("guides-title")
+  }
+
+  <article class="card stack tint-{hue_of(person)}">
+    <h3 id="guide-{Int(person.id)}" tabindex="-1">{person.name}</h3>
+    <dl>
+      <dt>"Limits"</dt>
+      <dd>"Up to {say.distance(person.longest)}, as fast as {say.pace(person.fastest)}."</dd>
+      <dt>"Free"</dt>
+      for line in describe.weekly_hours(person) { <dd>{line}</dd> }
+      <dt>"Coming up"</dt>
+      <dd>
+        "{@coming.size.with_noun("run", "runs")}, {say.distance(@coming.sum(it => it.leg.distance))} in all."
+      </dd>
+    </dl>
+    for absence in person.absences
+        if absence.last >= today.now.day
+        key "{absence.first}-{absence.last}" {
+      <TimeAway person={person} absence={absence}/>
+    }
+    <div class="row">
+      <button aria-label="Edit {person.name}" on.click={dialogs.open(:guide_form(person.id))}>
+        "Edit"
+      </button>
+      <button
+        aria-label="Time away for {person.name}"
+        on.click={dialogs.open(:absence_form(person))}
+      >
+        "Time away"
+      </button>
+      <button aria-label="Remove {person.name}" on.click={remove()}>"Remove"</button>
+    </div>
+  </article>
+}
+
+view TimeAway(person: Guide, absence: Absence) {
+  fn clear() {
+    roster.mark_back(person, absence)
+    Window.focus("guide-{Int(person.id)}")
+  }
+
+  <p class="away">
+    <span>"Away {say.absence(absence)}."</span>
+    <button class="small" aria-label="Clear time away {say.absence(absence)}" on.click={clear()}>
+      "Clear"
+    </button>
+  </p>
+}

@@ -1,0 +1,62 @@
+// A guide as their form holds them, before it's known to make sense.
+import unicode
+import ../rules/guide { Guide, GuideId, Hours }
+import ../rules/plan { Plan }
+import ./entry { Mistake }
+import ./say
+
+// `hours` has an entry for each weekday.
+pub data GuideDraft {
+  id: GuideId,
+  name: Text = "",
+  contact: Text = "",
+  fastest: Text = "",
+  longest: Text = "",
+  hours: List<Text> = List.filled(7, ""),
+}
+
+// It's blank if the plan has no such guide yet.
+pub fn GuideDraft.new(plan: Plan, id: GuideId) -> GuideDraft {
+  person = plan.guide(id) else return GuideDraft { id }
+  GuideDraft {
+    id,
+    name: person.name,
+    contact: person.contact,
+    fastest: say.minutes_and_seconds(person.fastest),
+    longest: say.kilometers(person.longest),
+    hours: List.filled_by(
+      7,
+      weekday => say.spans(person.hours.filter(it => it.weekday == weekday)),
+    ),
+  }
+}
+
+pub fn GuideDraft.finish(self, plan: Plan) -> Guide {
+  name = unicode.trim(@name)
+  if name.is_empty() { fail Mistake("name", "Give the guide a name.") }
+
+  // Announcements have only the name to tell guides apart by.
+  if plan.guides.any(it => it.id != @id and unicode.name_key(it.name) == unicode.name_key(name)) {
+    fail Mistake("name", "Another guide has that name. Add a surname or an initial.")
+  }
+
+  Guide {
+    id: @id,
+    name,
+    contact: @contact.trim(),
+    fastest: entry.pace(@fastest) else fail Mistake("fastest", entry.pace_advice),
+    longest: entry.distance(@longest) else fail Mistake("longest", entry.distance_advice),
+    hours: @free_hours(),
+    absences: plan.guide(@id)?.absences else [],
+  }
+}
+
+fn GuideDraft.free_hours(self) -> List<Hours> {
+  advice = "Give hours such as 7-9, 9am-5pm or 17:30-20:00, or leave it empty."
+  var found = List<Hours>()
+  for weekday, text in @hours {
+    found.append(entry.free_hours(text, weekday) else fail Mistake("hours-{weekday}", advice))
+  }
+
+  found
+}
