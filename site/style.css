@@ -34,8 +34,12 @@ h3 { font-size: 1.15rem; }
   gap: 0.75rem;
 }
 
-/* A button that shows its key. */
-.keyed { justify-content: space-between; gap: 0.3rem; padding-inline: 0.55rem; font-size: 0.88rem; }
+.button-grid { display: grid; grid-template-columns: repeat(auto-fit, minmax(9rem, 1fr)); gap: 0.35rem; }
+
+.problem, .all-clear { display: flex; gap: 0.35rem; font-size: 0.9rem; font-weight: 600; line-height: 1.35; }
+.problem svg, .all-clear svg { flex: none; margin-top: 0.1em; }
+.problem { color: var(--worse); }
+.all-clear { color: var(--better); }
 
 /* Each guide has a color, which is always shown with their name. */
 .tint-0 { --tint: light-dark(#ffd9a0, #6b4410); }

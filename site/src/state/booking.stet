@@ -30,10 +30,7 @@ pub fn accept(suggestion: Offer) {
   dialogs.close()
   run = suggestion.session
   summary = details(store.current, suggestion).join(" ")
-  store.commit(suggestion.applied_to(store.current), summary, row: Row {
-    day: run.day,
-    session: run,
-  })
+  store.commit(suggestion.applied_to(store.current), summary, row: Row.of(run))
 
   cursor.focus()
 }

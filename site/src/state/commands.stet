@@ -2,6 +2,7 @@
 // these tables, so they can't disagree.
 import widgets/shortcuts
 import ../rules/session { Session, SessionId }
+import ../words/describe
 import ../words/session_draft { new_session }
 import ./booking
 import ./cursor
@@ -10,10 +11,12 @@ import ./nudges
 import ./screens
 import ./store
 import ./voice
+import ./week_tools
 
 pub table SessionCommand | label: Str                              | keys: Str {
   find_guide             | "Find a guide, a relay or a swap"       | "g"
   guide_canceled         | "My guide canceled"                     | "c"
+  read_out               | "Read the session's details"            | "d"
   open                   | "Edit the session"                      | "e"
   day_earlier            | "Move a day earlier"                    | "shift+up"
   day_later              | "Move a day later"                      | "shift+down"
@@ -27,9 +30,12 @@ pub table SessionCommand | label: Str                              | keys: Str {
   delete                 | "Delete the session"                    | "delete"
 }
 
-pub table WeekCommand | label: Str                         | keys: Str {
-  add                 | "Add a session"                    | "n"
-  fit                 | "Find guides for all of this week" | "a"
+pub table WeekCommand | label: Str                           | keys: Str {
+  add                 | "Add a session"                      | "n"
+  fit                 | "Find guides for all of this week"   | "a"
+  find_problem        | "Go to the next week with a problem" | "p"
+  read_out            | "Read the whole week"                | "w"
+  repeat              | "Copy this week into the next"       | "r"
 }
 
 pub table PageCommand | label: Str               | keys: Str {
@@ -41,6 +47,14 @@ pub table PageCommand | label: Str               | keys: Str {
 
 pub type Command = session(SessionCommand) | week(WeekCommand) | page(PageCommand)
 pub type Shortcut = shortcuts.Command<Command>
+
+pub fn Command.keys(self) -> Text {
+  match self {
+    :session(command) => command.keys
+    :week(command) => command.keys
+    :page(command) => command.keys
+  }
+}
 
 pub const session_shortcuts: List<Shortcut> =
   SessionCommand.all.map(it => shortcut(:session(it), it.label, it.keys))
@@ -79,6 +93,9 @@ pub fn perform(command: Command) {
       :session_form(new_session(store.current, SessionId(store.new_id()), cursor.row.day))
     )
     :week(:fit) => booking.fit_this_week()
+    :week(:find_problem) => week_tools.find_problem()
+    :week(:read_out) => week_tools.read_week()
+    :week(:repeat) => week_tools.repeat_week()
     :page(:undo) => store.undo_change()
     :page(:redo) => store.redo_change()
     :page(:palette) => dialogs.open(:palette)
@@ -90,6 +107,7 @@ fn perform_on(run: Session, command: SessionCommand) {
   match command {
     :find_guide => dialogs.open(:offers(run.id, false))
     :guide_canceled => booking.begin_cancellation(run)
+    :read_out => voice.tell(describe.session_facts(store.current, run).join(" "))
     :open => dialogs.open(:session_form(run))
     :day_earlier => nudges.move_by_days(run, -1)
     :day_later => nudges.move_by_days(run, 1)

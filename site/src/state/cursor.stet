@@ -7,6 +7,8 @@ import ./today
 // The calendar has a row for each session, and one for each rest day.
 pub data Row { day: Day, session: Session? = none }
 
+pub fn Row.of(run: Session) -> Row { Row { day: run.day, session: run } }
+
 pub fn Row.id(self) -> HtmlName {
   if @session is some(run) { "session-{Int(run.id)}" } else { "rest-{@day}" }
 }
@@ -27,13 +29,11 @@ fn opening_day() -> Day {
 
 fn rows_on(day: Day) -> List<Row> {
   sessions = store.current.sessions_on(day)
-  if sessions.is_empty() { [Row { day }] } else { sessions.map(it => Row { day, session: it }) }
+  if sessions.is_empty() { [Row { day }] } else { sessions.map(it => Row.of(it)) }
 }
 
 fn find_row(id: SessionId?, day: Day) -> Row {
-  if id is some(wanted) and store.current.session(wanted) is some(run) {
-    return Row { day: run.day, session: run }
-  }
+  if id is some(wanted) and store.current.session(wanted) is some(run) { return Row.of(run) }
 
   rows_on(day)[0]
 }

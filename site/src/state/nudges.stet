@@ -11,7 +11,7 @@ import ./voice
 pub fn save(run: Session, summary: Str) {
   var next = copy store.current
   next.put_session(run)
-  store.commit(next, summary, row: Row { day: run.day, session: run })
+  store.commit(next, summary, row: Row.of(run))
 }
 
 pub fn move_by_days(run: Session, days: Int) {

@@ -5,10 +5,12 @@ import ../state/commands { calendar_shortcuts, perform }
 import ../state/cursor
 import ../state/store
 import ../state/today
+import ../state/week_tools
 import ../words/describe
 import ../words/say
 import ./session_panel { SessionPanel }
 import ./week_grid { WeekGrid }
+import ./week_panel { WeekPanel }
 
 // Single keys work only while the focus is in here, so a stray one elsewhere changes nothing.
 pub view Calendar() {
@@ -24,6 +26,7 @@ pub view Calendar() {
     </div>
     <div class="stack">
       <SessionPanel/>
+      <WeekPanel/>
     </div>
   </div>
 }
@@ -38,12 +41,12 @@ view WeekHeader() {
       <button
         class="icon"
         aria-label="Previous week"
-        on.click={cursor.select_day(cursor.row.day - 7)}
+        on.click={week_tools.turn_to(cursor.row.day - 7)}
       >
         <Icon name={icons.chevron_left}/>
       </button>
-      <button on.click={cursor.select_day(today.now.day)}>"Today"</button>
-      <button class="icon" aria-label="Next week" on.click={cursor.select_day(cursor.row.day + 7)}>
+      <button on.click={week_tools.turn_to(today.now.day)}>"Today"</button>
+      <button class="icon" aria-label="Next week" on.click={week_tools.turn_to(cursor.row.day + 7)}>
         <Icon name={icons.chevron_right}/>
       </button>
       <button on.click={perform(:week(:add))}><Icon name={icons.plus}/>"Add session"</button>

@@ -1,12 +1,11 @@
 // The session at the cursor, with a button for each key. A phone's screen reader has no keys to
 // press.
-import widgets/shortcuts { KeyCaps }
 import ../rules/session { Session }
-import ../state/commands { SessionCommand, perform }
 import ../state/cursor
 import ../state/store
 import ../words/describe
 import ../words/say
+import ./keyed_button { KeyedButton }
 
 pub view SessionPanel() {
   <section class="card stack" aria-labelledby="panel-title">
@@ -19,47 +18,34 @@ pub view SessionPanel() {
         <p>{say.date(cursor.row.day)}</p>
       </hgroup>
     }
+    <button class="back" on.click={cursor.focus()}>"Back to the week"</button>
   </section>
 }
 
 view Facts(run: Session) {
   <hgroup class="facts">
     <h3 id="panel-title" tabindex="-1">"{run.kind.title}, {say.distance(run.distance)}"</h3>
-    <p>"{say.day_name(run.day)}, {say.span(run.start, run.end())}"</p>
-    <p>{describe.effort(run)}</p>
-    <p>
-      {say.capitalized(describe.cover(store.current, run))}
-      if run.cover != :treadmill and not run.meeting_place.is_empty() {
-        ", from {run.meeting_place}"
-      }
-    </p>
+    for fact in describe.session_facts(store.current, run) { <p>{fact}</p> }
   </hgroup>
 }
 
 view Controls(run: Session) {
-  <div class="controls">
-    <Control command={:find_guide} text="Find a guide" class="primary"/>
-    <Control command={:guide_canceled} text="Guide canceled"/>
-    <Control command={:day_earlier} text="Day earlier"/>
-    <Control command={:day_later} text="Day later"/>
-    <Control command={:start_earlier} text="Start earlier"/>
-    <Control command={:start_later} text="Start later"/>
-    <Control command={:shorter} text="Shorter"/>
-    <Control command={:longer} text="Longer"/>
-    <Control command={:slower} text="Slower"/>
-    <Control command={:faster} text="Faster"/>
-    <Control
-      command={:switch_place}
+  <div class="button-grid">
+    <KeyedButton command={:session(:find_guide)} text="Find a guide" class="primary"/>
+    <KeyedButton command={:session(:guide_canceled)} text="Guide canceled"/>
+    <KeyedButton command={:session(:day_earlier)} text="Day earlier"/>
+    <KeyedButton command={:session(:day_later)} text="Day later"/>
+    <KeyedButton command={:session(:start_earlier)} text="Start earlier"/>
+    <KeyedButton command={:session(:start_later)} text="Start later"/>
+    <KeyedButton command={:session(:shorter)} text="Shorter"/>
+    <KeyedButton command={:session(:longer)} text="Longer"/>
+    <KeyedButton command={:session(:slower)} text="Slower"/>
+    <KeyedButton command={:session(:faster)} text="Faster"/>
+    <KeyedButton
+      command={:session(:switch_place)}
       text={if run.cover == :treadmill { "Go outdoors" } else { "Use treadmill" }}
     />
-    <Control command={:open} text="Edit"/>
-    <Control command={:delete} text="Delete"/>
+    <KeyedButton command={:session(:open)} text="Edit"/>
+    <KeyedButton command={:session(:delete)} text="Delete"/>
   </div>
-}
-
-view Control(command: SessionCommand, text: Str, ...button) {
-  <button class="keyed" on.click={perform(:session(command))} ...>
-    {text}
-    <span class="wide-only" aria-hidden="true"><KeyCaps keys={command.keys}/></span>
-  </button>
 }

@@ -47,14 +47,7 @@
 .title { display: flex; flex-wrap: wrap; align-items: center; column-gap: 0.5rem; }
 .detail { color: var(--muted-foreground); font-size: 0.9rem; }
 
-.problem {
-  display: flex;
-  align-items: center;
-  gap: 0.3rem;
-  color: var(--worse);
-  font-size: 0.9rem;
-  font-weight: 600;
-}
+.hint { color: var(--muted-foreground); font-size: 0.88rem; }
 
 @container (width < 40rem) {
   .day { grid-template-columns: minmax(0, 1fr); padding-inline: 0.6rem; }

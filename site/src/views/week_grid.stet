@@ -14,6 +14,12 @@ fn open_row() {
   perform(if cursor.row.session is none { :week(:add) } else { :session(:open) })
 }
 
+// On a narrow screen the session's buttons are below the whole week, so a tap goes straight to
+// them.
+fn reveal_panel() {
+  if Window.matches_media("(width < 66rem)") { Window.focus("panel-title") }
+}
+
 fn navigate(key: KeyEvent) {
   if key.shift or key.ctrl or key.alt or key.meta { return }
 
@@ -37,6 +43,7 @@ pub view WeekGrid() {
     class="week"
     role="grid"
     aria-labelledby="week-title"
+    aria-describedby="grid-hint"
     on.keydown={navigate(event)}
     on.keydown.enter.prevent={open_row()}
   >
@@ -47,6 +54,12 @@ pub view WeekGrid() {
     </div>
     for row in cursor.rows key "{row.id()}" { <DayRow row={row}/> }
   </div>
+  <p class="hint">
+    <span id="grid-hint" class="wide-only">
+      "Up and Down choose a session, Shift with an arrow moves it, and question mark lists the keys. "
+    </span>
+    "Each named bar is a guide's free time, and the upright band is your run."
+  </p>
 }
 
 view DayRow(row: Row) {
@@ -64,7 +77,13 @@ view DayRow(row: Row) {
       <span>{say.month_and_day(row.day)}</span>
       if row.day == today.now.day { <span class="today">" Today"</span> }
     </div>
-    <div class="entry" role="gridcell" id={row.id()} tabindex={if @is_current { 0 } else { -1 }}>
+    <div
+      class="entry"
+      role="gridcell"
+      id={row.id()}
+      on.click={reveal_panel()}
+      tabindex={if @is_current { 0 } else { -1 }}
+    >
       if row.session is some(run) {
         <SessionSummary run={run}/>
       } else {

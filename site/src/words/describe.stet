@@ -28,13 +28,18 @@ pub fn cover(plan: Plan, session: Session) -> Text {
   }
 }
 
-pub fn effort(session: Session) -> Text {
-  if session.top_pace() == session.pace { return say.pace(session.pace) }
-  "{say.pace(session.pace)}, {say.minutes_and_seconds(session.top_pace())} at its fastest"
-}
-
 pub fn session_in_brief(plan: Plan, session: Session) -> Text {
   "{say.slot(session.slot())}: {session.kind.noun}, {say.distance(session.distance)}, {cover(plan, session)}."
+}
+
+pub fn session_facts(plan: Plan, session: Session) -> List<Text> {
+  has_place = session.cover != :treadmill and not session.meeting_place.is_empty()
+  place = if has_place { ", from {session.meeting_place}" } else { "" }
+  [
+    "{say.day_name(session.day)}, {say.span(session.start, session.end())}.",
+    "{say.effort(session.pace, session.top_pace())}.",
+    "{say.capitalized(cover(plan, session))}{place}.",
+  ]
 }
 
 pub fn who_is_free(plan: Plan, day: Day) -> Text {

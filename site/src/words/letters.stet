@@ -29,14 +29,9 @@ pub fn letter(update: Update, signature: Str) -> Text {
 }
 
 fn details(duty: Duty) -> Text {
-  surge = if duty.top_pace == duty.pace {
-    ""
-  } else {
-    ", {say.minutes_and_seconds(duty.top_pace)} at its fastest"
-  }
-
+  work = "{say.distance(duty.leg.distance)} at {say.effort(duty.pace, duty.top_pace)}"
   when = "{say.date(duty.day)}, {say.span(duty.leg.from, duty.leg.to)}"
-  "{when}: {duty.kind.noun}, {say.distance(duty.leg.distance)} at {say.pace(duty.pace)}{surge}.{meeting(duty)}"
+  "{when}: {duty.kind.noun}, {work}.{meeting(duty)}"
 }
 
 fn meeting(duty: Duty) -> Text {

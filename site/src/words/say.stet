@@ -21,6 +21,11 @@ pub fn minutes_and_seconds(seconds: Pace) -> Text { "{seconds / 60}:{(seconds % 
 
 pub fn pace(seconds: Pace) -> Text { "{minutes_and_seconds(seconds)} per km" }
 
+pub fn effort(average: Pace, top: Pace) -> Text {
+  if top == average { return pace(average) }
+  "{pace(average)}, {minutes_and_seconds(top)} at its fastest"
+}
+
 pub fn clock(minutes: Int) -> Text {
   (hour, minute) = (minutes % minutes_per_day / 60, minutes % 60)
   on_dial = (hour + 11) % 12 + 1

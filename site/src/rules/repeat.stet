@@ -1,0 +1,14 @@
+// Copies a session into the next week.
+import ./days { Day }
+import ./fit { has_fitting_guides, is_covered }
+import ./plan { Plan }
+import ./session { Session, SessionId }
+
+// Carrying a guide over amounts to suggesting them, so they're kept only if they still fit. Returns
+// none at the end of the calendar.
+pub fn a_week_later(plan: Plan, session: Session, id: SessionId) -> Session? {
+  claim if result is some(next) { has_fitting_guides(plan, next) }
+
+  next = Session { ..session, id, day: try Day.of(session.day + 7) }
+  if is_covered(plan, next) { next } else { Session { ..next, cover: :unguided } }
+}

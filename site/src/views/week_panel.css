@@ -1,0 +1,1 @@
+ul { display: grid; gap: 0.3rem; padding: 0; }
