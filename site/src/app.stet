@@ -7,10 +7,12 @@ import ./state/dialogs
 import ./state/screens { Screen }
 import ./state/store
 import ./views/announcer { Announcer }
+import ./views/build_up_screen { BuildUpScreen }
 import ./views/calendar { Calendar }
 import ./views/guide_form { AbsenceForm, GuideForm }
 import ./views/guides_screen { GuidesScreen }
 import ./views/keys_dialog { KeysDialog }
+import ./views/limits_form { LimitsForm }
 import ./views/messages_screen { MessagesScreen }
 import ./views/offers_dialog { OffersDialog, WhoCanceledDialog }
 import ./views/session_form { SessionForm }
@@ -40,6 +42,7 @@ view Page() {
         match screens.current {
           :calendar => <Calendar/>
           :guides => <GuidesScreen/>
+          :build_up => <BuildUpScreen/>
           :messages => <MessagesScreen/>
         }
       </Panel>
@@ -71,6 +74,7 @@ view OpenDialog() {
   match open {
     :keys => <KeysDialog/>
     :session_form(run) => <SessionForm key={run.id} run={run}/>
+    :limits_form => <LimitsForm/>
     :guide_form(id) => <GuideForm key={id} id={id}/>
     :absence_form(person) => <AbsenceForm key={person.id} person={person}/>
     :who_canceled(run) => <WhoCanceledDialog run={run}/>

@@ -6,6 +6,7 @@ pub type Open =
   | keys
   | palette
   | session_form(Session)
+  | limits_form
   | guide_form(GuideId)
   | absence_form(Guide)
   | who_canceled(Session)

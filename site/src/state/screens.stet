@@ -2,6 +2,7 @@
 pub table Screen | title: Str {
   calendar       | "Calendar"
   guides         | "Guides"
+  build_up       | "Build-up"
   messages       | "Messages"
 }
 
