@@ -33,3 +33,6 @@ h1 svg { flex: none; width: 2.4rem; fill: none; stroke: var(--vest); stroke-widt
 }
 
 .count { padding-inline: 0.45rem; border-radius: 1rem; background: white; color: var(--night); font-weight: 700; }
+
+.skip { position: absolute; z-index: 1; background: var(--vest); color: var(--night); }
+.skip:not(:focus) { clip-path: inset(50%); }

@@ -1,8 +1,10 @@
 // A training calendar for a blind runner and her guides.
 import icons { Icon }
+import widgets/dialog { ConfirmDialog }
 import widgets/shortcuts
 import widgets/tabs { Panel, Tabs }
 import ./state/commands { page_shortcuts, perform }
+import ./state/cursor
 import ./state/dialogs
 import ./state/screens { Screen }
 import ./state/store
@@ -14,8 +16,14 @@ import ./views/guides_screen { GuidesScreen }
 import ./views/keys_dialog { KeysDialog }
 import ./views/limits_form { LimitsForm }
 import ./views/messages_screen { MessagesScreen }
+import ./views/notices { BackupControls, StorageTrouble, Welcome }
 import ./views/offers_dialog { OffersDialog, WhoCanceledDialog }
 import ./views/session_form { SessionForm }
+
+fn skip_to_week() {
+  screens.show(:calendar)
+  cursor.focus()
+}
 
 view Page() {
   var listener = shortcuts.Listener()
@@ -25,6 +33,7 @@ view Page() {
     on.keydown={if @listener.press(event, page_shortcuts) is some(command) { perform(command) }}
   >
     <header class="masthead dark">
+      <button class="skip" on.click={skip_to_week()}>"Skip to the week"</button>
       <h1><Logo/>"Runner and Guide Weeks"</h1>
       <Tabs
         id="screens"
@@ -38,17 +47,23 @@ view Page() {
       <button on.click={perform(:page(:help))}><Icon name={icons.keyboard}/>"Keys"</button>
     </header>
     <main>
+      <StorageTrouble/>
       <Panel id="screens">
         match screens.current {
-          :calendar => <Calendar/>
+          :calendar => {
+            <Welcome/>
+            <Calendar/>
+          }
           :guides => <GuidesScreen/>
           :build_up => <BuildUpScreen/>
           :messages => <MessagesScreen/>
         }
       </Panel>
     </main>
+    <BackupControls/>
     <Announcer/>
     <OpenDialog/>
+    <ConfirmDialog/>
   </div>
 }
 

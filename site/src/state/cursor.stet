@@ -42,6 +42,8 @@ pub fn select(target: Row) { (@chosen_day, @chosen_id) = (target.day, target.ses
 
 pub fn select_day(day: Int) { select(rows_on(Day.of(day) else return)[0]) }
 
+pub fn rewind() { select_day(opening_day()) }
+
 // Goes a row up or down, and on into the next week at either end.
 pub fn step(change: Int) {
   at = @rows.find(@row) else panic("the cursor isn't in its own week")

@@ -1,5 +1,4 @@
 // Her plan, which is saved in the browser. Every change to it is announced, and can be undone.
-import json { Json }
 import storage
 import extra/undo { History }
 import ../rules/concerns { concerns_of }
@@ -7,6 +6,7 @@ import ../rules/days { week_of }
 import ../rules/example { example_plan }
 import ../rules/outbox { Briefing, briefing_for, updates }
 import ../rules/plan { Plan }
+import ../rules/saved { Saved, read_saved }
 import ../words/describe
 import ../words/effects { Sentence, knock_on_effects }
 import ../words/say
@@ -15,17 +15,20 @@ import ./dialogs
 import ./today
 import ./voice
 
-data Saved { plan: Plan, told: List<Briefing> = [], signature: Text = "", is_example: Bool = false }
-Saved is Json
-
 // A plan, with where the cursor was in it.
 data Version { plan: Plan, row: cursor.Row }
 
 var history = History<Version>.new(max_steps: 200)
 
-live slot =
-  storage.slot("runner-and-guide-weeks", first_visit(), on.outside_change: forget_old_plan())
+live slot = storage.slot(
+  "runner-and-guide-weeks",
+  first_visit(),
+  from_text: read_saved,
+  on.outside_change: forget_old_plan(),
+)
 
+pub live everything = @slot.value
+pub live is_unreadable = @slot.is_unreadable
 pub live current = @slot.value.plan
 pub live signature = @slot.value.signature
 pub live unsent = updates(@current, @slot.value.told, today.now.day)
@@ -100,6 +103,12 @@ pub fn record_told(briefing: Briefing) -> Briefing {
     if not briefing.duties.is_empty() { saved.told.push(briefing) }
     Briefing { ..briefing, duties: earlier }
   })
+}
+
+pub fn replace_everything(next: Saved) {
+  @slot.set(next)
+  @history.clear()
+  cursor.rewind()
 }
 
 pub fn sign_as(name: Str) { @slot.change(it => it.signature = name) }

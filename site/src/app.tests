@@ -1,0 +1,106 @@
+import random
+import test_tabs { css, open_blank_tab, open_tab, role }
+import ./views/helpers { focused, go_to, heard, open_calendar, press, text_of }
+
+with test_tabs
+
+test "the first Tab skips to the week, and the welcome leads to a long run" {
+  tab = open_tab("/")
+  press(tab, "tab enter")
+  expect focused(tab).starts_with("Intervals")
+  tab.click("Try it on a long run")
+  expect focused(tab).starts_with("Long run, 14 km")
+}
+
+test "her own plan starts empty, with no messages for the example's guides" {
+  tab = open_calendar()
+  press(tab, "t")
+  tab.click("Start my own plan")
+  tab.click("Clear it")
+  expect heard(tab).starts_with("Your plan is empty.") and focused(tab) == "Your guides"
+  press(tab, "ctrl+z")
+  expect text_of(tab, ".empty").starts_with("You have no guides yet.")
+  go_to(tab, "Messages")
+  expect text_of(tab, ".empty").starts_with("There's nothing to send.")
+  go_to(tab, "Build-up")
+  expect tab.is_disabled("Play as a tune")
+  go_to(tab, "Calendar")
+  expect text_of(tab, "#week-title") == "Week of March 1"
+    and not tab.is_visible("Start my own plan")
+}
+
+test "a backup brings back the plan and its unsent messages, and another file does nothing" {
+  tab = open_calendar()
+  press(tab, "=")
+  tab.click("Download a backup")
+  tab.add_file("plan.json", "application/json", tab.downloads()[0].body)
+  tab.add_file("other.json", "application/json", "[]".bytes)
+  tab.click("Clear the plan")
+  tab.click("Clear it")
+
+  tab.type("Restore a backup", "other.json")
+  expect heard(tab).starts_with("That file isn't a backup")
+  tab.type("Restore a backup", "plan.json")
+  press(tab, "escape")
+  expect tab.count(css("article")) == 0
+  tab.type("Restore a backup", "plan.json")
+  tab.click("Replace it")
+  expect heard(tab) == "Restored 38 sessions." and text_of(tab, ".count") == "1 to send"
+  go_to(tab, "Calendar")
+  expect text_of(tab, "#panel-title") == "Intervals, 7.5 km"
+}
+
+test "she's told if what was saved can't be read" {
+  tab = open_tab("/")
+  tab.store(:local, "runner-and-guide-weeks", "garbled")
+  tab.reload()
+  expect text_of(tab, "main [role=alert]").starts_with("Your saved plan couldn't be read")
+}
+
+test "today is the day on her own clock" {
+  tab = open_blank_tab()
+  tab.set_time_zone("Pacific/Honolulu")
+  tab.visit("/")
+  tab.click("Today")
+  expect text_of(tab, ".current .date") == "Sunday February 28 Today"
+}
+
+test "a command can be found by its name" {
+  tab = open_calendar()
+  press(tab, "ctrl+k")
+  tab.type(css("dialog input"), "guide canceled")
+  press(tab, "enter")
+  expect tab.is_visible(role(:dialog, "Choices for Tuesday's interval session"))
+}
+
+test "every screen fits a small phone, where a tap on a session goes to its buttons" {
+  tab = open_tab("/")
+  tab.resize(320, 640)
+  for screen in ["Guides", "Build-up", "Messages", "Calendar"] {
+    go_to(tab, screen)
+    expect not tab.overflows_horizontally(css("html"))
+  }
+
+  tab.click(css(".entry", showing: "Long run"))
+  expect focused(tab) == "Long run, 14 km"
+  tab.click("Back to the week")
+  expect focused(tab).ends_with("with Marcus.")
+}
+
+test "no run of keys makes the page panic or lose the focus" {
+  set_time_limit(120s)
+  keys = "up down pagedown shift+up shift+down shift+left shift+right = - f t delete g c c a p r n enter enter escape ctrl+z ctrl+shift+z".split(
+    ' '
+  ).list()
+  var dice = random.new(each(0..4))
+  tab = open_calendar()
+  for _ in 0..120 {
+    tab.press(keys[dice.below(keys.size)])
+    expect tab.count(css(".current .entry:focus, dialog :focus")) == 1
+  }
+}
+
+test "random clicks and typing don't break it" {
+  set_time_limit(120s)
+  open_tab("/").run_random_steps(80)
+}

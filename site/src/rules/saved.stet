@@ -1,0 +1,27 @@
+// What's kept in the browser, and in a backup file.
+import json { Json }
+import ./outbox { Briefing }
+import ./plan { Plan }
+
+pub data Saved {
+  plan: Plan,
+  told: List<Briefing> = [],
+  signature: Text = "",
+  is_example: Bool = false,
+}
+
+Saved is Json
+
+// The text may have been edited by hand, so this also checks what the types can't.
+pub fn read_saved(text: Str) -> Saved? {
+  found = try json.try_decode<Saved>(text)
+  if has_sound_ids(found.plan) { found } else { none }
+}
+
+fn has_sound_ids(plan: Plan) -> Bool {
+  sessions = Set.of(plan.sessions.map(it => it.id))
+  guides = Set.of(plan.guides.map(it => it.id))
+  sessions.size == plan.sessions.size
+    and guides.size == plan.guides.size
+    and plan.sessions.all(session => session.guides().all(id => guides.has(id)))
+}

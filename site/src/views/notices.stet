@@ -1,0 +1,60 @@
+// What surrounds the screens: a welcome, any trouble with storage, and the backup controls.
+import ../state/backup
+import ../state/cursor { Row }
+import ../state/store
+import ../state/today
+import ../state/voice
+
+fn try_a_long_run() {
+  run = store.current.sessions.first_where(
+    it => it.kind == :long and not it.guides().is_empty() and not it.has_begun(today.now)
+  ) else return voice.tell("There's no guided long run to come.")
+
+  cursor.select(Row.of(run))
+  cursor.focus()
+  voice.tell(
+    "Press C if your guide cancels. Shift with Up moves this run a day earlier, and Plus stretches it."
+  )
+}
+
+pub view Welcome() {
+  if not store.everything.is_example { return }
+  <section class="welcome" aria-label="Welcome">
+    <p>
+      <strong>"This is an example: "</strong>
+      "eight weeks to a half marathon, fitted to four guides' time and pace."
+    </p>
+    <div class="row">
+      <button class="wide-only" on.click={try_a_long_run()}>"Try it on a long run"</button>
+      <button on.click={backup.start_afresh()}>"Start my own plan"</button>
+    </div>
+  </section>
+}
+
+pub view StorageTrouble() {
+  if store.is_unreadable {
+    <p class="alert danger" role="alert">
+      "Your saved plan couldn't be read, so this is the example. You can restore a backup at the foot of the page."
+    </p>
+  }
+}
+
+pub view BackupControls() {
+  <footer>
+    <h2>"Your plan is kept only in this browser"</h2>
+    <div class="row">
+      <button on.click={backup.download()}>"Download a backup"</button>
+      <button on.click={backup.start_afresh()}>"Clear the plan"</button>
+      <label>
+        "Restore a backup"
+        <input
+          type="file"
+          id="backup-file"
+          accept=".json"
+          key={backup.files_read}
+          on.change={for file in event.files { backup.restore(file) }}
+        />
+      </label>
+    </div>
+  </footer>
+}
