@@ -67,6 +67,7 @@ pub const page_shortcuts: List<Shortcut> =
 
 // Plus needs Shift on many keyboards, and the key that a Mac calls Delete is Backspace.
 const spare_keys: List<Shortcut> = [
+  shortcut(:session(:longer), "", "shift+plus"),
   shortcut(:session(:longer), "", "="),
   shortcut(:session(:delete), "", "backspace"),
 ]

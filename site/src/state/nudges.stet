@@ -6,6 +6,7 @@ import ../words/describe
 import ../words/say
 import ./cursor { Row }
 import ./store
+import ./today
 import ./voice
 
 pub fn save(run: Session, summary: Str) {
@@ -16,7 +17,8 @@ pub fn save(run: Session, summary: Str) {
 
 pub fn move_by_days(run: Session, days: Int) {
   day = Day.of(run.day + days) else return voice.tell("The calendar ends there.")
-  save(Session { ..run, day }, "{run.kind.title} moved to {say.date(day)}.")
+  warning = if day < today.now.day { ", which is in the past" } else { "" }
+  save(Session { ..run, day }, "{run.kind.title} moved to {say.date(day)}{warning}.")
 }
 
 pub fn move_by_minutes(run: Session, minutes: Int) {

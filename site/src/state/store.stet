@@ -80,7 +80,7 @@ fn revisit(version: Version, word: Str) {
 
 fn show(version: Version, summary: Str) {
   were_waiting = @unsent.map(it => it.guide.id)
-  var effects = knock_on_effects(@current, version.plan, week_of(version.row.day))
+  var effects = knock_on_effects(@current, version.plan, week_of(version.row.day), today.now.day)
   @slot.change(it => it.plan = version.plan)
   cursor.follow(version.row)
 

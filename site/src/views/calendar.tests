@@ -38,6 +38,7 @@ test "each key, and its button, makes the change that it names" {
     ("shift+left", "Start earlier", "Now 6:15 am to 6:56 am."),
     ("shift+right", "Start later", "Now 6:45 am to 7:26 am."),
     ("=", "Longer", "Now 7.5 km, ending at 7:14 am. The week is now 36.5 km."),
+    ("+", "Longer", "Now 7.5 km, ending at 7:14 am. The week is now 36.5 km."),
     ("-", "Shorter", "Now 6.5 km, ending at 7:08 am. The week is now 35.5 km."),
     ("f", "Faster", "Now 5:40 per km, ending at 7:10 am."),
     ("s", "Slower", "Now 5:50 per km, ending at 7:11 am."),
@@ -88,4 +89,11 @@ test "the list of keys opens, and gives the focus back" {
   expect tab.has_text(role(:dialog), "Move a day earlier")
   press(tab, "t escape")
   expect focused(tab).ends_with("with Priya.")
+}
+
+test "she's told when a run is moved into the past" {
+  tab = open_calendar()
+  for _ in 0..9 { press(tab, "shift+up") }
+  expect heard(tab).starts_with("Intervals moved to Sunday, February 28, which is in the past.")
+  expect not heard(tab).contains("covered")
 }

@@ -1,7 +1,7 @@
 // The knock-on effects of a change. They're found by comparing the plan before and after, so no way
 // of changing it, Undo included, can forget to mention one.
 import ../rules/concerns { Concern, concerns_of }
-import ../rules/days { Week }
+import ../rules/days { Day, Week }
 import ../rules/plan { Plan }
 import ./describe { mention }
 import ./say
@@ -10,11 +10,13 @@ pub type Tone = plain | better | worse
 pub data Sentence { text: Text, tone: Tone = :plain }
 
 // New problems come first, since she may not listen to the end.
-pub fn knock_on_effects(before: Plan, after: Plan, shown: Week) -> List<Sentence> {
-  (was, now) = (concerns_of(before), concerns_of(after))
+pub fn knock_on_effects(before: Plan, after: Plan, shown: Week, today: Day) -> List<Sentence> {
+  was = concerns_of(before).filter(it => not it.is_over(today))
+  now = concerns_of(after)
   var sentences = List<Sentence>()
 
   for concern in now {
+    if concern.is_over(today) { continue }
     text = describe.concern(after, concern, shown)
     is_known =
       was.any(it => it.is_same_matter(concern) and describe.concern(before, it, shown) == text)

@@ -12,8 +12,8 @@ fn holding(session: Session) -> Plan {
   changed
 }
 
-fn heard(before: Plan, after: Plan) -> List<Text> {
-  knock_on_effects(before, after, week_of(monday)).map(it => it.text)
+fn heard(before: Plan, after: Plan, today: Day = monday) -> List<Text> {
+  knock_on_effects(before, after, week_of(monday), today).map(it => it.text)
 }
 
 test "all that's wrong with the example is that some runs have no guide" {
@@ -69,4 +69,11 @@ test "a deleted run isn't said to be covered" {
   without_tempo.remove_session(usual.sessions[2].id)
   expect heard(usual, without_tempo)
     == ["The week of January 18 is up 25% on 30 km. Your limit is 10%.", "The week is now 30 km."]
+}
+
+test "runs that are over aren't brought up when their guide leaves" {
+  var without_marcus = usual
+  without_marcus.remove_guide(long.guides()[0])
+  expect heard(usual, without_marcus, today: monday + 49) == ["The race on March 6 needs a guide."]
+  expect heard(without_marcus, usual, today: monday + 49) == ["The race on March 6 is covered now."]
 }
