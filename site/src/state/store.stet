@@ -15,10 +15,11 @@ import ./dialogs
 import ./today
 import ./voice
 
-// A plan, with where the cursor was in it.
-data Version { plan: Plan, row: cursor.Row }
+// A plan, with where the cursor was in it, and the words for the change that made it.
+data Version { plan: Plan, row: cursor.Row, summary: Text }
 
 var history = History<Version>.new(max_steps: 200)
+var latest_summary = ""
 
 live slot = storage.slot(
   "runner-and-guide-weeks",
@@ -47,41 +48,44 @@ fn first_visit() -> Saved {
   Saved { plan: sample, told: sample.guides.map(it => briefing_for(sample, it)), is_example: true }
 }
 
+fn present_version() -> Version {
+  Version { plan: @current, row: cursor.row, summary: @latest_summary }
+}
+
 // Saves `next`, and says what was done and then each effect of it. The cursor goes to `row`.
 pub fn commit(next: Plan, summary: Str, row: cursor.Row? = none) {
-  if next != @current { @history.record(Version { plan: @current, row: cursor.row }) }
-  show(Version { plan: next, row: row else cursor.row }, summary)
+  if next == @current { return voice.tell(summary) }
+  @history.record(present_version())
+  show(Version { plan: next, row: row else cursor.row, summary }, summary)
 }
 
 pub fn undo_change() {
-  var version = Version { plan: @current, row: cursor.row }
-  if @history.undo(edit version) {
-    revisit(version, "Undone.")
-  } else {
-    voice.tell("There's nothing to undo.")
-  }
+  var version = present_version()
+  if not @history.undo(edit version) { return voice.tell("There's nothing to undo.") }
+  revisit(version, "Undone", @latest_summary)
 }
 
 pub fn redo_change() {
-  var version = Version { plan: @current, row: cursor.row }
-  if @history.redo(edit version) {
-    revisit(version, "Redone.")
+  var version = present_version()
+  if not @history.redo(edit version) { return voice.tell("There's nothing to redo.") }
+  revisit(version, "Redone", version.summary)
+}
+
+// If just one session differs, she hears how it now stands. Otherwise she hears which change it
+// was.
+fn revisit(version: Version, word: Str, change: Str) {
+  if version.plan.sessions.filter(it => not @current.sessions.has(it)) is [only] {
+    show(version, "{word}. {describe.session_in_brief(version.plan, only)}")
   } else {
-    voice.tell("There's nothing to redo.")
+    show(version, "{word}: “{change}”")
   }
 }
 
-// If just one session differs, she hears how it now stands.
-fn revisit(version: Version, word: Str) {
-  differing = version.plan.sessions.filter(it => not @current.sessions.has(it))
-  [only] = differing else return show(version, word)
-  show(version, "{word} {describe.session_in_brief(version.plan, only)}")
-}
-
-fn show(version: Version, summary: Str) {
+fn show(version: Version, headline: Str) {
   were_waiting = @unsent.map(it => it.guide.id)
   var effects = knock_on_effects(@current, version.plan, week_of(version.row.day), today.now.day)
   @slot.change(it => it.plan = version.plan)
+  @latest_summary = version.summary
   cursor.follow(version.row)
 
   if @unsent.any(it => not were_waiting.has(it.guide.id)) {
@@ -91,7 +95,7 @@ fn show(version: Version, summary: Str) {
     })
   }
 
-  voice.announce([Sentence { text: summary }] + effects)
+  voice.announce([Sentence { text: headline }] + effects)
 }
 
 // Returns what the guide knew before. This is outside the history, since Undo can't unsend a

@@ -76,6 +76,9 @@ test "removing a guide can be undone" {
   expect text_of(tab, "article h3") == "Priya | Elena | Tom" and focused(tab) == "Your guides"
   press(tab, "ctrl+z")
   expect tab.is_visible("7 runs, 115.1 km in all.")
+  expect heard(tab).starts_with("Undone: “Removed Marcus.”")
+  press(tab, "ctrl+shift+z")
+  expect heard(tab).starts_with("Redone: “Removed Marcus.”")
 }
 
 test "a form can't book a guide that another tab has removed" {
