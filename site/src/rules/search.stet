@@ -18,7 +18,8 @@ pub fn offers_for(plan: Plan, session: Session, now: Slot) -> List<Offer> {
 }
 
 fn proposals(plan: Plan, session: Session, now: Slot) -> List<Offer> {
-  on_the_day = placements(around(plan, session.day, [session]), session, session.day, now)
+  that_day = around(plan, session.day, [session])
+  on_the_day = placements(that_day, session, session.day, now)
   var found = on_the_day.map(it => Offer { session: it })
 
   // A race starts when its organizers say, and can't be run indoors.
@@ -29,7 +30,10 @@ fn proposals(plan: Plan, session: Session, now: Slot) -> List<Offer> {
     found.append(moves_to(plan, session, day, now))
   }
 
-  found.push(Offer { session: Session { ..session, cover: :treadmill } })
+  if on_treadmill(that_day, session, session.day, now) is some(inside) {
+    found.push(Offer { session: inside })
+  }
+
   found
 }
 
@@ -64,7 +68,11 @@ fn make_way(plan: Plan, partner: Session, session: Session, now: Slot) -> Sessio
     if partner.kind.is_hard or not session.kind.is_hard { return none }
   }
 
-  open_times(plan, Session { ..partner, cover: :treadmill }, session.day, now).first()
+  on_treadmill(plan, partner, session.day, now)
+}
+
+fn on_treadmill(plan: Plan, session: Session, day: Day, now: Slot) -> Session? {
+  open_times(plan, Session { ..session, cover: :treadmill }, day, now).first()
 }
 
 // The plan with just the sessions that could get in the way on that day, which keeps a search

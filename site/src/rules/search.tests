@@ -69,6 +69,11 @@ test "a run that she has already begun isn't swapped" {
   expect offers_for(plan, long, Slot { day: tuesday, start: 480 }) == [indoors]
 }
 
+test "if her guide doesn't turn up, the treadmill is offered for later that day" {
+  offers = offers_for(Plan { sessions: [long] }, long, Slot { day: saturday, start: 490 })
+  expect offers.map(it => it.session) == [Session { ..indoors.session, start: 495 }]
+}
+
 test "a race is never moved or sent indoors" {
   race = run(2, :race, sunday, 100, start: 420)
   plan = Plan {

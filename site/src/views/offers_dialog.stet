@@ -1,6 +1,6 @@
 // The choices for a session that needs a guide.
 import widgets/dialog { Dialog }
-import ../rules/fit { solo_misfit }
+import ../rules/fit { is_covered, solo_misfit }
 import ../rules/offer { Offer }
 import ../rules/search { offers_for }
 import ../rules/session { Session }
@@ -21,11 +21,13 @@ pub view OffersDialog(run: Session, follows_cancellation: Bool) {
     <p id="offers-intro">
       // Announcements aren't heard from behind a dialog, so the latest is repeated here.
       if follows_cancellation { "{voice.shown.map(it => it.text).join(" ")} " }
-      if @offers.is_empty() {
+      if @offers.is_empty() and is_covered(store.current, run) {
+        "It's covered as it is, and nothing else fits."
+      } else if @offers.is_empty() {
         "Nothing fits in what's left of this week. Try a shorter or slower run, or add a guide."
       } else {
         "{@offers.size.with_noun("choice", "choices")}. The week stays at "
-        "{say.distance(store.current.distance_in(run.week()))}, and nothing moves into your recovery gap."
+        "{say.distance(store.current.distance_in(run.week()))}, and no hard session moves into your recovery gap."
       }
     </p>
     <ul class="offers">

@@ -82,3 +82,10 @@ test "nothing is offered in a week that's over" {
   expect text_of(tab, "#offers-intro").starts_with("Nothing fits")
     and tab.count(css(".choice")) == 0
 }
+
+test "a race that has the only guide who fits is left as it is" {
+  tab = open_calendar()
+  for _ in 0..7 { press(tab, "pagedown") }
+  press(tab, "end up g")
+  expect text_of(tab, "#offers-intro") == "It's covered as it is, and nothing else fits."
+}
