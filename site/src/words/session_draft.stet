@@ -33,6 +33,9 @@ pub fn SessionDraft.new(plan: Plan, session: Session) -> SessionDraft {
   for guide in plan.guides { covers.push(:solo(guide.id)) }
   if not covers.has(session.cover) { covers.push(session.cover) }
 
+  // The keys can speed a run up until its surge is no faster than the rest.
+  has_surge = session.top_pace() < session.pace
+
   SessionDraft {
     id: session.id,
     kind: session.kind,
@@ -40,7 +43,7 @@ pub fn SessionDraft.new(plan: Plan, session: Session) -> SessionDraft {
     start: say.clock(session.start),
     distance: say.kilometers(session.distance),
     pace: say.minutes_and_seconds(session.pace),
-    surge: session.surge.map(say.minutes_and_seconds) else "",
+    surge: if has_surge { say.minutes_and_seconds(session.top_pace()) } else { "" },
     cover: covers.find(session.cover) else panic("its own cover was just added"),
     covers,
     meeting_place: session.meeting_place,
@@ -79,8 +82,8 @@ pub fn SessionDraft.finish(self) -> Session {
   }
 }
 
-test "a form that's saved untouched changes nothing" (run: Session) {
-  if run.top_pace() != (run.surge else run.pace) { return }  // The form refuses such a surge.
-  expect SessionDraft(Plan {}, run).finish()
-    == Session { ..run, meeting_place: run.meeting_place.trim() }
+test "a form that's saved untouched drops only a surge that isn't faster" (run: Session) {
+  finished = SessionDraft(Plan {}, run).finish()
+  surge = if run.surge is some(fastest) and fastest < run.pace { some(fastest) } else { none }
+  expect finished == Session { ..run, surge, meeting_place: run.meeting_place.trim() }
 }
