@@ -23,7 +23,11 @@ pub data Plan { sessions: List<Session> = [], guides: List<Guide> = [], limits: 
 
 pub fn Plan.session(self, id: SessionId) -> Session? { @sessions.first_where(it => it.id == id) }
 
-pub fn Plan.guide(self, id: GuideId) -> Guide? { @guides.first_where(it => it.id == id) }
+pub fn Plan.guide(self, id: GuideId) -> Guide? {
+  claim if result is some(found) { found.id == id and @guides.has(found) }
+
+  @guides.first_where(it => it.id == id)
+}
 
 pub fn Plan.sessions_on(self, day: Day) -> List<Session> {
   @sessions.filter(it => it.day == day).sorted_by(it => it.start)

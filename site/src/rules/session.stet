@@ -125,3 +125,26 @@ pub proof fn a_relay_has_no_gap(session: Session) {
       and out.distance + home.distance == session.distance
   }
 }
+
+// No guide is asked for less time or distance than they'd really run. Times here are exact, in
+// tenths of a second.
+pub proof fn legs_are_never_understated(session: Session) {
+  spec start = session.start * 600
+  spec finish = start + session.distance * session.pace
+
+  claim if session.cover is :solo(only) {
+    session.leg_of(only) is some(leg)
+      and leg.distance == session.distance
+      and leg.from * 600 == start
+      and leg.to * 600 >= finish
+  }
+
+  claim if session.cover is :relay(first, second, handover) {
+    meeting = start + handover * session.pace
+    session.leg_of(first) is some(out)
+      and session.leg_of(second) is some(home)
+      and out.distance == handover
+      and home.from * 600 <= meeting <= out.to * 600
+      and home.to * 600 >= finish
+  }
+}
