@@ -52,6 +52,8 @@ h3 { font-size: 1.15rem; }
 /* A button needs an edge to be found with low vision. */
 button:not(.primary, .link, [role="tab"]), a.button { border: 1px solid var(--input); }
 
+.dark button:not([role="tab"], .skip) { background: rgb(255 255 255 / 10%); }
+
 dialog { width: 40rem; }
 
 .pairs {

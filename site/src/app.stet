@@ -44,7 +44,9 @@ view Page() {
       >
         view label(screen) { <TabLabel screen={screen}/> }
       </Tabs>
-      <button on.click={perform(:page(:help))}><Icon name={icons.keyboard}/>"Keys"</button>
+      <button class="wide-only" on.click={perform(:page(:help))}>
+        <Icon name={icons.keyboard}/>"Keys"
+      </button>
     </header>
     <main>
       <StorageTrouble/>

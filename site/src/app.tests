@@ -10,6 +10,8 @@ test "the first Tab skips to the week, and the welcome leads to a long run" {
   expect focused(tab).starts_with("Intervals")
   tab.click("Try it on a long run")
   expect focused(tab).starts_with("Long run, 14 km")
+  tab.click("Keep this one")
+  expect focused(tab).starts_with("Long run") and not tab.is_visible("Try it on a long run")
 }
 
 test "her own plan starts empty, with no messages for the example's guides" {

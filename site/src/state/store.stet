@@ -115,6 +115,8 @@ pub fn replace_everything(next: Saved) {
   cursor.rewind()
 }
 
+pub fn adopt_example() { @slot.change(it => it.is_example = false) }
+
 pub fn sign_as(name: Str) { @slot.change(it => it.signature = name) }
 
 // Ids are random, since a counter would give the same one out again after an Undo.

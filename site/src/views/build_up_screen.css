@@ -1,3 +1,6 @@
+.stats div { padding-top: 0; border: 0; }
+
+.link { white-space: nowrap; }
 .distance { display: flex; align-items: center; gap: 0.5rem; }
 .distance strong { min-width: 4.2rem; }
 .track { position: relative; width: min(22vw, 20rem); height: 1.1rem; }

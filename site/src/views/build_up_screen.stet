@@ -1,7 +1,7 @@
 // Her limits, and every week of the plan against them.
 import fields
 import icons { Icon }
-import extra/data_table { column }
+import extra/data_table { Query, column }
 import ../rules/days { Week, monday_of }
 import ../rules/load { Load, ceiling, weekly_loads }
 import ../state/cursor
@@ -69,13 +69,13 @@ view LimitsSummary() {
   limits = store.current.limits
 
   <dl class="stats card">
-    <div><dt>"A week may grow by"</dt><dd>"{limits.weekly_growth}%"</dd></div>
-    <div><dt>"Its longest run by"</dt><dd>{say.distance(limits.long_run_growth)}</dd></div>
+    <div><dt>"Weekly increase"</dt><dd>"{limits.weekly_growth}%"</dd></div>
+    <div><dt>"Long run increase"</dt><dd>{say.distance(limits.long_run_growth)}</dd></div>
     <div>
-      <dt>"Over the most in the last"</dt><dd>{limits.look_back.with_noun("week", "weeks")}</dd>
+      <dt>"Looking back"</dt><dd>{limits.look_back.with_noun("week", "weeks")}</dd>
     </div>
     <div>
-      <dt>"Between hard sessions"</dt><dd>{limits.recovery_days.with_noun("day", "days")}</dd>
+      <dt>"Recovery gap"</dt><dd>{limits.recovery_days.with_noun("day", "days")}</dd>
     </div>
   </dl>
 }
@@ -89,7 +89,12 @@ view WeeksTable() {
     column("longest", "Longest run", sortable: false),
     column("warnings", "Verdict", sortable: false, cell_class: "wrap"),
   ]
-  live table = data_table.table(@lines, line => "{line.week}", @columns, is_paged: false)
+
+  // One page holds every week. An unpaged table would hide the rows that are out of view from a
+  // screen reader.
+  live table = data_table.table(@lines, line => "{line.week}", @columns, Query {
+    page_size: max(@lines.size, 1),
+  })
 
   <div class="card">
     <data_table.Table

@@ -51,7 +51,11 @@ view GuideCard(person: Guide) {
       for line in describe.weekly_hours(person) { <dd>{line}</dd> }
       <dt>"Coming up"</dt>
       <dd>
-        "{@coming.size.with_noun("run", "runs")}, {say.distance(@coming.sum(it => it.leg.distance))} in all."
+        if @coming.is_empty() {
+          "No runs yet."
+        } else {
+          "{@coming.size.with_noun("run", "runs")}, {say.distance(@coming.sum(it => it.leg.distance))} in all."
+        }
       </dd>
     </dl>
     for absence in person.absences

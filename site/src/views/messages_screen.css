@@ -5,3 +5,6 @@
   line-height: 1.4;
   white-space: pre-wrap;
 }
+
+.row { --gap: 0.35rem; }
+.row > * { padding-inline: 0.6rem; }

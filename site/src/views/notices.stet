@@ -17,16 +17,22 @@ fn try_a_long_run() {
   )
 }
 
+fn dismiss() {
+  store.adopt_example()
+  cursor.focus()
+}
+
 pub view Welcome() {
   if not store.everything.is_example { return }
   <section class="welcome" aria-label="Welcome">
     <p>
-      <strong>"This is an example: "</strong>
-      "eight weeks to a half marathon, fitted to four guides' time and pace."
+      <strong>"Plan your runs around your guides, by keyboard and screen reader. "</strong>
+      "This plan is an example."
     </p>
     <div class="row">
       <button class="wide-only" on.click={try_a_long_run()}>"Try it on a long run"</button>
       <button on.click={backup.start_afresh()}>"Start my own plan"</button>
+      <button on.click={dismiss()}>"Keep this one"</button>
     </div>
   </section>
 }

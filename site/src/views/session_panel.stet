@@ -45,6 +45,7 @@ view Controls(run: Session) {
       command={:session(:switch_place)}
       text={if run.cover == :treadmill { "Go outdoors" } else { "Use treadmill" }}
     />
+    <KeyedButton command={:session(:read_out)} text="Read details"/>
     <KeyedButton command={:session(:open)} text="Edit"/>
     <KeyedButton command={:session(:delete)} text="Delete"/>
   </div>

@@ -10,17 +10,19 @@
 
 .timeline {
   position: relative;
+  isolation: isolate;
   display: grid;
   align-content: center;
   gap: 2px;
   height: 100%;
   min-height: 2rem;
-  padding-block: 0.4rem;
+  padding-block: 0.55rem;
   background-image: linear-gradient(to right, var(--border) 1px, transparent 1px);
 }
 
 .lane {
   position: relative;
+  z-index: 1;
   height: 1.2rem;
   font-size: 0.78rem;
   font-weight: 600;
@@ -43,13 +45,14 @@
   text-overflow: ellipsis;
 }
 
+.booked .free { outline: 2px solid var(--foreground); outline-offset: -1px; }
+
 .band {
   position: absolute;
   inset-block: 0.15rem;
   min-width: 4px;
-  border-block: 4px solid var(--foreground);
-  border-radius: 0.25rem;
-  background: color-mix(in srgb, var(--foreground) 16%, transparent);
+  border-radius: 0.3rem;
+  background: var(--primary-text);
 }
 
 @media (forced-colors: active) {

@@ -51,7 +51,10 @@ pub view Timeline(row: Row) {
       if person.is_away(row.day) {
         <div class="lane away">"{person.name} is away"</div>
       } else if not free.is_empty() {
-        <div class="lane tint-{hue_of(person)}">
+        <div
+          class="lane tint-{hue_of(person)}"
+          class.booked={row.session?.guides().has(person.id) else false}
+        >
           for index, hours in free key index {
             <Bar class="free" from={hours.from} to={hours.to}>{person.name}</Bar>
           }

@@ -58,7 +58,7 @@ pub view WeekGrid() {
     <span id="grid-hint" class="wide-only">
       "Up and Down choose a session, Shift with an arrow moves it, and question mark lists the keys. "
     </span>
-    "Each named bar is a guide's free time, and the upright band is your run."
+    "The upright band is your run. Each named bar is a guide's free time, outlined if they're on that run."
   </p>
 }
 

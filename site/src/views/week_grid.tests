@@ -44,6 +44,7 @@ test "the picture puts a run and the free hours at their times" {
   press(tab, "end up")
   expect tab.texts(css(".axis span")) == ["6 am", "9 am", "12 pm", "3 pm", "6 pm"]
   expect tab.texts(css(".current .free")) == ["Priya", "Marcus", "Elena"]
+  expect tab.texts(css(".current .booked")) == ["Marcus"]
 
   whole = tab.bounding_box(css(".current .timeline"))
   bars = tab.bounding_boxes(css(".current .free, .current .band"))
