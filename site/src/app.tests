@@ -106,3 +106,11 @@ test "random clicks and typing don't break it" {
   set_time_limit(120s)
   open_tab("/").run_random_steps(80)
 }
+
+test "choices begin from the time on her own clock" {
+  tab = open_blank_tab()
+  tab.set_time_zone("Asia/Tokyo")
+  tab.visit("/")
+  for button in ["Today", "Add session", "Save", "Find a guide"] { tab.click(button) }
+  expect focused(tab).starts_with("Run with Elena at 6:15 pm.")
+}

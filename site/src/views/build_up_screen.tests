@@ -47,6 +47,7 @@ test "tighter limits name the weeks that break them" {
   expect heard(tab)
     == "Your limits are saved. The week of April 5 is up 20% on 34 km. Your limit is 15%. "
       + "The longest run in the week of April 26 is up 7.1 km. Your limit is 6.5 km."
+  expect text_of(tab, ".distance:has(.over)") == "40.5 km"
   expect column_of(tab, 6)[4..] == [
     "The week is over your limit.",
     "Within your limits.",

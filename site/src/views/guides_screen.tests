@@ -1,4 +1,4 @@
-import test_tabs { BrowserTab, css, role }
+import test_tabs { BrowserTab, css, role, wait }
 import ./helpers { focused, go_to, heard, open_calendar, press, text_of }
 
 with test_tabs
@@ -17,6 +17,14 @@ test "a card gives a guide's limits, hours and coming runs" {
     "Sunday, 7 am to 12 pm.",
     "7 runs, 115.1 km in all.",
   ]
+}
+
+test "runs that are over aren't counted as coming up" {
+  first_visit = open_calendar()
+  first_visit.click("Keep this one")
+  first_visit.close()
+  wait(24h * 13)
+  expect text_of(open_guides(), "article:nth-child(2) dd:last-child") == "6 runs, 101.1 km in all."
 }
 
 test "a new guide is checked, read back and then suggested" {

@@ -43,6 +43,14 @@ test "she can decide later, and can undo a cancellation" {
   expect focused(tab).ends_with("with Marcus.")
 }
 
+test "stretching a relay lengthens its second leg, until that guide's limit" {
+  tab = open_calendar()
+  press(tab, "end up c enter = = = = = =")
+  expect focused(tab).ends_with("with Priya for 7 km, then Elena for 10 km.")
+  press(tab, "=")
+  expect heard(tab).contains("Saturday's long run: Elena runs up to 10 km a day, not 10.5.")
+}
+
 test "when a relay loses a guide, she's asked which" {
   tab = open_calendar()
   press(tab, "end up c enter c")
@@ -58,6 +66,7 @@ test "a run is moved to the hours of a guide who's fast enough" {
   press(tab, "down down g")
   expect focused(tab)
     == "Run with Priya at 7:15 am. Thursday at 7:15 am: tempo run, 6 km, with Priya."
+  expect text_of(tab, "#offers-intro").starts_with("3 choices. The week stays at 36 km,")
   expect not text_of(tab, ".choice").contains("Elena")
 }
 

@@ -77,3 +77,12 @@ test "runs that are over aren't brought up when their guide leaves" {
   expect heard(usual, without_marcus, today: monday + 49) == ["The race on March 6 needs a guide."]
   expect heard(without_marcus, usual, today: monday + 49) == ["The race on March 6 is covered now."]
 }
+
+test "a longer recovery gap says how many days she has" {
+  var cautious = usual
+  cautious.limits.recovery_days = 3
+  expect heard(usual, cautious)[1..3] == [
+    "Only 1 recovery day between Thursday's tempo run and Saturday's long run. You want 3.",
+    "Only 2 recovery days between Saturday's long run and the interval session on January 19. You want 3.",
+  ]
+}
