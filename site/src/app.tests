@@ -40,12 +40,12 @@ test "a backup brings back the plan and its unsent messages, and another file do
   tab.click("Clear the plan")
   tab.click("Clear it")
 
-  tab.type("Restore a backup", "other.json")
+  tab.type(css("input[type=file]"), "other.json")
   expect heard(tab).starts_with("That file isn't a backup")
-  tab.type("Restore a backup", "plan.json")
+  tab.type(css("input[type=file]"), "plan.json")
   press(tab, "escape")
   expect tab.count(css("article")) == 0
-  tab.type("Restore a backup", "plan.json")
+  tab.type(css("input[type=file]"), "plan.json")
   tab.click("Replace it")
   expect heard(tab) == "Restored 38 sessions." and text_of(tab, ".count") == "1 to send"
   go_to(tab, "Calendar")

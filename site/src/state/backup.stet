@@ -10,9 +10,6 @@ import ./store
 import ./today
 import ./voice
 
-// The file field is replaced each time this changes, so that the same file can be chosen again.
-pub var files_read = 0
-
 pub fn download() {
   Files.download(
     File([json.encode(store.everything)], "running-plan-{date_of(today.now.day)}.json")
@@ -24,9 +21,6 @@ pub action restore(file: File) {
   skip if running
 
   text = await Files.read_text(file)
-  @files_read += 1
-  Window.focus("backup-file")
-
   found = read_saved(text else "")
     else return voice.tell("That file isn't a backup from this page, so nothing has changed.")
   if await is_sure("Replace this plan with the backup?", "Replace it") {

@@ -18,5 +18,3 @@
 
 footer { padding: 1rem var(--gutter); border-top: 1px solid var(--border); }
 footer h2 { margin: 0; font-size: 1rem; }
-footer label { display: flex; flex-wrap: wrap; align-items: center; gap: 0.5rem; }
-footer input { width: 15rem; }

@@ -1,4 +1,5 @@
 // What surrounds the screens: a welcome, any trouble with storage, and the backup controls.
+import uploads { FileButton }
 import ../state/backup
 import ../state/cursor { Row }
 import ../state/store
@@ -51,16 +52,13 @@ pub view BackupControls() {
     <div class="row">
       <button on.click={backup.download()}>"Download a backup"</button>
       <button on.click={backup.start_afresh()}>"Clear the plan"</button>
-      <label>
+      <FileButton
+        accept=".json"
+        multiple={false}
+        on.files={for file in value { backup.restore(file) }}
+      >
         "Restore a backup"
-        <input
-          type="file"
-          id="backup-file"
-          accept=".json"
-          key={backup.files_read}
-          on.change={for file in event.files { backup.restore(file) }}
-        />
-      </label>
+      </FileButton>
     </div>
   </footer>
 }
