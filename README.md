@@ -61,6 +61,7 @@ These are **only tested**.
 - That the search finds choices at all, and their order. It tries each quarter hour, the run's own time and the start of each guide's free hours. "Fit all guides" takes the best choice for each run in turn, key sessions first, so it can miss an arrangement that covers more.
 - That taking a choice gives her no new problem, that a race is never moved, that a relay's legs are at least 1 km, and that a swap sends the other run indoors only if it's an easy one making way for a key one.
 - That the page shows and applies the choices that were checked.
+- Two small jobs that the claims share with the code: picking out a guide's other runs that day, and adding up a week.
 - The announcements, the warnings about her weekly limits, the messages, the reading of what she types, saving, backups and the focus.
 - That everything shown by position or color is also text. Tests read back the text of the week and of the build-up, and measure their bars. Of the build-up's tune, only the pitches are tested.
 

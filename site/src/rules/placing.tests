@@ -38,6 +38,12 @@ test "two guides share a run that's too long for either" {
     .is_empty()
 }
 
+test "nobody is asked to run less than a kilometer of a relay" {
+  (morning, longest) = ([free(saturday, 7, 12)], each(9, 10))
+  found = ways([volunteer(ana, morning, longest: 145), volunteer(ben, morning, longest: longest)])
+  expect found.is_empty() == (longest == 9)
+}
+
 test "the guide who's free first leads, and a relay on time comes before a guide who isn't" {
   guides = [
     volunteer(ana, [free(saturday, 9, 10)]),
