@@ -1,9 +1,25 @@
 // Page tests start at 9 am on Monday, March 1, 2027, so the example begins on March 8, and the
 // cursor starts on the intervals of Tuesday, March 9.
+import json
 import test_tabs { BrowserTab, css, open_tab, wait }
+import ../rules/guide { Guide }
+import ../rules/plan { Plan }
+import ../rules/saved { Saved }
+import ../rules/session { Session }
 
 pub fn open_calendar() -> BrowserTab {
   tab = open_tab("/")
+  tab.focus(css(".current .entry"))
+  tab
+}
+
+// Opens a plan that's written in the fixtures' week, which is put off to the week of March 8.
+pub fn open_plan(sessions: [Session], guides: [Guide]) -> BrowserTab {
+  coming = sessions.map(it => Session { ..it, day: it.day + 8 * 7 })
+  text = json.encode(Saved { plan: Plan { sessions: coming, guides: copy guides } })
+  tab = open_tab("/")
+  tab.store(:local, "runner-and-guide-weeks", text)
+  tab.reload()
   tab.focus(css(".current .entry"))
   tab
 }
