@@ -88,9 +88,18 @@ pub fn wanting_guides(plan: Plan, week: Week, now: Slot) -> List<Session> {
   wanting.sorted_by(it => (not it.kind.is_hard, -it.distance))
 }
 
-// Takes the best guided offer for each run that needs one, and returns those that it took.
-pub fn fit_week(edit plan: Plan, week: Week, now: Slot) -> List<Offer> {
-  var taken = List<Offer>()
+// Takes the best guided offer for each run that needs one, and returns the runs to tell her of.
+pub fn fit_week(edit plan: Plan, week: Week, now: Slot) -> List<Session> {
+  // She's told only of runs that are in the plan, and that aren't as they began.
+  claim every run in result { plan.sessions.has(run) and not (old plan.sessions).has(run) }
+
+  // No run that changed is left out, or given twice.
+  claim every run in plan.sessions {
+    (old plan.sessions).has(run)
+      or result.count(it => it == run) == plan.sessions.count(it => it == run)
+  }
+
+  var taken = List<Session>()
   for id in wanting_guides(plan, week, now).map(it => it.id) {
     session = plan.session(id) else panic("an offer removed a session")
 
@@ -99,7 +108,8 @@ pub fn fit_week(edit plan: Plan, week: Week, now: Slot) -> List<Offer> {
     offers = offers_for(plan, session, now)
     offer = offers.first_where(it => it.session.cover != :treadmill) else continue
     plan = offer.applied_to(plan)
-    taken.push(offer)
+    taken.push(offer.session)
+    if offer.partner is some(partner) { taken.push(partner) }
   }
 
   taken

@@ -41,8 +41,8 @@ pub fn fit_this_week() {
   }
 
   var next = copy store.current
-  taken = fit_week(edit next, cursor.week, today.now)
-  var sentences = taken.flat_map(it => details(next, it))
+  changed = fit_week(edit next, cursor.week, today.now)
+  var sentences = changed.map(it => describe.session_in_brief(next, it))
   for run in wanting_guides(next, cursor.week, today.now) {
     sentences.push("No guide was found for {describe.mention(run, cursor.week)}.")
   }

@@ -1,6 +1,8 @@
+import random
 import test_tabs
-import ../rules/fixtures { ana, ben, free, run, thursday, tuesday, volunteer, wednesday }
-import ../views/helpers { heard, open_plan, press }
+import ../rules/fixtures { ana, ben, cat, free, run, thursday, tuesday, volunteer, wednesday }
+import ../rules/session { Cover, Kind }
+import ../views/helpers { heard, open_plan, press, stored_plan }
 
 with test_tabs
 
@@ -61,4 +63,28 @@ test "a run that's swapped away and back again isn't announced" {
       + "Tuesday at 6 pm: easy run, 5 km, with Ben. "
       + "Thursday's easy run is covered now. Tuesday's easy run is covered now. "
       + "Messages are ready for Ana and Ben."
+}
+
+// Five runs are crowded into three days, so that a run is often moved by more than one swap.
+test "the runs that she hears are just those that changed in the saved plan" (seed: u32) {
+  set_time_limit(120s)
+  var dice = random.new(seed)
+  kinds: List<Kind> = [:easy, :easy, :tempo]
+  covers: List<Cover> = [:unguided, :unguided, :treadmill, :solo(ana)]
+  runs = List.filled_by(5, id => {
+    (kind, cover) = (kinds[dice.below(3)], covers[dice.below(4)])
+    run(id, kind, tuesday + dice.below(3), 40 + id * 10, cover: cover, start: (15 + id) * 60)
+  })
+
+  guides = [ana, ben, cat].map(id => {
+    volunteer(id, [free(tuesday + dice.below(3), 18, 20)], longest: 50 + dice.below(6) * 10)
+  })
+
+  tab = open_plan(runs, guides)
+  before = stored_plan(tab).sessions
+  press(tab, "a")
+  said = "{heard(tab)} ".split_text(". ").list().filter(it => it.contains("m: ")).map(it => "{it}.")
+  after = stored_plan(tab)
+  changed = after.sessions.filter(it => not before.has(it))
+  expect said.sorted() == changed.map(it => describe.session_in_brief(after, it)).sorted()
 }

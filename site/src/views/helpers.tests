@@ -4,8 +4,10 @@ import json
 import test_tabs { BrowserTab, css, open_tab, wait }
 import ../rules/guide { Guide }
 import ../rules/plan { Plan }
-import ../rules/saved { Saved }
+import ../rules/saved { Saved, read_saved }
 import ../rules/session { Session }
+
+const storage_key = "runner-and-guide-weeks"
 
 pub fn open_calendar() -> BrowserTab {
   tab = open_tab("/")
@@ -18,10 +20,15 @@ pub fn open_plan(sessions: [Session], guides: [Guide]) -> BrowserTab {
   coming = sessions.map(it => Session { ..it, day: it.day + 8 * 7 })
   text = json.encode(Saved { plan: Plan { sessions: coming, guides: copy guides } })
   tab = open_tab("/")
-  tab.store(:local, "runner-and-guide-weeks", text)
+  tab.store(:local, storage_key, text)
   tab.reload()
   tab.focus(css(".current .entry"))
   tab
+}
+
+pub fn stored_plan(tab: BrowserTab) -> Plan {
+  text = tab.stored(:local, storage_key) else panic("nothing is saved")
+  read_saved(text)?.plan else panic("the saved plan can't be read")
 }
 
 // Presses each of the keys, which have spaces between them.
