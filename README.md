@@ -55,6 +55,7 @@ These are **proved** too.
 - A relay's two legs add up to the whole run, and the second guide is due before the first may go. No leg is shorter than the time that it takes at the session's average pace.
 - A guide who cancels is off every run on those days, and one who's removed is off them all.
 - When a session is copied into the next week, its guides are kept only if they fit.
+- The runs that "Fit all guides" gives to be announced are just those that it changed, each once and as it stands in the plan afterward. Their order and their words are only tested.
 
 These are **only tested**.
 
@@ -67,6 +68,7 @@ These are **only tested**.
 
 ## Other things that you'd notice
 
+- "Fit all guides" announces the runs in the order that it first changed them. A run that's swapped away and ends up exactly as it began isn't announced.
 - A message is the difference between the plan and what that guide was last told, so a change that's undone needs none. The page sends nothing, and doesn't track replies. If a guide says no, treat it as a cancellation.
 - A cancellation marks the guide as away for that whole day. If they were half of a relay, the other guide is let off too, and can be chosen again.
 - Undo goes back 200 changes. A reload, a change in another tab, or clearing or restoring the plan empties it. A change in another tab also closes any open form.

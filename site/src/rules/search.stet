@@ -5,7 +5,7 @@ import ./fit { is_covered }
 import ./offer { Offer, keeps_her_training, keeps_recovery, keeps_weekly_distance, respects_guides }
 import ./placing { open_times, placements }
 import ./plan { Plan }
-import ./session { Session }
+import ./session { Session, SessionId }
 
 // Every suggestion on the page comes from here. Those that disturb her week least come first.
 pub fn offers_for(plan: Plan, session: Session, now: Slot) -> List<Offer> {
@@ -88,7 +88,8 @@ pub fn wanting_guides(plan: Plan, week: Week, now: Slot) -> List<Session> {
   wanting.sorted_by(it => (not it.kind.is_hard, -it.distance))
 }
 
-// Takes the best guided offer for each run that needs one, and returns the runs to tell her of.
+// Takes the best guided offer for each run that needs one, and returns the runs that changed, in
+// the order that the offers first named them. A later swap may move a run again, or put it back.
 pub fn fit_week(edit plan: Plan, week: Week, now: Slot) -> List<Session> {
   // She's told only of runs that are in the plan, and that aren't as they began.
   claim every run in result { plan.sessions.has(run) and not (old plan.sessions).has(run) }
@@ -99,7 +100,8 @@ pub fn fit_week(edit plan: Plan, week: Week, now: Slot) -> List<Session> {
       or result.count(it => it == run) == plan.sessions.count(it => it == run)
   }
 
-  var taken = List<Session>()
+  before = plan.sessions
+  var named = List<SessionId>()
   for id in wanting_guides(plan, week, now).map(it => it.id) {
     session = plan.session(id) else panic("an offer removed a session")
 
@@ -108,9 +110,10 @@ pub fn fit_week(edit plan: Plan, week: Week, now: Slot) -> List<Session> {
     offers = offers_for(plan, session, now)
     offer = offers.first_where(it => it.session.cover != :treadmill) else continue
     plan = offer.applied_to(plan)
-    taken.push(offer.session)
-    if offer.partner is some(partner) { taken.push(partner) }
+    named.push(offer.session.id)
+    if offer.partner is some(partner) { named.push(partner.id) }
   }
 
-  taken
+  changed = plan.sessions.filter(it => not before.has(it))
+  changed.sorted_by(it => named.find(it.id) else panic("a run changed that no offer named"))
 }
