@@ -3,6 +3,7 @@ import ./days { Weekday, week_of }
 import ./fixtures {
   ana, ben, cat, free, friday, monday, run, saturday, sunday, thursday, tuesday, volunteer,
 }
+import ./guide { Guide, Hours }
 import ./plan { Limits }
 import ./session { Cover, Kind }
 
@@ -90,6 +91,82 @@ test "fitting a week gives the only guide to the key session" {
   var plan = Plan { sessions: [easy, long], guides: [sunday_guide] }
   expect fit_week(edit plan, week_of(monday), dawn).size == 1
   expect plan.sessions == [easy, long_on_sunday]
+}
+
+// At 6:20 per km, only every third kilometer is passed at a whole minute.
+const twenty_km = Session { ..run(1, :long, saturday, 200), pace: 380 }
+const relay_at_8_03 = Session { ..twenty_km, start: 483, cover: :relay(ana, ben, 90) }
+const ana_until_nine = volunteer(ana, [free(saturday, 7, 9)], longest: 120)
+const ben_from_nine = volunteer(ben, [free(saturday, 9, 12)], longest: 120)
+
+// The offers for the first of the sessions, when one guide's hours end as the other's begin.
+fn tight_offers(
+  sessions: [Session],
+  second: Guide = ben_from_nine,
+  now: Slot = dawn,
+) -> List<Offer> {
+  offers_for(Plan { sessions: copy sessions, guides: [ana_until_nine, second] }, sessions[0], now)
+}
+
+test "a relay that fits at no usual start is found at the nearest minute" {
+  expect tight_offers([twenty_km]).map(it => it.session)
+    == [relay_at_8_03, Session { ..twenty_km, cover: :treadmill }]
+  expect tight_offers([Session { ..twenty_km, start: 450 }])[0].session
+    == Session { ..twenty_km, start: 464, cover: :relay(ana, ben, 120) }
+  expect tight_offers([Session { ..twenty_km, pace: 360 }])[0].session
+    == Session { ..twenty_km, pace: 360, cover: :relay(ana, ben, 100) }
+}
+
+test "that relay is found at every pace from 5:00 to 7:00" {
+  for pace in 300..=420 by 5 {
+    expect tight_offers([Session { ..twenty_km, pace }])[0].session.guides() == [ana, ben]
+  }
+}
+
+test "of two minutes that are as near, the earlier is taken" {
+  // At 6:40 per km, a relay can start at 7:56, 7:58, 8:00, 8:02 and so on. Another run rules out
+  // all those before 8:01.
+  session = Session { ..twenty_km, pace: 400, start: 483 }
+  warm_up = run(2, :easy, saturday, 10, cover: :treadmill, start: 475)
+  expect tight_offers([session, warm_up])[0].session
+    == Session { ..session, start: 482, cover: :relay(ana, ben, 87) }
+}
+
+test "an odd minute isn't offered if it has passed, or she's on another run" {
+  expect tight_offers([twenty_km], now: Slot { day: saturday, start: 482 })[0].session
+    == relay_at_8_03
+  expect tight_offers([twenty_km], now: Slot { day: saturday, start: 483 })
+      .map(it => it.session.cover)
+    == [:treadmill]
+  cool_down = run(2, :easy, saturday, 10, cover: :treadmill, start: 609)
+  expect tight_offers([twenty_km, cool_down])[0].session.start == 464
+}
+
+test "odd minutes aren't tried on a day when a usual start has a guide" {
+  second = Guide { ..ben_from_nine, longest: 200 }
+  expect tight_offers([twenty_km], second: second).map(it => it.session.cover)
+    == [:solo(ben), :treadmill]
+}
+
+test "no relay bridges a gap between the guides' hours, or moves a race's start" {
+  late = Guide { ..ben_from_nine, hours: [Hours { weekday: 5, from: 545, to: 720 }] }
+  expect tight_offers([twenty_km], second: late).map(it => it.session.cover) == [:treadmill]
+  expect tight_offers([Session { ..twenty_km, kind: :race }]).is_empty()
+}
+
+test "a move, and either run of a swap, can take a relay at an odd minute" {
+  on_sunday = Session { ..twenty_km, day: sunday }
+  expect tight_offers([on_sunday])[0] == Offer { session: relay_at_8_03 }
+
+  easy = run(2, :easy, saturday, 50, cover: :treadmill)
+  expect tight_offers([on_sunday, easy])[0]
+    == Offer { session: relay_at_8_03, partner: Session { ..easy, day: sunday } }
+
+  second = Guide { ..ben_from_nine, hours: [free(saturday, 9, 12), free(sunday, 8, 9)] }
+  expect tight_offers([easy, on_sunday], second: second).has(Offer {
+    session: Session { ..easy, day: sunday, cover: :solo(ben) },
+    partner: relay_at_8_03,
+  })
 }
 
 type Hour = Int where 7 <= it <= 10

@@ -1,8 +1,10 @@
 import random
-import test_tabs
-import ../rules/fixtures { ana, ben, cat, free, run, thursday, tuesday, volunteer, wednesday }
-import ../rules/session { Cover, Kind }
-import ../views/helpers { heard, open_plan, press, stored_plan }
+import test_tabs { BrowserTab, css }
+import ../rules/fixtures {
+  ana, ben, cat, free, run, saturday, thursday, tuesday, volunteer, wednesday,
+}
+import ../rules/session { Cover, Kind, Session }
+import ../views/helpers { go_to, heard, open_plan, press, stored_plan }
 
 with test_tabs
 
@@ -87,4 +89,39 @@ test "the runs that she hears are just those that changed in the saved plan" (se
   after = stored_plan(tab)
   changed = after.sessions.filter(it => not before.has(it))
   expect said.sorted() == changed.map(it => describe.session_in_brief(after, it)).sorted()
+}
+
+// Ana's hours end as Ben's begin, and no quarter hour's start puts a handover at exactly 9 am.
+fn open_tight_saturday() -> BrowserTab {
+  open_plan(
+    [Session { ..run(1, :long, saturday, 200), pace: 380 }],
+    [
+      volunteer(ana, [free(saturday, 7, 9)], longest: 120),
+      volunteer(ben, [free(saturday, 9, 12)], longest: 120),
+    ],
+  )
+}
+
+const tight_relay = "Saturday at 8:03 am: long run, 20 km, with Ana for 9 km, then Ben for 11 km."
+
+test "a relay is offered at an odd minute, and each guide is asked for their own hours" {
+  tab = open_tight_saturday()
+  press(tab, "g")
+  expect tab.texts(css(".choice")) == [
+    "Relay of Ana and Ben at 8:03 am. {tight_relay}",
+    "Run on the treadmill. Saturday at 8 am: long run, 20 km, on the treadmill.",
+  ]
+
+  press(tab, "enter")
+  go_to(tab, "Messages")
+  messages = tab.texts(css("article"))
+  expect messages[0].contains("Hi Ana,") and messages[0].contains("March 13, 8:03 am to 9 am:")
+  expect messages[1].contains("Hi Ben,") and messages[1].contains("March 13, 9 am to 10:10 am:")
+}
+
+test "fitting the week takes a relay at an odd minute" {
+  tab = open_tight_saturday()
+  press(tab, "a")
+  expect heard(tab)
+    == "{tight_relay} Saturday's long run is covered now. Messages are ready for Ana and Ben."
 }
