@@ -1,6 +1,6 @@
 // Finds the times on one day at which a session could be guided, and by whom.
 import ./days { Day, Minute, Slot, minutes_per_day }
-import ./fit { misfit, solo_misfit }
+import ./fit { is_within_limits, misfit, solo_misfit }
 import ./guide { Guide }
 import ./measures { Distance, kilometer }
 import ./plan { Plan }
@@ -29,10 +29,38 @@ pub fn open_times(plan: Plan, session: Session, day: Day, now: Slot) -> List<Ses
   found.sorted_by(it => (it.start - session.start).abs())
 }
 
+// It's still to come, and she's on no other run.
+spec fn may_start(plan: Plan, session: Session, now: Slot) -> Bool {
+  (session.day, session.start) > (now.day, now.start)
+    and every other in plan.sessions { other.id == session.id or not other.overlaps(session) }
+}
+
+// Two guides can each run at least a kilometer of the session, at its present time.
+spec fn relay_fits(plan: Plan, first: Guide, second: Guide, session: Session) -> Bool {
+  first.id != second.id and any handover in 10..=session.distance - 10 {
+    is_within_limits(first, session.leg_until(handover), session, plan.sessions)
+      and is_within_limits(second, session.leg_after(handover), session, plan.sessions)
+  }
+}
+
+spec fn any_relay_fits(plan: Plan, guides: [Guide], session: Session) -> Bool {
+  any first in guides {
+    any second in guides { relay_fits(plan, first, second, session) }
+  }
+}
+
 // The ways to have the session guided on that day, the nearest to its own time first. Each guide
 // who can run it alone is there once. A relay asks more of everyone, so it's there only if it comes
 // nearer to the session's time than any of those.
 pub fn placements(plan: Plan, session: Session, day: Day, now: Slot) -> List<Session> {
+  // She isn't left without a guide on a day when a relay fits.
+  claim every start: Minute {
+    timed = session.moved_to(Slot { day, start })
+    if may_start(plan, timed, now) and any_relay_fits(plan, plan.guides, timed) {
+      not result.is_empty()
+    }
+  }
+
   guides = plan.guides.filter(guide => not guide.hours_on(day).is_empty())
   var found = List<Session>()
   for timed in open_times(plan, session, day, now) {
