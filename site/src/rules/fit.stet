@@ -43,6 +43,11 @@ fn leg_beside(other: Session, session: Session, guide: GuideId) -> Leg? {
   other.leg_of(guide)
 }
 
+// How far the guide goes on her other runs that day.
+pub fn distance_beside(guide: GuideId, session: Session, sessions: [Session]) -> Int {
+  sessions.sum(it => leg_beside(it, session, guide)?.distance else 0)
+}
+
 // The first reason that the guide can't run this leg, or none if they can.
 pub fn misfit(guide: Guide, leg: Leg, session: Session, sessions: [Session]) -> Misfit? {
   claim (result is none) == is_within_limits(guide, leg, session, sessions)
@@ -50,7 +55,7 @@ pub fn misfit(guide: Guide, leg: Leg, session: Session, sessions: [Session]) -> 
   if guide.is_away(session.day) { return :away }
   if session.top_pace() < guide.fastest { return :too_fast }
 
-  total = leg.distance + sessions.sum(it => leg_beside(it, session, guide.id)?.distance else 0)
+  total = leg.distance + distance_beside(guide.id, session, sessions)
   if total > guide.longest { return :too_far(total) }
 
   is_free = guide.hours_on(session.day).any(hours => hours.from <= leg.from and leg.to <= hours.to)

@@ -27,3 +27,20 @@ pub fn minutes_at_least(distance: Distance, pace: Pace) -> Int {
 
 // 5 km at 5:30 takes 27 and a half minutes.
 expect minutes_at_most(50, 330) == 28 and minutes_at_least(50, 330) == 27
+
+// How far she runs in that time, rounded up to a tenth of a kilometer.
+pub fn distance_at_most(minutes: Int, pace: Pace) -> Int {
+  claim (result - 1) * pace < minutes * 600 <= result * pace
+
+  (minutes * tenths_per_minute).ceil_div(pace)
+}
+
+// How far she runs in that time, rounded down.
+pub fn distance_at_least(minutes: Int, pace: Pace) -> Int {
+  claim result * pace <= minutes * 600 < (result + 1) * pace
+
+  (minutes * tenths_per_minute).floor_div(pace)
+}
+
+// An hour at 6:20 is 9.47 km.
+expect distance_at_most(60, 380) == 95 and distance_at_least(60, 380) == 94

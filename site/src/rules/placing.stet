@@ -4,21 +4,29 @@ import ./fit { is_within_limits, misfit, solo_misfit }
 import ./guide { Guide }
 import ./measures { Distance, kilometer }
 import ./plan { Plan }
+import ./relay_starts { relay_starts, shortest_leg }
 import ./session { Session }
 
 const start_step = 15
 
-// Nobody is asked to come out for less.
-const shortest_leg = kilometer
-
-// The session at each time on that day when she's free to run it, the nearest to its own time
-// first.
+// The session at each usual start on that day when she's free to run it, the nearest to its own
+// time first. The usual starts are its own, the quarter hours, and those of the guides' free hours.
 pub fn open_times(plan: Plan, session: Session, day: Day, now: Slot) -> List<Session> {
   var starts = Set<Minute>()
   starts.add(session.start)
   for start in 0..minutes_per_day by start_step { starts.add(start) }
   for hours in plan.guides.flat_map(guide => guide.hours_on(day)) { starts.add(hours.from) }
+  open_times_among(starts.keys(), plan, session, day, now)
+}
 
+// Starts that are equally near stay in their order.
+fn open_times_among(
+  starts: [Minute],
+  plan: Plan,
+  session: Session,
+  day: Day,
+  now: Slot,
+) -> List<Session> {
   var found = List<Session>()
   for start in starts {
     moved = session.moved_to(Slot { day, start })
@@ -51,7 +59,8 @@ spec fn any_relay_fits(plan: Plan, guides: [Guide], session: Session) -> Bool {
 
 // The ways to have the session guided on that day, the nearest to its own time first. Each guide
 // who can run it alone is there once. A relay asks more of everyone, so it's there only if it comes
-// nearer to the session's time than any of those.
+// nearer to the session's time than any of those. Other minutes than the usual starts are tried
+// only if those give nothing, and only for a relay.
 pub fn placements(plan: Plan, session: Session, day: Day, now: Slot) -> List<Session> {
   // She isn't left without a guide on a day when a relay fits.
   claim every start: Minute {
@@ -74,7 +83,18 @@ pub fn placements(plan: Plan, session: Session, day: Day, now: Slot) -> List<Ses
     if found.is_empty() { found = relays(plan, guides, timed) }
   }
 
-  found
+  if found.is_empty() { nearest_relays(plan, session, day, now) } else { found }
+}
+
+// The relays at the minute nearest to the session's own time that has any, or the earlier of two.
+fn nearest_relays(plan: Plan, session: Session, day: Day, now: Slot) -> List<Session> {
+  starts = relay_starts(plan, Session { ..session, day })
+  for timed in open_times_among(starts, plan, session, day, now) {
+    found = relays(plan, plan.guides, timed)
+    if not found.is_empty() { return found }
+  }
+
+  []
 }
 
 // One relay for each pair of guides who can share the session at its present time.

@@ -57,10 +57,11 @@ type Hour = Int where 6 <= it <= 9
 type Span = Int where 1 <= it <= 2
 type Reach = Int where 5 <= it <= 16
 
-test "a way is found whenever trying every quarter hour and handover finds one" (
+test "a way is found whenever trying every minute and handover finds one" (
   a: (Hour, Span, Reach),
   b: (Hour, Span, Reach),
 ) {
+  set_time_limit(120s)
   guides = [
     volunteer(ana, [free(saturday, a.0, a.0 + a.1)], longest: a.2 * 10),
     volunteer(ben, [free(saturday, b.0, b.0 + b.1)], longest: b.2 * 10),
@@ -71,9 +72,10 @@ test "a way is found whenever trying every quarter hour and handover finds one" 
   for at in 10..=140 { covers.extend([:relay(ana, ben, at), :relay(ben, ana, at)]) }
 
   var is_possible = false
-  for start in 360..660 by 15 {
+  for start in 360..660 {
     if covers.any(cover => is_covered(plan, Session { ..long, start, cover })) {
       is_possible = true
+      break
     }
   }
 
