@@ -1,10 +1,10 @@
 // Finds the times on one day at which a session could be guided, and by whom.
 import ./days { Day, Minute, Slot, minutes_per_day }
-import ./fit { is_within_limits, misfit, solo_misfit }
+import ./fit { misfit, solo_misfit }
 import ./guide { Guide }
 import ./measures { Distance, kilometer }
 import ./plan { Plan }
-import ./relay_starts { relay_starts, shortest_leg }
+import ./relay_starts { any_relay_fits, relay_fits, relay_starts, shortest_leg }
 import ./session { Session }
 
 const start_step = 15
@@ -27,6 +27,11 @@ fn open_times_among(
   day: Day,
   now: Slot,
 ) -> List<Session> {
+  claim every start in starts {
+    timed = session.moved_to(Slot { day, start })
+    if may_start(plan, timed, now) { result.has(timed) }
+  }
+
   var found = List<Session>()
   for start in starts {
     moved = session.moved_to(Slot { day, start })
@@ -41,20 +46,6 @@ fn open_times_among(
 spec fn may_start(plan: Plan, session: Session, now: Slot) -> Bool {
   (session.day, session.start) > (now.day, now.start)
     and every other in plan.sessions { other.id == session.id or not other.overlaps(session) }
-}
-
-// Two guides can each run at least a kilometer of the session, at its present time.
-spec fn relay_fits(plan: Plan, first: Guide, second: Guide, session: Session) -> Bool {
-  first.id != second.id and any handover in 10..=session.distance - 10 {
-    is_within_limits(first, session.leg_until(handover), session, plan.sessions)
-      and is_within_limits(second, session.leg_after(handover), session, plan.sessions)
-  }
-}
-
-spec fn any_relay_fits(plan: Plan, guides: [Guide], session: Session) -> Bool {
-  any first in guides {
-    any second in guides { relay_fits(plan, first, second, session) }
-  }
 }
 
 // The ways to have the session guided on that day, the nearest to its own time first. Each guide
@@ -88,6 +79,13 @@ pub fn placements(plan: Plan, session: Session, day: Day, now: Slot) -> List<Ses
 
 // The relays at the minute nearest to the session's own time that has any, or the earlier of two.
 fn nearest_relays(plan: Plan, session: Session, day: Day, now: Slot) -> List<Session> {
+  claim every start: Minute {
+    timed = session.moved_to(Slot { day, start })
+    if may_start(plan, timed, now) and any_relay_fits(plan, plan.guides, timed) {
+      not result.is_empty()
+    }
+  }
+
   starts = relay_starts(plan, Session { ..session, day })
   for timed in open_times_among(starts, plan, session, day, now) {
     found = relays(plan, plan.guides, timed)
@@ -97,11 +95,25 @@ fn nearest_relays(plan: Plan, session: Session, day: Day, now: Slot) -> List<Ses
   []
 }
 
+spec fn has_no_partner(plan: Plan, guide: Guide, others: [Guide], session: Session) -> Bool {
+  every other in others {
+    not relay_fits(plan, guide, other, session) and not relay_fits(plan, other, guide, session)
+  }
+}
+
 // One relay for each pair of guides who can share the session at its present time.
 fn relays(plan: Plan, guides: [Guide], session: Session) -> List<Session> {
+  claim if any_relay_fits(plan, guides, session) { not result.is_empty() }
+
   var found = List<Session>()
   for at, one in guides {
-    for other in guides[at + 1..] {
+    invariant not found.is_empty()
+      or every tried in guides[..at] { has_no_partner(plan, tried, guides, session) }
+
+    for next in at + 1..guides.size {
+      invariant not found.is_empty() or has_no_partner(plan, one, guides[..next], session)
+
+      other = guides[next]
       if relay(plan, one, other, session) is some(shared) {
         found.push(shared)
       } else if relay(plan, other, one, session) is some(shared) {
@@ -115,6 +127,8 @@ fn relays(plan: Plan, guides: [Guide], session: Session) -> List<Session> {
 
 // The handover is as near halfway as both guides allow, and at a whole kilometer if it can be.
 fn relay(plan: Plan, first: Guide, second: Guide, session: Session) -> Session? {
+  claim if relay_fits(plan, first, second, session) { result is not none }
+
   var handovers = List<Distance>()
   for handover in shortest_leg..=session.distance - shortest_leg {
     // A guide who can't get this far can't get any further.

@@ -1,17 +1,41 @@
 // Works out when a relay could start, from the guides' hours and distances. Trying every handover
 // at every minute of the day would keep her waiting.
 import ./days { Minute, minutes_per_day }
-import ./fit { distance_beside }
+import ./fit { distance_beside, is_within_limits }
 import ./guide { Guide, GuideId, Hours }
 import ./measures { distance_at_least, distance_at_most, kilometer }
 import ./plan { Plan }
-import ./session { Session }
+import ./session { Leg, Session }
 
 // Nobody is asked to come out for less.
 pub const shortest_leg = kilometer
 
+// Two guides can each run at least a kilometer of the session, at its present time.
+pub spec fn relay_fits(plan: Plan, first: Guide, second: Guide, session: Session) -> Bool {
+  first.id != second.id and any handover in 10..=session.distance - 10 {
+    is_within_limits(first, session.leg_until(handover), session, plan.sessions)
+      and is_within_limits(second, session.leg_after(handover), session, plan.sessions)
+  }
+}
+
+pub spec fn any_relay_fits(plan: Plan, guides: [Guide], session: Session) -> Bool {
+  any first in guides {
+    any second in guides { relay_fits(plan, first, second, session) }
+  }
+}
+
 // Some free hours of a guide who's fast enough, and how far they can still run that day.
 data Opening { guide: GuideId, hours: Hours, spare: Int }
+
+spec fn Opening.holds(self, leg: Leg) -> Bool {
+  @hours.from <= leg.from and leg.to <= @hours.to and leg.distance <= @spare
+}
+
+spec fn can_share(first: Opening, second: Opening, session: Session) -> Bool {
+  first.guide != second.guide and any handover in 10..=session.distance - 10 {
+    first.holds(session.leg_until(handover)) and second.holds(session.leg_after(handover))
+  }
+}
 
 // The hours of a first and a second guide, whose distances allow a handover anywhere from `nearest`
 // to `furthest`.
@@ -19,11 +43,36 @@ data Pairing { first: Hours, second: Hours, nearest: Int, furthest: Int }
 
 // The minutes of the session's day at which two guides could share it, the earliest first.
 pub fn relay_starts(plan: Plan, session: Session) -> List<Minute> {
+  claim every start: Minute {
+    if any_relay_fits(plan, plan.guides, Session { ..session, start }) { result.has(start) }
+  }
+
   openings = plan.guides.flat_map(guide => openings_of(plan, guide, session))
-  pairings = openings.flat_map(first => openings.filter_map(second => pairing(first, second, session)))
+  pairings = pairings_of(openings, session)
+
+  prove every start: Minute {
+    if any_relay_fits(plan, plan.guides, Session { ..session, start }) {
+      any first in openings {
+        any second in openings { can_share(first, second, Session { ..session, start }) }
+      }
+    }
+  }
+
+  prove every start: Minute {
+    if any_relay_fits(plan, plan.guides, Session { ..session, start }) {
+      any pair in pairings { pair.can_start(session, start) }
+    }
+  }
 
   var starts = List<Minute>()
   for start in 0..minutes_per_day {
+    invariant every earlier: Minute {
+      if earlier < start
+          and any_relay_fits(plan, plan.guides, Session { ..session, start: earlier }) {
+        starts.has(earlier)
+      }
+    }
+
     if pairings.any(it => it.can_start(session, start)) { starts.push(start) }
   }
 
@@ -31,16 +80,41 @@ pub fn relay_starts(plan: Plan, session: Session) -> List<Minute> {
 }
 
 fn openings_of(plan: Plan, guide: Guide, session: Session) -> List<Opening> {
+  claim every start: Minute {
+    every leg: Leg {
+      if is_within_limits(guide, leg, Session { ..session, start }, plan.sessions) {
+        any opening in result { opening.guide == guide.id and opening.holds(leg) }
+      }
+    }
+  }
+
   if session.top_pace() < guide.fastest { return [] }
   spare = guide.longest - distance_beside(guide.id, session, plan.sessions)
   guide.hours_on(session.day).map(hours => Opening { guide: guide.id, hours, spare })
 }
 
+fn pairings_of(openings: [Opening], session: Session) -> List<Pairing> {
+  claim every first in openings {
+    every second in openings {
+      if pairing(first, second, session) is some(pair) { result.has(pair) }
+    }
+  }
+
+  openings.flat_map(first => openings.filter_map(second => pairing(first, second, session)))
+}
+
 // Most pairs that can't share the session are ruled out here, before any minute is tried.
 fn pairing(first: Opening, second: Opening, session: Session) -> Pairing? {
+  claim every start: Minute {
+    if can_share(first, second, Session { ..session, start }) {
+      result is some(pair) and pair.can_start(session, start)
+    }
+  }
+
   nearest = max(shortest_leg, session.distance - second.spare)
   furthest = min(session.distance - shortest_leg, first.spare)
-  has_the_time = second.hours.from <= first.hours.to and first.hours.from + session.minutes() <= second.hours.to
+  has_the_time =
+    second.hours.from <= first.hours.to and first.hours.from + session.minutes() <= second.hours.to
   if first.guide == second.guide or nearest > furthest or not has_the_time { return none }
   Pairing { first: first.hours, second: second.hours, nearest, furthest }
 }
