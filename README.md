@@ -53,21 +53,26 @@ A search proposes choices, and each is checked on every call before it's shown. 
 These are **proved** too.
 
 - A relay's two legs add up to the whole run, and the second guide is due before the first may go. No leg is shorter than the time that it takes at the session's average pace.
+- If two guides could share a run on some day, starting at any whole minute that's still to come and leaves her clear of her other runs, the search of that day finds a guide or a relay (`placing.stet`).
 - A guide who cancels is off every run on those days, and one who's removed is off them all.
 - When a session is copied into the next week, its guides are kept only if they fit.
 - The runs that "Fit all guides" gives to be announced are just those that it changed, each once and as it stands in the plan afterward. Their order and their words are only tested.
 
 These are **only tested**.
 
-- That the search finds choices at all, and their order. It tries each quarter hour, the run's own time and the start of each guide's free hours. "Fit all guides" takes the best choice for each run in turn, key sessions first, so it can miss an arrangement that covers more.
+- That a relay which is found on a run's own day gets through the check and is offered, and that it's at the nearest minute. A slow model that tries every minute and handover is compared with her choices.
+- That the search finds single guides, moves and swaps, and the order of the choices.
 - That taking a choice gives her no new problem, that a race is never moved, that a relay's legs are at least 1 km, and that a swap sends the other run indoors only if it's an easy one making way for a key one.
 - That the page shows and applies the choices that were checked.
-- Two small jobs that the claims share with the code: picking out a guide's other runs that day, and adding up a week.
+- Three small jobs that the claims share with the code: picking out a guide's other runs that day, telling whether two runs overlap, and adding up a week.
 - The announcements, the warnings about her weekly limits, the messages, the reading of what she types, saving, backups and the focus.
 - That everything shown by position or color is also text. Tests read back the text of the week and of the build-up, and measure their bars. Of the build-up's tune, only the pitches are tested.
 
 ## Other things that you'd notice
 
+- The search tries each quarter hour, the run's own time and the start of each guide's free hours. On a day where those give no guide or relay, it takes a relay at the whole minute nearest the run's own start, or the earlier of two that are as near. It doesn't look for a single guide at those other minutes, and a race keeps its start.
+- A run that's already covered isn't offered the arrangement that it has. That still counts as found, so other minutes aren't tried on its day.
+- "Fit all guides" goes run by run, key sessions first, and takes the best choice for each. So it can miss an arrangement that covers more.
 - "Fit all guides" announces the runs in the order that it first changed them. A run that's swapped away and ends up exactly as it began isn't announced.
 - A message is the difference between the plan and what that guide was last told, so a change that's undone needs none. The page sends nothing, and doesn't track replies. If a guide says no, treat it as a cancellation.
 - A cancellation marks the guide as away for that whole day. If they were half of a relay, the other guide is let off too, and can be chosen again.
