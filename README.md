@@ -30,16 +30,14 @@ The first Tab stop skips to the week. There, these keys work, and each command h
 
 Question mark lists the keys, and Ctrl+K finds a command by name.
 
-## Open questions
+## Rules beyond the brief
 
-The brief leaves these open, and this is what the page does today.
-
-- **May she break a rule herself?** Yes. The rules bind what the page suggests. If she books a guide beyond their limits, or moves a run into her recovery gap, she's told and the change stands.
-- **What if two hard sessions are already too close?** Either can still be offered a guide on its own day. Any hard session that an offer moves to another day gets the full gap.
-- **What's a hard session, and a gap?** Every kind but an easy run is hard, and is a key session. The gap is in whole days, and counts across weeks, which run from Monday to Sunday.
-- **What's an increase measured against?** The biggest of the last one to four weeks, as she chooses. Empty weeks are passed over, so the first week after a long break is measured against those before it.
-- **Is a guide's longest distance for a run or a day?** A day. Their free hours are the time that they can spend running, so travel, including to a relay's handover, isn't counted.
-- **Miles?** It has only kilometers.
+- **She may break a rule herself.** The rules bind what the page suggests. If she books a guide beyond their limits, or moves a run into her recovery gap, she's told and the change stands.
+- **Two hard sessions that are already too close can each be offered a guide on its own day.** Any hard session that an offer moves to another day gets the full gap.
+- **Every kind but an easy run is hard,** and is a key session. The recovery gap is in whole days, and counts across weeks, which run from Monday to Sunday.
+- **An increase is measured against the biggest of the last one to four weeks,** as she chooses. Empty weeks are passed over, so the first week after a long break is measured against those before it.
+- **A guide's longest distance is for a day.** Their free hours are the time that they can spend running, so travel, including to a relay's handover, isn't counted.
+- **Distances are in kilometers only.**
 
 ## The rules, and how each is held
 
