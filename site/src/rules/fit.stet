@@ -17,7 +17,7 @@ pub spec fn is_within_limits(
   keeps_pace = session.pace >= guide.fastest
     and (if session.surge is some(surge) { surge >= guide.fastest } else { true })
 
-  run_elsewhere = sessions.sum(other => leg_beside(other, session, guide.id)?.distance else 0)
+  run_elsewhere = sessions.sum(other => share_beside(other, session, guide.id))
   keeps_distance = leg.distance + run_elsewhere <= guide.longest
 
   is_in_town = every absence in guide.absences {
@@ -29,12 +29,25 @@ pub spec fn is_within_limits(
   }
 
   is_not_booked = every other in sessions {
-    if leg_beside(other, session, guide.id) is some(taken) {
+    if other.day == session.day
+        and other.id != session.id
+        and other.leg_of(guide.id) is some(taken) {
       taken.to <= leg.from or leg.to <= taken.from
     }
   }
 
   keeps_pace and keeps_distance and is_in_town and has_the_time and is_not_booked
+}
+
+// How much of `other` the guide runs, if that's a different session on the same day.
+pub spec fn share_beside(other: Session, session: Session, guide: GuideId) -> Int {
+  if other.day != session.day or other.id == session.id { return 0 }
+  match other.cover {
+    :solo(only) if only == guide => other.distance
+    :relay(first, _, handover) if first == guide => handover
+    :relay(_, second, handover) if second == guide => other.distance - handover
+    else => 0
+  }
 }
 
 // The guide's leg of `other`, if that's a different session on the same day.
@@ -45,6 +58,8 @@ fn leg_beside(other: Session, session: Session, guide: GuideId) -> Leg? {
 
 // How far the guide goes on her other runs that day.
 pub fn distance_beside(guide: GuideId, session: Session, sessions: [Session]) -> Int {
+  claim result == sessions.sum(other => share_beside(other, session, guide))
+
   sessions.sum(it => leg_beside(it, session, guide)?.distance else 0)
 }
 

@@ -2,7 +2,7 @@
 import ./concerns { are_too_close }
 import ./days { Slot, Week }
 import ./fit { has_fitting_guides, is_covered }
-import ./plan { Plan }
+import ./plan { Plan, week_distance }
 import ./session { Session }
 
 // New versions of a session and, in a swap, of the one that it trades days with.
@@ -46,7 +46,7 @@ pub spec fn keeps_recovery(plan: Plan, offer: Offer) -> Bool {
 
 pub spec fn keeps_weekly_distance(plan: Plan, offer: Offer) -> Bool {
   every week: Week {
-    offer.applied_to(plan).distance_in(week) == plan.distance_in(week)
+    week_distance(offer.applied_to(plan).sessions, week) == week_distance(plan.sessions, week)
   }
 }
 

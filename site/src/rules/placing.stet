@@ -5,7 +5,7 @@ import ./guide { Guide }
 import ./measures { Distance, kilometer }
 import ./plan { Plan }
 import ./relay_starts { any_relay_fits, relay_fits, relay_starts, shortest_leg }
-import ./session { Session }
+import ./session { Session, are_apart }
 
 const start_step = 15
 
@@ -45,7 +45,7 @@ fn open_times_among(
 // It's still to come, and she's on no other run.
 spec fn may_start(plan: Plan, session: Session, now: Slot) -> Bool {
   (session.day, session.start) > (now.day, now.start)
-    and every other in plan.sessions { other.id == session.id or not other.overlaps(session) }
+    and every other in plan.sessions { other.id == session.id or are_apart(other, session) }
 }
 
 // The ways to have the session guided on that day, the nearest to its own time first. Each guide

@@ -37,7 +37,14 @@ pub fn Plan.sessions_in(self, week: Week) -> List<Session> {
   @sessions.filter(it => it.week() == week).sorted_by(it => (it.day, it.start))
 }
 
+// How far she runs from that week's Monday to its Sunday.
+pub spec fn week_distance(sessions: [Session], week: Week) -> Int {
+  sessions.sum(it => if week * 7 <= it.day <= week * 7 + 6 { it.distance } else { 0 })
+}
+
 pub fn Plan.distance_in(self, week: Week) -> Int {
+  claim result == week_distance(@sessions, week)
+
   @sessions.sum(it => if it.week() == week { it.distance } else { 0 })
 }
 

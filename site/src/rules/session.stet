@@ -60,7 +60,15 @@ pub fn Session.top_pace(self) -> Pace { min(@pace, @surge else @pace) }
 
 pub fn Session.has_begun(self, now: Slot) -> Bool { @slot().in_minutes() <= now.in_minutes() }
 
+// One run is over by the time that the other starts. Times here are exact, in tenths of a second.
+pub spec fn are_apart(a: Session, b: Session) -> Bool {
+  head_start = ((b.day - a.day) * 1440 + b.start - a.start) * 600
+  a.distance * a.pace <= head_start or b.distance * b.pace <= -head_start
+}
+
 pub fn Session.overlaps(self, other: Session) -> Bool {
+  claim result == not are_apart(self, other)
+
   (mine, theirs) = (@slot().in_minutes(), other.slot().in_minutes())
   mine < theirs + other.minutes() and theirs < mine + @minutes()
 }
@@ -92,11 +100,17 @@ pub fn Session.guides(self) -> List<GuideId> {
 }
 
 pub fn Session.leg_until(self, handover: Distance) -> Leg {
+  claim result.distance == handover and result.from == @start
+  claim (result.to - 1) * 600 < @start * 600 + handover * @pace <= result.to * 600
+
   Leg { from: @start, to: @start + minutes_at_most(handover, @pace), distance: handover }
 }
 
 pub fn Session.leg_after(self, handover: Distance) -> Leg {
   require handover < @distance
+  claim result.distance == @distance - handover
+  claim result.from * 600 <= @start * 600 + handover * @pace < (result.from + 1) * 600
+  claim (result.to - 1) * 600 < @start * 600 + @distance * @pace <= result.to * 600
 
   from = @start + minutes_at_least(handover, @pace)
   Leg { from, to: @end(), distance: @distance - handover }
