@@ -53,10 +53,12 @@ fn swap(plan: Plan, session: Session, partner: Session, now: Slot) -> Offer? {
   if partner.kind == :race or partner.has_begun(now) { return none }
 
   ways = placements(around(plan, partner.day, [session, partner]), session, partner.day, now)
-  Offer {
-    session: try ways.first(),
-    partner: try make_way(around(plan, session.day, [session, partner]), partner, session, now),
-  }
+  moved = try ways.first()
+
+  // On the treadmill the partner can go on past midnight, and so into the run that it swaps with.
+  var vacated = around(plan, session.day, [session, partner])
+  vacated.put_session(moved)
+  Offer { session: moved, partner: try make_way(vacated, partner, session, now) }
 }
 
 // Moves `partner` to the day of `session`, with the guide that it has if they can come. An outdoor

@@ -49,6 +49,16 @@ test "the other run of a swap keeps its guide if they can come" {
   expect offers_for(plan, long, dawn)[0].partner == Session { ..easy, day: saturday }
 }
 
+test "the two runs of a swap don't run into each other across midnight" {
+  // At its own time, this would go on until 12:42 am.
+  late = run(2, :easy, sunday, 120, cover: :treadmill, start: 23 * 60 + 30)
+  plan = Plan { sessions: [long, late], guides: [volunteer(ana, [free(sunday, 0, 2)])] }
+  expect offers_for(plan, long, dawn)[0] == Offer {
+    session: Session { ..long_on_sunday, start: 30 },
+    partner: Session { ..late, day: saturday, start: 23 * 60 + 15 },
+  }
+}
+
 test "a day inside the recovery gap isn't offered" {
   var plan = Plan {
     sessions: [long, run(2, :tempo, thursday, 60, cover: :treadmill)],
