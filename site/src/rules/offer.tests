@@ -51,3 +51,20 @@ test "a run that she put inside the gap herself can still be given a guide" {
   plan.put_session(Session { ..long, day: friday })
   expect long_on(friday).is_safe(plan, dawn)
 }
+
+test "an offer may touch another of her runs, but not overlap it" {
+  var plan = week
+  start = each(539, 540)
+  plan.put_session(run(3, :easy, sunday, 50, cover: :treadmill, start: start))
+  expect long_on(sunday).is_safe(plan, dawn) == (start == 540)
+}
+
+test "a race may be given a guide, and nothing else" {
+  race = run(1, :race, sunday, 50)
+  plan = Plan { ..week, sessions: [race] }
+  guided = Session { ..race, cover: :solo(ana) }
+  expect Offer { session: guided }.is_safe(plan, dawn)
+  expect not Offer { session: Session { ..guided, start: 495 } }.is_safe(plan, dawn)
+  expect not Offer { session: Session { ..guided, day: friday } }.is_safe(plan, dawn)
+  expect not Offer { session: Session { ..race, cover: :treadmill } }.is_safe(plan, dawn)
+}

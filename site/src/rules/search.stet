@@ -2,17 +2,22 @@
 // `Offer.is_safe` decides.
 import ./days { Day, Slot, Week, days_of }
 import ./fit { is_covered }
-import ./offer { Offer, keeps_her_training, keeps_recovery, keeps_weekly_distance, respects_guides }
+import ./offer { Offer, respects_guides }
 import ./placing { open_times, placements }
 import ./plan { Plan }
+import ./promises {
+  keeps_her_training, keeps_races, keeps_recovery, keeps_runs_apart, keeps_weekly_distance,
+}
 import ./session { Session, SessionId }
 
 // Every suggestion on the page comes from here. Those that disturb her week least come first.
 pub fn offers_for(plan: Plan, session: Session, now: Slot) -> List<Offer> {
   claim every offer in result { respects_guides(plan, offer) }
-  claim every offer in result { keeps_recovery(plan, offer) }
-  claim every offer in result { keeps_weekly_distance(plan, offer) }
-  claim every offer in result { keeps_her_training(plan, offer, now) }
+  claim every offer in result { keeps_recovery(plan, offer.applied_to(plan)) }
+  claim every offer in result { keeps_weekly_distance(plan, offer.applied_to(plan)) }
+  claim every offer in result { keeps_her_training(plan, offer.applied_to(plan), now) }
+  claim every offer in result { keeps_runs_apart(plan, offer.applied_to(plan)) }
+  claim every offer in result { keeps_races(plan, offer.applied_to(plan)) }
 
   proposals(plan, session, now).filter(it => it.session != session and it.is_safe(plan, now))
 }

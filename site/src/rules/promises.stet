@@ -1,0 +1,54 @@
+// What the page promises of any change that it suggests or makes for her. Each rule compares the
+// plan before with the plan after, so it serves for one offer and for the whole of "Fit all
+// guides". A run keeps its place in the list.
+import ./days { Slot, Week }
+import ./plan { Plan, week_distance }
+import ./session { are_apart }
+
+// Two hard sessions have her recovery days between them, unless she put both on those days herself.
+pub spec fn keeps_recovery(plan: Plan, changed: Plan) -> Bool {
+  (before, after) = (plan.sessions, changed.sessions)
+  after.size == before.size and every i in 0..after.size {
+    every j in 0..after.size {
+      are_both_hard = after[i].id != after[j].id and after[i].kind.is_hard and after[j].kind.is_hard
+      has_moved = after[i].day != before[i].day or after[j].day != before[j].day
+      days_between = max(after[i].day, after[j].day) - min(after[i].day, after[j].day) - 1
+      if are_both_hard and has_moved { days_between >= plan.limits.recovery_days }
+    }
+  }
+}
+
+pub spec fn keeps_weekly_distance(plan: Plan, changed: Plan) -> Bool {
+  every week: Week {
+    week_distance(changed.sessions, week) == week_distance(plan.sessions, week)
+  }
+}
+
+// A guide isn't found by watering her training down, or by going back in time.
+pub spec fn keeps_her_training(plan: Plan, changed: Plan, now: Slot) -> Bool {
+  after = changed.sessions
+  after.size == plan.sessions.size and every i, was in plan.sessions {
+    (after[i].id, after[i].kind, after[i].distance) == (was.id, was.kind, was.distance)
+      and (after[i].pace, after[i].surge) == (was.pace, was.surge)
+      and (after[i] == was or (after[i].day, after[i].start) > (now.day, now.start))
+  }
+}
+
+// A run that has changed is clear of all her others, as they stand afterward.
+pub spec fn keeps_runs_apart(plan: Plan, changed: Plan) -> Bool {
+  after = changed.sessions
+  after.size == plan.sessions.size and every i, was in plan.sessions {
+    after[i] == was or every other in after { other.id == was.id or are_apart(other, after[i]) }
+  }
+}
+
+// A race keeps its day and its start, and isn't sent indoors.
+pub spec fn keeps_races(plan: Plan, changed: Plan) -> Bool {
+  after = changed.sessions
+  after.size == plan.sessions.size and every i, was in plan.sessions {
+    if was.kind == :race {
+      (after[i].day, after[i].start) == (was.day, was.start)
+        and (after[i].cover != :treadmill or was.cover == :treadmill)
+    }
+  }
+}
