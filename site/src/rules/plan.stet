@@ -21,6 +21,20 @@ pub data Limits {
 
 pub data Plan { sessions: List<Session> = [], guides: List<Guide> = [], limits: Limits = Limits {} }
 
+// No two runs or guides share an id, and a run names only guides who are in the plan. Some rules
+// rest on this, so each way of loading or changing a plan claims it.
+pub spec fn has_sound_ids(plan: Plan) -> Bool {
+  plan.sessions.all_distinct(it => it.id)
+    and plan.guides.all_distinct(it => it.id)
+    and every session in plan.sessions { names_known_guides(plan, session) }
+}
+
+pub spec fn names_known_guides(plan: Plan, session: Session) -> Bool {
+  every id in session.guides() {
+    any guide in plan.guides { guide.id == id }
+  }
+}
+
 pub fn Plan.session(self, id: SessionId) -> Session? { @sessions.first_where(it => it.id == id) }
 
 pub fn Plan.guide(self, id: GuideId) -> Guide? {
@@ -50,6 +64,8 @@ pub fn Plan.distance_in(self, week: Week) -> Int {
 
 // Replaces the session that has this one's id, or else adds it.
 pub fn Plan.put_session(edit self, session: Session) {
+  claim if has_sound_ids(old self) and names_known_guides(self, session) { has_sound_ids(self) }
+
   if @sessions.find_where(it => it.id == session.id) is some(at) {
     @sessions[at] = session
   } else {
@@ -57,10 +73,16 @@ pub fn Plan.put_session(edit self, session: Session) {
   }
 }
 
-pub fn Plan.remove_session(edit self, id: SessionId) { @sessions.retain(it => it.id != id) }
+pub fn Plan.remove_session(edit self, id: SessionId) {
+  claim if has_sound_ids(old self) { has_sound_ids(self) }
+
+  @sessions.retain(it => it.id != id)
+}
 
 // Replaces the guide that has this one's id, or else adds them.
 pub fn Plan.put_guide(edit self, guide: Guide) {
+  claim if has_sound_ids(old self) { has_sound_ids(self) }
+
   if @guides.find_where(it => it.id == guide.id) is some(at) {
     @guides[at] = guide
   } else {
@@ -74,7 +96,13 @@ fn without_guide(session: Session, id: GuideId) -> Session {
 }
 
 pub fn Plan.remove_guide(edit self, id: GuideId) {
+  claim if has_sound_ids(old self) { has_sound_ids(self) }
   claim every session in @sessions { not session.guides().has(id) }
+
+  // She loses no run, and no other guide's booking.
+  claim @sessions.size == old @sessions.size and every i, was in old @sessions {
+    @sessions[i] == if was.guides().has(id) { Session { ..was, cover: :unguided } } else { was }
+  }
 
   @guides.retain(it => it.id != id)
   @sessions = @sessions.map(it => without_guide(it, id))
@@ -82,7 +110,15 @@ pub fn Plan.remove_guide(edit self, id: GuideId) {
 
 // Takes a guide off every run on those days, and marks them as away so that they aren't suggested.
 pub fn Plan.cancel(edit self, id: GuideId, absence: Absence) {
+  claim if has_sound_ids(old self) { has_sound_ids(self) }
   claim every session in @sessions { not (absence.has(session.day) and session.guides().has(id)) }
+  claim every guide in @guides { guide.id != id or guide.absences.has(absence) }
+
+  // She loses no run, and no booking on another day or with another guide.
+  claim @sessions.size == old @sessions.size and every i, was in old @sessions {
+    is_hit = absence.first <= was.day <= absence.last and was.guides().has(id)
+    @sessions[i] == if is_hit { Session { ..was, cover: :unguided } } else { was }
+  }
 
   @sessions = @sessions.map(it => if absence.has(it.day) { without_guide(it, id) } else { it })
   for edit guide in @guides {
@@ -91,6 +127,8 @@ pub fn Plan.cancel(edit self, id: GuideId, absence: Absence) {
 }
 
 pub fn Plan.remove_absence(edit self, id: GuideId, absence: Absence) {
+  claim if has_sound_ids(old self) { has_sound_ids(self) }
+
   for edit guide in @guides {
     if guide.id == id { guide.absences.retain(it => it != absence) }
   }

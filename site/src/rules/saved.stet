@@ -1,7 +1,7 @@
 // What's kept in the browser, and in a backup file.
 import json { Json }
 import ./outbox { Briefing }
-import ./plan { Plan }
+import ./plan { Plan, has_sound_ids }
 
 pub data Saved {
   plan: Plan,
@@ -14,11 +14,15 @@ Saved is Json
 
 // The text may have been edited by hand, so this also checks what the types can't.
 pub fn read_saved(text: Str) -> Saved? {
+  claim if result is some(loaded) { has_sound_ids(loaded.plan) }
+
   found = try json.try_decode<Saved>(text)
-  if has_sound_ids(found.plan) { found } else { none }
+  if are_ids_sound(found.plan) { found } else { none }
 }
 
-fn has_sound_ids(plan: Plan) -> Bool {
+pub fn are_ids_sound(plan: Plan) -> Bool {
+  claim result == has_sound_ids(plan)
+
   sessions = Set.of(plan.sessions.map(it => it.id))
   guides = Set.of(plan.guides.map(it => it.id))
   sessions.size == plan.sessions.size

@@ -6,7 +6,7 @@ import ../rules/days { week_of }
 import ../rules/example { example_plan }
 import ../rules/outbox { Briefing, briefing_for, updates }
 import ../rules/plan { Plan }
-import ../rules/saved { Saved, read_saved }
+import ../rules/saved { Saved, are_ids_sound, read_saved }
 import ../words/describe
 import ../words/effects { Sentence, knock_on_effects }
 import ../words/say
@@ -35,6 +35,9 @@ pub live signature = @slot.value.signature
 pub live unsent = updates(@current, @slot.value.told, today.now.day)
 live all_concerns = concerns_of(@current)
 pub live open_concerns = @all_concerns.filter(it => not it.is_over(today.now.day))
+
+// Each edit is proved to keep this. Here it's checked after every event of every page test.
+tested claim are_ids_sound(@current)
 
 // Another tab has changed the plan. Undo, or a dialog that was opened before, would erase its work.
 fn forget_old_plan() {
