@@ -1,12 +1,16 @@
 // A change that the page may suggest, and the check that each one has to pass first.
 import ./concerns { are_too_close }
 import ./days { Slot }
-import ./fit { has_fitting_guides, is_covered }
-import ./plan { Plan }
+import ./fit { has_fitting_guides, is_covered, is_within_limits, share_beside }
+import ./guide { Guide }
+import ./plan { Plan, has_sound_ids }
 import ./promises {
   keeps_her_training, keeps_races, keeps_recovery, keeps_runs_apart, keeps_weekly_distance,
+  overtaxes_no_guide, takes_no_shortcut,
 }
-import ./session { Session }
+import ./session { Leg, Session }
+
+part proofs/offer
 
 // New versions of a session and, in a swap, of the one that it trades days with.
 pub data Offer { session: Session, partner: Session? = none }
@@ -41,6 +45,11 @@ pub fn Offer.is_safe(self, plan: Plan, now: Slot) -> Bool {
   claim if result { keeps_her_training(plan, @applied_to(plan), now) }
   claim if result { keeps_runs_apart(plan, @applied_to(plan)) }
   claim if result { keeps_races(plan, @applied_to(plan)) }
+  claim if result { takes_no_shortcut(plan, @applied_to(plan)) }
+  claim if result and has_sound_ids(plan) { has_sound_ids(@applied_to(plan)) }
+  claim if result and has_sound_ids(plan) { overtaxes_no_guide(plan, @applied_to(plan)) } by {
+    other_runs_still_fit(plan, self)
+  }
 
   after = @applied_to(plan)
   plan.sessions.all(was => not @changes(was) or may_become(was, @version_of(was), after, now))

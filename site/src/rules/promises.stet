@@ -2,8 +2,31 @@
 // plan before with the plan after, so it serves for one offer and for the whole of "Fit all
 // guides". A run keeps its place in the list.
 import ./days { Slot, Week }
+import ./fit { is_within_limits }
 import ./plan { Plan, week_distance }
 import ./session { are_apart }
+
+// If a guide is beyond their limits on a run, then she had booked it so herself. This covers the
+// runs that don't change too, since a new run could use up their guide's distance.
+pub spec fn overtaxes_no_guide(plan: Plan, changed: Plan) -> Bool {
+  (before, after) = (plan.sessions, changed.sessions)
+  after.size == before.size and every i, run in after {
+    every guide in plan.guides {
+      if run.leg_of(guide.id) is some(leg) and not is_within_limits(guide, leg, run, after) {
+        run == before[i] and not is_within_limits(guide, leg, run, before)
+      }
+    }
+  }
+}
+
+// Nothing is made to fit by changing a limit, or by taking a run's guide and giving it no other.
+pub spec fn takes_no_shortcut(plan: Plan, changed: Plan) -> Bool {
+  after = changed.sessions
+  changed.guides == plan.guides
+    and changed.limits == plan.limits
+    and after.size == plan.sessions.size
+    and every i, was in plan.sessions { after[i] == was or after[i].cover != :unguided }
+}
 
 // Two hard sessions have her recovery days between them, unless she put both on those days herself.
 pub spec fn keeps_recovery(plan: Plan, changed: Plan) -> Bool {

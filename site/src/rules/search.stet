@@ -4,9 +4,10 @@ import ./days { Day, Slot, Week, days_of }
 import ./fit { is_covered }
 import ./offer { Offer, respects_guides }
 import ./placing { open_times, placements }
-import ./plan { Plan }
+import ./plan { Plan, has_sound_ids }
 import ./promises {
   keeps_her_training, keeps_races, keeps_recovery, keeps_runs_apart, keeps_weekly_distance,
+  overtaxes_no_guide, takes_no_shortcut,
 }
 import ./session { Session, SessionId }
 
@@ -18,6 +19,12 @@ pub fn offers_for(plan: Plan, session: Session, now: Slot) -> List<Offer> {
   claim every offer in result { keeps_her_training(plan, offer.applied_to(plan), now) }
   claim every offer in result { keeps_runs_apart(plan, offer.applied_to(plan)) }
   claim every offer in result { keeps_races(plan, offer.applied_to(plan)) }
+  claim every offer in result { takes_no_shortcut(plan, offer.applied_to(plan)) }
+  claim if has_sound_ids(plan) {
+    every offer in result {
+      overtaxes_no_guide(plan, offer.applied_to(plan)) and has_sound_ids(offer.applied_to(plan))
+    }
+  }
 
   proposals(plan, session, now).filter(it => it.session != session and it.is_safe(plan, now))
 }
@@ -98,6 +105,15 @@ pub fn wanting_guides(plan: Plan, week: Week, now: Slot) -> List<Session> {
 // Takes the best guided offer for each run that needs one, and returns the runs that changed, in
 // the order that the offers first named them. A later swap may move a run again, or put it back.
 pub fn fit_week(edit plan: Plan, week: Week, now: Slot) -> List<Session> {
+  // The plan that's left keeps each rule that a single offer does.
+  claim if has_sound_ids(old plan) { overtaxes_no_guide(old plan, plan) and has_sound_ids(plan) }
+  claim keeps_recovery(old plan, plan)
+  claim keeps_weekly_distance(old plan, plan)
+  claim keeps_her_training(old plan, plan, now)
+  claim keeps_runs_apart(old plan, plan)
+  claim keeps_races(old plan, plan)
+  claim takes_no_shortcut(old plan, plan)
+
   // She's told only of runs that are in the plan, and that aren't as they began.
   claim every run in result { plan.sessions.has(run) and not (old plan.sessions).has(run) }
 
@@ -110,6 +126,17 @@ pub fn fit_week(edit plan: Plan, week: Week, now: Slot) -> List<Session> {
   before = plan.sessions
   var named = List<SessionId>()
   for id in wanting_guides(plan, week, now).map(it => it.id) {
+    invariant if has_sound_ids(old plan) {
+      overtaxes_no_guide(old plan, plan) and has_sound_ids(plan)
+    }
+
+    invariant keeps_recovery(old plan, plan)
+    invariant keeps_weekly_distance(old plan, plan)
+    invariant keeps_her_training(old plan, plan, now)
+    invariant keeps_runs_apart(old plan, plan)
+    invariant keeps_races(old plan, plan)
+    invariant takes_no_shortcut(old plan, plan)
+
     session = plan.session(id) else panic("an offer removed a session")
 
     // An earlier swap may have found it a guide already.
