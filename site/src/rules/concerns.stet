@@ -1,11 +1,14 @@
 // What's wrong with a plan. She may do as she likes with her own calendar, so these are things to
 // tell her, and never reasons to refuse a change.
+import ./concern_specs {
+  is_true_of_runs, is_true_of_weeks, lists_clashes, lists_growth, lists_guide_problems,
+}
 import ./days { Day, Week }
-import ./fit { Misfit, misfit }
+import ./fit { Misfit, is_within_limits, limits_survive_sorting, limits_survive_trimming, misfit }
 import ./guide { Guide }
 import ./load { Load, Volume, weekly_loads }
 import ./plan { Limits, Plan }
-import ./session { Session }
+import ./session { Leg, Session }
 
 pub type Concern =
   | no_guide(session: Session)
@@ -20,33 +23,106 @@ pub fn are_too_close(a: Session, b: Session, limits: Limits) -> Bool {
 }
 
 pub fn concerns_of(plan: Plan) -> List<Concern> {
+  // Every broken rule is listed.
+  claim every run in plan.sessions { lists_guide_problems(result, plan, run) }
+  claim every a in plan.sessions {
+    every b in plan.sessions { a.id == b.id or lists_clashes(result, a, b, plan.limits) }
+  }
+
+  claim every load in weekly_loads(plan) { lists_growth(result, load, plan.limits) }
+
+  // None is a false alarm.
+  claim every concern in result {
+    is_true_of_runs(concern, plan) or is_true_of_weeks(concern, weekly_loads(plan), plan.limits)
+  }
+
   about_guides(plan) + about_spacing(plan) + about_growth(plan)
 }
 
 fn about_guides(plan: Plan) -> List<Concern> {
+  claim every run in plan.sessions { lists_guide_problems(result, plan, run) }
+  claim every concern in result { is_true_of_runs(concern, plan) }
+
+  ordered = in_order(plan)
   var by_day = Map<Day, List<Session>>()
-  for session in in_order(plan) { by_day.get_or_insert(session.day, []).push(session) }
+  for at, session in ordered {
+    invariant every run in ordered[..at] { by_day.has(run.day) }
+    invariant every day, sessions in by_day {
+      sessions == ordered[..at].filter(it => it.day == day)
+    }
+
+    by_day.get_or_insert(session.day, []).push(session)
+  }
 
   var found = List<Concern>()
   for _, sessions in by_day {
-    for session in sessions {
-      if session.cover == :unguided { found.push(:no_guide(session)) }
-      for guide in plan.guides {
-        leg = session.leg_of(guide.id) else continue
-        reason = misfit(guide, leg, session, sessions) else continue
-        found.push(:wrong_guide(session, guide, reason))
-      }
+    invariant every concern in found { is_true_of_runs(concern, plan) }
+    invariant every run in plan.sessions {
+      _rest.has(run.day) or lists_guide_problems(found, plan, run)
+    }
+
+    spec known = found
+    for at, session in sessions {
+      invariant every concern in found { is_true_of_runs(concern, plan) }
+      invariant every concern in known { found.has(concern) }
+      invariant every run in sessions[..at] { lists_guide_problems(found, plan, run) }
+
+      found.append(about_guides_of(plan, session, sessions))
     }
   }
 
   found
 }
 
+fn about_guides_of(plan: Plan, session: Session, that_day: [Session]) -> List<Concern> {
+  proved require plan.sessions.has(session)
+  proved require that_day == in_order(plan).filter(it => it.day == session.day)
+  claim lists_guide_problems(result, plan, session)
+  claim every concern in result { is_true_of_runs(concern, plan) }
+
+  if session.cover == :unguided { return [:no_guide(session)] }
+
+  prove every guide: Guide {
+    every leg: Leg {
+      is_within_limits(guide, leg, session, that_day)
+        == is_within_limits(guide, leg, session, plan.sessions)
+    }
+  } by {
+    limits_survive_sorting(guide, leg, session, in_order(plan), plan.sessions)
+    limits_survive_trimming(guide, leg, session, in_order(plan), it => it.day == session.day)
+  }
+
+  plan.guides.filter_map(guide => {
+    reason = try misfit(guide, try session.leg_of(guide.id), session, that_day)
+    some(Concern.wrong_guide(session, guide, reason))
+  })
+}
+
 fn about_spacing(plan: Plan) -> List<Concern> {
+  claim every a in plan.sessions {
+    every b in plan.sessions { a.id == b.id or lists_clashes(result, a, b, plan.limits) }
+  }
+
+  claim every concern in result { is_true_of_runs(concern, plan) }
+
   sessions = in_order(plan)
   var found = List<Concern>()
   for at, earlier in sessions {
-    for later in sessions[at + 1..] {
+    invariant every concern in found { is_true_of_runs(concern, plan) }
+    invariant every i in 0..at {
+      every j in i + 1..sessions.size {
+        lists_clashes(found, sessions[i], sessions[j], plan.limits)
+      }
+    }
+
+    spec known = found
+    for next in at + 1..sessions.size {
+      invariant every concern in found { is_true_of_runs(concern, plan) }
+      invariant every concern in known { found.has(concern) }
+      invariant every j in at + 1..next { lists_clashes(found, earlier, sessions[j], plan.limits) }
+
+      later = sessions[next]
+
       // No run lasts a week, and no recovery gap does.
       if later.day - earlier.day >= 7 { break }
       if earlier.overlaps(later) { found.push(:overlap(earlier, later)) }
@@ -58,6 +134,9 @@ fn about_spacing(plan: Plan) -> List<Concern> {
 }
 
 fn about_growth(plan: Plan) -> List<Concern> {
+  claim every load in weekly_loads(plan) { lists_growth(result, load, plan.limits) }
+  claim every concern in result { is_true_of_weeks(concern, weekly_loads(plan), plan.limits) }
+
   var found = List<Concern>()
   for load in weekly_loads(plan) {
     base = load.base else continue

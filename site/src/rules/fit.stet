@@ -50,6 +50,38 @@ pub spec fn share_beside(other: Session, session: Session, guide: GuideId) -> In
   }
 }
 
+// Only the other runs of that day matter, so the rest can be left out for speed.
+pub proof fn limits_survive_trimming(
+  guide: Guide,
+  leg: Leg,
+  session: Session,
+  sessions: [Session],
+  is_kept: fn(Session) -> Bool,
+) {
+  require every other in sessions {
+    is_kept(other) or other.day != session.day or other.id == session.id
+  }
+
+  claim is_within_limits(guide, leg, session, sessions.filter(is_kept))
+    == is_within_limits(guide, leg, session, sessions)
+
+  filter_sum(sessions, is_kept, other => share_beside(other, session, guide.id))
+}
+
+pub proof fn limits_survive_sorting(
+  guide: Guide,
+  leg: Leg,
+  session: Session,
+  sorted: [Session],
+  sessions: [Session],
+) {
+  require is_permutation(sorted, sessions)
+  claim is_within_limits(guide, leg, session, sorted)
+    == is_within_limits(guide, leg, session, sessions)
+
+  permutation_sum(sorted, sessions, other => share_beside(other, session, guide.id))
+}
+
 // The guide's leg of `other`, if that's a different session on the same day.
 fn leg_beside(other: Session, session: Session, guide: GuideId) -> Leg? {
   if other.id == session.id or other.day != session.day { return none }
