@@ -3,7 +3,7 @@
 import ./days { Day }
 import ./guide { Guide, GuideId }
 import ./measures { Distance, Pace }
-import ./plan { Plan }
+import ./plan { Plan, has_sound_ids, names_known_guides }
 import ./session { Kind, Leg, Session, SessionId }
 
 pub type Part = whole | first_leg(partner: Text) | second_leg(partner: Text, handover: Distance)
@@ -25,12 +25,49 @@ pub data Briefing { guide: Guide, duties: List<Duty> }
 
 pub data Update { guide: Guide, added: List<Duty>, dropped: List<Duty> }
 
+// The duty is a true account of that guide's part in the run.
+spec fn describes(duty: Duty, run: Session, id: GuideId, plan: Plan) -> Bool {
+  has_the_part = match (run.cover, duty.part) {
+    (:solo(only), :whole) => only == id
+    (:relay(first, second, _), :first_leg(partner)) =>
+      first == id and plan.guide(second)?.name == partner
+    (:relay(first, second, handover), :second_leg(partner, at)) =>
+      second == id and plan.guide(first)?.name == partner and at == handover
+    else => false
+  }
+
+  has_the_part
+    and run.leg_of(id) == duty.leg
+    and (duty.session, duty.kind, duty.day) == (run.id, run.kind, run.day)
+    and (duty.pace, duty.top_pace) == (run.pace, min(run.pace, run.surge else run.pace))
+    and duty.meeting_place == run.meeting_place
+}
+
+spec fn is_planned(duty: Duty, id: GuideId, plan: Plan) -> Bool {
+  any run in plan.sessions { describes(duty, run, id, plan) }
+}
+
+spec fn has_heard(told: [Briefing], id: GuideId, duty: Duty) -> Bool {
+  told.first_where(it => it.guide.id == id) is some(briefing) and briefing.duties.has(duty)
+}
+
 pub fn briefing_for(plan: Plan, guide: Guide) -> Briefing {
+  claim result.guide == guide
+  claim every duty: Duty { result.duties.has(duty) == is_planned(duty, guide.id, plan) }
+  claim every run in plan.sessions {
+    if names_known_guides(plan, run) and run.guides().has(guide.id) {
+      any duty in result.duties { describes(duty, run, guide.id, plan) }
+    }
+  }
+
   duties = plan.sessions.filter_map(it => duty_in(plan, it, guide.id))
   Briefing { guide, duties: duties.sorted_by(it => (it.day, it.leg.from)) }
 }
 
 fn duty_in(plan: Plan, session: Session, id: GuideId) -> Duty? {
+  claim every duty: Duty { (result == duty) == describes(duty, session, id, plan) }
+  claim if names_known_guides(plan, session) and session.guides().has(id) { result is not none }
+
   leg = try session.leg_of(id)
   part: Part = match session.cover {
     :relay(first, second, _) if first == id => :first_leg(try plan.guide(second)?.name)
@@ -50,16 +87,93 @@ fn duty_in(plan: Plan, session: Session, id: GuideId) -> Duty? {
   }
 }
 
-pub fn updates(plan: Plan, told: [Briefing], today: Day) -> List<Update> {
-  removed = told.map(it => it.guide).filter(it => plan.guide(it.id) is none)
-  (plan.guides + removed).filter_map(guide => {
-    known = told.first_where(it => it.guide.id == guide.id)?.duties else []
-    difference(guide, known, briefing_for(plan, guide).duties, today)
-  })
+spec fn is_news(update: Update, plan: Plan, told: [Briefing], today: Day) -> Bool {
+  id = update.guide.id
+  update.added.size + update.dropped.size > 0
+    and (every duty in update.added {
+      duty.day >= today and is_planned(duty, id, plan) and not has_heard(told, id, duty)
+    })
+    and every duty in update.dropped {
+      duty.day >= today and has_heard(told, id, duty) and not is_planned(duty, id, plan)
+    }
 }
 
-fn difference(guide: Guide, known: [Duty], planned: [Duty], today: Day) -> Update? {
+pub fn updates(plan: Plan, told: [Briefing], today: Day) -> List<Update> {
+  // No guide is counted on for a coming run without being told of it as it now stands.
+  claim every guide in plan.guides {
+    every run in plan.sessions {
+      if has_sound_ids(plan) and run.day >= today and run.guides().has(guide.id) {
+        any duty: Duty {
+          describes(duty, run, guide.id, plan)
+            and (has_heard(told, guide.id, duty)
+              or any update in result { update.guide == guide and update.added.has(duty) })
+        }
+      }
+    }
+  }
+
+  // No guide is left to turn up for a run that has changed or gone, even if they've been removed.
+  claim every briefing in told {
+    every duty in briefing.duties {
+      id = briefing.guide.id
+      if has_heard(told, id, duty) and duty.day >= today and not is_planned(duty, id, plan) {
+        any update in result { update.guide.id == id and update.dropped.has(duty) }
+      }
+    }
+  }
+
+  // A message has only news that's true.
+  claim every update in result { is_news(update, plan, told, today) }
+
+  removed = told.map(it => it.guide).filter(it => plan.guide(it.id) is none)
+  everyone = plan.guides + removed
+  prove every briefing in told {
+    any guide in everyone { guide.id == briefing.guide.id }
+  }
+
+  everyone.filter_map(guide => update_for(guide, plan, told, today))
+}
+
+fn update_for(guide: Guide, plan: Plan, told: [Briefing], today: Day) -> Update? {
+  claim every run in plan.sessions {
+    if has_sound_ids(plan) and run.day >= today and run.guides().has(guide.id) {
+      any duty: Duty {
+        describes(duty, run, guide.id, plan)
+          and (has_heard(told, guide.id, duty)
+            or (result is some(update) and update.added.has(duty)))
+      }
+    }
+  }
+
+  claim every duty: Duty {
+    if has_heard(told, guide.id, duty)
+        and duty.day >= today
+        and not is_planned(duty, guide.id, plan) {
+      result is some(update) and update.dropped.has(duty)
+    }
+  }
+
+  claim if result is some(update) { update.guide == guide and is_news(update, plan, told, today) }
+
+  known = told.first_where(it => it.guide.id == guide.id)?.duties else []
+  planned = briefing_for(plan, guide).duties
   added = planned.filter(it => it.day >= today and not known.has(it))
   dropped = known.filter(it => it.day >= today and not planned.has(it))
   if added.is_empty() and dropped.is_empty() { none } else { Update { guide, added, dropped } }
+}
+
+// Notes what a guide now knows, and returns what they knew before.
+pub fn record_told(edit told: List<Briefing>, briefing: Briefing) -> Briefing {
+  spec id = briefing.guide.id
+  claim every duty: Duty { has_heard(told, id, duty) == briefing.duties.has(duty) }
+  claim result.guide == briefing.guide
+    and every duty: Duty { result.duties.has(duty) == has_heard(old told, id, duty) }
+
+  // Marking one message as sent never loses another guide's.
+  claim told.filter(it => it.guide.id != id) == (old told).filter(it => it.guide.id != id)
+
+  earlier = copy (told.first_where(it => it.guide.id == briefing.guide.id)?.duties else [])
+  told.retain(it => it.guide.id != briefing.guide.id)
+  if not briefing.duties.is_empty() { told.push(briefing) }
+  Briefing { ..briefing, duties: earlier }
 }

@@ -104,12 +104,7 @@ fn show(version: Version, headline: Str) {
 // Returns what the guide knew before. This is outside the history, since Undo can't unsend a
 // message.
 pub fn record_told(briefing: Briefing) -> Briefing {
-  @slot.change(saved => {
-    earlier = copy (saved.told.first_where(it => it.guide.id == briefing.guide.id)?.duties else [])
-    saved.told.retain(it => it.guide.id != briefing.guide.id)
-    if not briefing.duties.is_empty() { saved.told.push(briefing) }
-    Briefing { ..briefing, duties: earlier }
-  })
+  @slot.change(saved => outbox.record_told(edit saved.told, briefing))
 }
 
 pub fn replace_everything(next: Saved) {

@@ -1,9 +1,10 @@
+import random
 import ../rules/days { Day }
 import ../rules/fixtures { ana, ben, cat, monday, run, saturday, sunday, volunteer }
 import ../rules/guide { Absence }
 import ../rules/outbox { briefing_for, updates }
 import ../rules/plan { Plan }
-import ../rules/session { Session }
+import ../rules/session { Cover, Session }
 
 const long = Session {
   ..run(1, :long, saturday, 150, cover: :solo(ana)),
@@ -59,4 +60,41 @@ test "nobody is written to about a day that's over, or about nothing" {
   expect letters_after(it => it.remove_session(long.id), today: saturday).size == 1
   expect letters_after(it => it.remove_session(long.id), today: sunday).is_empty()
   expect letters_after(it => it.put_session(long)).is_empty()
+}
+
+// Each run has a meeting place and an hour of its own, by which it's picked out of a message.
+test "each guide's message names just the runs of theirs that changed" (seed: u32) {
+  var dice = random.new(seed)
+  covers: List<Cover> = [
+    :treadmill,
+    :solo(ana),
+    :solo(ana),
+    :solo(ben),
+    :relay(ana, cat, 50),
+    :relay(ben, ana, 50),
+  ]
+  before = List.filled_by(5, id => Session {
+    ..run(id, :easy, saturday, 100, cover: covers[dice.below(6)], start: (6 + id) * 60),
+    meeting_place: "gate {id}",
+  })
+
+  after = before.map(was => match dice.below(3) {
+    0 => was
+    1 => Session { ..was, day: sunday }
+    else => Session { ..was, cover: covers[dice.below(6)] }
+  })
+
+  told = agreed.guides.map(it => briefing_for(Plan { ..agreed, sessions: before }, it))
+  waiting = updates(Plan { ..agreed, sessions: after }, told, monday)
+  for id in [ana, ben, cat] {
+    text = waiting.filter(it => it.guide.id == id).map(it => letter(it, "")).join("")
+    for at, was in before {
+      now = after[at]
+      expect text.contains(now.meeting_place) == (now != was and now.guides().has(id))
+
+      due = if was.guides().get(1) == id { was.start + 30 } else { was.start }
+      expect text.contains("January 16 at {say.clock(due)}")
+        == (now != was and was.guides().has(id))
+    }
+  }
 }
