@@ -26,6 +26,10 @@ pub data Guide {
 pub fn Guide.is_away(self, day: Day) -> Bool { @absences.any(absence => absence.has(day)) }
 
 pub fn Guide.hours_on(self, day: Day) -> List<Hours> {
+  claim every free: Hours {
+    result.has(free) == (@hours.has(free) and free.weekday == day % 7 and not @is_away(day))
+  }
+
   if @is_away(day) { return [] }
   @hours.filter(hours => hours.weekday == weekday_of(day))
 }

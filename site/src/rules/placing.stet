@@ -1,21 +1,119 @@
 // Finds the times on one day at which a session could be guided, and by whom.
 import ./days { Day, Minute, Slot, minutes_per_day }
-import ./fit { misfit, solo_misfit }
-import ./guide { Guide }
+import ./fit { is_within_limits, misfit, solo_misfit }
+import ./guide { Guide, GuideId }
 import ./measures { Distance, kilometer }
 import ./plan { Plan }
 import ./relay_starts { any_relay_fits, relay_fits, relay_starts, shortest_leg }
-import ./session { Session, are_apart }
+import ./session { Leg, Session, are_apart }
 
 const start_step = 15
+
+// Nothing but its day, its start and its cover may differ.
+pub spec fn is_version_of(way: Session, session: Session) -> Bool {
+  (way.id, way.kind, way.distance) == (session.id, session.kind, session.distance)
+    and (way.pace, way.surge) == (session.pace, session.surge)
+    and way.meeting_place == session.meeting_place
+}
+
+// It has a guide or two, who are within their limits, and each leg of a relay is at least 1 km.
+pub spec fn is_guided(plan: Plan, way: Session) -> Bool {
+  match way.cover {
+    :solo(only) => can_run(plan, only, way.leg_until(way.distance), way)
+    :relay(first, second, handover) => 10 <= handover <= way.distance - 10
+      and can_run(plan, first, way.leg_until(handover), way)
+      and can_run(plan, second, way.leg_after(handover), way)
+    else => false
+  }
+}
+
+spec fn can_run(plan: Plan, id: GuideId, leg: Leg, way: Session) -> Bool {
+  any guide in plan.guides {
+    guide.id == id and is_within_limits(guide, leg, way, plan.sessions)
+  }
+}
+
+spec fn is_guided_version(way: Session, plan: Plan, timed: Session) -> Bool {
+  is_version_of(way, timed) and way.slot() == timed.slot() and is_guided(plan, way)
+}
+
+pub spec fn solo_fits(plan: Plan, guide: Guide, timed: Session) -> Bool {
+  is_within_limits(guide, timed.leg_until(timed.distance), timed, plan.sessions)
+}
+
+pub spec fn can_be_guided(plan: Plan, timed: Session) -> Bool {
+  opaque
+  any_relay_fits(plan, plan.guides, timed)
+    or any guide in plan.guides { solo_fits(plan, guide, timed) }
+}
+
+pub spec fn is_placement(way: Session, plan: Plan, session: Session, day: Day, now: Slot) -> Bool {
+  is_version_of(way, session)
+    and way.day == day
+    and may_start(plan, way, now)
+    and is_guided(plan, way)
+}
+
+pub spec fn is_usual_start(start: Minute, guides: [Guide], session: Session, day: Day) -> Bool {
+  start == session.start or start % 15 == 0 or any guide in guides {
+    not guide.is_away(day)
+      and any hours in guide.hours { hours.weekday == day % 7 and hours.from == start }
+  }
+}
 
 // The session at each usual start on that day when she's free to run it, the nearest to its own
 // time first. The usual starts are its own, the quarter hours, and those of the guides' free hours.
 pub fn open_times(plan: Plan, session: Session, day: Day, now: Slot) -> List<Session> {
+  claim every start: Minute {
+    timed = session.moved_to(Slot { day, start })
+    if is_usual_start(start, plan.guides, session, day) and may_start(plan, timed, now) {
+      result.has(timed)
+    }
+  }
+
+  claim every timed in result {
+    timed == Session { ..session, day, start: timed.start } and may_start(plan, timed, now)
+  }
+
+  claim every timed in result {
+    (result[0].start - session.start).abs() <= (timed.start - session.start).abs()
+  }
+
   var starts = Set<Minute>()
   starts.add(session.start)
-  for start in 0..minutes_per_day by start_step { starts.add(start) }
-  for hours in plan.guides.flat_map(guide => guide.hours_on(day)) { starts.add(hours.from) }
+  for start in 0..minutes_per_day by start_step {
+    invariant starts.has(session.start) and every earlier: Minute {
+      if earlier < start and earlier % 15 == 0 { starts.has(earlier) }
+    }
+
+    starts.add(start)
+  }
+
+  free_hours = plan.guides.flat_map(guide => guide.hours_on(day))
+  for at, hours in free_hours {
+    invariant every earlier in free_hours[..at] { starts.has(earlier.from) }
+
+    starts.add(hours.from)
+  }
+
+  prove starts.has(session.start)
+  prove every hours in free_hours { starts.has(hours.from) }
+  prove every guide in plan.guides {
+    every hours in guide.hours {
+      if not guide.is_away(day) and hours.weekday == day % 7 {
+        guide.hours_on(day).has(hours) and free_hours.has(hours) and starts.has(hours.from)
+      }
+    }
+  }
+
+  prove every start: Minute {
+    if start % 15 == 0 { starts.has(start) }
+  }
+
+  prove every start: Minute {
+    if is_usual_start(start, plan.guides, session, day) { starts.has(start) }
+  }
+
   open_times_among(starts.keys(), plan, session, day, now)
 }
 
@@ -32,6 +130,14 @@ fn open_times_among(
     if may_start(plan, timed, now) { result.has(timed) }
   }
 
+  claim every timed in result {
+    timed == Session { ..session, day, start: timed.start } and may_start(plan, timed, now)
+  }
+
+  claim every timed in result {
+    (result[0].start - session.start).abs() <= (timed.start - session.start).abs()
+  }
+
   var found = List<Session>()
   for start in starts {
     moved = session.moved_to(Slot { day, start })
@@ -43,7 +149,7 @@ fn open_times_among(
 }
 
 // It's still to come, and she's on no other run.
-spec fn may_start(plan: Plan, session: Session, now: Slot) -> Bool {
+pub spec fn may_start(plan: Plan, session: Session, now: Slot) -> Bool {
   (session.day, session.start) > (now.day, now.start)
     and every other in plan.sessions { other.id == session.id or are_apart(other, session) }
 }
@@ -61,20 +167,82 @@ pub fn placements(plan: Plan, session: Session, day: Day, now: Slot) -> List<Ses
     }
   }
 
+  // Each guide who could run it alone at a usual start is there.
+  claim every start: Minute {
+    timed = session.moved_to(Slot { day, start })
+    every guide in plan.guides {
+      if is_usual_start(start, plan.guides, session, day)
+          and may_start(plan, timed, now)
+          and solo_fits(plan, guide, timed) {
+        any way in result { way.cover == :solo(guide.id) }
+      }
+    }
+  }
+
+  // A race can't move, so its own start mustn't be passed over.
+  claim if may_start(plan, Session { ..session, day }, now)
+      and can_be_guided(plan, Session { ..session, day }) {
+    any way in result { way.start == session.start }
+  }
+
+  claim every way in result { is_placement(way, plan, session, day, now) }
+
   guides = plan.guides.filter(guide => not guide.hours_on(day).is_empty())
   var found = List<Session>()
-  for timed in open_times(plan, session, day, now) {
-    for guide in guides {
-      is_new = found.all(it => it.cover != :solo(guide.id))
-      if is_new and solo_misfit(plan, guide, timed) is none {
-        found.push(Session { ..timed, cover: :solo(guide.id) })
+  times = open_times(plan, session, day, now)
+  for at, timed in times {
+    invariant every way in found { is_placement(way, plan, session, day, now) }
+    invariant at > 0 or found.is_empty()
+    invariant if at > 0 and can_be_guided(plan, times[0]) {
+      any way in found { way.start == times[0].start }
+    }
+
+    invariant every tried in times[..at] {
+      every guide in plan.guides {
+        if solo_fits(plan, guide, tried) {
+          any way in found { way.cover == :solo(guide.id) }
+        }
       }
     }
 
-    if found.is_empty() { found = relays(plan, guides, timed) }
+    add_ways(edit found, plan, guides, timed)
+    prove if at == 0 and can_be_guided(plan, timed) {
+      found.size > 0 and found[0].start == timed.start
+    }
   }
 
   if found.is_empty() { nearest_relays(plan, session, day, now) } else { found }
+}
+
+// Adds the ways that are new at this start. `guides` are those who have any free hours that day.
+fn add_ways(edit found: List<Session>, plan: Plan, guides: [Guide], timed: Session) {
+  proved require guides == plan.guides.filter(guide => not guide.hours_on(timed.day).is_empty())
+  claim every way in old found { found.has(way) }
+  claim every way in found { (old found).has(way) or is_guided_version(way, plan, timed) }
+  claim if can_be_guided(plan, timed) { not found.is_empty() }
+  claim every guide in plan.guides {
+    if solo_fits(plan, guide, timed) {
+      any way in found { way.cover == :solo(guide.id) }
+    }
+  }
+
+  for at, guide in guides {
+    invariant every way in old found { found.has(way) }
+    invariant every way in found { (old found).has(way) or is_guided_version(way, plan, timed) }
+    invariant every tried in guides[..at] {
+      if solo_fits(plan, tried, timed) {
+        any way in found { way.cover == :solo(tried.id) }
+      }
+    }
+
+    is_new = found.all(it => it.cover != :solo(guide.id))
+    if is_new and solo_misfit(plan, guide, timed) is none {
+      found.push(Session { ..timed, cover: :solo(guide.id) })
+    }
+  }
+
+  prove if any_relay_fits(plan, plan.guides, timed) { any_relay_fits(plan, guides, timed) }
+  if found.is_empty() { found = relays(plan, guides, timed) }
 }
 
 // The relays at the minute nearest to the session's own time that has any, or the earlier of two.
@@ -85,6 +253,8 @@ fn nearest_relays(plan: Plan, session: Session, day: Day, now: Slot) -> List<Ses
       not result.is_empty()
     }
   }
+
+  claim every way in result { is_placement(way, plan, session, day, now) }
 
   starts = relay_starts(plan, Session { ..session, day })
   for timed in open_times_among(starts, plan, session, day, now) {
@@ -103,7 +273,9 @@ spec fn has_no_partner(plan: Plan, guide: Guide, others: [Guide], session: Sessi
 
 // One relay for each pair of guides who can share the session at its present time.
 fn relays(plan: Plan, guides: [Guide], session: Session) -> List<Session> {
+  proved require every guide in guides { plan.guides.has(guide) }
   claim if any_relay_fits(plan, guides, session) { not result.is_empty() }
+  claim every way in result { is_guided_version(way, plan, session) }
 
   var found = List<Session>()
   for at, one in guides {
@@ -127,12 +299,29 @@ fn relays(plan: Plan, guides: [Guide], session: Session) -> List<Session> {
 
 // The handover is as near halfway as both guides allow, and at a whole kilometer if it can be.
 fn relay(plan: Plan, first: Guide, second: Guide, session: Session) -> Session? {
+  proved require plan.guides.has(first) and plan.guides.has(second)
   claim if relay_fits(plan, first, second, session) { result is not none }
+  claim if result is some(way) { is_guided_version(way, plan, session) }
 
   var handovers = List<Distance>()
   for handover in shortest_leg..=session.distance - shortest_leg {
+    invariant every tried in 10..handover {
+      if is_within_limits(second, session.leg_after(tried), session, plan.sessions) {
+        not handovers.is_empty()
+      }
+    }
+
     // A guide who can't get this far can't get any further.
-    if misfit(first, session.leg_until(handover), session, plan.sessions) is not none { break }
+    if misfit(first, session.leg_until(handover), session, plan.sessions) is not none {
+      prove every further in handover..=session.distance {
+        not is_within_limits(first, session.leg_until(further), session, plan.sessions)
+      } by {
+        prove handover * session.pace <= further * session.pace
+      }
+
+      break
+    }
+
     if misfit(second, session.leg_after(handover), session, plan.sessions) is none {
       handovers.push(handover)
     }
