@@ -30,6 +30,8 @@ pub fn weekday_of(day: Day) -> Weekday { day % 7 }
 pub fn monday_of(week: Week) -> Day { week * 7 }
 
 pub fn days_of(week: Week) -> List<Day> {
+  claim every day: Day { result.has(day) == (day / 7 == week) }
+
   var days = List<Day>()
   for weekday in 0..7 { days.push(monday_of(week) + weekday) }
   days

@@ -1,15 +1,22 @@
 // Works out what to suggest for a session that has lost its guide. The search only proposes, and
 // `Offer.is_safe` decides.
 import ./days { Day, Slot, Week, days_of }
-import ./fit { is_covered }
+import ./fit { is_covered, is_within_limits, limits_survive_trimming, share_beside }
+import ./guide { Guide }
 import ./offer { Offer, respects_guides }
-import ./placing { open_times, placements }
+import ./placing {
+  can_be_guided, is_guided, is_placement, may_start, open_times, placements, solo_fits,
+}
 import ./plan { Plan, has_sound_ids }
 import ./promises {
   keeps_her_training, keeps_races, keeps_recovery, keeps_runs_apart, keeps_weekly_distance,
   overtaxes_no_guide, takes_no_shortcut,
 }
-import ./session { Session, SessionId }
+import ./relay_starts { any_relay_fits }
+import ./search_specs { fits_on_time, guides_on, has_a_way, is_settled, may_move_to }
+import ./session { Leg, Session, SessionId, are_apart }
+
+part proofs/search
 
 // Every suggestion on the page comes from here. Those that disturb her week least come first.
 pub fn offers_for(plan: Plan, session: Session, now: Slot) -> List<Offer> {
@@ -26,22 +33,74 @@ pub fn offers_for(plan: Plan, session: Session, now: Slot) -> List<Offer> {
     }
   }
 
-  proposals(plan, session, now).filter(it => it.session != session and it.is_safe(plan, now))
+  // If the run can be guided on its own day, or on a rest day that it may move to, she's offered
+  // that. A race has to fit at its own start.
+  spec is_hers = has_sound_ids(plan) and plan.sessions.has(session)
+  claim if is_hers and session.kind != :race and has_a_way(plan, session, session.day, now) {
+    is_settled(plan, session, now) or any offer in result { guides_on(offer, session.day) }
+  }
+
+  claim if is_hers and fits_on_time(plan, session, now) {
+    is_settled(plan, session, now) or any offer in result {
+      guides_on(offer, session.day) and offer.session.start == session.start
+    }
+  }
+
+  claim every day: Day {
+    if is_hers and may_move_to(plan, session, day) and has_a_way(plan, session, day, now) {
+      any offer in result { guides_on(offer, day) }
+    }
+  }
+
+  proposed = proposals(plan, session, now)
+  prove every offer in proposed {
+    if is_hers and is_good(offer, plan, session, now) { offer.is_safe(plan, now) }
+  } by {
+    good_offers_pass(offer, plan, session, now)
+  }
+
+  proposed.filter(it => it.session != session and it.is_safe(plan, now))
 }
 
 fn proposals(plan: Plan, session: Session, now: Slot) -> List<Offer> {
-  that_day = around(plan, session.day, [session])
-  on_the_day = placements(that_day, session, session.day, now)
-  var found = on_the_day.map(it => Offer { session: it })
+  claim if session.kind != :race and has_a_way(plan, session, session.day, now) {
+    any offer in result {
+      is_good(offer, plan, session, now) and offer.session.day == session.day
+    }
+  }
+
+  claim if fits_on_time(plan, session, now) {
+    any offer in result {
+      is_good(offer, plan, session, now) and offer.session.slot() == session.slot()
+    }
+  }
+
+  claim every day: Day {
+    if may_move_to(plan, session, day) and has_a_way(plan, session, day, now) {
+      any offer in result {
+        is_good(offer, plan, session, now) and offer.session.day == day
+      }
+    }
+  }
+
+  var found = ways_on(plan, session, session.day, now).map(it => Offer { session: it })
+
+  prove if session.kind != :race and has_a_way(plan, session, session.day, now) {
+    found.size > 0 and is_good(found[0], plan, session, now) and found[0].session.day == session.day
+  }
 
   // A race starts when its organizers say, and can't be run indoors.
   if session.kind == :race { return found.filter(it => it.session.start == session.start) }
 
   other_days = days_of(session.week()).filter(day => day != session.day)
-  for day in other_days.sorted_by(day => (day - session.day).abs()) {
-    found.append(moves_to(plan, session, day, now))
+  nearest_first = other_days.sorted_by(day => (day - session.day).abs())
+  prove every day: Day {
+    if may_move_to(plan, session, day) { nearest_first.has(day) }
   }
 
+  found.append(nearest_first.flat_map(day => moves_to(plan, session, day, now)))
+
+  that_day = around(plan, session.day, [session])
   if on_treadmill(that_day, session, session.day, now) is some(inside) {
     found.push(Offer { session: inside })
   }
@@ -51,14 +110,38 @@ fn proposals(plan: Plan, session: Session, now: Slot) -> List<Offer> {
 
 // A session can move to a rest day, or swap with one that's there, so no day gets a second run.
 fn moves_to(plan: Plan, session: Session, day: Day, now: Slot) -> List<Offer> {
+  claim if may_move_to(plan, session, day) and has_a_way(plan, session, day, now) {
+    any offer in result {
+      is_good(offer, plan, session, now) and offer.session.day == day
+    }
+  }
+
   partners = plan.sessions_on(day)
   if not partners.is_empty() {
     return partners.filter_map(it => swap(plan, session, it, now))
   }
 
-  ways = placements(around(plan, day, [session]), session, day, now)
+  ways = ways_on(plan, session, day, now)
   moved = ways.first() else return []
   [Offer { session: moved }]
+}
+
+// This searches a trimmed plan, but its claims are about the whole one.
+fn ways_on(plan: Plan, session: Session, day: Day, now: Slot) -> List<Session> {
+  claim every way in result { is_placement(way, plan, session, day, now) }
+  claim if has_a_way(plan, session, day, now) { not result.is_empty() }
+  claim if day == session.day and fits_on_time(plan, session, now) {
+    any way in result { way.start == session.start }
+  }
+
+  trimmed = around(plan, day, [session])
+  prove every timed: Session {
+    if timed.id == session.id and timed.day == day { are_alike_for(timed, trimmed, plan, now) }
+  } by {
+    trimming_changes_nothing(timed, trimmed, plan, session, now)
+  }
+
+  placements(trimmed, session, day, now)
 }
 
 fn swap(plan: Plan, session: Session, partner: Session, now: Slot) -> Offer? {

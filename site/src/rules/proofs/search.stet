@@ -1,0 +1,77 @@
+// Why a way that's found on a trimmed plan holds on the whole one, and gets through the check.
+part of search
+
+spec fn are_alike_for(timed: Session, trimmed: Plan, plan: Plan, now: Slot) -> Bool {
+  may_start(trimmed, timed, now) == may_start(plan, timed, now)
+    and is_guided(trimmed, timed) == is_guided(plan, timed)
+    and any_relay_fits(trimmed, plan.guides, timed) == any_relay_fits(plan, plan.guides, timed)
+    and every guide in plan.guides {
+      solo_fits(trimmed, guide, timed) == solo_fits(plan, guide, timed)
+    }
+}
+
+proof fn trimming_changes_nothing(
+  timed: Session,
+  trimmed: Plan,
+  plan: Plan,
+  session: Session,
+  now: Slot,
+) {
+  require timed.id == session.id, trimmed.guides == plan.guides
+  require trimmed.sessions
+    == plan.sessions.filter(it => (it.day - timed.day).abs() <= 3 and it != session)
+  claim are_alike_for(timed, trimmed, plan, now)
+
+  // The longest run takes less than three days.
+  prove every other in plan.sessions {
+    (other.day - timed.day).abs() <= 3 or are_apart(other, timed)
+  }
+
+  prove every guide: Guide {
+    every leg: Leg {
+      is_within_limits(guide, leg, timed, trimmed.sessions)
+        == is_within_limits(guide, leg, timed, plan.sessions)
+    }
+  } by {
+    limits_survive_trimming(
+      guide,
+      leg,
+      timed,
+      plan.sessions,
+      it => (it.day - timed.day).abs() <= 3 and it != session,
+    )
+  }
+}
+
+// It changes just the one run, to a way of guiding it on a day and at a time that it may have.
+spec fn is_good(offer: Offer, plan: Plan, session: Session, now: Slot) -> Bool {
+  way = offer.session
+  offer.partner is none
+    and is_placement(way, plan, session, way.day, now)
+    and (way.day == session.day or may_move_to(plan, session, way.day))
+    and (session.kind != :race or way.start == session.start)
+}
+
+proof fn good_offers_pass(offer: Offer, plan: Plan, session: Session, now: Slot) {
+  require has_sound_ids(plan), plan.sessions.has(session), is_good(offer, plan, session, now)
+  claim offer.is_safe(plan, now)
+
+  spec way = offer.session
+  spec after = offer.applied_to(plan)
+  prove every was in plan.sessions { was.id != session.id or was == session }
+  prove every guide in plan.guides { after.guide(guide.id) == guide }
+  prove every guide in plan.guides {
+    after.sessions.sum(it => share_beside(it, way, guide.id))
+      == plan.sessions.sum(it => share_beside(it, way, guide.id))
+  }
+
+  prove every guide in plan.guides {
+    every leg: Leg {
+      if is_within_limits(guide, leg, way, plan.sessions) {
+        is_within_limits(guide, leg, way, after.sessions)
+      }
+    }
+  }
+
+  prove is_covered(after, way)
+}
