@@ -13,7 +13,10 @@ import ./promises {
   overtaxes_no_guide, takes_no_shortcut,
 }
 import ./relay_starts { any_relay_fits }
-import ./search_specs { fits_on_time, guides_on, has_a_way, is_settled, may_move_to }
+import ./search_specs {
+  does_what_it_shows, fits_on_time, guides_on, has_a_way, is_choice_for, is_settled, makes_way,
+  may_move_to, stays_in_bounds,
+}
 import ./session { Leg, Session, SessionId, are_apart }
 
 part proofs/search
@@ -52,6 +55,11 @@ pub fn offers_for(plan: Plan, session: Session, now: Slot) -> List<Offer> {
     }
   }
 
+  claim every offer in result { is_choice_for(offer, plan, session, now) }
+  claim if is_hers {
+    every offer in result { does_what_it_shows(offer, plan, offer.applied_to(plan)) }
+  }
+
   proposed = proposals(plan, session, now)
   prove every offer in proposed {
     if is_hers and is_good(offer, plan, session, now) { offer.is_safe(plan, now) }
@@ -63,6 +71,7 @@ pub fn offers_for(plan: Plan, session: Session, now: Slot) -> List<Offer> {
 }
 
 fn proposals(plan: Plan, session: Session, now: Slot) -> List<Offer> {
+  claim every offer in result { is_choice_for(offer, plan, session, now) }
   claim if session.kind != :race and has_a_way(plan, session, session.day, now) {
     any offer in result {
       is_good(offer, plan, session, now) and offer.session.day == session.day
@@ -110,6 +119,8 @@ fn proposals(plan: Plan, session: Session, now: Slot) -> List<Offer> {
 
 // A session can move to a rest day, or swap with one that's there, so no day gets a second run.
 fn moves_to(plan: Plan, session: Session, day: Day, now: Slot) -> List<Offer> {
+  proved require day != session.day and day / 7 == session.day / 7
+  claim every offer in result { is_choice_for(offer, plan, session, now) }
   claim if may_move_to(plan, session, day) and has_a_way(plan, session, day, now) {
     any offer in result {
       is_good(offer, plan, session, now) and offer.session.day == day
@@ -145,6 +156,11 @@ fn ways_on(plan: Plan, session: Session, day: Day, now: Slot) -> List<Session> {
 }
 
 fn swap(plan: Plan, session: Session, partner: Session, now: Slot) -> Offer? {
+  proved require plan.sessions.has(partner)
+    and partner.day != session.day
+    and partner.week() == session.week()
+  claim if result is some(offer) { is_choice_for(offer, plan, session, now) }
+
   if partner.kind == :race or partner.has_begun(now) { return none }
 
   ways = placements(around(plan, partner.day, [session, partner]), session, partner.day, now)
@@ -159,6 +175,8 @@ fn swap(plan: Plan, session: Session, partner: Session, now: Slot) -> Offer? {
 // Moves `partner` to the day of `session`, with the guide that it has if they can come. An outdoor
 // run is sent to the treadmill only if it's an easy one that makes way for a key one.
 fn make_way(plan: Plan, partner: Session, session: Session, now: Slot) -> Session? {
+  claim if result is some(next) { makes_way(partner, next, session) }
+
   if partner.cover != :treadmill {
     ways = placements(plan, partner, session.day, now)
     if ways.min_by(it => it.cover != partner.cover) is some(guided) { return guided }
@@ -181,6 +199,11 @@ fn around(plan: Plan, day: Day, moving: [Session]) -> Plan {
 
 // The week's coming runs that have no guide who fits, in the order that they get to choose one.
 pub fn wanting_guides(plan: Plan, week: Week, now: Slot) -> List<Session> {
+  claim every run: Session {
+    is_coming = run.day / 7 == week and (run.day, run.start) > (now.day, now.start)
+    result.has(run) == (plan.sessions.has(run) and is_coming and not is_covered(plan, run))
+  }
+
   wanting = plan.sessions_in(week).filter(it => not it.has_begun(now) and not is_covered(plan, it))
   wanting.sorted_by(it => (not it.kind.is_hard, -it.distance))
 }
@@ -196,6 +219,7 @@ pub fn fit_week(edit plan: Plan, week: Week, now: Slot) -> List<Session> {
   claim keeps_runs_apart(old plan, plan)
   claim keeps_races(old plan, plan)
   claim takes_no_shortcut(old plan, plan)
+  claim if has_sound_ids(old plan) { stays_in_bounds(old plan, plan, week, now) }
 
   // She's told only of runs that are in the plan, and that aren't as they began.
   claim every run in result { plan.sessions.has(run) and not (old plan.sessions).has(run) }
@@ -219,6 +243,7 @@ pub fn fit_week(edit plan: Plan, week: Week, now: Slot) -> List<Session> {
     invariant keeps_runs_apart(old plan, plan)
     invariant keeps_races(old plan, plan)
     invariant takes_no_shortcut(old plan, plan)
+    invariant if has_sound_ids(old plan) { stays_in_bounds(old plan, plan, week, now) }
 
     session = plan.session(id) else panic("an offer removed a session")
 
@@ -226,6 +251,8 @@ pub fn fit_week(edit plan: Plan, week: Week, now: Slot) -> List<Session> {
     if is_covered(plan, session) { continue }
     offers = offers_for(plan, session, now)
     offer = offers.first_where(it => it.session.cover != :treadmill) else continue
+    prove if has_sound_ids(old plan) { session.week() == week and not session.has_begun(now) }
+    prove if has_sound_ids(old plan) { stays_in_bounds(plan, offer.applied_to(plan), week, now) }
     plan = offer.applied_to(plan)
     named.push(offer.session.id)
     if offer.partner is some(partner) { named.push(partner.id) }

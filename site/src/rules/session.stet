@@ -16,6 +16,8 @@ pub table Kind | title: Str  | noun: Str          | is_hard: Bool {
   race         | "Race"      | "race"             | true
 }
 
+claim every kind: Kind { kind.is_hard == (kind != :easy) }
+
 // `unguided` is an outdoor run that has no guide yet. In a relay, the second guide takes the tether
 // at `handover`, which is measured from the start.
 pub type Cover =
