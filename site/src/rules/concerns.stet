@@ -164,6 +164,12 @@ pub fn Concern.is_in(self, week: Week) -> Bool {
 
 // Whether it's too late to do anything about it.
 pub fn Concern.is_over(self, today: Day) -> Bool {
+  claim result == match self {
+    :no_guide(run) | :wrong_guide(run, _, _) => run.day < today
+    :overlap(a, b) | :short_recovery(a, b) => max(a.day, b.day) < today
+    :big_week(load, _) | :big_run(load, _) => load.week * 7 + 6 < today
+  }
+
   if self is :big_week(load, _) | :big_run(load, _) { return load.week < days.week_of(today) }
   @sessions().all(it => it.day < today)
 }

@@ -2,7 +2,7 @@
 // of changing it, Undo included, can forget to mention one.
 import ../rules/concerns { Concern, concerns_of }
 import ../rules/days { Day, Week }
-import ../rules/plan { Plan }
+import ../rules/plan { Plan, week_distance }
 import ./describe { mention }
 import ./say
 
@@ -11,11 +11,31 @@ pub data Sentence { text: Text, tone: Tone = :plain }
 
 // New problems come first, since she may not listen to the end.
 pub fn knock_on_effects(before: Plan, after: Plan, shown: Week, today: Day) -> List<Sentence> {
+  // She hears each problem that isn't over, unless the same words were true before the change.
+  claim every concern in concerns_of(after) {
+    text = describe.concern(after, concern, shown)
+    concern.is_over(today)
+      or result.has(Sentence { text, tone: :worse })
+      or any known in concerns_of(before) {
+        known.is_same_matter(concern) and describe.concern(before, known, shown) == text
+      }
+  }
+
   was = concerns_of(before).filter(it => not it.is_over(today))
   now = concerns_of(after)
+  prove every known in was { concerns_of(before).has(known) }
   var sentences = List<Sentence>()
 
-  for concern in now {
+  for at, concern in now {
+    invariant every seen in now[..at] {
+      words = describe.concern(after, seen, shown)
+      seen.is_over(today)
+        or sentences.has(Sentence { text: words, tone: :worse })
+        or any known in was {
+          known.is_same_matter(seen) and describe.concern(before, known, shown) == words
+        }
+    }
+
     if concern.is_over(today) { continue }
     text = describe.concern(after, concern, shown)
     is_known =
@@ -23,13 +43,18 @@ pub fn knock_on_effects(before: Plan, after: Plan, shown: Week, today: Day) -> L
     if not is_known { sentences.push(Sentence { text, tone: :worse }) }
   }
 
+  spec warnings = sentences
   for concern in was {
+    invariant every warning in warnings { sentences.has(warning) }
+
     if now.any(it => it.is_same_matter(concern)) { continue }
     text = relief(concern, after, shown) else continue
     sentences.push(Sentence { text: say.capitalized(text), tone: :better })
   }
 
   for week in changed_weeks(before, after) {
+    invariant every warning in warnings { sentences.has(warning) }
+
     name = if week == shown { "week" } else { say.week(week) }
     sentences.push(Sentence { text: "The {name} is now {say.distance(after.distance_in(week))}." })
   }
@@ -51,11 +76,18 @@ fn relief(concern: Concern, plan: Plan, shown: Week) -> Text? {
 }
 
 fn changed_weeks(before: Plan, after: Plan) -> List<Week> {
+  claim every week: Week {
+    result.has(week)
+      == (week_distance(before.sessions, week) != week_distance(after.sessions, week))
+  }
+
   weeks = without_repeats((before.sessions + after.sessions).map(it => it.week()))
   weeks.filter(week => before.distance_in(week) != after.distance_in(week)).sorted()
 }
 
 fn without_repeats<T: Equal + Copy>(items: [T]) -> List<T> {
+  claim every item in items { result.has(item) }
+
   var kept = List<T>()
   for item in items {
     if not kept.has(item) { kept.push(item) }
