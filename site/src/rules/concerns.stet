@@ -56,7 +56,6 @@ fn about_guides(plan: Plan) -> List<Concern> {
 
   var found = List<Concern>()
   for _, sessions in by_day {
-    invariant every concern in found { is_true_of_runs(concern, plan) }
     invariant every run in plan.sessions {
       _rest.has(run.day) or lists_guide_problems(found, plan, run)
     }
@@ -82,6 +81,7 @@ fn about_guides_of(plan: Plan, session: Session, that_day: [Session]) -> List<Co
 
   if session.cover == :unguided { return [:no_guide(session)] }
 
+  // The day's runs give the same answer as the whole plan would.
   prove every guide: Guide {
     every leg: Leg {
       is_within_limits(guide, leg, session, that_day)
@@ -117,7 +117,6 @@ fn about_spacing(plan: Plan) -> List<Concern> {
 
     spec known = found
     for next in at + 1..sessions.size {
-      invariant every concern in found { is_true_of_runs(concern, plan) }
       invariant every concern in known { found.has(concern) }
       invariant every j in at + 1..next { lists_clashes(found, earlier, sessions[j], plan.limits) }
 

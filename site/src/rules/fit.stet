@@ -64,8 +64,6 @@ pub proof fn limits_survive_trimming(
 
   claim is_within_limits(guide, leg, session, sessions.filter(is_kept))
     == is_within_limits(guide, leg, session, sessions)
-
-  filter_sum(sessions, is_kept, other => share_beside(other, session, guide.id))
 }
 
 pub proof fn limits_survive_sorting(
@@ -78,8 +76,6 @@ pub proof fn limits_survive_sorting(
   require is_permutation(sorted, sessions)
   claim is_within_limits(guide, leg, session, sorted)
     == is_within_limits(guide, leg, session, sessions)
-
-  permutation_sum(sorted, sessions, other => share_beside(other, session, guide.id))
 }
 
 // The guide's leg of `other`, if that's a different session on the same day.

@@ -126,12 +126,7 @@ pub fn updates(plan: Plan, told: [Briefing], today: Day) -> List<Update> {
   claim every update in result { is_news(update, plan, told, today) }
 
   removed = told.map(it => it.guide).filter(it => plan.guide(it.id) is none)
-  everyone = plan.guides + removed
-  prove every briefing in told {
-    any guide in everyone { guide.id == briefing.guide.id }
-  }
-
-  everyone.filter_map(guide => update_for(guide, plan, told, today))
+  (plan.guides + removed).filter_map(guide => update_for(guide, plan, told, today))
 }
 
 fn update_for(guide: Guide, plan: Plan, told: [Briefing], today: Day) -> Update? {

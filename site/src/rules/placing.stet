@@ -90,11 +90,7 @@ pub fn open_times(plan: Plan, session: Session, day: Day, now: Slot) -> List<Ses
   }
 
   free_hours = plan.guides.flat_map(guide => guide.hours_on(day))
-  for at, hours in free_hours {
-    invariant every earlier in free_hours[..at] { starts.has(earlier.from) }
-
-    starts.add(hours.from)
-  }
+  for hours in free_hours { starts.add(hours.from) }
 
   prove starts.has(session.start)
   prove every hours in free_hours { starts.has(hours.from) }
@@ -191,7 +187,6 @@ pub fn placements(plan: Plan, session: Session, day: Day, now: Slot) -> List<Ses
   var found = List<Session>()
   times = open_times(plan, session, day, now)
   for at, timed in times {
-    invariant every way in found { is_placement(way, plan, session, day, now) }
     invariant at > 0 or found.is_empty()
     invariant if at > 0 and can_be_guided(plan, times[0]) {
       any way in found { way.start == times[0].start }
@@ -227,7 +222,6 @@ fn add_ways(edit found: List<Session>, plan: Plan, guides: [Guide], timed: Sessi
   }
 
   for at, guide in guides {
-    invariant every way in old found { found.has(way) }
     invariant every way in found { (old found).has(way) or is_guided_version(way, plan, timed) }
     invariant every tried in guides[..at] {
       if solo_fits(plan, tried, timed) {
@@ -312,15 +306,7 @@ fn relay(plan: Plan, first: Guide, second: Guide, session: Session) -> Session? 
     }
 
     // A guide who can't get this far can't get any further.
-    if misfit(first, session.leg_until(handover), session, plan.sessions) is not none {
-      prove every further in handover..=session.distance {
-        not is_within_limits(first, session.leg_until(further), session, plan.sessions)
-      } by {
-        prove handover * session.pace <= further * session.pace
-      }
-
-      break
-    }
+    if misfit(first, session.leg_until(handover), session, plan.sessions) is not none { break }
 
     if misfit(second, session.leg_after(handover), session, plan.sessions) is none {
       handovers.push(handover)

@@ -66,13 +66,6 @@ pub fn relay_starts(plan: Plan, session: Session) -> List<Minute> {
 
   var starts = List<Minute>()
   for start in 0..minutes_per_day {
-    invariant every earlier: Minute {
-      if earlier < start
-          and any_relay_fits(plan, plan.guides, Session { ..session, start: earlier }) {
-        starts.has(earlier)
-      }
-    }
-
     if pairings.any(it => it.can_start(session, start)) { starts.push(start) }
   }
 

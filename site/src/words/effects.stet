@@ -45,8 +45,6 @@ pub fn knock_on_effects(before: Plan, after: Plan, shown: Week, today: Day) -> L
 
   spec warnings = sentences
   for concern in was {
-    invariant every warning in warnings { sentences.has(warning) }
-
     if now.any(it => it.is_same_matter(concern)) { continue }
     text = relief(concern, after, shown) else continue
     sentences.push(Sentence { text: say.capitalized(text), tone: :better })

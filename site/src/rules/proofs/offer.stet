@@ -54,9 +54,6 @@ proof fn still_fits(guide: Guide, leg: Leg, at: Int, before: [Session], after: [
     prove every i in 0..after.size {
       share_beside(after[i], kept, guide.id) <= share_beside(before[i], kept, guide.id)
     }
-
-    prove after.sum(it => share_beside(it, kept, guide.id))
-      <= before.sum(it => share_beside(it, kept, guide.id))
   }
 }
 
