@@ -12,7 +12,7 @@ import ./session { Session }
 // On that day, a relay fits at some whole minute, or one guide does at a usual start.
 pub spec fn has_a_way(plan: Plan, session: Session, day: Day, now: Slot) -> Bool {
   any start: Minute {
-    timed = session.moved_to(Slot { day, start })
+    timed = Session { ..session, day, start }
     fits_alone = is_usual_start(start, plan.guides, session, day)
       and any guide in plan.guides { solo_fits(plan, guide, timed) }
     may_start(plan, timed, now) and (fits_alone or any_relay_fits(plan, plan.guides, timed))
