@@ -41,40 +41,68 @@ Question mark lists the keys, and Ctrl+K finds a command by name.
 
 ## The rules, and how each is held
 
-A search proposes choices, and each is checked on every call before it's shown. It's **proved** that any choice which passes that check keeps these rules (`offer.stet` and `search.stet` in site/src/rules).
+The files named here are in site/src/rules. A proof is about what a function returns. It doesn't rule out a panic, or say what the page draws.
 
-- No guide is taken beyond their pace, distance or free time. That counts a session's fastest part, their other runs that start that day, and their days away.
+### What's suggested is safe
+
+A search proposes choices, and each is checked on every call before it's shown. It's **proved** that every choice keeps these rules, and so does the plan that the whole of "Fit all guides" leaves (`promises.stet`, claimed in `search.stet`).
+
+- No guide is taken beyond their pace, distance or free time, on the runs that change or on any other. That counts a session's fastest part, their other runs that start that day, and their days away.
 - A hard session that's moved to another day has her recovery gap from every other.
 - Every week's distance is unchanged.
 - No session is added, dropped, made shorter or slower, or put in the past.
+- A run that changes is clear of all her others, and has a guide or is on the treadmill.
+- A race keeps its day and its start, and isn't sent indoors.
 
-These are **proved** too.
+These are **proved** too (`search_specs.stet`).
 
-- A relay's two legs add up to the whole run, and the second guide is due before the first may go. No leg is shorter than the time that it takes at the session's average pace.
-- If two guides could share a run on some day, starting at any whole minute that's still to come and leaves her clear of her other runs, the search of that day finds a guide or a relay (`placing.stet`).
-- A guide who cancels is off every run on those days, and one who's removed is off them all.
-- When a session is copied into the next week, its guides are kept only if they fit.
-- The runs that "Fit all guides" gives to be announced are just those that it changed, each once and as it stands in the plan afterward. Their order and their words are only tested.
+- A choice changes just the runs that it names. The run stays on its day, moves to a rest day that week, or trades days with one that hasn't begun. That other run is sent indoors only if it's an easy one making way for a key one. A relay's legs are at least 1 km.
+- "Fit all guides" changes only that week's coming runs, and sends no key session indoors. The runs that it gives to be announced are just those that it changed, each once and as it stands in the plan afterward.
 
-These are **only tested**.
+### What fits is suggested
 
-- That a relay which is found on a run's own day gets through the check and is offered, and that it's at the nearest minute. A slow model that tries every minute and handover is compared with her choices.
-- That the search finds single guides, moves and swaps, and the order of the choices.
-- That taking a choice gives her no new problem, that a race is never moved, that a relay's legs are at least 1 km, and that a swap sends the other run indoors only if it's an easy one making way for a key one.
-- That the page shows and applies the choices that were checked.
-- Three small jobs that the claims share with the code: picking out a guide's other runs that day, telling whether two runs overlap, and adding up a week.
-- The announcements, the warnings about her weekly limits, the messages, the reading of what she types, saving, backups and the focus.
+It's **proved** that she's offered a guide or a relay on a run's own day if two guides could share it from any whole minute, or one could run it from a usual start. The start has to be still to come, and leave her clear of her other runs. The same goes for each rest day of that week that keeps her recovery gap. A race has to fit at its own start.
+
+That proof leaves out swaps, and the own day of a run that already has guides who fit. It doesn't say which guide or minute she's offered, or that "Fit all guides" takes the offer.
+
+### What she and her guides are told
+
+These are **proved**.
+
+- The list of problems has every outdoor run with no guide, guide beyond their limits, overlap and short recovery, and every week or longest run that's over her limit. It has nothing that isn't so (`concern_specs.stet`). Each week's total and longest run are right, and so is what it's measured against (`load.stet`).
+- A change's knock-on effects have a sentence for each of those problems, unless it's over, or she had the same problem in the same words before. That claim shares the wording, and the test for "the same problem", with the code, and both are only tested.
+- For each coming run of theirs, a guide has either been told of it as it stands, or has it in a waiting message. A coming run that they were told of, and that has changed or gone, is in their message too, even if they've been removed. No message has any other run. Marking one as sent leaves the others alone (`outbox.stet`). This stops at which runs a message has, and doesn't reach its text.
+
+### The plan itself
+
+These are **proved**.
+
+- A relay's two legs add up to the whole run, and the second guide is due before the first may go. A leg's times are those at the session's average pace, rounded outward to whole minutes.
+- A guide who cancels is marked as away and is off every run on those days, and one who's removed is off them all. No other run changes.
+- When a session is copied into the next week, its guides are kept if they fit, and only then.
+- A plan that's loaded has sound ids: no two runs or guides share one, and a run names only guides who are in the plan. Each edit keeps that so, provided that a run that's saved names only such guides.
+
+Several proofs above are only for a plan with sound ids: those about guides on runs that don't change or after "Fit all guides", which runs are touched, what fits being suggested, and a guide being told of each run. That the page's plan always has them is a `tested claim`, checked after each event of every page test.
+
+### What's only tested
+
+- That a relay is at the nearest minute. A slow model that tries every minute and handover is compared with her choices.
+- That every swap that fits is offered, the order of the choices, and that "Fit all guides" covers another run if any can be. These are compared with a second model, which has one guide and runs that cross midnight.
+- That the page shows and applies the choices that were checked, and gives the rules the right plan and time.
+- The words and order of the announcements, the reason that's given when a guide doesn't fit, and the text of the messages.
+- The reading of what she types, saving, backups and the focus.
 - That everything shown by position or color is also text. Tests read back the text of the week and of the build-up, and measure their bars. Of the build-up's tune, only the pitches are tested.
 
 ## Other things that you'd notice
 
-- The search tries each quarter hour, the run's own time and the start of each guide's free hours. On a day where those give no guide or relay, it takes a relay at the whole minute nearest the run's own start, or the earlier of two that are as near. It doesn't look for a single guide at those other minutes, and a race keeps its start.
+- The search tries the usual starts: each quarter hour, the run's own time and the start of each guide's free hours. On a day where those give no guide or relay, it takes a relay at the whole minute nearest the run's own start, or the earlier of two that are as near. It doesn't look for a single guide at those other minutes, and a race keeps its start.
 - A run that's already covered isn't offered the arrangement that it has. That still counts as found, so other minutes aren't tried on its day.
 - "Fit all guides" goes run by run, key sessions first, and takes the best choice for each. So it can miss an arrangement that covers more.
 - "Fit all guides" announces the runs in the order that it first changed them. A run that's swapped away and ends up exactly as it began isn't announced.
 - A message is the difference between the plan and what that guide was last told, so a change that's undone needs none. The page sends nothing, and doesn't track replies. If a guide says no, treat it as a cancellation.
 - A cancellation marks the guide as away for that whole day. If they were half of a relay, the other guide is let off too, and can be chosen again.
 - Undo goes back 200 changes. A reload, a change in another tab, or clearing or restoring the plan empties it. A change in another tab also closes any open form.
+- Two problems that have the same words, such as two easy runs on one day that both lose their guide, are announced once.
 - Problems on days that are over aren't listed or announced.
 
 ## The code
