@@ -101,13 +101,7 @@ fn proposals(plan: Plan, session: Session, now: Slot) -> List<Offer> {
   // A race starts when its organizers say, and can't be run indoors.
   if session.kind == :race { return found.filter(it => it.session.start == session.start) }
 
-  other_days = days_of(session.week()).filter(day => day != session.day)
-  nearest_first = other_days.sorted_by(day => (day - session.day).abs())
-  prove every day: Day {
-    if may_move_to(plan, session, day) { nearest_first.has(day) }
-  }
-
-  found.append(nearest_first.flat_map(day => moves_to(plan, session, day, now)))
+  found.append(moves_and_swaps(plan, session, now))
 
   that_day = around(plan, session.day, [session])
   if on_treadmill(that_day, session, session.day, now) is some(inside) {
@@ -115,6 +109,27 @@ fn proposals(plan: Plan, session: Session, now: Slot) -> List<Offer> {
   }
 
   found
+}
+
+fn moves_and_swaps(plan: Plan, session: Session, now: Slot) -> List<Offer> {
+  claim every offer in result { is_choice_for(offer, plan, session, now) }
+  claim every day: Day {
+    if may_move_to(plan, session, day) and has_a_way(plan, session, day, now) {
+      any offer in result {
+        is_good(offer, plan, session, now) and offer.session.day == day
+      }
+    }
+  }
+
+  other_days = days_of(session.week()).filter(day => day != session.day)
+  nearest_first = other_days.sorted_by(day => (day - session.day).abs())
+
+  // No day that it may move to is left out.
+  prove every day: Day {
+    if may_move_to(plan, session, day) { nearest_first.has(day) }
+  }
+
+  nearest_first.flat_map(day => moves_to(plan, session, day, now))
 }
 
 // A session can move to a rest day, or swap with one that's there, so no day gets a second run.

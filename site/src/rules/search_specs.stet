@@ -11,6 +11,7 @@ import ./session { Session }
 
 // On that day, a relay fits at some whole minute, or one guide does at a usual start.
 pub spec fn has_a_way(plan: Plan, session: Session, day: Day, now: Slot) -> Bool {
+  opaque
   any start: Minute {
     timed = Session { ..session, day, start }
     fits_alone = is_usual_start(start, plan.guides, session, day)

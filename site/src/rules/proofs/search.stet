@@ -45,6 +45,7 @@ proof fn trimming_changes_nothing(
 
 // It changes just the one run, to a way of guiding it on a day and at a time that it may have.
 spec fn is_good(offer: Offer, plan: Plan, session: Session, now: Slot) -> Bool {
+  opaque
   way = offer.session
   offer.partner is none
     and is_placement(way, plan, session, way.day, now)
