@@ -1,4 +1,4 @@
-import test_tabs { css }
+import test_tabs { css, wait }
 import ./helpers { focused, go_to, heard, open_calendar, press, text_of }
 
 with test_tabs
@@ -51,4 +51,22 @@ test "a message that's marked as sent by mistake can be brought back" {
   tab.reload()
   go_to(tab, "Messages")
   expect text_of(tab, ".letter") == written
+}
+
+test "a run that ended this morning isn't written about, or counted as coming up" {
+  first_visit = open_calendar()
+  first_visit.click("Keep this one")
+  first_visit.close()
+
+  // It's now 8 pm on the day of the first intervals, which began at 6:30 am.
+  wait(24h * 8 + 11h)
+  tab = open_calendar()
+  press(tab, "=")
+  expect heard(tab) == "Now 7.5 km, ending at 7:14 am. The week is now 36.5 km."
+  go_to(tab, "Guides")
+  expect text_of(tab, "article:first-child dd:last-child") == "11 runs, 72 km in all."
+  tab.click("Time away for Priya")
+  tab.click("Save")
+  go_to(tab, "Messages")
+  expect tab.count(css("article")) == 0
 }
