@@ -1,6 +1,6 @@
 // What each guide has yet to be told. That's the difference between the plan and what they last
 // heard, so ten nudges to a run make one message, and a change that's undone makes none.
-import ./days { Day }
+import ./days { Day, Slot }
 import ./guide { Guide, GuideId }
 import ./measures { Distance, Pace }
 import ./plan { Plan, has_sound_ids, names_known_guides }
@@ -51,6 +51,11 @@ spec fn has_heard(told: [Briefing], id: GuideId, duty: Duty) -> Bool {
   told.first_where(it => it.guide.id == id) is some(briefing) and briefing.duties.has(duty)
 }
 
+// The guide may yet turn up for it, or may be waiting for her now.
+spec fn still_matters(duty: Duty, now: Slot) -> Bool {
+  (duty.day - now.day) * 1440 + duty.leg.to > now.start
+}
+
 pub fn briefing_for(plan: Plan, guide: Guide) -> Briefing {
   claim result.guide == guide
   claim every duty: Duty { result.duties.has(duty) == is_planned(duty, guide.id, plan) }
@@ -87,25 +92,26 @@ fn duty_in(plan: Plan, session: Session, id: GuideId) -> Duty? {
   }
 }
 
-spec fn is_news(update: Update, plan: Plan, told: [Briefing], today: Day) -> Bool {
+spec fn is_news(update: Update, plan: Plan, told: [Briefing], now: Slot) -> Bool {
   id = update.guide.id
   update.added.size + update.dropped.size > 0
     and (every duty in update.added {
-      duty.day >= today and is_planned(duty, id, plan) and not has_heard(told, id, duty)
+      still_matters(duty, now) and is_planned(duty, id, plan) and not has_heard(told, id, duty)
     })
     and every duty in update.dropped {
-      duty.day >= today and has_heard(told, id, duty) and not is_planned(duty, id, plan)
+      still_matters(duty, now) and has_heard(told, id, duty) and not is_planned(duty, id, plan)
     }
 }
 
-pub fn updates(plan: Plan, told: [Briefing], today: Day) -> List<Update> {
+pub fn updates(plan: Plan, told: [Briefing], now: Slot) -> List<Update> {
   // No guide is counted on for a coming run without being told of it as it now stands.
   claim every guide in plan.guides {
     every run in plan.sessions {
-      if has_sound_ids(plan) and run.day >= today and run.guides().has(guide.id) {
+      if has_sound_ids(plan) and run.guides().has(guide.id) {
         any duty: Duty {
           describes(duty, run, guide.id, plan)
-            and (has_heard(told, guide.id, duty)
+            and (not still_matters(duty, now)
+              or has_heard(told, guide.id, duty)
               or any update in result { update.guide == guide and update.added.has(duty) })
         }
       }
@@ -116,25 +122,26 @@ pub fn updates(plan: Plan, told: [Briefing], today: Day) -> List<Update> {
   claim every briefing in told {
     every duty in briefing.duties {
       id = briefing.guide.id
-      if has_heard(told, id, duty) and duty.day >= today and not is_planned(duty, id, plan) {
+      if has_heard(told, id, duty) and still_matters(duty, now) and not is_planned(duty, id, plan) {
         any update in result { update.guide.id == id and update.dropped.has(duty) }
       }
     }
   }
 
   // A message has only news that's true.
-  claim every update in result { is_news(update, plan, told, today) }
+  claim every update in result { is_news(update, plan, told, now) }
 
   removed = told.map(it => it.guide).filter(it => plan.guide(it.id) is none)
-  (plan.guides + removed).filter_map(guide => update_for(guide, plan, told, today))
+  (plan.guides + removed).filter_map(guide => update_for(guide, plan, told, now))
 }
 
-fn update_for(guide: Guide, plan: Plan, told: [Briefing], today: Day) -> Update? {
+fn update_for(guide: Guide, plan: Plan, told: [Briefing], now: Slot) -> Update? {
   claim every run in plan.sessions {
-    if has_sound_ids(plan) and run.day >= today and run.guides().has(guide.id) {
+    if has_sound_ids(plan) and run.guides().has(guide.id) {
       any duty: Duty {
         describes(duty, run, guide.id, plan)
-          and (has_heard(told, guide.id, duty)
+          and (not still_matters(duty, now)
+            or has_heard(told, guide.id, duty)
             or (result is some(update) and update.added.has(duty)))
       }
     }
@@ -142,18 +149,18 @@ fn update_for(guide: Guide, plan: Plan, told: [Briefing], today: Day) -> Update?
 
   claim every duty: Duty {
     if has_heard(told, guide.id, duty)
-        and duty.day >= today
+        and still_matters(duty, now)
         and not is_planned(duty, guide.id, plan) {
       result is some(update) and update.dropped.has(duty)
     }
   }
 
-  claim if result is some(update) { update.guide == guide and is_news(update, plan, told, today) }
+  claim if result is some(update) { update.guide == guide and is_news(update, plan, told, now) }
 
   known = told.first_where(it => it.guide.id == guide.id)?.duties else []
   planned = briefing_for(plan, guide).duties
-  added = planned.filter(it => it.day >= today and not known.has(it))
-  dropped = known.filter(it => it.day >= today and not planned.has(it))
+  added = planned.filter(it => it.day >= now.day and not known.has(it))
+  dropped = known.filter(it => it.day >= now.day and not planned.has(it))
   if added.is_empty() and dropped.is_empty() { none } else { Update { guide, added, dropped } }
 }
 

@@ -32,7 +32,7 @@ pub live everything = @slot.value
 pub live is_unreadable = @slot.is_unreadable
 pub live current = @slot.value.plan
 pub live signature = @slot.value.signature
-pub live unsent = updates(@current, @slot.value.told, today.now.day)
+pub live unsent = updates(@current, @slot.value.told, today.now)
 live all_concerns = concerns_of(@current)
 pub live open_concerns = @all_concerns.filter(it => not it.is_over(today.now.day))
 

@@ -1,10 +1,12 @@
 import random
-import ../rules/days { Day }
+import ../rules/days { Slot }
 import ../rules/fixtures { ana, ben, cat, monday, run, saturday, sunday, volunteer }
 import ../rules/guide { Absence }
 import ../rules/outbox { briefing_for, updates }
 import ../rules/plan { Plan }
 import ../rules/session { Cover, Session }
+
+const dawn = Slot { day: monday, start: 0 }
 
 const long = Session {
   ..run(1, :long, saturday, 150, cover: :solo(ana)),
@@ -17,11 +19,11 @@ const agreed = Plan {
 }
 
 // The messages that a change calls for, if everyone knew the plan before it.
-fn letters_after(change: fn(edit Plan), today: Day = monday) -> List<Text> {
+fn letters_after(change: fn(edit Plan), now: Slot = dawn) -> List<Text> {
   var changed = copy agreed
   change(edit changed)
   told = agreed.guides.map(it => briefing_for(agreed, it))
-  updates(changed, told, today).map(it => letter(it, "Jo").replace("\n\n", " ").replace("\n", " "))
+  updates(changed, told, now).map(it => letter(it, "Jo").replace("\n\n", " ").replace("\n", " "))
 }
 
 test "a guide who cancels is thanked, and each guide of the relay gets their own leg" {
@@ -56,9 +58,11 @@ test "a guide who's removed is still told not to come" {
   ]
 }
 
-test "nobody is written to about a day that's over, or about nothing" {
-  expect letters_after(it => it.remove_session(long.id), today: saturday).size == 1
-  expect letters_after(it => it.remove_session(long.id), today: sunday).is_empty()
+test "nobody is written to about a run that's over, or about nothing" {
+  // The run is from 8 am to 9:30 am.
+  (day, start, count) =
+    each((saturday, 0, 1), (saturday, 569, 1), (saturday, 570, 0), (sunday, 0, 0))
+  expect letters_after(it => it.remove_session(long.id), now: Slot { day, start }).size == count
   expect letters_after(it => it.put_session(long)).is_empty()
 }
 
@@ -85,7 +89,7 @@ test "each guide's message names just the runs of theirs that changed" (seed: u3
   })
 
   told = agreed.guides.map(it => briefing_for(Plan { ..agreed, sessions: before }, it))
-  waiting = updates(Plan { ..agreed, sessions: after }, told, monday)
+  waiting = updates(Plan { ..agreed, sessions: after }, told, dawn)
   for id in [ana, ben, cat] {
     text = waiting.filter(it => it.guide.id == id).map(it => letter(it, "")).join("")
     for at, was in before {
