@@ -1,6 +1,6 @@
 // What each guide has yet to be told. That's the difference between the plan and what they last
 // heard, so ten nudges to a run make one message, and a change that's undone makes none.
-import ./days { Day, Slot }
+import ./days { Day, Slot, minutes_per_day }
 import ./guide { Guide, GuideId }
 import ./measures { Distance, Pace }
 import ./plan { Plan, has_sound_ids, names_known_guides }
@@ -19,6 +19,8 @@ pub data Duty {
   meeting_place: Text,
   part: Part,
 }
+
+pub fn Duty.is_over(self, now: Slot) -> Bool { @leg.to <= now.in_minutes() - @day * minutes_per_day }
 
 // What one guide knows. It has a copy of the guide, so that one who's removed can still be told.
 pub data Briefing { guide: Guide, duties: List<Duty> }
@@ -159,8 +161,8 @@ fn update_for(guide: Guide, plan: Plan, told: [Briefing], now: Slot) -> Update? 
 
   known = told.first_where(it => it.guide.id == guide.id)?.duties else []
   planned = briefing_for(plan, guide).duties
-  added = planned.filter(it => it.day >= now.day and not known.has(it))
-  dropped = known.filter(it => it.day >= now.day and not planned.has(it))
+  added = planned.filter(it => not it.is_over(now) and not known.has(it))
+  dropped = known.filter(it => not it.is_over(now) and not planned.has(it))
   if added.is_empty() and dropped.is_empty() { none } else { Update { guide, added, dropped } }
 }
 

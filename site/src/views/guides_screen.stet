@@ -35,7 +35,7 @@ pub view GuidesScreen() {
 }
 
 view GuideCard(person: Guide) {
-  live coming = briefing_for(store.current, person).duties.filter(it => it.day >= today.now.day)
+  live coming = briefing_for(store.current, person).duties.filter(it => not it.is_over(today.now))
 
   fn remove() {
     roster.remove(person)
