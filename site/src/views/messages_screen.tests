@@ -70,3 +70,18 @@ test "a run that ended this morning isn't written about, or counted as coming up
   go_to(tab, "Messages")
   expect tab.count(css("article")) == 0
 }
+
+test "a guide who's removed is written to at the name and number that they last had" {
+  tab = open_calendar()
+  go_to(tab, "Guides")
+  tab.click("Edit Priya")
+  tab.type("Name", "Pri")
+  tab.type("Phone or email", "202 555 0199")
+  tab.click("Save")
+  tab.click("Remove Pri")
+  tab.reload()
+  go_to(tab, "Messages")
+  expect (tab.attribute(css("article a"), "href") else "").starts_with(
+    "sms:2025550199?body=Hi%20Pri%2C"
+  )
+}
