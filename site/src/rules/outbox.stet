@@ -20,7 +20,9 @@ pub data Duty {
   part: Part,
 }
 
-pub fn Duty.is_over(self, now: Slot) -> Bool { @leg.to <= now.in_minutes() - @day * minutes_per_day }
+pub fn Duty.is_over(self, now: Slot) -> Bool {
+  @leg.to <= now.in_minutes() - @day * minutes_per_day
+}
 
 // What one guide knows. It has a copy of the guide, so that one who's removed can still be told.
 pub data Briefing { guide: Guide, duties: List<Duty> }

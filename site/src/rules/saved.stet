@@ -12,6 +12,20 @@ pub data Saved {
 
 Saved is Json
 
+// Every change to the plan comes through here.
+pub fn Saved.change_plan(edit self, plan: Plan) {
+  claim @plan == plan and @signature == old @signature and @is_example == old @is_example
+
+  // What each guide has heard is kept. If this removes them, their last message goes to the name
+  // and contact that they had until now.
+  claim @told.size == old @told.size and every i, was in old @told {
+    @told[i].duties == was.duties
+      and @told[i].guide == ((old @plan).guide(was.guide.id) else was.guide)
+  }
+
+  @plan = plan
+}
+
 // The text may have been edited by hand, so this also checks what the types can't.
 pub fn read_saved(text: Str) -> Saved? {
   claim if result is some(loaded) { has_sound_ids(loaded.plan) }

@@ -87,7 +87,7 @@ fn revisit(version: Version, word: Str, change: Str) {
 fn show(version: Version, headline: Str) {
   were_waiting = @unsent.map(it => it.guide.id)
   var effects = knock_on_effects(@current, version.plan, week_of(version.row.day), today.now.day)
-  @slot.change(it => it.plan = version.plan)
+  @slot.change(it => it.change_plan(version.plan))
   @latest_summary = version.summary
   cursor.follow(version.row)
 
