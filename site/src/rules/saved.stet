@@ -23,6 +23,10 @@ pub fn Saved.change_plan(edit self, plan: Plan) {
       and @told[i].guide == ((old @plan).guide(was.guide.id) else was.guide)
   }
 
+  for edit briefing in @told {
+    if @plan.guide(briefing.guide.id) is some(latest) { briefing.guide = latest }
+  }
+
   @plan = plan
 }
 
