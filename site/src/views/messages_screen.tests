@@ -1,4 +1,4 @@
-import test_tabs { css, wait }
+import test_tabs { BrowserTab, css, wait }
 import ./helpers { focused, go_to, heard, open_calendar, press, text_of }
 
 with test_tabs
@@ -84,4 +84,31 @@ test "a guide who's removed is written to at the name and number that they last 
   expect (tab.attribute(css("article a"), "href") else "").starts_with(
     "sms:2025550199?body=Hi%20Pri%2C"
   )
+}
+
+// She backs up her plan, moves Tuesday's intervals to Wednesday and tells Priya, and restores it.
+fn restore_after_telling_priya() -> BrowserTab {
+  tab = open_calendar()
+  tab.click("Keep this one")
+  tab.click("Download a backup")
+  tab.add_file("plan.json", "application/json", tab.downloads()[0].body)
+  tab.click("Day later")
+  go_to(tab, "Messages")
+  tab.click("Mark as sent to Priya")
+  tab.type(css("input[type=file]"), "plan.json")
+  tab.click("Replace it")
+  tab
+}
+
+test "a guide who has heard of a change since the backup is told that it's taken back" {
+  tab = restore_after_telling_priya()
+  expect heard(tab) == "Restored 38 sessions. A message is ready for Priya."
+  expect text_of(tab, ".letter").starts_with(
+    "Hi Priya, I've changed the interval session on Wednesday, March 10 at 6:30 am. "
+      + "Does this work instead? Tuesday, March 9, 6:30 am"
+  )
+}
+
+test "a message from before a restore can't be brought back over what's known now" {
+  expect not restore_after_telling_priya().is_visible("Bring back Priya's message")
 }
