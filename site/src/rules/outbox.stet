@@ -47,11 +47,11 @@ spec fn describes(duty: Duty, run: Session, id: GuideId, plan: Plan) -> Bool {
     and duty.meeting_place == run.meeting_place
 }
 
-spec fn is_planned(duty: Duty, id: GuideId, plan: Plan) -> Bool {
+pub spec fn is_planned(duty: Duty, id: GuideId, plan: Plan) -> Bool {
   any run in plan.sessions { describes(duty, run, id, plan) }
 }
 
-spec fn has_heard(told: [Briefing], id: GuideId, duty: Duty) -> Bool {
+pub spec fn has_heard(told: [Briefing], id: GuideId, duty: Duty) -> Bool {
   told.first_where(it => it.guide.id == id) is some(briefing) and briefing.duties.has(duty)
 }
 

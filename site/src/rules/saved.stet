@@ -1,6 +1,7 @@
 // What's kept in the browser, and in a backup file.
 import json { Json }
-import ./outbox { Briefing }
+import ./guide { GuideId }
+import ./outbox { Briefing, Duty, has_heard, is_planned }
 import ./plan { Plan, has_sound_ids }
 
 pub data Saved {
@@ -28,6 +29,28 @@ pub fn Saved.change_plan(edit self, plan: Plan) {
   }
 
   @plan = plan
+}
+
+// A backup may be older than the plan here, or come from a browser that she has used since. So
+// there's no telling which of the two has what a guide last heard.
+pub fn Saved.restore(edit self, backup: Saved) {
+  claim @plan == backup.plan and @signature == backup.signature and @is_example == backup.is_example
+
+  // The example's guides aren't real, and an empty plan has told nobody anything.
+  spec was_unused = old @is_example or (old @plan.sessions.is_empty() and old @told.is_empty())
+  claim if was_unused { @told == backup.told }
+
+  // A guide is counted on only if both say that they know of the run, and is called off if either
+  // says that they expect one that has gone.
+  claim was_unused or every id: GuideId {
+    every duty: Duty {
+      (here, there) = (has_heard(old @told, id, duty), has_heard(backup.told, id, duty))
+      has_heard(@told, id, duty)
+        == if is_planned(duty, id, @plan) { here and there } else { here or there }
+    }
+  }
+
+  self = backup
 }
 
 // The text may have been edited by hand, so this also checks what the types can't.

@@ -3,8 +3,7 @@ import browser
 import json
 import widgets/dialog
 import ../rules/days { date_of }
-import ../rules/plan { Plan }
-import ../rules/saved { Saved, read_saved }
+import ../rules/saved { read_saved }
 import ./screens
 import ./store
 import ./today
@@ -24,7 +23,7 @@ pub action restore(file: File) {
   found = read_saved(text else "")
     else return voice.tell("That file isn't a backup from this page, so nothing has changed.")
   if await is_sure("Replace this plan with the backup?", "Replace it") {
-    store.replace_everything(found)
+    store.restore(found)
     voice.tell("Restored {found.plan.sessions.size.with_noun("session", "sessions")}.")
   }
 }
@@ -33,7 +32,7 @@ pub action start_afresh() {
   skip if running
 
   if await is_sure("Clear this plan and start your own?", "Clear it") {
-    store.replace_everything(Saved { plan: Plan {} })
+    store.clear()
     screens.show(:guides)
     await next_draw()
     Window.focus("guides-title")

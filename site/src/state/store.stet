@@ -107,7 +107,15 @@ pub fn record_told(briefing: Briefing) -> Briefing {
   @slot.change(saved => outbox.record_told(edit saved.told, briefing))
 }
 
-pub fn replace_everything(next: Saved) {
+pub fn clear() { replace_everything(Saved { plan: Plan {} }) }
+
+pub fn restore(backup: Saved) {
+  var next = copy @everything
+  next.restore(backup)
+  replace_everything(next)
+}
+
+fn replace_everything(next: Saved) {
   @slot.set(next)
   @history.clear()
   cursor.rewind()
