@@ -47,7 +47,8 @@ test "a backup brings back the plan and its unsent messages, and another file do
   expect tab.count(css("article")) == 0
   tab.type(css("input[type=file]"), "plan.json")
   tab.click("Replace it")
-  expect heard(tab) == "Restored 38 sessions." and text_of(tab, ".count") == "1 to send"
+  expect heard(tab) == "Restored 38 sessions. A message is ready for Priya."
+    and text_of(tab, ".count") == "1 to send"
   go_to(tab, "Calendar")
   expect text_of(tab, "#panel-title") == "Intervals, 7.5 km"
 }

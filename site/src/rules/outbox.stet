@@ -47,7 +47,7 @@ spec fn describes(duty: Duty, run: Session, id: GuideId, plan: Plan) -> Bool {
     and duty.meeting_place == run.meeting_place
 }
 
-pub spec fn is_planned(duty: Duty, id: GuideId, plan: Plan) -> Bool {
+spec fn is_planned(duty: Duty, id: GuideId, plan: Plan) -> Bool {
   any run in plan.sessions { describes(duty, run, id, plan) }
 }
 
@@ -94,6 +94,10 @@ fn duty_in(plan: Plan, session: Session, id: GuideId) -> Duty? {
     meeting_place: session.meeting_place,
     part,
   }
+}
+
+fn known_to(id: GuideId, told: [Briefing]) -> List<Duty> {
+  told.first_where(it => it.guide.id == id)?.duties else []
 }
 
 spec fn is_news(update: Update, plan: Plan, told: [Briefing], now: Slot) -> Bool {
@@ -161,7 +165,7 @@ fn update_for(guide: Guide, plan: Plan, told: [Briefing], now: Slot) -> Update? 
 
   claim if result is some(update) { update.guide == guide and is_news(update, plan, told, now) }
 
-  known = told.first_where(it => it.guide.id == guide.id)?.duties else []
+  known = known_to(guide.id, told)
   planned = briefing_for(plan, guide).duties
   added = planned.filter(it => not it.is_over(now) and not known.has(it))
   dropped = known.filter(it => not it.is_over(now) and not planned.has(it))
@@ -178,8 +182,55 @@ pub fn record_told(edit told: List<Briefing>, briefing: Briefing) -> Briefing {
   // Marking one message as sent never loses another guide's.
   claim told.filter(it => it.guide.id != id) == (old told).filter(it => it.guide.id != id)
 
-  earlier = copy (told.first_where(it => it.guide.id == briefing.guide.id)?.duties else [])
+  earlier = known_to(briefing.guide.id, told)
   told.retain(it => it.guide.id != briefing.guide.id)
   if not briefing.duties.is_empty() { told.push(briefing) }
   Briefing { ..briefing, duties: earlier }
+}
+
+// A guide is counted on only if both records say that they know of the run, and is called off if
+// either says that they expect one that has gone.
+pub spec fn is_safe_to_assume(
+  duty: Duty,
+  id: GuideId,
+  plan: Plan,
+  one: [Briefing],
+  other: [Briefing],
+) -> Bool {
+  (in_one, in_other) = (has_heard(one, id, duty), has_heard(other, id, duty))
+  if is_planned(duty, id, plan) { in_one and in_other } else { in_one or in_other }
+}
+
+// Joins two records of what guides have heard. Where they differ, the guide will get a message.
+pub fn reconciled(plan: Plan, one: [Briefing], other: [Briefing]) -> List<Briefing> {
+  claim every id: GuideId {
+    every duty: Duty {
+      has_heard(result, id, duty) == is_safe_to_assume(duty, id, plan, one, other)
+    }
+  }
+
+  briefings = one + other.filter(it => one.all(kept => kept.guide.id != it.guide.id))
+  joined = briefings.map(it => reconciled_for(it.guide, plan, one, other))
+  prove every briefing in one + other {
+    any kept in briefings { kept.guide.id == briefing.guide.id }
+  }
+
+  prove every briefing in briefings {
+    any kept in joined { kept.guide.id == briefing.guide.id }
+  }
+
+  joined
+}
+
+fn reconciled_for(guide: Guide, plan: Plan, one: [Briefing], other: [Briefing]) -> Briefing {
+  claim result.guide == guide
+  claim every duty: Duty {
+    result.duties.has(duty) == is_safe_to_assume(duty, guide.id, plan, one, other)
+  }
+
+  (first, second) = (known_to(guide.id, one), known_to(guide.id, other))
+  planned = briefing_for(plan, guide).duties
+  duties = first.filter(it => second.has(it) or not planned.has(it))
+    + second.filter(it => not first.has(it) and not planned.has(it))
+  Briefing { guide, duties }
 }

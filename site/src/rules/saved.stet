@@ -1,7 +1,7 @@
 // What's kept in the browser, and in a backup file.
 import json { Json }
 import ./guide { GuideId }
-import ./outbox { Briefing, Duty, has_heard, is_planned }
+import ./outbox { Briefing, Duty, has_heard, is_safe_to_assume, reconciled }
 import ./plan { Plan, has_sound_ids }
 
 pub data Saved {
@@ -39,18 +39,16 @@ pub fn Saved.restore(edit self, backup: Saved) {
   // The example's guides aren't real, and an empty plan has told nobody anything.
   spec was_unused = old @is_example or (old @plan.sessions.is_empty() and old @told.is_empty())
   claim if was_unused { @told == backup.told }
-
-  // A guide is counted on only if both say that they know of the run, and is called off if either
-  // says that they expect one that has gone.
   claim was_unused or every id: GuideId {
     every duty: Duty {
-      (here, there) = (has_heard(old @told, id, duty), has_heard(backup.told, id, duty))
-      has_heard(@told, id, duty)
-        == if is_planned(duty, id, @plan) { here and there } else { here or there }
+      has_heard(@told, id, duty) == is_safe_to_assume(duty, id, @plan, old @told, backup.told)
     }
   }
 
-  self = backup
+  is_unused = @is_example or (@plan.sessions.is_empty() and @told.is_empty())
+  @change_plan(backup.plan)
+  told = if is_unused { backup.told } else { reconciled(backup.plan, @told, backup.told) }
+  self = Saved { ..backup, told }
 }
 
 // The text may have been edited by hand, so this also checks what the types can't.

@@ -22,10 +22,7 @@ pub action restore(file: File) {
   text = await Files.read_text(file)
   found = read_saved(text else "")
     else return voice.tell("That file isn't a backup from this page, so nothing has changed.")
-  if await is_sure("Replace this plan with the backup?", "Replace it") {
-    store.restore(found)
-    voice.tell("Restored {found.plan.sessions.size.with_noun("session", "sessions")}.")
-  }
+  if await is_sure("Replace this plan with the backup?", "Replace it") { store.restore(found) }
 }
 
 pub action start_afresh() {

@@ -21,6 +21,9 @@ data Version { plan: Plan, row: cursor.Row, summary: Text }
 var history = History<Version>.new(max_steps: 200)
 var latest_summary = ""
 
+// This counts the times that everything was replaced, by her or by another tab.
+pub var times_replaced = 0
+
 live slot = storage.slot(
   "runner-and-guide-weeks",
   first_visit(),
@@ -39,10 +42,11 @@ pub live open_concerns = @all_concerns.filter(it => not it.is_over(today.now.day
 // Each edit is proved to keep this. Here it's checked after every event of every page test.
 tested claim are_ids_sound(@current)
 
-// Another tab has changed the plan. Undo, or a dialog that was opened before, would erase its work.
+// Undo, or a dialog that was opened before, would erase the plan that has taken this one's place.
 fn forget_old_plan() {
   @history.clear()
   dialogs.close()
+  @times_replaced += 1
 }
 
 // The example begins next Monday, so that none of it is in the past.
@@ -91,14 +95,13 @@ fn show(version: Version, headline: Str) {
   @latest_summary = version.summary
   cursor.follow(version.row)
 
-  if @unsent.any(it => not were_waiting.has(it.guide.id)) {
-    opening = if @unsent.size == 1 { "A message is" } else { "Messages are" }
-    effects.push(Sentence {
-      text: "{opening} ready for {say.list(@unsent.map(it => it.guide.name))}.",
-    })
-  }
-
+  if @unsent.any(it => not were_waiting.has(it.guide.id)) { effects.push(messages_ready()) }
   voice.announce([Sentence { text: headline }] + effects)
+}
+
+fn messages_ready() -> Sentence {
+  opening = if @unsent.size == 1 { "A message is" } else { "Messages are" }
+  Sentence { text: "{opening} ready for {say.list(@unsent.map(it => it.guide.name))}." }
 }
 
 // Returns what the guide knew before. This is outside the history, since Undo can't unsend a
@@ -113,11 +116,17 @@ pub fn restore(backup: Saved) {
   var next = copy @everything
   next.restore(backup)
   replace_everything(next)
+
+  headline = Sentence {
+    text: "Restored {@current.sessions.size.with_noun("session", "sessions")}.",
+  }
+
+  voice.announce(if @unsent.is_empty() { [headline] } else { [headline, messages_ready()] })
 }
 
 fn replace_everything(next: Saved) {
   @slot.set(next)
-  @history.clear()
+  forget_old_plan()
   cursor.rewind()
 }
 

@@ -10,6 +10,12 @@ pub view MessagesScreen() {
   // What the last guide knew before their message was marked as sent, in case that was a slip.
   var last_sent: Briefing? = none
 
+  task forget_last_sent {
+    restart on store.times_replaced
+
+    @last_sent = none
+  }
+
   fn mark_sent(person: Guide) {
     @last_sent = store.record_told(briefing_for(store.current, person))
     voice.tell("{person.name}'s message is marked as sent. {store.unsent.size} left.")
