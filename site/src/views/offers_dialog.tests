@@ -1,5 +1,6 @@
 import test_tabs { css, role }
-import ./helpers { focused, heard, open_calendar, press, text_of }
+import ../rules/fixtures { ana, free, run, saturday, sunday, volunteer }
+import ./helpers { focused, heard, open_calendar, open_plan, press, text_of }
 
 with test_tabs
 
@@ -97,4 +98,28 @@ test "a race that has the only guide who fits is left as it is" {
   for _ in 0..7 { press(tab, "pagedown") }
   press(tab, "end up g")
   expect text_of(tab, "#offers-intro") == "It's covered as it is, and nothing else fits."
+}
+
+const easy_twice = [
+  run(1, :easy, sunday, 50, cover: :solo(ana)),
+  run(2, :easy, sunday, 60, cover: :solo(ana), start: 18 * 60),
+]
+
+const ana_all_sunday = volunteer(ana, [free(sunday, 7, 21)])
+
+test "when a guide cancels two easy runs on one day, she hears of each" {
+  tab = open_plan(easy_twice, [ana_all_sunday])
+  press(tab, "c")
+  expect text_of(tab, "#offers-intro")
+    .contains("Sunday's 8 am easy run needs a guide. Sunday's 6 pm easy run needs a guide.")
+  expect text_of(tab, "#offers-title") == "Choices for Sunday's 8 am easy run"
+  press(tab, "enter")
+  expect heard(tab).ends_with("Sunday's 8 am easy run is covered now.")
+}
+
+test "a swap says which of two easy runs it's with" {
+  tab = open_plan(easy_twice + [run(3, :long, saturday, 100)], [ana_all_sunday])
+  press(tab, "g")
+  expect tab.texts(css(".choice strong"))[..2]
+    == ["Swap with Sunday's 8 am easy run.", "Swap with Sunday's 6 pm easy run."]
 }
