@@ -1,7 +1,8 @@
+import random
 import ../rules/days { week_of }
 import ../rules/example { example_plan }
-import ../rules/fixtures { friday, monday, sunday }
-import ../rules/session { Session }
+import ../rules/fixtures { ana, ben, friday, monday, run, sunday, volunteer }
+import ../rules/session { Cover, Kind, Session }
 
 const usual = example_plan(week_of(monday))
 const long = usual.sessions[3]
@@ -85,4 +86,36 @@ test "a longer recovery gap says how many days she has" {
     "Only 1 recovery day between Thursday's tempo run and Saturday's long run. You want 3.",
     "Only 2 recovery days between Saturday's long run and the interval session on January 19. You want 3.",
   ]
+}
+
+// Five runs share two days, one of them in the next week. Neither guide is ever free.
+fn crowded_days(seed: u32) -> Plan {
+  var dice = random.new(seed)
+  kinds: List<Kind> = [:easy, :easy, :tempo]
+  covers: List<Cover> = [:unguided, :solo(ana), :relay(ana, ben, 20)]
+  sessions = List.filled_by(5, id => {
+    (kind, cover) = (kinds[dice.below(3)], covers[dice.below(3)])
+    run(id, kind, sunday + dice.below(2), 50, cover: cover, start: 480 + 15 * dice.below(4))
+  })
+
+  Plan { sessions, guides: [volunteer(ana, []), volunteer(ben, [])] }
+}
+
+test "each new problem has a sentence of its own, and so does each run that's covered" (seed: u32) {
+  plan = crowded_days(seed)
+  warnings = knock_on_effects(Plan {}, plan, week_of(monday), monday).count(it => it.tone == :worse)
+  expect warnings == concerns_of(plan).size
+
+  indoors = Plan { ..plan, sessions: plan.sessions.map(it => Session { ..it, cover: :treadmill }) }
+  expect heard(plan, indoors).count(it => it.ends_with("is covered now.")) == plan.sessions.size
+}
+
+test "two runs sound alike only if they're of one kind and start together" (seed: u32) {
+  plan = crowded_days(seed)
+  names = plan.sessions.map(it => describe.concern(plan, :no_guide(it), week_of(monday)))
+  for i, one in plan.sessions {
+    for j, other in plan.sessions {
+      expect (names[i] == names[j]) == (one.kind == other.kind and one.slot() == other.slot())
+    }
+  }
 }
