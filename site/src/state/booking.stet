@@ -44,7 +44,7 @@ pub fn fit_this_week() {
   changed = fit_week(edit next, cursor.week, today.now)
   var sentences = changed.map(it => describe.session_in_brief(next, it))
   for run in wanting_guides(next, cursor.week, today.now) {
-    sentences.push("No guide was found for {describe.mention(run, cursor.week)}.")
+    sentences.push("No guide was found for {describe.mention(next, run, cursor.week)}.")
   }
 
   store.commit(next, sentences.join(" "))

@@ -63,7 +63,7 @@ test "a run that's swapped away and back again isn't announced" {
   expect heard(tab)
     == "Thursday at 6 pm: easy run, 8 km, with Ana. "
       + "Tuesday at 6 pm: easy run, 5 km, with Ben. "
-      + "Thursday's easy run is covered now. Tuesday's easy run is covered now. "
+      + "Thursday's 6 pm easy run is covered now. Tuesday's easy run is covered now. "
       + "Messages are ready for Ana and Ben."
 }
 

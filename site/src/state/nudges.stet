@@ -61,5 +61,5 @@ pub fn switch_place(run: Session) {
 pub fn delete(run: Session) {
   var next = copy store.current
   next.remove_session(run.id)
-  store.commit(next, "Deleted {describe.mention(run, cursor.week)}.")
+  store.commit(next, "Deleted {describe.mention(store.current, run, cursor.week)}.")
 }

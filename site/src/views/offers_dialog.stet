@@ -17,7 +17,7 @@ pub view OffersDialog(run: Session, follows_cancellation: Bool) {
   live offers = offers_for(store.current, run, today.now)
 
   <Dialog aria-labelledby="offers-title" aria-describedby="offers-intro" on.close={dialogs.close()}>
-    <h2 id="offers-title">"Choices for {describe.mention(run, run.week())}"</h2>
+    <h2 id="offers-title">"Choices for {describe.mention(store.current, run, run.week())}"</h2>
     <p id="offers-intro">
       // Announcements aren't heard from behind a dialog, so the latest is repeated here.
       if follows_cancellation { "{voice.shown.map(it => it.text).join(" ")} " }

@@ -12,10 +12,13 @@ pub fn name_of(plan: Plan, id: GuideId) -> Text {
   plan.guide(id)?.name else panic("a session names a guide who isn't in the plan")
 }
 
-// The day's name is enough for a session in the week that she's looking at.
-pub fn mention(session: Session, shown: Week) -> Text {
-  if session.week() == shown { return "{say.day_name(session.day)}'s {session.kind.noun}" }
-  "the {session.kind.noun} on {say.month_and_day(session.day)}"
+// The day's name is enough for a session in the week that she's looking at. Its start is given only
+// if that day has another of its kind.
+pub fn mention(plan: Plan, session: Session, shown: Week) -> Text {
+  has_twin = plan.sessions.any(it => it.day == session.day and it.kind == session.kind and it.id != session.id)
+  name = if has_twin { "{say.clock(session.start)} {session.kind.noun}" } else { "{session.kind.noun}" }
+  if session.week() == shown { return "{say.day_name(session.day)}'s {name}" }
+  "the {name} on {say.month_and_day(session.day)}"
 }
 
 pub fn cover(plan: Plan, session: Session) -> Text {
@@ -90,13 +93,13 @@ pub fn misfit(guide: Guide, reason: Misfit) -> Text {
 
 pub fn concern(plan: Plan, found: Concern, shown: Week) -> Text {
   say.capitalized(match found {
-    :no_guide(session) => "{mention(session, shown)} needs a guide."
+    :no_guide(session) => "{mention(plan, session, shown)} needs a guide."
     :wrong_guide(session, guide, reason) =>
-      "{mention(session, shown)}: {guide.name} {misfit(guide, reason)}."
-    :overlap(earlier, later) => "{mention(earlier, shown)} overlaps {mention(later, shown)}."
+      "{mention(plan, session, shown)}: {guide.name} {misfit(guide, reason)}."
+    :overlap(earlier, later) => "{mention(plan, earlier, shown)} overlaps {mention(plan, later, shown)}."
     :short_recovery(earlier, later) =>
-      "{recovery_between(earlier, later)} between {mention(earlier, shown)} and "
-        + "{mention(later, shown)}. You want {plan.limits.recovery_days}."
+      "{recovery_between(earlier, later)} between {mention(plan, earlier, shown)} and "
+        + "{mention(plan, later, shown)}. You want {plan.limits.recovery_days}."
     :big_week(load, _) =>
       "the {say.week(load.week)} is {growth(load)}. Your limit is {plan.limits.weekly_growth}%."
     :big_run(load, base) => "the longest run in the {say.week(load.week)} is up {say.distance(load.volume.longest - base.longest)}. "

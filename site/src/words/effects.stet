@@ -3,7 +3,8 @@
 import ../rules/concerns { Concern, concerns_of }
 import ../rules/days { Day, Week }
 import ../rules/plan { Plan, week_distance }
-import ./describe { mention }
+import ../rules/session { Session }
+import ./describe
 import ./say
 
 pub type Tone = plain | better | worse
@@ -44,8 +45,11 @@ pub fn knock_on_effects(before: Plan, after: Plan, shown: Week, today: Day) -> L
   }
 
   spec warnings = sentences
-  for concern in was {
+  for at, concern in was {
     if now.any(it => it.is_same_matter(concern)) { continue }
+
+    // A relay that has two wrong guides is covered only once.
+    if was[..at].any(it => it.is_same_matter(concern)) { continue }
     text = relief(concern, after, shown) else continue
     sentences.push(Sentence { text: say.capitalized(text), tone: :better })
   }
@@ -57,20 +61,25 @@ pub fn knock_on_effects(before: Plan, after: Plan, shown: Week, today: Day) -> L
     sentences.push(Sentence { text: "The {name} is now {say.distance(after.distance_in(week))}." })
   }
 
-  without_repeats(sentences)
+  sentences
 }
 
 // There's nothing to say if the problem went because its session or its week did.
 fn relief(concern: Concern, plan: Plan, shown: Week) -> Text? {
   match concern {
     :no_guide(session) | :wrong_guide(session, _, _) =>
-      "{mention(try plan.session(session.id), shown)} is covered now."
-    :overlap(a, b) => "{mention(try plan.session(a.id), shown)} is clear of {mention(try plan.session(b.id), shown)} now."
-    :short_recovery(a, b) => "recovery is fine now between {mention(try plan.session(a.id), shown)} and {mention(try plan.session(b.id), shown)}."
+      "{try mention_now(session, plan, shown)} is covered now."
+    :overlap(a, b) =>
+      "{try mention_now(a, plan, shown)} is clear of {try mention_now(b, plan, shown)} now."
+    :short_recovery(a, b) => "recovery is fine now between {try mention_now(a, plan, shown)} and {try mention_now(b, plan, shown)}."
     :big_week(load, _) | :big_run(load, _) if plan.distance_in(load.week) == 0 => none
     :big_week(load, _) => "the {say.week(load.week)} is back within your limit."
     :big_run(load, _) => "the longest run in the {say.week(load.week)} is back within your limit."
   }
+}
+
+fn mention_now(was: Session, plan: Plan, shown: Week) -> Text? {
+  describe.mention(plan, try plan.session(was.id), shown)
 }
 
 fn changed_weeks(before: Plan, after: Plan) -> List<Week> {

@@ -9,7 +9,8 @@ import ./say
 pub fn headline(plan: Plan, was: Session, suggestion: Offer) -> Text {
   next = suggestion.session
   if suggestion.partner is some(partner) {
-    return "Swap with {say.day_name(next.day)}'s {partner.kind.noun}"
+    other = plan.session(partner.id) else panic("a swap names a run that isn't in the plan")
+    return "Swap with {describe.mention(plan, other, was.week())}"
   }
 
   if next.day != was.day { return "Move to {say.day_name(next.day)}" }
