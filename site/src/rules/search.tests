@@ -179,6 +179,16 @@ test "a move, and either run of a swap, can take a relay at an odd minute" {
   })
 }
 
+test "a guide who can run it alone only from an odd minute is offered" {
+  // The warm-up ends at 7:18, and 16 km takes 96 minutes, so 7:30 is too late.
+  session = run(1, :long, saturday, 160, start: 720)
+  warm_up = run(2, :easy, saturday, 30, cover: :treadmill, start: 420)
+  var plan = Plan { sessions: [session, warm_up], guides: [volunteer(ana, [free(saturday, 7, 9)])] }
+  guided = Session { ..session, start: 444, cover: :solo(ana) }
+  expect offers_for(plan, session, dawn)[0].session == guided
+  expect fit_week(edit plan, week_of(monday), dawn) == [guided]
+}
+
 type Hour = Int where 7 <= it <= 10
 type Kilometers = Int where 3 <= it <= 12
 type Gap = Int where 0 <= it <= 2
