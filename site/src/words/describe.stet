@@ -15,10 +15,13 @@ pub fn name_of(plan: Plan, id: GuideId) -> Text {
 // The day's name is enough for a session in the week that she's looking at. Its start is given only
 // if that day has another of its kind.
 pub fn mention(plan: Plan, session: Session, shown: Week) -> Text {
-  has_twin = plan.sessions.any(it => it.day == session.day and it.kind == session.kind and it.id != session.id)
-  name = if has_twin { "{say.clock(session.start)} {session.kind.noun}" } else { "{session.kind.noun}" }
-  if session.week() == shown { return "{say.day_name(session.day)}'s {name}" }
-  "the {name} on {say.month_and_day(session.day)}"
+  alike = plan.sessions.count(it => it.day == session.day and it.kind == session.kind)
+  start = if alike > 1 { "{say.clock(session.start)} " } else { "" }
+  if session.week() == shown {
+    return "{say.day_name(session.day)}'s {start}{session.kind.noun}"
+  }
+
+  "the {start}{session.kind.noun} on {say.month_and_day(session.day)}"
 }
 
 pub fn cover(plan: Plan, session: Session) -> Text {
@@ -96,7 +99,8 @@ pub fn concern(plan: Plan, found: Concern, shown: Week) -> Text {
     :no_guide(session) => "{mention(plan, session, shown)} needs a guide."
     :wrong_guide(session, guide, reason) =>
       "{mention(plan, session, shown)}: {guide.name} {misfit(guide, reason)}."
-    :overlap(earlier, later) => "{mention(plan, earlier, shown)} overlaps {mention(plan, later, shown)}."
+    :overlap(earlier, later) =>
+      "{mention(plan, earlier, shown)} overlaps {mention(plan, later, shown)}."
     :short_recovery(earlier, later) =>
       "{recovery_between(earlier, later)} between {mention(plan, earlier, shown)} and "
         + "{mention(plan, later, shown)}. You want {plan.limits.recovery_days}."
