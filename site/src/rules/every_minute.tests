@@ -82,9 +82,30 @@ fn tight_morning(seed: u32) -> Morning {
   Morning { session, other, guides, now: Slot { day: saturday, start: 420 + dice.below(100) } }
 }
 
+// Each guide could go the whole way, but has few minutes to spare once her other run is over.
+fn hurried_morning(seed: u32) -> Morning {
+  morning = tight_morning(seed)
+  var dice = random.new(seed)
+  ready = morning.other.end()
+  guides = [ana, ben].map(id => {
+    to = ready + morning.session.minutes() - 2 + dice.below(12)
+    volunteer(id, [Hours { weekday: 5, from: ready - dice.below(5), to }])
+  })
+
+  Morning { ..morning, guides }
+}
+
 test "a relay that fits at any minute leaves her with a guided choice that day" (seed: u32) {
   set_time_limit(120s)
-  morning = tight_morning(seed)
+  compare_with_model(tight_morning(seed))
+}
+
+test "so does a guide who could run it alone" (seed: u32) {
+  set_time_limit(120s)
+  compare_with_model(hurried_morning(seed))
+}
+
+fn compare_with_model(morning: Morning) {
   session = morning.session
   plan = Plan { sessions: [session, morning.other], guides: morning.guides }
   offered = offers_for(plan, session, morning.now)
@@ -99,13 +120,14 @@ test "a relay that fits at any minute leaves her with a guided choice that day" 
       or plan.guides.any(guide => guide.hours.any(it => it.from == start))
   })
 
-  relay_starts = starts.filter(start => morning.covers_at(start).any(it => it is :relay(_, _, _)))
+  good_starts = starts.filter(start => not morning.covers_at(start).is_empty())
 
   if usual_starts.any(start => not morning.covers_at(start).is_empty()) {
     expect not offered.is_empty() and offered.all(it => usual_starts.has(it.start))
-  } else if relay_starts.min_by(start => ((start - session.start).abs(), start)) is some(nearest) {
+  } else if good_starts.min_by(start => ((start - session.start).abs(), start)) is some(nearest) {
+    guide_count = if morning.covers_at(nearest).any(it => it is :solo(_)) { 1 } else { 2 }
     expect not offered.is_empty()
-      and offered.all(it => it.start == nearest and it.guides().size == 2)
+      and offered.all(it => it.start == nearest and it.guides().size == guide_count)
   } else {
     expect offered.is_empty()
   }

@@ -155,12 +155,10 @@ pub spec fn may_start(plan: Plan, session: Session, now: Slot) -> Bool {
 // nearer to the session's time than any of those. Other minutes than the usual starts are tried
 // only if those give nothing, and only for a relay.
 pub fn placements(plan: Plan, session: Session, day: Day, now: Slot) -> List<Session> {
-  // She isn't left without a guide on a day when a relay fits.
+  // She isn't left without a guide on a day when one fits, or a relay does.
   claim every start: Minute {
-    timed = session.moved_to(Slot { day, start })
-    if may_start(plan, timed, now) and any_relay_fits(plan, plan.guides, timed) {
-      not result.is_empty()
-    }
+    timed = Session { ..session, day, start }
+    if may_start(plan, timed, now) and can_be_guided(plan, timed) { not result.is_empty() }
   }
 
   // Each guide who could run it alone at a usual start is there.

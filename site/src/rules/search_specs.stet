@@ -2,21 +2,16 @@
 // and what they may be.
 import ./days { Day, Minute, Slot, Week }
 import ./offer { Offer }
-import ./placing {
-  can_be_guided, is_placement, is_usual_start, is_version_of, may_start, solo_fits,
-}
+import ./placing { can_be_guided, is_placement, is_version_of, may_start }
 import ./plan { Plan }
-import ./relay_starts { any_relay_fits }
 import ./session { Session }
 
-// On that day, a relay fits at some whole minute, or one guide does at a usual start.
+// On that day, one guide or a relay fits at some whole minute.
 pub spec fn has_a_way(plan: Plan, session: Session, day: Day, now: Slot) -> Bool {
   opaque
   any start: Minute {
     timed = Session { ..session, day, start }
-    fits_alone = is_usual_start(start, plan.guides, session, day)
-      and any guide in plan.guides { solo_fits(plan, guide, timed) }
-    may_start(plan, timed, now) and (fits_alone or any_relay_fits(plan, plan.guides, timed))
+    may_start(plan, timed, now) and can_be_guided(plan, timed)
   }
 }
 
