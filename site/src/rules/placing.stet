@@ -4,8 +4,10 @@ import ./fit { is_within_limits, misfit, solo_misfit }
 import ./guide { Guide, GuideId }
 import ./measures { Distance, kilometer }
 import ./plan { Plan }
-import ./relay_starts { any_relay_fits, relay_fits, relay_starts, shortest_leg }
 import ./session { Leg, Session, are_apart }
+import ./starts {
+  any_relay_fits, can_be_guided, guided_starts, relay_fits, shortest_leg, solo_fits,
+}
 
 const start_step = 15
 
@@ -35,16 +37,6 @@ spec fn can_run(plan: Plan, id: GuideId, leg: Leg, way: Session) -> Bool {
 
 spec fn is_guided_version(way: Session, plan: Plan, timed: Session) -> Bool {
   is_version_of(way, timed) and way.slot() == timed.slot() and is_guided(plan, way)
-}
-
-pub spec fn solo_fits(plan: Plan, guide: Guide, timed: Session) -> Bool {
-  is_within_limits(guide, timed.leg_until(timed.distance), timed, plan.sessions)
-}
-
-pub spec fn can_be_guided(plan: Plan, timed: Session) -> Bool {
-  opaque
-  any_relay_fits(plan, plan.guides, timed)
-    or any guide in plan.guides { solo_fits(plan, guide, timed) }
 }
 
 pub spec fn is_placement(way: Session, plan: Plan, session: Session, day: Day, now: Slot) -> Bool {
@@ -153,7 +145,7 @@ pub spec fn may_start(plan: Plan, session: Session, now: Slot) -> Bool {
 // The ways to have the session guided on that day, the nearest to its own time first. Each guide
 // who can run it alone is there once. A relay asks more of everyone, so it's there only if it comes
 // nearer to the session's time than any of those. Other minutes than the usual starts are tried
-// only if those give nothing, and only for a relay.
+// only if those give nothing.
 pub fn placements(plan: Plan, session: Session, day: Day, now: Slot) -> List<Session> {
   // She isn't left without a guide on a day when one fits, or a relay does.
   claim every start: Minute {
@@ -204,7 +196,7 @@ pub fn placements(plan: Plan, session: Session, day: Day, now: Slot) -> List<Ses
     }
   }
 
-  if found.is_empty() { nearest_relays(plan, session, day, now) } else { found }
+  if found.is_empty() { nearest_ways(plan, guides, session, day, now) } else { found }
 }
 
 // Adds the ways that are new at this start. `guides` are those who have any free hours that day.
@@ -237,20 +229,26 @@ fn add_ways(edit found: List<Session>, plan: Plan, guides: [Guide], timed: Sessi
   if found.is_empty() { found = relays(plan, guides, timed) }
 }
 
-// The relays at the minute nearest to the session's own time that has any, or the earlier of two.
-fn nearest_relays(plan: Plan, session: Session, day: Day, now: Slot) -> List<Session> {
+// The ways at the minute nearest to the session's own time that has any, or the earlier of two.
+fn nearest_ways(
+  plan: Plan,
+  guides: [Guide],
+  session: Session,
+  day: Day,
+  now: Slot,
+) -> List<Session> {
+  proved require guides == plan.guides.filter(guide => not guide.hours_on(day).is_empty())
   claim every start: Minute {
-    timed = session.moved_to(Slot { day, start })
-    if may_start(plan, timed, now) and any_relay_fits(plan, plan.guides, timed) {
-      not result.is_empty()
-    }
+    timed = Session { ..session, day, start }
+    if may_start(plan, timed, now) and can_be_guided(plan, timed) { not result.is_empty() }
   }
 
   claim every way in result { is_placement(way, plan, session, day, now) }
 
-  starts = relay_starts(plan, Session { ..session, day })
+  starts = guided_starts(plan, Session { ..session, day })
   for timed in open_times_among(starts, plan, session, day, now) {
-    found = relays(plan, plan.guides, timed)
+    var found = List<Session>()
+    add_ways(edit found, plan, guides, timed)
     if not found.is_empty() { return found }
   }
 

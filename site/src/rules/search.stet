@@ -4,20 +4,18 @@ import ./days { Day, Slot, Week, days_of }
 import ./fit { is_covered, is_within_limits, limits_survive_trimming, share_beside }
 import ./guide { Guide }
 import ./offer { Offer, respects_guides }
-import ./placing {
-  can_be_guided, is_guided, is_placement, may_start, open_times, placements, solo_fits,
-}
+import ./placing { is_guided, is_placement, may_start, open_times, placements }
 import ./plan { Plan, has_sound_ids }
 import ./promises {
   keeps_her_training, keeps_races, keeps_recovery, keeps_runs_apart, keeps_weekly_distance,
   overtaxes_no_guide, takes_no_shortcut,
 }
-import ./relay_starts { any_relay_fits }
 import ./search_specs {
   does_what_it_shows, fits_on_time, guides_on, has_a_way, is_choice_for, is_settled, makes_way,
   may_move_to, stays_in_bounds,
 }
 import ./session { Leg, Session, SessionId, are_apart }
+import ./starts { any_relay_fits, can_be_guided, solo_fits }
 
 part proofs/search
 

@@ -2,9 +2,10 @@
 // and what they may be.
 import ./days { Day, Minute, Slot, Week }
 import ./offer { Offer }
-import ./placing { can_be_guided, is_placement, is_version_of, may_start }
+import ./placing { is_placement, is_version_of, may_start }
 import ./plan { Plan }
 import ./session { Session }
+import ./starts { can_be_guided }
 
 // On that day, one guide or a relay fits at some whole minute.
 pub spec fn has_a_way(plan: Plan, session: Session, day: Day, now: Slot) -> Bool {

@@ -1,5 +1,5 @@
-// Works out when a relay could start, from the guides' hours and distances. Trying every handover
-// at every minute of the day would keep her waiting.
+// Works out when a guided run could start, from the guides' hours and distances. Trying every
+// handover at every minute of the day would keep her waiting.
 import ./days { Minute, minutes_per_day }
 import ./fit { distance_beside, is_within_limits }
 import ./guide { Guide, GuideId, Hours }
@@ -24,11 +24,26 @@ pub spec fn any_relay_fits(plan: Plan, guides: [Guide], session: Session) -> Boo
   }
 }
 
+pub spec fn solo_fits(plan: Plan, guide: Guide, timed: Session) -> Bool {
+  is_within_limits(guide, timed.leg_until(timed.distance), timed, plan.sessions)
+}
+
+pub spec fn can_be_guided(plan: Plan, timed: Session) -> Bool {
+  opaque
+  any_relay_fits(plan, plan.guides, timed)
+    or any guide in plan.guides { solo_fits(plan, guide, timed) }
+}
+
 // Some free hours of a guide who's fast enough, and how far they can still run that day.
 data Opening { guide: GuideId, hours: Hours, spare: Int }
 
 spec fn Opening.holds(self, leg: Leg) -> Bool {
   @hours.from <= leg.from and leg.to <= @hours.to and leg.distance <= @spare
+}
+
+// Whether the guide could run all of it from then.
+fn Opening.can_start(self, session: Session, start: Minute) -> Bool {
+  session.distance <= @spare and @hours.from <= start and start + session.minutes() <= @hours.to
 }
 
 spec fn can_share(first: Opening, second: Opening, session: Session) -> Bool {
@@ -41,10 +56,10 @@ spec fn can_share(first: Opening, second: Opening, session: Session) -> Bool {
 // to `furthest`.
 data Pairing { first: Hours, second: Hours, nearest: Int, furthest: Int }
 
-// The minutes of the session's day at which two guides could share it, the earliest first.
-pub fn relay_starts(plan: Plan, session: Session) -> List<Minute> {
+// The minutes of the session's day at which one guide or two could run it, the earliest first.
+pub fn guided_starts(plan: Plan, session: Session) -> List<Minute> {
   claim every start: Minute {
-    if any_relay_fits(plan, plan.guides, Session { ..session, start }) { result.has(start) }
+    if can_be_guided(plan, Session { ..session, start }) { result.has(start) }
   }
 
   openings = plan.guides.flat_map(guide => openings_of(plan, guide, session))
@@ -64,9 +79,20 @@ pub fn relay_starts(plan: Plan, session: Session) -> List<Minute> {
     }
   }
 
+  prove every start: Minute {
+    every guide in plan.guides {
+      if solo_fits(plan, guide, Session { ..session, start }) {
+        any opening in openings { opening.can_start(session, start) }
+      }
+    }
+  }
+
   var starts = List<Minute>()
   for start in 0..minutes_per_day {
-    if pairings.any(it => it.can_start(session, start)) { starts.push(start) }
+    if openings.any(it => it.can_start(session, start))
+        or pairings.any(it => it.can_start(session, start)) {
+      starts.push(start)
+    }
   }
 
   starts
