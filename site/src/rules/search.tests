@@ -3,7 +3,7 @@ import ./days { Weekday, week_of }
 import ./fixtures {
   ana, ben, cat, free, friday, monday, run, saturday, sunday, thursday, tuesday, volunteer,
 }
-import ./guide { Guide, Hours }
+import ./guide { Guide, GuideId, Hours }
 import ./plan { Limits }
 import ./session { Cover, Kind }
 
@@ -187,6 +187,16 @@ test "a guide who can run it alone only from an odd minute is offered" {
   guided = Session { ..session, start: 444, cover: :solo(ana) }
   expect offers_for(plan, session, dawn)[0].session == guided
   expect fit_week(edit plan, week_of(monday), dawn) == [guided]
+}
+
+test "she isn't kept waiting when no two of forty guides can cover a marathon" {
+  marathon = run(1, :long, saturday, 422)
+  hours = days_of(week_of(monday)).map(day => free(day, 6, 21))
+  guides =
+    List.filled_by(40, id => Guide { ..volunteer(ana, hours, longest: 200), id: GuideId(id) })
+  var plan = Plan { sessions: [marathon], guides }
+  expect offers_for(plan, marathon, dawn).map(it => it.session.cover) == [:treadmill]
+  expect fit_week(edit plan, week_of(monday), dawn).is_empty()
 }
 
 type Hour = Int where 7 <= it <= 10
