@@ -173,6 +173,9 @@ pub fn placements(plan: Plan, session: Session, day: Day, now: Slot) -> List<Ses
 
   claim every way in result { is_placement(way, plan, session, day, now) }
 
+  // Trying every pair of guides at every handover is slow, so it's done for one start at most.
+  tested claim relays.calls.size <= 1
+
   guides = plan.guides.filter(guide => not guide.hours_on(day).is_empty())
   var found = List<Session>()
   times = open_times(plan, session, day, now)
