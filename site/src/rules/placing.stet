@@ -178,6 +178,7 @@ pub fn placements(plan: Plan, session: Session, day: Day, now: Slot) -> List<Ses
 
   guides = plan.guides.filter(guide => not guide.hours_on(day).is_empty())
   var found = List<Session>()
+  starts = guided_starts(plan, Session { ..session, day })
   times = open_times(plan, session, day, now)
   for at, timed in times {
     invariant at > 0 or found.is_empty()
@@ -193,13 +194,13 @@ pub fn placements(plan: Plan, session: Session, day: Day, now: Slot) -> List<Ses
       }
     }
 
-    add_ways(edit found, plan, guides, timed)
+    if starts.has(timed.start) { add_ways(edit found, plan, guides, timed) }
     prove if at == 0 and can_be_guided(plan, timed) {
       found.size > 0 and found[0].start == timed.start
     }
   }
 
-  if found.is_empty() { nearest_ways(plan, guides, session, day, now) } else { found }
+  if found.is_empty() { nearest_ways(starts, plan, guides, session, day, now) } else { found }
 }
 
 // Adds the ways that are new at this start. `guides` are those who have any free hours that day.
@@ -232,8 +233,9 @@ fn add_ways(edit found: List<Session>, plan: Plan, guides: [Guide], timed: Sessi
   if found.is_empty() { found = relays(plan, guides, timed) }
 }
 
-// The ways at the minute nearest to the session's own time that has any, or the earlier of two.
+// The ways at the start nearest to the session's own time that has any, or the earlier of two.
 fn nearest_ways(
+  starts: [Minute],
   plan: Plan,
   guides: [Guide],
   session: Session,
@@ -241,15 +243,17 @@ fn nearest_ways(
   now: Slot,
 ) -> List<Session> {
   proved require guides == plan.guides.filter(guide => not guide.hours_on(day).is_empty())
-  claim every start: Minute {
+  claim every start in starts {
     timed = Session { ..session, day, start }
     if may_start(plan, timed, now) and can_be_guided(plan, timed) { not result.is_empty() }
   }
 
   claim every way in result { is_placement(way, plan, session, day, now) }
 
-  starts = guided_starts(plan, Session { ..session, day })
-  for timed in open_times_among(starts, plan, session, day, now) {
+  times = open_times_among(starts, plan, session, day, now)
+  for at, timed in times {
+    invariant every tried in times[..at] { not can_be_guided(plan, tried) }
+
     var found = List<Session>()
     add_ways(edit found, plan, guides, timed)
     if not found.is_empty() { return found }

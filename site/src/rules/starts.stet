@@ -89,10 +89,14 @@ pub fn guided_starts(plan: Plan, session: Session) -> List<Minute> {
 
   var starts = List<Minute>()
   for start in 0..minutes_per_day {
-    if openings.any(it => it.can_start(session, start))
-        or pairings.any(it => it.can_start(session, start)) {
-      starts.push(start)
+    invariant every earlier: Minute {
+      if earlier < start and can_be_guided(plan, Session { ..session, start: earlier }) {
+        starts.has(earlier)
+      }
     }
+
+    fits_one = openings.any(it => it.can_start(session, start))
+    if fits_one or pairings.any(it => it.can_start(session, start)) { starts.push(start) }
   }
 
   starts
