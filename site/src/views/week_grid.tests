@@ -1,5 +1,6 @@
 import test_tabs { css }
-import ./helpers { focused, open_calendar, press, text_of }
+import ../rules/fixtures { run, sunday }
+import ./helpers { focused, open_calendar, open_plan, press, text_of }
 
 with test_tabs
 
@@ -30,6 +31,12 @@ test "the arrows go on into the next week, and the grid stays one stop for Tab" 
   press(tab, "up up pagedown")
   expect focused(tab).starts_with("Long run, 15.5 km")
   expect tab.count(css("[role=grid] [tabindex='0']")) == 1
+}
+
+test "Up from a Monday goes to the last of Sunday's sessions" {
+  tab = open_plan([run(1, :easy, sunday, 50), run(2, :tempo, sunday, 60, start: 18 * 60)], [])
+  press(tab, "down down up")
+  expect focused(tab).starts_with("Tempo run")
 }
 
 test "an empty week says so" {
