@@ -1,5 +1,6 @@
+import random
 import test_tabs { css }
-import ../rules/fixtures { run, sunday }
+import ../rules/fixtures { run, saturday, sunday }
 import ./helpers { focused, open_calendar, open_plan, press, text_of }
 
 with test_tabs
@@ -37,6 +38,25 @@ test "Up from a Monday goes to the last of Sunday's sessions" {
   tab = open_plan([run(1, :easy, sunday, 50), run(2, :tempo, sunday, 60, start: 18 * 60)], [])
   press(tab, "down down up")
   expect focused(tab).starts_with("Tempo run")
+}
+
+test "Down meets each session in order, and Up goes back the same way" {
+  var dice = random.new(each(0..6))
+  runs =
+    List.filled_by(8, id => run(id, :easy, saturday + dice.below(4), 50, start: (20 - id) * 60))
+  tab = open_plan(runs, [])
+  var way_down = List<Text>()
+  for _ in 0..12 {
+    way_down.push(tab.attribute(css(":focus"), "id") else "")
+    press(tab, "down")
+  }
+
+  expect way_down.filter(it => it.starts_with("session"))
+    == runs.sorted_by(it => (it.day, it.start)).map(it => "session-{Int(it.id)}")
+  for id in reverse way_down {
+    press(tab, "up")
+    expect tab.attribute(css(":focus"), "id") == id
+  }
 }
 
 test "an empty week says so" {
