@@ -47,7 +47,10 @@ pub fn rewind() { select_day(opening_day()) }
 // Goes a row up or down, and on into the next week at either end.
 pub fn step(change: Int) {
   at = @rows.find(@row) else panic("the cursor isn't in its own week")
-  if @rows.get(at + change) is some(next) { select(next) } else { select_day(@row.day + change) }
+  if @rows.get(at + change) is some(next) { return select(next) }
+
+  beyond = rows_on(Day.of(@row.day + change) else return)
+  select(beyond[if change < 0 { beyond.size - 1 } else { 0 }])
 }
 
 // A change can remove or reorder the row that has the focus, which then has to follow the cursor.
