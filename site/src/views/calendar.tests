@@ -1,5 +1,5 @@
 import test_tabs { css, open_tab, role }
-import ./helpers { focused, heard, open_calendar, press, text_of }
+import ./helpers { focused, go_to, heard, open_calendar, press, text_of }
 
 with test_tabs
 
@@ -71,6 +71,24 @@ test "deleting leaves the focus on that day, and Undo and Redo both work" {
   expect heard(tab) == "There's nothing to undo."
   press(tab, "ctrl+shift+z")
   expect focused(tab) == "Rest day"
+}
+
+test "Redo goes to the session that it changes, wherever she was when she undid it" {
+  tab = open_calendar()
+  press(tab, "= pagedown pagedown ctrl+z ctrl+shift+z")
+  expect heard(tab).starts_with("Redone. Tuesday at 6:30 am: interval session, 7.5 km, with Priya.")
+  expect text_of(tab, ".current .date") == "Tuesday March 9"
+    and focused(tab).starts_with("Intervals, 7.5 km")
+}
+
+test "Undo doesn't give just the weekday of a session that's in another week" {
+  tab = open_calendar()
+  go_to(tab, "Guides")
+  tab.click("Time away for Priya")
+  tab.type("First day", "2027-04-06")
+  tab.click("Save")
+  press(tab, "ctrl+z")
+  expect heard(tab).starts_with("Undone: “Priya is marked as away on Tuesday, April 6.”")
 }
 
 test "changes outlast a reload, and Undo can't erase another tab's" {
