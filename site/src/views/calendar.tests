@@ -1,4 +1,5 @@
-import test_tabs { css, open_tab, role }
+import random
+import test_tabs { BrowserTab, css, open_tab, role }
 import ./helpers { focused, go_to, heard, open_calendar, press, text_of }
 
 with test_tabs
@@ -79,6 +80,38 @@ test "Redo goes to the session that it changes, wherever she was when she undid 
   expect heard(tab).starts_with("Redone. Tuesday at 6:30 am: interval session, 7.5 km, with Priya.")
   expect text_of(tab, ".current .date") == "Tuesday March 9"
     and focused(tab).starts_with("Intervals, 7.5 km")
+}
+
+fn focused_row(tab: BrowserTab) -> Text { tab.attribute(css(":focus"), "id") else "" }
+
+test "Undo goes to where a change began, and Redo to where it ended" {
+  set_time_limit(120s)
+  var dice = random.new(each(0..3))
+  changes = ["=", "shift+down", "shift+up", "t", "delete"]
+  moves = ["up", "down", "pagedown", "pageup"]
+  var done = List<(Text, Text)>(), undone = List<(Text, Text)>()
+  tab = open_calendar()
+  for _ in 0..30 {
+    tab.press(moves[dice.below(moves.size)])
+    began = focused_row(tab)
+    match dice.below(3) {
+      0 if done.last() is some((from, _)) => {
+        tab.press("ctrl+z")
+        expect focused_row(tab) == from
+        undone.push(done.remove(done.size - 1))
+      }
+      1 if undone.last() is some((_, to)) => {
+        tab.press("ctrl+shift+z")
+        expect focused_row(tab) == to
+        done.push(undone.remove(undone.size - 1))
+      }
+      else => if began.starts_with("session") {
+        tab.press(changes[dice.below(changes.size)])
+        done.push((began, focused_row(tab)))
+        undone.clear()
+      }
+    }
+  }
 }
 
 test "Undo doesn't give just the weekday of a session that's in another week" {
