@@ -10,16 +10,19 @@ import ../rules/saved { Saved, are_ids_sound, read_saved }
 import ../words/describe
 import ../words/effects { Sentence, knock_on_effects }
 import ../words/say
-import ./cursor
+import ./cursor { Row }
 import ./dialogs
 import ./today
 import ./voice
 
-// A plan, with where the cursor was in it, and the words for the change that made it.
-data Version { plan: Plan, row: cursor.Row, summary: Text }
+// The words for a change, and where the cursor was before and after it.
+data Change { summary: Text, from: Row, to: Row }
+
+// A plan, and the change that made it.
+data Version { plan: Plan, change: Change? }
 
 var history = History<Version>.new(max_steps: 200)
-var latest_summary = ""
+var latest_change: Change? = none
 
 // This counts the times that everything was replaced, by her or by another tab.
 pub var times_replaced = 0
@@ -55,45 +58,51 @@ fn first_visit() -> Saved {
   Saved { plan: sample, told: sample.guides.map(it => briefing_for(sample, it)), is_example: true }
 }
 
-fn present_version() -> Version {
-  Version { plan: @current, row: cursor.row, summary: @latest_summary }
-}
+fn present_version() -> Version { Version { plan: @current, change: @latest_change } }
 
 // Saves `next`, and says what was done and then each effect of it. The cursor goes to `row`.
-pub fn commit(next: Plan, summary: Str, row: cursor.Row? = none) {
+pub fn commit(next: Plan, summary: Str, row: Row? = none) {
   if next == @current { return voice.tell(summary) }
   @history.record(present_version())
-  show(Version { plan: next, row: row else cursor.row, summary }, summary)
+  change = Change { summary, from: cursor.row, to: row else cursor.row }
+  show(Version { plan: next, change }, change.to, summary)
 }
 
 pub fn undo_change() {
   var version = present_version()
-  if not @history.undo(edit version) { return voice.tell("There's nothing to undo.") }
-  revisit(version, "Undone", @latest_summary)
+  if @latest_change is some(change) and @history.undo(edit version) {
+    revisit(version, change.from, "Undone", change.summary)
+  } else {
+    voice.tell("There's nothing to undo.")
+  }
 }
 
 pub fn redo_change() {
   var version = present_version()
-  if not @history.redo(edit version) { return voice.tell("There's nothing to redo.") }
-  revisit(version, "Redone", version.summary)
-}
-
-// If just one session differs, she hears how it now stands. Otherwise she hears which change it
-// was.
-fn revisit(version: Version, word: Str, change: Str) {
-  if version.plan.sessions.filter(it => not @current.sessions.has(it)) is [only] {
-    show(version, "{word}. {describe.session_in_brief(version.plan, only)}")
+  if @history.redo(edit version) and version.change is some(change) {
+    revisit(version, change.to, "Redone", change.summary)
   } else {
-    show(version, "{word}: “{change}”")
+    voice.tell("There's nothing to redo.")
   }
 }
 
-fn show(version: Version, headline: Str) {
+// If just one session differs, and it's in the week that's shown, she hears how it now stands.
+// Otherwise she hears which change it was.
+fn revisit(version: Version, row: Row, word: Str, summary: Str) {
+  differing = version.plan.sessions.filter(it => not @current.sessions.has(it))
+  if differing is [only] and only.week() == week_of(row.day) {
+    show(version, row, "{word}. {describe.session_in_brief(version.plan, only)}")
+  } else {
+    show(version, row, "{word}: “{summary}”")
+  }
+}
+
+fn show(version: Version, row: Row, headline: Str) {
   were_waiting = @unsent.map(it => it.guide.id)
-  var effects = knock_on_effects(@current, version.plan, week_of(version.row.day), today.now.day)
+  var effects = knock_on_effects(@current, version.plan, week_of(row.day), today.now.day)
   @slot.change(it => it.change_plan(version.plan))
-  @latest_summary = version.summary
-  cursor.follow(version.row)
+  @latest_change = version.change
+  cursor.follow(row)
 
   if @unsent.any(it => not were_waiting.has(it.guide.id)) { effects.push(messages_ready()) }
   voice.announce([Sentence { text: headline }] + effects)
