@@ -28,6 +28,11 @@ test "free hours" {
   expect hours(each("9-5", "7", "7-7", "mornings", "7-9, later")) is none
 }
 
+test "hours that could end at noon or begin in the evening are refused" {
+  expect hours("10-12am") is none
+  expect hours(each("10pm-12am", "22-12am")) == "10 pm to 12 am"
+}
+
 test "what the page writes in a field reads back the same" (
   far: Distance,
   fast: Pace,
