@@ -33,6 +33,13 @@ test "hours that could end at noon or begin in the evening are refused" {
   expect hours(each("10pm-12am", "22-12am")) == "10 pm to 12 am"
 }
 
+test "a start that has no am or pm is never more than twelve hours before an end that has" {
+  (from, to) = (each(1..=12), each(1..=12))
+  for text in ["{from}-{to}am", "{from}-{to}pm", "{from}:30 to {to}:00 AM", "{from}-{to}:30 pm"] {
+    expect (free_hours(text, 0) else []).all(it => it.to - it.from <= 12 * 60)
+  }
+}
+
 test "what the page writes in a field reads back the same" (
   far: Distance,
   fast: Pace,
