@@ -69,7 +69,12 @@ fn span(text: Str, weekday: Weekday) -> Hours? {
 
   // In "5-8 pm" the pm is for both times, but in "9-1 pm" it can't be.
   var from = try clock(opening)
-  if closing.contains("pm") and clock("{opening}pm") is some(later) and later < to { from = later }
+  if clock("{opening}pm") is some(later) {
+    if closing.contains("pm") and later < to { from = later }
+
+    // People write "10-12am" both for a morning and for a late evening.
+    if closing.contains("am") and is_midnight { return none }
+  }
 
   if from < to { Hours { weekday, from, to } } else { none }
 }

@@ -52,7 +52,7 @@ pub fn GuideDraft.finish(self, plan: Plan) -> Guide {
 }
 
 fn GuideDraft.free_hours(self) -> List<Hours> {
-  advice = "Give hours such as 7-9, 9am-5pm or 17:30-20:00, or leave it empty."
+  advice = "Give hours such as 7-9, 9am-5pm or 17:30-20:00, or leave it empty. Noon is 12pm."
   var found = List<Hours>()
   for weekday, text in @hours {
     found.append(entry.free_hours(text, weekday) else fail Mistake("hours-{weekday}", advice))
