@@ -52,6 +52,12 @@ test "a run that has changed is given as it was and as it is" {
   ]
 }
 
+test "a guide who takes over after midnight is given that day's date" {
+  night = Session { ..long, start: 23 * 60 + 30, cover: :relay(ana, ben, 100) }
+  expect letters_after(it => it.put_session(night))[1]
+    .contains("Sunday, January 17, 12:30 am to 1 am")
+}
+
 test "a guide who's removed is still told not to come" {
   expect letters_after(it => it.remove_guide(ana)) == [
     "Hi Ana, I won't need you for the long run on Saturday, January 16 at 8 am after all. Thank you! Jo",
