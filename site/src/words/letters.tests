@@ -1,7 +1,8 @@
 import random
-import ../rules/days { Slot }
+import ../rules/days { Minute, Slot }
 import ../rules/fixtures { ana, ben, cat, monday, run, saturday, sunday, volunteer }
 import ../rules/guide { Absence }
+import ../rules/measures { Distance }
 import ../rules/outbox { briefing_for, updates }
 import ../rules/plan { Plan }
 import ../rules/session { Cover, Session }
@@ -107,4 +108,19 @@ test "each guide's message names just the runs of theirs that changed" (seed: u3
         == (now != was and was.guides().has(id))
     }
   }
+}
+
+test "a guide is booked and called off for the moment that she reaches them" (
+  start: Minute,
+  handover: Distance,
+) {
+  if handover == 2000 { return }
+  ultra = Session { ..long, start, distance: 2000, cover: :relay(ana, ben, handover) }
+  minutes = start + handover * 6 / 10
+  (date, time) = (say.date(saturday + minutes / 1440), say.clock(minutes % 1440))
+
+  booked = Plan { ..agreed, sessions: [ultra] }
+  told = booked.guides.map(it => briefing_for(booked, it))
+  expect letter(updates(booked, [], dawn)[1], "").contains("{date}, {time} to")
+  expect letter(updates(agreed, told, dawn)[1], "").contains("{date} at {time} after all")
 }
