@@ -1,4 +1,5 @@
 // The message that she sends to a guide.
+import ../rules/days { minutes_per_day }
 import ../rules/outbox { Duty, Update }
 import ./say
 
@@ -7,7 +8,7 @@ pub fn letter(update: Update, signature: Str) -> Text {
   var requests = copy update.added
 
   for was in update.dropped {
-    run = "the {was.kind.noun} on {say.date(was.day)} at {say.clock(was.leg.from)}"
+    run = "the {was.kind.noun} on {date_due(was)} at {say.clock(was.leg.from)}"
     if update.guide.is_away(was.day) {
       paragraphs.push("Thanks for telling me that you can't make {run}. I've taken you off it.")
     } else if requests.find_where(it => it.session == was.session) is some(at) {
@@ -28,9 +29,12 @@ pub fn letter(update: Update, signature: Str) -> Text {
   paragraphs.join("\n\n")
 }
 
+// A relay's second leg may begin after midnight.
+fn date_due(duty: Duty) -> Text { say.date(duty.day + duty.leg.from / minutes_per_day) }
+
 fn details(duty: Duty) -> Text {
   work = "{say.distance(duty.leg.distance)} at {say.effort(duty.pace, duty.top_pace)}"
-  when = "{say.date(duty.day)}, {say.span(duty.leg.from, duty.leg.to)}"
+  when = "{date_due(duty)}, {say.span(duty.leg.from, duty.leg.to)}"
   "{when}: {duty.kind.noun}, {work}.{meeting(duty)}"
 }
 
