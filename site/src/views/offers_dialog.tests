@@ -1,5 +1,5 @@
 import test_tabs { css, role }
-import ../rules/fixtures { ana, free, run, saturday, sunday, volunteer }
+import ../rules/fixtures { ana, ben, cat, free, run, saturday, sunday, volunteer }
 import ./helpers { focused, heard, open_calendar, open_plan, press, text_of }
 
 with test_tabs
@@ -98,6 +98,24 @@ test "a race that has the only guide who fits is left as it is" {
   for _ in 0..7 { press(tab, "pagedown") }
   press(tab, "end up g")
   expect text_of(tab, "#offers-intro") == "It's covered as it is, and nothing else fits."
+}
+
+test "she isn't told that nothing else fits a race that a relay could run" {
+  morning = [free(saturday, 7, 12)]
+  tab = open_plan(
+    [run(1, :race, saturday, 160, cover: :solo(ana))],
+    [
+      volunteer(ana, morning),
+      volunteer(ben, morning, longest: 100),
+      volunteer(cat, morning, longest: 100),
+    ],
+  )
+
+  press(tab, "g")
+  expect text_of(tab, "#offers-intro")
+    == "It's covered as it is, and no other guide was found. A relay is looked for if this one cancels."
+  press(tab, "escape c")
+  expect focused(tab).starts_with("Relay of Ben and Cat.")
 }
 
 const easy_twice = [
