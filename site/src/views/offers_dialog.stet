@@ -22,7 +22,11 @@ pub view OffersDialog(run: Session, follows_cancellation: Bool) {
       // Announcements aren't heard from behind a dialog, so the latest is repeated here.
       if follows_cancellation { "{voice.shown.map(it => it.text).join(" ")} " }
       if @offers.is_empty() and is_covered(store.current, run) {
-        "It's covered as it is, and nothing else fits."
+        if run.cover is :solo(_) and not run.has_begun(today.now) {
+          "It's covered as it is, and no other guide was found. A relay is looked for if this one cancels."
+        } else {
+          "It's covered as it is, and nothing else fits."
+        }
       } else if @offers.is_empty() {
         "Nothing fits in what's left of this week. Try a shorter or slower run, or add a guide."
       } else {

@@ -97,6 +97,13 @@ test "a race that has the only guide who fits is left as it is" {
   tab = open_calendar()
   for _ in 0..7 { press(tab, "pagedown") }
   press(tab, "end up g")
+  expect text_of(tab, "#offers-intro")
+    == "It's covered as it is, and no other guide was found. A relay is looked for if this one cancels."
+}
+
+test "a treadmill run that nobody can guide has no choices" {
+  tab = open_plan([run(1, :easy, saturday, 50, cover: :treadmill)], [])
+  press(tab, "g")
   expect text_of(tab, "#offers-intro") == "It's covered as it is, and nothing else fits."
 }
 
