@@ -112,3 +112,15 @@ test "a guide who has heard of a change since the backup is told that it's taken
 test "a message from before a restore can't be brought back over what's known now" {
   expect not restore_after_telling_priya().is_visible("Bring back Priya's message")
 }
+
+test "nor can one from before another tab wrote to the same guide" {
+  (first, second) = (open_calendar(), open_calendar())
+  press(first, "shift+down")
+  go_to(first, "Messages")
+  first.click("Mark as sent to Priya")
+  expect first.is_visible("Bring back Priya's message")
+  press(second, "shift+down")
+  go_to(second, "Messages")
+  second.click("Mark as sent to Priya")
+  expect not first.is_visible("Bring back Priya's message")
+}
