@@ -9,6 +9,21 @@ It's written in Stet, whose pages are experimental. It has been tried only in Ch
     stet prove          # proves the claims
     stet release        # writes the site to site/dist
 
+## Open questions
+
+The brief doesn't settle these. Each says what the page does today.
+
+1. **Should a break lower her limit?** Empty weeks are passed over, so 40 km after nine weeks off is "level with 40 km" and within her limits. It could warn her instead.
+2. **Do guides need notice, or time to travel?** A run can be suggested for a minute from now, and a relay's second guide can be due at a handover 10 km out in the minute that their free hours begin.
+3. **Should "Fit all guides" look further?** It can give a long run the only guide who's fast enough for another run, when a slower guide would have done, and then say that no guide was found for the other.
+4. **Should "Clear the plan" call off her guides?** It writes no messages, so a guide who was booked still expects to come.
+5. **Should a cancellation cover the whole day?** A guide who cancels an evening run is also taken off that morning's, which is then said to need a guide even if it has been run.
+6. **Should free hours go past midnight?** A guide who's free late on Saturday and early on Sunday is never suggested for a run that spans both, and is said not to be free for it.
+7. **Should hours with no am or pm be refused?** "6-8, 5-7" is taken as 5 am to 8 am. She hears that when she saves it.
+8. **Is it a problem to have two hard sessions on one day, if her recovery gap is 0?** It's listed as one, with "You want 0."
+9. **Should she see relays for a run that one guide already covers?** She does only once that guide cancels.
+10. **Should a form outlast a change in another tab?** It closes with no announcement, and what she had typed is lost.
+
 ## Using it
 
 A first visit shows an example, and "Start my own plan" clears it. Enter your guides under **Guides**, your limits under **Build-up**, and your sessions in the **Calendar**. **Messages** has what each guide needs to hear, to text, email or copy.
@@ -61,7 +76,7 @@ These are **proved** too (`search_specs.stet`).
 
 ### What fits is suggested
 
-It's **proved** that she's offered a guide or a relay on a run's own day if two guides could share it from any whole minute, or one could run it from a usual start. The start has to be still to come, and leave her clear of her other runs. The same goes for each rest day of that week that keeps her recovery gap. A race has to fit at its own start.
+It's **proved** that she's offered a guide or a relay on a run's own day if one guide could run it, or two could share it, from any whole minute. The start has to be still to come, and leave her clear of her other runs. The same goes for each rest day of that week that keeps her recovery gap. A race has to fit at its own start.
 
 That proof leaves out swaps, and the own day of a run that already has guides who fit. It doesn't say which guide or minute she's offered, or that "Fit all guides" takes the offer.
 
@@ -69,9 +84,11 @@ That proof leaves out swaps, and the own day of a run that already has guides wh
 
 These are **proved**.
 
-- The list of problems has every outdoor run with no guide, guide beyond their limits, overlap and short recovery, and every week or longest run that's over her limit. It has nothing that isn't so (`concern_specs.stet`). Each week's total and longest run are right, and so is what it's measured against (`load.stet`).
-- A change's knock-on effects have a sentence for each of those problems, unless it's over, or she had the same problem in the same words before. That claim shares the wording, and the test for "the same problem", with the code, and both are only tested.
-- For each coming run of theirs, a guide has either been told of it as it stands, or has it in a waiting message. A coming run that they were told of, and that has changed or gone, is in their message too, even if they've been removed. No message has any other run. Marking one as sent leaves the others alone (`outbox.stet`). This stops at which runs a message has, and doesn't reach its text.
+- The list of problems has every outdoor run with no guide, guide beyond their limits, overlap and short recovery, and every week or longest run that's over her limit. It has nothing that isn't so, given that free hours end at midnight (`concern_specs.stet`). Each week's total and longest run are right, and so is what it's measured against (`load.stet`).
+- A change's knock-on effects have the words for each of those problems, unless it's over, or she had the same problem in the same words before. That claim shares the wording, and the test for "the same problem", with the code, and both are only tested.
+- Until their part of a run has ended, a guide has either been told of it as it stands, or has it in a waiting message. A run that they were told of, and that has changed or gone, is in their message too, even if they've been removed. No message has any other run, or one that has ended. Marking one as sent leaves the others alone (`outbox.stet`). This stops at which runs a message has, and doesn't reach its text.
+- A change to the plan keeps what each guide was told, with the name and contact that they had until then. So a guide who's removed is written to at their latest number (`saved.stet`).
+- When a backup is restored, this browser and the backup may differ on what a guide was told. A guide then counts as told of a planned run only if both say so, and is called off if either says that they expect one that has gone. Over the example or an empty plan, the backup's record stands.
 
 ### The plan itself
 
@@ -86,23 +103,26 @@ Several proofs above are only for a plan with sound ids: those about guides on r
 
 ### What's only tested
 
-- That a relay is at the nearest minute. A slow model that tries every minute and handover is compared with her choices.
+- That a choice at an odd minute is at the nearest one. A slow model that tries every minute and handover is compared with her choices.
+- That the search is quick. A `tested claim` says that handovers are tried at one start of a day at most.
 - That every swap that fits is offered, the order of the choices, and that "Fit all guides" covers another run if any can be. These are compared with a second model, which has one guide and runs that cross midnight.
 - That the page shows and applies the choices that were checked, and gives the rules the right plan and time.
-- The words and order of the announcements, the reason that's given when a guide doesn't fit, and the text of the messages.
+- The words and order of the announcements, that two problems with the same words are each announced, the reason that's given when a guide doesn't fit, and the text of the messages.
 - The reading of what she types, saving, backups and the focus.
 - That everything shown by position or color is also text. Tests read back the text of the week and of the build-up, and measure their bars. Of the build-up's tune, only the pitches are tested.
 
 ## Other things that you'd notice
 
-- The search tries the usual starts: each quarter hour, the run's own time and the start of each guide's free hours. On a day where those give no guide or relay, it takes a relay at the whole minute nearest the run's own start, or the earlier of two that are as near. It doesn't look for a single guide at those other minutes, and a race keeps its start.
-- A run that's already covered isn't offered the arrangement that it has. That still counts as found, so other minutes aren't tried on its day.
+- The search tries the usual starts: each quarter hour, the run's own time and the start of each guide's free hours. On a day where those give no guide or relay, it takes the whole minute nearest the run's own start that does, or the earlier of two that are as near. A race keeps its start.
+- A run that's already covered isn't offered the arrangement that it has. That still counts as found, so relays and other minutes may not be tried on its day.
 - "Fit all guides" goes run by run, key sessions first, and takes the best choice for each. So it can miss an arrangement that covers more.
 - "Fit all guides" announces the runs in the order that it first changed them. A run that's swapped away and ends up exactly as it began isn't announced.
 - A message is the difference between the plan and what that guide was last told, so a change that's undone needs none. The page sends nothing, and doesn't track replies. If a guide says no, treat it as a cancellation.
+- Restoring a backup can write a message that a guide has already had, since the page can't tell whether the backup or this browser is the more recent.
 - A cancellation marks the guide as away for that whole day. If they were half of a relay, the other guide is let off too, and can be chosen again.
-- Undo goes back 200 changes. A reload, a change in another tab, or clearing or restoring the plan empties it. A change in another tab also closes any open form.
-- Two problems that have the same words, such as two easy runs on one day that both lose their guide, are announced once.
+- Undo takes her to where a change began, and Redo to where it ended. Undo goes back 200 changes. A reload, a change in another tab, or clearing or restoring the plan empties it. A change in another tab also closes any open form.
+- If a day has two runs of one kind, each is named by its start, as in "Sunday's 6 pm easy run".
+- Free hours such as "10-12am" are refused, since they could be a morning or an evening.
 - Problems on days that are over aren't listed or announced.
 
 ## The code
