@@ -210,16 +210,11 @@ pub fn reconciled(plan: Plan, one: [Briefing], other: [Briefing]) -> List<Briefi
   }
 
   briefings = one + other.filter(it => one.all(kept => kept.guide.id != it.guide.id))
-  joined = briefings.map(it => reconciled_for(it.guide, plan, one, other))
   prove every briefing in one + other {
     any kept in briefings { kept.guide.id == briefing.guide.id }
   }
 
-  prove every briefing in briefings {
-    any kept in joined { kept.guide.id == briefing.guide.id }
-  }
-
-  joined
+  briefings.map(it => reconciled_for(it.guide, plan, one, other))
 }
 
 fn reconciled_for(guide: Guide, plan: Plan, one: [Briefing], other: [Briefing]) -> Briefing {

@@ -73,6 +73,7 @@ pub fn guided_starts(plan: Plan, session: Session) -> List<Minute> {
     }
   }
 
+  // A relay that fits is allowed by some pairing, and one guide who fits by some opening.
   prove every start: Minute {
     if any_relay_fits(plan, plan.guides, Session { ..session, start }) {
       any pair in pairings { pair.can_start(session, start) }
