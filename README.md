@@ -87,7 +87,7 @@ These are **proved**.
 - The list of problems has every outdoor run with no guide, guide beyond their limits, overlap and short recovery, and every week or longest run that's over her limit. It has nothing that isn't so, given that free hours end at midnight (`concern_specs.stet`). Each week's total and longest run are right, and so is what it's measured against (`load.stet`).
 - A change's knock-on effects have the words for each of those problems, unless it's over, or she had the same problem in the same words before. That claim shares the wording, and the test for "the same problem", with the code, and both are only tested.
 - Until their part of a run has ended, a guide has either been told of it as it stands, or has it in a waiting message. A run that they were told of, and that has changed or gone, is in their message too, even if they've been removed. No message has any other run, or one that has ended. Marking one as sent leaves the others alone (`outbox.stet`). This stops at which runs a message has, and doesn't reach its text.
-- A change to the plan keeps what each guide was told, with the name and contact that they had until then. So a guide who's removed is written to at their latest number (`saved.stet`).
+- A change to the plan keeps what each guide was told, with the name and contact that they had until then (`saved.stet`). That a removed guide's message goes there is only tested.
 - When a backup is restored, this browser and the backup may differ on what a guide was told. A guide then counts as told of a planned run only if both say so, and is called off if either says that they expect one that has gone. Over the example or an empty plan, the backup's record stands.
 
 ### The plan itself
