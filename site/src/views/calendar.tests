@@ -1,6 +1,6 @@
 import random
 import test_tabs { BrowserTab, css, open_tab, role }
-import ./helpers { focused, go_to, heard, open_calendar, press, text_of }
+import ./helpers { choose_by_name, focused, go_to, heard, open_calendar, press, text_of }
 
 with test_tabs
 
@@ -147,4 +147,14 @@ test "she's told when a run is moved into the past" {
   for _ in 0..9 { press(tab, "shift+up") }
   expect heard(tab).starts_with("Intervals moved to Sunday, February 28, which is in the past.")
   expect not heard(tab).contains("covered")
+}
+
+test "a week that's copied from the palette leaves her on its first session" {
+  tab = open_calendar()
+  for _ in 0..7 { press(tab, "pagedown") }
+  press(tab, "down")
+  choose_by_name(tab, "Copy this week into the next")
+  expect heard(tab).starts_with("Copied to the week of May 3.")
+  expect focused(tab) == "Intervals, 7 km Hard 6:30 am to 7:11 am, with Priya."
+  expect text_of(tab, ".current .date") == "Tuesday May 4"
 }

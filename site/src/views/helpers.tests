@@ -47,3 +47,9 @@ pub fn heard(tab: BrowserTab) -> Text {
 }
 
 pub fn go_to(tab: BrowserTab, screen: Str) { tab.click(css("[role=tab]", showing: screen)) }
+
+pub fn choose_by_name(tab: BrowserTab, command: Str) {
+  press(tab, "ctrl+k")
+  tab.type(css("dialog input"), command)
+  press(tab, "enter")
+}
