@@ -1,6 +1,8 @@
 import random
-import test_tabs { BrowserTab, css, open_tab, role }
-import ./helpers { choose_by_name, focused, go_to, heard, open_calendar, press, text_of }
+import test_tabs { BrowserTab, css, open_tab, role, wait }
+import ../rules/fixtures { ana, free, run, saturday, sunday, thursday, tuesday, volunteer }
+import ../state/commands { page_shortcuts, session_shortcuts, week_shortcuts }
+import ./helpers { choose_by_name, focused, go_to, heard, open_calendar, open_plan, press, text_of }
 
 with test_tabs
 
@@ -157,4 +159,34 @@ test "a week that's copied from the palette leaves her on its first session" {
   expect heard(tab).starts_with("Copied to the week of May 3.")
   expect focused(tab) == "Intervals, 7 km Hard 6:30 am to 7:11 am, with Priya."
   expect text_of(tab, ".current .date") == "Tuesday May 4"
+}
+
+// What she hears and where she's left, after a command on Sunday's run. There's a change to undo on
+// Tuesday, and one to redo on Thursday.
+fn outcome_of(give_command: fn(BrowserTab)) -> List<Text> {
+  tab = open_plan(
+    [run(1, :easy, tuesday, 50), run(2, :tempo, thursday, 60), run(3, :long, sunday, 100)],
+    [volunteer(ana, [free(saturday, 7, 12)])],
+  )
+
+  press(tab, "= down down = ctrl+z end")
+  give_command(tab)
+  outcome = [heard(tab), focused(tab), text_of(tab, ".current .date")]
+  tab.close()
+  outcome
+}
+
+test "each command leaves her in the same place, by its key or by its name" {
+  set_time_limit(120s)
+  command = each(session_shortcuts + week_shortcuts + page_shortcuts)
+  expect outcome_of(tab => choose_by_name(tab, command.label))
+    == outcome_of(tab => tab.press(command.keys.replace("plus", "+")))
+}
+
+test "whatever another tab does to her session, the focus stays on her row" {
+  (editing, other) = (open_calendar(), open_calendar())
+  press(editing, each("left", "e"))
+  press(other, each("=", "delete", "shift+down shift+down", "shift+up shift+up"))
+  wait(200ms)
+  expect editing.is_focused(css(".current .entry"))
 }
