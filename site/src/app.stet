@@ -101,7 +101,7 @@ view OpenDialog() {
     }
     :palette => <shortcuts.Palette
       commands={commands.available}
-      on.run={perform(value)}
+      on.run={commands.perform_from_palette(value)}
       on.close={dialogs.close()}
     />
   }

@@ -104,6 +104,14 @@ pub fn perform(command: Command) {
   }
 }
 
+// The palette first has to give the focus back, so that the command finds it where its key would.
+pub action perform_from_palette(command: Command) {
+  queue if running
+
+  await next_draw()
+  perform(command)
+}
+
 fn perform_on(run: Session, command: SessionCommand) {
   match command {
     :find_guide => dialogs.open(:offers(run.id, false))

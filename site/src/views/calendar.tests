@@ -171,7 +171,12 @@ fn outcome_of(give_command: fn(BrowserTab)) -> List<Text> {
 
   press(tab, "= down down = ctrl+z end")
   give_command(tab)
-  outcome = [heard(tab), focused(tab), text_of(tab, ".current .date")]
+  outcome = [
+    heard(tab),
+    text_of(tab, ":focus:not(input), dialog:has(input:focus)"),
+    text_of(tab, ".current .date"),
+  ]
+
   tab.close()
   outcome
 }
@@ -180,7 +185,7 @@ test "each command leaves her in the same place, by its key or by its name" {
   set_time_limit(120s)
   command = each(session_shortcuts + week_shortcuts + page_shortcuts)
   expect outcome_of(tab => choose_by_name(tab, command.label))
-    == outcome_of(tab => tab.press(command.keys.replace("plus", "+")))
+    == outcome_of(tab => tab.press(command.keys.replace("plus", "+").replace("mod", "ctrl")))
 }
 
 test "whatever another tab does to her session, the focus stays on her row" {

@@ -38,12 +38,14 @@ fn navigate(key: KeyEvent) {
   if key.key == "ArrowRight" { Window.focus("free-{cursor.row.id()}") } else { cursor.focus() }
 }
 
+// The grid itself gets the focus only when the row that had it has gone, and passes it on.
 pub view WeekGrid() {
   <div
     class="week"
     role="grid"
     aria-labelledby="week-title"
     aria-describedby="grid-hint"
+    on.focus={cursor.focus()}
     on.keydown={navigate(event)}
     on.keydown.enter.prevent={open_row()}
   >
