@@ -9,21 +9,6 @@ It's written in Stet, whose pages are experimental. It has been tried only in Ch
     stet prove          # proves the claims
     stet release        # writes the site to site/dist
 
-## Open questions
-
-The brief doesn't settle these. Each says what the page does today.
-
-1. **Should a break lower her limit?** Empty weeks are passed over, so 40 km after nine weeks off is "level with 40 km" and within her limits. It could warn her instead.
-2. **Do guides need notice, or time to travel?** A run can be suggested for a minute from now, and a relay's second guide can be due at a handover 10 km out in the minute that their free hours begin.
-3. **Should "Fit all guides" look further?** It can give a long run the only guide who's fast enough for another run, when a slower guide would have done, and then say that no guide was found for the other.
-4. **Should "Clear the plan" call off her guides?** It writes no messages, so a guide who was booked still expects to come.
-5. **Should a cancellation cover the whole day?** A guide who cancels an evening run is also taken off that morning's, which is then said to need a guide even if it has been run.
-6. **Should free hours go past midnight?** A guide who's free late on Saturday and early on Sunday is never suggested for a run that spans both, and is said not to be free for it.
-7. **Should hours with no am or pm be refused?** "6-8, 5-7" is taken as 5 am to 8 am. She hears that when she saves it.
-8. **Is it a problem to have two hard sessions on one day, if her recovery gap is 0?** It's listed as one, with "You want 0."
-9. **Should she see relays for a run that one guide already covers?** She does only once that guide cancels.
-10. **Should a form outlast a change in another tab?** It closes with no announcement, and what she had typed is lost.
-
 ## Using it
 
 A first visit shows an example, and "Start my own plan" clears it. Enter your guides under **Guides**, your limits under **Build-up**, and your sessions in the **Calendar**. **Messages** has what each guide needs to hear, to text, email or copy.
@@ -49,9 +34,18 @@ Question mark lists the keys, and Ctrl+K finds a command by name.
 
 - **She may break a rule herself.** The rules bind what the page suggests. If she books a guide beyond their limits, or moves a run into her recovery gap, she's told and the change stands.
 - **Two hard sessions that are already too close can each be offered a guide on its own day.** Any hard session that an offer moves to another day gets the full gap.
-- **Every kind but an easy run is hard,** and is a key session. The recovery gap is in whole days, and counts across weeks, which run from Monday to Sunday.
-- **An increase is measured against the biggest of the last one to four weeks,** as she chooses. Empty weeks are passed over, so the first week after a long break is measured against those before it.
-- **A guide's longest distance is for a day.** Their free hours are the time that they can spend running, so travel, including to a relay's handover, isn't counted.
+- **Every kind but an easy run is hard,** and is a key session. The recovery gap is in whole days, and counts across weeks, which run from Monday to Sunday. Two hard sessions on one day are a problem even with a gap of 0.
+- **An increase is measured against the biggest of the last one to four weeks,** as she chooses. One or two empty weeks are passed over.
+- **A break halves what she's measured against.** A break is three or more empty weeks in a row, between weeks that have running. The first week back is measured against half the distance and half the longest run that it otherwise would be, each rounded up to 0.1 km, and her limits apply on top. Later weeks look back no further than that week.
+- **A guide who cancels is away for the whole day,** and is taken off each of its runs that hasn't ended. Time away does the same. A run that has ended keeps its guides, unless she presses C on that very run, and a guide on it is never a problem.
+- **Clearing the plan calls off her guides.** Each one who was told of a run that hasn't ended gets the message that a removed guide gets, and the rest are forgotten. Clearing the example writes none. A guide who has been called off is asked again if a backup brings their run back.
+- **A change in another tab closes any form or list that's open,** and she's told that nothing in it was saved.
+- **A guide's longest distance is for a day.**
+- **Guides get no notice, and no time to travel.** Their free hours are the time that they can spend running. A run can be suggested for a minute from now, and a relay's second guide can be due at the handover in the minute that their hours begin.
+- **Free hours end at midnight.** A guide who's free late on Saturday and early on Sunday isn't suggested for a run that spans both, and is said not to be free for it.
+- **Hours with no am or pm are on the 24-hour clock.** "6-8, 5-7" is taken as 5 am to 8 am, and she hears that when she saves it.
+- **"Fit all guides" doesn't look ahead.** It goes run by run, key sessions first, and takes the best choice for each. So it can give a long run the only guide who's fast enough for another, and then find no guide for that one.
+- **Relays aren't looked for while one guide covers a run.** She's offered them once that guide cancels.
 - **Distances are in kilometers only.**
 
 ## The rules, and how each is held
@@ -115,12 +109,11 @@ Several proofs above are only for a plan with sound ids: those about guides on r
 
 - The search tries the usual starts: each quarter hour, the run's own time and the start of each guide's free hours. On a day where those give no guide or relay, it takes the whole minute nearest the run's own start that does, or the earlier of two that are as near. A race keeps its start.
 - A run that's already covered isn't offered the arrangement that it has. That still counts as found, so relays and other minutes may not be tried on its day.
-- "Fit all guides" goes run by run, key sessions first, and takes the best choice for each. So it can miss an arrangement that covers more.
 - "Fit all guides" announces the runs in the order that it first changed them. A run that's swapped away and ends up exactly as it began isn't announced.
 - A message is the difference between the plan and what that guide was last told, so a change that's undone needs none. The page sends nothing, and doesn't track replies. If a guide says no, treat it as a cancellation.
 - Restoring a backup can write a message that a guide has already had, since the page can't tell whether the backup or this browser is the more recent.
-- A cancellation marks the guide as away for that whole day. If they were half of a relay, the other guide is let off too, and can be chosen again.
-- Undo takes her to where a change began, and Redo to where it ended. Undo goes back 200 changes. A reload, a change in another tab, or clearing or restoring the plan empties it. A change in another tab also closes any open form.
+- If a guide who cancels was half of a relay, the other guide is let off too, and can be chosen again.
+- Undo takes her to where a change began, and Redo to where it ended. Undo goes back 200 changes. A reload, a change in another tab, or clearing or restoring the plan empties it.
 - If a day has two runs of one kind, each is named by its start, as in "Sunday's 6 pm easy run".
 - Free hours such as "10-12am" are refused, since they could be a morning or an evening.
 - Problems on days that are over aren't listed or announced.
