@@ -1,5 +1,6 @@
 import test_tabs { css, wait }
-import ./helpers { focused, go_to, heard, open_calendar, press, text_of }
+import ../rules/fixtures { run, tuesday }
+import ./helpers { focused, go_to, heard, open_calendar, open_plan, press, text_of }
 
 with test_tabs
 
@@ -60,4 +61,24 @@ test "a problem is dropped once its day is over" {
   expect text_of(tab, "#problems li") == "Monday's easy run needs a guide."
   wait(15h + 1m)
   expect tab.is_visible("Nothing in this week.")
+}
+
+test "two hard sessions on one day are a problem even if she wants no recovery days" {
+  tab = open_plan(
+    [
+      run(1, :tempo, tuesday, 60, cover: :treadmill),
+      run(2, :hills, tuesday, 60, cover: :treadmill, start: 18 * 60),
+    ],
+    [],
+  )
+
+  expect text_of(tab, "#problems li")
+    == "No recovery day between Tuesday's tempo run and Tuesday's hill session. You want 1."
+  go_to(tab, "Build-up")
+  tab.click("Change your limits")
+  tab.type("Recovery days", "0")
+  tab.click("Save")
+  go_to(tab, "Calendar")
+  expect text_of(tab, "#problems li")
+    == "Tuesday's tempo run and Tuesday's hill session are both hard, and on the same day."
 }

@@ -101,6 +101,8 @@ pub fn concern(plan: Plan, found: Concern, shown: Week) -> Text {
       "{mention(plan, session, shown)}: {guide.name} {misfit(guide, reason)}."
     :overlap(earlier, later) =>
       "{mention(plan, earlier, shown)} overlaps {mention(plan, later, shown)}."
+    :short_recovery(earlier, later) if plan.limits.recovery_days == 0 =>
+      "{mention(plan, earlier, shown)} and {mention(plan, later, shown)} are both hard, and on the same day."
     :short_recovery(earlier, later) =>
       "{recovery_between(earlier, later)} between {mention(plan, earlier, shown)} and "
         + "{mention(plan, later, shown)}. You want {plan.limits.recovery_days}."
