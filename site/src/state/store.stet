@@ -31,7 +31,7 @@ live slot = storage.slot(
   "runner-and-guide-weeks",
   first_visit(),
   from_text: read_saved,
-  on.outside_change: forget_old_plan(),
+  on.outside_change: follow_other_tab(),
 )
 
 pub live everything = @slot.value
@@ -50,6 +50,14 @@ fn forget_old_plan() {
   @history.clear()
   dialogs.close()
   @times_replaced += 1
+}
+
+fn follow_other_tab() {
+  if dialogs.current is not none {
+    voice.tell("The plan changed in another tab, so the dialog has closed. Nothing in it was saved.")
+  }
+
+  forget_old_plan()
 }
 
 // The example begins next Monday, so that none of it is in the past.

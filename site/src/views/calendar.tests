@@ -136,6 +136,22 @@ test "changes outlast a reload, and Undo can't erase another tab's" {
   expect text_of(first, "#panel-title") == "Intervals, 8.5 km"
 }
 
+test "she's told when another tab's change closes a dialog, and only then" {
+  (first, second) = (open_calendar(), open_calendar())
+  press(first, each("e", "n", "g", "?", "ctrl+k"))
+  expect first.count(css("dialog")) == 1
+  press(second, "+")
+  expect heard(first)
+    == "The plan changed in another tab, so the dialog has closed. Nothing in it was saved."
+  expect first.count(css("dialog")) == 0 and focused(first).starts_with("Intervals, 7.5 km")
+
+  press(first, "ctrl+z")
+  expect heard(first) == "There's nothing to undo."
+  press(second, "+")
+  expect heard(first) == "There's nothing to undo."
+    and focused(first).starts_with("Intervals, 8 km")
+}
+
 test "the list of keys opens, and gives the focus back" {
   tab = open_calendar()
   press(tab, "?")
