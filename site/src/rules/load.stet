@@ -1,13 +1,17 @@
 // How much she runs each week, against her own limits on increases.
 import ./days { Week }
-import ./plan { Limits, Plan, week_distance }
+import ./plan { Limits, LookBack, Plan, week_distance }
 import ./session { Session }
+
+// This many empty weeks in a row are a break.
+const shortest_break = 3
 
 // A week's distance and its longest run, in tenths of a kilometer.
 pub data Volume { total: Int, longest: Int }
 
-// `base` is what the week is measured against. The plan's first week has none.
-pub data Load { key week: Week, volume: Volume, base: Volume? }
+// `base` is what the week is measured against. The plan's first week has none. `weeks_off` is the
+// length of the break, if this is the first week back from one.
+pub data Load { key week: Week, volume: Volume, base: Volume?, weeks_off: Int? }
 
 spec fn is_volume_of(sessions: [Session], week: Week, volume: Volume) -> Bool {
   volume.total == week_distance(sessions, week)
@@ -15,18 +19,39 @@ spec fn is_volume_of(sessions: [Session], week: Week, volume: Volume) -> Bool {
     and any run in sessions { run.day / 7 == week and run.distance == volume.longest }
 }
 
-// The total and the longest run may come from different weeks.
-spec fn is_peak_of(loads: [Load], base: Volume?) -> Bool {
-  peak = base else return loads.is_empty()
-  (every load in loads {
-    load.volume.total <= peak.total and load.volume.longest <= peak.longest
-  })
-    and (any load in loads { load.volume.total == peak.total })
-    and any load in loads { load.volume.longest == peak.longest }
+// The week at `at` is among the last few of `earlier`, and no break lies between it and the last.
+spec fn is_in_view(earlier: [Load], at: Int, look_back: LookBack) -> Bool {
+  at >= earlier.size - look_back
+    and every next in at + 1..earlier.size { earlier[next].week - earlier[next - 1].week <= 3 }
 }
 
-// One for each week that has any running, in order. An empty week is passed over, since nothing at
-// all could follow it if it were a base.
+spec fn share_of(amount: Int, is_halved: Bool) -> Int {
+  if is_halved { (amount + 1).floor_div(2) } else { amount }
+}
+
+// A week's base is the most in the weeks that are in view, or half of that after a break. The total
+// and the longest run may come from different weeks.
+spec fn is_measured_against(earlier: [Load], load: Load, look_back: LookBack) -> Bool {
+  last = earlier.last() else return load.base is none and load.weeks_off is none
+  base = load.base else return false
+  is_back = load.week - last.week > 3
+  (if is_back { load.weeks_off == load.week - last.week - 1 } else { load.weeks_off is none })
+    and (every at, past in earlier {
+      if is_in_view(earlier, at, look_back) {
+        share_of(past.volume.total, is_back) <= base.total
+          and share_of(past.volume.longest, is_back) <= base.longest
+      }
+    })
+    and (any at, past in earlier {
+      is_in_view(earlier, at, look_back) and share_of(past.volume.total, is_back) == base.total
+    })
+    and any at, past in earlier {
+      is_in_view(earlier, at, look_back) and share_of(past.volume.longest, is_back) == base.longest
+    }
+}
+
+// One for each week that has any running, in order. An empty week is never a base, since nothing at
+// all could follow it.
 pub fn weekly_loads(plan: Plan) -> List<Load> {
   claim every run in plan.sessions {
     any load in result { load.week == run.day / 7 }
@@ -35,7 +60,7 @@ pub fn weekly_loads(plan: Plan) -> List<Load> {
   claim every at in 1..result.size { result[at - 1].week < result[at].week }
   claim every load in result { is_volume_of(plan.sessions, load.week, load.volume) }
   claim every at, load in result {
-    is_peak_of(result[max(0, at - plan.limits.look_back)..at], load.base)
+    is_measured_against(result[..at], load, plan.limits.look_back)
   }
 
   sessions = plan.sessions.sorted_by(it => it.day)
@@ -57,16 +82,48 @@ pub fn weekly_loads(plan: Plan) -> List<Load> {
       load.week == volumes.entry_list()[at].key and load.volume == volumes.entry_list()[at].value
     }
 
-    base = peak_of(loads[max(0, loads.size - plan.limits.look_back)..])
-    loads.push(Load { week, volume, base })
+    loads.push(load_after(loads, week, volume, plan.limits.look_back))
   }
 
   loads
 }
 
-fn peak_of(loads: [Load]) -> Volume? {
-  claim is_peak_of(loads, result)
+fn load_after(earlier: [Load], week: Week, volume: Volume, look_back: LookBack) -> Load {
+  claim result.week == week and result.volume == volume
+  claim is_measured_against(earlier, result, look_back)
 
+  last = earlier.last() else return Load { week, volume, base: none, weeks_off: none }
+  peak = peak_of(earlier[first_in_view(earlier, look_back)..])
+  weeks_off = break_between(last.week, week)
+  Load { week, volume, base: if weeks_off is none { peak } else { peak.map(halved) }, weeks_off }
+}
+
+// How many weeks she was off, if that's enough to be a break.
+fn break_between(earlier: Week, later: Week) -> Int? {
+  empty_weeks = later - earlier - 1
+  if empty_weeks >= shortest_break { empty_weeks } else { none }
+}
+
+// Where the look back stops, which is never before the first week back from a break.
+fn first_in_view(earlier: [Load], look_back: LookBack) -> Int {
+  proved require not earlier.is_empty()
+  claim 0 <= result < earlier.size
+  claim every at in 0..earlier.size { is_in_view(earlier, at, look_back) == (at >= result) }
+
+  var first = earlier.size - 1
+  while first > max(0, earlier.size - look_back)
+      and break_between(earlier[first - 1].week, earlier[first].week) is none {
+    first -= 1
+  }
+
+  first
+}
+
+fn halved(volume: Volume) -> Volume {
+  Volume { total: volume.total.ceil_div(2), longest: volume.longest.ceil_div(2) }
+}
+
+fn peak_of(loads: [Load]) -> Volume? {
   Volume {
     total: try loads.map(it => it.volume.total).max(),
     longest: try loads.map(it => it.volume.longest).max(),

@@ -1,3 +1,4 @@
+import random
 import ./fixtures { monday, run }
 import ./measures { Distance }
 
@@ -26,6 +27,44 @@ test "the longest run may grow by exactly the limit" {
 
 test "an empty week is passed over" {
   expect weeks_of([300, 0, 400]).map(it => it.base?.total) == [none, 300]
+}
+
+test "three empty weeks halve the base, rounding up, and two don't" {
+  expect weeks_of([401, 0, 0, 400])[1].base == Volume { total: 401, longest: 401 }
+  back = weeks_of([401, 0, 0, 0, 400])[1]
+  expect back.base == Volume { total: 201, longest: 201 } and back.weeks_off == 3
+  expect weeks_of([1, 0, 0, 0, 1])[1].growth_percent() == 0
+}
+
+test "no week looks back past a break, and nor does the first week after another" {
+  loads =
+    weeks_of([600, 400, 0, 0, 0, 220, 200, 0, 0, 0, 0, 90, 80], limits: Limits { look_back: 4 })
+  expect loads.map(it => it.base?.total) == [none, 600, 300, 220, 110, 90]
+  expect loads.map(it => it.weeks_off) == [none, none, 3, none, 4, none]
+}
+
+// This walks the calendar a week at a time, as she would.
+test "each week's base agrees with a diary of the weeks since her last break" (
+  seed: u32,
+  limits: Limits,
+) {
+  var dice = random.new(seed)
+  distances = List.filled_by(40, _ => if dice.below(2) == 0 { 0 } else { 1 + dice.below(500) })
+  var diary = List<Int>(), bases = List<Int?>(), empty_weeks = 0
+  for distance in distances {
+    if distance == 0 {
+      empty_weeks += 1
+      continue
+    }
+
+    most = diary[max(0, diary.size - limits.look_back)..].max()
+    bases.push(if empty_weeks >= 3 { most.map(it => it - it / 2) } else { most })
+    if empty_weeks >= 3 { diary.clear() }
+    diary.push(distance)
+    empty_weeks = 0
+  }
+
+  expect weeks_of(distances, limits: limits).map(it => it.base?.total) == bases
 }
 
 test "looking further back forgives a return from a lighter week" {

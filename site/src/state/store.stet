@@ -54,7 +54,9 @@ fn forget_old_plan() {
 
 fn follow_other_tab() {
   if dialogs.current is not none {
-    voice.tell("The plan changed in another tab, so the dialog has closed. Nothing in it was saved.")
+    voice.tell(
+      "The plan changed in another tab, so the dialog has closed. Nothing in it was saved."
+    )
   }
 
   forget_old_plan()

@@ -85,7 +85,7 @@ view WeeksTable() {
     column("week", "Week", sortable: false, has_data: false),
     column("total", "Distance", sortable: false, has_data: false),
     column("allowed", "Your limit", sortable: false),
-    column("growth", "Change", sortable: false),
+    column("growth", "Change", sortable: false, cell_class: "wrap"),
     column("longest", "Longest run", sortable: false),
     column("warnings", "Verdict", sortable: false, cell_class: "wrap"),
   ]

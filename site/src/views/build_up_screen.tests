@@ -1,5 +1,7 @@
 import test_tabs { BrowserTab, css }
-import ./helpers { focused, go_to, heard, open_calendar, press, text_of }
+import ../rules/fixtures { run }
+import ../rules/plan { Limits, LookBack, Plan }
+import ./helpers { focused, go_to, heard, march_1, open_as_dated, open_calendar, press, text_of }
 
 with test_tabs
 
@@ -63,4 +65,63 @@ test "a screen reader can reach every week of a long plan" {
   for _ in 0..52 { press(tab, "r") }
   go_to(tab, "Build-up")
   expect tab.bounding_boxes(css(".bar")).size == 60
+}
+
+// Each entry is a week, counted from March 1, with Thursday's easy run and Saturday's long one. She
+// is left in the last of them.
+fn open_weeks(weeks: [(Int, Int, Int)], look_back: LookBack = 1) -> BrowserTab {
+  sessions = weeks.flat_map(((week, easy, long)) => [
+    run(week * 2, :easy, march_1 + week * 7 + 3, easy, cover: :treadmill),
+    run(week * 2 + 1, :long, march_1 + week * 7 + 5, long, cover: :treadmill),
+  ])
+
+  tab = open_as_dated(Plan { sessions, limits: Limits { look_back } })
+  for _ in 0..weeks[weeks.size - 1].0 { press(tab, "pagedown") }
+  tab
+}
+
+test "the first week after a break is measured against half, wherever it's given" {
+  tab = open_weeks([(0, 200, 200), (10, 200, 200)])
+  expect text_of(tab, "#week-total")
+    == "40 km in 2 sessions, up 100% on 20 km, halved after 9 weeks off."
+  expect tab.texts(css("#problems li")) == [
+    "The week of May 10 is up 100% on 20 km, halved after 9 weeks off. Your limit is 10%.",
+    "The longest run in the week of May 10 is up 10 km on 10 km, halved after 9 weeks off. Your limit is 2 km.",
+  ]
+
+  go_to(tab, "Build-up")
+  expect column_of(tab, 3) == ["None", "22 km"]
+  expect column_of(tab, 4) == ["The first week", "Up 100% on 20 km, halved after 9 weeks off"]
+  expect column_of(tab, 6)[1] == "The week is over your limit. The longest run is over your limit."
+  (track, mark) = (tab.bounding_boxes(css(".track"))[1], tab.bounding_box(css(".mark")))
+  expect ((mark.x - track.x) / track.width * 40.0).round() == 22.0
+}
+
+test "a week that eases back, or follows two empty ones, has no problem" {
+  (week, total) = each(
+    ((10, 100, 120), "22 km in 2 sessions, up 10% on 20 km, halved after 9 weeks off."),
+    ((10, 100, 100), "20 km in 2 sessions, level with 20 km, halved after 9 weeks off."),
+    ((10, 50, 100), "15 km in 2 sessions, down 25% on 20 km, halved after 9 weeks off."),
+    ((3, 200, 200), "40 km in 2 sessions, level with 40 km."),
+  )
+
+  tab = open_weeks([(0, 200, 200), week])
+  expect text_of(tab, "#week-total") == total and tab.is_visible("Nothing in this week.")
+}
+
+test "three empty weeks are a break, and each half is rounded up" {
+  (easy, change, longest) = each(
+    (200, "up 100% on 20 km", "up 10 km on 10 km"),
+    (201, "up 100% on 20.1 km", "up 9.9 km on 10.1 km"),
+  )
+
+  expect open_weeks([(0, easy, 200), (4, 200, 200)]).texts(css("#problems li")) == [
+    "The week of March 29 is {change}, halved after 3 weeks off. Your limit is 10%.",
+    "The longest run in the week of March 29 is {longest}, halved after 3 weeks off. Your limit is 2 km.",
+  ]
+}
+
+test "the second week back isn't measured against the weeks before the break" {
+  tab = open_weeks([(0, 200, 200), (10, 100, 120), (11, 130, 140)], look_back: 3)
+  expect text_of(tab, "#problems li") == "The week of May 17 is up 23% on 22 km. Your limit is 10%."
 }

@@ -2,12 +2,15 @@
 // cursor starts on the intervals of Tuesday, March 9.
 import json
 import test_tabs { BrowserTab, css, open_tab, wait }
+import ../rules/fixtures { monday }
 import ../rules/guide { Guide }
 import ../rules/plan { Plan }
 import ../rules/saved { Saved, read_saved }
 import ../rules/session { Session }
 
 const storage_key = "runner-and-guide-weeks"
+
+pub const march_1 = monday + 7 * 7
 
 pub fn open_calendar() -> BrowserTab {
   tab = open_tab("/")
@@ -18,9 +21,12 @@ pub fn open_calendar() -> BrowserTab {
 // Opens a plan that's written in the fixtures' week, which is put off to the week of March 8.
 pub fn open_plan(sessions: [Session], guides: [Guide]) -> BrowserTab {
   coming = sessions.map(it => Session { ..it, day: it.day + 8 * 7 })
-  text = json.encode(Saved { plan: Plan { sessions: coming, guides: copy guides } })
+  open_as_dated(Plan { sessions: coming, guides: copy guides })
+}
+
+pub fn open_as_dated(plan: Plan) -> BrowserTab {
   tab = open_tab("/")
-  tab.store(:local, storage_key, text)
+  tab.store(:local, storage_key, json.encode(Saved { plan }))
   tab.reload()
   tab.focus(css(".current .entry"))
   tab

@@ -3,7 +3,7 @@ import ../rules/concerns { Concern }
 import ../rules/days { Day, Week }
 import ../rules/fit { Misfit }
 import ../rules/guide { Guide, GuideId }
-import ../rules/load { Load, weekly_loads }
+import ../rules/load { Load, Volume, weekly_loads }
 import ../rules/plan { Plan }
 import ../rules/session { Session }
 import ./say
@@ -73,9 +73,23 @@ pub fn weekly_hours(guide: Guide) -> List<Text> {
 
 pub fn growth(load: Load) -> Text {
   (some(base), some(percent)) = (load.base, load.growth_percent()) else return "the first week"
-  before = say.distance(base.total)
+  before = "{say.distance(base.total)}{halving(load)}"
   if percent == 0 { return "level with {before}" }
   "{if percent > 0 { "up" } else { "down" }} {percent.abs()}% on {before}"
+}
+
+// After a break the base isn't a run that she knows, so it's given too.
+fn longest_run_growth(load: Load, base: Volume) -> Text {
+  rise = "up {say.distance(load.volume.longest - base.longest)}"
+  if load.weeks_off is none {
+    rise
+  } else {
+    "{rise} on {say.distance(base.longest)}{halving(load)}"
+  }
+}
+
+fn halving(load: Load) -> Text {
+  if load.weeks_off is some(count) { ", halved after {count} weeks off" } else { "" }
 }
 
 pub fn week_total(plan: Plan, week: Week) -> Text {
@@ -101,15 +115,15 @@ pub fn concern(plan: Plan, found: Concern, shown: Week) -> Text {
       "{mention(plan, session, shown)}: {guide.name} {misfit(guide, reason)}."
     :overlap(earlier, later) =>
       "{mention(plan, earlier, shown)} overlaps {mention(plan, later, shown)}."
-    :short_recovery(earlier, later) if plan.limits.recovery_days == 0 =>
-      "{mention(plan, earlier, shown)} and {mention(plan, later, shown)} are both hard, and on the same day."
+    :short_recovery(earlier, later) if plan.limits.recovery_days == 0 => "{mention(plan, earlier, shown)} and {mention(plan, later, shown)} are both hard, and on the same day."
     :short_recovery(earlier, later) =>
       "{recovery_between(earlier, later)} between {mention(plan, earlier, shown)} and "
         + "{mention(plan, later, shown)}. You want {plan.limits.recovery_days}."
     :big_week(load, _) =>
       "the {say.week(load.week)} is {growth(load)}. Your limit is {plan.limits.weekly_growth}%."
-    :big_run(load, base) => "the longest run in the {say.week(load.week)} is up {say.distance(load.volume.longest - base.longest)}. "
-      + "Your limit is {say.distance(plan.limits.long_run_growth)}."
+    :big_run(load, base) =>
+      "the longest run in the {say.week(load.week)} is {longest_run_growth(load, base)}. "
+        + "Your limit is {say.distance(plan.limits.long_run_growth)}."
   })
 }
 
