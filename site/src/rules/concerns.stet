@@ -3,12 +3,12 @@
 import ./concern_specs {
   is_true_of_runs, is_true_of_weeks, lists_clashes, lists_growth, lists_guide_problems,
 }
-import ./days { Day, Week }
+import ./days { Day, Slot, Week }
 import ./fit { Misfit, is_within_limits, limits_survive_sorting, limits_survive_trimming, misfit }
 import ./guide { Guide }
 import ./load { Load, Volume, weekly_loads }
 import ./plan { Limits, Plan }
-import ./session { Leg, Session }
+import ./session { Leg, Session, is_finished }
 
 pub type Concern =
   | no_guide(session: Session)
@@ -162,15 +162,17 @@ pub fn Concern.is_in(self, week: Week) -> Bool {
 }
 
 // Whether it's too late to do anything about it.
-pub fn Concern.is_over(self, today: Day) -> Bool {
+pub fn Concern.is_over(self, now: Slot) -> Bool {
   claim result == match self {
-    :no_guide(run) | :wrong_guide(run, _, _) => run.day < today
-    :overlap(a, b) | :short_recovery(a, b) => max(a.day, b.day) < today
-    :big_week(load, _) | :big_run(load, _) => load.week * 7 + 6 < today
+    :no_guide(run) => run.day < now.day
+    :wrong_guide(run, _, _) => run.day < now.day or is_finished(run, now)
+    :overlap(a, b) | :short_recovery(a, b) => max(a.day, b.day) < now.day
+    :big_week(load, _) | :big_run(load, _) => load.week * 7 + 6 < now.day
   }
 
-  if self is :big_week(load, _) | :big_run(load, _) { return load.week < days.week_of(today) }
-  @sessions().all(it => it.day < today)
+  if self is :big_week(load, _) | :big_run(load, _) { return load.week < days.week_of(now.day) }
+  if self is :wrong_guide(run, _, _) and run.has_ended(now) { return true }
+  @sessions().all(it => it.day < now.day)
 }
 
 // Whether two concerns, from before and after a change, are about the same thing. A run whose guide

@@ -1,5 +1,5 @@
 import ./days { week_of }
-import ./fixtures { ana, free, monday, run, sunday, tuesday, volunteer, wednesday }
+import ./fixtures { ana, dawn_of, free, monday, run, sunday, tuesday, volunteer, wednesday }
 
 test "recovery is counted in whole days, across the end of a week too" {
   long = run(1, :long, sunday, 100, cover: :treadmill)
@@ -7,7 +7,7 @@ test "recovery is counted in whole days, across the end of a week too" {
   found = concerns_of(Plan { sessions: [tempo, long] })
   expect found == [:short_recovery(long, tempo)]
   expect found[0].is_in(week_of(sunday)) and found[0].is_in(week_of(sunday + 1))
-  expect not found[0].is_over(sunday + 1) and found[0].is_over(sunday + 2)
+  expect not found[0].is_over(dawn_of(sunday + 1)) and found[0].is_over(dawn_of(sunday + 2))
 
   expect concerns_of(Plan { sessions: [Session { ..tempo, day: sunday + 2 }, long] }).is_empty()
   expect concerns_of(Plan { sessions: [Session { ..tempo, kind: :easy }, long] }).is_empty()

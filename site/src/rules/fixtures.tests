@@ -1,5 +1,5 @@
 // Short ways to write the sessions and guides that tests need.
-import ./days { Day, Minute }
+import ./days { Day, Minute, Slot }
 import ./guide { Guide, GuideId, Hours }
 import ./measures { Distance, Pace }
 import ./session { Cover, Kind, Session, SessionId }
@@ -12,6 +12,8 @@ pub const thursday = monday + 3
 pub const friday = monday + 4
 pub const saturday = monday + 5
 pub const sunday = monday + 6
+
+pub fn dawn_of(day: Day) -> Slot { Slot { day, start: 0 } }
 
 pub const ana = GuideId(101)
 pub const ben = GuideId(102)

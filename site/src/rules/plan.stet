@@ -1,7 +1,7 @@
 // Everything that the runner enters: her sessions, her guides and her limits.
-import ./days { Day, Week }
+import ./days { Day, Slot, Week }
 import ./guide { Absence, Guide, GuideId }
-import ./session { Session, SessionId }
+import ./session { Session, SessionId, is_finished }
 
 pub type Percent = Int where 0 <= it <= 100
 pub type RecoveryDays = Int where 0 <= it <= 6
@@ -108,19 +108,30 @@ pub fn Plan.remove_guide(edit self, id: GuideId) {
   @sessions = @sessions.map(it => without_guide(it, id))
 }
 
-// Takes a guide off every run on those days, and marks them as away so that they aren't suggested.
-pub fn Plan.cancel(edit self, id: GuideId, absence: Absence) {
+// Takes a guide off the runs on those days that haven't ended, and marks them as away so that they
+// aren't suggested. They come off the `named` run even if it has ended, since she may be dealing
+// with its cancellation late.
+pub fn Plan.cancel(edit self, id: GuideId, absence: Absence, now: Slot, named: SessionId? = none) {
   claim if has_sound_ids(old self) { has_sound_ids(self) }
-  claim every session in @sessions { not (absence.has(session.day) and session.guides().has(id)) }
+  claim every session in @sessions {
+    if absence.has(session.day) and session.guides().has(id) { is_finished(session, now) }
+  }
+
   claim every guide in @guides { guide.id != id or guide.absences.has(absence) }
 
-  // She loses no run, and no booking on another day or with another guide.
+  // She loses no run, and no booking on another day, with another guide or on a run that has ended.
   claim @sessions.size == old @sessions.size and every i, was in old @sessions {
-    is_hit = absence.first <= was.day <= absence.last and was.guides().has(id)
+    is_hit = absence.first <= was.day <= absence.last
+      and was.guides().has(id)
+      and (was.id == named or not is_finished(was, now))
     @sessions[i] == if is_hit { Session { ..was, cover: :unguided } } else { was }
   }
 
-  @sessions = @sessions.map(it => if absence.has(it.day) { without_guide(it, id) } else { it })
+  @sessions = @sessions.map(it => {
+    is_missed = absence.has(it.day) and (it.id == named or not it.has_ended(now))
+    if is_missed { without_guide(it, id) } else { it }
+  })
+
   for edit guide in @guides {
     if guide.id == id and not guide.absences.has(absence) { guide.absences.push(absence) }
   }

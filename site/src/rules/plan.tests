@@ -1,5 +1,6 @@
 import ./days { week_of }
-import ./fixtures { ana, ben, monday, run, sunday, tuesday, volunteer }
+import ./fixtures { ana, ben, dawn_of, monday, run, sunday, tuesday, volunteer }
+import ./session { Cover }
 
 fn booked_plan() -> Plan {
   Plan {
@@ -23,13 +24,21 @@ test "a week runs from Monday to Sunday, in order of time" {
 test "a cancellation takes the guide off those days alone, and is recorded once" {
   var plan = booked_plan()
   absence = Absence { first: monday, last: tuesday }
-  plan.cancel(ana, absence)
-  plan.cancel(ana, absence)
+  plan.cancel(ana, absence, dawn_of(monday))
+  plan.cancel(ana, absence, dawn_of(monday))
   expect plan.sessions.map(it => it.cover) == [:solo(ana), :unguided, :solo(ben), :treadmill]
   expect plan.guides.map(it => it.absences.size) == [1, 0]
 
   plan.remove_absence(ana, absence)
   expect not plan.guides[0].is_away(monday)
+}
+
+test "a relay keeps both guides once all of it has ended, and not just a leg" {
+  // Ben runs from 8 am to 8:42 am, and Ana on until 9:30 am.
+  (minute, cover) = each((569, Cover.unguided), (570, Cover.relay(ben, ana, 70)))
+  var plan = booked_plan()
+  plan.cancel(ben, Absence { first: monday, last: monday }, Slot { day: monday, start: minute })
+  expect plan.sessions.map(it => it.cover) == [:solo(ana), cover, :solo(ben), :treadmill]
 }
 
 test "removing a guide leaves their runs in the plan" {

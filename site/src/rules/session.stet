@@ -62,6 +62,17 @@ pub fn Session.top_pace(self) -> Pace { min(@pace, @surge else @pace) }
 
 pub fn Session.has_begun(self, now: Slot) -> Bool { @slot().in_minutes() <= now.in_minutes() }
 
+// Times here are exact, in tenths of a second.
+pub spec fn is_finished(run: Session, now: Slot) -> Bool {
+  run.distance * run.pace <= ((now.day - run.day) * 1440 + now.start - run.start) * 600
+}
+
+pub fn Session.has_ended(self, now: Slot) -> Bool {
+  claim result == is_finished(self, now)
+
+  @slot().in_minutes() + @minutes() <= now.in_minutes()
+}
+
 // One run is over by the time that the other starts. Times here are exact, in tenths of a second.
 pub spec fn are_apart(a: Session, b: Session) -> Bool {
   head_start = ((b.day - a.day) * 1440 + b.start - a.start) * 600

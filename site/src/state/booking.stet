@@ -22,7 +22,7 @@ pub fn begin_cancellation(run: Session) {
 
 pub fn cancel(run: Session, id: GuideId) {
   person = store.current.guide(id) else panic("a session names a guide who isn't in the plan")
-  roster.mark_away(person, Absence { first: run.day, last: run.day })
+  roster.mark_away(person, Absence { first: run.day, last: run.day }, named: run.id)
   dialogs.open(:offers(run.id, true))
 }
 

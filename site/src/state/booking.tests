@@ -1,10 +1,14 @@
 import random
-import test_tabs { BrowserTab, css }
+import test_tabs { BrowserTab, css, wait }
 import ../rules/fixtures {
   ana, ben, cat, free, run, saturday, thursday, tuesday, volunteer, wednesday,
 }
+import ../rules/days { Minute }
+import ../rules/plan { Plan }
 import ../rules/session { Cover, Kind, Session }
-import ../views/helpers { go_to, heard, open_plan, press, stored_plan }
+import ../views/helpers {
+  go_to, heard, march_1, open_as_dated, open_plan, press, stored_plan, text_of,
+}
 
 with test_tabs
 
@@ -124,4 +128,54 @@ test "fitting the week takes a relay at an odd minute" {
   press(tab, "a")
   expect heard(tab)
     == "{tight_relay} Saturday's long run is covered now. Messages are ready for Ana and Ben."
+}
+
+// It's 9 am, and the easy run takes half an hour. She's on it, and the tempo run is below.
+fn open_today(easy_start: Minute) -> BrowserTab {
+  open_as_dated(Plan {
+    sessions: [
+      run(1, :easy, march_1, 50, cover: :solo(ana), start: easy_start),
+      run(2, :tempo, march_1, 60, cover: :solo(ana), start: six_pm),
+    ],
+    guides: [volunteer(ana, [free(march_1, 7, 21)])],
+  })
+}
+
+fn covers(tab: BrowserTab) -> List<Cover> { stored_plan(tab).sessions.map(it => it.cover) }
+
+test "a run that has ended keeps a guide who cancels another, or is away" {
+  tab = open_today(8 * 60 + 30)
+  if each(true, false) {
+    press(tab, "down c")
+    expect not text_of(tab, ".choice").contains("Monday at 6 pm: tempo run, 6 km, with Ana")
+    press(tab, "escape")
+  } else {
+    go_to(tab, "Guides")
+    tab.click("Time away for Ana")
+    tab.click("Save")
+    go_to(tab, "Calendar")
+  }
+
+  expect heard(tab) == "Ana is marked as away on Monday, March 1. Monday's tempo run needs a guide."
+  expect covers(tab) == [:solo(ana), :unguided]
+  expect text_of(tab, "#problems li") == "Monday's tempo run needs a guide."
+  expect text_of(tab, ".entry .problem") == "Needs a guide."
+}
+
+test "a guide comes off a run that's under way, and off an ended one that she names" {
+  (easy_start, keys) = each((8 * 60 + 45, "down c"), (8 * 60 + 31, "down c"), (8 * 60 + 30, "c"))
+  tab = open_today(easy_start)
+  press(tab, keys)
+  expect covers(tab) == [:unguided, :unguided]
+  press(tab, "escape ctrl+z")
+  expect covers(tab) == [:solo(ana), :solo(ana)]
+}
+
+test "a guide who's away is a problem again if their run is put off, until it ends" {
+  tab = open_today(8 * 60 + 30)
+  press(tab, "down c escape up shift+right")
+  expect heard(tab).starts_with("Now 8:45 am to 9:15 am. Monday's easy run: Ana is away that day.")
+  expect tab.count(css("#problems li")) == 2
+  wait(16m)
+  expect text_of(tab, "#problems li") == "Monday's tempo run needs a guide."
 }

@@ -1,8 +1,10 @@
 // Changes to her guides.
 import ../rules/guide { Absence, Guide }
+import ../rules/session { SessionId }
 import ../words/describe
 import ../words/say
 import ./store
+import ./today
 
 // The hours are read back, so that she hears it if "5-8" was taken for the morning.
 pub fn save(person: Guide) {
@@ -17,9 +19,9 @@ pub fn remove(person: Guide) {
   store.commit(next, "Removed {person.name}.")
 }
 
-pub fn mark_away(person: Guide, absence: Absence) {
+pub fn mark_away(person: Guide, absence: Absence, named: SessionId? = none) {
   var next = copy store.current
-  next.cancel(person.id, absence)
+  next.cancel(person.id, absence, today.now, named: named)
   store.commit(next, "{person.name} is marked as away {say.absence(absence)}.")
 }
 

@@ -40,7 +40,7 @@ pub live current = @slot.value.plan
 pub live signature = @slot.value.signature
 pub live unsent = updates(@current, @slot.value.told, today.now)
 live all_concerns = concerns_of(@current)
-pub live open_concerns = @all_concerns.filter(it => not it.is_over(today.now.day))
+pub live open_concerns = @all_concerns.filter(it => not it.is_over(today.now))
 
 // Each edit is proved to keep this. Here it's checked after every event of every page test.
 tested claim are_ids_sound(@current)
@@ -109,7 +109,7 @@ fn revisit(version: Version, row: Row, word: Str, summary: Str) {
 
 fn show(version: Version, row: Row, headline: Str) {
   were_waiting = @unsent.map(it => it.guide.id)
-  var effects = knock_on_effects(@current, version.plan, week_of(row.day), today.now.day)
+  var effects = knock_on_effects(@current, version.plan, week_of(row.day), today.now)
   @slot.change(it => it.change_plan(version.plan))
   @latest_change = version.change
   cursor.follow(row)

@@ -76,7 +76,7 @@ pub view AbsenceForm(person: Guide) {
   }
 
   <FormDialog title="When is {person.name} away?" on.save={save()}>
-    <p>"They'll be taken off your runs on those days."</p>
+    <p>"They'll be taken off your runs on those days, apart from any that have ended."</p>
     <div class="pairs">
       <label>"First day" <input id="first-day" type="date" value={edit @first}/></label>
       <label>"Last day, if more than one" <input type="date" value={edit @last}/></label>

@@ -1,7 +1,7 @@
 // The knock-on effects of a change. They're found by comparing the plan before and after, so no way
 // of changing it, Undo included, can forget to mention one.
 import ../rules/concerns { Concern, concerns_of }
-import ../rules/days { Day, Week }
+import ../rules/days { Slot, Week }
 import ../rules/plan { Plan, week_distance }
 import ../rules/session { Session }
 import ./describe
@@ -11,33 +11,35 @@ pub type Tone = plain | better | worse
 pub data Sentence { text: Text, tone: Tone = :plain }
 
 // New problems come first, since she may not listen to the end.
-pub fn knock_on_effects(before: Plan, after: Plan, shown: Week, today: Day) -> List<Sentence> {
-  // She hears each problem that isn't over, unless the same words were true before the change.
+pub fn knock_on_effects(before: Plan, after: Plan, shown: Week, now: Slot) -> List<Sentence> {
+  // She hears each problem that isn't over, unless it was listed in the same words before.
   claim every concern in concerns_of(after) {
     text = describe.concern(after, concern, shown)
-    concern.is_over(today)
+    concern.is_over(now)
       or result.has(Sentence { text, tone: :worse })
       or any known in concerns_of(before) {
-        known.is_same_matter(concern) and describe.concern(before, known, shown) == text
+        not known.is_over(now)
+          and known.is_same_matter(concern)
+          and describe.concern(before, known, shown) == text
       }
   }
 
-  was = concerns_of(before).filter(it => not it.is_over(today))
-  now = concerns_of(after)
+  was = concerns_of(before).filter(it => not it.is_over(now))
+  found = concerns_of(after)
   prove every known in was { concerns_of(before).has(known) }
   var sentences = List<Sentence>()
 
-  for at, concern in now {
-    invariant every seen in now[..at] {
+  for at, concern in found {
+    invariant every seen in found[..at] {
       words = describe.concern(after, seen, shown)
-      seen.is_over(today)
+      seen.is_over(now)
         or sentences.has(Sentence { text: words, tone: :worse })
         or any known in was {
           known.is_same_matter(seen) and describe.concern(before, known, shown) == words
         }
     }
 
-    if concern.is_over(today) { continue }
+    if concern.is_over(now) { continue }
     text = describe.concern(after, concern, shown)
     is_known =
       was.any(it => it.is_same_matter(concern) and describe.concern(before, it, shown) == text)
@@ -46,7 +48,7 @@ pub fn knock_on_effects(before: Plan, after: Plan, shown: Week, today: Day) -> L
 
   spec warnings = sentences
   for at, concern in was {
-    if now.any(it => it.is_same_matter(concern)) { continue }
+    if found.any(it => it.is_same_matter(concern)) { continue }
 
     // A relay that has two wrong guides is covered only once.
     if was[..at].any(it => it.is_same_matter(concern)) { continue }

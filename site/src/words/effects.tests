@@ -1,7 +1,7 @@
 import random
-import ../rules/days { week_of }
+import ../rules/days { Day, week_of }
 import ../rules/example { example_plan }
-import ../rules/fixtures { ana, ben, friday, monday, run, sunday, volunteer }
+import ../rules/fixtures { ana, ben, dawn_of, friday, monday, run, sunday, volunteer }
 import ../rules/session { Cover, Kind, Session }
 
 const usual = example_plan(week_of(monday))
@@ -14,7 +14,7 @@ fn holding(session: Session) -> Plan {
 }
 
 fn heard(before: Plan, after: Plan, today: Day = monday) -> List<Text> {
-  knock_on_effects(before, after, week_of(monday), today).map(it => it.text)
+  knock_on_effects(before, after, week_of(monday), dawn_of(today)).map(it => it.text)
 }
 
 test "all that's wrong with the example is that some runs have no guide" {
@@ -103,7 +103,8 @@ fn crowded_days(seed: u32) -> Plan {
 
 test "each new problem has a sentence of its own, and so does each run that's covered" (seed: u32) {
   plan = crowded_days(seed)
-  warnings = knock_on_effects(Plan {}, plan, week_of(monday), monday).count(it => it.tone == :worse)
+  warnings =
+    knock_on_effects(Plan {}, plan, week_of(monday), dawn_of(monday)).count(it => it.tone == :worse)
   expect warnings == concerns_of(plan).size
 
   indoors = Plan { ..plan, sessions: plan.sessions.map(it => Session { ..it, cover: :treadmill }) }

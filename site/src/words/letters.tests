@@ -29,7 +29,7 @@ fn letters_after(change: fn(edit Plan), now: Slot = dawn) -> List<Text> {
 
 test "a guide who cancels is thanked, and each guide of the relay gets their own leg" {
   written = letters_after(changed => {
-    changed.cancel(ana, Absence { first: saturday, last: saturday })
+    changed.cancel(ana, Absence { first: saturday, last: saturday }, dawn)
     changed.put_session(Session { ..long, cover: :relay(ben, cat, 60) })
   })
 
