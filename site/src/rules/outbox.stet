@@ -56,7 +56,7 @@ pub spec fn has_heard(told: [Briefing], id: GuideId, duty: Duty) -> Bool {
 }
 
 // The guide may yet turn up for it, or may be waiting for her now.
-spec fn still_matters(duty: Duty, now: Slot) -> Bool {
+pub spec fn still_matters(duty: Duty, now: Slot) -> Bool {
   (duty.day - now.day) * 1440 + duty.leg.to > now.start
 }
 

@@ -1,7 +1,8 @@
 // What's kept in the browser, and in a backup file.
 import json { Json }
+import ./days { Slot }
 import ./guide { GuideId }
-import ./outbox { Briefing, Duty, has_heard, is_safe_to_assume, reconciled }
+import ./outbox { Briefing, Duty, has_heard, is_safe_to_assume, reconciled, still_matters }
 import ./plan { Plan, has_sound_ids }
 
 pub data Saved {
@@ -29,6 +30,38 @@ pub fn Saved.change_plan(edit self, plan: Plan) {
   }
 
   @plan = plan
+}
+
+// Every guide is removed, and is kept in `told` only if there's a run to call off.
+pub fn Saved.clear(edit self, now: Slot) {
+  claim @plan == Plan {} and not @is_example
+  claim @signature == if @told.is_empty() { "" } else { old @signature }
+
+  // What a guide expects is kept, so that they get a message. The example's guides aren't real.
+  claim if old @is_example {
+    @told.is_empty()
+  } else {
+    every id: GuideId {
+      every duty: Duty {
+        if has_heard(old @told, id, duty) and still_matters(duty, now) {
+          has_heard(@told, id, duty)
+        }
+      }
+    }
+  }
+
+  // Nobody else is kept, and the message goes to the name and contact that they last had.
+  claim every kept in @told {
+    (any duty in kept.duties { still_matters(duty, now) }) and any was in old @told {
+      kept.duties == was.duties and kept.guide == ((old @plan).guide(was.guide.id) else was.guide)
+    }
+  }
+
+  @change_plan(Plan {})
+  if @is_example { @told.clear() }
+  @told.retain(it => it.duties.any(duty => not duty.is_over(now)))
+  if @told.is_empty() { @signature = "" }
+  @is_example = false
 }
 
 // A backup may be older than the plan here, or come from a browser that she has used since. So

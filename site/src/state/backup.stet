@@ -9,6 +9,12 @@ import ./store
 import ./today
 import ./voice
 
+const all_will_go =
+  "Its sessions, guides and unsent messages will go, and Undo won't bring them back."
+
+const guides_will_hear = "Its sessions and guides will go, and Undo won't bring them back. "
+  + "Booked guides will have messages to call them off, if they've been told of a run."
+
 pub fn download() {
   Files.download(
     File([json.encode(store.everything)], "running-plan-{date_of(today.now.day)}.json")
@@ -22,22 +28,26 @@ pub action restore(file: File) {
   text = await Files.read_text(file)
   found = read_saved(text else "")
     else return voice.tell("That file isn't a backup from this page, so nothing has changed.")
-  if await is_sure("Replace this plan with the backup?", "Replace it") { store.restore(found) }
+  if await is_sure("Replace this plan with the backup?", all_will_go, "Replace it") {
+    store.restore(found)
+  }
 }
 
 pub action start_afresh() {
   skip if running
 
-  if await is_sure("Clear this plan and start your own?", "Clear it") {
+  detail = if store.everything.is_example { all_will_go } else { guides_will_hear }
+  if await is_sure("Clear this plan and start your own?", detail, "Clear it") {
     store.clear()
     screens.show(:guides)
     await next_draw()
     Window.focus("guides-title")
-    voice.tell("Your plan is empty. Add your guides here, and then your sessions in the calendar.")
+    store.announce_with_messages(
+      "Your plan is empty. Add your guides here, and then your sessions in the calendar."
+    )
   }
 }
 
-fn is_sure(question: Str, accept: Str) -> Bool {
-  detail = "Its sessions, guides and unsent messages will go, and Undo won't bring them back."
+fn is_sure(question: Str, detail: Str, accept: Str) -> Bool {
   await dialog.confirm(question, detail: detail, accept: accept, is_destructive: true)
 }

@@ -129,17 +129,21 @@ pub fn record_told(briefing: Briefing) -> Briefing {
   @slot.change(saved => outbox.record_told(edit saved.told, briefing))
 }
 
-pub fn clear() { replace_everything(Saved { plan: Plan {} }) }
+pub fn clear() {
+  var next = copy @everything
+  next.clear(today.now)
+  replace_everything(next)
+}
 
 pub fn restore(backup: Saved) {
   var next = copy @everything
   next.restore(backup)
   replace_everything(next)
+  announce_with_messages("Restored {@current.sessions.size.with_noun("session", "sessions")}.")
+}
 
-  headline = Sentence {
-    text: "Restored {@current.sessions.size.with_noun("session", "sessions")}.",
-  }
-
+pub fn announce_with_messages(text: Str) {
+  headline = Sentence { text }
   voice.announce(if @unsent.is_empty() { [headline] } else { [headline, messages_ready()] })
 }
 

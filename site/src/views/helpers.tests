@@ -32,9 +32,12 @@ pub fn open_as_dated(plan: Plan) -> BrowserTab {
   tab
 }
 
+pub fn stored_text(tab: BrowserTab) -> Text {
+  tab.stored(:local, storage_key) else panic("nothing is saved")
+}
+
 pub fn stored_plan(tab: BrowserTab) -> Plan {
-  text = tab.stored(:local, storage_key) else panic("nothing is saved")
-  read_saved(text)?.plan else panic("the saved plan can't be read")
+  read_saved(stored_text(tab))?.plan else panic("the saved plan can't be read")
 }
 
 // Presses each of the keys, which have spaces between them.

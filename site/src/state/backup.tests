@@ -1,0 +1,96 @@
+import test_tabs { BrowserTab, css, wait }
+import ../rules/fixtures { ana, ben, free, run, saturday, tuesday, volunteer }
+import ../rules/guide { Guide }
+import ../views/helpers { focused, go_to, heard, open_calendar, open_plan, stored_text, text_of }
+
+with test_tabs
+
+const now_empty =
+  "Your plan is empty. Add your guides here, and then your sessions in the calendar."
+
+const call_off = "Hi Ana, I won't need you for the easy run on Tuesday, March 9 at 6 pm after all."
+
+// Neither guide has been told yet.
+fn open_bookings() -> BrowserTab {
+  tab = open_plan(
+    [
+      run(1, :easy, tuesday, 80, cover: :solo(ana), start: 18 * 60),
+      run(2, :long, saturday, 160, cover: :solo(ben)),
+    ],
+    [
+      Guide { ..volunteer(ana, [free(tuesday, 17, 20)]), contact: "202 555 0101" },
+      volunteer(ben, [free(saturday, 7, 12)]),
+    ],
+  )
+
+  go_to(tab, "Messages")
+  tab
+}
+
+fn clear_plan(tab: BrowserTab) {
+  tab.click("Clear the plan")
+  tab.click("Clear it")
+}
+
+fn messages(tab: BrowserTab) -> List<Text> {
+  go_to(tab, "Messages")
+  tab.texts(css(".letter"))
+}
+
+test "clearing the plan calls off a guide who was told, and forgets one who wasn't" {
+  tab = open_bookings()
+  tab.type("Sign them as", "Jo")
+  tab.click("Mark as sent to Ana")
+  tab.click("Clear the plan")
+  expect text_of(tab, "dialog").contains("Booked guides will have messages")
+  tab.click("Clear it")
+  expect heard(tab) == "{now_empty} A message is ready for Ana." and focused(tab) == "Your guides"
+  expect tab.count(css("article")) == 0 and not stored_text(tab).contains("Ben")
+  expect messages(tab) == ["{call_off} Thank you! Jo"]
+
+  tab.reload()
+  expect messages(tab) == ["{call_off} Thank you! Jo"]
+  clear_plan(tab)
+  expect heard(tab) == "{now_empty} A message is ready for Ana."
+  expect messages(tab) == ["{call_off} Thank you! Jo"]
+  expect (tab.attribute("Text Ana", "href") else "").starts_with("sms:2025550101?")
+}
+
+test "a guide is called off at their latest name and contact" {
+  tab = open_bookings()
+  tab.click("Mark as sent to Ana")
+  go_to(tab, "Guides")
+  tab.click("Edit Ana")
+  tab.type("Name", "Anna")
+  tab.type("Phone or email", "anna@example.com")
+  tab.click("Save")
+  clear_plan(tab)
+  expect messages(tab)[0].starts_with("Hi Anna,")
+  expect (tab.attribute("Email Anna", "href") else "").starts_with("mailto:anna@example.com?")
+}
+
+test "a call-off waits until the run would have ended, and then the guide is forgotten" {
+  before = open_bookings()
+  before.click("Mark as sent to Ana")
+  clear_plan(before)
+  before.close()
+
+  // It's 6:47 pm on March 9, and the run would end a minute later.
+  wait(24h * 8 + 9h + 47m)
+  tab = open_calendar()
+  expect messages(tab) == ["{call_off} Thank you!"]
+  wait(90s)
+  expect messages(tab).is_empty()
+  clear_plan(tab)
+  expect heard(tab) == now_empty and not stored_text(tab).contains("Ana")
+}
+
+test "the example's guides are called off only once she has kept it" {
+  (is_kept, ending) = each((false, ""), (true, " Messages are ready for Priya, Marcus and Elena."))
+  tab = open_calendar()
+  if is_kept { tab.click("Keep this one") }
+  tab.click("Clear the plan")
+  expect text_of(tab, "dialog").contains("Booked guides will have messages") == is_kept
+  tab.click("Clear it")
+  expect heard(tab) == now_empty + ending
+}
