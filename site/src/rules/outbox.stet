@@ -27,6 +27,9 @@ pub fn Duty.is_over(self, now: Slot) -> Bool {
 // What one guide knows. It has a copy of the guide, so that one who's removed can still be told.
 pub data Briefing { guide: Guide, duties: List<Duty> }
 
+// A guide has been told not to come to this.
+pub data CallOff { guide: GuideId, duty: Duty }
+
 pub data Update { guide: Guide, added: List<Duty>, dropped: List<Duty> }
 
 // The duty is a true account of that guide's part in the run.
@@ -47,7 +50,7 @@ spec fn describes(duty: Duty, run: Session, id: GuideId, plan: Plan) -> Bool {
     and duty.meeting_place == run.meeting_place
 }
 
-spec fn is_planned(duty: Duty, id: GuideId, plan: Plan) -> Bool {
+pub spec fn is_planned(duty: Duty, id: GuideId, plan: Plan) -> Bool {
   any run in plan.sessions { describes(duty, run, id, plan) }
 }
 
@@ -186,6 +189,23 @@ pub fn record_told(edit told: List<Briefing>, briefing: Briefing) -> Briefing {
   told.retain(it => it.guide.id != briefing.guide.id)
   if not briefing.duties.is_empty() { told.push(briefing) }
   Briefing { ..briefing, duties: earlier }
+}
+
+// What's left of a backup's record, given that guides have since been called off some of its runs.
+pub fn after_call_offs(told: [Briefing], plan: Plan, called_off: [CallOff]) -> List<Briefing> {
+  claim result.size == told.size and every i, was in told { result[i].guide == was.guide }
+  claim every id: GuideId {
+    every duty: Duty {
+      is_back = called_off.has(CallOff { guide: id, duty }) and is_planned(duty, id, plan)
+      has_heard(result, id, duty) == (has_heard(told, id, duty) and not is_back)
+    }
+  }
+
+  told.map(briefing => {
+    planned = briefing_for(plan, briefing.guide).duties
+    back = planned.filter(duty => called_off.has(CallOff { guide: briefing.guide.id, duty }))
+    Briefing { ..briefing, duties: briefing.duties.filter(it => not back.has(it)) }
+  })
 }
 
 // A guide is counted on only if both records say that they know of the run, and is called off if

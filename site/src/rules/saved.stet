@@ -2,12 +2,17 @@
 import json { Json }
 import ./days { Slot }
 import ./guide { GuideId }
-import ./outbox { Briefing, Duty, has_heard, is_safe_to_assume, reconciled, still_matters }
+import ./outbox {
+  Briefing, CallOff, Duty, after_call_offs, has_heard, is_planned, is_safe_to_assume, reconciled,
+  still_matters,
+}
 import ./plan { Plan, has_sound_ids }
 
+// `called_off` has no names or contacts, so it can outlast the guides and the plan.
 pub data Saved {
   plan: Plan,
   told: List<Briefing> = [],
+  called_off: List<CallOff> = [],
   signature: Text = "",
   is_example: Bool = false,
 }
@@ -30,6 +35,37 @@ pub fn Saved.change_plan(edit self, plan: Plan) {
   }
 
   @plan = plan
+}
+
+// Notes what a guide now knows, and returns what they knew before.
+pub fn Saved.record_told(edit self, briefing: Briefing) -> Briefing {
+  claim every call: CallOff {
+    was_called_off = (old @called_off).has(call)
+    @called_off.has(call)
+      == if call.guide != briefing.guide.id {
+        was_called_off
+      } else {
+        (was_called_off or has_heard(old @told, call.guide, call.duty))
+          and not briefing.duties.has(call.duty)
+      }
+  }
+
+  id = briefing.guide.id
+  earlier = outbox.record_told(edit @told, briefing)
+  @note_call_offs(earlier.duties.map(duty => CallOff { guide: id, duty }))
+  @called_off.retain(it => it.guide != id or not briefing.duties.has(it.duty))
+  earlier
+}
+
+fn Saved.note_call_offs(edit self, calls: [CallOff]) {
+  @called_off.append(calls.filter(it => not @called_off.has(it)))
+}
+
+// The example's guides aren't real, so nothing that they were told outlasts it.
+fn Saved.forget_example(edit self) {
+  if not @is_example { return }
+  @told.clear()
+  @called_off.clear()
 }
 
 // Every guide is removed, and is kept in `told` only if there's a run to call off.
@@ -57,8 +93,13 @@ pub fn Saved.clear(edit self, now: Slot) {
     }
   }
 
+  // A backup could yet bring back a run that has been called off.
+  claim old @is_example
+    or every call in old @called_off { @called_off.has(call) == still_matters(call.duty, now) }
+
   @change_plan(Plan {})
-  if @is_example { @told.clear() }
+  @forget_example()
+  @called_off.retain(it => not it.duty.is_over(now))
   @told.retain(it => it.duties.any(duty => not duty.is_over(now)))
   if @told.is_empty() { @signature = "" }
   @is_example = false
@@ -69,19 +110,33 @@ pub fn Saved.clear(edit self, now: Slot) {
 pub fn Saved.restore(edit self, backup: Saved) {
   claim @plan == backup.plan and @signature == backup.signature and @is_example == backup.is_example
 
-  // The example's guides aren't real, and an empty plan has told nobody anything.
+  // The example's guides aren't real, and an empty plan has told nobody anything. But a guide who
+  // has been called off is asked again, whatever the backup says.
   spec was_unused = old @is_example or (old @plan.sessions.is_empty() and old @told.is_empty())
-  claim if was_unused { @told == backup.told }
-  claim was_unused or every id: GuideId {
+  claim every id: GuideId {
     every duty: Duty {
-      has_heard(@told, id, duty) == is_safe_to_assume(duty, id, @plan, old @told, backup.told)
+      is_back = not old @is_example
+        and (old @called_off).has(CallOff { guide: id, duty })
+        and is_planned(duty, id, @plan)
+      has_heard(@told, id, duty)
+        == (not is_back
+          and if was_unused {
+            has_heard(backup.told, id, duty)
+          } else {
+            is_safe_to_assume(duty, id, @plan, old @told, backup.told)
+          })
     }
   }
 
+  claim old @is_example or every call in old @called_off { @called_off.has(call) }
+
   is_unused = @is_example or (@plan.sessions.is_empty() and @told.is_empty())
   @change_plan(backup.plan)
-  told = if is_unused { backup.told } else { reconciled(backup.plan, @told, backup.told) }
-  self = Saved { ..backup, told }
+  @forget_example()
+  theirs = after_call_offs(backup.told, backup.plan, @called_off)
+  told = if is_unused { theirs } else { reconciled(backup.plan, @told, theirs) }
+  @note_call_offs(backup.called_off)
+  self = Saved { ..backup, told, called_off: @called_off }
 }
 
 // The text may have been edited by hand, so this also checks what the types can't.

@@ -1,4 +1,4 @@
-import test_tabs { BrowserTab, css, wait }
+import test_tabs { BrowserTab, css, open_tab, wait }
 import ../rules/fixtures { ana, ben, free, run, saturday, tuesday, volunteer }
 import ../rules/guide { Guide }
 import ../views/helpers { focused, go_to, heard, open_calendar, open_plan, stored_text, text_of }
@@ -30,6 +30,16 @@ fn open_bookings() -> BrowserTab {
 fn clear_plan(tab: BrowserTab) {
   tab.click("Clear the plan")
   tab.click("Clear it")
+}
+
+fn back_up(tab: BrowserTab) {
+  tab.click("Download a backup")
+  tab.add_file("plan.json", "application/json", tab.downloads()[0].body)
+}
+
+fn restore_backup(tab: BrowserTab) {
+  tab.type(css("input[type=file]"), "plan.json")
+  tab.click("Replace it")
 }
 
 fn messages(tab: BrowserTab) -> List<Text> {
@@ -93,4 +103,64 @@ test "the example's guides are called off only once she has kept it" {
   expect text_of(tab, "dialog").contains("Booked guides will have messages") == is_kept
   tab.click("Clear it")
   expect heard(tab) == now_empty + ending
+}
+
+const ask_ana = "Hi Ana, Could you guide me on this run? "
+  + "Tuesday, March 9, 6 pm to 6:48 pm: easy run, 8 km at 6:00 per km. Thank you!"
+
+const ask_ben = "Hi Ben, Could you guide me on this run? "
+  + "Saturday, March 13, 8 am to 9:36 am: long run, 16 km at 6:00 per km. Thank you!"
+
+// Ana has been told, and then the plan backed up.
+fn open_backed_up() -> BrowserTab {
+  tab = open_bookings()
+  tab.click("Mark as sent to Ana")
+  back_up(tab)
+  tab
+}
+
+test "a guide whose call-off wasn't sent hears nothing when a backup brings their run back" {
+  tab = open_backed_up()
+  clear_plan(tab)
+  if each(false, true) {
+    go_to(tab, "Messages")
+    tab.click("Mark as sent to Ana")
+    tab.click("Bring back Ana's message")
+  }
+
+  restore_backup(tab)
+  expect messages(tab) == [ask_ben]
+}
+
+test "a guide who has been called off is asked again, however the run went" {
+  tab = open_backed_up()
+  (is_cleared_first, is_cleared_after) = each((true, false), (true, true), (false, true))
+  if is_cleared_first {
+    clear_plan(tab)
+  } else {
+    go_to(tab, "Calendar")
+    tab.click("Delete")
+  }
+
+  expect messages(tab)[0] == "{call_off} Thank you!"
+  tab.click("Mark as sent to Ana")
+  if is_cleared_after { clear_plan(tab) }
+  expect not stored_text(tab).contains("Ana")
+
+  restore_backup(tab)
+  expect heard(tab) == "Restored 2 sessions. Messages are ready for Ana and Ben."
+  expect messages(tab) == [ask_ana, ask_ben]
+
+  // She hasn't been asked yet, so there's nothing to call off.
+  clear_plan(tab)
+  expect heard(tab) == now_empty
+}
+
+test "in a browser that has written to nobody, the backup's record stands" {
+  file = open_backed_up().downloads()[0].body
+  tab = open_tab("/", browser: "phone")
+  tab.add_file("plan.json", "application/json", file)
+  if each(false, true) { clear_plan(tab) }
+  restore_backup(tab)
+  expect messages(tab) == [ask_ben]
 }

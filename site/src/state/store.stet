@@ -126,7 +126,7 @@ fn messages_ready() -> Sentence {
 // Returns what the guide knew before. This is outside the history, since Undo can't unsend a
 // message.
 pub fn record_told(briefing: Briefing) -> Briefing {
-  @slot.change(saved => outbox.record_told(edit saved.told, briefing))
+  @slot.change(saved => saved.record_told(briefing))
 }
 
 pub fn clear() {
