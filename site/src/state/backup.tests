@@ -164,3 +164,13 @@ test "in a browser that has written to nobody, the backup's record stands" {
   restore_backup(tab)
   expect messages(tab) == [ask_ben]
 }
+
+test "a guide who was told after the backup is called off if the restored run goes" {
+  tab = open_bookings()
+  back_up(tab)
+  tab.click("Mark as sent to Ana")
+  restore_backup(tab)
+  expect messages(tab) == [ask_ana, ask_ben]
+  clear_plan(tab)
+  expect messages(tab) == ["{call_off} Thank you!"]
+}
