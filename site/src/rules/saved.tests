@@ -1,6 +1,9 @@
+import random
 import ./days { week_of }
 import ./example { example_plan }
-import ./fixtures { dawn_of, monday }
+import ./fixtures { ana, ben, dawn_of, monday, run, volunteer }
+import ./outbox { briefing_for, updates }
+import ./session { Cover, SessionId }
 
 const sample = example_plan(week_of(monday))
 
@@ -18,7 +21,64 @@ const first_version = `{"plan":{"sessions":[],"guides":[],"limits":{"weekly_grow
 
 test "an old backup opens with its messages" {
   found = read_saved(first_version) else panic("it can't be read")
-  expect outbox.updates(found.plan, found.told, dawn_of(monday)).map(it => it.dropped.size) == [1]
+  expect updates(found.plan, found.told, dawn_of(monday)).map(it => it.dropped.size) == [1]
 }
 
 expect read_saved(each("", "\{}", "[1]", "not a plan")) is none
+
+const real_guides = [volunteer(ana, []), volunteer(ben, [])]
+
+// `expected` is what the guides really think, which only a message that's sent can change.
+fn expect_nobody_misled(saved: Saved, expected: [(GuideId, Duty)], now: Slot) {
+  waiting = updates(saved.plan, saved.told, now)
+  for guide in real_guides {
+    message = waiting.first_where(it => it.guide.id == guide.id)
+    planned = briefing_for(saved.plan, guide).duties
+    for (id, duty) in expected {
+      if id == guide.id and not duty.is_over(now) and not planned.has(duty) {
+        expect (message?.dropped else []).has(duty)
+      }
+    }
+
+    for duty in planned {
+      if not duty.is_over(now) and not expected.has((guide.id, duty)) {
+        expect (message?.added else []).has(duty)
+      }
+    }
+  }
+}
+
+test "whatever she does, a guide who has the wrong idea has a message waiting" (seed: u32) {
+  var dice = random.new(seed)
+  covers: List<Cover> = [:solo(ana), :solo(ben), :relay(ana, ben, 20), :treadmill]
+  var saved = Saved { plan: Plan {} }, now = dawn_of(monday)
+  var backups = [copy saved].list(), expected = List<(GuideId, Duty)>()
+  for _ in 0..30 {
+    var plan = copy saved.plan
+    match dice.below(10) {
+      0 | 1 => {
+        for guide in real_guides { plan.put_guide(guide) }
+        cover = covers[dice.below(4)]
+        plan.put_session(run(dice.below(2), :easy, monday + dice.below(3), 50, cover: cover))
+        saved.change_plan(plan)
+      }
+      2 => {
+        if dice.below(2) == 0 { plan.remove_session(SessionId(0)) } else { plan.remove_guide(ana) }
+        saved.change_plan(plan)
+      }
+      3 | 4 => {
+        waiting = updates(plan, saved.told, now)
+        sent = waiting.get(dice.below(2)) else continue
+        expected.retain(((id, duty)) => id != sent.guide.id or not sent.dropped.has(duty))
+        expected.append(sent.added.map(duty => (sent.guide.id, duty)))
+        _ = saved.record_told(briefing_for(plan, sent.guide))
+      }
+      5 => backups.push(copy saved)
+      6 | 7 => saved.restore(backups[dice.below(backups.size)])
+      8 => saved.clear(now)
+      else => now = Slot { day: now.day + dice.below(4) / 3, start: 0 }
+    }
+
+    expect_nobody_misled(saved, expected, now)
+  }
+}
