@@ -25,7 +25,12 @@ pub fn Duty.is_over(self, now: Slot) -> Bool {
 }
 
 // What one guide knows. It has a copy of the guide, so that one who's removed can still be told.
-pub data Briefing { guide: Guide, duties: List<Duty> }
+// `unsure` has the runs that a restore left in doubt. They're asked for again while they're planned,
+// and called off if they go.
+pub data Briefing { guide: Guide, duties: List<Duty>, unsure: List<Duty> = [] }
+
+// Every run that they might turn up for.
+pub fn Briefing.expected(self) -> List<Duty> { @duties + @unsure }
 
 // A guide has been told not to come to this.
 pub data CallOff { guide: GuideId, duty: Duty }
@@ -56,6 +61,11 @@ pub spec fn is_planned(duty: Duty, id: GuideId, plan: Plan) -> Bool {
 
 pub spec fn has_heard(told: [Briefing], id: GuideId, duty: Duty) -> Bool {
   told.first_where(it => it.guide.id == id) is some(briefing) and briefing.duties.has(duty)
+}
+
+pub spec fn may_expect(told: [Briefing], id: GuideId, duty: Duty) -> Bool {
+  told.first_where(it => it.guide.id == id) is some(briefing)
+    and (briefing.duties.has(duty) or briefing.unsure.has(duty))
 }
 
 // The guide may yet turn up for it, or may be waiting for her now.
@@ -99,8 +109,15 @@ fn duty_in(plan: Plan, session: Session, id: GuideId) -> Duty? {
   }
 }
 
-fn known_to(id: GuideId, told: [Briefing]) -> List<Duty> {
-  told.first_where(it => it.guide.id == id)?.duties else []
+fn known_to(guide: Guide, told: [Briefing]) -> Briefing {
+  claim result.guide == guide
+  claim every duty: Duty {
+    result.duties.has(duty) == has_heard(told, guide.id, duty)
+      and result.expected().has(duty) == may_expect(told, guide.id, duty)
+  }
+
+  found = told.first_where(it => it.guide.id == guide.id) else return Briefing { guide, duties: [] }
+  Briefing { ..found, guide }
 }
 
 spec fn is_news(update: Update, plan: Plan, told: [Briefing], now: Slot) -> Bool {
@@ -110,7 +127,7 @@ spec fn is_news(update: Update, plan: Plan, told: [Briefing], now: Slot) -> Bool
       still_matters(duty, now) and is_planned(duty, id, plan) and not has_heard(told, id, duty)
     })
     and every duty in update.dropped {
-      still_matters(duty, now) and has_heard(told, id, duty) and not is_planned(duty, id, plan)
+      still_matters(duty, now) and may_expect(told, id, duty) and not is_planned(duty, id, plan)
     }
 }
 
@@ -131,9 +148,9 @@ pub fn updates(plan: Plan, told: [Briefing], now: Slot) -> List<Update> {
 
   // No guide is left to turn up for a run that has changed or gone, even if they've been removed.
   claim every briefing in told {
-    every duty in briefing.duties {
+    every duty: Duty {
       id = briefing.guide.id
-      if has_heard(told, id, duty) and still_matters(duty, now) and not is_planned(duty, id, plan) {
+      if may_expect(told, id, duty) and still_matters(duty, now) and not is_planned(duty, id, plan) {
         any update in result { update.guide.id == id and update.dropped.has(duty) }
       }
     }
@@ -159,7 +176,7 @@ fn update_for(guide: Guide, plan: Plan, told: [Briefing], now: Slot) -> Update? 
   }
 
   claim every duty: Duty {
-    if has_heard(told, guide.id, duty)
+    if may_expect(told, guide.id, duty)
         and still_matters(duty, now)
         and not is_planned(duty, guide.id, plan) {
       result is some(update) and update.dropped.has(duty)
@@ -168,27 +185,33 @@ fn update_for(guide: Guide, plan: Plan, told: [Briefing], now: Slot) -> Update? 
 
   claim if result is some(update) { update.guide == guide and is_news(update, plan, told, now) }
 
-  known = known_to(guide.id, told)
+  known = known_to(guide, told)
   planned = briefing_for(plan, guide).duties
-  added = planned.filter(it => not it.is_over(now) and not known.has(it))
-  dropped = known.filter(it => not it.is_over(now) and not planned.has(it))
+  added = planned.filter(it => not it.is_over(now) and not known.duties.has(it))
+  dropped = known.expected().filter(it => not it.is_over(now) and not planned.has(it))
   if added.is_empty() and dropped.is_empty() { none } else { Update { guide, added, dropped } }
 }
 
 // Notes what a guide now knows, and returns what they knew before.
 pub fn record_told(edit told: List<Briefing>, briefing: Briefing) -> Briefing {
   spec id = briefing.guide.id
-  claim every duty: Duty { has_heard(told, id, duty) == briefing.duties.has(duty) }
-  claim result.guide == briefing.guide
-    and every duty: Duty { result.duties.has(duty) == has_heard(old told, id, duty) }
+  claim every duty: Duty {
+    has_heard(told, id, duty) == briefing.duties.has(duty)
+      and may_expect(told, id, duty) == briefing.expected().has(duty)
+  }
+
+  claim result.guide == briefing.guide and every duty: Duty {
+    result.duties.has(duty) == has_heard(old told, id, duty)
+      and result.expected().has(duty) == may_expect(old told, id, duty)
+  }
 
   // Marking one message as sent never loses another guide's.
   claim told.filter(it => it.guide.id != id) == (old told).filter(it => it.guide.id != id)
 
-  earlier = known_to(briefing.guide.id, told)
+  earlier = known_to(briefing.guide, told)
   told.retain(it => it.guide.id != briefing.guide.id)
-  if not briefing.duties.is_empty() { told.push(briefing) }
-  Briefing { ..briefing, duties: earlier }
+  if not briefing.expected().is_empty() { told.push(briefing) }
+  earlier
 }
 
 // What's left of a backup's record, given that guides have since been called off some of its runs.
@@ -198,13 +221,18 @@ pub fn after_call_offs(told: [Briefing], plan: Plan, called_off: [CallOff]) -> L
     every duty: Duty {
       is_back = called_off.has(CallOff { guide: id, duty }) and is_planned(duty, id, plan)
       has_heard(result, id, duty) == (has_heard(told, id, duty) and not is_back)
+        and may_expect(result, id, duty) == (may_expect(told, id, duty) and not is_back)
     }
   }
 
   told.map(briefing => {
     planned = briefing_for(plan, briefing.guide).duties
     back = planned.filter(duty => called_off.has(CallOff { guide: briefing.guide.id, duty }))
-    Briefing { ..briefing, duties: briefing.duties.filter(it => not back.has(it)) }
+    Briefing {
+      guide: briefing.guide,
+      duties: briefing.duties.filter(it => not back.has(it)),
+      unsure: briefing.unsure.filter(it => not back.has(it)),
+    }
   })
 }
 
@@ -226,6 +254,7 @@ pub fn reconciled(plan: Plan, one: [Briefing], other: [Briefing]) -> List<Briefi
   claim every id: GuideId {
     every duty: Duty {
       has_heard(result, id, duty) == is_safe_to_assume(duty, id, plan, one, other)
+        and may_expect(result, id, duty) == (may_expect(one, id, duty) or may_expect(other, id, duty))
     }
   }
 
@@ -241,11 +270,21 @@ fn reconciled_for(guide: Guide, plan: Plan, one: [Briefing], other: [Briefing]) 
   claim result.guide == guide
   claim every duty: Duty {
     result.duties.has(duty) == is_safe_to_assume(duty, guide.id, plan, one, other)
+      and result.expected().has(duty) == (may_expect(one, guide.id, duty) or may_expect(other, guide.id, duty))
   }
 
-  (first, second) = (known_to(guide.id, one), known_to(guide.id, other))
+  (first, second) = (known_to(guide, one), known_to(guide, other))
   planned = briefing_for(plan, guide).duties
-  duties = first.filter(it => second.has(it) or not planned.has(it))
-    + second.filter(it => not first.has(it) and not planned.has(it))
-  Briefing { guide, duties }
+  duties = joined(first.duties, second.duties).filter(
+    it => not planned.has(it) or (first.duties.has(it) and second.duties.has(it))
+  )
+
+  unsure = joined(first.expected(), second.expected()).filter(it => not duties.has(it))
+  Briefing { guide, duties, unsure }
+}
+
+pub fn joined<T: Equal + Copy>(one: [T], other: [T]) -> List<T> {
+  claim every item: T { result.has(item) == (one.has(item) or other.has(item)) }
+
+  one + other.filter(it => not one.has(it))
 }

@@ -3,8 +3,8 @@ import json { Json }
 import ./days { Slot }
 import ./guide { GuideId }
 import ./outbox {
-  Briefing, CallOff, Duty, after_call_offs, has_heard, is_planned, is_safe_to_assume, reconciled,
-  still_matters,
+  Briefing, CallOff, Duty, after_call_offs, has_heard, is_planned, is_safe_to_assume, joined,
+  may_expect, reconciled, still_matters,
 }
 import ./plan { Plan, has_sound_ids }
 
@@ -27,6 +27,7 @@ pub fn Saved.change_plan(edit self, plan: Plan) {
   // and contact that they had until now.
   claim @told.size == old @told.size and every i, was in old @told {
     @told[i].duties == was.duties
+      and @told[i].unsure == was.unsure
       and @told[i].guide == ((old @plan).guide(was.guide.id) else was.guide)
   }
 
@@ -45,20 +46,16 @@ pub fn Saved.record_told(edit self, briefing: Briefing) -> Briefing {
       == if call.guide != briefing.guide.id {
         was_called_off
       } else {
-        (was_called_off or has_heard(old @told, call.guide, call.duty))
-          and not briefing.duties.has(call.duty)
+        (was_called_off or may_expect(old @told, call.guide, call.duty))
+          and not briefing.expected().has(call.duty)
       }
   }
 
   id = briefing.guide.id
   earlier = outbox.record_told(edit @told, briefing)
-  @note_call_offs(earlier.duties.map(duty => CallOff { guide: id, duty }))
-  @called_off.retain(it => it.guide != id or not briefing.duties.has(it.duty))
+  @called_off = joined(@called_off, earlier.expected().map(duty => CallOff { guide: id, duty }))
+  @called_off.retain(it => it.guide != id or not briefing.expected().has(it.duty))
   earlier
-}
-
-fn Saved.note_call_offs(edit self, calls: [CallOff]) {
-  @called_off.append(calls.filter(it => not @called_off.has(it)))
 }
 
 // The example's guides aren't real, so nothing that they were told outlasts it.
@@ -79,8 +76,8 @@ pub fn Saved.clear(edit self, now: Slot) {
   } else {
     every id: GuideId {
       every duty: Duty {
-        if has_heard(old @told, id, duty) and still_matters(duty, now) {
-          has_heard(@told, id, duty)
+        if may_expect(old @told, id, duty) and still_matters(duty, now) {
+          may_expect(@told, id, duty)
         }
       }
     }
@@ -88,8 +85,10 @@ pub fn Saved.clear(edit self, now: Slot) {
 
   // Nobody else is kept, and the message goes to the name and contact that they last had.
   claim every kept in @told {
-    (any duty in kept.duties { still_matters(duty, now) }) and any was in old @told {
-      kept.duties == was.duties and kept.guide == ((old @plan).guide(was.guide.id) else was.guide)
+    (any duty in kept.expected() { still_matters(duty, now) }) and any was in old @told {
+      kept.duties == was.duties
+        and kept.unsure == was.unsure
+        and kept.guide == ((old @plan).guide(was.guide.id) else was.guide)
     }
   }
 
@@ -100,7 +99,7 @@ pub fn Saved.clear(edit self, now: Slot) {
   @change_plan(Plan {})
   @forget_example()
   @called_off.retain(it => not it.duty.is_over(now))
-  @told.retain(it => it.duties.any(duty => not duty.is_over(now)))
+  @told.retain(it => it.expected().any(duty => not duty.is_over(now)))
   if @told.is_empty() { @signature = "" }
   @is_example = false
 }
@@ -128,6 +127,16 @@ pub fn Saved.restore(edit self, backup: Saved) {
     }
   }
 
+  // No run that a guide may turn up for is forgotten, and nor is any call-off.
+  claim every id: GuideId {
+    every duty: Duty {
+      is_expected_here = not old @is_example and may_expect(old @told, id, duty)
+      is_expected_there =
+        may_expect(backup.told, id, duty) and not (old @called_off).has(CallOff { guide: id, duty })
+      if is_expected_here or is_expected_there { may_expect(@told, id, duty) }
+    }
+  }
+
   claim old @is_example or every call in old @called_off { @called_off.has(call) }
 
   is_unused = @is_example or (@plan.sessions.is_empty() and @told.is_empty())
@@ -135,8 +144,7 @@ pub fn Saved.restore(edit self, backup: Saved) {
   @forget_example()
   theirs = after_call_offs(backup.told, backup.plan, @called_off)
   told = if is_unused { theirs } else { reconciled(backup.plan, @told, theirs) }
-  @note_call_offs(backup.called_off)
-  self = Saved { ..backup, told, called_off: @called_off }
+  self = Saved { ..backup, told, called_off: joined(@called_off, backup.called_off) }
 }
 
 // The text may have been edited by hand, so this also checks what the types can't.
