@@ -174,3 +174,24 @@ test "a guide who was told after the backup is called off if the restored run go
   clear_plan(tab)
   expect messages(tab) == ["{call_off} Thank you!"]
 }
+
+test "her own guides' call-offs outlast a restored example, which writes none of its own" {
+  file = {
+    visit = open_calendar()
+    back_up(visit)
+    visit.downloads()[0].body
+  }
+
+  tab = open_bookings()
+  tab.click("Mark as sent to Ana")
+  tab.add_file("plan.json", "application/json", file)
+  restore_backup(tab)
+  if each(true, false) { restore_backup(tab) }
+  expect messages(tab).has("{call_off} Thank you!")
+
+  go_to(tab, "Calendar")
+  tab.click("Start my own plan")
+  expect text_of(tab, "dialog").contains("Booked guides will have messages")
+  tab.click("Clear it")
+  expect messages(tab) == ["{call_off} Thank you!"]
+}
