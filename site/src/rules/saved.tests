@@ -1,7 +1,7 @@
 import random
 import ./days { week_of }
 import ./example { example_plan }
-import ./fixtures { ana, ben, dawn_of, monday, run, volunteer }
+import ./fixtures { ana, ben, cat, dawn_of, monday, run, volunteer }
 import ./outbox { briefing_for, updates }
 import ./session { Cover, SessionId }
 
@@ -28,6 +28,15 @@ expect read_saved(each("", "\{}", "[1]", "not a plan")) is none
 
 const real_guides = [volunteer(ana, []), volunteer(ben, [])]
 
+const example_backup = {
+  plan = Plan {
+    sessions: [run(9, :easy, monday + 2, 50, cover: :solo(cat))],
+    guides: [volunteer(cat, [])],
+  }
+
+  Saved { plan, told: [briefing_for(plan, plan.guides[0])], is_example: true }
+}
+
 // `expected` is what the guides really think, which only a message that's sent can change.
 fn expect_nobody_misled(saved: Saved, expected: [(GuideId, Duty)], now: Slot) {
   waiting = updates(saved.plan, saved.told, now)
@@ -52,10 +61,11 @@ test "whatever she does, a guide who has the wrong idea has a message waiting" (
   var dice = random.new(seed)
   covers: List<Cover> = [:solo(ana), :solo(ben), :relay(ana, ben, 20), :treadmill]
   var saved = Saved { plan: Plan {} }, now = dawn_of(monday)
-  var backups = [copy saved].list(), expected = List<(GuideId, Duty)>()
+  var backups = [copy saved, example_backup].list(), expected = List<(GuideId, Duty)>()
   for _ in 0..30 {
     var plan = copy saved.plan
     match dice.below(10) {
+      0..=2 if saved.is_example => continue
       0 | 1 => {
         for guide in real_guides { plan.put_guide(guide) }
         cover = covers[dice.below(4)]
@@ -80,5 +90,6 @@ test "whatever she does, a guide who has the wrong idea has a message waiting" (
     }
 
     expect_nobody_misled(saved, expected, now)
+    expect saved.is_example or saved.told.all(it => it.guide.id != cat)
   }
 }
