@@ -25,12 +25,14 @@ pub fn Duty.is_over(self, now: Slot) -> Bool {
 }
 
 // What one guide knows. It has a copy of the guide, so that one who's removed can still be told.
-// `unsure` has the runs that a restore left in doubt. They're asked for again while they're planned,
-// and called off if they go.
+// `unsure` has the runs that a restore left in doubt. They're asked for again while they're
+// planned, and called off if they go.
 pub data Briefing { guide: Guide, duties: List<Duty>, unsure: List<Duty> = [] }
 
 // Every run that they might turn up for.
 pub fn Briefing.expected(self) -> List<Duty> { @duties + @unsure }
+
+pub fn Briefing.expects(self, duty: Duty) -> Bool { @duties.has(duty) or @unsure.has(duty) }
 
 // A guide has been told not to come to this.
 pub data CallOff { guide: GuideId, duty: Duty }
@@ -113,7 +115,7 @@ fn known_to(guide: Guide, told: [Briefing]) -> Briefing {
   claim result.guide == guide
   claim every duty: Duty {
     result.duties.has(duty) == has_heard(told, guide.id, duty)
-      and result.expected().has(duty) == may_expect(told, guide.id, duty)
+      and result.expects(duty) == may_expect(told, guide.id, duty)
   }
 
   found = told.first_where(it => it.guide.id == guide.id) else return Briefing { guide, duties: [] }
@@ -150,7 +152,9 @@ pub fn updates(plan: Plan, told: [Briefing], now: Slot) -> List<Update> {
   claim every briefing in told {
     every duty: Duty {
       id = briefing.guide.id
-      if may_expect(told, id, duty) and still_matters(duty, now) and not is_planned(duty, id, plan) {
+      if may_expect(told, id, duty)
+          and still_matters(duty, now)
+          and not is_planned(duty, id, plan) {
         any update in result { update.guide.id == id and update.dropped.has(duty) }
       }
     }
@@ -197,12 +201,12 @@ pub fn record_told(edit told: List<Briefing>, briefing: Briefing) -> Briefing {
   spec id = briefing.guide.id
   claim every duty: Duty {
     has_heard(told, id, duty) == briefing.duties.has(duty)
-      and may_expect(told, id, duty) == briefing.expected().has(duty)
+      and may_expect(told, id, duty) == briefing.expects(duty)
   }
 
   claim result.guide == briefing.guide and every duty: Duty {
     result.duties.has(duty) == has_heard(old told, id, duty)
-      and result.expected().has(duty) == may_expect(old told, id, duty)
+      and result.expects(duty) == may_expect(old told, id, duty)
   }
 
   // Marking one message as sent never loses another guide's.
@@ -238,23 +242,18 @@ pub fn after_call_offs(told: [Briefing], plan: Plan, called_off: [CallOff]) -> L
 
 // A guide is counted on only if both records say that they know of the run, and is called off if
 // either says that they expect one that has gone.
-pub spec fn is_safe_to_assume(
-  duty: Duty,
-  id: GuideId,
-  plan: Plan,
-  one: [Briefing],
-  other: [Briefing],
-) -> Bool {
-  (in_one, in_other) = (has_heard(one, id, duty), has_heard(other, id, duty))
-  if is_planned(duty, id, plan) { in_one and in_other } else { in_one or in_other }
+pub spec fn is_safe_to_assume(is_in_plan: Bool, in_one: Bool, in_other: Bool) -> Bool {
+  if is_in_plan { in_one and in_other } else { in_one or in_other }
 }
 
 // Joins two records of what guides have heard. Where they differ, the guide will get a message.
 pub fn reconciled(plan: Plan, one: [Briefing], other: [Briefing]) -> List<Briefing> {
   claim every id: GuideId {
     every duty: Duty {
-      has_heard(result, id, duty) == is_safe_to_assume(duty, id, plan, one, other)
-        and may_expect(result, id, duty) == (may_expect(one, id, duty) or may_expect(other, id, duty))
+      (in_one, in_other) = (has_heard(one, id, duty), has_heard(other, id, duty))
+      has_heard(result, id, duty) == is_safe_to_assume(is_planned(duty, id, plan), in_one, in_other)
+        and may_expect(result, id, duty)
+          == (may_expect(one, id, duty) or may_expect(other, id, duty))
     }
   }
 
@@ -269,15 +268,16 @@ pub fn reconciled(plan: Plan, one: [Briefing], other: [Briefing]) -> List<Briefi
 fn reconciled_for(guide: Guide, plan: Plan, one: [Briefing], other: [Briefing]) -> Briefing {
   claim result.guide == guide
   claim every duty: Duty {
-    result.duties.has(duty) == is_safe_to_assume(duty, guide.id, plan, one, other)
-      and result.expected().has(duty) == (may_expect(one, guide.id, duty) or may_expect(other, guide.id, duty))
+    id = guide.id
+    (in_one, in_other) = (has_heard(one, id, duty), has_heard(other, id, duty))
+    result.duties.has(duty) == is_safe_to_assume(is_planned(duty, id, plan), in_one, in_other)
+      and result.expects(duty) == (may_expect(one, id, duty) or may_expect(other, id, duty))
   }
 
   (first, second) = (known_to(guide, one), known_to(guide, other))
   planned = briefing_for(plan, guide).duties
-  duties = joined(first.duties, second.duties).filter(
-    it => not planned.has(it) or (first.duties.has(it) and second.duties.has(it))
-  )
+  duties = joined(first.duties, second.duties)
+    .filter(it => not planned.has(it) or (first.duties.has(it) and second.duties.has(it)))
 
   unsure = joined(first.expected(), second.expected()).filter(it => not duties.has(it))
   Briefing { guide, duties, unsure }

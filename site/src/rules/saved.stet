@@ -8,16 +8,21 @@ import ./outbox {
 }
 import ./plan { Plan, has_sound_ids }
 
-// `called_off` has no names or contacts, so it can outlast the guides and the plan.
+// `called_off` knows a guide only by their id, so it can outlast them and the plan. `own_guides`
+// has those that she had written to before she restored the example over her own plan.
 pub data Saved {
   plan: Plan,
   told: List<Briefing> = [],
   called_off: List<CallOff> = [],
   signature: Text = "",
   is_example: Bool = false,
+  own_guides: List<GuideId> = [],
 }
 
 Saved is Json
+
+// The example's guides aren't real, so nothing that they were told outlasts it.
+pub fn Saved.is_real(self, id: GuideId) -> Bool { not @is_example or @own_guides.has(id) }
 
 // Every change to the plan comes through here.
 pub fn Saved.change_plan(edit self, plan: Plan) {
@@ -47,22 +52,36 @@ pub fn Saved.record_told(edit self, briefing: Briefing) -> Briefing {
         was_called_off
       } else {
         (was_called_off or may_expect(old @told, call.guide, call.duty))
-          and not briefing.expected().has(call.duty)
+          and not briefing.expects(call.duty)
       }
   }
 
   id = briefing.guide.id
   earlier = outbox.record_told(edit @told, briefing)
   @called_off = joined(@called_off, earlier.expected().map(duty => CallOff { guide: id, duty }))
-  @called_off.retain(it => it.guide != id or not briefing.expected().has(it.duty))
+  @called_off.retain(it => it.guide != id or not briefing.expects(it.duty))
   earlier
 }
 
-// The example's guides aren't real, so nothing that they were told outlasts it.
-fn Saved.forget_example(edit self) {
-  if not @is_example { return }
-  @told.clear()
-  @called_off.clear()
+// Empties the plan, and keeps just what real guides have been told.
+fn Saved.leave_plan(edit self) {
+  claim @plan == Plan {} and @signature == old @signature
+  claim @told.is_empty() == every was in old @told { not (old self).is_real(was.guide.id) }
+  claim every id: GuideId {
+    every duty: Duty {
+      has_heard(@told, id, duty) == ((old self).is_real(id) and has_heard(old @told, id, duty))
+        and may_expect(@told, id, duty)
+          == ((old self).is_real(id) and may_expect(old @told, id, duty))
+    }
+  }
+
+  claim every call: CallOff {
+    @called_off.has(call) == ((old self).is_real(call.guide) and (old @called_off).has(call))
+  }
+
+  @change_plan(Plan {})
+  @told = @told.filter(it => @is_real(it.guide.id))
+  @called_off = @called_off.filter(it => @is_real(it.guide))
 }
 
 // Every guide is removed, and is kept in `told` only if there's a run to call off.
@@ -70,38 +89,41 @@ pub fn Saved.clear(edit self, now: Slot) {
   claim @plan == Plan {} and not @is_example
   claim @signature == if @told.is_empty() { "" } else { old @signature }
 
-  // What a guide expects is kept, so that they get a message. The example's guides aren't real.
-  claim if old @is_example {
-    @told.is_empty()
-  } else {
-    every id: GuideId {
-      every duty: Duty {
-        if may_expect(old @told, id, duty) and still_matters(duty, now) {
-          may_expect(@told, id, duty)
-        }
+  // What a real guide expects is kept, so that they get a message.
+  claim every id: GuideId {
+    every duty: Duty {
+      if (old self).is_real(id) and may_expect(old @told, id, duty) and still_matters(duty, now) {
+        may_expect(@told, id, duty)
       }
     }
   }
 
   // Nobody else is kept, and the message goes to the name and contact that they last had.
   claim every kept in @told {
-    (any duty in kept.expected() { still_matters(duty, now) }) and any was in old @told {
-      kept.duties == was.duties
-        and kept.unsure == was.unsure
-        and kept.guide == ((old @plan).guide(was.guide.id) else was.guide)
-    }
+    (old self).is_real(kept.guide.id)
+      and (any duty in kept.expected() { still_matters(duty, now) })
+      and any was in old @told {
+        kept == Briefing { ..was, guide: (old @plan).guide(was.guide.id) else was.guide }
+      }
   }
 
   // A backup could yet bring back a run that has been called off.
-  claim old @is_example
-    or every call in old @called_off { @called_off.has(call) == still_matters(call.duty, now) }
+  claim every call: CallOff {
+    @called_off.has(call)
+      == ((old @called_off).has(call)
+        and (old self).is_real(call.guide)
+        and still_matters(call.duty, now))
+  }
 
-  @change_plan(Plan {})
-  @forget_example()
-  @called_off.retain(it => not it.duty.is_over(now))
-  @told.retain(it => it.expected().any(duty => not duty.is_over(now)))
-  if @told.is_empty() { @signature = "" }
-  @is_example = false
+  @leave_plan()
+  told = @told.filter(it => it.expected().any(duty => not duty.is_over(now)))
+  self = Saved {
+    plan: Plan {},
+    told,
+    called_off: @called_off.filter(it => not it.duty.is_over(now)),
+    signature: if told.is_empty() { "" } else { @signature },
+    own_guides: [],
+  }
 }
 
 // A backup may be older than the plan here, or come from a browser that she has used since. So
@@ -109,42 +131,56 @@ pub fn Saved.clear(edit self, now: Slot) {
 pub fn Saved.restore(edit self, backup: Saved) {
   claim @plan == backup.plan and @signature == backup.signature and @is_example == backup.is_example
 
-  // The example's guides aren't real, and an empty plan has told nobody anything. But a guide who
-  // has been called off is asked again, whatever the backup says.
-  spec was_unused = old @is_example or (old @plan.sessions.is_empty() and old @told.is_empty())
+  // The backup's record stands if this browser has none. But a guide who has been called off is
+  // asked again, whatever the backup says.
+  spec was_unused = (old @is_example or old @plan.sessions.is_empty())
+    and every briefing in old @told { not (old self).is_real(briefing.guide.id) }
   claim every id: GuideId {
     every duty: Duty {
-      is_back = not old @is_example
+      is_heard_here = (old self).is_real(id) and has_heard(old @told, id, duty)
+      is_back = (old self).is_real(id)
         and (old @called_off).has(CallOff { guide: id, duty })
         and is_planned(duty, id, @plan)
+      is_heard_there = has_heard(backup.told, id, duty) and not is_back
       has_heard(@told, id, duty)
-        == (not is_back
-          and if was_unused {
-            has_heard(backup.told, id, duty)
-          } else {
-            is_safe_to_assume(duty, id, @plan, old @told, backup.told)
-          })
+        == if was_unused {
+          is_heard_there
+        } else {
+          is_safe_to_assume(is_planned(duty, id, @plan), is_heard_here, is_heard_there)
+        }
     }
   }
 
-  // No run that a guide may turn up for is forgotten, and nor is any call-off.
+  // No run that a real guide may turn up for is forgotten.
   claim every id: GuideId {
     every duty: Duty {
-      is_expected_here = not old @is_example and may_expect(old @told, id, duty)
-      is_expected_there =
-        may_expect(backup.told, id, duty) and not (old @called_off).has(CallOff { guide: id, duty })
-      if is_expected_here or is_expected_there { may_expect(@told, id, duty) }
+      is_expected_here = (old self).is_real(id) and may_expect(old @told, id, duty)
+      is_expected_there = backup.is_real(id)
+        and may_expect(backup.told, id, duty)
+        and not (old @called_off).has(CallOff { guide: id, duty })
+      if is_expected_here or is_expected_there { may_expect(@told, id, duty) and @is_real(id) }
     }
   }
 
-  claim old @is_example or every call in old @called_off { @called_off.has(call) }
+  // Nor is any call-off.
+  claim every call in old @called_off {
+    if (old self).is_real(call.guide) { @called_off.has(call) and @is_real(call.guide) }
+  }
 
-  is_unused = @is_example or (@plan.sessions.is_empty() and @told.is_empty())
-  @change_plan(backup.plan)
-  @forget_example()
+  is_blank = @is_example or @plan.sessions.is_empty()
+  @leave_plan()
   theirs = after_call_offs(backup.told, backup.plan, @called_off)
-  told = if is_unused { theirs } else { reconciled(backup.plan, @told, theirs) }
-  self = Saved { ..backup, told, called_off: joined(@called_off, backup.called_off) }
+  written_to = joined(@told.map(it => it.guide.id), @called_off.map(it => it.guide))
+  self = Saved {
+    ..backup,
+    told: if is_blank and @told.is_empty() {
+      theirs
+    } else {
+      reconciled(backup.plan, @told, theirs)
+    },
+    called_off: joined(@called_off, backup.called_off),
+    own_guides: if backup.is_example { joined(backup.own_guides, written_to) } else { [] },
+  }
 }
 
 // The text may have been edited by hand, so this also checks what the types can't.

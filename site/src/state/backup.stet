@@ -36,7 +36,8 @@ pub action restore(file: File) {
 pub action start_afresh() {
   skip if running
 
-  detail = if store.everything.is_example { all_will_go } else { guides_will_hear }
+  has_no_real_guides = store.everything.is_example and store.everything.own_guides.is_empty()
+  detail = if has_no_real_guides { all_will_go } else { guides_will_hear }
   if await is_sure("Clear this plan and start your own?", detail, "Clear it") {
     store.clear()
     screens.show(:guides)
