@@ -67,6 +67,7 @@ pub fn Saved.record_told(edit self, briefing: Briefing) -> Briefing {
 fn Saved.leave_plan(edit self) {
   claim @plan == Plan {} and @signature == old @signature
   claim @told.is_empty() == every was in old @told { not (old self).is_real(was.guide.id) }
+  claim @called_off.is_empty() == every was in old @called_off { not (old self).is_real(was.guide) }
   claim every id: GuideId {
     every duty: Duty {
       has_heard(@told, id, duty) == ((old self).is_real(id) and has_heard(old @told, id, duty))
@@ -134,7 +135,8 @@ pub fn Saved.restore(edit self, backup: Saved) {
   // The backup's record stands if this browser has none. But a guide who has been called off is
   // asked again, whatever the backup says.
   spec was_unused = (old @is_example or old @plan.sessions.is_empty())
-    and every briefing in old @told { not (old self).is_real(briefing.guide.id) }
+    and (every briefing in old @told { not (old self).is_real(briefing.guide.id) })
+    and every call in old @called_off { not (old self).is_real(call.guide) }
   claim every id: GuideId {
     every duty: Duty {
       is_heard_here = (old self).is_real(id) and has_heard(old @told, id, duty)
@@ -171,13 +173,10 @@ pub fn Saved.restore(edit self, backup: Saved) {
   @leave_plan()
   theirs = after_call_offs(backup.told, backup.plan, @called_off)
   written_to = joined(@told.map(it => it.guide.id), @called_off.map(it => it.guide))
+  is_unused = is_blank and written_to.is_empty()
   self = Saved {
     ..backup,
-    told: if is_blank and @told.is_empty() {
-      theirs
-    } else {
-      reconciled(backup.plan, @told, theirs)
-    },
+    told: if is_unused { theirs } else { reconciled(backup.plan, @told, theirs) },
     called_off: joined(@called_off, backup.called_off),
     own_guides: if backup.is_example { joined(backup.own_guides, written_to) } else { [] },
   }

@@ -1,5 +1,5 @@
 import random
-import ./days { week_of }
+import ./days { Day, week_of }
 import ./example { example_plan }
 import ./fixtures { ana, ben, cat, dawn_of, monday, run, volunteer }
 import ./outbox { briefing_for, updates }
@@ -25,6 +25,23 @@ test "an old backup opens with its messages" {
 }
 
 expect read_saved(each("", "\{}", "[1]", "not a plan")) is none
+
+fn having_told_ana(day: Day) -> Saved {
+  plan = Plan {
+    sessions: [run(1, :easy, day, 50, cover: :solo(ana))],
+    guides: [volunteer(ana, [])],
+  }
+
+  Saved { plan, told: [briefing_for(plan, plan.guides[0])] }
+}
+
+test "a guide who was called off is asked again, even if the backup has the run on another day" {
+  var saved = having_told_ana(monday + 2)
+  saved.clear(dawn_of(monday))
+  _ = saved.record_told(briefing_for(saved.plan, volunteer(ana, [])))
+  saved.restore(having_told_ana(monday + 1))
+  expect updates(saved.plan, saved.told, dawn_of(monday)).map(it => it.added.size) == [1]
+}
 
 const real_guides = [volunteer(ana, []), volunteer(ben, [])]
 
