@@ -78,18 +78,20 @@ That proof leaves out swaps, and the own day of a run that already has guides wh
 
 These are **proved**.
 
-- The list of problems has every outdoor run with no guide, guide beyond their limits, overlap and short recovery, and every week or longest run that's over her limit. It has nothing that isn't so, given that free hours end at midnight (`concern_specs.stet`). Each week's total and longest run are right, and so is what it's measured against (`load.stet`).
-- A change's knock-on effects have the words for each of those problems, unless it's over, or she had the same problem in the same words before. That claim shares the wording, and the test for "the same problem", with the code, and both are only tested.
-- Until their part of a run has ended, a guide has either been told of it as it stands, or has it in a waiting message. A run that they were told of, and that has changed or gone, is in their message too, even if they've been removed. No message has any other run, or one that has ended. Marking one as sent leaves the others alone (`outbox.stet`). This stops at which runs a message has, and doesn't reach its text.
+- The list of problems has every outdoor run with no guide, guide beyond their limits, overlap and short recovery, and every week or longest run that's over her limit. It has nothing that isn't so, given that free hours end at midnight (`concern_specs.stet`). Each week's total and longest run are right, and so is what it's measured against: half after a break, and never a week from before the break once she's back (`load.stet`).
+- A change's knock-on effects have the words for each of those problems, unless it's over, or the same problem was listed in the same words before. That claim shares the wording, and the test for "the same problem", with the code, and both are only tested.
+- Until their part of a run has ended, a guide has either been told of it as it stands, or has it in a waiting message. A run that they may have been told of, and that has changed or gone, is in their message too, even if they've been removed. No message has any other run, or one that has ended. Marking one as sent leaves the others alone (`outbox.stet`). This stops at which runs a message has, and doesn't reach its text.
 - A change to the plan keeps what each guide was told, with the name and contact that they had until then (`saved.stet`). That a removed guide's message goes there is only tested.
-- When a backup is restored, this browser and the backup may differ on what a guide was told. A guide then counts as told of a planned run only if both say so, and is called off if either says that they expect one that has gone. Over the example or an empty plan, the backup's record stands.
+- Clearing the plan keeps just the guides who may expect a run that hasn't ended, with all such runs and their latest name and contact. None of the example's guides is kept.
+- When a backup is restored, this browser and the backup may differ on what a guide was told. A guide then counts as told of a planned run only if both say so. A run that either says they may expect is remembered, so they're called off if it has gone or goes later. The exception is a run that this browser has called off, which they're asked for again.
+- The backup's record stands over the example or an empty plan, if this browser has no record of a guide of her own. Such a record, and each call-off that's marked as sent, outlasts a restore, even of the example.
 
 ### The plan itself
 
 These are **proved**.
 
 - A relay's two legs add up to the whole run, and the second guide is due before the first may go. A leg's times are those at the session's average pace, rounded outward to whole minutes.
-- A guide who cancels is marked as away and is off every run on those days, and one who's removed is off them all. No other run changes.
+- A guide who cancels is marked as away, and is off every run on those days that hasn't ended, and the one that she named. One who's removed is off them all. No other run changes.
 - When a session is copied into the next week, its guides are kept if they fit, and only then.
 - A plan that's loaded has sound ids: no two runs or guides share one, and a run names only guides who are in the plan. Each edit keeps that so, provided that a run that's saved names only such guides.
 
@@ -100,6 +102,7 @@ Several proofs above are only for a plan with sound ids: those about guides on r
 - That a choice at an odd minute is at the nearest one. A slow model that tries every minute and handover is compared with her choices.
 - That the search is quick. A `tested claim` says that handovers are tried at one start of a day at most.
 - That every swap that fits is offered, the order of the choices, and that "Fit all guides" covers another run if any can be. These are compared with a second model, which has one guide and runs that cross midnight.
+- That those steps add up, so that a guide who has the wrong idea of a run always has a message waiting. Drawn series of edits, messages, restores and Clears in one browser are compared with what the guides would really think.
 - That the page shows and applies the choices that were checked, and gives the rules the right plan and time.
 - The words and order of the announcements, that two problems with the same words are each announced, the reason that's given when a guide doesn't fit, and the text of the messages.
 - The reading of what she types, saving, backups and the focus.
@@ -112,11 +115,14 @@ Several proofs above are only for a plan with sound ids: those about guides on r
 - "Fit all guides" announces the runs in the order that it first changed them. A run that's swapped away and ends up exactly as it began isn't announced.
 - A message is the difference between the plan and what that guide was last told, so a change that's undone needs none. The page sends nothing, and doesn't track replies. If a guide says no, treat it as a cancellation.
 - Restoring a backup can write a message that a guide has already had, since the page can't tell whether the backup or this browser is the more recent.
+- A call-off that's marked as sent is trusted over a backup. So if she has since rebooked that very run from another browser, she has to mark the new request as sent, or removing the run won't call the guide off again.
+- Clearing the plan keeps her signature only if there's a message to sign. It also keeps the coming runs that were called off, under their guide's id, in case a backup brings them back.
+- The question that's asked before a Clear or a restore stays open when another tab changes the plan.
 - If a guide who cancels was half of a relay, the other guide is let off too, and can be chosen again.
 - Undo takes her to where a change began, and Redo to where it ended. Undo goes back 200 changes. A reload, a change in another tab, or clearing or restoring the plan empties it.
 - If a day has two runs of one kind, each is named by its start, as in "Sunday's 6 pm easy run".
 - Free hours such as "10-12am" are refused, since they could be a morning or an evening.
-- Problems on days that are over aren't listed or announced.
+- Problems on days that are over aren't listed or announced. An outdoor run with no guide is listed until its day is over, even if it has ended.
 
 ## The code
 
