@@ -19,6 +19,16 @@ spec fn is_volume_of(sessions: [Session], week: Week, volume: Volume) -> Bool {
     and any run in sessions { run.day / 7 == week and run.distance == volume.longest }
 }
 
+// The total and the longest run may come from different weeks.
+spec fn is_peak_of(loads: [Load], base: Volume?) -> Bool {
+  peak = base else return loads.is_empty()
+  (every load in loads {
+    load.volume.total <= peak.total and load.volume.longest <= peak.longest
+  })
+    and (any load in loads { load.volume.total == peak.total })
+    and any load in loads { load.volume.longest == peak.longest }
+}
+
 // The week at `at` is among the last few of `earlier`, and no break lies between it and the last.
 spec fn is_in_view(earlier: [Load], at: Int, look_back: LookBack) -> Bool {
   at >= earlier.size - look_back
@@ -29,8 +39,7 @@ spec fn share_of(amount: Int, is_halved: Bool) -> Int {
   if is_halved { (amount + 1).floor_div(2) } else { amount }
 }
 
-// A week's base is the most in the weeks that are in view, or half of that after a break. The total
-// and the longest run may come from different weeks.
+// A week's base is the most in the weeks that are in view, or half of that after a break.
 spec fn is_measured_against(earlier: [Load], load: Load, look_back: LookBack) -> Bool {
   last = earlier.last() else return load.base is none and load.weeks_off is none
   base = load.base else return false
@@ -124,6 +133,8 @@ fn halved(volume: Volume) -> Volume {
 }
 
 fn peak_of(loads: [Load]) -> Volume? {
+  claim is_peak_of(loads, result)
+
   Volume {
     total: try loads.map(it => it.volume.total).max(),
     longest: try loads.map(it => it.volume.longest).max(),
