@@ -116,7 +116,7 @@ Several proofs above are only for a plan with sound ids: those about guides on r
 - A message is the difference between the plan and what that guide was last told, so a change that's undone needs none. The page sends nothing, and doesn't track replies. If a guide says no, treat it as a cancellation.
 - Restoring a backup can write a message that a guide has already had, since the page can't tell whether the backup or this browser is the more recent.
 - A call-off that's marked as sent is trusted over a backup. So if she has since rebooked that very run from another browser, she has to mark the new request as sent, or removing the run won't call the guide off again.
-- Clearing the plan keeps her signature only if there's a message to sign. It also keeps the coming runs that were called off, under their guide's id, in case a backup brings them back.
+- Clearing the plan keeps her signature only if there's a message to sign. It also keeps the coming runs that were called off, under their guide's id and with any relay partner's name, in case a backup brings them back.
 - The question that's asked before a Clear or a restore stays open when another tab changes the plan.
 - If a guide who cancels was half of a relay, the other guide is let off too, and can be chosen again.
 - Undo takes her to where a change began, and Redo to where it ended. Undo goes back 200 changes. A reload, a change in another tab, or clearing or restoring the plan empties it.

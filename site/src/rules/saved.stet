@@ -66,6 +66,7 @@ pub fn Saved.record_told(edit self, briefing: Briefing) -> Briefing {
 // Empties the plan, and keeps just what real guides have been told.
 fn Saved.leave_plan(edit self) {
   claim @plan == Plan {} and @signature == old @signature
+  claim every kept in @told { (old self).is_real(kept.guide.id) }
   claim @told.is_empty() == every was in old @told { not (old self).is_real(was.guide.id) }
   claim @called_off.is_empty() == every was in old @called_off { not (old self).is_real(was.guide) }
   claim every id: GuideId {
@@ -168,6 +169,9 @@ pub fn Saved.restore(edit self, backup: Saved) {
   claim every call in old @called_off {
     if (old self).is_real(call.guide) { @called_off.has(call) and @is_real(call.guide) }
   }
+
+  // None of the example's guides is taken for one of hers.
+  claim every id in @own_guides { (old self).is_real(id) or backup.is_real(id) }
 
   is_blank = @is_example or @plan.sessions.is_empty()
   @leave_plan()
