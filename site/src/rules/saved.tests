@@ -43,6 +43,17 @@ test "a guide who was called off is asked again, even if the backup has the run 
   expect updates(saved.plan, saved.told, dawn_of(monday)).map(it => it.added.size) == [1]
 }
 
+test "a guide who was called off is asked again if she moves a restored run back to that day" {
+  var saved = having_told_ana(monday + 1)
+  tuesday_plan = copy saved.plan
+  saved.change_plan(having_told_ana(monday + 2).plan)
+  backup = copy saved
+  _ = saved.record_told(briefing_for(saved.plan, volunteer(ana, [])))
+  saved.restore(backup)
+  saved.change_plan(tuesday_plan)
+  expect updates(saved.plan, saved.told, dawn_of(monday)).map(it => it.added.size) == [1]
+}
+
 const real_guides = [volunteer(ana, []), volunteer(ben, [])]
 
 const example_backup = {
