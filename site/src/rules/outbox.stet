@@ -218,26 +218,40 @@ pub fn record_told(edit told: List<Briefing>, briefing: Briefing) -> Briefing {
   earlier
 }
 
-// What's left of a backup's record, given that guides have since been called off some of its runs.
+// What's left of a backup's record, given that guides have been called off some of its runs. They
+// aren't counted on for those. One that's gone from its plan stays in doubt, since the backup may be
+// the more recent.
 pub fn after_call_offs(told: [Briefing], plan: Plan, called_off: [CallOff]) -> List<Briefing> {
   claim result.size == told.size and every i, was in told { result[i].guide == was.guide }
   claim every id: GuideId {
     every duty: Duty {
-      is_back = called_off.has(CallOff { guide: id, duty }) and is_planned(duty, id, plan)
-      has_heard(result, id, duty) == (has_heard(told, id, duty) and not is_back)
+      is_off = called_off.has(CallOff { guide: id, duty })
+      is_back = is_off and is_planned(duty, id, plan)
+      has_heard(result, id, duty) == (has_heard(told, id, duty) and not is_off)
         and may_expect(result, id, duty) == (may_expect(told, id, duty) and not is_back)
     }
   }
 
-  told.map(briefing => {
-    planned = briefing_for(plan, briefing.guide).duties
-    back = planned.filter(duty => called_off.has(CallOff { guide: briefing.guide.id, duty }))
-    Briefing {
-      guide: briefing.guide,
-      duties: briefing.duties.filter(it => not back.has(it)),
-      unsure: briefing.unsure.filter(it => not back.has(it)),
-    }
-  })
+  told.map(briefing => after_call_offs_for(briefing, plan, called_off))
+}
+
+fn after_call_offs_for(briefing: Briefing, plan: Plan, called_off: [CallOff]) -> Briefing {
+  claim result.guide == briefing.guide
+  claim every duty: Duty {
+    is_off = called_off.has(CallOff { guide: briefing.guide.id, duty })
+    is_back = is_off and is_planned(duty, briefing.guide.id, plan)
+    result.duties.has(duty) == (briefing.duties.has(duty) and not is_off)
+      and result.expects(duty) == (briefing.expects(duty) and not is_back)
+  }
+
+  guide = briefing.guide
+  planned = briefing_for(plan, guide).duties
+  off = briefing.expected().filter(duty => called_off.has(CallOff { guide: guide.id, duty }))
+  Briefing {
+    guide,
+    duties: briefing.duties.filter(it => not off.has(it)),
+    unsure: briefing.unsure.filter(it => not off.has(it)) + off.filter(it => not planned.has(it)),
+  }
 }
 
 // A guide is counted on only if both records say that they know of the run, and is called off if

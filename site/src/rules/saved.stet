@@ -141,10 +141,8 @@ pub fn Saved.restore(edit self, backup: Saved) {
   claim every id: GuideId {
     every duty: Duty {
       is_heard_here = (old self).is_real(id) and has_heard(old @told, id, duty)
-      is_back = (old self).is_real(id)
-        and (old @called_off).has(CallOff { guide: id, duty })
-        and is_planned(duty, id, @plan)
-      is_heard_there = has_heard(backup.told, id, duty) and not is_back
+      is_off = (old self).is_real(id) and (old @called_off).has(CallOff { guide: id, duty })
+      is_heard_there = has_heard(backup.told, id, duty) and not is_off
       has_heard(@told, id, duty)
         == if was_unused {
           is_heard_there
