@@ -11,7 +11,7 @@ It's written in Stet, whose pages are experimental. It has been tried only in Ch
 
 ## Using it
 
-A first visit shows an example, and "Start my own plan" clears it. Enter your guides under **Guides**, your limits under **Build-up**, and your sessions in the **Calendar**. **Messages** has what each guide needs to hear, to text, email or copy.
+A first visit shows an example, and "Start my own plan" clears it. Enter your guides under **Guides**, your limits and your own free time under **Build-up**, and your sessions in the **Calendar**. **Messages** has what each guide needs to hear, to text, email or copy.
 
 The first Tab stop skips to the week. There, these keys work, and each command has a button too.
 
@@ -32,7 +32,12 @@ Question mark lists the keys, and Ctrl+K finds a command by name.
 
 ## Rules beyond the brief
 
-- **She may break a rule herself.** The rules bind what the page suggests. If she books a guide beyond their limits, or moves a run into her recovery gap, she's told and the change stands.
+- **She may break a rule herself.** The rules bind what the page suggests. If she books a guide beyond their limits, or moves a run into her recovery gap or out of her free time, she's told and the change stands.
+- **She has free time of her own:** weekly hours, and days when she's away. With no hours at all she's free at any time, and otherwise a day that has none is busy. A run is in her free time if it lies wholly within one stretch of her hours, and doesn't start on a day that she's away. A race is exempt from both.
+- **Every run that a choice or "Fit all guides" changes ends up in her free time,** including a treadmill run and the other half of a swap. Where her free time leaves a run no room on its own day, the last choice is the treadmill on that week's nearest rest day that has room and keeps her recovery gap, the earlier of two.
+- **A run outside her free time is a problem until it has ended.** It has one such problem at most, and being away comes first. Changing her free time moves no run and releases no guide. "Fit all guides" takes up a coming outdoor run with that problem, even if it has a guide.
+- **Each guide has a notice,** from 0 to 168 hours, and isn't suggested for a part that begins sooner than that from now. Exactly that long is enough, and a relay's second guide counts to their own part. No notice is needed for a part that lies within the day and times that they were last told for that run.
+- **Short notice is never a problem in the list,** and she may book a guide sooner herself. It's the last of the reasons that a guide doesn't fit. Copying a week leaves the guides off a coming run if it's too soon for one of them.
 - **Two hard sessions that are already too close can each be offered a guide on its own day.** Any hard session that an offer moves to another day gets the full gap.
 - **Every kind but an easy run is hard,** and is a key session. The recovery gap is in whole days, and counts across weeks, which run from Monday to Sunday. Two hard sessions on one day are a problem even with a gap of 0.
 - **An increase is measured against the biggest of the last one to four weeks,** as she chooses. One or two empty weeks are passed over.
@@ -41,8 +46,8 @@ Question mark lists the keys, and Ctrl+K finds a command by name.
 - **Clearing the plan calls off her guides.** Each one who was told of a run that hasn't ended gets the message that a removed guide gets, and the rest are forgotten. Clearing the example writes none. A guide who has been called off is asked again if a backup brings their run back.
 - **A change in another tab closes any form or list that's open,** and she's told that nothing in it was saved.
 - **A guide's longest distance is for a day.**
-- **Guides get no notice, and no time to travel.** Their free hours are the time that they can spend running. A run can be suggested for a minute from now, and a relay's second guide can be due at the handover in the minute that their hours begin.
-- **Free hours end at midnight.** A guide who's free late on Saturday and early on Sunday isn't suggested for a run that spans both, and is said not to be free for it.
+- **Nobody gets time to travel.** Free hours are the time that can be spent running. With a guide who needs no notice, a run can be suggested for a minute from now, and a relay's second guide can be due at the handover in the minute that their hours begin.
+- **Free hours end at midnight.** A guide who's free late on Saturday and early on Sunday isn't suggested for a run that spans both, and is said not to be free for it. Her own hours end there too.
 - **Hours with no am or pm are on the 24-hour clock.** "6-8, 5-7" is taken as 5 am to 8 am, and she hears that when she saves it.
 - **"Fit all guides" doesn't look ahead.** It goes run by run, key sessions first, and takes the best choice for each. So it can give a long run the only guide who's fast enough for another, and then find no guide for that one.
 - **Relays aren't looked for while one guide covers a run.** She's offered them once that guide cancels.
@@ -110,7 +115,7 @@ Several proofs above are only for a plan with sound ids: those about guides on r
 
 ## Other things that you'd notice
 
-- The search tries the usual starts: each quarter hour, the run's own time and the start of each guide's free hours. On a day where those give no guide or relay, it takes the whole minute nearest the run's own start that does, or the earlier of two that are as near. A race keeps its start.
+- The search tries the usual starts: each quarter hour, the run's own time, and the starts of her own and each guide's free hours. On a day where those give no guide or relay, it takes the whole minute nearest the run's own start that does, or the earlier of two that are as near. A race keeps its start.
 - A run that's already covered isn't offered the arrangement that it has. That still counts as found, so relays and other minutes may not be tried on its day.
 - "Fit all guides" announces the runs in the order that it first changed them. A run that's swapped away and ends up exactly as it began isn't announced.
 - A message is the difference between the plan and what that guide was last told, so a change that's undone needs none. The page sends nothing, and doesn't track replies. If a guide says no, treat it as a cancellation.
@@ -122,7 +127,7 @@ Several proofs above are only for a plan with sound ids: those about guides on r
 - Undo takes her to where a change began, and Redo to where it ended. Undo goes back 200 changes. A reload, a change in another tab, or clearing or restoring the plan empties it.
 - If a day has two runs of one kind, each is named by its start, as in "Sunday's 6 pm easy run".
 - Free hours such as "10-12am" are refused, since they could be a morning or an evening.
-- Problems on days that are over aren't listed or announced. An outdoor run with no guide is listed until its day is over, even if it has ended.
+- Problems on days that are over aren't listed or announced, except for a run that's outside her free time and still under way. An outdoor run with no guide is listed until its day is over, even if it has ended.
 
 ## The code
 
