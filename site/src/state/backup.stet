@@ -12,7 +12,9 @@ import ./voice
 const all_will_go =
   "Its sessions, guides and unsent messages will go, and Undo won't bring them back."
 
-const guides_will_hear = "Its sessions and guides will go, and Undo won't bring them back. "
+const plan_will_go = "Its sessions and guides will go, and Undo won't bring them back."
+
+const guides_will_hear = "{plan_will_go} "
   + "Booked guides will have messages to call them off, if they've been told of a run."
 
 pub fn download() {
@@ -28,7 +30,7 @@ pub action restore(file: File) {
   text = await Files.read_text(file)
   found = read_saved(text else "")
     else return voice.tell("That file isn't a backup from this page, so nothing has changed.")
-  if await is_sure("Replace this plan with the backup?", all_will_go, "Replace it") {
+  if await is_sure("Replace this plan with the backup?", plan_will_go, "Replace it") {
     store.restore(found)
   }
 }

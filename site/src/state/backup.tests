@@ -195,3 +195,16 @@ test "her own guides' call-offs outlast a restored example, which writes none of
   tab.click("Clear it")
   expect messages(tab) == ["{call_off} Thank you!"]
 }
+
+test "the question before a restore doesn't say that messages will go, since a call-off stays" {
+  tab = open_bookings()
+  tab.click("Mark as sent to Ana")
+  go_to(tab, "Calendar")
+  tab.click("Delete")
+  back_up(tab)
+  tab.type(css("input[type=file]"), "plan.json")
+  expect text_of(tab, "dialog p")
+    == "Its sessions and guides will go, and Undo won't bring them back."
+  tab.click("Replace it")
+  expect messages(tab) == ["{call_off} Thank you!", ask_ben]
+}
