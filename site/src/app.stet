@@ -11,7 +11,8 @@ import ./state/store
 import ./views/announcer { Announcer }
 import ./views/build_up_screen { BuildUpScreen }
 import ./views/calendar { Calendar }
-import ./views/guide_form { AbsenceForm, GuideForm }
+import ./views/free_time_card { HerAbsenceForm, HerHoursForm }
+import ./views/guide_form { GuideAbsenceForm, GuideForm }
 import ./views/guides_screen { GuidesScreen }
 import ./views/keys_dialog { KeysDialog }
 import ./views/limits_form { LimitsForm }
@@ -92,8 +93,10 @@ view OpenDialog() {
     :keys => <KeysDialog/>
     :session_form(run) => <SessionForm key={run.id} run={run}/>
     :limits_form => <LimitsForm/>
+    :her_hours_form => <HerHoursForm/>
+    :her_absence_form => <HerAbsenceForm/>
     :guide_form(id) => <GuideForm key={id} id={id}/>
-    :absence_form(person) => <AbsenceForm key={person.id} person={person}/>
+    :absence_form(person) => <GuideAbsenceForm key={person.id} person={person}/>
     :who_canceled(run) => <WhoCanceledDialog run={run}/>
     :offers(id, follows_cancellation) => {
       run = store.current.session(id) else return

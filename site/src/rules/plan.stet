@@ -1,5 +1,6 @@
-// Everything that the runner enters: her sessions, her guides and her limits.
+// Everything that the runner enters: her sessions, her guides, her limits and her free time.
 import ./days { Day, Slot, Week }
+import ./free_time { FreeTime }
 import ./guide { Absence, Guide, GuideId }
 import ./session { Session, SessionId, is_finished }
 
@@ -19,7 +20,7 @@ pub data Limits {
   recovery_days: RecoveryDays = 1,
 }
 
-pub data Plan { sessions: List<Session> = [], guides: List<Guide> = [], limits: Limits = Limits {} }
+pub data Plan { sessions: List<Session> = [], guides: List<Guide> = [], limits: Limits = Limits {}, free_time: FreeTime = FreeTime {} }
 
 // No two runs or guides share an id, and a run names only guides who are in the plan. Some rules
 // rest on this, so each way of loading or changing a plan claims it.

@@ -7,6 +7,8 @@ pub type Open =
   | palette
   | session_form(Session)
   | limits_form
+  | her_hours_form
+  | her_absence_form
   | guide_form(GuideId)
   | absence_form(Guide)
   | who_canceled(Session)

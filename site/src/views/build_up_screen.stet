@@ -1,4 +1,4 @@
-// Her limits, and every week of the plan against them.
+// Her limits and her free time, and every week of the plan against those limits.
 import fields
 import icons { Icon }
 import extra/data_table { Query, column }
@@ -11,6 +11,7 @@ import ../state/screens
 import ../state/store
 import ../words/describe
 import ../words/say
+import ./free_time_card { FreeTimeCard }
 
 data WeekLine { week: Week, total: Int, allowed: Int?, growth: Text, longest: Int, warnings: Text }
 WeekLine is fields.Fields
@@ -61,6 +62,7 @@ pub view BuildUpScreen() {
       </div>
     </header>
     <LimitsSummary/>
+    <FreeTimeCard/>
     <WeeksTable/>
   </div>
 }

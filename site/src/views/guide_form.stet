@@ -1,14 +1,11 @@
-import time
-import ../rules/days { date_of, day_of }
-import ../rules/guide { Absence, Guide, GuideId }
-import ../state/cursor
+import ../rules/guide { Guide, GuideId }
 import ../state/dialogs
 import ../state/roster
 import ../state/store
 import ../words/entry { Mistake }
 import ../words/guide_draft { GuideDraft }
-import ../words/say
 import ./form_parts { Field, FormDialog, focus_field }
+import ./time_parts { AbsenceForm, HoursFields }
 
 pub view GuideForm(id: GuideId) {
   var draft = GuideDraft(store.current, id)
@@ -44,53 +41,12 @@ pub view GuideForm(id: GuideId) {
         mistake={@mistake}
       />
     </div>
-    <fieldset>
-      <legend>"Free hours, such as 6:30-8, 5-8pm. Leave a busy day empty."</legend>
-      <div class="pairs">
-        for weekday in 0..7 {
-          <Field
-            name="hours-{weekday}"
-            label={say.weekday(weekday)}
-            text={edit @draft.hours[weekday]}
-            mistake={@mistake}
-          />
-        }
-      </div>
-    </fieldset>
+    <HoursFields hours={edit @draft.hours} mistake={@mistake}/>
   </FormDialog>
 }
 
-pub view AbsenceForm(person: Guide) {
-  var first: time.Date? = date_of(cursor.row.day)
-  var last: time.Date? = none
-  var is_refused = false
-
-  fn save() {
-    absence = absence_between(@first, @last) else {
-      @is_refused = true
-      return Window.focus("first-day")
-    }
-
-    dialogs.close()
-    roster.mark_away(person, absence)
-  }
-
-  <FormDialog title="When is {person.name} away?" on.save={save()}>
-    <p>"They'll be taken off your runs on those days, apart from any that have ended."</p>
-    <div class="pairs">
-      <label>"First day" <input id="first-day" type="date" value={edit @first}/></label>
-      <label>"Last day, if more than one" <input type="date" value={edit @last}/></label>
-    </div>
-    if @is_refused {
-      <p class="alert danger" role="alert">
-        "Give a first day, and a last day that isn't before it."
-      </p>
-    }
-  </FormDialog>
-}
-
-fn absence_between(from: time.Date?, to: time.Date?) -> Absence? {
-  first = try day_of(try from)
-  last = if to is some(date) { try day_of(date) } else { first }
-  if first <= last { Absence { first, last } } else { none }
+pub view GuideAbsenceForm(person: Guide) {
+  <AbsenceForm title="When is {person.name} away?" on.save={roster.mark_away(person, value)}>
+    "They'll be taken off your runs on those days, apart from any that have ended."
+  </AbsenceForm>
 }

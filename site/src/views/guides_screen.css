@@ -9,6 +9,3 @@ dl { display: block; }
 dt { color: var(--muted-foreground); font-size: 0.85rem; font-weight: 700; }
 dd { margin: 0; font-size: 0.95rem; }
 dd + dt { margin-top: 0.6rem; }
-
-.away { display: flex; align-items: center; justify-content: space-between; gap: 0.5rem; color: var(--worse); }
-.away button { flex: none; }

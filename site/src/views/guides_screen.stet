@@ -8,6 +8,7 @@ import ../state/store
 import ../state/today
 import ../words/describe
 import ../words/say
+import ./time_parts { TimeAway }
 import ./timeline { hue_of }
 
 pub view GuidesScreen() {
@@ -42,6 +43,11 @@ view GuideCard(person: Guide) {
     Window.focus("guides-title")
   }
 
+  fn mark_back(absence: Absence) {
+    roster.mark_back(person, absence)
+    Window.focus("guide-{Int(person.id)}")
+  }
+
   <article class="card stack tint-{hue_of(person)}">
     <h3 id="guide-{Int(person.id)}" tabindex="-1">{person.name}</h3>
     <dl>
@@ -58,11 +64,7 @@ view GuideCard(person: Guide) {
         }
       </dd>
     </dl>
-    for absence in person.absences
-        if absence.last >= today.now.day
-        key "{absence.first}-{absence.last}" {
-      <TimeAway person={person} absence={absence}/>
-    }
+    <TimeAway absences={person.absences} on.clear={mark_back(value)}/>
     <div class="row">
       <button aria-label="Edit {person.name}" on.click={dialogs.open(:guide_form(person.id))}>
         "Edit"
@@ -76,18 +78,4 @@ view GuideCard(person: Guide) {
       <button aria-label="Remove {person.name}" on.click={remove()}>"Remove"</button>
     </div>
   </article>
-}
-
-view TimeAway(person: Guide, absence: Absence) {
-  fn clear() {
-    roster.mark_back(person, absence)
-    Window.focus("guide-{Int(person.id)}")
-  }
-
-  <p class="away">
-    <span>"Away {say.absence(absence)}."</span>
-    <button class="small" aria-label="Clear time away {say.absence(absence)}" on.click={clear()}>
-      "Clear"
-    </button>
-  </p>
 }

@@ -7,6 +7,7 @@ import ../rules/guide { Guide }
 import ../rules/plan { Plan }
 import ../rules/saved { Saved, read_saved }
 import ../rules/session { Session }
+import ../words/say
 
 const storage_key = "runner-and-guide-weeks"
 
@@ -61,4 +62,20 @@ pub fn choose_by_name(tab: BrowserTab, command: Str) {
   press(tab, "ctrl+k")
   tab.type(css("dialog input"), command)
   press(tab, "enter")
+}
+
+// `typed` has an entry for each day from Monday on. She's left on the Build-up screen.
+pub fn enter_her_hours(tab: BrowserTab, typed: [Str]) {
+  go_to(tab, "Build-up")
+  tab.click("Change your free hours")
+  for weekday in 0..7 { tab.type(say.weekday(weekday), typed.get(weekday) else "") }
+  tab.click("Save")
+}
+
+pub fn mark_her_away(tab: BrowserTab, first: Str, last: Str = "") {
+  go_to(tab, "Build-up")
+  tab.click("Mark time away")
+  tab.type("First day", first)
+  tab.type("Last day, if more than one", last)
+  tab.click("Save")
 }

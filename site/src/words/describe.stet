@@ -2,7 +2,7 @@
 import ../rules/concerns { Concern }
 import ../rules/days { Day, Week }
 import ../rules/fit { Misfit }
-import ../rules/guide { Guide, GuideId }
+import ../rules/guide { Guide, GuideId, Hours }
 import ../rules/load { Load, Volume, weekly_loads }
 import ../rules/plan { Plan }
 import ../rules/session { Session }
@@ -60,15 +60,23 @@ pub fn who_is_free(plan: Plan, day: Day) -> Text {
 }
 
 pub fn weekly_hours(guide: Guide) -> List<Text> {
+  if guide.hours.is_empty() { ["No free hours yet."] } else { day_by_day(guide.hours) }
+}
+
+pub fn her_weekly_hours(hours: [Hours]) -> List<Text> {
+  if hours.is_empty() { ["You're free at any time."] } else { day_by_day(hours) }
+}
+
+fn day_by_day(weekly: [Hours]) -> List<Text> {
   var sentences = List<Text>()
   for weekday in 0..7 {
-    hours = guide.hours.filter(it => it.weekday == weekday)
+    hours = weekly.filter(it => it.weekday == weekday)
     if not hours.is_empty() {
       sentences.push("{say.weekday(weekday)}, {say.spans(hours)}.")
     }
   }
 
-  if sentences.is_empty() { ["No free hours yet."] } else { sentences }
+  sentences
 }
 
 pub fn growth(load: Load) -> Text {

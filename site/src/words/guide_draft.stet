@@ -1,8 +1,9 @@
 // A guide as their form holds them, before it's known to make sense.
 import unicode
-import ../rules/guide { Guide, GuideId, Hours }
+import ../rules/guide { Guide, GuideId }
 import ../rules/plan { Plan }
 import ./entry { Mistake }
+import ./hours_draft { read_hours, typed_hours }
 import ./say
 
 // `hours` has an entry for each weekday.
@@ -24,10 +25,7 @@ pub fn GuideDraft.new(plan: Plan, id: GuideId) -> GuideDraft {
     contact: person.contact,
     fastest: say.minutes_and_seconds(person.fastest),
     longest: say.kilometers(person.longest),
-    hours: List.filled_by(
-      7,
-      weekday => say.spans(person.hours.filter(it => it.weekday == weekday)),
-    ),
+    hours: typed_hours(person.hours),
   }
 }
 
@@ -46,17 +44,7 @@ pub fn GuideDraft.finish(self, plan: Plan) -> Guide {
     contact: @contact.trim(),
     fastest: entry.pace(@fastest) else fail Mistake("fastest", entry.pace_advice),
     longest: entry.distance(@longest) else fail Mistake("longest", entry.distance_advice),
-    hours: @free_hours(),
+    hours: read_hours(@hours),
     absences: plan.guide(@id)?.absences else [],
   }
-}
-
-fn GuideDraft.free_hours(self) -> List<Hours> {
-  advice = "Give hours such as 7-9, 9am-5pm or 17:30-20:00, or leave it empty. Noon is 12pm."
-  var found = List<Hours>()
-  for weekday, text in @hours {
-    found.append(entry.free_hours(text, weekday) else fail Mistake("hours-{weekday}", advice))
-  }
-
-  found
 }

@@ -1,0 +1,1 @@
+ul { margin: 0; padding: 0; list-style: none; columns: 24rem; }
