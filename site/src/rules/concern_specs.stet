@@ -2,6 +2,7 @@
 // makes it.
 import ./concerns { Concern }
 import ./fit { is_within_limits }
+import ./free_time { has_time_for, is_away_on }
 import ./load { Load, Volume }
 import ./plan { Limits, Plan }
 import ./session { Session, are_apart }
@@ -29,6 +30,10 @@ pub spec fn lists_guide_problems(found: [Concern], plan: Plan, run: Session) -> 
   }
 }
 
+pub spec fn lists_time_problem(found: [Concern], plan: Plan, run: Session) -> Bool {
+  has_time_for(plan.free_time, run) or found.has(:no_time(run, :away)) or found.has(:no_time(run, :outside_hours))
+}
+
 pub spec fn lists_clashes(found: [Concern], a: Session, b: Session, limits: Limits) -> Bool {
   (are_apart(a, b) or found.has(:overlap(a, b)) or found.has(:overlap(b, a)))
     and (not lacks_recovery(a, b, limits)
@@ -50,6 +55,9 @@ pub spec fn is_true_of_runs(concern: Concern, plan: Plan) -> Bool {
       and plan.guides.has(guide)
       and run.leg_of(guide.id) is some(leg)
       and not is_within_limits(guide, leg, run, runs)
+    :no_time(run, reason) => runs.has(run)
+      and not has_time_for(plan.free_time, run)
+      and (reason == :away) == is_away_on(plan.free_time, run.day)
     :overlap(a, b) => are_in_order(a, b, runs) and not are_apart(a, b)
     :short_recovery(a, b) => are_in_order(a, b, runs) and lacks_recovery(a, b, plan.limits)
     else => false

@@ -2,9 +2,11 @@
 // tell her, and never reasons to refuse a change.
 import ./concern_specs {
   is_true_of_runs, is_true_of_weeks, lists_clashes, lists_growth, lists_guide_problems,
+  lists_time_problem,
 }
 import ./days { Day, Slot, Week }
 import ./fit { Misfit, is_within_limits, limits_survive_sorting, limits_survive_trimming, misfit }
+import ./free_time { Conflict, FreeTime }
 import ./guide { Guide }
 import ./load { Load, Volume, weekly_loads }
 import ./plan { Limits, Plan }
@@ -13,6 +15,7 @@ import ./session { Leg, Session, is_finished }
 pub type Concern =
   | no_guide(session: Session)
   | wrong_guide(session: Session, guide: Guide, reason: Misfit)
+  | no_time(session: Session, reason: Conflict)
   | overlap(earlier: Session, later: Session)
   | short_recovery(earlier: Session, later: Session)
   | big_week(load: Load, base: Volume)
@@ -25,6 +28,7 @@ pub fn are_too_close(a: Session, b: Session, limits: Limits) -> Bool {
 pub fn concerns_of(plan: Plan) -> List<Concern> {
   // Every broken rule is listed.
   claim every run in plan.sessions { lists_guide_problems(result, plan, run) }
+  claim every run in plan.sessions { lists_time_problem(result, plan, run) }
   claim every a in plan.sessions {
     every b in plan.sessions { a.id == b.id or lists_clashes(result, a, b, plan.limits) }
   }
@@ -36,7 +40,7 @@ pub fn concerns_of(plan: Plan) -> List<Concern> {
     is_true_of_runs(concern, plan) or is_true_of_weeks(concern, weekly_loads(plan), plan.limits)
   }
 
-  about_guides(plan) + about_spacing(plan) + about_growth(plan)
+  about_guides(plan) + about_her_time(plan) + about_spacing(plan) + about_growth(plan)
 }
 
 fn about_guides(plan: Plan) -> List<Concern> {
@@ -98,6 +102,14 @@ fn about_guides_of(plan: Plan, session: Session, that_day: [Session]) -> List<Co
   })
 }
 
+fn about_her_time(plan: Plan) -> List<Concern> {
+  claim every run in plan.sessions { lists_time_problem(result, plan, run) }
+  claim every concern in result { is_true_of_runs(concern, plan) }
+
+  if plan.free_time == FreeTime {} { return [] }
+  in_order(plan).filter_map(run => some(Concern.no_time(run, try plan.free_time.conflict(run))))
+}
+
 fn about_spacing(plan: Plan) -> List<Concern> {
   claim every a in plan.sessions {
     every b in plan.sessions { a.id == b.id or lists_clashes(result, a, b, plan.limits) }
@@ -150,7 +162,7 @@ fn in_order(plan: Plan) -> List<Session> { plan.sessions.sorted_by(it => (it.day
 
 pub fn Concern.sessions(self) -> List<Session> {
   match self {
-    :no_guide(session) | :wrong_guide(session, _, _) => [session]
+    :no_guide(session) | :wrong_guide(session, _, _) | :no_time(session, _) => [session]
     :overlap(earlier, later) | :short_recovery(earlier, later) => [earlier, later]
     :big_week(_, _) | :big_run(_, _) => []
   }
@@ -166,11 +178,13 @@ pub fn Concern.is_over(self, now: Slot) -> Bool {
   claim result == match self {
     :no_guide(run) => run.day < now.day
     :wrong_guide(run, _, _) => run.day < now.day or is_finished(run, now)
+    :no_time(run, _) => is_finished(run, now)
     :overlap(a, b) | :short_recovery(a, b) => max(a.day, b.day) < now.day
     :big_week(load, _) | :big_run(load, _) => load.week * 7 + 6 < now.day
   }
 
   if self is :big_week(load, _) | :big_run(load, _) { return load.week < days.week_of(now.day) }
+  if self is :no_time(run, _) { return run.has_ended(now) }
   if self is :wrong_guide(run, _, _) and run.has_ended(now) { return true }
   @sessions().all(it => it.day < now.day)
 }
@@ -180,6 +194,7 @@ pub fn Concern.is_over(self, now: Slot) -> Bool {
 pub fn Concern.is_same_matter(self, other: Concern) -> Bool {
   match (self, other) {
     (:no_guide(a) | :wrong_guide(a, _, _), :no_guide(b) | :wrong_guide(b, _, _)) => a.id == b.id
+    (:no_time(a, _), :no_time(b, _)) => a.id == b.id
     (:overlap(a, b), :overlap(c, d)) | (:short_recovery(a, b), :short_recovery(c, d)) =>
       (a.id, b.id) == (c.id, d.id) or (a.id, b.id) == (d.id, c.id)
     (:big_week(a, _), :big_week(b, _)) | (:big_run(a, _), :big_run(b, _)) => a.week == b.week

@@ -1,6 +1,7 @@
 // Short ways to write the sessions and guides that tests need.
 import ./days { Day, Minute, Slot }
-import ./guide { Guide, GuideId, Hours }
+import ./free_time { FreeTime }
+import ./guide { Absence, Guide, GuideId, Hours }
 import ./measures { Distance, Pace }
 import ./session { Cover, Kind, Session, SessionId }
 
@@ -33,6 +34,15 @@ pub fn run(
 
 pub fn free(day: Day, from_hour: Int, to_hour: Int) -> Hours {
   Hours { weekday: days.weekday_of(day), from: from_hour * 60, to: to_hour * 60 }
+}
+
+// She's free before and after work from Monday to Friday, and on Saturday morning.
+pub const office_hours = FreeTime {
+  hours: List.filled_by(5, weekday => monday + weekday).flat_map(day => [free(day, 6, 8), free(day, 17, 21)]) + [free(saturday, 7, 12)],
+}
+
+pub fn away(usual: FreeTime, first: Day, last: Day) -> FreeTime {
+  FreeTime { ..usual, absences: [Absence { first, last }] }
 }
 
 pub fn volunteer(

@@ -3,6 +3,7 @@
 import json
 import test_tabs { BrowserTab, css, open_tab, wait }
 import ../rules/fixtures { monday }
+import ../rules/free_time { FreeTime }
 import ../rules/guide { Guide }
 import ../rules/plan { Plan }
 import ../rules/saved { Saved, read_saved }
@@ -20,9 +21,9 @@ pub fn open_calendar() -> BrowserTab {
 }
 
 // Opens a plan that's written in the fixtures' week, which is put off to the week of March 8.
-pub fn open_plan(sessions: [Session], guides: [Guide]) -> BrowserTab {
+pub fn open_plan(sessions: [Session], guides: [Guide], free_time: FreeTime = FreeTime {}) -> BrowserTab {
   coming = sessions.map(it => Session { ..it, day: it.day + 8 * 7 })
-  open_as_dated(Plan { sessions: coming, guides: copy guides })
+  open_as_dated(Plan { sessions: coming, guides: copy guides, free_time })
 }
 
 pub fn open_as_dated(plan: Plan) -> BrowserTab {

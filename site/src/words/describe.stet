@@ -121,6 +121,8 @@ pub fn concern(plan: Plan, found: Concern, shown: Week) -> Text {
     :no_guide(session) => "{mention(plan, session, shown)} needs a guide."
     :wrong_guide(session, guide, reason) =>
       "{mention(plan, session, shown)}: {guide.name} {misfit(guide, reason)}."
+    :no_time(session, :away) => "{mention(plan, session, shown)} is on a day that you're away."
+    :no_time(session, :outside_hours) => "{mention(plan, session, shown)} is outside your free hours."
     :overlap(earlier, later) =>
       "{mention(plan, earlier, shown)} overlaps {mention(plan, later, shown)}."
     :short_recovery(earlier, later) if plan.limits.recovery_days == 0 => "{mention(plan, earlier, shown)} and {mention(plan, later, shown)} are both hard, and on the same day."
@@ -149,6 +151,8 @@ pub fn concern_in_brief(found: Concern) -> Text {
   match found {
     :no_guide(_) => "Needs a guide."
     :wrong_guide(_, guide, reason) => "{guide.name} {misfit(guide, reason)}."
+    :no_time(_, :away) => "You're away."
+    :no_time(_, :outside_hours) => "Outside your free hours."
     :overlap(_, _) => "Overlaps another run."
     :short_recovery(_, _) => "Too close to another hard session."
     :big_week(_, _) => "Over your weekly limit."

@@ -71,6 +71,7 @@ fn relief(concern: Concern, plan: Plan, shown: Week) -> Text? {
   match concern {
     :no_guide(session) | :wrong_guide(session, _, _) =>
       "{try mention_now(session, plan, shown)} is covered now."
+    :no_time(session, _) => "{try mention_now(session, plan, shown)} fits your free time now."
     :overlap(a, b) =>
       "{try mention_now(a, plan, shown)} is clear of {try mention_now(b, plan, shown)} now."
     :short_recovery(a, b) => "recovery is fine now between {try mention_now(a, plan, shown)} and {try mention_now(b, plan, shown)}."
