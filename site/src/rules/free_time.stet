@@ -28,6 +28,10 @@ pub spec fn has_time_for(free: FreeTime, run: Session) -> Bool {
 
 pub fn FreeTime.is_away(self, day: Day) -> Bool { @absences.any(absence => absence.has(day)) }
 
+pub fn FreeTime.hours_on(self, day: Day) -> List<Hours> {
+  @hours.filter(it => it.weekday == weekday_of(day))
+}
+
 pub fn FreeTime.conflict(self, run: Session) -> Conflict? {
   claim (result is none) == has_time_for(self, run)
   claim if result is some(reason) { (reason == :away) == is_away_on(self, run.day) }

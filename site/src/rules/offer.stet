@@ -5,8 +5,8 @@ import ./fit { has_fitting_guides, is_covered, is_within_limits, share_beside }
 import ./guide { Guide }
 import ./plan { Plan, has_sound_ids }
 import ./promises {
-  keeps_her_training, keeps_races, keeps_recovery, keeps_runs_apart, keeps_weekly_distance,
-  overtaxes_no_guide, takes_no_shortcut,
+  keeps_her_free_time, keeps_her_training, keeps_races, keeps_recovery, keeps_runs_apart,
+  keeps_weekly_distance, overtaxes_no_guide, takes_no_shortcut,
 }
 import ./session { Leg, Session }
 
@@ -44,6 +44,7 @@ pub fn Offer.is_safe(self, plan: Plan, now: Slot) -> Bool {
   claim if result { keeps_weekly_distance(plan, @applied_to(plan)) }
   claim if result { keeps_her_training(plan, @applied_to(plan), now) }
   claim if result { keeps_runs_apart(plan, @applied_to(plan)) }
+  claim if result { keeps_her_free_time(plan, @applied_to(plan)) }
   claim if result { keeps_races(plan, @applied_to(plan)) }
   claim if result { takes_no_shortcut(plan, @applied_to(plan)) }
   claim if result and has_sound_ids(plan) { has_sound_ids(@applied_to(plan)) }
@@ -64,6 +65,7 @@ fn may_become(was: Session, next: Session, after: Plan, now: Slot) -> Bool {
   is_same_workout
     and next.week() == was.week()
     and not next.has_begun(now)
+    and after.free_time.allows(next)
     and is_covered(after, next)
     and (next.day == was.day or has_recovery(next, after))
     and after.sessions.all(it => it.id == next.id or not it.overlaps(next))

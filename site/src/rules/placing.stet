@@ -1,7 +1,8 @@
 // Finds the times on one day at which a session could be guided, and by whom.
 import ./days { Day, Minute, Slot, minutes_per_day }
 import ./fit { is_within_limits, misfit, solo_misfit }
-import ./guide { Guide, GuideId }
+import ./free_time { has_time_for }
+import ./guide { Guide, GuideId, Hours }
 import ./measures { Distance, kilometer }
 import ./plan { Plan }
 import ./session { Leg, Session, are_apart }
@@ -46,19 +47,25 @@ pub spec fn is_placement(way: Session, plan: Plan, session: Session, day: Day, n
     and is_guided(plan, way)
 }
 
-pub spec fn is_usual_start(start: Minute, guides: [Guide], session: Session, day: Day) -> Bool {
-  start == session.start or start % 15 == 0 or any guide in guides {
-    not guide.is_away(day)
-      and any hours in guide.hours { hours.weekday == day % 7 and hours.from == start }
-  }
+pub spec fn is_usual_start(start: Minute, plan: Plan, session: Session, day: Day) -> Bool {
+  start == session.start
+    or start % 15 == 0
+    or begins_hours(start, plan.free_time.hours, day)
+    or any guide in plan.guides {
+      not guide.is_away(day) and begins_hours(start, guide.hours, day)
+    }
+}
+
+spec fn begins_hours(start: Minute, weekly: [Hours], day: Day) -> Bool {
+  any hours in weekly { hours.weekday == day % 7 and hours.from == start }
 }
 
 // The session at each usual start on that day when she's free to run it, the nearest to its own
-// time first. The usual starts are its own, the quarter hours, and those of the guides' free hours.
+// time first. The usual starts are its own, the quarter hours, and those of anyone's free hours.
 pub fn open_times(plan: Plan, session: Session, day: Day, now: Slot) -> List<Session> {
   claim every start: Minute {
     timed = session.moved_to(Slot { day, start })
-    if is_usual_start(start, plan.guides, session, day) and may_start(plan, timed, now) {
+    if is_usual_start(start, plan, session, day) and may_start(plan, timed, now) {
       result.has(timed)
     }
   }
@@ -81,7 +88,7 @@ pub fn open_times(plan: Plan, session: Session, day: Day, now: Slot) -> List<Ses
     starts.add(start)
   }
 
-  free_hours = plan.guides.flat_map(guide => guide.hours_on(day))
+  free_hours = plan.guides.flat_map(guide => guide.hours_on(day)) + plan.free_time.hours_on(day)
   for hours in free_hours { starts.add(hours.from) }
 
   prove starts.has(session.start)
@@ -99,7 +106,7 @@ pub fn open_times(plan: Plan, session: Session, day: Day, now: Slot) -> List<Ses
   }
 
   prove every start: Minute {
-    if is_usual_start(start, plan.guides, session, day) { starts.has(start) }
+    if is_usual_start(start, plan, session, day) { starts.has(start) }
   }
 
   open_times_among(starts.keys(), plan, session, day, now)
@@ -129,16 +136,18 @@ fn open_times_among(
   var found = List<Session>()
   for start in starts {
     moved = session.moved_to(Slot { day, start })
-    is_busy = plan.sessions.any(other => other.id != session.id and other.overlaps(moved))
+    is_busy = not plan.free_time.allows(moved)
+      or plan.sessions.any(other => other.id != session.id and other.overlaps(moved))
     if not is_busy and not moved.has_begun(now) { found.push(moved) }
   }
 
   found.sorted_by(it => (it.start - session.start).abs())
 }
 
-// It's still to come, and she's on no other run.
+// It's still to come and in her free time, and she's on no other run.
 pub spec fn may_start(plan: Plan, session: Session, now: Slot) -> Bool {
   (session.day, session.start) > (now.day, now.start)
+    and has_time_for(plan.free_time, session)
     and every other in plan.sessions { other.id == session.id or are_apart(other, session) }
 }
 
@@ -157,7 +166,7 @@ pub fn placements(plan: Plan, session: Session, day: Day, now: Slot) -> List<Ses
   claim every start: Minute {
     timed = session.moved_to(Slot { day, start })
     every guide in plan.guides {
-      if is_usual_start(start, plan.guides, session, day)
+      if is_usual_start(start, plan, session, day)
           and may_start(plan, timed, now)
           and solo_fits(plan, guide, timed) {
         any way in result { way.cover == :solo(guide.id) }

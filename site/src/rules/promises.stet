@@ -3,6 +3,7 @@
 // guides". A run keeps its place in the list.
 import ./days { Slot, Week }
 import ./fit { is_within_limits }
+import ./free_time { has_time_for }
 import ./plan { Plan, week_distance }
 import ./session { are_apart }
 
@@ -24,6 +25,7 @@ pub spec fn takes_no_shortcut(plan: Plan, changed: Plan) -> Bool {
   after = changed.sessions
   changed.guides == plan.guides
     and changed.limits == plan.limits
+    and changed.free_time == plan.free_time
     and after.size == plan.sessions.size
     and every i, was in plan.sessions { after[i] == was or after[i].cover != :unguided }
 }
@@ -62,6 +64,14 @@ pub spec fn keeps_runs_apart(plan: Plan, changed: Plan) -> Bool {
   after = changed.sessions
   after.size == plan.sessions.size and every i, was in plan.sessions {
     after[i] == was or every other in after { other.id == was.id or are_apart(other, after[i]) }
+  }
+}
+
+// A run that has changed is in her free time.
+pub spec fn keeps_her_free_time(plan: Plan, changed: Plan) -> Bool {
+  after = changed.sessions
+  after.size == plan.sessions.size and every i, was in plan.sessions {
+    after[i] == was or has_time_for(plan.free_time, after[i])
   }
 }
 

@@ -2,13 +2,14 @@
 // `Offer.is_safe` decides.
 import ./days { Day, Slot, Week, days_of }
 import ./fit { is_covered, is_within_limits, limits_survive_trimming, share_beside }
+import ./free_time { has_time_for }
 import ./guide { Guide }
 import ./offer { Offer, respects_guides }
 import ./placing { is_guided, is_placement, may_start, open_times, placements }
 import ./plan { Plan, has_sound_ids }
 import ./promises {
-  keeps_her_training, keeps_races, keeps_recovery, keeps_runs_apart, keeps_weekly_distance,
-  overtaxes_no_guide, takes_no_shortcut,
+  keeps_her_free_time, keeps_her_training, keeps_races, keeps_recovery, keeps_runs_apart,
+  keeps_weekly_distance, overtaxes_no_guide, takes_no_shortcut,
 }
 import ./search_specs {
   does_what_it_shows, fits_on_time, guides_on, has_a_way, is_choice_for, is_settled, makes_way,
@@ -26,6 +27,7 @@ pub fn offers_for(plan: Plan, session: Session, now: Slot) -> List<Offer> {
   claim every offer in result { keeps_weekly_distance(plan, offer.applied_to(plan)) }
   claim every offer in result { keeps_her_training(plan, offer.applied_to(plan), now) }
   claim every offer in result { keeps_runs_apart(plan, offer.applied_to(plan)) }
+  claim every offer in result { keeps_her_free_time(plan, offer.applied_to(plan)) }
   claim every offer in result { keeps_races(plan, offer.applied_to(plan)) }
   claim every offer in result { takes_no_shortcut(plan, offer.applied_to(plan)) }
   claim if has_sound_ids(plan) {
@@ -207,17 +209,24 @@ fn on_treadmill(plan: Plan, session: Session, day: Day, now: Slot) -> Session? {
 // quick.
 fn around(plan: Plan, day: Day, moving: [Session]) -> Plan {
   sessions = plan.sessions.filter(it => (it.day - day).abs() <= 3 and not moving.has(it))
-  Plan { sessions, guides: plan.guides, limits: plan.limits }
+  Plan { sessions, guides: plan.guides, limits: plan.limits, free_time: plan.free_time }
 }
 
-// The week's coming runs that have no guide who fits, in the order that they get to choose one.
+// It's an outdoor run that has no guide who fits, or that's outside her free time.
+fn needs_fitting(plan: Plan, run: Session) -> Bool {
+  not is_covered(plan, run) or (run.cover != :treadmill and not plan.free_time.allows(run))
+}
+
+// The week's coming runs that need fitting, in the order that they get to choose a guide.
 pub fn wanting_guides(plan: Plan, week: Week, now: Slot) -> List<Session> {
   claim every run: Session {
     is_coming = run.day / 7 == week and (run.day, run.start) > (now.day, now.start)
-    result.has(run) == (plan.sessions.has(run) and is_coming and not is_covered(plan, run))
+    can_go_ahead = is_covered(plan, run) and has_time_for(plan.free_time, run)
+    result.has(run)
+      == (plan.sessions.has(run) and is_coming and run.cover != :treadmill and not can_go_ahead)
   }
 
-  wanting = plan.sessions_in(week).filter(it => not it.has_begun(now) and not is_covered(plan, it))
+  wanting = plan.sessions_in(week).filter(it => not it.has_begun(now) and needs_fitting(plan, it))
   wanting.sorted_by(it => (not it.kind.is_hard, -it.distance))
 }
 
@@ -230,6 +239,7 @@ pub fn fit_week(edit plan: Plan, week: Week, now: Slot) -> List<Session> {
   claim keeps_weekly_distance(old plan, plan)
   claim keeps_her_training(old plan, plan, now)
   claim keeps_runs_apart(old plan, plan)
+  claim keeps_her_free_time(old plan, plan)
   claim keeps_races(old plan, plan)
   claim takes_no_shortcut(old plan, plan)
   claim if has_sound_ids(old plan) { stays_in_bounds(old plan, plan, week, now) }
@@ -254,14 +264,15 @@ pub fn fit_week(edit plan: Plan, week: Week, now: Slot) -> List<Session> {
     invariant keeps_weekly_distance(old plan, plan)
     invariant keeps_her_training(old plan, plan, now)
     invariant keeps_runs_apart(old plan, plan)
+    invariant keeps_her_free_time(old plan, plan)
     invariant keeps_races(old plan, plan)
     invariant takes_no_shortcut(old plan, plan)
     invariant if has_sound_ids(old plan) { stays_in_bounds(old plan, plan, week, now) }
 
     session = plan.session(id) else panic("an offer removed a session")
 
-    // An earlier swap may have found it a guide already.
-    if is_covered(plan, session) { continue }
+    // An earlier swap may have fitted it already.
+    if not needs_fitting(plan, session) { continue }
     offers = offers_for(plan, session, now)
     offer = offers.first_where(it => it.session.cover != :treadmill) else continue
     prove if has_sound_ids(old plan) { session.week() == week and not session.has_begun(now) }

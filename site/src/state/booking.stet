@@ -1,4 +1,5 @@
 // Losing a guide, and finding one.
+import ../rules/fit { is_covered }
 import ../rules/guide { Absence, GuideId }
 import ../rules/offer { Offer }
 import ../rules/search { fit_week, wanting_guides }
@@ -44,7 +45,8 @@ pub fn fit_this_week() {
   changed = fit_week(edit next, cursor.week, today.now)
   var sentences = changed.map(it => describe.session_in_brief(next, it))
   for run in wanting_guides(next, cursor.week, today.now) {
-    sentences.push("No guide was found for {describe.mention(next, run, cursor.week)}.")
+    missing = if is_covered(next, run) { "time" } else { "guide" }
+    sentences.push("No {missing} was found for {describe.mention(next, run, cursor.week)}.")
   }
 
   store.commit(next, sentences.join(" "))

@@ -1,10 +1,13 @@
 import test_tabs { BrowserTab, css, wait }
 import ../rules/fixtures {
-  ana, away, free, friday, office_hours, run, saturday, sunday, thursday, tuesday, volunteer,
-  wednesday,
+  ana, away, ben, friday, sunday, wednesday, away, free, friday, office_hours, run, saturday,
+  sunday, thursday, tuesday, volunteer, wednesday,
 }
 import ../rules/free_time { FreeTime }
+import ../rules/free_time { FreeTime }
+import ../rules/guide { Hours }
 import ../rules/plan { Plan }
+import ../words/entry { free_hours }
 import ../views/helpers {
   enter_her_hours, focused, go_to, heard, march_1, mark_her_away, open_as_dated, open_plan, press,
   stored_plan, text_of,
@@ -77,4 +80,114 @@ test "a run outside her free time is a problem until it has ended, even past mid
   wait(31m)
   press(tab, "p")
   expect heard(tab) == "Nothing in your plan needs attention."
+}
+
+fn choices(tab: BrowserTab) -> List<Text> {
+  press(tab, "g")
+  found = tab.texts(css(".choice"))
+  press(tab, "escape")
+  found
+}
+
+fn with_tuesday(typed: Str) -> FreeTime {
+  on_tuesday = free_hours(typed, 1) else panic("the hours can't be read")
+  FreeTime { hours: office_hours.hours.filter(it => it.weekday != 1) + on_tuesday }
+}
+
+// Ana is free at midday, and Ben from `ben_from` until 8 am.
+fn open_tuesday(free_time: FreeTime, ben_from: Int) -> BrowserTab {
+  open_plan(
+    [run(1, :easy, tuesday, 80, start: six_pm)],
+    [
+      volunteer(ana, [free(tuesday, 12, 14)]),
+      volunteer(ben, [Hours { weekday: 1, from: ben_from, to: 480 }]),
+    ],
+    free_time: free_time,
+  )
+}
+
+fn easy_run(when: Str, cover: Str) -> Text { "{when}: easy run, 8 km, {cover}." }
+
+test "a guide who's free only while she's at work isn't offered" {
+  expect choices(open_tuesday(FreeTime {}, 390))[0].starts_with("Run with Ana at 1 pm.")
+
+  tab = open_tuesday(office_hours, 390)
+  with_ben = easy_run("Tuesday at 7 am", "with Ben")
+  expect choices(tab) == [
+    "Run with Ben at 7 am. {with_ben}",
+    "Run on the treadmill. {easy_run("Tuesday at 6 pm", "on the treadmill")}",
+  ]
+  press(tab, "a")
+  expect heard(tab).starts_with(with_ben)
+}
+
+test "a choice may fill her hours to the minute, and start when they do" {
+  (typed, headlines) = each(
+    ("6-7:08", "Run with Ben at 6:20 am. | Run on the treadmill at 6:20 am."),
+    ("6-7:07", "Run on the treadmill at 6:15 am."),
+    ("6:25-7:13", "Run with Ben at 6:25 am. | Run on the treadmill at 6:25 am."),
+  )
+
+  tab = open_tuesday(with_tuesday(typed), 380)
+  press(tab, "g")
+  expect text_of(tab, ".choice strong") == headlines
+}
+
+test "a race is no problem on a day that she's busy or away, and is offered a guide" {
+  tab = open_plan(
+    [run(1, :race, sunday, 100, start: 540)],
+    [volunteer(ana, [free(sunday, 9, 10)])],
+    free_time: each(office_hours, away(office_hours, sunday, sunday)),
+  )
+
+  expect text_of(tab, "#problems li") == "Sunday's race needs a guide."
+  expect choices(tab) == ["Run with Ana. Sunday at 9 am: race, 10 km, with Ana."]
+}
+
+test "fitting the week moves a guided run off a day that she's away" {
+  tab = go_away([tuesday, wednesday, thursday, friday])
+  press(tab, "a")
+  expect heard(tab)
+    == "Tuesday at 6 pm: tempo run, 6 km, with Ana. Tuesday's tempo run fits your free time now."
+}
+
+test "it says whether a time or a guide is missing, and changes nothing" {
+  (day_for_ana, missing) = each((thursday, "time"), (wednesday, "guide"))
+  tab = go_away([day_for_ana])
+  before = stored_plan(tab)
+  press(tab, "a")
+  expect heard(tab) == "No {missing} was found for Thursday's tempo run."
+  expect stored_plan(tab) == before
+}
+
+test "a run that she's away for isn't said to be covered as it is" {
+  tab = open_plan(
+    [run(1, :easy, tuesday, 80, cover: each(:treadmill, :solo(ana)))],
+    [volunteer(ana, [free(tuesday, 7, 12)])],
+    free_time: away(FreeTime {}, march_1, march_1 + 13),
+  )
+
+  press(tab, "g")
+  expect text_of(tab, "#offers-intro")
+    == "Nothing fits in what's left of this week. Try a shorter run, or change your free time."
+}
+
+test "both runs of a swap end up in her hours" {
+  tempo = "Swap with Saturday's easy run. Saturday at 11:15 am: tempo run, 6 km, with Ana."
+  (distance, typed, swap) = each(
+    (200, "6-8, 5-9pm", "{tempo} Tuesday at 6 am: easy run, 20 km, on the treadmill."),
+    (205, "6-8, 5-9pm", "{tempo} Tuesday at 5 pm: easy run, 20.5 km, on the treadmill."),
+    (205, "6-8", ""),
+  )
+
+  tab = open_plan(
+    [
+      run(1, :tempo, tuesday, 60, start: six_pm),
+      run(2, :easy, saturday, distance, cover: :treadmill, start: 540),
+    ],
+    [volunteer(ana, [free(saturday, 7, 12)], longest: 250)],
+    free_time: with_tuesday(typed),
+  )
+
+  expect choices(tab).filter(it => it.starts_with("Swap")).join("") == swap
 }

@@ -15,13 +15,16 @@ import ../words/say
 
 pub view OffersDialog(run: Session, follows_cancellation: Bool) {
   live offers = offers_for(store.current, run, today.now)
+  live is_outside_her_time = not store.current.free_time.allows(run) and not run.has_ended(today.now)
 
   <Dialog aria-labelledby="offers-title" aria-describedby="offers-intro" on.close={dialogs.close()}>
     <h2 id="offers-title">"Choices for {describe.mention(store.current, run, run.week())}"</h2>
     <p id="offers-intro">
       // Announcements aren't heard from behind a dialog, so the latest is repeated here.
       if follows_cancellation { "{voice.shown.map(it => it.text).join(" ")} " }
-      if @offers.is_empty() and is_covered(store.current, run) {
+      if @offers.is_empty() and @is_outside_her_time {
+        "Nothing fits in what's left of this week. Try a shorter run, or change your free time."
+      } else if @offers.is_empty() and is_covered(store.current, run) {
         if run.cover is :solo(_) and not run.has_begun(today.now) {
           "It's covered as it is, and no other guide was found. A relay is looked for if this one cancels."
         } else {

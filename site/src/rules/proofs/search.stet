@@ -17,7 +17,7 @@ proof fn trimming_changes_nothing(
   session: Session,
   now: Slot,
 ) {
-  require timed.id == session.id, trimmed.guides == plan.guides
+  require timed.id == session.id, trimmed.guides == plan.guides, trimmed.free_time == plan.free_time
   require trimmed.sessions
     == plan.sessions.filter(it => (it.day - timed.day).abs() <= 3 and it != session)
   claim are_alike_for(timed, trimmed, plan, now)
