@@ -5,7 +5,8 @@ import random
 import ./concerns { concerns_of }
 import ./days { Day, Slot, week_of }
 import ./fit { is_covered }
-import ./fixtures { ana, free, monday, run, volunteer }
+import ./fixtures { ana, away, free, monday, run, volunteer }
+import ./free_time { FreeTime }
 import ./plan { Limits, Plan }
 import ./search { fit_week, offers_for }
 import ./session { Cover, Kind, Session, SessionId }
@@ -33,20 +34,49 @@ fn night_owls_week(seed: u32) -> Plan {
   Plan { sessions, guides: [guide], limits: Limits { recovery_days: dice.below(3) } }
 }
 
+// The same week, with some hours of her own or a day or two away, or both.
+fn working_week(seed: u32) -> Plan {
+  var dice = random.new(seed ^ 1)
+  var free_time = FreeTime {}
+  for _ in 0..[0, 6, 12, 12][dice.below(4)] {
+    from = [0, 7, 8, 22][dice.below(4)]
+    free_time.hours.push(free(monday + dice.below(7), from, from + 1 + dice.below(2)))
+  }
+
+  first = monday + dice.below(12)
+  Plan { ..night_owls_week(seed), free_time: away(free_time, first, first + dice.below(2)) }
+}
+
 fn minutes_of(session: Session) -> Int { session.distance * 6 / 10 }
+
+fn is_her_time(plan: Plan, session: Session, day: Day, start: Int) -> Bool {
+  if session.kind == :race { return true }
+  if plan.free_time.absences.any(it => it.first <= day <= it.last) { return false }
+  plan.free_time.hours.is_empty()
+    or plan.free_time.hours.any(
+      it => it.weekday == (day - monday) % 7 and it.from <= start <= it.to - minutes_of(session)
+    )
+}
+
+fn can_start(plan: Plan, session: Session, day: Day, start: Int, staying: [Session]) -> Bool {
+  is_her_time(plan, session, day, start) and staying.all(other => {
+    lead = (other.day - day) * 1440 + other.start - start
+    lead >= minutes_of(session) or -lead >= minutes_of(other)
+  })
+}
 
 fn can_guide(plan: Plan, session: Session, day: Day, staying: [Session]) -> Bool {
   hours = plan.guides[0].hours[day - monday]
   for start in hours.from..=hours.to - minutes_of(session) by 15 {
-    is_clear = staying.all(other => {
-      lead = (other.day - day) * 1440 + other.start - start
-      lead >= minutes_of(session) or -lead >= minutes_of(other)
-    })
-
+    is_clear = can_start(plan, session, day, start, staying)
     if is_clear and (session.kind != :race or start == session.start) { return true }
   }
 
   false
+}
+
+fn has_room(plan: Plan, session: Session, day: Day, staying: [Session]) -> Bool {
+  List.filled_by(96, it => it * 15).any(start => can_start(plan, session, day, start, staying))
 }
 
 fn is_rested(plan: Plan, session: Session, day: Day, others: [Session]) -> Bool {
@@ -59,12 +89,13 @@ fn can_swap(plan: Plan, session: Session, partner: Session) -> Bool {
   may_go_indoors = partner.cover == :treadmill or (partner.kind == :easy and session.kind != :easy)
   partner.kind != :race
     and can_guide(plan, session, partner.day, staying)
-    and (may_go_indoors or can_guide(plan, partner, session.day, staying))
+    and ((may_go_indoors and has_room(plan, partner, session.day, staying))
+      or can_guide(plan, partner, session.day, staying))
     and is_rested(plan, session, partner.day, staying + [Session { ..partner, day: session.day }])
     and is_rested(plan, partner, session.day, staying)
 }
 
-type Choice = guided(Day) | swap(SessionId) | indoors
+type Choice = guided(Day) | swap(SessionId) | indoors(Day)
 
 fn expected_choices(plan: Plan, session: Session) -> List<Choice> {
   others = plan.sessions.filter(it => it != session)
@@ -72,6 +103,7 @@ fn expected_choices(plan: Plan, session: Session) -> List<Choice> {
   if can_guide(plan, session, session.day, others) { choices.push(:guided(session.day)) }
   if session.kind == :race { return choices }
 
+  var treadmill_days: List<Day> = [session.day]
   for days_away in 1..7 {
     for day in [session.day - days_away, session.day + days_away] {
       if day < monday or day > monday + 6 { continue }
@@ -80,22 +112,36 @@ fn expected_choices(plan: Plan, session: Session) -> List<Choice> {
         if can_swap(plan, session, partner) { choices.push(:swap(partner.id)) }
       }
 
-      can_move = can_guide(plan, session, day, others) and is_rested(plan, session, day, others)
-      if partners.is_empty() and can_move { choices.push(:guided(day)) }
+      if partners.is_empty() and is_rested(plan, session, day, others) {
+        if can_guide(plan, session, day, others) { choices.push(:guided(day)) }
+        treadmill_days.push(day)
+      }
     }
   }
 
-  choices + [Choice.indoors]
+  inside = treadmill_days.first_where(day => has_room(plan, session, day, others))
+  if inside is some(day) { choices.push(:indoors(day)) }
+  choices
 }
 
 test "she's offered every move and swap that fits, the nearest day first" (seed: u32) {
   set_time_limit(120s)
-  var plan = night_owls_week(seed)
+  compare_choices(night_owls_week(seed))
+}
+
+test "with her own free time too, and then the treadmill on the nearest day that has room" (
+  seed: u32,
+) {
+  set_time_limit(120s)
+  compare_choices(working_week(seed))
+}
+
+fn compare_choices(take plan: Plan) {
   plan.sessions[0].cover = :unguided
   offered = offers_for(plan, plan.sessions[0], eve).map(offer => {
     if offer.partner is some(partner) { return Choice.swap(partner.id) }
     if offer.session.cover == :treadmill {
-      Choice.indoors
+      Choice.indoors(offer.session.day)
     } else {
       Choice.guided(offer.session.day)
     }
@@ -106,17 +152,30 @@ test "she's offered every move and swap that fits, the nearest day first" (seed:
 
 test "fitting a week makes no new problem, and covers another run if any can be" (seed: u32) {
   set_time_limit(120s)
-  plan = night_owls_week(seed)
+  check_fitting(night_owls_week(seed))
+}
+
+test "so it does with runs that are outside her free time" (seed: u32) {
+  set_time_limit(120s)
+  check_fitting(working_week(seed))
+}
+
+fn is_wanting(plan: Plan, session: Session) -> Bool {
+  session.cover != :treadmill
+    and not (is_covered(plan, session) and is_her_time(plan, session, session.day, session.start))
+}
+
+fn check_fitting(plan: Plan) {
   var fitted = copy plan
   _ = fit_week(edit fitted, week_of(monday), eve)
 
   known = concerns_of(plan)
   expect concerns_of(fitted).all(concern => known.any(it => it.is_same_matter(concern)))
 
-  wanting = plan.sessions.filter(it => not is_covered(plan, it))
+  wanting = plan.sessions.filter(it => is_wanting(plan, it))
   can_help = wanting.any(
     session => session.day < monday + 7
-      and expected_choices(plan, session).any(it => it != :indoors)
+      and expected_choices(plan, session).any(it => it is not :indoors(_))
   )
-  expect (fitted.sessions.count(it => not is_covered(fitted, it)) < wanting.size) == can_help
+  expect (fitted.sessions.count(it => is_wanting(fitted, it)) < wanting.size) == can_help
 }

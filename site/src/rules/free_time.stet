@@ -1,5 +1,5 @@
 // When the runner herself can run.
-import ./days { Day, weekday_of }
+import ./days { Day, Minute, weekday_of }
 import ./guide { Absence, Hours }
 import ./session { Session }
 
@@ -47,3 +47,10 @@ pub fn FreeTime.conflict(self, run: Session) -> Conflict? {
 }
 
 pub fn FreeTime.allows(self, run: Session) -> Bool { @conflict(run) is none }
+
+// Whether the run could start at any time of its day, if nothing else were in the way.
+pub fn FreeTime.has_room_for(self, run: Session) -> Bool {
+  claim result == any start: Minute { has_time_for(self, Session { ..run, start }) }
+
+  @allows(run) or @hours.any(it => @allows(Session { ..run, start: it.from }))
+}

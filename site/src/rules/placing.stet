@@ -112,6 +112,11 @@ pub fn open_times(plan: Plan, session: Session, day: Day, now: Slot) -> List<Ses
   open_times_among(starts.keys(), plan, session, day, now)
 }
 
+// The same at every whole minute, with the earlier of two that are as near first.
+pub fn open_minutes(plan: Plan, session: Session, day: Day, now: Slot) -> List<Session> {
+  open_times_among(List.filled_by(minutes_per_day, start => start), plan, session, day, now)
+}
+
 // Starts that are equally near stay in their order.
 fn open_times_among(
   starts: [Minute],

@@ -2,10 +2,10 @@
 // `Offer.is_safe` decides.
 import ./days { Day, Slot, Week, days_of }
 import ./fit { is_covered, is_within_limits, limits_survive_trimming, share_beside }
-import ./free_time { has_time_for }
+import ./free_time { FreeTime, has_time_for }
 import ./guide { Guide }
 import ./offer { Offer, respects_guides }
-import ./placing { is_guided, is_placement, may_start, open_times, placements }
+import ./placing { is_guided, is_placement, may_start, open_minutes, open_times, placements }
 import ./plan { Plan, has_sound_ids }
 import ./promises {
   keeps_her_free_time, keeps_her_training, keeps_races, keeps_recovery, keeps_runs_apart,
@@ -106,6 +106,9 @@ fn proposals(plan: Plan, session: Session, now: Slot) -> List<Offer> {
   that_day = around(plan, session.day, [session])
   if on_treadmill(that_day, session, session.day, now) is some(inside) {
     found.push(Offer { session: inside })
+  } else if is_crowded_out(that_day, session, now)
+      and indoors_on_rest_day(plan, session, now) is some(moved) {
+    found.push(moved)
   }
 
   found
@@ -121,8 +124,7 @@ fn moves_and_swaps(plan: Plan, session: Session, now: Slot) -> List<Offer> {
     }
   }
 
-  other_days = days_of(session.week()).filter(day => day != session.day)
-  nearest_first = other_days.sorted_by(day => (day - session.day).abs())
+  nearest_first = other_days(session)
 
   // No day that it may move to is left out.
   prove every day: Day {
@@ -130,6 +132,12 @@ fn moves_and_swaps(plan: Plan, session: Session, now: Slot) -> List<Offer> {
   }
 
   nearest_first.flat_map(day => moves_to(plan, session, day, now))
+}
+
+// The rest of its week, the nearest day first, and the earlier of two.
+fn other_days(session: Session) -> List<Day> {
+  days = days_of(session.week()).filter(day => day != session.day)
+  days.sorted_by(day => (day - session.day).abs())
 }
 
 // A session can move to a rest day, or swap with one that's there, so no day gets a second run.
@@ -201,8 +209,34 @@ fn make_way(plan: Plan, partner: Session, session: Session, now: Slot) -> Sessio
   on_treadmill(plan, partner, session.day, now)
 }
 
+// Her hours may have room for it only at an odd minute, such as when another run ends.
 fn on_treadmill(plan: Plan, session: Session, day: Day, now: Slot) -> Session? {
-  open_times(plan, Session { ..session, cover: :treadmill }, day, now).first()
+  inside = Session { ..session, cover: :treadmill }
+  if open_times(plan, inside, day, now).first() is some(usual) { return usual }
+  if plan.free_time.hours.is_empty() { none } else { open_minutes(plan, inside, day, now).first() }
+}
+
+// Her free time leaves it no room on its own day. It isn't enough that the day is over or full.
+fn is_crowded_out(plan: Plan, session: Session, now: Slot) -> Bool {
+  if not plan.free_time.has_room_for(session) { return true }
+
+  always_free = Plan { ..copy plan, free_time: FreeTime {} }
+  open_minutes(plan, session, session.day, now).is_empty()
+    and not open_minutes(always_free, session, session.day, now).is_empty()
+}
+
+// The treadmill on the nearest rest day that has room, and keeps her recovery gap.
+fn indoors_on_rest_day(plan: Plan, session: Session, now: Slot) -> Offer? {
+  claim if result is some(offer) { is_choice_for(offer, plan, session, now) }
+
+  for day in other_days(session) {
+    if not plan.sessions_on(day).is_empty() { continue }
+    inside = on_treadmill(around(plan, day, [session]), session, day, now) else continue
+    offer = Offer { session: inside }
+    if offer.is_safe(plan, now) { return offer }
+  }
+
+  none
 }
 
 // The plan with just the sessions that could get in the way on that day, which keeps a search

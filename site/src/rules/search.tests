@@ -1,7 +1,8 @@
 import ./concerns { concerns_of }
 import ./days { Weekday, week_of }
 import ./fixtures {
-  ana, ben, cat, free, friday, monday, run, saturday, sunday, thursday, tuesday, volunteer,
+  ana, away, ben, cat, free, friday, monday, office_hours, run, saturday, sunday, thursday, tuesday,
+  volunteer,
 }
 import ./guide { Guide, GuideId, Hours }
 import ./plan { Limits }
@@ -197,6 +198,34 @@ test "she isn't kept waiting when no two of forty guides can cover a marathon" {
   var plan = Plan { sessions: [marathon], guides }
   expect offers_for(plan, marathon, dawn).map(it => it.session.cover) == [:treadmill]
   expect fit_week(edit plan, week_of(monday), dawn).is_empty()
+}
+
+// The offers for the first of the sessions, when she has no guides.
+fn indoor_offers(sessions: [Session], free_time: FreeTime, now: Slot = dawn) -> List<Slot> {
+  plan = Plan { sessions: copy sessions, free_time }
+  offers_for(plan, sessions[0], now).map(it => it.session.slot())
+}
+
+test "a run stays on its day if her hours have room for it at an odd minute" {
+  // The warm-up ends at 6:18, and 16 km takes 96 minutes, so 6:30 is too late.
+  warm_up = run(2, :easy, tuesday, 30, cover: :treadmill, start: 360)
+  mornings = FreeTime { hours: [free(tuesday, 6, 8), free(thursday, 6, 8)] }
+  expect indoor_offers([run(1, :long, tuesday, 160), warm_up], mornings)
+    == [Slot { day: tuesday, start: 384 }]
+  expect indoor_offers([run(1, :long, tuesday, 171), warm_up], mornings)
+    == [Slot { day: thursday, start: 375 }]
+}
+
+test "the treadmill is offered on another day only if her free time is what leaves no room" {
+  easy = run(1, :easy, tuesday, 80, start: 18 * 60)
+  on_wednesday = [Slot { day: tuesday + 1, start: 18 * 60 }].list()
+  evening = Slot { day: tuesday, start: each(20 * 60 + 12, 23 * 60 + 50) }
+  expect indoor_offers([easy], office_hours, now: evening) == on_wednesday
+  expect indoor_offers([easy], FreeTime {}, now: evening).all(it => it.day == tuesday)
+
+  next_day = Slot { day: tuesday + 1, start: 0 }
+  expect indoor_offers([easy], each(FreeTime {}, office_hours), now: next_day).is_empty()
+  expect indoor_offers([easy], away(FreeTime {}, tuesday, tuesday), now: next_day) == on_wednesday
 }
 
 type Hour = Int where 7 <= it <= 10

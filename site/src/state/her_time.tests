@@ -1,17 +1,16 @@
 import test_tabs { BrowserTab, css, wait }
 import ../rules/fixtures {
-  ana, away, ben, friday, sunday, wednesday, away, free, friday, office_hours, run, saturday,
-  sunday, thursday, tuesday, volunteer, wednesday,
+  ana, away, ben, free, friday, office_hours, run, saturday, sunday, thursday, tuesday, volunteer,
+  wednesday,
 }
-import ../rules/free_time { FreeTime }
 import ../rules/free_time { FreeTime }
 import ../rules/guide { Hours }
 import ../rules/plan { Plan }
-import ../words/entry { free_hours }
 import ../views/helpers {
   enter_her_hours, focused, go_to, heard, march_1, mark_her_away, open_as_dated, open_plan, press,
   stored_plan, text_of,
 }
+import ../words/entry { free_hours }
 
 with test_tabs
 
@@ -190,4 +189,22 @@ test "both runs of a swap end up in her hours" {
   )
 
   expect choices(tab).filter(it => it.starts_with("Swap")).join("") == swap
+}
+
+test "with no room on its own day, the treadmill is offered on the earlier of two rest days" {
+  tab = open_tuesday(with_tuesday("6-6:30"), 380)
+  on_monday = easy_run("Monday at 6 pm", "on the treadmill")
+  expect choices(tab) == ["Move to Monday, on the treadmill. {on_monday}"]
+  press(tab, "a")
+  expect heard(tab) == "No guide was found for Tuesday's easy run."
+  press(tab, "g enter")
+  expect heard(tab)
+    == "{on_monday} Monday's easy run is covered now. Monday's easy run fits your free time now."
+}
+
+test "that's the last choice, and passes over a day that she's away or needs for recovery" {
+  expect choices(go_away([tuesday, wednesday, thursday, friday])) == [
+    "Move to Tuesday. Tuesday at 6 pm: tempo run, 6 km, with Ana.",
+    "Move to Tuesday, on the treadmill. Tuesday at 6 pm: tempo run, 6 km, on the treadmill.",
+  ]
 }

@@ -13,7 +13,10 @@ pub fn headline(plan: Plan, was: Session, suggestion: Offer) -> Text {
     return "Swap with {describe.mention(plan, other, was.week())}"
   }
 
-  if next.day != was.day { return "Move to {say.day_name(next.day)}" }
+  if next.day != was.day {
+    place = if next.cover == :treadmill { ", on the treadmill" } else { "" }
+    return "Move to {say.day_name(next.day)}{place}"
+  }
 
   when = if next.start == was.start { "" } else { " at {say.clock(next.start)}" }
   match next.cover {
