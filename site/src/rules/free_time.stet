@@ -1,5 +1,5 @@
 // When the runner herself can run.
-import ./days { Day, Minute, weekday_of }
+import ./days { Day, Minute, minutes_per_day, weekday_of }
 import ./guide { Absence, Hours }
 import ./session { Session }
 
@@ -30,6 +30,22 @@ pub fn FreeTime.is_away(self, day: Day) -> Bool { @absences.any(absence => absen
 
 pub fn FreeTime.hours_on(self, day: Day) -> List<Hours> {
   @hours.filter(it => it.weekday == weekday_of(day))
+}
+
+// The stretches of that day when she isn't free, in order.
+pub fn FreeTime.busy_on(self, day: Day) -> List<Hours> {
+  weekday = weekday_of(day)
+  if @is_away(day) { return [Hours { weekday, from: 0, to: minutes_per_day }] }
+  if @hours.is_empty() { return [] }
+
+  var busy = List<Hours>(), from = 0
+  for free in @hours_on(day).sorted_by(it => it.from) {
+    if from < free.from { busy.push(Hours { weekday, from, to: free.from }) }
+    from = max(from, free.to)
+  }
+
+  if from < minutes_per_day { busy.push(Hours { weekday, from, to: minutes_per_day }) }
+  busy
 }
 
 pub fn FreeTime.conflict(self, run: Session) -> Conflict? {

@@ -24,3 +24,18 @@ test "being away comes before her hours, and a race is exempt from both" {
   expect traveling.allows(Session { ..session, kind: :race })
   expect traveling.allows(ten_km(each(monday, wednesday + 1), 420))
 }
+
+test "she's busy in just the minutes when the shortest run wouldn't fit" (hours: List<Hours>) {
+  free_time = away(
+    FreeTime { hours: hours.map(it => Hours { ..it, weekday: it.weekday % 2 }) },
+    sunday,
+    sunday,
+  )
+  for day in [monday, wednesday, sunday] {
+    busy = free_time.busy_on(day)
+    for start in 0..minutes_per_day {
+      is_free = free_time.allows(run(1, :easy, day, 1, start: start))
+      expect busy.count(it => it.from <= start < it.to) == if is_free { 0 } else { 1 }
+    }
+  }
+}

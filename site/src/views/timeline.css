@@ -20,6 +20,8 @@
   background-image: linear-gradient(to right, var(--border) 1px, transparent 1px);
 }
 
+.busy { position: absolute; inset-block: 0; background: color-mix(in srgb, var(--foreground) 22%, transparent); }
+
 .lane {
   position: relative;
   z-index: 1;
@@ -57,4 +59,5 @@
 
 @media (forced-colors: active) {
   .free, .band { outline: 1px solid; }
+  .busy { forced-color-adjust: none; background: GrayText; opacity: 0.4; }
 }

@@ -1,5 +1,5 @@
-// A picture of one day: a lane for each guide who's free, and a band across them for the session.
-// It adds nothing to the row's text, so screen readers are spared it.
+// A picture of one day: a lane for each guide who's free, a band across them for the session, and
+// shading where she's busy. It adds nothing to the row's text, so screen readers are spared it.
 import ../rules/days { minutes_per_day }
 import ../rules/guide { Guide }
 import ../state/cursor { Row }
@@ -18,7 +18,8 @@ live tick_count = (@closing - @opening) / tick
 
 fn edges_of(row: Row) -> List<Int> {
   var found = List<Int>()
-  for hours in store.current.guides.flat_map(it => it.hours_on(row.day)) {
+  hers = store.current.free_time.hours_on(row.day)
+  for hours in hers + store.current.guides.flat_map(it => it.hours_on(row.day)) {
     found.extend([hours.from, hours.to])
   }
 
@@ -27,7 +28,7 @@ fn edges_of(row: Row) -> List<Int> {
 }
 
 fn percent_across(minutes: Int) -> F64 {
-  F64(min(minutes, @closing) - @opening) * 100.0 / F64(@closing - @opening)
+  F64(minutes.clamp(@opening, @closing) - @opening) * 100.0 / F64(@closing - @opening)
 }
 
 pub fn hue_of(person: Guide) -> Int {
@@ -46,6 +47,9 @@ pub view Timeline(row: Row) {
     aria-hidden="true"
     style.background-size="{percent_across(@opening + tick)}% 100%"
   >
+    for index, busy in store.current.free_time.busy_on(row.day) if busy.to > @opening and busy.from < @closing key index {
+      <Bar class="busy" from={busy.from} to={busy.to}>""</Bar>
+    }
     for person in store.current.guides {
       free = person.hours_on(row.day)
       if person.is_away(row.day) {

@@ -61,6 +61,9 @@ pub view WeekGrid() {
       "Up and Down choose a session, Shift with an arrow moves it, and question mark lists the keys. "
     </span>
     "The upright band is your run. Each named bar is a guide's free time, outlined if they're on that run."
+    if cursor.rows.any(row => not store.current.free_time.busy_on(row.day).is_empty()) {
+      " The gray shading is the time when you aren't free."
+    }
   </p>
 }
 

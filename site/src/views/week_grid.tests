@@ -1,7 +1,12 @@
 import random
 import test_tabs { css }
-import ../rules/fixtures { run, saturday, sunday }
-import ./helpers { focused, open_calendar, open_plan, press, text_of }
+import ../rules/fixtures {
+  ana, away, free, office_hours, run, saturday, sunday, thursday, tuesday, volunteer,
+}
+import ../rules/free_time { FreeTime }
+import ./helpers {
+  enter_her_hours, focused, go_to, mark_her_away, open_calendar, open_plan, press, text_of,
+}
 
 with test_tabs
 
@@ -78,4 +83,46 @@ test "the picture puts a run and the free hours at their times" {
   minute = whole.width / 900.0
   expect bars.map(it => ((it.x - whole.x) / minute).round()) == [60.0, 60.0, 150.0, 120.0]
   expect bars.map(it => (it.width / minute).round()) == [120.0, 300.0, 210.0, 89.0]
+}
+
+test "Right gives her own time before the guides', unless she's free at any time" {
+  tab = open_plan([run(1, :easy, tuesday, 50)], [volunteer(ana, [free(tuesday, 12, 14)])])
+  (for_ana, nobody) = ("Ana is free 12 pm to 2 pm.", "No guide is free.")
+  expect not text_of(tab, ".hint").contains("shading") and tab.count(css(".busy")) == 0
+
+  enter_her_hours(tab, ["", "6-8, 5-9pm", "", "", "", "7-12"])
+  mark_her_away(tab, "2027-03-11")
+  go_to(tab, "Calendar")
+  tab.press_in(css(".current .entry"), "right")
+  expect text_of(tab, ":focus .sr-only") == "You're free 6 am to 8 am and 5 pm to 9 pm. {for_ana}"
+  expect tab.texts(css(".guides .sr-only"))[2..4]
+    == ["You're not free. {nobody}", "You're away. {nobody}"]
+  expect text_of(tab, ".hint").ends_with("run. The gray shading is the time when you aren't free.")
+
+  enter_her_hours(tab, [])
+  go_to(tab, "Calendar")
+  expect tab.texts(css(".guides .sr-only"))[1..4] == [for_ana, nobody, "You're away. {nobody}"]
+  expect tab.count(css(".busy")) == 1
+}
+
+test "the picture shades the time when she isn't free, and has room for all of her hours" {
+  hours = office_hours.hours + [free(saturday, 21, 22)]
+  free_time = away(FreeTime { hours }, thursday + 8 * 7, thursday + 8 * 7)
+  tab = open_plan([run(1, :easy, tuesday, 50)], [], free_time: free_time)
+  (keys, stretches) = each(
+    ("left", "8-17 21-24"),
+    ("down down", "6-24"),
+    ("end up", "6-7 12-21 22-24"),
+    ("end", "6-24"),
+  )
+
+  press(tab, keys)
+  whole = tab.bounding_box(css(".current .timeline"))
+  shaded = tab.bounding_boxes(css(".current .busy")).map(bar => {
+    edges =
+      [bar.x, bar.x + bar.width].map(x => (6.0 + (x - whole.x) * 18.0 / whole.width).to_fixed(1))
+    edges.join("-").replace(".0", "")
+  })
+
+  expect shaded.join(" ") == stretches
 }

@@ -2,6 +2,7 @@
 import ../rules/concerns { Concern }
 import ../rules/days { Day, Week }
 import ../rules/fit { Misfit }
+import ../rules/free_time { FreeTime }
 import ../rules/guide { Guide, GuideId, Hours }
 import ../rules/load { Load, Volume, weekly_loads }
 import ../rules/plan { Plan }
@@ -56,7 +57,18 @@ pub fn who_is_free(plan: Plan, day: Day) -> Text {
     if not hours.is_empty() { sentences.push("{guide.name} is free {say.spans(hours)}.") }
   }
 
-  if sentences.is_empty() { "No guide is free." } else { sentences.join(" ") }
+  if sentences.is_empty() { sentences.push("No guide is free.") }
+  if her_day(plan.free_time, day) is some(hers) { sentences.insert(0, hers) }
+  sentences.join(" ")
+}
+
+// There's nothing to say if she's free at any time.
+fn her_day(free: FreeTime, day: Day) -> Text? {
+  if free.is_away(day) { return "You're away." }
+  if free.hours.is_empty() { return none }
+
+  hours = free.hours_on(day)
+  if hours.is_empty() { "You're not free." } else { "You're free {say.spans(hours)}." }
 }
 
 pub fn weekly_hours(guide: Guide) -> List<Text> {
