@@ -11,6 +11,9 @@ pub data Absence { first: Day, last: Day } where first <= last
 
 pub fn Absence.has(self, day: Day) -> Bool { @first <= day <= @last }
 
+// In hours, up to a week.
+pub type Notice = Int where 0 <= it <= 168
+
 // `longest` is the most that they'll run in one day. `contact` is a phone number, an email address
 // or empty.
 pub data Guide {
@@ -21,6 +24,7 @@ pub data Guide {
   longest: Distance,
   hours: List<Hours> = [],
   absences: List<Absence> = [],
+  notice: Notice = 0,
 }
 
 pub fn Guide.is_away(self, day: Day) -> Bool { @absences.any(absence => absence.has(day)) }

@@ -2,6 +2,7 @@ import random
 import ./days { Day, week_of }
 import ./example { example_plan }
 import ./fixtures { ana, ben, cat, dawn_of, monday, run, volunteer }
+import ./free_time { FreeTime }
 import ./outbox { briefing_for, updates }
 import ./session { Cover, SessionId }
 
@@ -22,6 +23,7 @@ const first_version = `{"plan":{"sessions":[],"guides":[],"limits":{"weekly_grow
 test "an old backup opens with its messages" {
   found = read_saved(first_version) else panic("it can't be read")
   expect updates(found.plan, found.told, dawn_of(monday)).map(it => it.dropped.size) == [1]
+  expect found.plan.free_time == FreeTime {} and found.told[0].guide.notice == 0
 }
 
 expect read_saved(each("", "\{}", "[1]", "not a plan")) is none

@@ -10,7 +10,7 @@ import ./today
 pub fn save(person: Guide) {
   var next = copy store.current
   next.put_guide(person)
-  store.commit(next, "Saved {person.name}. {describe.weekly_hours(person).join(" ")}")
+  store.commit(next, "Saved {person.name}. {describe.availability(person).join(" ")}")
 }
 
 pub fn remove(person: Guide) {

@@ -40,6 +40,13 @@ pub view GuideForm(id: GuideId) {
         text={edit @draft.longest}
         mistake={@mistake}
       />
+      <Field
+        name="notice"
+        label="Notice in hours"
+        hint="Optional. They aren't suggested for anything sooner."
+        text={edit @draft.notice}
+        mistake={@mistake}
+      />
     </div>
     <HoursFields hours={edit @draft.hours} mistake={@mistake}/>
   </FormDialog>

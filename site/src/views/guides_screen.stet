@@ -54,7 +54,7 @@ view GuideCard(person: Guide) {
       <dt>"Limits"</dt>
       <dd>"Up to {say.distance(person.longest)}, as fast as {say.pace(person.fastest)}."</dd>
       <dt>"Free"</dt>
-      for line in describe.weekly_hours(person) { <dd>{line}</dd> }
+      for line in describe.availability(person) { <dd>{line}</dd> }
       <dt>"Coming up"</dt>
       <dd>
         if @coming.is_empty() {

@@ -96,3 +96,28 @@ test "a form can't book a guide that another tab has removed" {
   other.click("Remove Priya")
   expect not editing.is_visible(role(:dialog))
 }
+
+test "a guide's notice is checked, kept, and read back unless it's 0" {
+  tab = open_guides()
+  tab.click("Edit Marcus")
+  for typed in ["169", "1.5", "-1"] {
+    tab.type("Notice in hours", typed)
+    tab.click("Save")
+    expect tab.is_focused("Notice in hours") and text_of(tab, "#note-notice").contains("0 to 168")
+  }
+
+  for (typed, ending) in [
+    ("24", "Needs 24 hours' notice."),
+    ("", "Sunday, 7 am to 12 pm."),
+    ("1", "Needs 1 hour's notice."),
+    ("0", "Sunday, 7 am to 12 pm."),
+    ("168", "Needs 168 hours' notice."),
+  ] {
+    tab.type("Notice in hours", typed)
+    tab.click("Save")
+    expect heard(tab).ends_with(ending)
+    expect tab.texts(css("article:nth-child(2) dd")).reversed()[1] == ending
+    tab.click("Edit Marcus")
+    expect tab.value("Notice in hours") == if typed == "0" { "" } else { typed }
+  }
+}

@@ -71,8 +71,11 @@ fn her_day(free: FreeTime, day: Day) -> Text? {
   if hours.is_empty() { "You're not free." } else { "You're free {say.spans(hours)}." }
 }
 
-pub fn weekly_hours(guide: Guide) -> List<Text> {
-  if guide.hours.is_empty() { ["No free hours yet."] } else { day_by_day(guide.hours) }
+pub fn availability(guide: Guide) -> List<Text> {
+  var sentences = day_by_day(guide.hours)
+  if sentences.is_empty() { sentences.push("No free hours yet.") }
+  if guide.notice > 0 { sentences.push("Needs {say.notice(guide.notice)}.") }
+  sentences
 }
 
 pub fn her_weekly_hours(hours: [Hours]) -> List<Text> {

@@ -1,7 +1,7 @@
 // Reads what she types. Plain text fields are quicker with a screen reader than pickers are, so
 // each reader takes the usual ways of writing its value.
 import ../rules/days { Minute, Weekday, minutes_per_day }
-import ../rules/guide { Hours }
+import ../rules/guide { Hours, Notice }
 import ../rules/measures { Distance, Pace, kilometer }
 
 const half_a_day = minutes_per_day / 2
@@ -30,6 +30,10 @@ pub fn tenths(text: Str) -> Int? {
 }
 
 pub fn distance(text: Str) -> Distance? { Distance.of(try tenths(text)) }
+
+pub fn notice(text: Str) -> Notice? {
+  if text.is_blank() { 0 } else { Notice.of(try whole_number(text)) }
+}
 
 // Reads "5", "5:30" or "5.30" as its two parts.
 fn sixtieths(text: Str) -> (Int, Int)? {

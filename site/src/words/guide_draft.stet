@@ -13,6 +13,7 @@ pub data GuideDraft {
   contact: Text = "",
   fastest: Text = "",
   longest: Text = "",
+  notice: Text = "",
   hours: List<Text> = List.filled(7, ""),
 }
 
@@ -25,6 +26,7 @@ pub fn GuideDraft.new(plan: Plan, id: GuideId) -> GuideDraft {
     contact: person.contact,
     fastest: say.minutes_and_seconds(person.fastest),
     longest: say.kilometers(person.longest),
+    notice: if person.notice == 0 { "" } else { "{person.notice}" },
     hours: typed_hours(person.hours),
   }
 }
@@ -44,6 +46,7 @@ pub fn GuideDraft.finish(self, plan: Plan) -> Guide {
     contact: @contact.trim(),
     fastest: entry.pace(@fastest) else fail Mistake("fastest", entry.pace_advice),
     longest: entry.distance(@longest) else fail Mistake("longest", entry.distance_advice),
+    notice: entry.notice(@notice) else fail Mistake("notice", "Give a whole number of hours from 0 to 168, or leave it empty."),
     hours: read_hours(@hours),
     absences: plan.guide(@id)?.absences else [],
   }

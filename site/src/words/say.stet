@@ -1,6 +1,6 @@
 // Amounts, times and dates, written so that they read well aloud.
 import ../rules/days { Day, Slot, Week, Weekday, date_of, minutes_per_day, monday_of, weekday_of }
-import ../rules/guide { Absence, Hours }
+import ../rules/guide { Absence, Hours, Notice }
 import ../rules/measures { Pace, kilometer }
 
 const weekdays = ["Monday", "Tuesday", "Wednesday", "Thursday", "Friday", "Saturday", "Sunday"]
@@ -56,6 +56,8 @@ pub fn absence(away: Absence) -> Text {
     "from {date(away.first)} to {date(away.last)}"
   }
 }
+
+pub fn notice(hours: Notice) -> Text { "{hours.with_noun("hour's", "hours'")} notice" }
 
 pub fn list(items: [Text]) -> Text {
   if items.size < 2 { return items.join("") }
