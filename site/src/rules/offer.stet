@@ -3,9 +3,10 @@ import ./concerns { are_too_close }
 import ./days { Slot }
 import ./fit { has_fitting_guides, is_covered, is_within_limits, share_beside }
 import ./guide { Guide }
+import ./notice { LastTold, can_ask_guides }
 import ./plan { Plan, has_sound_ids }
 import ./promises {
-  keeps_her_free_time, keeps_her_training, keeps_races, keeps_recovery, keeps_runs_apart,
+  keeps_her_free_time, keeps_her_training, keeps_notice, keeps_races, keeps_recovery, keeps_runs_apart,
   keeps_weekly_distance, overtaxes_no_guide, takes_no_shortcut,
 }
 import ./session { Leg, Session }
@@ -38,13 +39,14 @@ pub spec fn respects_guides(plan: Plan, offer: Offer) -> Bool {
   }
 }
 
-pub fn Offer.is_safe(self, plan: Plan, now: Slot) -> Bool {
+pub fn Offer.is_safe(self, plan: Plan, now: Slot, told: [LastTold] = []) -> Bool {
   claim if result { respects_guides(plan, self) }
   claim if result { keeps_recovery(plan, @applied_to(plan)) }
   claim if result { keeps_weekly_distance(plan, @applied_to(plan)) }
   claim if result { keeps_her_training(plan, @applied_to(plan), now) }
   claim if result { keeps_runs_apart(plan, @applied_to(plan)) }
   claim if result { keeps_her_free_time(plan, @applied_to(plan)) }
+  claim if result { keeps_notice(plan, @applied_to(plan), now, told) }
   claim if result { keeps_races(plan, @applied_to(plan)) }
   claim if result { takes_no_shortcut(plan, @applied_to(plan)) }
   claim if result and has_sound_ids(plan) { has_sound_ids(@applied_to(plan)) }
@@ -53,10 +55,10 @@ pub fn Offer.is_safe(self, plan: Plan, now: Slot) -> Bool {
   }
 
   after = @applied_to(plan)
-  plan.sessions.all(was => not @changes(was) or may_become(was, @version_of(was), after, now))
+  plan.sessions.all(was => not @changes(was) or may_become(was, @version_of(was), after, now, told))
 }
 
-fn may_become(was: Session, next: Session, after: Plan, now: Slot) -> Bool {
+fn may_become(was: Session, next: Session, after: Plan, now: Slot, told: [LastTold]) -> Bool {
   is_same_workout = next.kind == was.kind
     and next.distance == was.distance
     and next.pace == was.pace
@@ -67,6 +69,7 @@ fn may_become(was: Session, next: Session, after: Plan, now: Slot) -> Bool {
     and not next.has_begun(now)
     and after.free_time.allows(next)
     and is_covered(after, next)
+    and can_ask_guides(after, next, now, told)
     and (next.day == was.day or has_recovery(next, after))
     and after.sessions.all(it => it.id == next.id or not it.overlaps(next))
     and (was.kind != :race or (next.slot() == was.slot() and next.cover != :treadmill))

@@ -111,7 +111,7 @@ fn duty_in(plan: Plan, session: Session, id: GuideId) -> Duty? {
   }
 }
 
-fn known_to(guide: Guide, told: [Briefing]) -> Briefing {
+pub fn known_to(guide: Guide, told: [Briefing]) -> Briefing {
   claim result.guide == guide
   claim every duty: Duty {
     result.duties.has(duty) == has_heard(told, guide.id, duty)

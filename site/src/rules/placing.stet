@@ -1,13 +1,14 @@
 // Finds the times on one day at which a session could be guided, and by whom.
 import ./days { Day, Minute, Slot, minutes_per_day }
-import ./fit { is_within_limits, misfit, solo_misfit }
+import ./fit { misfit }
 import ./free_time { has_time_for }
 import ./guide { Guide, GuideId, Hours }
 import ./measures { Distance, kilometer }
+import ./notice { LastTold, can_ask }
 import ./plan { Plan }
 import ./session { Leg, Session, are_apart }
 import ./starts {
-  any_relay_fits, can_be_guided, guided_starts, relay_fits, shortest_leg, solo_fits,
+  any_relay_fits, can_be_guided, can_take, guided_starts, relay_fits, shortest_leg, solo_fits,
 }
 
 const start_step = 15
@@ -19,32 +20,53 @@ pub spec fn is_version_of(way: Session, session: Session) -> Bool {
     and way.meeting_place == session.meeting_place
 }
 
-// It has a guide or two, who are within their limits, and each leg of a relay is at least 1 km.
-pub spec fn is_guided(plan: Plan, way: Session) -> Bool {
+// It has a guide or two, who are within their limits and have their notice, and each leg of a relay
+// is at least 1 km.
+pub spec fn is_guided(plan: Plan, way: Session, now: Slot, told: [LastTold]) -> Bool {
   match way.cover {
-    :solo(only) => can_run(plan, only, way.leg_until(way.distance), way)
+    :solo(only) => can_run(plan, only, way.leg_until(way.distance), way, now, told)
     :relay(first, second, handover) => 10 <= handover <= way.distance - 10
-      and can_run(plan, first, way.leg_until(handover), way)
-      and can_run(plan, second, way.leg_after(handover), way)
+      and can_run(plan, first, way.leg_until(handover), way, now, told)
+      and can_run(plan, second, way.leg_after(handover), way, now, told)
     else => false
   }
 }
 
-spec fn can_run(plan: Plan, id: GuideId, leg: Leg, way: Session) -> Bool {
+spec fn can_run(
+  plan: Plan,
+  id: GuideId,
+  leg: Leg,
+  way: Session,
+  now: Slot,
+  told: [LastTold],
+) -> Bool {
   any guide in plan.guides {
-    guide.id == id and is_within_limits(guide, leg, way, plan.sessions)
+    guide.id == id and can_take(plan, guide, leg, way, now, told)
   }
 }
 
-spec fn is_guided_version(way: Session, plan: Plan, timed: Session) -> Bool {
-  is_version_of(way, timed) and way.slot() == timed.slot() and is_guided(plan, way)
+spec fn is_guided_version(
+  way: Session,
+  plan: Plan,
+  timed: Session,
+  now: Slot,
+  told: [LastTold],
+) -> Bool {
+  is_version_of(way, timed) and way.slot() == timed.slot() and is_guided(plan, way, now, told)
 }
 
-pub spec fn is_placement(way: Session, plan: Plan, session: Session, day: Day, now: Slot) -> Bool {
+pub spec fn is_placement(
+  way: Session,
+  plan: Plan,
+  session: Session,
+  day: Day,
+  now: Slot,
+  told: [LastTold],
+) -> Bool {
   is_version_of(way, session)
     and way.day == day
     and may_start(plan, way, now)
-    and is_guided(plan, way)
+    and is_guided(plan, way, now, told)
 }
 
 pub spec fn is_usual_start(start: Minute, plan: Plan, session: Session, day: Day) -> Bool {
@@ -160,11 +182,19 @@ pub spec fn may_start(plan: Plan, session: Session, now: Slot) -> Bool {
 // who can run it alone is there once. A relay asks more of everyone, so it's there only if it comes
 // nearer to the session's time than any of those. Other minutes than the usual starts are tried
 // only if those give nothing.
-pub fn placements(plan: Plan, session: Session, day: Day, now: Slot) -> List<Session> {
+pub fn placements(
+  plan: Plan,
+  session: Session,
+  day: Day,
+  now: Slot,
+  told: [LastTold],
+) -> List<Session> {
   // She isn't left without a guide on a day when one fits, or a relay does.
   claim every start: Minute {
     timed = Session { ..session, day, start }
-    if may_start(plan, timed, now) and can_be_guided(plan, timed) { not result.is_empty() }
+    if may_start(plan, timed, now) and can_be_guided(plan, timed, now, told) {
+      not result.is_empty()
+    }
   }
 
   // Each guide who could run it alone at a usual start is there.
@@ -173,7 +203,7 @@ pub fn placements(plan: Plan, session: Session, day: Day, now: Slot) -> List<Ses
     every guide in plan.guides {
       if is_usual_start(start, plan, session, day)
           and may_start(plan, timed, now)
-          and solo_fits(plan, guide, timed) {
+          and solo_fits(plan, guide, timed, now, told) {
         any way in result { way.cover == :solo(guide.id) }
       }
     }
@@ -181,70 +211,99 @@ pub fn placements(plan: Plan, session: Session, day: Day, now: Slot) -> List<Ses
 
   // A race can't move, so its own start mustn't be passed over.
   claim if may_start(plan, Session { ..session, day }, now)
-      and can_be_guided(plan, Session { ..session, day }) {
+      and can_be_guided(plan, Session { ..session, day }, now, told) {
     any way in result { way.start == session.start }
   }
 
-  claim every way in result { is_placement(way, plan, session, day, now) }
+  claim every way in result { is_placement(way, plan, session, day, now, told) }
 
   // Trying every pair of guides at every handover is slow, so it's done for one start at most.
   tested claim relays.calls.size <= 1
 
   guides = plan.guides.filter(guide => not guide.hours_on(day).is_empty())
   var found = List<Session>()
-  starts = guided_starts(plan, Session { ..session, day })
+  starts = guided_starts(plan, Session { ..session, day }, now, told)
   times = open_times(plan, session, day, now)
   for at, timed in times {
     invariant at > 0 or found.is_empty()
-    invariant if at > 0 and can_be_guided(plan, times[0]) {
+    invariant if at > 0 and can_be_guided(plan, times[0], now, told) {
       any way in found { way.start == times[0].start }
     }
 
     invariant every tried in times[..at] {
       every guide in plan.guides {
-        if solo_fits(plan, guide, tried) {
+        if solo_fits(plan, guide, tried, now, told) {
           any way in found { way.cover == :solo(guide.id) }
         }
       }
     }
 
-    if starts.has(timed.start) { add_ways(edit found, plan, guides, timed) }
-    prove if at == 0 and can_be_guided(plan, timed) {
+    if starts.has(timed.start) { add_ways(edit found, plan, guides, timed, now, told) }
+    prove if at == 0 and can_be_guided(plan, timed, now, told) {
       found.size > 0 and found[0].start == timed.start
     }
   }
 
-  if found.is_empty() { nearest_ways(starts, plan, guides, session, day, now) } else { found }
+  if found.is_empty() { nearest_ways(starts, plan, guides, session, day, now, told) } else { found }
+}
+
+fn can_suggest(
+  plan: Plan,
+  guide: Guide,
+  leg: Leg,
+  run: Session,
+  now: Slot,
+  told: [LastTold],
+) -> Bool {
+  claim result == can_take(plan, guide, leg, run, now, told)
+
+  can_ask(guide, leg, run, now, told) and misfit(guide, leg, run, plan.sessions) is none
 }
 
 // Adds the ways that are new at this start. `guides` are those who have any free hours that day.
-fn add_ways(edit found: List<Session>, plan: Plan, guides: [Guide], timed: Session) {
+fn add_ways(
+  edit found: List<Session>,
+  plan: Plan,
+  guides: [Guide],
+  timed: Session,
+  now: Slot,
+  told: [LastTold],
+) {
   proved require guides == plan.guides.filter(guide => not guide.hours_on(timed.day).is_empty())
   claim every way in old found { found.has(way) }
-  claim every way in found { (old found).has(way) or is_guided_version(way, plan, timed) }
-  claim if can_be_guided(plan, timed) { not found.is_empty() }
+  claim every way in found {
+    (old found).has(way) or is_guided_version(way, plan, timed, now, told)
+  }
+
+  claim if can_be_guided(plan, timed, now, told) { not found.is_empty() }
   claim every guide in plan.guides {
-    if solo_fits(plan, guide, timed) {
+    if solo_fits(plan, guide, timed, now, told) {
       any way in found { way.cover == :solo(guide.id) }
     }
   }
 
   for at, guide in guides {
-    invariant every way in found { (old found).has(way) or is_guided_version(way, plan, timed) }
+    invariant every way in found {
+      (old found).has(way) or is_guided_version(way, plan, timed, now, told)
+    }
+
     invariant every tried in guides[..at] {
-      if solo_fits(plan, tried, timed) {
+      if solo_fits(plan, tried, timed, now, told) {
         any way in found { way.cover == :solo(tried.id) }
       }
     }
 
     is_new = found.all(it => it.cover != :solo(guide.id))
-    if is_new and solo_misfit(plan, guide, timed) is none {
+    if is_new and can_suggest(plan, guide, timed.leg_until(timed.distance), timed, now, told) {
       found.push(Session { ..timed, cover: :solo(guide.id) })
     }
   }
 
-  prove if any_relay_fits(plan, plan.guides, timed) { any_relay_fits(plan, guides, timed) }
-  if found.is_empty() { found = relays(plan, guides, timed) }
+  prove if any_relay_fits(plan, plan.guides, timed, now, told) {
+    any_relay_fits(plan, guides, timed, now, told)
+  }
+
+  if found.is_empty() { found = relays(plan, guides, timed, now, told) }
 }
 
 // The ways at the start nearest to the session's own time that has any, or the earlier of two.
@@ -255,51 +314,69 @@ fn nearest_ways(
   session: Session,
   day: Day,
   now: Slot,
+  told: [LastTold],
 ) -> List<Session> {
   proved require guides == plan.guides.filter(guide => not guide.hours_on(day).is_empty())
   claim every start in starts {
     timed = Session { ..session, day, start }
-    if may_start(plan, timed, now) and can_be_guided(plan, timed) { not result.is_empty() }
+    if may_start(plan, timed, now) and can_be_guided(plan, timed, now, told) {
+      not result.is_empty()
+    }
   }
 
-  claim every way in result { is_placement(way, plan, session, day, now) }
+  claim every way in result { is_placement(way, plan, session, day, now, told) }
 
   times = open_times_among(starts, plan, session, day, now)
   for at, timed in times {
-    invariant every tried in times[..at] { not can_be_guided(plan, tried) }
+    invariant every tried in times[..at] { not can_be_guided(plan, tried, now, told) }
 
     var found = List<Session>()
-    add_ways(edit found, plan, guides, timed)
+    add_ways(edit found, plan, guides, timed, now, told)
     if not found.is_empty() { return found }
   }
 
   []
 }
 
-spec fn has_no_partner(plan: Plan, guide: Guide, others: [Guide], session: Session) -> Bool {
+spec fn has_no_partner(
+  plan: Plan,
+  guide: Guide,
+  others: [Guide],
+  session: Session,
+  now: Slot,
+  told: [LastTold],
+) -> Bool {
   every other in others {
-    not relay_fits(plan, guide, other, session) and not relay_fits(plan, other, guide, session)
+    not relay_fits(plan, guide, other, session, now, told)
+      and not relay_fits(plan, other, guide, session, now, told)
   }
 }
 
 // One relay for each pair of guides who can share the session at its present time.
-fn relays(plan: Plan, guides: [Guide], session: Session) -> List<Session> {
+fn relays(
+  plan: Plan,
+  guides: [Guide],
+  session: Session,
+  now: Slot,
+  told: [LastTold],
+) -> List<Session> {
   proved require every guide in guides { plan.guides.has(guide) }
-  claim if any_relay_fits(plan, guides, session) { not result.is_empty() }
-  claim every way in result { is_guided_version(way, plan, session) }
+  claim if any_relay_fits(plan, guides, session, now, told) { not result.is_empty() }
+  claim every way in result { is_guided_version(way, plan, session, now, told) }
 
   var found = List<Session>()
   for at, one in guides {
     invariant not found.is_empty()
-      or every tried in guides[..at] { has_no_partner(plan, tried, guides, session) }
+      or every tried in guides[..at] { has_no_partner(plan, tried, guides, session, now, told) }
 
     for next in at + 1..guides.size {
-      invariant not found.is_empty() or has_no_partner(plan, one, guides[..next], session)
+      invariant not found.is_empty()
+        or has_no_partner(plan, one, guides[..next], session, now, told)
 
       other = guides[next]
-      if relay(plan, one, other, session) is some(shared) {
+      if relay(plan, one, other, session, now, told) is some(shared) {
         found.push(shared)
-      } else if relay(plan, other, one, session) is some(shared) {
+      } else if relay(plan, other, one, session, now, told) is some(shared) {
         found.push(shared)
       }
     }
@@ -309,23 +386,30 @@ fn relays(plan: Plan, guides: [Guide], session: Session) -> List<Session> {
 }
 
 // The handover is as near halfway as both guides allow, and at a whole kilometer if it can be.
-fn relay(plan: Plan, first: Guide, second: Guide, session: Session) -> Session? {
+fn relay(
+  plan: Plan,
+  first: Guide,
+  second: Guide,
+  session: Session,
+  now: Slot,
+  told: [LastTold],
+) -> Session? {
   proved require plan.guides.has(first) and plan.guides.has(second)
-  claim if relay_fits(plan, first, second, session) { result is not none }
-  claim if result is some(way) { is_guided_version(way, plan, session) }
+  claim if relay_fits(plan, first, second, session, now, told) { result is not none }
+  claim if result is some(way) { is_guided_version(way, plan, session, now, told) }
 
   var handovers = List<Distance>()
   for handover in shortest_leg..=session.distance - shortest_leg {
     invariant every tried in 10..handover {
-      if is_within_limits(second, session.leg_after(tried), session, plan.sessions) {
+      if can_take(plan, second, session.leg_after(tried), session, now, told) {
         not handovers.is_empty()
       }
     }
 
     // A guide who can't get this far can't get any further.
-    if misfit(first, session.leg_until(handover), session, plan.sessions) is not none { break }
+    if not can_suggest(plan, first, session.leg_until(handover), session, now, told) { break }
 
-    if misfit(second, session.leg_after(handover), session, plan.sessions) is none {
+    if can_suggest(plan, second, session.leg_after(handover), session, now, told) {
       handovers.push(handover)
     }
   }

@@ -10,7 +10,7 @@ const long = run(1, :long, saturday, 150)
 
 fn ways(guides: [Guide], others: [Session] = [], now: Slot = dawn) -> List<(Int, Cover)> {
   plan = Plan { sessions: [long] + others, guides: copy guides }
-  placements(plan, long, saturday, now).map(it => (Int(it.start), it.cover))
+  placements(plan, long, saturday, now, []).map(it => (Int(it.start), it.cover))
 }
 
 test "each guide is offered once, at their nearest time" {

@@ -4,6 +4,7 @@
 import ./days { Slot, Week }
 import ./fit { is_within_limits }
 import ./free_time { has_time_for }
+import ./notice { LastTold, gives_notice }
 import ./plan { Plan, week_distance }
 import ./session { are_apart }
 
@@ -72,6 +73,14 @@ pub spec fn keeps_her_free_time(plan: Plan, changed: Plan) -> Bool {
   after = changed.sessions
   after.size == plan.sessions.size and every i, was in plan.sessions {
     after[i] == was or has_time_for(plan.free_time, after[i])
+  }
+}
+
+// No guide is asked for a part of a changed run at less than their notice.
+pub spec fn keeps_notice(plan: Plan, changed: Plan, now: Slot, told: [LastTold]) -> Bool {
+  after = changed.sessions
+  after.size == plan.sessions.size and every i, was in plan.sessions {
+    after[i] == was or gives_notice(plan, after[i], now, told)
   }
 }
 

@@ -1,10 +1,11 @@
 // What's kept in the browser, and in a backup file.
 import json { Json }
-import ./days { Slot }
+import ./days { Slot, Week, week_of }
 import ./guide { GuideId }
+import ./notice { LastTold }
 import ./outbox {
   Briefing, CallOff, Duty, after_call_offs, has_heard, is_planned, is_safe_to_assume, joined,
-  may_expect, reconciled, still_matters,
+  known_to, may_expect, reconciled, still_matters,
 }
 import ./plan { Plan, has_sound_ids }
 
@@ -61,6 +62,36 @@ pub fn Saved.record_told(edit self, briefing: Briefing) -> Briefing {
   @called_off = joined(@called_off, earlier.expected().map(duty => CallOff { guide: id, duty }))
   @called_off.retain(it => it.guide != id or not briefing.expects(it.duty))
   earlier
+}
+
+// What each guide was last told of that week's runs. A restore can leave two accounts of one run,
+// or one that the other record has called off, and then there's no knowing.
+pub fn Saved.last_told(self, week: Week) -> List<LastTold> {
+  claim every last: LastTold {
+    (id, duty) = (last.guide, last.duty)
+    has_no_rival = every other: Duty {
+      if other.session == duty.session and may_expect(@told, id, other) {
+        @called_off.has(CallOff { guide: id, duty: other }) == (other != duty)
+      }
+    }
+
+    result.has(last) == (duty.day / 7 == week and has_heard(@told, id, duty) and has_no_rival)
+  }
+
+  @told.flat_map(briefing => {
+    known = known_to(briefing.guide, @told)
+    known.duties
+      .filter(duty => week_of(duty.day) == week and is_only_account(duty, known, @called_off))
+      .map(duty => LastTold { guide: known.guide.id, duty })
+  })
+}
+
+// Every other account that the guide may have of that run has been called off, and this one hasn't.
+fn is_only_account(duty: Duty, known: Briefing, called_off: [CallOff]) -> Bool {
+  known.expected().all(it => {
+    it.session != duty.session
+      or called_off.has(CallOff { guide: known.guide.id, duty: it }) == (it != duty)
+  })
 }
 
 // Empties the plan, and keeps just what real guides have been told.

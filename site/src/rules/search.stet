@@ -4,12 +4,13 @@ import ./days { Day, Slot, Week, days_of }
 import ./fit { is_covered, is_within_limits, limits_survive_trimming, share_beside }
 import ./free_time { FreeTime, has_time_for }
 import ./guide { Guide }
+import ./notice { LastTold }
 import ./offer { Offer, respects_guides }
 import ./placing { is_guided, is_placement, may_start, open_minutes, open_times, placements }
 import ./plan { Plan, has_sound_ids }
 import ./promises {
-  keeps_her_free_time, keeps_her_training, keeps_races, keeps_recovery, keeps_runs_apart,
-  keeps_weekly_distance, overtaxes_no_guide, takes_no_shortcut,
+  keeps_her_free_time, keeps_her_training, keeps_notice, keeps_races, keeps_recovery,
+  keeps_runs_apart, keeps_weekly_distance, overtaxes_no_guide, takes_no_shortcut,
 }
 import ./search_specs {
   does_what_it_shows, fits_on_time, guides_on, has_a_way, is_choice_for, is_settled, makes_way,
@@ -21,13 +22,14 @@ import ./starts { any_relay_fits, can_be_guided, solo_fits }
 part proofs/search
 
 // Every suggestion on the page comes from here. Those that disturb her week least come first.
-pub fn offers_for(plan: Plan, session: Session, now: Slot) -> List<Offer> {
+pub fn offers_for(plan: Plan, session: Session, now: Slot, told: [LastTold] = []) -> List<Offer> {
   claim every offer in result { respects_guides(plan, offer) }
   claim every offer in result { keeps_recovery(plan, offer.applied_to(plan)) }
   claim every offer in result { keeps_weekly_distance(plan, offer.applied_to(plan)) }
   claim every offer in result { keeps_her_training(plan, offer.applied_to(plan), now) }
   claim every offer in result { keeps_runs_apart(plan, offer.applied_to(plan)) }
   claim every offer in result { keeps_her_free_time(plan, offer.applied_to(plan)) }
+  claim every offer in result { keeps_notice(plan, offer.applied_to(plan), now, told) }
   claim every offer in result { keeps_races(plan, offer.applied_to(plan)) }
   claim every offer in result { takes_no_shortcut(plan, offer.applied_to(plan)) }
   claim if has_sound_ids(plan) {
@@ -39,18 +41,18 @@ pub fn offers_for(plan: Plan, session: Session, now: Slot) -> List<Offer> {
   // If the run can be guided on its own day, or on a rest day that it may move to, she's offered
   // that. A race has to fit at its own start.
   spec is_hers = has_sound_ids(plan) and plan.sessions.has(session)
-  claim if is_hers and session.kind != :race and has_a_way(plan, session, session.day, now) {
-    is_settled(plan, session, now) or any offer in result { guides_on(offer, session.day) }
+  claim if is_hers and session.kind != :race and has_a_way(plan, session, session.day, now, told) {
+    is_settled(plan, session, now, told) or any offer in result { guides_on(offer, session.day) }
   }
 
-  claim if is_hers and fits_on_time(plan, session, now) {
-    is_settled(plan, session, now) or any offer in result {
+  claim if is_hers and fits_on_time(plan, session, now, told) {
+    is_settled(plan, session, now, told) or any offer in result {
       guides_on(offer, session.day) and offer.session.start == session.start
     }
   }
 
   claim every day: Day {
-    if is_hers and may_move_to(plan, session, day) and has_a_way(plan, session, day, now) {
+    if is_hers and may_move_to(plan, session, day) and has_a_way(plan, session, day, now, told) {
       any offer in result { guides_on(offer, day) }
     }
   }
@@ -60,48 +62,50 @@ pub fn offers_for(plan: Plan, session: Session, now: Slot) -> List<Offer> {
     every offer in result { does_what_it_shows(offer, plan, offer.applied_to(plan)) }
   }
 
-  proposed = proposals(plan, session, now)
+  proposed = proposals(plan, session, now, told)
   prove every offer in proposed {
-    if is_hers and is_good(offer, plan, session, now) { offer.is_safe(plan, now) }
+    if is_hers and is_good(offer, plan, session, now, told) { offer.is_safe(plan, now, told: told) }
   } by {
-    good_offers_pass(offer, plan, session, now)
+    good_offers_pass(offer, plan, session, now, told)
   }
 
-  proposed.filter(it => it.session != session and it.is_safe(plan, now))
+  proposed.filter(it => it.session != session and it.is_safe(plan, now, told: told))
 }
 
-fn proposals(plan: Plan, session: Session, now: Slot) -> List<Offer> {
+fn proposals(plan: Plan, session: Session, now: Slot, told: [LastTold]) -> List<Offer> {
   claim every offer in result { is_choice_for(offer, plan, session, now) }
-  claim if session.kind != :race and has_a_way(plan, session, session.day, now) {
+  claim if session.kind != :race and has_a_way(plan, session, session.day, now, told) {
     any offer in result {
-      is_good(offer, plan, session, now) and offer.session.day == session.day
+      is_good(offer, plan, session, now, told) and offer.session.day == session.day
     }
   }
 
-  claim if fits_on_time(plan, session, now) {
+  claim if fits_on_time(plan, session, now, told) {
     any offer in result {
-      is_good(offer, plan, session, now) and offer.session.slot() == session.slot()
+      is_good(offer, plan, session, now, told) and offer.session.slot() == session.slot()
     }
   }
 
   claim every day: Day {
-    if may_move_to(plan, session, day) and has_a_way(plan, session, day, now) {
+    if may_move_to(plan, session, day) and has_a_way(plan, session, day, now, told) {
       any offer in result {
-        is_good(offer, plan, session, now) and offer.session.day == day
+        is_good(offer, plan, session, now, told) and offer.session.day == day
       }
     }
   }
 
-  var found = ways_on(plan, session, session.day, now).map(it => Offer { session: it })
+  var found = ways_on(plan, session, session.day, now, told).map(it => Offer { session: it })
 
-  prove if session.kind != :race and has_a_way(plan, session, session.day, now) {
-    found.size > 0 and is_good(found[0], plan, session, now) and found[0].session.day == session.day
+  prove if session.kind != :race and has_a_way(plan, session, session.day, now, told) {
+    found.size > 0
+      and is_good(found[0], plan, session, now, told)
+      and found[0].session.day == session.day
   }
 
   // A race starts when its organizers say, and can't be run indoors.
   if session.kind == :race { return found.filter(it => it.session.start == session.start) }
 
-  found.append(moves_and_swaps(plan, session, now))
+  found.append(moves_and_swaps(plan, session, now, told))
 
   that_day = around(plan, session.day, [session])
   if on_treadmill(that_day, session, session.day, now) is some(inside) {
@@ -114,12 +118,12 @@ fn proposals(plan: Plan, session: Session, now: Slot) -> List<Offer> {
   found
 }
 
-fn moves_and_swaps(plan: Plan, session: Session, now: Slot) -> List<Offer> {
+fn moves_and_swaps(plan: Plan, session: Session, now: Slot, told: [LastTold]) -> List<Offer> {
   claim every offer in result { is_choice_for(offer, plan, session, now) }
   claim every day: Day {
-    if may_move_to(plan, session, day) and has_a_way(plan, session, day, now) {
+    if may_move_to(plan, session, day) and has_a_way(plan, session, day, now, told) {
       any offer in result {
-        is_good(offer, plan, session, now) and offer.session.day == day
+        is_good(offer, plan, session, now, told) and offer.session.day == day
       }
     }
   }
@@ -131,7 +135,7 @@ fn moves_and_swaps(plan: Plan, session: Session, now: Slot) -> List<Offer> {
     if may_move_to(plan, session, day) { nearest_first.has(day) }
   }
 
-  nearest_first.flat_map(day => moves_to(plan, session, day, now))
+  nearest_first.flat_map(day => moves_to(plan, session, day, now, told))
 }
 
 // The rest of its week, the nearest day first, and the earlier of two.
@@ -141,44 +145,46 @@ fn other_days(session: Session) -> List<Day> {
 }
 
 // A session can move to a rest day, or swap with one that's there, so no day gets a second run.
-fn moves_to(plan: Plan, session: Session, day: Day, now: Slot) -> List<Offer> {
+fn moves_to(plan: Plan, session: Session, day: Day, now: Slot, told: [LastTold]) -> List<Offer> {
   proved require day != session.day and day / 7 == session.day / 7
   claim every offer in result { is_choice_for(offer, plan, session, now) }
-  claim if may_move_to(plan, session, day) and has_a_way(plan, session, day, now) {
+  claim if may_move_to(plan, session, day) and has_a_way(plan, session, day, now, told) {
     any offer in result {
-      is_good(offer, plan, session, now) and offer.session.day == day
+      is_good(offer, plan, session, now, told) and offer.session.day == day
     }
   }
 
   partners = plan.sessions_on(day)
   if not partners.is_empty() {
-    return partners.filter_map(it => swap(plan, session, it, now))
+    return partners.filter_map(it => swap(plan, session, it, now, told))
   }
 
-  ways = ways_on(plan, session, day, now)
+  ways = ways_on(plan, session, day, now, told)
   moved = ways.first() else return []
   [Offer { session: moved }]
 }
 
 // This searches a trimmed plan, but its claims are about the whole one.
-fn ways_on(plan: Plan, session: Session, day: Day, now: Slot) -> List<Session> {
-  claim every way in result { is_placement(way, plan, session, day, now) }
-  claim if has_a_way(plan, session, day, now) { not result.is_empty() }
-  claim if day == session.day and fits_on_time(plan, session, now) {
+fn ways_on(plan: Plan, session: Session, day: Day, now: Slot, told: [LastTold]) -> List<Session> {
+  claim every way in result { is_placement(way, plan, session, day, now, told) }
+  claim if has_a_way(plan, session, day, now, told) { not result.is_empty() }
+  claim if day == session.day and fits_on_time(plan, session, now, told) {
     any way in result { way.start == session.start }
   }
 
   trimmed = around(plan, day, [session])
   prove every timed: Session {
-    if timed.id == session.id and timed.day == day { are_alike_for(timed, trimmed, plan, now) }
+    if timed.id == session.id and timed.day == day {
+      are_alike_for(timed, trimmed, plan, now, told)
+    }
   } by {
-    trimming_changes_nothing(timed, trimmed, plan, session, now)
+    trimming_changes_nothing(timed, trimmed, plan, session, now, told)
   }
 
-  placements(trimmed, session, day, now)
+  placements(trimmed, session, day, now, told)
 }
 
-fn swap(plan: Plan, session: Session, partner: Session, now: Slot) -> Offer? {
+fn swap(plan: Plan, session: Session, partner: Session, now: Slot, told: [LastTold]) -> Offer? {
   proved require plan.sessions.has(partner)
     and partner.day != session.day
     and partner.week() == session.week()
@@ -186,22 +192,28 @@ fn swap(plan: Plan, session: Session, partner: Session, now: Slot) -> Offer? {
 
   if partner.kind == :race or partner.has_begun(now) { return none }
 
-  ways = placements(around(plan, partner.day, [session, partner]), session, partner.day, now)
+  ways = placements(around(plan, partner.day, [session, partner]), session, partner.day, now, told)
   moved = try ways.first()
 
   // On the treadmill the partner can go on past midnight, and so into the run that it swaps with.
   var vacated = around(plan, session.day, [session, partner])
   vacated.put_session(moved)
-  Offer { session: moved, partner: try make_way(vacated, partner, session, now) }
+  Offer { session: moved, partner: try make_way(vacated, partner, session, now, told) }
 }
 
 // Moves `partner` to the day of `session`, with the guide that it has if they can come. An outdoor
 // run is sent to the treadmill only if it's an easy one that makes way for a key one.
-fn make_way(plan: Plan, partner: Session, session: Session, now: Slot) -> Session? {
+fn make_way(
+  plan: Plan,
+  partner: Session,
+  session: Session,
+  now: Slot,
+  told: [LastTold],
+) -> Session? {
   claim if result is some(next) { makes_way(partner, next, session) }
 
   if partner.cover != :treadmill {
-    ways = placements(plan, partner, session.day, now)
+    ways = placements(plan, partner, session.day, now, told)
     if ways.min_by(it => it.cover != partner.cover) is some(guided) { return guided }
     if partner.kind.is_hard or not session.kind.is_hard { return none }
   }
@@ -266,7 +278,7 @@ pub fn wanting_guides(plan: Plan, week: Week, now: Slot) -> List<Session> {
 
 // Takes the best guided offer for each run that needs one, and returns the runs that changed, in
 // the order that the offers first named them. A later swap may move a run again, or put it back.
-pub fn fit_week(edit plan: Plan, week: Week, now: Slot) -> List<Session> {
+pub fn fit_week(edit plan: Plan, week: Week, now: Slot, told: [LastTold] = []) -> List<Session> {
   // The plan that's left keeps each rule that a single offer does.
   claim if has_sound_ids(old plan) { overtaxes_no_guide(old plan, plan) and has_sound_ids(plan) }
   claim keeps_recovery(old plan, plan)
@@ -274,6 +286,7 @@ pub fn fit_week(edit plan: Plan, week: Week, now: Slot) -> List<Session> {
   claim keeps_her_training(old plan, plan, now)
   claim keeps_runs_apart(old plan, plan)
   claim keeps_her_free_time(old plan, plan)
+  claim keeps_notice(old plan, plan, now, told)
   claim keeps_races(old plan, plan)
   claim takes_no_shortcut(old plan, plan)
   claim if has_sound_ids(old plan) { stays_in_bounds(old plan, plan, week, now) }
@@ -299,6 +312,7 @@ pub fn fit_week(edit plan: Plan, week: Week, now: Slot) -> List<Session> {
     invariant keeps_her_training(old plan, plan, now)
     invariant keeps_runs_apart(old plan, plan)
     invariant keeps_her_free_time(old plan, plan)
+    invariant keeps_notice(old plan, plan, now, told)
     invariant keeps_races(old plan, plan)
     invariant takes_no_shortcut(old plan, plan)
     invariant if has_sound_ids(old plan) { stays_in_bounds(old plan, plan, week, now) }
@@ -307,7 +321,7 @@ pub fn fit_week(edit plan: Plan, week: Week, now: Slot) -> List<Session> {
 
     // An earlier swap may have fitted it already.
     if not needs_fitting(plan, session) { continue }
-    offers = offers_for(plan, session, now)
+    offers = offers_for(plan, session, now, told: told)
     offer = offers.first_where(it => it.session.cover != :treadmill) else continue
     prove if has_sound_ids(old plan) { session.week() == week and not session.has_begun(now) }
     prove if has_sound_ids(old plan) { stays_in_bounds(plan, offer.applied_to(plan), week, now) }

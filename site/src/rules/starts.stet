@@ -1,41 +1,48 @@
-// Works out when a guided run could start, from the guides' hours and distances. Trying every
-// handover at every minute of the day would keep her waiting.
-import ./days { Minute, minutes_per_day }
+// Works out when a guided run could start, from the guides' hours, notice and distances. Trying
+// every handover at every minute of the day would keep her waiting.
+import ./days { Minute, Slot, minutes_per_day }
 import ./fit { distance_beside, is_within_limits }
-import ./guide { Guide, GuideId, Hours }
+import ./guide { Guide, GuideId }
 import ./measures { distance_at_least, distance_at_most, kilometer }
+import ./notice { LastTold, Span, has_notice, spans_to_ask }
 import ./plan { Plan }
 import ./session { Leg, Session }
 
 // Nobody is asked to come out for less.
 pub const shortest_leg = kilometer
 
+// The guide could be suggested for this part of the run.
+pub spec fn can_take(plan: Plan, guide: Guide, leg: Leg, run: Session, now: Slot, told: [LastTold]) -> Bool {
+  is_within_limits(guide, leg, run, plan.sessions) and has_notice(guide, leg, run, now, told)
+}
+
 // Two guides can each run at least a kilometer of the session, at its present time.
-pub spec fn relay_fits(plan: Plan, first: Guide, second: Guide, session: Session) -> Bool {
+pub spec fn relay_fits(plan: Plan, first: Guide, second: Guide, session: Session, now: Slot, told: [LastTold]) -> Bool {
   first.id != second.id and any handover in 10..=session.distance - 10 {
-    is_within_limits(first, session.leg_until(handover), session, plan.sessions)
-      and is_within_limits(second, session.leg_after(handover), session, plan.sessions)
+    can_take(plan, first, session.leg_until(handover), session, now, told)
+      and can_take(plan, second, session.leg_after(handover), session, now, told)
   }
 }
 
-pub spec fn any_relay_fits(plan: Plan, guides: [Guide], session: Session) -> Bool {
+pub spec fn any_relay_fits(plan: Plan, guides: [Guide], session: Session, now: Slot, told: [LastTold]) -> Bool {
   any first in guides {
-    any second in guides { relay_fits(plan, first, second, session) }
+    any second in guides { relay_fits(plan, first, second, session, now, told) }
   }
 }
 
-pub spec fn solo_fits(plan: Plan, guide: Guide, timed: Session) -> Bool {
-  is_within_limits(guide, timed.leg_until(timed.distance), timed, plan.sessions)
+pub spec fn solo_fits(plan: Plan, guide: Guide, timed: Session, now: Slot, told: [LastTold]) -> Bool {
+  can_take(plan, guide, timed.leg_until(timed.distance), timed, now, told)
 }
 
-pub spec fn can_be_guided(plan: Plan, timed: Session) -> Bool {
+pub spec fn can_be_guided(plan: Plan, timed: Session, now: Slot, told: [LastTold]) -> Bool {
   opaque
-  any_relay_fits(plan, plan.guides, timed)
-    or any guide in plan.guides { solo_fits(plan, guide, timed) }
+  any_relay_fits(plan, plan.guides, timed, now, told)
+    or any guide in plan.guides { solo_fits(plan, guide, timed, now, told) }
 }
 
-// Some free hours of a guide who's fast enough, and how far they can still run that day.
-data Opening { guide: GuideId, hours: Hours, spare: Int }
+// Some free hours that a guide who's fast enough can be asked for, and how far they can still run
+// that day.
+data Opening { guide: GuideId, hours: Span, spare: Int }
 
 spec fn Opening.holds(self, leg: Leg) -> Bool {
   @hours.from <= leg.from and leg.to <= @hours.to and leg.distance <= @spare
@@ -54,19 +61,19 @@ spec fn can_share(first: Opening, second: Opening, session: Session) -> Bool {
 
 // The hours of a first and a second guide, whose distances allow a handover anywhere from `nearest`
 // to `furthest`.
-data Pairing { first: Hours, second: Hours, nearest: Int, furthest: Int }
+data Pairing { first: Span, second: Span, nearest: Int, furthest: Int }
 
 // The minutes of the session's day at which one guide or two could run it, the earliest first.
-pub fn guided_starts(plan: Plan, session: Session) -> List<Minute> {
+pub fn guided_starts(plan: Plan, session: Session, now: Slot, told: [LastTold]) -> List<Minute> {
   claim every start: Minute {
-    if can_be_guided(plan, Session { ..session, start }) { result.has(start) }
+    if can_be_guided(plan, Session { ..session, start }, now, told) { result.has(start) }
   }
 
-  openings = plan.guides.flat_map(guide => openings_of(plan, guide, session))
+  openings = plan.guides.flat_map(guide => openings_of(plan, guide, session, now, told))
   pairings = pairings_of(openings, session)
 
   prove every start: Minute {
-    if any_relay_fits(plan, plan.guides, Session { ..session, start }) {
+    if any_relay_fits(plan, plan.guides, Session { ..session, start }, now, told) {
       any first in openings {
         any second in openings { can_share(first, second, Session { ..session, start }) }
       }
@@ -75,14 +82,14 @@ pub fn guided_starts(plan: Plan, session: Session) -> List<Minute> {
 
   // A relay that fits is allowed by some pairing, and one guide who fits by some opening.
   prove every start: Minute {
-    if any_relay_fits(plan, plan.guides, Session { ..session, start }) {
+    if any_relay_fits(plan, plan.guides, Session { ..session, start }, now, told) {
       any pair in pairings { pair.can_start(session, start) }
     }
   }
 
   prove every start: Minute {
     every guide in plan.guides {
-      if solo_fits(plan, guide, Session { ..session, start }) {
+      if solo_fits(plan, guide, Session { ..session, start }, now, told) {
         any opening in openings { opening.can_start(session, start) }
       }
     }
@@ -91,7 +98,7 @@ pub fn guided_starts(plan: Plan, session: Session) -> List<Minute> {
   var starts = List<Minute>()
   for start in 0..minutes_per_day {
     invariant every earlier: Minute {
-      if earlier < start and can_be_guided(plan, Session { ..session, start: earlier }) {
+      if earlier < start and can_be_guided(plan, Session { ..session, start: earlier }, now, told) {
         starts.has(earlier)
       }
     }
@@ -103,10 +110,10 @@ pub fn guided_starts(plan: Plan, session: Session) -> List<Minute> {
   starts
 }
 
-fn openings_of(plan: Plan, guide: Guide, session: Session) -> List<Opening> {
+fn openings_of(plan: Plan, guide: Guide, session: Session, now: Slot, told: [LastTold]) -> List<Opening> {
   claim every start: Minute {
     every leg: Leg {
-      if is_within_limits(guide, leg, Session { ..session, start }, plan.sessions) {
+      if can_take(plan, guide, leg, Session { ..session, start }, now, told) {
         any opening in result { opening.guide == guide.id and opening.holds(leg) }
       }
     }
@@ -114,7 +121,11 @@ fn openings_of(plan: Plan, guide: Guide, session: Session) -> List<Opening> {
 
   if session.top_pace() < guide.fastest { return [] }
   spare = guide.longest - distance_beside(guide.id, session, plan.sessions)
-  guide.hours_on(session.day).map(hours => Opening { guide: guide.id, hours, spare })
+  spans = spans_to_ask(guide, session, now, told)
+  guide.hours_on(session.day).flat_map(free => spans.map(span => {
+    hours = Span { from: max(free.from, span.from), to: min(free.to, span.to) }
+    Opening { guide: guide.id, hours, spare }
+  }))
 }
 
 fn pairings_of(openings: [Opening], session: Session) -> List<Pairing> {

@@ -42,7 +42,8 @@ pub fn fit_this_week() {
   }
 
   var next = copy store.current
-  changed = fit_week(edit next, cursor.week, today.now)
+  told = store.everything.last_told(cursor.week)
+  changed = fit_week(edit next, cursor.week, today.now, told: told)
   var sentences = changed.map(it => describe.session_in_brief(next, it))
   for run in wanting_guides(next, cursor.week, today.now) {
     missing = if is_covered(next, run) { "time" } else { "guide" }

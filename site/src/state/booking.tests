@@ -1,9 +1,10 @@
 import random
-import test_tabs { BrowserTab, css, wait }
+import test_tabs { BrowserTab, css, role, wait }
 import ../rules/fixtures {
   ana, ben, cat, free, run, saturday, thursday, tuesday, volunteer, wednesday,
 }
 import ../rules/days { Minute }
+import ../rules/guide { Guide, Notice }
 import ../rules/plan { Plan }
 import ../rules/session { Cover, Kind, Session }
 import ../views/helpers {
@@ -178,4 +179,80 @@ test "a guide who's away is a problem again if their run is put off, until it en
   expect tab.count(css("#problems li")) == 2
   wait(16m)
   expect text_of(tab, "#problems li") == "Monday's tempo run needs a guide."
+}
+
+const march_2 = march_1 + 1
+
+// It's 9 am on Monday, and Ana is free from 8 am to noon today and tomorrow.
+fn open_with_notice(notice: Notice, long: Session) -> BrowserTab {
+  guide = volunteer(ana, [free(march_1, 8, 12), free(march_2, 8, 12)], longest: 250)
+  open_as_dated(Plan { sessions: [long], guides: [Guide { ..guide, notice }] })
+}
+
+test "a guide is offered only from when their notice is up" {
+  (notice, times) =
+    each((0, "Tuesday at 8 am, Monday at 9:15 am"), (24, "Tuesday at 9 am"), (26, ""))
+  tab = open_with_notice(notice, run(1, :long, march_1 + 5, 160))
+  press(tab, "g")
+  guided = tab.texts(css(".choice span")).filter(it => it.ends_with("with Ana."))
+  expect guided.join(", ").replace(": long run, 16 km, with Ana.", "") == times
+  press(tab, "escape a")
+  expect heard(tab).starts_with(guided.first() else "No guide was found for Saturday's long run.")
+}
+
+test "short notice is the last of the reasons" {
+  (distance, start, reason) = each(
+    (160, 480, "Ana needs 24 hours' notice."),
+    (160, 540, "Ana could."),
+    (160, 465, "Ana isn't free for all of it."),
+    (260, 480, "Ana runs up to 25 km a day, not 26."),
+  )
+
+  tab = open_with_notice(24, run(1, :long, march_2, distance, start: start))
+  press(tab, "g")
+  tab.click(css("dialog summary"))
+  expect text_of(tab, ".reasons li") == reason
+}
+
+test "she may book a guide sooner herself, and that's no problem" {
+  tab = open_with_notice(24, run(1, :long, march_2, 160))
+  press(tab, "e")
+  tab.type("Guide or treadmill", "Ana")
+  tab.click("Save")
+  expect covers(tab) == [:solo(ana)] and tab.is_visible("Nothing in this week.")
+  press(tab, "a")
+  expect heard(tab) == "No coming run in this week needs a guide."
+}
+
+test "a guide who was told of their leg needs no notice to run it with someone else" {
+  guides = [(ana, 48), (ben, 0), (cat, 24)].map(((id, notice)) => {
+    Guide { ..volunteer(id, [free(march_2, 7, 12)], longest: 120), notice }
+  })
+
+  sessions = [run(1, :long, march_2, 200, cover: :relay(ana, ben, 100))].list()
+  tab = open_as_dated(Plan { sessions, guides })
+  (is_told, is_called_off) = each((true, false), (false, false), (true, true))
+  if is_told { mark_sent_to_ana(tab) }
+  press(tab, "c")
+  tab.click(role(:button, "Ben"))
+  press(tab, "escape")
+  if is_called_off { mark_sent_to_ana(tab) }
+
+  press(tab, "g")
+  offered = tab.texts(css(".choice"))
+  press(tab, "escape a")
+  if is_told and not is_called_off {
+    relay = "Tuesday at 8 am: long run, 20 km, with Ana for 10 km, then Cat for 10 km."
+    expect offered[0] == "Relay of Ana and Cat. {relay}" and heard(tab).starts_with(relay)
+  } else {
+    expect offered == ["Run on the treadmill. Tuesday at 8 am: long run, 20 km, on the treadmill."]
+    expect heard(tab) == "No guide was found for Tuesday's long run."
+  }
+}
+
+fn mark_sent_to_ana(tab: BrowserTab) {
+  go_to(tab, "Messages")
+  tab.click("Mark as sent to Ana")
+  go_to(tab, "Calendar")
+  tab.focus(css(".current .entry"))
 }

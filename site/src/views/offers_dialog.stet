@@ -1,6 +1,7 @@
 // The choices for a session that needs a guide.
 import widgets/dialog { Dialog }
 import ../rules/fit { is_covered, solo_misfit }
+import ../rules/notice { LastTold, can_ask }
 import ../rules/offer { Offer }
 import ../rules/search { offers_for }
 import ../rules/session { Session }
@@ -14,7 +15,8 @@ import ../words/offer_words { details, headline }
 import ../words/say
 
 pub view OffersDialog(run: Session, follows_cancellation: Bool) {
-  live offers = offers_for(store.current, run, today.now)
+  live told = store.everything.last_told(run.week())
+  live offers = offers_for(store.current, run, today.now, told: @told)
   live is_outside_her_time = not store.current.free_time.allows(run) and not run.has_ended(today.now)
 
   <Dialog aria-labelledby="offers-title" aria-describedby="offers-intro" on.close={dialogs.close()}>
@@ -42,7 +44,7 @@ pub view OffersDialog(run: Session, follows_cancellation: Bool) {
         <li><Choice run={run} suggestion={suggestion}/></li>
       }
     </ul>
-    <Reasons run={run}/>
+    <Reasons run={run} told={@told}/>
     <footer><button on.click={dialogs.close()}>"Decide later"</button></footer>
   </Dialog>
 }
@@ -61,7 +63,7 @@ view Choice(run: Session, suggestion: Offer) {
   </button>
 }
 
-view Reasons(run: Session) {
+view Reasons(run: Session, told: [LastTold]) {
   if store.current.guides.is_empty() { return }
   <details>
     <summary>"Who could run all of it on {say.slot(run.slot())}?"</summary>
@@ -69,6 +71,8 @@ view Reasons(run: Session) {
       for person in store.current.guides {
         if solo_misfit(store.current, person, run) is some(reason) {
           <li>"{person.name} {describe.misfit(person, reason)}."</li>
+        } else if not can_ask(person, run.leg_until(run.distance), run, today.now, told) {
+          <li>"{person.name} needs {say.notice(person.notice)}."</li>
         } else {
           <li>"{person.name} could."</li>
         }

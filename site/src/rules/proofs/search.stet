@@ -1,12 +1,19 @@
 // Why a way that's found on a trimmed plan holds on the whole one, and gets through the check.
 part of search
 
-spec fn are_alike_for(timed: Session, trimmed: Plan, plan: Plan, now: Slot) -> Bool {
+spec fn are_alike_for(
+  timed: Session,
+  trimmed: Plan,
+  plan: Plan,
+  now: Slot,
+  told: [LastTold],
+) -> Bool {
   may_start(trimmed, timed, now) == may_start(plan, timed, now)
-    and is_guided(trimmed, timed) == is_guided(plan, timed)
-    and any_relay_fits(trimmed, plan.guides, timed) == any_relay_fits(plan, plan.guides, timed)
+    and is_guided(trimmed, timed, now, told) == is_guided(plan, timed, now, told)
+    and any_relay_fits(trimmed, plan.guides, timed, now, told)
+      == any_relay_fits(plan, plan.guides, timed, now, told)
     and every guide in plan.guides {
-      solo_fits(trimmed, guide, timed) == solo_fits(plan, guide, timed)
+      solo_fits(trimmed, guide, timed, now, told) == solo_fits(plan, guide, timed, now, told)
     }
 }
 
@@ -16,11 +23,12 @@ proof fn trimming_changes_nothing(
   plan: Plan,
   session: Session,
   now: Slot,
+  told: [LastTold],
 ) {
   require timed.id == session.id, trimmed.guides == plan.guides, trimmed.free_time == plan.free_time
   require trimmed.sessions
     == plan.sessions.filter(it => (it.day - timed.day).abs() <= 3 and it != session)
-  claim are_alike_for(timed, trimmed, plan, now)
+  claim are_alike_for(timed, trimmed, plan, now, told)
 
   // The longest run takes less than three days.
   prove every other in plan.sessions {
@@ -44,18 +52,18 @@ proof fn trimming_changes_nothing(
 }
 
 // It changes just the one run, to a way of guiding it on a day and at a time that it may have.
-spec fn is_good(offer: Offer, plan: Plan, session: Session, now: Slot) -> Bool {
+spec fn is_good(offer: Offer, plan: Plan, session: Session, now: Slot, told: [LastTold]) -> Bool {
   opaque
   way = offer.session
   offer.partner is none
-    and is_placement(way, plan, session, way.day, now)
+    and is_placement(way, plan, session, way.day, now, told)
     and (way.day == session.day or may_move_to(plan, session, way.day))
     and (session.kind != :race or way.start == session.start)
 }
 
-proof fn good_offers_pass(offer: Offer, plan: Plan, session: Session, now: Slot) {
-  require has_sound_ids(plan), plan.sessions.has(session), is_good(offer, plan, session, now)
-  claim offer.is_safe(plan, now)
+proof fn good_offers_pass(offer: Offer, plan: Plan, session: Session, now: Slot, told: [LastTold]) {
+  require has_sound_ids(plan), plan.sessions.has(session), is_good(offer, plan, session, now, told)
+  claim offer.is_safe(plan, now, told: told)
 
   spec way = offer.session
   spec after = offer.applied_to(plan)
