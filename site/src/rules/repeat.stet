@@ -1,21 +1,24 @@
 // Copies a session into the next week.
-import ./days { Day }
+import ./days { Day, Slot }
 import ./fit { has_fitting_guides, is_covered }
+import ./notice { can_ask_guides, gives_notice }
 import ./plan { Plan }
 import ./session { Session, SessionId }
 
-// Carrying a guide over amounts to suggesting them, so they're kept only if they still fit. Returns
-// none at the end of the calendar.
-pub fn a_week_later(plan: Plan, session: Session, id: SessionId) -> Session? {
+// Carrying a guide over amounts to suggesting them, so they're kept only if they still fit and
+// have their notice. Returns none at the end of the calendar.
+pub fn a_week_later(plan: Plan, session: Session, id: SessionId, now: Slot) -> Session? {
   claim if result is some(next) { has_fitting_guides(plan, next) }
   claim (result is none) == (Day.of(session.day + 7) is none)
 
-  // It's the same run, and loses its guides only if they don't fit.
+  // It's the same run, and loses its guides only if they don't fit, or it's coming too soon for one.
   claim if result is some(next) {
     exact = Session { ..session, id, day: next.day }
+    is_coming = (next.day, next.start) > (now.day, now.start)
+    is_too_soon = is_coming and not gives_notice(plan, exact, now, [])
     next.day == session.day + 7
       and next
-        == if has_fitting_guides(plan, exact) {
+        == if has_fitting_guides(plan, exact) and not is_too_soon {
           exact
         } else {
           Session { ..exact, cover: :unguided }
@@ -23,5 +26,6 @@ pub fn a_week_later(plan: Plan, session: Session, id: SessionId) -> Session? {
   }
 
   next = Session { ..session, id, day: try Day.of(session.day + 7) }
-  if is_covered(plan, next) { next } else { Session { ..next, cover: :unguided } }
+  is_in_time = next.has_begun(now) or can_ask_guides(plan, next, now, [])
+  if is_covered(plan, next) and is_in_time { next } else { Session { ..next, cover: :unguided } }
 }

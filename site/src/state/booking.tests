@@ -256,3 +256,27 @@ fn mark_sent_to_ana(tab: BrowserTab) {
   go_to(tab, "Calendar")
   tab.focus(css(".current .entry"))
 }
+
+test "a copy of a week loses a guide whose notice it's inside, unless the run has begun" {
+  (day, start, cover) = each(
+    (march_2, 480, Cover.unguided),
+    (march_2, 539, Cover.unguided),
+    (march_2, 540, Cover.solo(ana)),
+    (march_1, 541, Cover.unguided),
+    (march_1, 540, Cover.solo(ana)),
+  )
+
+  tab = open_with_notice(24, run(1, :long, day - 7, 160, cover: :solo(ana), start: start))
+  press(tab, "pageup r")
+  expect covers(tab) == [:solo(ana), cover]
+}
+
+test "a copied relay loses both guides if its second leg is too soon" {
+  (handover, is_kept) = each((100, true), (99, false))
+  morning = [free(march_2, 7, 12)]
+  relay = run(1, :long, march_2 - 7, 200, cover: :relay(ana, ben, handover))
+  guides = [volunteer(ana, morning), Guide { ..volunteer(ben, morning), notice: 24 }].list()
+  tab = open_as_dated(Plan { sessions: [relay], guides })
+  press(tab, "pageup r")
+  expect covers(tab)[1] == if is_kept { relay.cover } else { :unguided }
+}

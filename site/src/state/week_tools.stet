@@ -7,6 +7,7 @@ import ../words/effects { Sentence }
 import ../words/say
 import ./cursor { Row }
 import ./store
+import ./today
 import ./voice
 
 pub live problems = store.open_concerns.filter(it => it.is_in(cursor.week))
@@ -59,7 +60,7 @@ pub fn repeat_week() {
 
   var next = copy store.current
   for run in runs {
-    if a_week_later(next, run, SessionId(store.new_id())) is some(again) { next.put_session(again) }
+    if a_week_later(next, run, SessionId(store.new_id()), today.now) is some(again) { next.put_session(again) }
   }
 
   store.commit(
