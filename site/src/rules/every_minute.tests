@@ -4,7 +4,10 @@
 import random
 import ./days { Slot }
 import ./fixtures { ana, ben, cat, run, saturday, volunteer }
+import ./free_time { FreeTime }
 import ./guide { Guide, Hours }
+import ./notice { LastTold }
+import ./outbox { briefing_for }
 import ./plan { Plan }
 import ./search { offers_for }
 import ./session { Cover, Session }
@@ -16,12 +19,28 @@ fn time_at(session: Session, distance: Int) -> Int {
 }
 
 // `other` is her one other run that day, which isn't a relay.
-data Morning { session: Session, other: Session, guides: List<Guide>, now: Slot }
+data Morning {
+  session: Session,
+  other: Session,
+  guides: List<Guide>,
+  now: Slot,
+  her_hours: List<Hours> = [],
+  told: List<LastTold> = [],
+}
+
+fn Morning.has_warning(self, guide: Guide, from: Int, to: Int) -> Bool {
+  from >= (@now.start + guide.notice * 60) * minute or @told.any(it => {
+    (it.guide, it.duty.session, it.duty.day) == (guide.id, @session.id, saturday)
+      and it.duty.leg.from * minute <= from
+      and to <= it.duty.leg.to * minute
+  })
+}
 
 fn Morning.can_guide(self, guide: Guide, timed: Session, from: Int, to: Int) -> Bool {
   run_already = if @other.cover == :solo(guide.id) { @other.distance } else { 0 }
   timed.pace >= guide.fastest
     and to - from + run_already <= guide.longest
+    and @has_warning(guide, time_at(timed, from), time_at(timed, to))
     and guide.hours.any(
       it => it.from * minute <= time_at(timed, from) and time_at(timed, to) <= it.to * minute
     )
@@ -31,7 +50,9 @@ fn Morning.covers_at(self, start: Int) -> List<Cover> {
   timed = Session { ..@session, start }
   is_busy = time_at(timed, 0) < time_at(@other, @other.distance)
     and time_at(@other, 0) < time_at(timed, timed.distance)
-  if is_busy or start <= @now.start { return [] }
+  is_hers = @her_hours.is_empty()
+    or @her_hours.any(it => it.from <= start and time_at(timed, timed.distance) <= it.to * minute)
+  if is_busy or not is_hers or start <= @now.start { return [] }
 
   var covers = List<Cover>()
   for first in @guides {
@@ -95,6 +116,38 @@ fn hurried_morning(seed: u32) -> Morning {
   Morning { ..morning, guides }
 }
 
+// The guides have the whole morning, so it's their notice and her own hours that leave few starts.
+// Each may have been told of this run or her other one, today or tomorrow.
+fn short_notice_morning(seed: u32) -> Morning {
+  morning = tight_morning(seed)
+  var dice = random.new(seed ^ 1)
+  guides = morning.guides.map(guide => Guide {
+    ..volunteer(guide.id, [Hours { weekday: 5, from: 420, to: 660 }]),
+    longest: guide.longest + dice.below(20),
+    notice: [0, 1, 1, 2, 48][dice.below(5)],
+  })
+
+  told = guides.flat_map(guide => {
+    was = Session {
+      ..if dice.below(6) == 0 { morning.other } else { morning.session },
+      day: saturday + dice.below(6) / 5,
+      start: morning.now.start + dice.below(60),
+      distance: 10 + dice.below(80),
+      cover: :solo(guide.id),
+    }
+
+    briefing_for(Plan { sessions: [was] }, guide).duties
+      .map(duty => LastTold { guide: guide.id, duty })
+  })
+
+  her_hours = List.filled_by(dice.below(3), _ => {
+    from = morning.now.start - 10 + dice.below(90)
+    Hours { weekday: 5, from, to: from + morning.session.minutes() - 1 + dice.below(20) }
+  })
+
+  Morning { ..morning, guides, her_hours, told }
+}
+
 test "a relay that fits at any minute leaves her with a guided choice that day" (seed: u32) {
   set_time_limit(120s)
   compare_with_model(tight_morning(seed))
@@ -105,10 +158,20 @@ test "so does a guide who could run it alone" (seed: u32) {
   compare_with_model(hurried_morning(seed))
 }
 
+test "so does either, at any minute that her hours and their notice allow" (seed: u32) {
+  set_time_limit(120s)
+  compare_with_model(short_notice_morning(seed))
+}
+
 fn compare_with_model(morning: Morning) {
   session = morning.session
-  plan = Plan { sessions: [session, morning.other], guides: morning.guides }
-  offered = offers_for(plan, session, morning.now)
+  plan = Plan {
+    sessions: [session, morning.other],
+    guides: morning.guides,
+    free_time: FreeTime { hours: morning.her_hours },
+  }
+
+  offered = offers_for(plan, session, morning.now, told: morning.told)
     .map(it => it.session)
     .filter(it => it.cover != :treadmill)
   expect offered.all(it => it.day == saturday and morning.covers_at(it.start).has(it.cover))
@@ -117,6 +180,7 @@ fn compare_with_model(morning: Morning) {
   usual_starts = starts.filter(start => {
     start % 15 == 0
       or start == session.start
+      or morning.her_hours.any(it => it.from == start)
       or plan.guides.any(guide => guide.hours.any(it => it.from == start))
   })
 

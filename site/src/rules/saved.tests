@@ -56,6 +56,24 @@ test "a guide who was called off is asked again if she moves a restored run back
   expect updates(saved.plan, saved.told, dawn_of(monday)).map(it => it.added.size) == [1]
 }
 
+test "notice is waived after a restore only if it's plain what the guide was last told" {
+  (here, there) = (having_told_ana(monday + 1), having_told_ana(monday + 2))
+  var moved_on = copy here
+  moved_on.change_plan(there.plan)
+  _ = moved_on.record_told(there.told[0])
+
+  (start, backup, days) = each(
+    (here, here, [monday + 1].list()),
+    (moved_on, here, [monday + 2].list()),
+    (here, moved_on, List<Int>()),
+    (here, there, List<Int>()),
+  )
+
+  var saved = copy start
+  saved.restore(backup)
+  expect saved.last_told(week_of(monday)).map(it => Int(it.duty.day)) == days
+}
+
 const real_guides = [volunteer(ana, []), volunteer(ben, [])]
 
 const example_backup = {
@@ -92,6 +110,7 @@ test "whatever she does, a guide who has the wrong idea has a message waiting" (
   covers: List<Cover> = [:solo(ana), :solo(ben), :relay(ana, ben, 20), :treadmill]
   var saved = Saved { plan: Plan {} }, now = dawn_of(monday)
   var backups = [copy saved, example_backup].list(), expected = List<(GuideId, Duty)>()
+  var has_restored = false
   for _ in 0..30 {
     var plan = copy saved.plan
     match dice.below(10) {
@@ -114,12 +133,21 @@ test "whatever she does, a guide who has the wrong idea has a message waiting" (
         _ = saved.record_told(briefing_for(plan, sent.guide))
       }
       5 => backups.push(copy saved)
-      6 | 7 => saved.restore(backups[dice.below(backups.size)])
+      6 | 7 => {
+        saved.restore(backups[dice.below(backups.size)])
+        has_restored = true
+      }
       8 => saved.clear(now)
       else => now = Slot { day: now.day + dice.below(4) / 3, start: 0 }
     }
 
     expect_nobody_misled(saved, expected, now)
+
+    // A guide's notice is waived only for a time that they really expect, and for every such time
+    // unless a restore has left it in doubt.
+    waived = saved.last_told(week_of(monday)).map(it => (it.guide, it.duty))
+    expect waived.all(((id, duty)) => id == cat or duty.is_over(now) or expected.has((id, duty)))
+    expect has_restored or expected.all(it => it.1.is_over(now) or waived.has(it))
     expect saved.is_example or saved.told.all(it => it.guide.id != cat)
   }
 }
