@@ -31,7 +31,9 @@ pub spec fn lists_guide_problems(found: [Concern], plan: Plan, run: Session) -> 
 }
 
 pub spec fn lists_time_problem(found: [Concern], plan: Plan, run: Session) -> Bool {
-  has_time_for(plan.free_time, run) or found.has(:no_time(run, :away)) or found.has(:no_time(run, :outside_hours))
+  has_time_for(plan.free_time, run)
+    or found.has(:no_time(run, :away))
+    or found.has(:no_time(run, :outside_hours))
 }
 
 pub spec fn lists_clashes(found: [Concern], a: Session, b: Session, limits: Limits) -> Bool {

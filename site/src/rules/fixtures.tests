@@ -38,7 +38,10 @@ pub fn free(day: Day, from_hour: Int, to_hour: Int) -> Hours {
 
 // She's free before and after work from Monday to Friday, and on Saturday morning.
 pub const office_hours = FreeTime {
-  hours: List.filled_by(5, weekday => monday + weekday).flat_map(day => [free(day, 6, 8), free(day, 17, 21)]) + [free(saturday, 7, 12)],
+  hours: List
+      .filled_by(5, weekday => monday + weekday)
+      .flat_map(day => [free(day, 6, 8), free(day, 17, 21)])
+    + [free(saturday, 7, 12)],
 }
 
 pub fn away(usual: FreeTime, first: Day, last: Day) -> FreeTime {

@@ -41,7 +41,9 @@ pub fn can_ask(guide: Guide, leg: Leg, run: Session, now: Slot, told: [LastTold]
 
   guide.notice == 0
     or leg.from >= end_of_notice(guide, run, now)
-    or told.any(it => it.is_about(guide, run) and it.duty.leg.from <= leg.from and leg.to <= it.duty.leg.to)
+    or told.any(
+      it => it.is_about(guide, run) and it.duty.leg.from <= leg.from and leg.to <= it.duty.leg.to
+    )
 }
 
 pub fn can_ask_guides(plan: Plan, run: Session, now: Slot, told: [LastTold]) -> Bool {
@@ -64,7 +66,9 @@ pub fn spans_to_ask(guide: Guide, run: Session, now: Slot, told: [LastTold]) -> 
   }
 
   if guide.notice == 0 { return [Span { from: 0, to: minutes_per_day }] }
-  var spans = told.filter(it => it.is_about(guide, run)).map(it => Span { from: it.duty.leg.from, to: it.duty.leg.to })
+  var spans = told
+    .filter(it => it.is_about(guide, run))
+    .map(it => Span { from: it.duty.leg.from, to: it.duty.leg.to })
   spans.push(Span { from: end_of_notice(guide, run, now), to: minutes_per_day })
   spans
 }

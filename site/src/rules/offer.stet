@@ -6,8 +6,8 @@ import ./guide { Guide }
 import ./notice { LastTold, can_ask_guides }
 import ./plan { Plan, has_sound_ids }
 import ./promises {
-  keeps_her_free_time, keeps_her_training, keeps_notice, keeps_races, keeps_recovery, keeps_runs_apart,
-  keeps_weekly_distance, overtaxes_no_guide, takes_no_shortcut,
+  keeps_her_free_time, keeps_her_training, keeps_notice, keeps_races, keeps_recovery,
+  keeps_runs_apart, keeps_weekly_distance, overtaxes_no_guide, takes_no_shortcut,
 }
 import ./session { Leg, Session }
 

@@ -219,8 +219,8 @@ pub fn record_told(edit told: List<Briefing>, briefing: Briefing) -> Briefing {
 }
 
 // What's left of a backup's record, given that guides have been called off some of its runs. They
-// aren't counted on for those. One that's gone from its plan stays in doubt, since the backup may be
-// the more recent.
+// aren't counted on for those. One that's gone from its plan stays in doubt, since the backup may
+// be the more recent.
 pub fn after_call_offs(told: [Briefing], plan: Plan, called_off: [CallOff]) -> List<Briefing> {
   claim result.size == told.size and every i, was in told { result[i].guide == was.guide }
   claim every id: GuideId {

@@ -257,7 +257,7 @@ fn can_suggest(
 ) -> Bool {
   claim result == can_take(plan, guide, leg, run, now, told)
 
-  can_ask(guide, leg, run, now, told) and misfit(guide, leg, run, plan.sessions) is none
+  misfit(guide, leg, run, plan.sessions) is none and can_ask(guide, leg, run, now, told)
 }
 
 // Adds the ways that are new at this start. `guides` are those who have any free hours that day.

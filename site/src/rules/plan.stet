@@ -20,7 +20,12 @@ pub data Limits {
   recovery_days: RecoveryDays = 1,
 }
 
-pub data Plan { sessions: List<Session> = [], guides: List<Guide> = [], limits: Limits = Limits {}, free_time: FreeTime = FreeTime {} }
+pub data Plan {
+  sessions: List<Session> = [],
+  guides: List<Guide> = [],
+  limits: Limits = Limits {},
+  free_time: FreeTime = FreeTime {},
+}
 
 // No two runs or guides share an id, and a run names only guides who are in the plan. Some rules
 // rest on this, so each way of loading or changing a plan claims it.

@@ -71,17 +71,15 @@ pub spec fn keeps_runs_apart(plan: Plan, changed: Plan) -> Bool {
 // A run that has changed is in her free time.
 pub spec fn keeps_her_free_time(plan: Plan, changed: Plan) -> Bool {
   after = changed.sessions
-  after.size == plan.sessions.size and every i, was in plan.sessions {
-    after[i] == was or has_time_for(plan.free_time, after[i])
-  }
+  after.size == plan.sessions.size
+    and every i, was in plan.sessions { after[i] == was or has_time_for(plan.free_time, after[i]) }
 }
 
 // No guide is asked for a part of a changed run at less than their notice.
 pub spec fn keeps_notice(plan: Plan, changed: Plan, now: Slot, told: [LastTold]) -> Bool {
   after = changed.sessions
-  after.size == plan.sessions.size and every i, was in plan.sessions {
-    after[i] == was or gives_notice(plan, after[i], now, told)
-  }
+  after.size == plan.sessions.size
+    and every i, was in plan.sessions { after[i] == was or gives_notice(plan, after[i], now, told) }
 }
 
 // A race keeps its day and its start, and isn't sent indoors.

@@ -11,7 +11,8 @@ pub fn a_week_later(plan: Plan, session: Session, id: SessionId, now: Slot) -> S
   claim if result is some(next) { has_fitting_guides(plan, next) }
   claim (result is none) == (Day.of(session.day + 7) is none)
 
-  // It's the same run, and loses its guides only if they don't fit, or it's coming too soon for one.
+  // It's the same run, and loses its guides only if they don't fit, or it's coming too soon for
+  // one.
   claim if result is some(next) {
     exact = Session { ..session, id, day: next.day }
     is_coming = (next.day, next.start) > (now.day, now.start)

@@ -1,7 +1,7 @@
 // What's kept in the browser, and in a backup file.
 import json { Json }
 import ./days { Slot, Week, week_of }
-import ./guide { GuideId }
+import ./guide { Guide, GuideId }
 import ./notice { LastTold }
 import ./outbox {
   Briefing, CallOff, Duty, after_call_offs, has_heard, is_planned, is_safe_to_assume, joined,
@@ -64,34 +64,48 @@ pub fn Saved.record_told(edit self, briefing: Briefing) -> Briefing {
   earlier
 }
 
-// What each guide was last told of that week's runs. A restore can leave two accounts of one run,
-// or one that the other record has called off, and then there's no knowing.
-pub fn Saved.last_told(self, week: Week) -> List<LastTold> {
-  claim every last: LastTold {
-    (id, duty) = (last.guide, last.duty)
-    has_no_rival = every other: Duty {
-      if other.session == duty.session and may_expect(@told, id, other) {
-        @called_off.has(CallOff { guide: id, duty: other }) == (other != duty)
-      }
+// The guide has heard this and hasn't been called off it, as they have off any other account of the
+// run. After a restore there may be no such account, since the two records can differ.
+spec fn is_last_word(saved: Saved, id: GuideId, duty: Duty) -> Bool {
+  has_heard(saved.told, id, duty) and every other: Duty {
+    if other.session == duty.session and may_expect(saved.told, id, other) {
+      saved.called_off.has(CallOff { guide: id, duty: other }) == (other != duty)
     }
-
-    result.has(last) == (duty.day / 7 == week and has_heard(@told, id, duty) and has_no_rival)
   }
-
-  @told.flat_map(briefing => {
-    known = known_to(briefing.guide, @told)
-    known.duties
-      .filter(duty => week_of(duty.day) == week and is_only_account(duty, known, @called_off))
-      .map(duty => LastTold { guide: known.guide.id, duty })
-  })
 }
 
-// Every other account that the guide may have of that run has been called off, and this one hasn't.
+// What the guides were last told of that week's runs.
+pub fn Saved.last_told(self, week: Week) -> List<LastTold> {
+  claim every last: LastTold {
+    result.has(last) == (last.duty.day / 7 == week and is_last_word(self, last.guide, last.duty))
+  }
+
+  @told.flat_map(briefing => @last_told_to(briefing.guide, week))
+}
+
+fn Saved.last_told_to(self, guide: Guide, week: Week) -> List<LastTold> {
+  claim every last: LastTold {
+    result.has(last)
+      == (last.guide == guide.id
+        and last.duty.day / 7 == week
+        and is_last_word(self, guide.id, last.duty))
+  }
+
+  known = known_to(guide, @told)
+  known.duties
+    .filter(duty => week_of(duty.day) == week and is_only_account(duty, known, @called_off))
+    .map(duty => LastTold { guide: guide.id, duty })
+}
+
 fn is_only_account(duty: Duty, known: Briefing, called_off: [CallOff]) -> Bool {
-  known.expected().all(it => {
-    it.session != duty.session
-      or called_off.has(CallOff { guide: known.guide.id, duty: it }) == (it != duty)
-  })
+  claim result == every other: Duty {
+    if other.session == duty.session and known.expects(other) {
+      called_off.has(CallOff { guide: known.guide.id, duty: other }) == (other != duty)
+    }
+  }
+
+  accounts = known.expected().filter(it => it.session == duty.session)
+  accounts.all(it => called_off.has(CallOff { guide: known.guide.id, duty: it }) == (it != duty))
 }
 
 // Empties the plan, and keeps just what real guides have been told.

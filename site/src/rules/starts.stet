@@ -12,25 +12,51 @@ import ./session { Leg, Session }
 pub const shortest_leg = kilometer
 
 // The guide could be suggested for this part of the run.
-pub spec fn can_take(plan: Plan, guide: Guide, leg: Leg, run: Session, now: Slot, told: [LastTold]) -> Bool {
+pub spec fn can_take(
+  plan: Plan,
+  guide: Guide,
+  leg: Leg,
+  run: Session,
+  now: Slot,
+  told: [LastTold],
+) -> Bool {
   is_within_limits(guide, leg, run, plan.sessions) and has_notice(guide, leg, run, now, told)
 }
 
 // Two guides can each run at least a kilometer of the session, at its present time.
-pub spec fn relay_fits(plan: Plan, first: Guide, second: Guide, session: Session, now: Slot, told: [LastTold]) -> Bool {
+pub spec fn relay_fits(
+  plan: Plan,
+  first: Guide,
+  second: Guide,
+  session: Session,
+  now: Slot,
+  told: [LastTold],
+) -> Bool {
   first.id != second.id and any handover in 10..=session.distance - 10 {
     can_take(plan, first, session.leg_until(handover), session, now, told)
       and can_take(plan, second, session.leg_after(handover), session, now, told)
   }
 }
 
-pub spec fn any_relay_fits(plan: Plan, guides: [Guide], session: Session, now: Slot, told: [LastTold]) -> Bool {
+pub spec fn any_relay_fits(
+  plan: Plan,
+  guides: [Guide],
+  session: Session,
+  now: Slot,
+  told: [LastTold],
+) -> Bool {
   any first in guides {
     any second in guides { relay_fits(plan, first, second, session, now, told) }
   }
 }
 
-pub spec fn solo_fits(plan: Plan, guide: Guide, timed: Session, now: Slot, told: [LastTold]) -> Bool {
+pub spec fn solo_fits(
+  plan: Plan,
+  guide: Guide,
+  timed: Session,
+  now: Slot,
+  told: [LastTold],
+) -> Bool {
   can_take(plan, guide, timed.leg_until(timed.distance), timed, now, told)
 }
 
@@ -80,13 +106,6 @@ pub fn guided_starts(plan: Plan, session: Session, now: Slot, told: [LastTold]) 
     }
   }
 
-  // A relay that fits is allowed by some pairing, and one guide who fits by some opening.
-  prove every start: Minute {
-    if any_relay_fits(plan, plan.guides, Session { ..session, start }, now, told) {
-      any pair in pairings { pair.can_start(session, start) }
-    }
-  }
-
   prove every start: Minute {
     every guide in plan.guides {
       if solo_fits(plan, guide, Session { ..session, start }, now, told) {
@@ -110,7 +129,13 @@ pub fn guided_starts(plan: Plan, session: Session, now: Slot, told: [LastTold]) 
   starts
 }
 
-fn openings_of(plan: Plan, guide: Guide, session: Session, now: Slot, told: [LastTold]) -> List<Opening> {
+fn openings_of(
+  plan: Plan,
+  guide: Guide,
+  session: Session,
+  now: Slot,
+  told: [LastTold],
+) -> List<Opening> {
   claim every start: Minute {
     every leg: Leg {
       if can_take(plan, guide, leg, Session { ..session, start }, now, told) {

@@ -60,7 +60,9 @@ pub fn repeat_week() {
 
   var next = copy store.current
   for run in runs {
-    if a_week_later(next, run, SessionId(store.new_id()), today.now) is some(again) { next.put_session(again) }
+    if a_week_later(next, run, SessionId(store.new_id()), today.now) is some(again) {
+      next.put_session(again)
+    }
   }
 
   store.commit(

@@ -21,7 +21,11 @@ pub fn open_calendar() -> BrowserTab {
 }
 
 // Opens a plan that's written in the fixtures' week, which is put off to the week of March 8.
-pub fn open_plan(sessions: [Session], guides: [Guide], free_time: FreeTime = FreeTime {}) -> BrowserTab {
+pub fn open_plan(
+  sessions: [Session],
+  guides: [Guide],
+  free_time: FreeTime = FreeTime {},
+) -> BrowserTab {
   coming = sessions.map(it => Session { ..it, day: it.day + 8 * 7 })
   open_as_dated(Plan { sessions: coming, guides: copy guides, free_time })
 }

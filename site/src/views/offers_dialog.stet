@@ -17,7 +17,8 @@ import ../words/say
 pub view OffersDialog(run: Session, follows_cancellation: Bool) {
   live told = store.everything.last_told(run.week())
   live offers = offers_for(store.current, run, today.now, told: @told)
-  live is_outside_her_time = not store.current.free_time.allows(run) and not run.has_ended(today.now)
+  live is_outside_her_time =
+    not store.current.free_time.allows(run) and not run.has_ended(today.now)
 
   <Dialog aria-labelledby="offers-title" aria-describedby="offers-intro" on.close={dialogs.close()}>
     <h2 id="offers-title">"Choices for {describe.mention(store.current, run, run.week())}"</h2>

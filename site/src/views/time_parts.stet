@@ -64,7 +64,11 @@ pub view TimeAway(absences: [Absence], on.clear: Absence) {
   for absence in absences if absence.last >= today.now.day key "{absence.first}-{absence.last}" {
     <p class="away">
       <span>"Away {say.absence(absence)}."</span>
-      <button class="small" aria-label="Clear time away {say.absence(absence)}" on.click={on.clear(absence)}>
+      <button
+        class="small"
+        aria-label="Clear time away {say.absence(absence)}"
+        on.click={on.clear(absence)}
+      >
         "Clear"
       </button>
     </p>

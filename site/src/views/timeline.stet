@@ -47,7 +47,9 @@ pub view Timeline(row: Row) {
     aria-hidden="true"
     style.background-size="{percent_across(@opening + tick)}% 100%"
   >
-    for index, busy in store.current.free_time.busy_on(row.day) if busy.to > @opening and busy.from < @closing key index {
+    for index, busy in store.current.free_time.busy_on(row.day)
+        if busy.to > @opening and busy.from < @closing
+        key index {
       <Bar class="busy" from={busy.from} to={busy.to}>""</Bar>
     }
     for person in store.current.guides {

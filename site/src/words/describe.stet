@@ -137,7 +137,8 @@ pub fn concern(plan: Plan, found: Concern, shown: Week) -> Text {
     :wrong_guide(session, guide, reason) =>
       "{mention(plan, session, shown)}: {guide.name} {misfit(guide, reason)}."
     :no_time(session, :away) => "{mention(plan, session, shown)} is on a day that you're away."
-    :no_time(session, :outside_hours) => "{mention(plan, session, shown)} is outside your free hours."
+    :no_time(session, :outside_hours) =>
+      "{mention(plan, session, shown)} is outside your free hours."
     :overlap(earlier, later) =>
       "{mention(plan, earlier, shown)} overlaps {mention(plan, later, shown)}."
     :short_recovery(earlier, later) if plan.limits.recovery_days == 0 => "{mention(plan, earlier, shown)} and {mention(plan, later, shown)} are both hard, and on the same day."

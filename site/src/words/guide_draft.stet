@@ -46,7 +46,8 @@ pub fn GuideDraft.finish(self, plan: Plan) -> Guide {
     contact: @contact.trim(),
     fastest: entry.pace(@fastest) else fail Mistake("fastest", entry.pace_advice),
     longest: entry.distance(@longest) else fail Mistake("longest", entry.distance_advice),
-    notice: entry.notice(@notice) else fail Mistake("notice", "Give a whole number of hours from 0 to 168, or leave it empty."),
+    notice: entry.notice(@notice)
+      else fail Mistake("notice", "Give a whole number of hours from 0 to 168, or leave it empty."),
     hours: read_hours(@hours),
     absences: plan.guide(@id)?.absences else [],
   }
