@@ -18,7 +18,7 @@ The first Tab stop skips to the week. There, these keys work, and each command h
 | Key | What it does |
 |-|-|
 | Up, Down, Page Up, Page Down | Go from session to session, or week to week |
-| Right, Left | Hear who's free that day, and go back |
+| Right, Left | Hear when you and your guides are free that day, and go back |
 | Shift with Up or Down, Left or Right | Move the session by a day, or by 15 minutes |
 | Plus, Minus, F, S | Make it longer, shorter, faster or slower |
 | C | My guide canceled |
@@ -50,7 +50,7 @@ Question mark lists the keys, and Ctrl+K finds a command by name.
 - **Free hours end at midnight.** A guide who's free late on Saturday and early on Sunday isn't suggested for a run that spans both, and is said not to be free for it. Her own hours end there too.
 - **Hours with no am or pm are on the 24-hour clock.** "6-8, 5-7" is taken as 5 am to 8 am, and she hears that when she saves it.
 - **"Fit all guides" doesn't look ahead.** It goes run by run, key sessions first, and takes the best choice for each. So it can give a long run the only guide who's fast enough for another, and then find no guide for that one.
-- **Relays aren't looked for while one guide covers a run.** She's offered them once that guide cancels.
+- **Relays aren't looked for while one guide covers a run.** She's offered them once that guide cancels. They are looked for if the run is outside her free time, or she booked it at short notice and hasn't told the guide.
 - **Distances are in kilometers only.**
 
 ## The rules, and how each is held
@@ -62,6 +62,8 @@ The files named here are in site/src/rules. A proof is about what a function ret
 A search proposes choices, and each is checked on every call before it's shown. It's **proved** that every choice keeps these rules, and so does the plan that the whole of "Fit all guides" leaves (`promises.stet`, claimed in `search.stet`).
 
 - No guide is taken beyond their pace, distance or free time, on the runs that change or on any other. That counts a session's fastest part, their other runs that start that day, and their days away.
+- A run that changes is in her free time, unless it's a race.
+- Each guide on a run that changes has their notice, or was last told of a time that takes in their part (`notice.stet`).
 - A hard session that's moved to another day has her recovery gap from every other.
 - Every week's distance is unchanged.
 - No session is added, dropped, made shorter or slower, or put in the past.
@@ -75,7 +77,7 @@ These are **proved** too (`search_specs.stet`).
 
 ### What fits is suggested
 
-It's **proved** that she's offered a guide or a relay on a run's own day if one guide could run it, or two could share it, from any whole minute. The start has to be still to come, and leave her clear of her other runs. The same goes for each rest day of that week that keeps her recovery gap. A race has to fit at its own start.
+It's **proved** that she's offered a guide or a relay on a run's own day if one guide could run it, or two could share it, from any whole minute. The start has to be still to come, keep the run in her free time, give each guide their notice, and leave her clear of her other runs. The same goes for each rest day of that week that keeps her recovery gap. A race has to fit at its own start.
 
 That proof leaves out swaps, and the own day of a run that already has guides who fit. It doesn't say which guide or minute she's offered, or that "Fit all guides" takes the offer.
 
@@ -83,9 +85,10 @@ That proof leaves out swaps, and the own day of a run that already has guides wh
 
 These are **proved**.
 
-- The list of problems has every outdoor run with no guide, guide beyond their limits, overlap and short recovery, and every week or longest run that's over her limit. It has nothing that isn't so, given that free hours end at midnight (`concern_specs.stet`). Each week's total and longest run are right, and so is what it's measured against: half after a break, and never a week from before the break once she's back (`load.stet`).
+- The list of problems has every outdoor run with no guide, guide beyond their limits, run outside her free time, overlap and short recovery, and every week or longest run that's over her limit. It has nothing that isn't so, given that free hours end at midnight (`concern_specs.stet`). A run outside her free time is put down to her being away just when she is, and is over just when it has ended. Each week's total and longest run are right, and so is what it's measured against: half after a break, and never a week from before the break once she's back (`load.stet`).
 - A change's knock-on effects have the words for each of those problems, unless it's over, or the same problem was listed in the same words before. That claim shares the wording, and the test for "the same problem", with the code, and both are only tested.
 - Until their part of a run has ended, a guide has either been told of it as it stands, or has it in a waiting message. A run that they may have been told of, and that has changed or gone, is in their message too, even if they've been removed. No message has any other run, or one that has ended. Marking one as sent leaves the others alone (`outbox.stet`). This stops at which runs a message has, and doesn't reach its text.
+- For notice, a guide counts as last told of a run just when the record says that they've heard it and haven't been called off it, and that they've been called off any other account of that run (`saved.stet`).
 - A change to the plan keeps what each guide was told, with the name and contact that they had until then (`saved.stet`). That a removed guide's message goes there is only tested.
 - Clearing the plan keeps just the guides who may expect a run that hasn't ended, with all such runs and their latest name and contact. None of the example's guides is kept.
 - When a backup is restored, this browser and the backup may differ on what a guide was told. A guide then counts as told of a planned run only if both say so. A run that either says they may expect is remembered, so they're called off if it has gone or goes later. The exception is a run that this browser has called off, which they're asked for again.
@@ -97,25 +100,30 @@ These are **proved**.
 
 - A relay's two legs add up to the whole run, and the second guide is due before the first may go. A leg's times are those at the session's average pace, rounded outward to whole minutes.
 - A guide who cancels is marked as away, and is off every run on those days that hasn't ended, and the one that she named. One who's removed is off them all. No other run changes.
-- When a session is copied into the next week, its guides are kept if they fit, and only then.
+- When a session is copied into the next week, its guides are kept if they fit and, where the copy hasn't begun, have their notice, and only then.
 - A plan that's loaded has sound ids: no two runs or guides share one, and a run names only guides who are in the plan. Each edit keeps that so, provided that a run that's saved names only such guides.
 
 Several proofs above are only for a plan with sound ids: those about guides on runs that don't change or after "Fit all guides", which runs are touched, what fits being suggested, and a guide being told of each run. That the page's plan always has them is a `tested claim`, checked after each event of every page test.
 
 ### What's only tested
 
-- That a choice at an odd minute is at the nearest one. A slow model that tries every minute and handover is compared with her choices.
+- That a choice at an odd minute is at the nearest one. A slow model that tries every minute and handover, with her hours and the guides' notice, is compared with her choices.
 - That the search is quick. A `tested claim` says that handovers are tried at one start of a day at most.
-- That every swap that fits is offered, the order of the choices, and that "Fit all guides" covers another run if any can be. These are compared with a second model, which has one guide and runs that cross midnight.
-- That those steps add up, so that a guide who has the wrong idea of a run always has a message waiting. Drawn series of edits, messages, restores and Clears in one browser are compared with what the guides would really think.
-- That the page shows and applies the choices that were checked, and gives the rules the right plan and time.
-- The words and order of the announcements, that two problems with the same words are each announced, the reason that's given when a guide doesn't fit, and the text of the messages.
+- That every swap that fits is offered, the day on which the treadmill is, the order of the choices, and that "Fit all guides" covers another run if any can be. These are compared with a second model, which has one guide, her free time, and runs that cross midnight. That model has no notice.
+- That those steps add up, so that a guide who has the wrong idea of a run always has a message waiting, and notice is waived only for a time that they expect. Drawn series of edits, messages, restores and Clears in one browser are compared with what the guides would really think.
+- That the page shows and applies the choices that were checked, and gives the rules the right plan, time and record of what guides were told.
+- The words and order of the announcements, that two problems with the same words are each announced, that a run has one problem with her free time at most, the reason that's given when a guide doesn't fit, and the text of the messages.
 - The reading of what she types, saving, backups and the focus.
-- That everything shown by position or color is also text. Tests read back the text of the week and of the build-up, and measure their bars. Of the build-up's tune, only the pitches are tested.
+- That everything shown by position or color is also text. Tests read back the text of the week and of the build-up, and measure their bars and the shading. Of the build-up's tune, only the pitches are tested.
 
 ## Other things that you'd notice
 
-- The search tries the usual starts: each quarter hour, the run's own time, and the starts of her own and each guide's free hours. On a day where those give no guide or relay, it takes the whole minute nearest the run's own start that does, or the earlier of two that are as near. A race keeps its start.
+- The search tries the usual starts: each quarter hour, the run's own time, and the starts of her own and each guide's free hours. On a day where those give no guide or relay, it takes the whole minute nearest the run's own start that does, or the earlier of two that are as near. A race keeps its start. If she has hours of her own, the treadmill goes to an odd minute in the same way.
+- The treadmill is offered on another day only if her free time is what leaves no room. A day that's over, or full of other runs, isn't enough if her hours would have held the run.
+- A run that's moved into her free time gets the usual first choice, which may have another guide than the one that it had.
+- Notice is counted in whole minutes on her own clock, so it's an hour more or less across a change of the clocks.
+- If a restore leaves it in doubt what a guide was last told of a run, they need their full notice for it until their next message is marked as sent.
+- Copying a week puts each run at its own time, even outside her free time, and she's told. A copy that has already begun keeps its guides whatever their notice.
 - A run that's already covered isn't offered the arrangement that it has. That still counts as found, so relays and other minutes may not be tried on its day.
 - "Fit all guides" announces the runs in the order that it first changed them. A run that's swapped away and ends up exactly as it began isn't announced.
 - A message is the difference between the plan and what that guide was last told, so a change that's undone needs none. The page sends nothing, and doesn't track replies. If a guide says no, treat it as a cancellation.

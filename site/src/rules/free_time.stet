@@ -64,7 +64,7 @@ pub fn FreeTime.conflict(self, run: Session) -> Conflict? {
 
 pub fn FreeTime.allows(self, run: Session) -> Bool { @conflict(run) is none }
 
-// Whether the run could start at any time of its day, if nothing else were in the way.
+// Whether the run could start at some time of its day, if nothing else were in the way.
 pub fn FreeTime.has_room_for(self, run: Session) -> Bool {
   claim result == any start: Minute { has_time_for(self, Session { ..run, start }) }
 
