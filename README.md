@@ -25,7 +25,7 @@ The first Tab stop skips to the week. There, these keys work, and each command h
 | G, A | Find a guide for this session, or for all of the week |
 | N, E, T, Delete | Add, edit, switch to or from the treadmill, delete |
 | D, W, P | Read the session's details, read the week, go to the next week with a problem |
-| R | Copy this week into the next |
+| R, B | Copy this week into the next, or build the next from it with longer runs |
 | Ctrl+Z, Ctrl+Shift+Z | Undo and redo |
 
 Question mark lists the keys, and Ctrl+K finds a command by name.
@@ -42,6 +42,8 @@ Question mark lists the keys, and Ctrl+K finds a command by name.
 - **Every kind but an easy run is hard,** and is a key session. The recovery gap is in whole days, and counts across weeks, which run from Monday to Sunday. Two hard sessions on one day are a problem even with a gap of 0.
 - **An increase is measured against the biggest of the last one to four weeks,** as she chooses. One or two empty weeks are passed over.
 - **A break halves what she's measured against.** A break is three or more empty weeks in a row, between weeks that have running. The first week back is measured against half the distance and half the longest run that it otherwise would be, each rounded up to 0.1 km, and her limits apply on top. Later weeks look back no further than that week.
+- **Building next week is a copy with longer runs.** Each run grows by her weekly increase, rounded down to 0.1 km, but not past the week's longest run plus her longest run's increase, nor past 200 km. A race keeps its distance, and a relay its handover. So the new week is never over either limit, no run in it is shorter than the one it came from, and nothing that was in her plan changes.
+- **A run grows whether or not its guides can follow.** They're carried over only if they fit the longer run. Otherwise it has none, and she hears that it needs one. All that's said here of copying a week, her free time and notice goes for building one too.
 - **A guide who cancels is away for the whole day,** and is taken off each of its runs that hasn't ended. Time away does the same. A run that has ended keeps its guides, unless she presses C on that very run, and a guide on it is never a problem.
 - **Clearing the plan calls off her guides.** Each one who was told of a run that hasn't ended gets the message that a removed guide gets, and the rest are forgotten. Clearing the example writes none. A guide who has been called off is asked again if a backup brings their run back.
 - **A change in another tab closes any form or list that's open,** and she's told that nothing in it was saved.
