@@ -1,13 +1,32 @@
-// Copies a session into the next week.
+// Copies sessions into the next week.
 import ./days { Day, Slot }
 import ./fit { has_fitting_guides, is_covered }
 import ./notice { can_ask_guides, gives_notice }
 import ./plan { Plan }
 import ./session { Session, SessionId }
 
+// The plan with a copy of each of `runs`. They're taken in order, so if a guide can't do two on one
+// day, the earlier keeps them. The copies' ids count up from `first_id`.
+pub fn with_copies(plan: Plan, runs: [Session], first_id: Int, now: Slot) -> Plan {
+  var next = plan
+  for at, run in runs {
+    again = a_week_later(next, run, unused_id(next, first_id + at), now)
+      else panic("a run was copied past the end of the calendar")
+    next.sessions.push(again)
+  }
+
+  next
+}
+
+fn unused_id(plan: Plan, from: Int) -> SessionId {
+  var id = from
+  while plan.sessions.any(it => it.id == SessionId(id)) { id += 1 }
+  SessionId(id)
+}
+
 // Carrying a guide over amounts to suggesting them, so they're kept only if they still fit and
 // have their notice. Returns none at the end of the calendar.
-pub fn a_week_later(plan: Plan, session: Session, id: SessionId, now: Slot) -> Session? {
+fn a_week_later(plan: Plan, session: Session, id: SessionId, now: Slot) -> Session? {
   claim if result is some(next) { has_fitting_guides(plan, next) }
   claim (result is none) == (Day.of(session.day + 7) is none)
 

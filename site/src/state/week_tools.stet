@@ -1,7 +1,6 @@
 // Commands that work on the week as a whole.
 import ../rules/days { Week, monday_of }
-import ../rules/repeat { a_week_later }
-import ../rules/session { SessionId }
+import ../rules/repeat { with_copies }
 import ../words/describe
 import ../words/effects { Sentence }
 import ../words/say
@@ -58,13 +57,7 @@ pub fn repeat_week() {
     return voice.tell("Next week already has sessions, so nothing was copied.")
   }
 
-  var next = copy store.current
-  for run in runs {
-    if a_week_later(next, run, SessionId(store.new_id()), today.now) is some(again) {
-      next.put_session(again)
-    }
-  }
-
+  next = with_copies(store.current, runs, store.new_id(), today.now)
   store.commit(
     next,
     "Copied to the {say.week(following)}.",
