@@ -1,7 +1,9 @@
 // Distances and paces are whole numbers, so that sums and comparisons are exact.
 
+pub const longest_distance = 2000
+
 // Tenths of a kilometer, up to a 200 km ultra.
-pub type Distance = Int where 1 <= it <= 2000
+pub type Distance = Int where 1 <= it <= longest_distance
 
 pub const kilometer = 10
 

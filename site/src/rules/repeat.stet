@@ -1,13 +1,34 @@
-// Copies sessions into the next week.
-import ./days { Day, Slot }
+// Copies a week into the next, as it is or with longer runs.
+import ./days { Day, Slot, Week }
 import ./fit { has_fitting_guides, is_covered }
+import ./load { Volume, ceiling }
+import ./measures { Distance, longest_distance }
 import ./notice { can_ask_guides, gives_notice }
-import ./plan { Plan }
+import ./plan { Limits, Plan }
 import ./session { Session, SessionId }
+
+pub fn repeated(plan: Plan, week: Week, first_id: Int, now: Slot) -> Plan {
+  with_copies(plan, plan.sessions_in(week), first_id, now)
+}
+
+// The runs grow before they're copied, so that their guides are checked against the new distances.
+pub fn built_up(plan: Plan, week: Week, first_id: Int, now: Slot) -> Plan {
+  runs = plan.sessions_in(week)
+  longest = runs.map(it => it.distance).max() else return plan
+  with_copies(plan, runs.map(it => grown(it, longest, plan.limits)), first_id, now)
+}
+
+// Each run gets the increase that a week may have, so their total can't be over it.
+fn grown(run: Session, longest: Distance, limits: Limits) -> Session {
+  if run.kind == :race { return run }
+
+  most = ceiling(Volume { total: run.distance, longest }, limits)
+  run.stretched_to(min(min(most.total, most.longest), longest_distance))
+}
 
 // The plan with a copy of each of `runs`. They're taken in order, so if a guide can't do two on one
 // day, the earlier keeps them. The copies' ids count up from `first_id`.
-pub fn with_copies(plan: Plan, runs: [Session], first_id: Int, now: Slot) -> Plan {
+fn with_copies(plan: Plan, runs: [Session], first_id: Int, now: Slot) -> Plan {
   var next = plan
   for at, run in runs {
     again = a_week_later(next, run, unused_id(next, first_id + at), now)

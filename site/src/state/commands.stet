@@ -36,6 +36,7 @@ pub table WeekCommand | label: Str                           | keys: Str {
   find_problem        | "Go to the next week with a problem" | "p"
   read_out            | "Read the whole week"                | "w"
   repeat              | "Copy this week into the next"       | "r"
+  build               | "Build next week from this one"      | "b"
 }
 
 pub table PageCommand | label: Str               | keys: Str {
@@ -97,6 +98,7 @@ pub fn perform(command: Command) {
     :week(:find_problem) => week_tools.find_problem()
     :week(:read_out) => week_tools.read_week()
     :week(:repeat) => week_tools.repeat_week()
+    :week(:build) => week_tools.build_next_week()
     :page(:undo) => store.undo_change()
     :page(:redo) => store.redo_change()
     :page(:palette) => dialogs.open(:palette)

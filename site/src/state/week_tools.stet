@@ -1,6 +1,7 @@
 // Commands that work on the week as a whole.
-import ../rules/days { Week, monday_of }
-import ../rules/repeat { with_copies }
+import ../rules/days { Slot, Week, monday_of }
+import ../rules/plan { Plan }
+import ../rules/repeat { built_up, repeated }
 import ../words/describe
 import ../words/effects { Sentence }
 import ../words/say
@@ -49,18 +50,22 @@ fn problem_sentences() -> List<Sentence> {
   })
 }
 
-pub fn repeat_week() {
-  runs = store.current.sessions_in(cursor.week)
-  following = Week.of(cursor.week + 1) else return voice.tell("The calendar ends there.")
-  if runs.is_empty() { return voice.tell("This week has nothing to copy.") }
-  if store.current.distance_in(following) > 0 {
+pub fn repeat_week() { fill_next_week("Copied to", repeated) }
+
+pub fn build_next_week() { fill_next_week("Built up into", built_up) }
+
+fn fill_next_week(opening: Str, filled: fn(Plan, Week, Int, Slot) -> Plan) {
+  (current, week) = (store.current, cursor.week)
+  following = Week.of(week + 1) else return voice.tell("The calendar ends there.")
+  if current.distance_in(week) == 0 { return voice.tell("This week has nothing to copy.") }
+  if current.distance_in(following) > 0 {
     return voice.tell("Next week already has sessions, so nothing was copied.")
   }
 
-  next = with_copies(store.current, runs, store.new_id(), today.now)
+  next = filled(current, week, store.new_id(), today.now)
   store.commit(
     next,
-    "Copied to the {say.week(following)}.",
+    "{opening} the {say.week(following)}.",
     row: Row.of(next.sessions_in(following)[0]),
   )
 }

@@ -26,6 +26,7 @@ pub view WeekPanel() {
       <KeyedButton command={:week(:find_problem)} text="Next problem"/>
       <KeyedButton command={:week(:read_out)} text="Read the week"/>
       <KeyedButton command={:week(:repeat)} text="Repeat week"/>
+      <KeyedButton command={:week(:build)} text="Build next week"/>
     </div>
   </section>
 }
