@@ -25,7 +25,8 @@ pub view WeekPanel() {
       <KeyedButton command={:week(:fit)} text="Fit all guides"/>
       <KeyedButton command={:week(:find_problem)} text="Next problem"/>
       <KeyedButton command={:week(:read_out)} text="Read the week"/>
-      <KeyedButton command={:week(:repeat)} text="Repeat week"/>
+      // This begins a row, so that the two ways of copying are side by side.
+      <KeyedButton command={:week(:repeat)} text="Repeat week" style.grid-column-start="1"/>
       <KeyedButton command={:week(:build)} text="Build next week"/>
     </div>
   </section>

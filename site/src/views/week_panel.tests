@@ -82,3 +82,10 @@ test "two hard sessions on one day are a problem even if she wants no recovery d
   expect text_of(tab, "#problems li")
     == "Tuesday's tempo run and Tuesday's hill session are both hard, and on the same day."
 }
+
+test "the buttons that repeat and build a week are side by side" {
+  tab = open_calendar()
+  tab.resize(each(1366, 760, 390), 900)
+  (repeat, build) = (tab.bounding_box("Repeat week"), tab.bounding_box("Build next week"))
+  expect repeat.y == build.y and repeat.x < build.x
+}
