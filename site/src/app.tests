@@ -92,7 +92,7 @@ test "every screen fits a small phone, where a tap on a session goes to its butt
 
 test "no run of keys makes the page panic or lose the focus" {
   set_time_limit(120s)
-  keys = "up down pagedown shift+up shift+down shift+left shift+right = - f t delete g c c a p r n enter enter escape ctrl+z ctrl+shift+z".split(
+  keys = "up down pagedown shift+up shift+down shift+left shift+right = - f t delete g c c a p r b n enter enter escape ctrl+z ctrl+shift+z".split(
     ' '
   ).list()
   var dice = random.new(each(0..4))

@@ -1,8 +1,9 @@
 import test_tabs { BrowserTab, css, role }
-import ../rules/fixtures { ana, ben, free, run, volunteer }
-import ../rules/guide { Guide }
+import ../rules/fixtures { ana, away, ben, free, run, volunteer }
+import ../rules/free_time { FreeTime }
+import ../rules/guide { Guide, Hours }
 import ../rules/plan { Limits }
-import ../rules/session { Session }
+import ../rules/session { Cover, Session }
 import ../views/helpers {
   choose_by_name, focused, go_to, heard, march_1, open_as_dated, press, stored_plan, text_of,
 }
@@ -156,4 +157,66 @@ test "building has a button, is in the list of keys, and can be found by name" {
   expect heard(tab).starts_with("Built up into the week of March 15.")
   tab.click("Build next week")
   expect heard(tab).starts_with("Built up into the week of March 22.")
+}
+
+// The long run grows from 10 km to 11, and so ends at 9:06 am.
+test "a guide is kept only if the longer run is within their distance and their hours" {
+  (longest, until, cover) =
+    each((110, 546, Cover.solo(ana)), (109, 546, Cover.unguided), (110, 545, Cover.unguided))
+  guide = volunteer(ana, [Hours { ..free(saturday, 8, 9), to: until }], longest: longest)
+  tab = open_as_dated(Plan {
+    sessions: [run(1, :long, saturday, 100, cover: :solo(ana))],
+    guides: [guide],
+  })
+
+  press(tab, "b")
+  expect runs_from(tab, march_15).map(it => (Int(it.distance), it.cover)) == [(110, cover)]
+  expect heard(tab).contains("Saturday's long run needs a guide.") == (cover == :unguided)
+}
+
+test "a relay loses both guides if the extra distance is too much for the second" {
+  relay = run(1, :long, saturday, 200, cover: :relay(ana, ben, 100))
+  guides = [willing[0], volunteer(ben, all_week, longest: 119)].list()
+  tab = open_as_dated(Plan { sessions: [relay], guides })
+  press(tab, "b w")
+  expect heard(tab).contains("Saturday at 8 am: long run, 22 km, with no guide yet.")
+}
+
+test "a run that grows into the next is announced, and their guide isn't booked twice" {
+  tab = open_week([
+    run(1, :easy, saturday, 100, cover: :solo(ana)),
+    run(2, :easy, saturday, 50, cover: :solo(ana), start: 9 * 60),
+  ])
+
+  press(tab, "b")
+  expect runs_from(tab, march_15).map(it => it.cover) == [:solo(ana), :unguided]
+  expect heard(tab).contains("Saturday's 8 am easy run overlaps Saturday's 9 am easy run.")
+}
+
+test "a run that's built outside her free time keeps its time and its guide, and she's told" {
+  (free_time, problem) = each(
+    (FreeTime { hours: [free(saturday, 8, 9)] }, "is outside your free hours"),
+    (away(FreeTime {}, saturday + 7, saturday + 7), "is on a day that you're away"),
+  )
+
+  long_run = run(1, :long, saturday, 100, cover: :solo(ana))
+  tab = open_as_dated(Plan { sessions: [long_run], guides: willing, free_time })
+  press(tab, "b")
+  expect heard(tab)
+    .starts_with("Built up into the week of March 15. Saturday's long run {problem}.")
+  built = runs_from(tab, march_15)[0]
+  expect built == Session { ..long_run, id: built.id, day: saturday + 7, distance: 110 }
+}
+
+test "a built run loses a guide whose notice it's inside, unless it has begun" {
+  (day, start, cover) = each(
+    (march_1 + 1, 539, Cover.unguided),
+    (march_1 + 1, 540, Cover.solo(ana)),
+    (march_1, 540, Cover.solo(ana)),
+  )
+
+  last_week = run(1, :long, day - 7, 160, cover: :solo(ana), start: start)
+  tab = open_as_dated(Plan { sessions: [last_week], guides: [Guide { ..willing[0], notice: 24 }] })
+  press(tab, "pageup b")
+  expect runs_from(tab, march_1).map(it => (Int(it.distance), it.cover)) == [(176, cover)]
 }
