@@ -1,11 +1,10 @@
 // Distances and paces are whole numbers, so that sums and comparisons are exact.
 
-pub const longest_distance = 2000
-
 // Tenths of a kilometer, up to a 200 km ultra.
-pub type Distance = Int where 1 <= it <= longest_distance
+pub type Distance = Int where 1 <= it <= 2000
 
 pub const kilometer = 10
+pub const longest_distance: Distance = 2000
 
 // Seconds per kilometer, from a sprint to a slow walk. A smaller number is faster.
 pub type Pace = Int where 120 <= it <= 1200

@@ -54,6 +54,8 @@ pub fn Plan.sessions_on(self, day: Day) -> List<Session> {
 }
 
 pub fn Plan.sessions_in(self, week: Week) -> List<Session> {
+  claim is_permutation(result, @sessions.filter(it => it.day / 7 == week))
+
   @sessions.filter(it => it.week() == week).sorted_by(it => (it.day, it.start))
 }
 
