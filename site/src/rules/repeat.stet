@@ -69,7 +69,7 @@ fn with_copies(plan: Plan, runs: [Session], first_id: Int, now: Slot) -> Plan {
 
   var next = plan
   for at, run in runs {
-    invariant if has_sound_ids(plan) { has_sound_ids(next) }
+    // The copies so far are right, with their guides judged against the plan as it now stands.
     invariant are_copied(plan, runs[..at], next, now)
 
     again = a_week_later(next, run, unused_id(next, first_id + at), now)

@@ -30,8 +30,6 @@ proof fn later_run_counts_earlier(guide: Guide, runs: [Session], at: Int, added:
       + runs.sum(it => share_beside(it, runs[at], guide.id))
     <= runs.sum(it => share_beside(it, added, guide.id))
 
-  sum_without(runs, at, it => share_beside(it, runs[at], guide.id))
-  sum_without(runs, at, it => share_beside(it, added, guide.id))
   sum_le(
     runs.without(at),
     it => share_beside(it, runs[at], guide.id),
@@ -100,10 +98,8 @@ proof fn growth_is_within_limits(plan: Plan, week: Week, runs: [Session], next: 
   prove every run in added { run.day / 7 == following }
   prove week_distance(plan.sessions, week) == runs.sum(it => Int(it.distance))
   prove week_distance(added, week) == 0
-  prove week_distance(next.sessions, week) == runs.sum(it => Int(it.distance))
   prove week_distance(plan.sessions, following) == 0
   prove week_distance(added, following) == added.sum(it => Int(it.distance))
-  prove week_distance(next.sessions, following) == added.sum(it => Int(it.distance))
   shares_add_up(runs, added, plan.limits.weekly_growth)
   prove every run in next.sessions {
     run.day / 7 != following or any was in next.sessions {
@@ -111,7 +107,6 @@ proof fn growth_is_within_limits(plan: Plan, week: Week, runs: [Session], next: 
     }
   }
 
-  prove next.sessions.has(runs[0])
   steady_week_is_within_limits(next, week, following)
 }
 
@@ -132,6 +127,7 @@ proof fn steady_week_is_within_limits(plan: Plan, week: Week, following: Week) {
     every i in 0..j { loads[i].week < loads[j].week }
   }
 
+  // The week that's built on is the last with any running, so it's in view and isn't halved.
   prove every at, load in loads {
     if load.week == following { at > 0 and loads[at - 1].week == week }
   }
