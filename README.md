@@ -102,7 +102,10 @@ These are **proved**.
 
 - A relay's two legs add up to the whole run, and the second guide is due before the first may go. A leg's times are those at the session's average pace, rounded outward to whole minutes.
 - A guide who cancels is marked as away, and is off every run on those days that hasn't ended, and the one that she named. One who's removed is off them all. No other run changes.
-- When a session is copied into the next week, its guides are kept if they fit and, where the copy hasn't begun, have their notice, and only then.
+- Copying a week or building on it adds one run for each that it has, a week later and with the same kind, start, paces and meeting place. Nothing that was in her plan changes (`repeat_specs.stet`).
+- A new run has the guides and handover of the old one, or no guide. Those that it keeps fit it at its new distance, counting their other runs that day, and have their notice unless it has begun. They're left off only if one of them wouldn't fit or lacks notice.
+- A copied run keeps its distance, and so does a race in a built week. Any other built run is as long as her weekly increase, her longest run's increase and 200 km allow, and no longer. None is shorter than the one it came from.
+- A week that's built where there was nothing is over neither her weekly increase nor her longest run's, by the measure that her list of problems uses.
 - A plan that's loaded has sound ids: no two runs or guides share one, and a run names only guides who are in the plan. Each edit keeps that so, provided that a run that's saved names only such guides.
 
 Several proofs above are only for a plan with sound ids: those about guides on runs that don't change or after "Fit all guides", which runs are touched, what fits being suggested, and a guide being told of each run. That the page's plan always has them is a `tested claim`, checked after each event of every page test.
@@ -113,6 +116,7 @@ Several proofs above are only for a plan with sound ids: those about guides on r
 - That the search is quick. A `tested claim` says that handovers are tried at one start of a day at most.
 - That every swap that fits is offered, the day on which the treadmill is, the order of the choices, and that "Fit all guides" covers another run if any can be. These are compared with a second model, which has one guide, her free time, and runs that cross midnight. That model has no notice.
 - That those steps add up, so that a guide who has the wrong idea of a run always has a message waiting, and notice is waived only for a time that they expect. Drawn series of edits, messages, restores and Clears in one browser are compared with what the guides would really think.
+- That R and B refuse a next week that has sessions, and which of two runs on a day keeps a guide who can't do both.
 - That the page shows and applies the choices that were checked, and gives the rules the right plan, time and record of what guides were told.
 - The words and order of the announcements, that two problems with the same words are each announced, that a run has one problem with her free time at most, the reason that's given when a guide doesn't fit, and the text of the messages.
 - The reading of what she types, saving, backups and the focus.
@@ -126,6 +130,9 @@ Several proofs above are only for a plan with sound ids: those about guides on r
 - Notice is counted in whole minutes on her own clock, so it's an hour more or less across a change of the clocks.
 - If a restore leaves it in doubt what a guide was last told of a run, they need their full notice for it until their next message is marked as sent.
 - Copying a week puts each run at its own time, even outside her free time, and she's told. A copy that has already begun keeps its guides whatever their notice.
+- A built run can grow past the end of her hours, or into her next run. It isn't cut short, and she's told.
+- If a guide can't do both of a day's copied or built runs, the earlier one keeps them, even if the later is a key session. A relay loses both guides if either doesn't fit.
+- B grows from the week that's shown, even if she looks back further to a bigger one. A race counts as that week's longest run if it is.
 - A run that's already covered isn't offered the arrangement that it has. That still counts as found, so relays and other minutes may not be tried on its day.
 - "Fit all guides" announces the runs in the order that it first changed them. A run that's swapped away and ends up exactly as it began isn't announced.
 - A message is the difference between the plan and what that guide was last told, so a change that's undone needs none. The page sends nothing, and doesn't track replies. If a guide says no, treat it as a cancellation.
