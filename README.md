@@ -132,7 +132,7 @@ Several proofs above are only for a plan with sound ids: those about guides on r
 - Copying a week puts each run at its own time, even outside her free time, and she's told. A copy that has already begun keeps its guides whatever their notice.
 - A built run can grow past the end of her hours, or into her next run. It isn't cut short, and she's told.
 - If a guide can't do both of a day's copied or built runs, the earlier one keeps them, even if the later is a key session. A relay loses both guides if either doesn't fit.
-- B grows from the week that's shown, even if she looks back further to a bigger one. A race counts as that week's longest run if it is.
+- B grows from the week that's shown, even if she looks back further to a bigger one. That week's longest run may be a race.
 - A run that's already covered isn't offered the arrangement that it has. That still counts as found, so relays and other minutes may not be tried on its day.
 - "Fit all guides" announces the runs in the order that it first changed them. A run that's swapped away and ends up exactly as it began isn't announced.
 - A message is the difference between the plan and what that guide was last told, so a change that's undone needs none. The page sends nothing, and doesn't track replies. If a guide says no, treat it as a cancellation.
