@@ -83,18 +83,38 @@ It's **proved** that she's offered a guide or a relay on a run's own day if one 
 
 That proof leaves out swaps, and the own day of a run that already has guides who fit. It doesn't say which guide or minute she's offered, or that "Fit all guides" takes the offer.
 
-### What she and her guides are told
+### What she's told
 
-These are **proved**.
+These are **proved** (`concern_specs.stet`, `load.stet`, and `effects.stet` in site/src/words).
 
-- The list of problems has every outdoor run with no guide, guide beyond their limits, run outside her free time, overlap and short recovery, and every week or longest run that's over her limit. It has nothing that isn't so, given that free hours end at midnight (`concern_specs.stet`). A run outside her free time is put down to her being away just when she is, and is over just when it has ended. Each week's total and longest run are right, and so is what it's measured against: half after a break, and never a week from before the break once she's back (`load.stet`).
-- A change's knock-on effects have the words for each of those problems, unless it's over, or the same problem was listed in the same words before. That claim shares the wording, and the test for "the same problem", with the code, and both are only tested.
-- Until their part of a run has ended, a guide has either been told of it as it stands, or has it in a waiting message. A run that they may have been told of, and that has changed or gone, is in their message too, even if they've been removed. No message has any other run, or one that has ended. Marking one as sent leaves the others alone (`outbox.stet`). This stops at which runs a message has, and doesn't reach its text.
-- For notice, a guide counts as last told of a run just when the record says that they've heard it and haven't been called off it, and that they've been called off any other account of that run (`saved.stet`).
-- A change to the plan keeps what each guide was told, with the name and contact that they had until then (`saved.stet`). That a removed guide's message goes there is only tested.
-- Clearing the plan keeps just the guides who may expect a run that hasn't ended, with all such runs and their latest name and contact. None of the example's guides is kept.
-- When a backup is restored, this browser and the backup may differ on what a guide was told. A guide then counts as told of a planned run only if both say so. A run that either says they may expect is remembered, so they're called off if it has gone or goes later. The exception is a run that this browser has called off, which they're asked for again.
-- The backup's record stands over the example or an empty plan, if this browser has no record of a guide of her own. Such a record, and each call-off that's marked as sent, outlasts a restore, even of the example.
+- The list of problems has every outdoor run with no guide, guide beyond their limits, run outside her free time, overlap and short recovery, and every week or longest run that's over her limit. It has nothing that isn't so, given that free hours end at midnight. The page leaves out the problems that are over.
+- A run outside her free time is a problem until it has ended. The reason is that she's away if she is, and otherwise her hours.
+- Each week's total and longest run are right, and so is what it's measured against: half after a break, and never a week from before the break once she's back.
+- After a change, the knock-on effects have a sentence for each problem that isn't over, unless the same problem was already listed in the same words. The words themselves, and telling whether two problems are the same, are only tested.
+
+### What her guides are told
+
+The rules below on messages, clearing and restoring are **proved** (`outbox.stet`, `saved.stet`). They have three limits:
+
+- **"Told" means marked as sent.** The page knows nothing of a message that she sends and doesn't mark.
+- **The proofs say which runs a message has, and not how it reads.** Today a message can ask for a run and then seem to call it off (REVIEWS.md, bug 1).
+- **Nobody in the example is called off by a Clear or a restore.** That includes a guide whom she adds to it, until she presses "Keep this one". Telling her own guides from the example's is only tested.
+
+Messages:
+
+- Until their part of a run has ended, a guide has either been told of it as it stands, or has it in a waiting message.
+- If they may be expecting a run that has changed or gone, that's in their message too, even if they've been removed.
+- No message has any other run, or one that has ended. Marking one as sent leaves the others alone.
+- A change to the plan keeps what each guide was told, with the name and contact that they had until then. That a removed guide's message goes there is only tested.
+- For notice, a guide was "last told" of a time only if they haven't been called off it, and may be expecting no other version of that run.
+
+Clearing and restoring:
+
+- Clearing the plan keeps just the guides who may expect a run that hasn't ended, with all such runs and their latest name and contact.
+- After a restore, a guide counts as told of a planned run only if both this browser and the backup say so. The backup's word is enough if this browser has the example or no sessions, and has no record of writing to a guide of her own.
+- If either says that a guide may expect a run, that's remembered, so they're called off if it has gone or goes later.
+- A call-off that was marked as sent in this browser overrides both of those rules. If the backup brings the run back, the guide is asked again.
+- What her own guides were told, and their call-offs, are kept even if she restores the example.
 
 ### The plan itself
 
@@ -106,16 +126,16 @@ These are **proved**.
 - A new run has the guides and handover of the old one, or no guide. Those that it keeps fit it at its new distance, counting their other runs that day, and have their notice unless it has begun. They're left off only if one of them wouldn't fit or lacks notice.
 - A copied run keeps its distance, and so does a race in a built week. Any other built run is as long as her weekly increase, her longest run's increase and 200 km allow, and no longer. None is shorter than the one it came from.
 - A week that's built where there was nothing is over neither her weekly increase nor her longest run's, by the measure that her list of problems uses.
-- A plan that's loaded has sound ids: no two runs or guides share one, and a run names only guides who are in the plan. Each edit keeps that so, provided that a run that's saved names only such guides.
+- A plan that's loaded has sound ids: no two runs or guides share an id, and a run names only guides who are in the plan. Each edit keeps that so, as long as the form gives it only such guides. It isn't proved that a file that loads is really a backup, and today another program's can pass for an empty one (REVIEWS.md, bug 2).
 
-Several proofs above are only for a plan with sound ids: those about guides on runs that don't change or after "Fit all guides", which runs are touched, what fits being suggested, and a guide being told of each run. That the page's plan always has them is a `tested claim`, checked after each event of every page test.
+Several proofs above are only for a plan with sound ids: those about guides on runs that don't change or after "Fit all guides", which runs are touched, what fits being suggested, and a guide being told of each run. That the page's plan always has sound ids is only tested, after each event of every page test.
 
 ### What's only tested
 
 - That a choice at an odd minute is at the nearest one. A slow model that tries every minute and handover, with her hours and the guides' notice, is compared with her choices.
 - That the search is quick. A `tested claim` says that handovers are tried at one start of a day at most.
 - That every swap that fits is offered, the day on which the treadmill is, the order of the choices, and that "Fit all guides" covers another run if any can be. These are compared with a second model, which has one guide, her free time, and runs that cross midnight. That model has no notice.
-- That those steps add up, so that a guide who has the wrong idea of a run always has a message waiting, and notice is waived only for a time that they expect. Drawn series of edits, messages, restores and Clears in one browser are compared with what the guides would really think.
+- That over any series of changes, a guide who has the wrong idea of a run has a message waiting, and notice is waived only for a time that they expect. Random edits, messages, restores and Clears in one browser are compared with a model of what the guides expect. That model goes by the runs in a message, and doesn't read its text.
 - That R and B refuse a next week that has sessions, and which of two runs on a day keeps a guide who can't do both.
 - That the page shows and applies the choices that were checked, and gives the rules the right plan, time and record of what guides were told.
 - The words and order of the announcements, that two problems with the same words are each announced, that a run has one problem with her free time at most, the reason that's given when a guide doesn't fit, and the text of the messages.
