@@ -1,7 +1,10 @@
 import test_tabs { BrowserTab, css, open_tab, wait }
 import ../rules/fixtures { ana, ben, free, run, saturday, tuesday, volunteer }
 import ../rules/guide { Guide }
-import ../views/helpers { focused, go_to, heard, open_calendar, open_plan, stored_text, text_of }
+import ../views/helpers {
+  back_up, clear_plan, focused, go_to, heard, messages, open_calendar, open_plan, restore_backup,
+  stored_text, text_of,
+}
 
 with test_tabs
 
@@ -25,26 +28,6 @@ fn open_bookings() -> BrowserTab {
 
   go_to(tab, "Messages")
   tab
-}
-
-fn clear_plan(tab: BrowserTab) {
-  tab.click("Clear the plan")
-  tab.click("Clear it")
-}
-
-fn back_up(tab: BrowserTab) {
-  tab.click("Download a backup")
-  tab.add_file("plan.json", "application/json", tab.downloads()[0].body)
-}
-
-fn restore_backup(tab: BrowserTab) {
-  tab.type(css("input[type=file]"), "plan.json")
-  tab.click("Replace it")
-}
-
-fn messages(tab: BrowserTab) -> List<Text> {
-  go_to(tab, "Messages")
-  tab.texts(css(".letter"))
 }
 
 test "clearing the plan calls off a guide who was told, and forgets one who wasn't" {

@@ -84,3 +84,53 @@ pub fn mark_her_away(tab: BrowserTab, first: Str, last: Str = "") {
   tab.type("Last day, if more than one", last)
   tab.click("Save")
 }
+
+pub fn clear_plan(tab: BrowserTab) {
+  tab.click("Clear the plan")
+  tab.click("Clear it")
+}
+
+pub fn back_up(tab: BrowserTab) {
+  tab.click("Download a backup")
+  tab.add_file("plan.json", "application/json", tab.downloads()[0].body)
+}
+
+pub fn restore_backup(tab: BrowserTab) {
+  tab.type(css("input[type=file]"), "plan.json")
+  tab.click("Replace it")
+}
+
+pub fn messages(tab: BrowserTab) -> List<Text> {
+  go_to(tab, "Messages")
+  tab.texts(css(".letter"))
+}
+
+pub fn mark_sent(tab: BrowserTab, name: Str) {
+  go_to(tab, "Messages")
+  tab.click("Mark as sent to {name}")
+}
+
+// She's left on the row that the cursor is on.
+pub fn back_to_week(tab: BrowserTab) {
+  go_to(tab, "Calendar")
+  tab.focus(css(".current .entry"))
+}
+
+pub fn add_guide(tab: BrowserTab, name: Str, contact: Str) {
+  go_to(tab, "Guides")
+  tab.click("Add a guide")
+  tab.type("Name", name)
+  tab.type("Phone or email", contact)
+  tab.type("Fastest pace per km", "5:00")
+  tab.type("Longest distance in km", "30")
+  tab.type("Thursday", "5-8pm")
+  tab.click("Save")
+}
+
+// Books a guide for the session that the cursor is on.
+pub fn book(tab: BrowserTab, name: Str) {
+  back_to_week(tab)
+  press(tab, "e")
+  tab.type("Guide or treadmill", name)
+  tab.click("Save")
+}

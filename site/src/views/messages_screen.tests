@@ -1,5 +1,10 @@
 import test_tabs { BrowserTab, css, wait }
-import ./helpers { focused, go_to, heard, open_calendar, press, text_of }
+import ../rules/fixtures { ana, free, run, saturday, thursday, tuesday, volunteer }
+import ../rules/session { Session }
+import ./helpers {
+  add_guide, back_to_week, back_up, book, clear_plan, focused, go_to, heard, mark_sent, messages,
+  open_calendar, open_plan, press, restore_backup, text_of,
+}
 
 with test_tabs
 
@@ -123,4 +128,70 @@ test "nor can one from before another tab wrote to the same guide" {
   go_to(second, "Messages")
   second.click("Mark as sent to Priya")
   expect not first.is_visible("Bring back Priya's message")
+}
+
+const on_tuesday = run(1, :easy, tuesday, 50, cover: :solo(ana), start: 18 * 60)
+const on_thursday = run(2, :easy, thursday, 50, cover: :solo(ana), start: 18 * 60)
+
+fn open_with_ana_told(sessions: [Session]) -> BrowserTab {
+  tab = open_plan(sessions, [
+    volunteer(ana, [tuesday, thursday, saturday].map(it => free(it, 7, 21))),
+  ])
+  mark_sent(tab, "Ana")
+  back_to_week(tab)
+  tab
+}
+
+test "a run that takes another's day and start is a change to that one" {
+  tab = open_with_ana_told([on_tuesday, Session { ..on_thursday, distance: 80 }])
+  press(tab, "down down delete up up shift+down shift+down")
+  expect messages(tab) == [
+    "Hi Ana, I won't need you for the easy run on Tuesday, March 9 at 6 pm after all. "
+      + "I've changed the easy run on Thursday, March 11 at 6 pm. Does this work instead? "
+      + "Thursday, March 11, 6 pm to 6:30 pm: easy run, 5 km at 6:00 per km. Thank you!",
+  ]
+}
+
+test "a run that a restore leaves in doubt is given once, and isn't called off" {
+  tab = open_with_ana_told([run(1, :long, saturday, 140, cover: :solo(ana))])
+  press(tab, "=")
+  back_up(tab)
+  back_to_week(tab)
+  press(tab, "=")
+  mark_sent(tab, "Ana")
+  restore_backup(tab)
+  expect messages(tab) == [
+    "Hi Ana, I've changed the long run on Saturday, March 13 at 8 am. Does this work instead? "
+      + "Saturday, March 13, 8 am to 9:27 am: long run, 14.5 km at 6:00 per km. Thank you!",
+  ]
+}
+
+test "a week that's built again calls nothing off" {
+  tab = open_with_ana_told([on_thursday])
+  press(tab, "b")
+  mark_sent(tab, "Ana")
+  back_to_week(tab)
+  press(tab, "ctrl+z b")
+  expect messages(tab) == [
+    "Hi Ana, Could you guide me on this run? "
+      + "Thursday, March 18, 6 pm to 6:33 pm: easy run, 5.5 km at 6:00 per km. Thank you!",
+  ]
+}
+
+test "a guide who's entered again is called off before they're asked" {
+  tab = open_with_ana_told([on_thursday])
+  clear_plan(tab)
+  add_guide(tab, "Ana", "")
+  back_to_week(tab)
+  press(tab, "pagedown down down down n")
+  tab.type("Start time", "6 pm")
+  tab.type("Distance in km", "5")
+  tab.type("Average pace per km", "6:00")
+  tab.type("Guide or treadmill", "Ana")
+  tab.click("Save")
+  expect messages(tab) == [
+    "Hi Ana, I won't need you for the easy run on Thursday, March 11 at 6 pm after all. Thank you!",
+    "Hi Ana, Could you guide me on this run? "
+      + "Thursday, March 11, 6 pm to 6:30 pm: easy run, 5 km at 6:00 per km. Thank you!",
+  ]
 }
