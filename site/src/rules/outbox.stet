@@ -163,6 +163,13 @@ pub fn updates(plan: Plan, told: [Briefing], now: Slot) -> List<Update> {
   // A message has only news that's true.
   claim every update in result { is_news(update, plan, told, now) }
 
+  // She may have entered a removed guide again, whose last word mustn't be a call-off.
+  claim every i, update in result {
+    if plan.guide(update.guide.id) is none {
+      every earlier in result[..i] { plan.guide(earlier.guide.id) is none }
+    }
+  }
+
   removed = told.map(it => it.guide).filter(it => plan.guide(it.id) is none)
   (plan.guides + removed).filter_map(guide => update_for(guide, plan, told, now))
 }

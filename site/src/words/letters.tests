@@ -5,7 +5,8 @@ import ../rules/guide { Absence }
 import ../rules/measures { Distance }
 import ../rules/outbox { briefing_for, updates }
 import ../rules/plan { Plan }
-import ../rules/session { Cover, Session }
+import ../rules/saved { Saved }
+import ../rules/session { Cover, Session, SessionId }
 
 const dawn = Slot { day: monday, start: 0 }
 
@@ -123,4 +124,84 @@ test "a guide is booked and called off for the moment that she reaches them" (
   told = booked.guides.map(it => briefing_for(booked, it))
   expect letter(updates(booked, [], dawn)[1], "").contains("{date}, {time} to")
   expect letter(updates(agreed, told, dawn)[1], "").contains("{date} at {time} after all")
+}
+
+// A guide sees no ids, and knows a run only by the day and start that its line begins with.
+fn start_of(line: Str) -> Text { line.cut_text(" to ").0 }
+
+fn start_named(paragraph: Str) -> Text {
+  named = paragraph.cut_text(" on ").1 else panic("it names no run")
+  named.cut_text(" after all").0.cut('.').0.replace(" at ", ", ")
+}
+
+// Reads a message from top to bottom, as its guide would. `diary` has a line for each run that they
+// expect, and `planned` for each that she's counting on them for.
+fn read_into(edit diary: List<Text>, text: Str, planned: [Text]) {
+  var given = List<Text>(), named = List<Text>()
+  for paragraph in text.split_text("\n\n") {
+    runs = paragraph.lines()[1..].map(it => Text(it))
+    expect runs.all(it => planned.has(it))
+    if paragraph.starts_with("I") or paragraph.starts_with("Thanks for") {
+      start = start_named(paragraph)
+      expect not named.has(start)
+      named.push(start)
+
+      // A run that they still have is neither called off nor said to have moved.
+      if planned.any(it => start_of(it) == start) { expect runs.map(it => start_of(it)) == [start] }
+      if runs.is_empty() { expect given.is_empty() }
+      diary.retain(it => start_of(it) != start)
+    }
+
+    given.extend(runs)
+    diary.extend(runs)
+  }
+
+  expect given.all(line => given.count(it => it == line) <= planned.count(it => it == line))
+}
+
+// The runs are crowded into a few starts, so that they often take each other's place. A relay's
+// second guide is due at 8:30 or midnight, as other runs are.
+test "a guide who reads each message expects just the runs that she's counting on" (seed: u32) {
+  var dice = random.new(seed)
+  covers: List<Cover> = [:solo(ana), :solo(ana), :solo(ben), :relay(ben, ana, 50), :treadmill]
+  guides = agreed.guides[..2]
+  var saved = Saved { plan: Plan {} }
+  var backups = [copy saved].list(), diaries = List.filled(2, List<Text>())
+  for _ in 0..40 {
+    var plan = copy saved.plan
+    (who, id, day) = (dice.below(2), dice.below(3), saturday + dice.below(2))
+    match dice.below(12) {
+      0..=4 => {
+        for guide in guides {
+          if plan.guide(guide.id) is none { plan.put_guide(guide) }
+        }
+
+        (cover, start) = (covers[dice.below(5)], [480, 480, 510, 1410, 0][dice.below(5)])
+        plan.put_session(run(id, :easy, day, 60 + dice.below(2) * 20, cover: cover, start: start))
+        saved.change_plan(plan)
+      }
+      5 | 6 => {
+        match dice.below(4) {
+          0 => plan.remove_guide(guides[who].id)
+          1 => plan.cancel(guides[who].id, Absence { first: day, last: day }, dawn)
+          else => plan.remove_session(SessionId(id))
+        }
+
+        saved.change_plan(plan)
+      }
+      7 => backups.push(copy saved)
+      8 => saved.restore(backups[dice.below(backups.size)])
+      else => {
+        briefing = briefing_for(plan, guides[who])
+        planned = briefing.duties.map(details)
+        waiting = updates(plan, saved.told, dawn)
+        if waiting.first_where(it => it.guide.id == guides[who].id) is some(update) {
+          read_into(edit diaries[who], letter(update, ""), planned)
+          _ = saved.record_told(briefing)
+        }
+
+        expect diaries[who].all(it => planned.has(it)) and planned.all(it => diaries[who].has(it))
+      }
+    }
+  }
 }
