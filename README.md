@@ -45,6 +45,7 @@ Question mark lists the keys, and Ctrl+K finds a command by name.
 - **Building next week is a copy with longer runs.** Each run grows by her weekly increase, rounded down to 0.1 km, but not past the week's longest run plus her longest run's increase, nor past 200 km. A race keeps its distance, and a relay its handover. So the new week is never over either limit, no run in it is shorter than the one it came from, and nothing that was in her plan changes.
 - **A run grows whether or not its guides can follow.** They're carried over only if they fit the longer run. Otherwise it has none, and she hears that it needs one. All that's said here of copying a week, her free time and notice goes for building one too.
 - **A guide who cancels is away for the whole day,** and is taken off each of its runs that hasn't ended. Time away does the same. A run that has ended keeps its guides, unless she presses C on that very run, and a guide on it is never a problem.
+- **A guide knows a run by its day and start,** which in a relay is the start of their own leg. If they still have a run then, their message gives it once, as it stands, and never calls it off or says that it has moved. Call-offs come before changes and requests, and a removed guide's message is listed before the others.
 - **Clearing the plan calls off her guides.** Each one who was told of a run that hasn't ended gets the message that a removed guide gets, and the rest are forgotten. Clearing the example writes none. A guide who has been called off is asked again if a backup brings their run back.
 - **A change in another tab closes any form or list that's open,** and she's told that nothing in it was saved.
 - **A guide's longest distance is for a day.**
@@ -94,17 +95,19 @@ These are **proved** (`concern_specs.stet`, `load.stet`, and `effects.stet` in s
 
 ### What her guides are told
 
-The rules below on messages, clearing and restoring are **proved** (`outbox.stet`, `saved.stet`). They have three limits:
+The rules below on messages, clearing and restoring are **proved** (`outbox.stet`, `outline.stet`, `saved.stet`). They have three limits:
 
 - **"Told" means marked as sent.** The page knows nothing of a message that she sends and doesn't mark.
-- **The proofs say which runs a message has, and not how it reads.** Today a message can ask for a run and then seem to call it off (REVIEWS.md, bug 1).
+- **The proofs say which runs a message calls off, changes and asks for.** Putting those into words, and in that order, is only tested.
 - **Nobody in the example is called off by a Clear or a restore.** That includes a guide whom she adds to it, until she presses "Keep this one". Telling her own guides from the example's is only tested.
 
 Messages:
 
 - Until their part of a run has ended, a guide has either been told of it as it stands, or has it in a waiting message.
-- If they may be expecting a run that has changed or gone, that's in their message too, even if they've been removed.
+- If they may be expecting a run that has changed or gone, that's in their message too, even if they've been removed. The exception is where the run that they now have at that day and start has already ended.
+- No message calls a guide off a day and start at which they have a run, or says that it has moved. It gives that run once, as it stands.
 - No message has any other run, or one that has ended. Marking one as sent leaves the others alone.
+- A removed guide's message is listed before those of the guides in the plan.
 - A change to the plan keeps what each guide was told, with the name and contact that they had until then. That a removed guide's message goes there is only tested.
 - For notice, a guide was "last told" of a time only if they haven't been called off it, and may be expecting no other version of that run.
 
@@ -135,7 +138,7 @@ Several proofs above are only for a plan with sound ids: those about guides on r
 - That a choice at an odd minute is at the nearest one. A slow model that tries every minute and handover, with her hours and the guides' notice, is compared with her choices.
 - That the search is quick. A `tested claim` says that handovers are tried at one start of a day at most.
 - That every swap that fits is offered, the day on which the treadmill is, the order of the choices, and that "Fit all guides" covers another run if any can be. These are compared with a second model, which has one guide, her free time, and runs that cross midnight. That model has no notice.
-- That over any series of changes, a guide who has the wrong idea of a run has a message waiting, and notice is waived only for a time that they expect. Random edits, messages, restores and Clears in one browser are compared with a model of what the guides expect. That model goes by the runs in a message, and doesn't read its text.
+- That over any series of changes, a guide who has the wrong idea of a run has a message waiting, and notice is waived only for a time that they expect. Random edits, messages, restores and Clears in one browser are compared with a model of what the guides expect. That model goes by the runs in a message. A second one reads the text from top to bottom, and keeps each guide's diary by day and start.
 - That R and B refuse a next week that has sessions, and which of two runs on a day keeps a guide who can't do both.
 - That the page shows and applies the choices that were checked, and gives the rules the right plan, time and record of what guides were told.
 - The words and order of the announcements, that two problems with the same words are each announced, that a run has one problem with her free time at most, the reason that's given when a guide doesn't fit, and the text of the messages.
@@ -156,6 +159,8 @@ Several proofs above are only for a plan with sound ids: those about guides on r
 - A run that's already covered isn't offered the arrangement that it has. That still counts as found, so relays and other minutes may not be tried on its day.
 - "Fit all guides" announces the runs in the order that it first changed them. A run that's swapped away and ends up exactly as it began isn't announced.
 - A message is the difference between the plan and what that guide was last told, so a change that's undone needs none. The page sends nothing, and doesn't track replies. If a guide says no, treat it as a cancellation.
+- A run that's deleted and entered again, just as it was, is asked for again.
+- A guide who's removed and entered again is two people to the page, with a message each. The call-off is listed first, and she has to send them in that order.
 - Restoring a backup can write a message that a guide has already had, since the page can't tell whether the backup or this browser is the more recent.
 - A call-off that's marked as sent is trusted over a backup. So if she has since rebooked that very run from another browser, she has to mark the new request as sent, or removing the run won't call the guide off again.
 - Clearing the plan keeps her signature only if there's a message to sign. It also keeps the coming runs that were called off, under their guide's id and with any relay partner's name, in case a backup brings them back.

@@ -24,6 +24,17 @@ pub fn Duty.is_over(self, now: Slot) -> Bool {
   @leg.to <= now.in_minutes() - @day * minutes_per_day
 }
 
+// A guide is due for both at the same moment. A relay's second leg may begin after midnight.
+pub spec fn start_together(a: Duty, b: Duty) -> Bool {
+  (a.day - b.day) * 1440 == b.leg.from - a.leg.from
+}
+
+pub fn Duty.shares_start(self, other: Duty) -> Bool {
+  claim result == start_together(self, other)
+
+  @leg.from == other.leg.from + (other.day - @day) * minutes_per_day
+}
+
 // What one guide knows. It has a copy of the guide, so that one who's removed can still be told.
 // `unsure` has the runs that a restore left in doubt. They're asked for again while they're
 // planned, and called off if they go.
@@ -37,6 +48,8 @@ pub fn Briefing.expects(self, duty: Duty) -> Bool { @duties.has(duty) or @unsure
 // A guide has been told not to come to this.
 pub data CallOff { guide: GuideId, duty: Duty }
 
+// `dropped` has what they may expect and shouldn't. `added` has what they haven't heard, and any
+// other run of theirs that starts when a dropped one does, since they can't tell the two apart.
 pub data Update { guide: Guide, added: List<Duty>, dropped: List<Duty> }
 
 // The duty is a true account of that guide's part in the run.
@@ -73,6 +86,13 @@ pub spec fn may_expect(told: [Briefing], id: GuideId, duty: Duty) -> Bool {
 // The guide may yet turn up for it, or may be waiting for her now.
 pub spec fn still_matters(duty: Duty, now: Slot) -> Bool {
   (duty.day - now.day) * 1440 + duty.leg.to > now.start
+}
+
+// The run that they have at that day and start has ended, so it's too late to put this right.
+spec fn has_been_run(duty: Duty, id: GuideId, plan: Plan, now: Slot) -> Bool {
+  any run: Duty {
+    is_planned(run, id, plan) and start_together(run, duty) and not still_matters(run, now)
+  }
 }
 
 pub fn briefing_for(plan: Plan, guide: Guide) -> Briefing {
@@ -126,11 +146,24 @@ spec fn is_news(update: Update, plan: Plan, told: [Briefing], now: Slot) -> Bool
   id = update.guide.id
   update.added.size + update.dropped.size > 0
     and (every duty in update.added {
-      still_matters(duty, now) and is_planned(duty, id, plan) and not has_heard(told, id, duty)
+      still_matters(duty, now)
+        and is_planned(duty, id, plan)
+        and (not has_heard(told, id, duty)
+          or any was in update.dropped { start_together(was, duty) })
     })
     and every duty in update.dropped {
       still_matters(duty, now) and may_expect(told, id, duty) and not is_planned(duty, id, plan)
     }
+}
+
+spec fn gives_what_stands(update: Update, plan: Plan) -> Bool {
+  every was in update.dropped {
+    every duty: Duty {
+      if is_planned(duty, update.guide.id, plan) and start_together(duty, was) {
+        update.added.has(duty)
+      }
+    }
+  }
 }
 
 pub fn updates(plan: Plan, told: [Briefing], now: Slot) -> List<Update> {
@@ -154,7 +187,8 @@ pub fn updates(plan: Plan, told: [Briefing], now: Slot) -> List<Update> {
       id = briefing.guide.id
       if may_expect(told, id, duty)
           and still_matters(duty, now)
-          and not is_planned(duty, id, plan) {
+          and not is_planned(duty, id, plan)
+          and not has_been_run(duty, id, plan, now) {
         any update in result { update.guide.id == id and update.dropped.has(duty) }
       }
     }
@@ -162,6 +196,9 @@ pub fn updates(plan: Plan, told: [Briefing], now: Slot) -> List<Update> {
 
   // A message has only news that's true.
   claim every update in result { is_news(update, plan, told, now) }
+
+  // If they still have a run at the day and start of one that has changed or gone, it has that too.
+  claim every update in result { gives_what_stands(update, plan) }
 
   // She may have entered a removed guide again, whose last word mustn't be a call-off.
   claim every i, update in result {
@@ -171,7 +208,7 @@ pub fn updates(plan: Plan, told: [Briefing], now: Slot) -> List<Update> {
   }
 
   removed = told.map(it => it.guide).filter(it => plan.guide(it.id) is none)
-  (plan.guides + removed).filter_map(guide => update_for(guide, plan, told, now))
+  (removed + plan.guides).filter_map(guide => update_for(guide, plan, told, now))
 }
 
 fn update_for(guide: Guide, plan: Plan, told: [Briefing], now: Slot) -> Update? {
@@ -189,17 +226,23 @@ fn update_for(guide: Guide, plan: Plan, told: [Briefing], now: Slot) -> Update? 
   claim every duty: Duty {
     if may_expect(told, guide.id, duty)
         and still_matters(duty, now)
-        and not is_planned(duty, guide.id, plan) {
+        and not is_planned(duty, guide.id, plan)
+        and not has_been_run(duty, guide.id, plan, now) {
       result is some(update) and update.dropped.has(duty)
     }
   }
 
   claim if result is some(update) { update.guide == guide and is_news(update, plan, told, now) }
+  claim if result is some(update) { gives_what_stands(update, plan) }
 
   known = known_to(guide, told)
   planned = briefing_for(plan, guide).duties
-  added = planned.filter(it => not it.is_over(now) and not known.duties.has(it))
-  dropped = known.expected().filter(it => not it.is_over(now) and not planned.has(it))
+  dropped = known.expected()
+    .filter(was => not was.is_over(now) and not planned.has(was))
+    .filter(was => not planned.any(it => it.shares_start(was) and it.is_over(now)))
+  added = planned
+    .filter(it => not it.is_over(now))
+    .filter(it => not known.duties.has(it) or dropped.any(was => was.shares_start(it)))
   if added.is_empty() and dropped.is_empty() { none } else { Update { guide, added, dropped } }
 }
 

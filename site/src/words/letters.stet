@@ -1,21 +1,27 @@
 // The message that she sends to a guide.
 import ../rules/days { minutes_per_day }
 import ../rules/outbox { Duty, Update }
+import ../rules/outline { Outline, outline_of }
 import ./say
 
 pub fn letter(update: Update, signature: Str) -> Text {
   var paragraphs: List<Text> = ["Hi {update.guide.name},"]
-  var requests = copy update.added
+  Outline { call_offs, changes, requests } = outline_of(update)
 
-  for was in update.dropped {
-    run = "the {was.kind.noun} on {date_due(was)} at {say.clock(was.leg.from)}"
-    if update.guide.is_away(was.day) {
-      paragraphs.push("Thanks for telling me that you can't make {run}. I've taken you off it.")
-    } else if requests.find_where(it => it.session == was.session) is some(at) {
-      paragraphs.push("I've changed {run}. Does this work instead?\n{details(requests.remove(at))}")
-    } else {
-      paragraphs.push("I won't need you for {run} after all.")
-    }
+  for was in call_offs {
+    paragraphs.push(
+      if update.guide.is_away(was.day) {
+        "Thanks for telling me that you can't make {mention(was)}. I've taken you off it."
+      } else {
+        "I won't need you for {mention(was)} after all."
+      }
+    )
+  }
+
+  for change in changes {
+    paragraphs.push(
+      "I've changed {mention(change.was)}. Does this work instead?\n{details(change.next)}"
+    )
   }
 
   if not requests.is_empty() {
@@ -31,6 +37,10 @@ pub fn letter(update: Update, signature: Str) -> Text {
 
 // A relay's second leg may begin after midnight.
 fn date_due(duty: Duty) -> Text { say.date(duty.day + duty.leg.from / minutes_per_day) }
+
+fn mention(duty: Duty) -> Text {
+  "the {duty.kind.noun} on {date_due(duty)} at {say.clock(duty.leg.from)}"
+}
 
 fn details(duty: Duty) -> Text {
   work = "{say.distance(duty.leg.distance)} at {say.effort(duty.pace, duty.top_pace)}"

@@ -74,6 +74,14 @@ test "nobody is written to about a run that's over, or about nothing" {
   expect letters_after(it => it.put_session(long)).is_empty()
 }
 
+test "a run that's cut short while it's under way isn't called off" {
+  // The run that Ana was told of ends at 9:30 am, and this one at 9.
+  (start, openings) = each((539, ["Hi Ana, I've changed the long run"].list()), (540, List<Str>()))
+  now = Slot { day: saturday, start }
+  written = letters_after(it => it.put_session(Session { ..long, distance: 100 }), now: now)
+  expect written.map(it => it.cut_text(" on ").0) == openings
+}
+
 // Each run has a meeting place and an hour of its own, by which it's picked out of a message.
 test "each guide's message names just the runs of theirs that changed" (seed: u32) {
   var dice = random.new(seed)
