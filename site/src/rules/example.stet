@@ -10,6 +10,9 @@ const marcus = GuideId(2)
 const elena = GuideId(3)
 const tom = GuideId(4)
 
+// Every other guide has a random id.
+pub fn is_example_guide(id: GuideId) -> Bool { priya <= id <= tom }
+
 const long_runs: List<Distance> = [140, 155, 170, 120, 185, 200, 140]
 const half_marathon = 211
 

@@ -1,6 +1,7 @@
 // What's kept in the browser, and in a backup file.
 import json { Json }
 import ./days { Slot, Week, week_of }
+import ./example { is_example_guide }
 import ./guide { Guide, GuideId }
 import ./notice { LastTold }
 import ./outbox {
@@ -23,7 +24,11 @@ pub data Saved {
 Saved is Json
 
 // The example's guides aren't real, so nothing that they were told outlasts it.
-pub fn Saved.is_real(self, id: GuideId) -> Bool { not @is_example or @own_guides.has(id) }
+pub fn Saved.is_real(self, id: GuideId) -> Bool {
+  claim result or is_example_guide(id)
+
+  not @is_example or @own_guides.has(id)
+}
 
 // Every change to the plan comes through here.
 pub fn Saved.change_plan(edit self, plan: Plan) {

@@ -1,7 +1,13 @@
+import random
 import test_tabs { BrowserTab, css }
+import ../rules/days { Slot }
+import ../rules/example { example_plan }
+import ../rules/guide { Guide }
+import ../rules/outbox { Duty, briefing_for, updates }
+import ../rules/saved { read_saved }
 import ../views/helpers {
   add_guide, back_up, book, clear_plan, go_to, heard, mark_sent, messages, open_calendar, press,
-  restore_backup, text_of,
+  restore_backup, text_of, march_1, stored_plan, stored_text,
 }
 
 with test_tabs
@@ -42,4 +48,78 @@ test "a guide whom she adds to the example is called off when she clears it" {
     "Hi Ana, I won't need you for the tempo run on Thursday, March 11 at 6 pm after all. Thank you!",
   ]
   expect question.contains("Booked guides will have messages")
+}
+
+// The model knows a person by their name and contact, and not by any id.
+fn who(guide: Guide) -> Text { "{guide.name}, {guide.contact}" }
+
+const made_up = example_plan(0).guides.map(who)
+const this_morning = Slot { day: march_1, start: 540 }
+
+// `expected` is what her own guides really think, which only a message that's sent can change.
+fn expect_nobody_misled(tab: BrowserTab, expected: [(Text, Duty)]) {
+  saved = read_saved(stored_text(tab)) else panic("the saved plan can't be read")
+  waiting = updates(saved.plan, saved.told, this_morning)
+  planned = saved.plan.guides
+    .filter(it => not made_up.has(who(it)))
+    .flat_map(guide => briefing_for(saved.plan, guide).duties.map(duty => (who(guide), duty)))
+
+  for (person, duty) in planned {
+    expect expected.has((person, duty))
+      or waiting.any(it => who(it.guide) == person and it.added.has(duty))
+  }
+
+  for (person, duty) in expected {
+    expect planned.has((person, duty))
+      or waiting.any(it => who(it.guide) == person and it.dropped.has(duty))
+  }
+}
+
+test "however the example becomes her plan, her own guides know only what they're sent" (
+  seed: u32,
+) {
+  set_time_limit(120s)
+  var dice = random.new(seed), expected = List<(Text, Duty)>()
+  tab = open_calendar()
+  press(tab, "= -")
+  back_up(tab)
+  for step in 0..12 {
+    saved = read_saved(stored_text(tab)) else panic("the saved plan can't be read")
+    match dice.below(12) {
+      0..=2 => {
+        was = saved.plan.guides.filter(it => made_up.has(who(it))).get(dice.below(2)) else continue
+        if dice.below(2) == 0 {
+          edit_guide(tab, was.name, "Guide {step}", was.contact)
+        } else {
+          edit_guide(tab, was.name, was.name, "202 555 02{step}")
+        }
+
+        after = read_saved(stored_text(tab)) else panic("the saved plan can't be read")
+        expect updates(after.plan, after.told, this_morning).all(it => who(it.guide) != who(was))
+      }
+      3 if not saved.plan.sessions.is_empty() => {
+        add_guide(tab, "Guide {step}", "")
+        book(tab, "Guide {step}")
+      }
+      4..=6 => {
+        at = dice.below(2)
+        sent = updates(saved.plan, saved.told, this_morning).get(at) else continue
+        go_to(tab, "Messages")
+        tab.click(css("article:nth-child({at + 1}) button:last-child"))
+        person = who(sent.guide)
+        expected.retain(((other, duty)) => other != person or not sent.dropped.has(duty))
+        if not made_up.has(person) { expected.append(sent.added.map(duty => (person, duty))) }
+      }
+      7 => tab.click(["Undo", "Undo", "Redo"][dice.below(3)])
+      8 if saved.is_example => {
+        go_to(tab, "Calendar")
+        tab.click("Keep this one")
+      }
+      9 => back_up(tab)
+      10 => restore_backup(tab)
+      else => if step > 6 { clear_plan(tab) }
+    }
+
+    expect_nobody_misled(tab, expected)
+  }
 }

@@ -92,7 +92,7 @@ pub fn clear_plan(tab: BrowserTab) {
 
 pub fn back_up(tab: BrowserTab) {
   tab.click("Download a backup")
-  tab.add_file("plan.json", "application/json", tab.downloads()[0].body)
+  tab.add_file("plan.json", "application/json", tab.downloads().reversed()[0].body)
 }
 
 pub fn restore_backup(tab: BrowserTab) {
