@@ -46,7 +46,9 @@ Question mark lists the keys, and Ctrl+K finds a command by name.
 - **A run grows whether or not its guides can follow.** They're carried over only if they fit the longer run. Otherwise it has none, and she hears that it needs one. All that's said here of copying a week, her free time and notice goes for building one too.
 - **A guide who cancels is away for the whole day,** and is taken off each of its runs that hasn't ended. Time away does the same. A run that has ended keeps its guides, unless she presses C on that very run, and a guide on it is never a problem.
 - **A guide knows a run by its day and start,** which in a relay is the start of their own leg. If they still have a run then, their message gives it once, as it stands, and never calls it off or says that it has moved. Call-offs come before changes and requests, and a removed guide's message is listed before the others.
-- **Clearing the plan calls off her guides.** Each one who was told of a run that hasn't ended gets the message that a removed guide gets, and the rest are forgotten. Clearing the example writes none. A guide who has been called off is asked again if a backup brings their run back.
+- **A guide is her own if she adds them, or once she changes an example guide's name or contact,** with or without "Keep this one". They start out told of nothing, and a Clear or a restore calls them off like any other. The example guide whom they replace gets no message for it.
+- **Editing a guide who's already her own leaves them the same person.** If she types Ben's name and number over Ana's, Ben counts as told of Ana's runs, and Ana isn't called off. For another person, she has to remove one guide and add the other.
+- **Clearing the plan calls off her guides.** Each one who was told of a run that hasn't ended gets the message that a removed guide gets, and the rest are forgotten. The example's own guides get none, unless she has pressed "Keep this one". A guide who has been called off is asked again if a backup brings their run back.
 - **A change in another tab closes any form or list that's open,** and she's told that nothing in it was saved.
 - **A guide's longest distance is for a day.**
 - **Nobody gets time to travel.** Free hours are the time that can be spent running. With a guide who needs no notice, a run can be suggested for a minute from now, and a relay's second guide can be due at the handover in the minute that their hours begin.
@@ -99,7 +101,7 @@ The rules below on messages, clearing and restoring are **proved** (`outbox.stet
 
 - **"Told" means marked as sent.** The page knows nothing of a message that she sends and doesn't mark.
 - **The proofs say which runs a message calls off, changes and asks for.** Putting those into words, and in that order, is only tested.
-- **Nobody in the example is called off by a Clear or a restore.** That includes a guide whom she adds to it, until she presses "Keep this one". Telling her own guides from the example's is only tested.
+- **The example's four guides start out as told of their runs.** They aren't called off by a Clear or a restore unless she has kept the example, and never once they've been replaced. It's proved that every other guide is. That a new name or contact makes someone another guide is only tested.
 
 Messages:
 
@@ -114,7 +116,7 @@ Messages:
 Clearing and restoring:
 
 - Clearing the plan keeps just the guides who may expect a run that hasn't ended, with all such runs and their latest name and contact.
-- After a restore, a guide counts as told of a planned run only if both this browser and the backup say so. The backup's word is enough if this browser has the example or no sessions, and has no record of writing to a guide of her own.
+- After a restore, a guide counts as told of a planned run only if both this browser and the backup say so. The backup's word is enough if this browser has the example or no sessions, and has no record of writing to a guide of her own. It's also enough for an example guide whom she hasn't kept here, or has replaced.
 - If either says that a guide may expect a run, that's remembered, so they're called off if it has gone or goes later.
 - A call-off that was marked as sent in this browser overrides both of those rules. If the backup brings the run back, the guide is asked again.
 - What her own guides were told, and their call-offs, are kept even if she restores the example.
@@ -124,7 +126,7 @@ Clearing and restoring:
 These are **proved**.
 
 - A relay's two legs add up to the whole run, and the second guide is due before the first may go. A leg's times are those at the session's average pace, rounded outward to whole minutes.
-- A guide who cancels is marked as away, and is off every run on those days that hasn't ended, and the one that she named. One who's removed is off them all. No other run changes.
+- A guide who cancels is marked as away, and is off every run on those days that hasn't ended, and the one that she named. One who's removed is off them all. One who replaces an example guide gets just that guide's parts. No other run changes.
 - Copying a week or building on it adds one run for each that it has, a week later and with the same kind, start, paces and meeting place. Nothing that was in her plan changes (`repeat_specs.stet`).
 - A new run has the guides and handover of the old one, or no guide. Those that it keeps fit it at its new distance, counting their other runs that day, and have their notice unless it has begun. They're left off only if one of them wouldn't fit or lacks notice.
 - A copied run keeps its distance, and so does a race in a built week. Any other built run is as long as her weekly increase, her longest run's increase and 200 km allow, and no longer. None is shorter than the one it came from.
@@ -139,6 +141,7 @@ Several proofs above are only for a plan with sound ids: those about guides on r
 - That the search is quick. A `tested claim` says that handovers are tried at one start of a day at most.
 - That every swap that fits is offered, the day on which the treadmill is, the order of the choices, and that "Fit all guides" covers another run if any can be. These are compared with a second model, which has one guide, her free time, and runs that cross midnight. That model has no notice.
 - That over any series of changes, a guide who has the wrong idea of a run has a message waiting, and notice is waived only for a time that they expect. Random edits, messages, restores and Clears in one browser are compared with a model of what the guides expect. That model goes by the runs in a message. A second one reads the text from top to bottom, and keeps each guide's diary by day and start.
+- That a guide of her own counts as told only of what was marked as sent to them, however the example becomes her plan. A model that knows people by name and contact follows the page.
 - That R and B refuse a next week that has sessions, and which of two runs on a day keeps a guide who can't do both.
 - That the page shows and applies the choices that were checked, and gives the rules the right plan, time and record of what guides were told.
 - The words and order of the announcements, that two problems with the same words are each announced, that a run has one problem with her free time at most, the reason that's given when a guide doesn't fit, and the text of the messages.

@@ -13,6 +13,11 @@ const tom = GuideId(4)
 // Every other guide has a random id.
 pub fn is_example_guide(id: GuideId) -> Bool { priya <= id <= tom }
 
+// They have an example guide's id, but not that guide's name and contact.
+pub fn is_someone_else(guide: Guide) -> Bool {
+  guides().any(it => it.id == guide.id and (it.name, it.contact) != (guide.name, guide.contact))
+}
+
 const long_runs: List<Distance> = [140, 155, 170, 120, 185, 200, 140]
 const half_marathon = 211
 

@@ -182,16 +182,22 @@ pub fn updates(plan: Plan, told: [Briefing], now: Slot) -> List<Update> {
   }
 
   // No guide is left to turn up for a run that has changed or gone, even if they've been removed.
+  // An example guide who has been replaced was never coming.
   claim every briefing in told {
     every duty: Duty {
       id = briefing.guide.id
       if may_expect(told, id, duty)
           and still_matters(duty, now)
           and not is_planned(duty, id, plan)
-          and not has_been_run(duty, id, plan, now) {
+          and not has_been_run(duty, id, plan, now)
+          and not plan.has_replaced(id) {
         any update in result { update.guide.id == id and update.dropped.has(duty) }
       }
     }
+  }
+
+  claim every update in result {
+    plan.guides.has(update.guide) or not plan.has_replaced(update.guide.id)
   }
 
   // A message has only news that's true.
@@ -207,7 +213,9 @@ pub fn updates(plan: Plan, told: [Briefing], now: Slot) -> List<Update> {
     }
   }
 
-  removed = told.map(it => it.guide).filter(it => plan.guide(it.id) is none)
+  removed = told
+    .map(it => it.guide)
+    .filter(it => plan.guide(it.id) is none and not plan.has_replaced(it.id))
   (removed + plan.guides).filter_map(guide => update_for(guide, plan, told, now))
 }
 

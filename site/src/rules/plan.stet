@@ -20,11 +20,15 @@ pub data Limits {
   recovery_days: RecoveryDays = 1,
 }
 
+// A guide of her own has taken the place of one of the example's.
+pub data Replacement { was: GuideId, successor: GuideId }
+
 pub data Plan {
   sessions: List<Session> = [],
   guides: List<Guide> = [],
   limits: Limits = Limits {},
   free_time: FreeTime = FreeTime {},
+  replacements: List<Replacement> = [],
 }
 
 // No two runs or guides share an id, and a run names only guides who are in the plan. Some rules
@@ -97,6 +101,27 @@ pub fn Plan.put_guide(edit self, guide: Guide) {
     @guides.push(guide)
   }
 }
+
+// The successor is another person, who takes over the runs of the guide that `was` there.
+pub fn Plan.replace_guide(edit self, was: GuideId, successor: Guide) {
+  require @guide(was) is not none and @guide(successor.id) is none
+  claim if has_sound_ids(old self) { has_sound_ids(self) }
+  claim @guide(successor.id) == successor and @guide(was) is none and @has_replaced(was)
+
+  // Nothing else about a run changes.
+  claim @sessions.size == old @sessions.size and every i, run in old @sessions {
+    @sessions[i] == Session { ..run, cover: @sessions[i].cover }
+      and @sessions[i].leg_of(successor.id)
+        == run.leg_of(if run.guides().has(was) { was } else { successor.id })
+      and (run.guides().has(was) or @sessions[i] == run)
+  }
+
+  @guides = @guides.map(it => if it.id == was { successor } else { it })
+  @sessions = @sessions.map(it => Session { ..it, cover: it.cover.handed_over(was, successor.id) })
+  @replacements.push(Replacement { was, successor: successor.id })
+}
+
+pub fn Plan.has_replaced(self, id: GuideId) -> Bool { @replacements.any(it => it.was == id) }
 
 // Half of a relay is no use alone, so the other guide is let off too.
 fn without_guide(session: Session, id: GuideId) -> Session {

@@ -23,11 +23,18 @@ pub data Saved {
 
 Saved is Json
 
-// The example's guides aren't real, so nothing that they were told outlasts it.
+// The example's guides are taken for real only if she keeps it and doesn't replace them. Otherwise
+// nothing that they were told outlasts it.
 pub fn Saved.is_real(self, id: GuideId) -> Bool {
   claim result or is_example_guide(id)
 
-  not @is_example or @own_guides.has(id)
+  if not is_example_guide(id) { return true }
+  not @plan.has_replaced(id) and (not @is_example or @own_guides.has(id))
+}
+
+pub fn Saved.has_real_guides(self) -> Bool {
+  guides = @plan.guides + @told.map(it => it.guide)
+  not @is_example or not @own_guides.is_empty() or guides.any(it => @is_real(it.id))
 }
 
 // Every change to the plan comes through here.
@@ -131,9 +138,9 @@ fn Saved.leave_plan(edit self) {
     @called_off.has(call) == ((old self).is_real(call.guide) and (old @called_off).has(call))
   }
 
-  @change_plan(Plan {})
   @told = @told.filter(it => @is_real(it.guide.id))
   @called_off = @called_off.filter(it => @is_real(it.guide))
+  @change_plan(Plan {})
 }
 
 // Every guide is removed, and is kept in `told` only if there's a run to call off.
@@ -178,13 +185,17 @@ pub fn Saved.clear(edit self, now: Slot) {
   }
 }
 
+spec fn is_replaced(id: GuideId, plan: Plan) -> Bool {
+  is_example_guide(id) and plan.has_replaced(id)
+}
+
 // A backup may be older than the plan here, or come from a browser that she has used since. So
 // there's no telling which of the two has what a guide last heard.
 pub fn Saved.restore(edit self, backup: Saved) {
   claim @plan == backup.plan and @signature == backup.signature and @is_example == backup.is_example
 
-  // The backup's record stands if this browser has none. But a guide who has been called off is
-  // asked again, whatever the backup says.
+  // The backup's record stands if this browser has none, and for a guide who isn't real here. But a
+  // guide who has been called off is asked again, whatever the backup says.
   spec was_unused = (old @is_example or old @plan.sessions.is_empty())
     and (every briefing in old @told { not (old self).is_real(briefing.guide.id) })
     and every call in old @called_off { not (old self).is_real(call.guide) }
@@ -194,7 +205,7 @@ pub fn Saved.restore(edit self, backup: Saved) {
       is_off = (old self).is_real(id) and (old @called_off).has(CallOff { guide: id, duty })
       is_heard_there = has_heard(backup.told, id, duty) and not is_off
       has_heard(@told, id, duty)
-        == if was_unused {
+        == if was_unused or not (old self).is_real(id) {
           is_heard_there
         } else {
           is_safe_to_assume(is_planned(duty, id, @plan), is_heard_here, is_heard_there)
@@ -209,26 +220,43 @@ pub fn Saved.restore(edit self, backup: Saved) {
       is_expected_there = backup.is_real(id)
         and may_expect(backup.told, id, duty)
         and not (old @called_off).has(CallOff { guide: id, duty })
-      if is_expected_here or is_expected_there { may_expect(@told, id, duty) and @is_real(id) }
+      if is_expected_here or is_expected_there {
+        may_expect(@told, id, duty) and (@is_real(id) or is_replaced(id, backup.plan))
+      }
     }
   }
 
   // Nor is any call-off.
   claim every call in old @called_off {
-    if (old self).is_real(call.guide) { @called_off.has(call) and @is_real(call.guide) }
+    if (old self).is_real(call.guide) {
+      @called_off.has(call) and (@is_real(call.guide) or is_replaced(call.guide, backup.plan))
+    }
   }
 
   // None of the example's guides is taken for one of hers.
-  claim every id in @own_guides { (old self).is_real(id) or backup.is_real(id) }
+  claim every id: GuideId {
+    if @is_real(id) { (old self).is_real(id) or backup.is_real(id) }
+  }
 
   is_blank = @is_example or @plan.sessions.is_empty()
+  made_up = backup.told.filter(it => not @is_real(it.guide.id))
   @leave_plan()
+  ours = @told + made_up
+  prove every id: GuideId {
+    every duty: Duty {
+      record = if (old self).is_real(id) { old @told } else { backup.told }
+      has_heard(ours, id, duty) == has_heard(record, id, duty)
+        and may_expect(ours, id, duty) == may_expect(record, id, duty)
+    }
+  }
+
   theirs = after_call_offs(backup.told, backup.plan, @called_off)
   written_to = joined(@told.map(it => it.guide.id), @called_off.map(it => it.guide))
+  prove every id in written_to { (old self).is_real(id) }
   is_unused = is_blank and written_to.is_empty()
   self = Saved {
     ..backup,
-    told: if is_unused { theirs } else { reconciled(backup.plan, @told, theirs) },
+    told: if is_unused { theirs } else { reconciled(backup.plan, ours, theirs) },
     called_off: joined(@called_off, backup.called_off),
     own_guides: if backup.is_example { joined(backup.own_guides, written_to) } else { [] },
   }

@@ -1,7 +1,7 @@
 import random
 import ./days { Day, week_of }
 import ./example { example_plan }
-import ./fixtures { ana, ben, cat, dawn_of, monday, run, volunteer }
+import ./fixtures { ana, ben, dawn_of, monday, run, volunteer }
 import ./free_time { FreeTime }
 import ./outbox { briefing_for, updates }
 import ./session { Cover, SessionId }
@@ -76,11 +76,10 @@ test "notice is waived after a restore only if it's plain what the guide was las
 
 const real_guides = [volunteer(ana, []), volunteer(ben, [])]
 
+const priya = sample.guides[0]
+
 const example_backup = {
-  plan = Plan {
-    sessions: [run(9, :easy, monday + 2, 50, cover: :solo(cat))],
-    guides: [volunteer(cat, [])],
-  }
+  plan = Plan { sessions: [run(9, :easy, monday + 2, 50, cover: :solo(priya.id))], guides: [priya] }
 
   Saved { plan, told: [briefing_for(plan, plan.guides[0])], is_example: true }
 }
@@ -114,7 +113,6 @@ test "whatever she does, a guide who has the wrong idea has a message waiting" (
   for _ in 0..30 {
     var plan = copy saved.plan
     match dice.below(10) {
-      0..=2 if saved.is_example => continue
       0 | 1 => {
         for guide in real_guides { plan.put_guide(guide) }
         cover = covers[dice.below(4)]
@@ -146,8 +144,10 @@ test "whatever she does, a guide who has the wrong idea has a message waiting" (
     // A guide's notice is waived only for a time that they really expect, and for every such time
     // unless a restore has left it in doubt.
     waived = saved.last_told(week_of(monday)).map(it => (it.guide, it.duty))
-    expect waived.all(((id, duty)) => id == cat or duty.is_over(now) or expected.has((id, duty)))
+    expect waived.all(
+      ((id, duty)) => id == priya.id or duty.is_over(now) or expected.has((id, duty))
+    )
     expect has_restored or expected.all(it => it.1.is_over(now) or waived.has(it))
-    expect saved.is_example or saved.told.all(it => it.guide.id != cat)
+    expect saved.is_example or saved.told.all(it => it.guide.id != priya.id)
   }
 }

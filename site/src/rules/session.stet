@@ -35,6 +35,15 @@ pub fn Cover.suits(self, distance: Distance) -> Bool {
   }
 }
 
+pub fn Cover.handed_over(self, from: GuideId, to: GuideId) -> Cover {
+  match self {
+    :solo(only) if only == from => :solo(to)
+    :relay(first, second, handover) if first == from => :relay(to, second, handover)
+    :relay(first, second, handover) if second == from => :relay(first, to, handover)
+    else => self
+  }
+}
+
 // `pace` is the average, which sets how long it takes. `surge` is the pace of its fastest part, if
 // it has one, which a guide has to match too.
 pub data Session {

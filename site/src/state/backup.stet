@@ -38,8 +38,7 @@ pub action restore(file: File) {
 pub action start_afresh() {
   skip if running
 
-  has_no_real_guides = store.everything.is_example and store.everything.own_guides.is_empty()
-  detail = if has_no_real_guides { all_will_go } else { guides_will_hear }
+  detail = if store.everything.has_real_guides() { guides_will_hear } else { all_will_go }
   if await is_sure("Clear this plan and start your own?", detail, "Clear it") {
     store.clear()
     screens.show(:guides)

@@ -1,5 +1,6 @@
 // Changes to her guides.
-import ../rules/guide { Absence, Guide }
+import ../rules/example { is_someone_else }
+import ../rules/guide { Absence, Guide, GuideId }
 import ../rules/session { SessionId }
 import ../words/describe
 import ../words/say
@@ -9,7 +10,12 @@ import ./today
 // The hours are read back, so that she hears it if "5-8" was taken for the morning.
 pub fn save(person: Guide) {
   var next = copy store.current
-  next.put_guide(person)
+  if is_someone_else(person) {
+    next.replace_guide(person.id, Guide { ..person, id: GuideId(store.new_id()) })
+  } else {
+    next.put_guide(person)
+  }
+
   store.commit(next, "Saved {person.name}. {describe.availability(person).join(" ")}")
 }
 

@@ -50,6 +50,61 @@ test "a guide whom she adds to the example is called off when she clears it" {
   expect question.contains("Booked guides will have messages")
 }
 
+test "a new name or contact makes an example guide her own, and other edits don't" {
+  (name, contact, openings) = each(
+    ("Ana", "202 555 0114", "Hi Ana, Could you guide me on these 12 runs"),
+    ("Priya", "202 555 0101", "Hi Priya, Could you guide me on these 12 runs"),
+    ("Priya", "202 555 0114", ""),
+  )
+
+  tab = open_calendar()
+  go_to(tab, "Guides")
+  tab.click("Edit Priya")
+  tab.type("Notice in hours", "2")
+  tab.click("Save")
+  edit_guide(tab, "Priya", name, contact)
+  expect text_of(tab, "article:first-child dd:last-child") == "12 runs, 79 km in all."
+  expect messages(tab).map(it => it.cut('?').0).join(" | ") == openings
+}
+
+test "a replacement can be undone, and she keeps her place on its card" {
+  tab = open_calendar()
+  if each(true, false) { tab.click("Keep this one") }
+  edit_guide(tab, "Priya", "Ana", "202 555 0101")
+  expect tab.is_focused("Edit Ana")
+  press(tab, "ctrl+z")
+  expect tab.is_focused("Edit Priya") and messages(tab).is_empty()
+
+  press(tab, "ctrl+shift+z")
+  mark_sent(tab, "Ana")
+  press(tab, "ctrl+z")
+  edit_guide(tab, "Priya", "Ben", "202 555 0102")
+  expect messages(tab) is [call_off, request]
+    and call_off.starts_with("Hi Ana,")
+    and call_off.count("I won't need you") == 12
+    and request.starts_with("Hi Ben, Could you guide me on these 12 runs?")
+}
+
+test "a replaced guide gets no message when their successor goes" {
+  tab = open_calendar()
+  tab.click("Keep this one")
+  edit_guide(tab, "Priya", "Ana", "202 555 0101")
+  tab.reload()
+  go_to(tab, "Guides")
+  tab.click("Remove Ana")
+  expect messages(tab).is_empty()
+  clear_plan(tab)
+  expect heard(tab).ends_with("Messages are ready for Marcus and Elena.")
+}
+
+test "a guide who's already her own is the same person after an edit" {
+  tab = open_calendar()
+  edit_guide(tab, "Priya", "Ana", "202 555 0101")
+  mark_sent(tab, "Ana")
+  edit_guide(tab, "Ana", "Anna", "anna@example.com")
+  expect messages(tab).is_empty()
+}
+
 // The model knows a person by their name and contact, and not by any id.
 fn who(guide: Guide) -> Text { "{guide.name}, {guide.contact}" }
 
@@ -75,11 +130,9 @@ fn expect_nobody_misled(tab: BrowserTab, expected: [(Text, Duty)]) {
   }
 }
 
-test "however the example becomes her plan, her own guides know only what they're sent" (
-  seed: u32,
-) {
+test "however the example becomes her plan, her own guides know only what they're sent" {
   set_time_limit(120s)
-  var dice = random.new(seed), expected = List<(Text, Duty)>()
+  var dice = random.new(each(0..12)), expected = List<(Text, Duty)>()
   tab = open_calendar()
   press(tab, "= -")
   back_up(tab)

@@ -3,7 +3,7 @@ import storage
 import extra/undo { History }
 import ../rules/concerns { concerns_of }
 import ../rules/days { week_of }
-import ../rules/example { example_plan }
+import ../rules/example { example_plan, is_someone_else }
 import ../rules/outbox { Briefing, briefing_for, updates }
 import ../rules/plan { Plan }
 import ../rules/saved { Saved, are_ids_sound, read_saved }
@@ -44,6 +44,9 @@ pub live open_concerns = @all_concerns.filter(it => not it.is_over(today.now))
 
 // Each edit is proved to keep this. Here it's checked after every event of every page test.
 tested claim are_ids_sound(@current)
+
+// What the example's guides start out told of is kept under their ids, so nobody else may have one.
+tested claim not @current.guides.any(is_someone_else)
 
 // Undo, or a dialog that was opened before, would erase the plan that has taken this one's place.
 fn forget_old_plan() {

@@ -30,9 +30,16 @@ pub view GuidesScreen() {
       </p>
     }
     <div class="cards">
-      for person in store.current.guides { <GuideCard person={person}/> }
+      for person in store.current.guides key Int(card_of(person.id)) {
+        <GuideCard person={person}/>
+      }
     </div>
   </div>
+}
+
+// A guide who replaces one of the example's has the same card, so that the focus stays on it.
+fn card_of(id: GuideId) -> GuideId {
+  store.current.replacements.first_where(it => it.successor == id)?.was else id
 }
 
 view GuideCard(person: Guide) {

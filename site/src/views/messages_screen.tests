@@ -80,6 +80,11 @@ test "a guide who's removed is written to at the name and number that they last 
   tab = open_calendar()
   go_to(tab, "Guides")
   tab.click("Edit Priya")
+  tab.type("Phone or email", "202 555 0198")
+  tab.click("Save")
+  mark_sent(tab, "Priya")
+  go_to(tab, "Guides")
+  tab.click("Edit Priya")
   tab.type("Name", "Pri")
   tab.type("Phone or email", "202 555 0199")
   tab.click("Save")
