@@ -164,6 +164,7 @@ Several proofs above are only for a plan with sound ids: those about guides on r
 - A message is the difference between the plan and what that guide was last told, so a change that's undone needs none. The page sends nothing, and doesn't track replies. If a guide says no, treat it as a cancellation.
 - A run that's deleted and entered again, just as it was, is asked for again.
 - A guide who's removed and entered again is two people to the page, with a message each. The call-off is listed first, and she has to send them in that order.
+- A guide whom she typed over an example guide in an earlier version of the page is her own too. If their record still has any of the example's runs, they're asked again for all that are coming. Otherwise it's trusted, though it may have been marked as sent under the example guide's name.
 - Restoring a backup can write a message that a guide has already had, since the page can't tell whether the backup or this browser is the more recent.
 - A call-off that's marked as sent is trusted over a backup. So if she has since rebooked that very run from another browser, she has to mark the new request as sent, or removing the run won't call the guide off again.
 - Clearing the plan keeps her signature only if there's a message to sign. It also keeps the coming runs that were called off, under their guide's id and with any relay partner's name, in case a backup brings them back.

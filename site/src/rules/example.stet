@@ -21,6 +21,11 @@ pub fn is_someone_else(guide: Guide) -> Bool {
 const long_runs: List<Distance> = [140, 155, 170, 120, 185, 200, 140]
 const half_marathon = 211
 
+// A guide may count as told of such a run only because it came with the example.
+pub fn is_example_run(id: SessionId, meeting_place: Str) -> Bool {
+  example_plan(0).session(id)?.meeting_place == meeting_place
+}
+
 pub fn example_plan(first_week: Week) -> Plan {
   var weeks = long_runs.map(usual_week) + [race_week()]
 

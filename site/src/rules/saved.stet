@@ -1,7 +1,7 @@
 // What's kept in the browser, and in a backup file.
 import json { Json }
 import ./days { Slot, Week, week_of }
-import ./example { is_example_guide }
+import ./example { is_example_guide, is_example_run, is_someone_else }
 import ./guide { Guide, GuideId }
 import ./notice { LastTold }
 import ./outbox {
@@ -266,8 +266,45 @@ pub fn Saved.restore(edit self, backup: Saved) {
 pub fn read_saved(text: Str) -> Saved? {
   claim if result is some(loaded) { has_sound_ids(loaded.plan) }
 
-  found = try json.try_decode<Saved>(text)
-  if are_ids_sound(found.plan) { found } else { none }
+  var found = try json.try_decode<Saved>(text)
+  if not are_ids_sound(found.plan) { return none }
+
+  removed = found.told.map(it => it.guide).filter(it => found.plan.guide(it.id) is none)
+  for person in (found.plan.guides + removed).filter(is_someone_else) {
+    invariant has_sound_ids(found.plan)
+
+    found.give_own_id(person)
+  }
+
+  found
+}
+
+// Earlier versions of the page let a guide of her own keep an example guide's id, and with it the
+// record of what that guide was told. Their new id follows from the old, so that they're the same
+// person in this browser and in each backup.
+fn Saved.give_own_id(edit self, person: Guide) {
+  claim if has_sound_ids(old @plan) { has_sound_ids(@plan) }
+
+  own = Guide { ..person, id: GuideId(-Int(person.id)) }
+  if @plan.guide(own.id) is not none { return }
+  if @plan.guide(person.id) is not none { @plan.replace_guide(person.id, own) }
+
+  for edit call in @called_off {
+    if call.guide == person.id { call.guide = own.id }
+  }
+
+  for edit briefing in @told {
+    if briefing.guide.id != person.id { continue }
+
+    // There's no telling how much of an inherited record has been sent to them since.
+    is_inherited = not is_someone_else(briefing.guide)
+      or briefing.duties.any(it => is_example_run(it.session, it.meeting_place))
+    briefing = if is_inherited {
+      Briefing { guide: own, duties: [], unsure: briefing.expected() }
+    } else {
+      Briefing { ..briefing, guide: own }
+    }
+  }
 }
 
 pub fn are_ids_sound(plan: Plan) -> Bool {
