@@ -56,3 +56,6 @@ pub fn volunteer(
 ) -> Guide {
   Guide { id, name: ["Ana", "Ben", "Cat"][Int(id) - Int(ana)], fastest, longest, hours: copy hours }
 }
+
+// It has just the fields that the first version of the page wrote.
+pub const first_backup = `{"plan":{"sessions":[{"id":1,"kind":"easy","day":20889,"start":480,"distance":50,"pace":360,"cover":{"solo":101},"meeting_place":""},{"id":2,"kind":"easy","day":20890,"start":1080,"distance":50,"pace":390,"cover":"treadmill","meeting_place":""}],"guides":[{"id":101,"name":"Ana","contact":"","fastest":300,"longest":300,"hours":[{"weekday":1,"from":420,"to":600}],"absences":[{"first":20900,"last":20901}]}],"limits":{"weekly_growth":10,"long_run_growth":20,"look_back":1,"recovery_days":1}},"told":[{"guide":{"id":101,"name":"Ana","contact":"","fastest":300,"longest":300,"hours":[],"absences":[]},"duties":[{"session":1,"kind":"easy","day":20889,"leg":{"from":480,"to":510,"distance":50},"pace":360,"top_pace":360,"meeting_place":"","part":"whole"}]}],"signature":"","is_example":false}`

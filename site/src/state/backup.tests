@@ -1,9 +1,9 @@
 import test_tabs { BrowserTab, css, open_tab, wait }
-import ../rules/fixtures { ana, ben, free, run, saturday, tuesday, volunteer }
+import ../rules/fixtures { ana, ben, first_backup, free, run, saturday, tuesday, volunteer }
 import ../rules/guide { Guide }
 import ../views/helpers {
   back_up, clear_plan, focused, go_to, heard, messages, open_calendar, open_plan, restore_backup,
-  stored_text, text_of,
+  stored_plan, stored_text, text_of,
 }
 
 with test_tabs
@@ -190,4 +190,42 @@ test "the question before a restore doesn't say that messages will go, since a c
     == "Its sessions and guides will go, and Undo won't bring them back."
   tab.click("Replace it")
   expect messages(tab) == ["{call_off} Thank you!", ask_ben]
+}
+
+fn choose_file(tab: BrowserTab, text: Str) {
+  tab.add_file("chosen.json", "application/json", text.bytes)
+  tab.type(css("input[type=file]"), "chosen.json")
+}
+
+test "another program's file is refused with no question, and her plan is as it was" {
+  tab = open_bookings()
+  before = stored_text(tab)
+  choose_file(
+    tab,
+    each(
+      `{"user":"jo","plan":{"name":"Half marathon","weeks":[{"km":20}]}}`,
+      `{"plan":{}}`,
+      `{"plan":{"sessions":[],"title":"Spring"}}`,
+    ),
+  )
+
+  expect tab.count(css("dialog")) == 0
+  expect heard(tab) == "That file isn't a backup from this page, so nothing has changed."
+  expect stored_text(tab) == before
+}
+
+test "a backup of an empty plan restores" {
+  tab = open_calendar()
+  clear_plan(tab)
+  back_up(tab)
+  restore_backup(tab)
+  expect heard(tab) == "Restored 0 sessions."
+}
+
+test "so does one from before the page had free time or notice" {
+  tab = open_calendar()
+  choose_file(tab, first_backup)
+  tab.click("Replace it")
+  expect heard(tab) == "Restored 2 sessions."
+  expect stored_plan(tab).sessions.map(it => it.cover) == [:solo(ana), :treadmill]
 }
