@@ -49,6 +49,7 @@ Question mark lists the keys, and Ctrl+K finds a command by name.
 - **A guide is her own if she adds them, or once she changes an example guide's name or contact,** with or without "Keep this one". They start out told of nothing, and a Clear or a restore calls them off like any other. The example guide whom they replace gets no message for it.
 - **Editing a guide who's already her own leaves them the same person.** If she types Ben's name and number over Ana's, Ben counts as told of Ana's runs, and Ana isn't called off. For another person, she has to remove one guide and add the other.
 - **Clearing the plan calls off her guides.** Each one who was told of a run that hasn't ended gets the message that a removed guide gets, and the rest are forgotten. The example's own guides get none, unless she has pressed "Keep this one". A guide who has been called off is asked again if a backup brings their run back.
+- **A file is a backup only if it has everything that this page has always put in one.** Any other is refused before she's asked anything. A real backup restores however old or empty it is.
 - **A change in another tab closes any form or list that's open,** and she's told that nothing in it was saved.
 - **A guide's longest distance is for a day.**
 - **Nobody gets time to travel.** Free hours are the time that can be spent running. With a guide who needs no notice, a run can be suggested for a minute from now, and a relay's second guide can be due at the handover in the minute that their hours begin.
@@ -131,7 +132,7 @@ These are **proved**.
 - A new run has the guides and handover of the old one, or no guide. Those that it keeps fit it at its new distance, counting their other runs that day, and have their notice unless it has begun. They're left off only if one of them wouldn't fit or lacks notice.
 - A copied run keeps its distance, and so does a race in a built week. Any other built run is as long as her weekly increase, her longest run's increase and 200 km allow, and no longer. None is shorter than the one it came from.
 - A week that's built where there was nothing is over neither her weekly increase nor her longest run's, by the measure that her list of problems uses.
-- A plan that's loaded has sound ids: no two runs or guides share an id, and a run names only guides who are in the plan. Each edit keeps that so, as long as the form gives it only such guides. It isn't proved that a file that loads is really a backup, and today another program's can pass for an empty one (REVIEWS.md, bug 2).
+- A plan that's loaded has sound ids: no two runs or guides share an id, and a run names only guides who are in the plan. Each edit keeps that so, as long as the form gives it only such guides. Telling a backup from another program's file is only tested.
 
 Several proofs above are only for a plan with sound ids: those about guides on runs that don't change or after "Fit all guides", which runs are touched, what fits being suggested, and a guide being told of each run. That the page's plan always has sound ids is only tested, after each event of every page test.
 

@@ -2,8 +2,8 @@
 import browser
 import json
 import widgets/dialog
+import ../rules/backup_file { read_backup }
 import ../rules/days { date_of }
-import ../rules/saved { read_saved }
 import ./screens
 import ./store
 import ./today
@@ -28,7 +28,7 @@ pub action restore(file: File) {
   skip if running
 
   text = await Files.read_text(file)
-  found = read_saved(text else "")
+  found = read_backup(text else "")
     else return voice.tell("That file isn't a backup from this page, so nothing has changed.")
   if await is_sure("Replace this plan with the backup?", plan_will_go, "Replace it") {
     store.restore(found)
