@@ -8,6 +8,7 @@ import ./state/cursor
 import ./state/dialogs
 import ./state/screens { Screen }
 import ./state/store
+import ./state/today { DeviceClock, WallClock }
 import ./views/announcer { Announcer }
 import ./views/build_up_screen { BuildUpScreen }
 import ./views/calendar { Calendar }
@@ -20,6 +21,8 @@ import ./views/messages_screen { MessagesScreen }
 import ./views/notices { BackupControls, StorageTrouble, Welcome }
 import ./views/offers_dialog { OffersDialog, WhoCanceledDialog }
 import ./views/session_form { SessionForm }
+
+with WallClock = DeviceClock {}
 
 fn skip_to_week() {
   screens.show(:calendar)

@@ -2,6 +2,17 @@
 import locale
 import ../rules/days { Slot, day_of, minutes_per_day }
 
+// A sleeping device's clock goes on while its timers stand still. This port lets a test do that.
+pub port WallClock {
+  now() -> Moment
+}
+
+pub data DeviceClock {}
+
+pub DeviceClock is WallClock {
+  fn now(self) -> Moment { Clock.now() }
+}
+
 pub var now = read_clock()
 
 task keep_time {
@@ -12,7 +23,7 @@ task keep_time {
 }
 
 fn read_clock() -> Slot {
-  moment = Clock.now()
+  moment = WallClock.now()
   (some(date), some(offset)) =
     (locale.local_date(moment), locale.utc_offset(moment)) else panic("the device has no time zone")
   day = day_of(date) else panic("the device's clock is outside the years 1970 to 2199")
