@@ -2,7 +2,11 @@ import test_tabs { BrowserTab, css, wait }
 import ../rules/fixtures { ana, ben, free, friday, run, saturday, volunteer }
 import ../rules/guide { Guide }
 import ../rules/session { Cover }
-import ../views/helpers { heard, open_plan, press, stored_plan }
+import ../views/helpers {
+  back_to_week, back_up, clear_plan, go_to, heard, mark_sent, open_plan, press, restore_backup,
+  stored_plan,
+}
+import ./commands { SessionCommand, WeekCommand }
 
 // It begins at 6 pm on Thursday, March 11, and no timer notices the time that it's asleep.
 shared type SleepyClock { ahead: Duration = 24h * 10 + 9h }
@@ -12,6 +16,8 @@ SleepyClock is WallClock {
 }
 
 fn SleepyClock.sleep_for(edit self, time: Duration) { @ahead += time }
+
+fn SleepyClock.set_to(edit self, moment: Moment) { @ahead = moment - Clock.now() }
 
 with test_tabs, WallClock = SleepyClock {}
 
@@ -52,4 +58,69 @@ test "nor does fitting the week move a run to a day that's over" {
   tab.click("Fit all guides")
   expect heard(tab) == "No guide was found for Saturday's long run."
   expect day_of_run(tab) == saturday % 7
+}
+
+// The last two are begun before the device sleeps, and finished after it wakes.
+type Deed =
+  | key(Text)
+  | button(Text)
+  | screen(Text)
+  | clearing
+  | restoring
+  | naming_who_canceled
+  | time_away
+
+const deeds = SessionCommand.all.map(it => Deed.key(it.keys))
+  + WeekCommand.all.map(it => Deed.key(it.keys))
+  + ["Today", "Undo", "Download a backup"].map(it => Deed.button(it))
+  + ["Guides", "Messages"].map(it => Deed.screen(it))
+  + [Deed.clearing, :restoring, :naming_who_canceled, :time_away]
+
+// Friday's runs are still to come when the device sleeps, and have ended when it wakes. Returns all
+// that she can hear and see if she does it after that `pause`.
+fn outcome_of(deed: Deed, pause: Duration) -> Text {
+  hours = [free(friday, 7, 21), free(saturday, 7, 12)]
+  tab = open_plan(
+    [
+      run(1, :easy, friday, 60, cover: :relay(ana, ben, 30)),
+      run(2, :easy, friday, 50, cover: :solo(ana), start: 18 * 60),
+      run(3, :tempo, friday, 50, start: 12 * 60),
+    ],
+    [volunteer(ana, hours), Guide { ..volunteer(ben, hours), notice: 168 }],
+  )
+
+  mark_sent(tab, "Ana")
+  back_up(tab)
+  back_to_week(tab)
+  press(tab, "=")
+  if deed == :naming_who_canceled { press(tab, "c") }
+  if deed == :time_away {
+    go_to(tab, "Guides")
+    tab.click("Time away for Ana")
+  }
+
+  WallClock.sleep_for(until_saturday_at_7)
+  wait(pause)
+  match deed {
+    :key(keys) => press(tab, keys)
+    :button(label) => tab.click(label)
+    :screen(title) => go_to(tab, title)
+    :clearing => clear_plan(tab)
+    :restoring => restore_backup(tab)
+    :naming_who_canceled => press(tab, "enter")
+    :time_away => tab.click("Save")
+  }
+
+  outcome = "{heard(tab)} {tab.screen()}"
+  tab.close()
+  outcome
+}
+
+test "whatever she does as the device wakes, it's as if the page had been awake" {
+  set_time_limit(120s)
+  deed = deeds[each(0..deeds.size)]
+  thursday_evening = WallClock.now()
+  at_once = outcome_of(deed, 0s)
+  WallClock.set_to(thursday_evening)
+  expect at_once == outcome_of(deed, 40s)
 }
