@@ -52,6 +52,7 @@ Question mark lists the keys, and Ctrl+K finds a command by name.
 - **A file is a backup only if it has everything that this page has always put in one.** Any other is refused before she's asked anything. A real backup restores however old or empty it is.
 - **A change in another tab closes any form or list that's open,** and she's told that nothing in it was saved.
 - **A guide's longest distance is for a day.**
+- **Whatever she does goes by the time at which she does it,** even just after the device wakes. A choice lapses if a run would start in the past, a guide would lack their notice, or the other run of a swap has begun. If she takes one that has, nothing changes, the list closes, and she's told.
 - **Nobody gets time to travel.** Free hours are the time that can be spent running. With a guide who needs no notice, a run can be suggested for a minute from now, and a relay's second guide can be due at the handover in the minute that their hours begin.
 - **Free hours end at midnight.** A guide who's free late on Saturday and early on Sunday isn't suggested for a run that spans both, and is said not to be free for it. Her own hours end there too.
 - **Hours with no am or pm are on the 24-hour clock.** "6-8, 5-7" is taken as 5 am to 8 am, and she hears that when she saves it.
@@ -79,6 +80,7 @@ A search proposes choices, and each is checked on every call before it's shown. 
 These are **proved** too (`search_specs.stet`).
 
 - A choice changes just the runs that it names. The run stays on its day, moves to a rest day that week, or trades days with one that hasn't begun. That other run is sent indoors only if it's an easy one making way for a key one. A relay's legs are at least 1 km.
+- A choice is checked again as she takes it (`offer.stet`). It's applied only if it still puts no run in the past, gives each guide their notice, and swaps away no run that has begun. That the clock is read afresh for this is only tested.
 - "Fit all guides" changes only that week's coming runs, and sends no key session indoors. The runs that it gives to be announced are just those that it changed, each once and as it stands in the plan afterward.
 
 ### What fits is suggested
@@ -145,6 +147,7 @@ Several proofs above are only for a plan with sound ids: those about guides on r
 - That a guide of her own counts as told only of what was marked as sent to them, however the example becomes her plan. A model that knows people by name and contact follows the page.
 - That R and B refuse a next week that has sessions, and which of two runs on a day keeps a guide who can't do both.
 - That the page shows and applies the choices that were checked, and gives the rules the right plan, time and record of what guides were told.
+- That each key and command does the same just after the device wakes as it does later. The sleep is simulated, and no real device has been tried.
 - The words and order of the announcements, that two problems with the same words are each announced, that a run has one problem with her free time at most, the reason that's given when a guide doesn't fit, and the text of the messages.
 - The reading of what she types, saving, backups and the focus.
 - That everything shown by position or color is also text. Tests read back the text of the week and of the build-up, and measure their bars and the shading. Of the build-up's tune, only the pitches are tested.

@@ -58,6 +58,24 @@ pub fn Offer.is_safe(self, plan: Plan, now: Slot, told: [LastTold] = []) -> Bool
   plan.sessions.all(was => not @changes(was) or may_become(was, @version_of(was), after, now, told))
 }
 
+// The plan after she takes it, or none if it has lapsed since it was listed.
+pub fn Offer.taken(self, plan: Plan, now: Slot, told: [LastTold]) -> Plan? {
+  claim if result is some(next) {
+    next == @applied_to(plan)
+      and keeps_her_training(plan, next, now)
+      and keeps_notice(plan, next, now, told)
+  }
+
+  // A run that has begun isn't swapped away. Any other choice that's still safe is taken.
+  claim (result is none)
+    == (not @is_safe(plan, now, told: told) or any was in plan.sessions {
+      was.id == @partner?.id and (was.day, was.start) <= (now.day, now.start)
+    })
+
+  has_partner_begun = plan.sessions.any(it => it.id == @partner?.id and it.has_begun(now))
+  if has_partner_begun or not @is_safe(plan, now, told: told) { none } else { @applied_to(plan) }
+}
+
 fn may_become(was: Session, next: Session, after: Plan, now: Slot, told: [LastTold]) -> Bool {
   is_same_workout = next.kind == was.kind
     and next.distance == was.distance

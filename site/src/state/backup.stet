@@ -18,6 +18,7 @@ const guides_will_hear = "{plan_will_go} "
   + "Booked guides will have messages to call them off, if they've been told of a run."
 
 pub fn download() {
+  today.catch_up()
   Files.download(
     File([json.encode(store.everything)], "running-plan-{date_of(today.now.day)}.json")
   )

@@ -28,10 +28,15 @@ pub fn cancel(run: Session, id: GuideId) {
 }
 
 pub fn accept(suggestion: Offer) {
+  today.catch_up()
   dialogs.close()
   run = suggestion.session
-  summary = details(store.current, suggestion).join(" ")
-  store.commit(suggestion.applied_to(store.current), summary, row: Row.of(run))
+  told = store.everything.last_told(run.week())
+  if suggestion.taken(store.current, today.now, told) is some(next) {
+    store.commit(next, details(store.current, suggestion).join(" "), row: Row.of(run))
+  } else {
+    voice.tell("It's too late for that choice now. Find a guide again for those that are left.")
+  }
 
   cursor.focus()
 }

@@ -10,6 +10,7 @@ import ./dialogs
 import ./nudges
 import ./screens
 import ./store
+import ./today
 import ./voice
 import ./week_tools
 
@@ -86,6 +87,7 @@ fn shortcut(id: Command, label: Str, keys: Str) -> Shortcut {
 }
 
 pub fn perform(command: Command) {
+  today.catch_up()
   match command {
     :session(chosen) => {
       run = cursor.row.session else return voice.tell("There's no session on this day.")

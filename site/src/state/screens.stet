@@ -1,4 +1,6 @@
 // Which of the page's tabs is showing.
+import ./today
+
 pub table Screen | title: Str {
   calendar       | "Calendar"
   guides         | "Guides"
@@ -8,4 +10,7 @@ pub table Screen | title: Str {
 
 pub var current = Screen.calendar
 
-pub fn show(screen: Screen) { @current = screen }
+pub fn show(screen: Screen) {
+  today.catch_up()
+  @current = screen
+}

@@ -75,6 +75,7 @@ fn present_version() -> Version { Version { plan: @current, change: @latest_chan
 
 // Saves `next`, and says what was done and then each effect of it. The cursor goes to `row`.
 pub fn commit(next: Plan, summary: Str, row: Row? = none) {
+  today.catch_up()
   if next == @current { return voice.tell(summary) }
   @history.record(present_version())
   change = Change { summary, from: cursor.row, to: row else cursor.row }
@@ -129,16 +130,19 @@ fn messages_ready() -> Sentence {
 // Returns what the guide knew before. This is outside the history, since Undo can't unsend a
 // message.
 pub fn record_told(briefing: Briefing) -> Briefing {
+  today.catch_up()
   @slot.change(saved => saved.record_told(briefing))
 }
 
 pub fn clear() {
+  today.catch_up()
   var next = copy @everything
   next.clear(today.now)
   replace_everything(next)
 }
 
 pub fn restore(backup: Saved) {
+  today.catch_up()
   var next = copy @everything
   next.restore(backup)
   replace_everything(next)

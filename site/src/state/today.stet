@@ -13,12 +13,22 @@ pub DeviceClock is WallClock {
   fn now(self) -> Moment { Clock.now() }
 }
 
+// This can be days behind just after the device wakes. So whatever she does calls `catch_up` first.
 pub var now = read_clock()
+
+pub fn catch_up() { @now = read_clock() }
 
 task keep_time {
   loop {
     await sleep(30s)
-    @now = read_clock()
+    catch_up()
+  }
+}
+
+task notice_waking {
+  loop {
+    await Window.wait_for(["focus", "visibilitychange"])
+    if Window.is_visible() { catch_up() }
   }
 }
 

@@ -3,8 +3,8 @@ import ../rules/fixtures { ana, ben, free, friday, run, saturday, volunteer }
 import ../rules/guide { Guide }
 import ../rules/session { Cover }
 import ../views/helpers {
-  back_to_week, back_up, clear_plan, go_to, heard, mark_sent, open_plan, press, restore_backup,
-  stored_plan,
+  back_to_week, back_up, clear_plan, focused, go_to, heard, mark_sent, open_plan, press,
+  restore_backup, stored_plan,
 }
 import ./commands { SessionCommand, WeekCommand }
 
@@ -22,6 +22,7 @@ fn SleepyClock.set_to(edit self, moment: Moment) { @ahead = moment - Clock.now()
 with test_tabs, WallClock = SleepyClock {}
 
 const until_saturday_at_7 = 37h
+const too_late = "It's too late for that choice now. Find a guide again for those that are left."
 const ana_on_fridays = volunteer(ana, [free(friday, 7, 12)])
 const ben_on_saturdays = volunteer(ben, [free(saturday, 7, 12)])
 
@@ -49,6 +50,40 @@ test "a choice that lapsed while the device slept isn't applied" {
   wait(2s)
   press(tab, "enter")
   expect stored_plan(tab) == before
+  expect heard(tab) == too_late and focused(tab).starts_with("Long run")
+}
+
+test "a list that's open is brought up to date as she comes back, and Enter takes no other choice" {
+  tab = open_long_run(:solo(ben), [ana_on_fridays, ben_on_saturdays])
+  press(tab, "c")
+  before = stored_plan(tab)
+  tab.hide()
+  WallClock.sleep_for(until_saturday_at_7)
+  tab.show()
+  expect tab.texts(css(".choice strong")) == ["Run on the treadmill."]
+  press(tab, "enter")
+  expect stored_plan(tab) == before
+}
+
+test "a choice is taken up to the last minute of its guide's notice" {
+  // Ana is wanted at 8 am on Friday, which is 14 hours away.
+  (asleep, day) = each((2h, friday), (2h + 1m, saturday))
+  tab = open_long_run(:unguided, [Guide { ..ana_on_fridays, notice: 12 }])
+  press(tab, "g")
+  WallClock.sleep_for(asleep)
+  press(tab, "enter")
+  expect day_of_run(tab) == day % 7 and (heard(tab) == too_late) == (day == saturday)
+}
+
+test "a swap lapses when the other run begins" {
+  (asleep, day) = each((11h + 59m, friday), (12h, saturday))
+  at_dawn = run(2, :easy, friday, 50, cover: :treadmill, start: 6 * 60)
+  tab = open_plan([run(1, :long, saturday, 140), at_dawn], [ana_on_fridays])
+  press(tab, "down g")
+  expect tab.texts(css(":focus strong")) == ["Swap with Friday's easy run."]
+  WallClock.sleep_for(asleep)
+  press(tab, "enter")
+  expect day_of_run(tab) == day % 7 and (heard(tab) == too_late) == (day == saturday)
 }
 
 test "nor does fitting the week move a run to a day that's over" {
@@ -102,7 +137,7 @@ fn outcome_of(deed: Deed, pause: Duration) -> Text {
   WallClock.sleep_for(until_saturday_at_7)
   wait(pause)
   match deed {
-    :key(keys) => press(tab, keys)
+    :key(keys) => press(tab, if keys == "plus" { "+" } else { keys })
     :button(label) => tab.click(label)
     :screen(title) => go_to(tab, title)
     :clearing => clear_plan(tab)

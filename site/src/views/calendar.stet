@@ -4,7 +4,6 @@ import widgets/shortcuts
 import ../state/commands { calendar_shortcuts, perform }
 import ../state/cursor
 import ../state/store
-import ../state/today
 import ../state/week_tools
 import ../words/describe
 import ../words/say
@@ -45,7 +44,7 @@ view WeekHeader() {
       >
         <Icon name={icons.chevron_left}/>
       </button>
-      <button on.click={week_tools.turn_to(today.now.day)}>"Today"</button>
+      <button on.click={week_tools.turn_to_today()}>"Today"</button>
       <button class="icon" aria-label="Next week" on.click={week_tools.turn_to(cursor.row.day + 7)}>
         <Icon name={icons.chevron_right}/>
       </button>

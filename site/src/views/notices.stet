@@ -7,6 +7,7 @@ import ../state/today
 import ../state/voice
 
 fn try_a_long_run() {
+  today.catch_up()
   run = store.current.sessions.first_where(
     it => it.kind == :long and not it.guides().is_empty() and not it.has_begun(today.now)
   ) else return voice.tell("There's no guided long run to come.")
