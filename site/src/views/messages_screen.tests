@@ -200,3 +200,33 @@ test "a guide who's entered again is called off before they're asked" {
       + "Thursday, March 11, 6 pm to 6:30 pm: easy run, 5 km at 6:00 per km. Thank you!",
   ]
 }
+
+// A message's link, as its label and whom it writes to. It's empty if there's none.
+fn link_in(tab: BrowserTab, card: Str) -> Text {
+  if tab.count(css("{card} a")) == 0 { return "" }
+  address = tab.attribute(css("{card} a"), "href") else "nowhere"
+  "{text_of(tab, "{card} a")} {address.cut('?').0}"
+}
+
+test "a message's link writes to the first address in the contact, or else to its number" {
+  (contact, link) = each(
+    ("Ana Diaz <ana@example.com>", "Email Ana mailto:ana@example.com"),
+    ("202 555 0114, ana@example.com", "Email Ana mailto:ana@example.com"),
+    ("ana@example.com, ben@example.com", "Email Ana mailto:ana@example.com"),
+    ("@anadiaz", ""),
+    ("", ""),
+    ("202 555 0114", "Text Ana sms:2025550114"),
+    ("202 555 0114, @anadiaz", "Text Ana sms:2025550114"),
+  )
+
+  tab = open_calendar()
+  add_guide(tab, "Ana", contact)
+  tab.click("Edit Ana")
+  expect tab.value("Phone or email") == contact
+  tab.click("Cancel")
+  back_to_week(tab)
+  press(tab, "down down")
+  book(tab, "Ana")
+  go_to(tab, "Messages")
+  expect link_in(tab, "article") == link and tab.is_visible("Copy Ana's message")
+}
