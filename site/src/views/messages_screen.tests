@@ -1,5 +1,7 @@
+import random
 import test_tabs { BrowserTab, css, wait }
 import ../rules/fixtures { ana, free, run, saturday, thursday, tuesday, volunteer }
+import ../rules/guide { Guide, GuideId }
 import ../rules/session { Session }
 import ./helpers {
   add_guide, back_to_week, back_up, book, clear_plan, focused, go_to, heard, mark_sent, messages,
@@ -229,4 +231,47 @@ test "a message's link writes to the first address in the contact, or else to it
   book(tab, "Ana")
   go_to(tab, "Messages")
   expect link_in(tab, "article") == link and tab.is_visible("Copy Ana's message")
+}
+
+// Each contact is a few of these, in any order. The second of a pair is its address, as in a link.
+const contact_pieces = [
+  ("ana@example.com", "ana@example.com"),
+  ("Ana Diaz <Ana.Diaz@mail.example.com>", "Ana.Diaz@mail.example.com"),
+  (`"Diaz, Ana"<ana_d@example.com>`, "ana_d@example.com"),
+  ("(work:o'brien+run@example.com)", "o%27brien%2Brun@example.com"),
+  ("mailto:zoë@example.com", "zo%C3%AB@example.com"),
+  ("'ana-d@ex-ample.com'.", "ana-d@ex-ample.com"),
+  ("\u{202a}ana2@example.com\u{202c}", "ana2@example.com"),
+  ("“ana3@example.com”", "ana3@example.com"),
+  ("Ana @ home", ""),
+  ("@anadiaz", ""),
+  ("@ana@example.social", ""),
+  ("ana@", ""),
+  ("ask her mother", ""),
+]
+
+test "however a contact is put together, a link goes to its first address" {
+  var dice = random.new(each(0..4))
+  drawn = List.filled_by(40, _ => {
+    List.filled_by(1 + dice.below(3), _ => contact_pieces[dice.below(contact_pieces.size)])
+  })
+
+  guides = List.filled_by(drawn.size, at => Guide {
+    ..volunteer(ana, []),
+    id: GuideId(100 + at),
+    contact: drawn[at]
+      .map(it => it.0)
+      .join([" ", ",", "; ", " / ", " or ", "\u{a0}"][dice.below(6)]),
+  })
+
+  tab = open_plan(
+    guides.map(it => run(Int(it.id), :easy, tuesday + Int(it.id), 50, cover: :solo(it.id))),
+    guides,
+  )
+  go_to(tab, "Messages")
+  for at, pieces in drawn {
+    link =
+      pieces.first_where(it => not it.1.is_empty()).map(it => "Email Ana mailto:{it.1}") else ""
+    expect link_in(tab, "article:nth-child({at + 1})") == link
+  }
 }
