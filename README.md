@@ -49,6 +49,7 @@ Question mark lists the keys, and Ctrl+K finds a command by name.
 - **A guide is her own if she adds them, or once she changes an example guide's name or contact,** with or without "Keep this one". They start out told of nothing, and a Clear or a restore calls them off like any other. The example guide whom they replace gets no message for it.
 - **Editing a guide who's already her own leaves them the same person.** If she types Ben's name and number over Ana's, Ben counts as told of Ana's runs, and Ana isn't called off. For another person, she has to remove one guide and add the other.
 - **Clearing the plan calls off her guides.** Each one who was told of a run that hasn't ended gets the message that a removed guide gets, and the rest are forgotten. The example's own guides get none, unless she has pressed "Keep this one". A guide who has been called off is asked again if a backup brings their run back.
+- **"Email" writes to the first email address in a guide's contact,** which is kept as she typed it. If there's none, the message has "Text" where a number can be read, and otherwise just Copy. That goes for an empty contact too. A number can't be read if it has words beside it, apart from a handle such as "@anadiaz".
 - **A file is a backup only if it has everything that this page has always put in one.** Any other is refused before she's asked anything. A real backup restores however old or empty it is.
 - **A change in another tab closes any form or list that's open,** and she's told that nothing in it was saved.
 - **A guide's longest distance is for a day.**
@@ -149,7 +150,7 @@ Several proofs above are only for a plan with sound ids: those about guides on r
 - That the page shows and applies the choices that were checked, and gives the rules the right plan, time and record of what guides were told.
 - That each key and command does the same just after the device wakes as it does later. The sleep is simulated, and no real device has been tried.
 - The words and order of the announcements, that two problems with the same words are each announced, that a run has one problem with her free time at most, the reason that's given when a guide doesn't fit, and the text of the messages.
-- The reading of what she types, saving, backups and the focus.
+- The reading of what she types, the address or number that a message's link goes to, saving, backups and the focus.
 - That everything shown by position or color is also text. Tests read back the text of the week and of the build-up, and measure their bars and the shading. Of the build-up's tune, only the pitches are tested.
 
 ## Other things that you'd notice

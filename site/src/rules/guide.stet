@@ -14,8 +14,8 @@ pub fn Absence.has(self, day: Day) -> Bool { @first <= day <= @last }
 // In hours, up to a week.
 pub type Notice = Int where 0 <= it <= 168
 
-// `longest` is the most that they'll run in one day. `contact` is a phone number, an email address
-// or empty.
+// `longest` is the most that they'll run in one day. `contact` is whatever she typed for their
+// phone number or email address, and may be empty.
 pub data Guide {
   key id: GuideId,
   name: Text,

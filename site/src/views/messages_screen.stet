@@ -4,6 +4,7 @@ import ../rules/guide { Guide }
 import ../rules/outbox { Briefing, Update, briefing_for }
 import ../state/store
 import ../state/voice
+import ../words/contact { email_in, number_in }
 import ../words/letters { letter }
 
 pub view MessagesScreen() {
@@ -78,11 +79,12 @@ view Message(update: Update, on.sent) {
 }
 
 view SendLink(person: Guide, text: Str) {
-  if person.contact.has('@') {
-    <a class="button primary" href="mailto:{person.contact}?subject=Guiding&body={text}">
+  if email_in(person.contact) is some(address) {
+    <a class="button primary" href="mailto:{address}?subject=Guiding&body={text}">
       <Icon name={icons.mail}/>"Email {person.name}"
     </a>
-  } else if Href.sms(person.contact, body: text) is some(link) {
+  } else if number_in(person.contact) is some(number)
+      and Href.sms(number, body: text) is some(link) {
     <a class="button primary" href={link}>
       <Icon name={icons.message_circle}/>"Text {person.name}"
     </a>
