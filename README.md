@@ -103,7 +103,7 @@ These are **proved** (`concern_specs.stet`, `load.stet`, and `effects.stet` in s
 
 The rules below on messages, clearing and restoring are **proved** (`outbox.stet`, `outline.stet`, `saved.stet`). They have three limits:
 
-- **"Told" means marked as sent.** The page knows nothing of a message that she sends and doesn't mark.
+- **"Told" means marked as sent.** The page knows nothing of a message that she sends and doesn't mark, so deleting that run writes no call-off. And it marks the message as it then stands, even if the run has changed since she copied it.
 - **The proofs say which runs a message calls off, changes and asks for.** Putting those into words, and in that order, is only tested.
 - **The example's four guides start out as told of their runs.** They aren't called off by a Clear or a restore unless she has kept the example, and never once they've been replaced. It's proved that every other guide is. That a new name or contact makes someone another guide is only tested.
 
@@ -163,7 +163,8 @@ Several proofs above are only for a plan with sound ids: those about guides on r
 - Copying a week puts each run at its own time, even outside her free time, and she's told. A copy that has already begun keeps its guides whatever their notice.
 - A built run can grow past the end of her hours, or into her next run. It isn't cut short, and she's told.
 - If a guide can't do both of a day's copied or built runs, the earlier one keeps them, even if the later is a key session. A relay loses both guides if either doesn't fit.
-- B grows from the week that's shown, even if she looks back further to a bigger one. That week's longest run may be a race.
+- B grows from the week that's shown, even if she looks back further to a bigger one. That week's longest run may be a race. B repeats the race and grows from it, so after a marathon a long run can grow by more than her longest run's increase, and no problem is announced.
+- R and B take a run's guides from the week that's shown. So a guide who's left off one week for being away isn't carried into the weeks that are built from it.
 - A run that's already covered isn't offered the arrangement that it has. That still counts as found, so relays and other minutes may not be tried on its day.
 - "Fit all guides" announces the runs in the order that it first changed them. A run that's swapped away and ends up exactly as it began isn't announced.
 - A message is the difference between the plan and what that guide was last told, so a change that's undone needs none. The page sends nothing, and doesn't track replies. If a guide says no, treat it as a cancellation.
@@ -171,12 +172,15 @@ Several proofs above are only for a plan with sound ids: those about guides on r
 - A guide who's removed and entered again is two people to the page, with a message each. The call-off is listed first, and she has to send them in that order.
 - A guide whom she typed over an example guide in an earlier version of the page is her own too. If their record still has any of the example's runs, they're asked again for all that are coming. Otherwise it's trusted, though it may have been marked as sent under the example guide's name.
 - Restoring a backup can write a message that a guide has already had, since the page can't tell whether the backup or this browser is the more recent.
+- A restore brings back a guide who has canceled since the backup. Unless their message had been marked as sent, they're on the run again with no message and no warning.
+- A restore brings back the name and contact that a guide has in the backup. Their next message goes there, even if it's a call-off and their number has since changed.
 - A call-off that's marked as sent is trusted over a backup. So if she has since rebooked that very run from another browser, she has to mark the new request as sent, or removing the run won't call the guide off again.
 - Clearing the plan keeps her signature only if there's a message to sign. It also keeps the coming runs that were called off, under their guide's id and with any relay partner's name, in case a backup brings them back.
 - The question that's asked before a Clear or a restore stays open when another tab changes the plan.
 - If a guide who cancels was half of a relay, the other guide is let off too, and can be chosen again.
 - Undo takes her to where a change began, and Redo to where it ended. Undo goes back 200 changes. A reload, a change in another tab, or clearing or restoring the plan empties it.
 - If a day has two runs of one kind, each is named by its start, as in "Sunday's 6 pm easy run".
+- Time away that's already over is accepted with no warning, and isn't shown afterward. Its year isn't announced, so only the weekday gives away a January that was entered in the wrong year.
 - Free hours such as "10-12am" are refused, since they could be a morning or an evening.
 - Problems on days that are over aren't listed or announced, except for a run that's outside her free time and still under way. An outdoor run with no guide is listed until its day is over, even if it has ended.
 

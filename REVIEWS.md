@@ -1,5 +1,7 @@
 # Reviews
 
+Bugs 1 to 5 below have since been mended, which settles questions 1, 4 and 11. On the other questions the owner chose to leave the page as it is, and README.md gives each limit.
+
 ## January 8, 2027, at b5cd00a
 
 Two bugs were found, and neither is mended. Every case below was seen in Chromium, at 9 am on Monday, March 1, 2027. Unless it says otherwise, runs are at 6:00 per km in the week of March 8, and Ana fits them.
