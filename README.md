@@ -105,7 +105,7 @@ The rules below on messages, clearing and restoring are **proved** (`outbox.stet
 
 - **"Told" means marked as sent.** The page knows nothing of a message that she sends and doesn't mark, so deleting that run writes no call-off. And it marks the message as it then stands, even if the run has changed since she copied it.
 - **The proofs say which runs a message calls off, changes and asks for.** Putting those into words, and in that order, is only tested.
-- **The example's four guides start out as told of their runs.** They aren't called off by a Clear or a restore unless she has kept the example, and never once they've been replaced. It's proved that every other guide is. That a new name or contact makes someone another guide is only tested.
+- **The example's four guides start out as told of their runs.** They aren't called off by a Clear or a restore unless she has kept the example, and never once they've been replaced. It's proved that a guide with any other id is called off as usual. That a new name or contact gets a new id, and which of the four she has kept, are only tested.
 
 Messages:
 
