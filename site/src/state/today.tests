@@ -61,6 +61,7 @@ test "a list that's open is brought up to date as she comes back, and Enter take
   WallClock.sleep_for(until_saturday_at_7)
   tab.show()
   expect tab.texts(css(".choice strong")) == ["Run on the treadmill."]
+  expect tab.is_focused(css("dialog"))
   press(tab, "enter")
   expect stored_plan(tab) == before
 }

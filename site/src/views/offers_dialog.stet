@@ -20,7 +20,13 @@ pub view OffersDialog(run: Session, follows_cancellation: Bool) {
   live is_outside_her_time =
     not store.current.free_time.allows(run) and not run.has_ended(today.now)
 
-  <Dialog aria-labelledby="offers-title" aria-describedby="offers-intro" on.close={dialogs.close()}>
+  // The dialog takes the focus if the choice that she's on lapses.
+  <Dialog
+    tabindex="-1"
+    aria-labelledby="offers-title"
+    aria-describedby="offers-intro"
+    on.close={dialogs.close()}
+  >
     <h2 id="offers-title">"Choices for {describe.mention(store.current, run, run.week())}"</h2>
     <p id="offers-intro">
       // Announcements aren't heard from behind a dialog, so the latest is repeated here.
