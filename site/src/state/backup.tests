@@ -30,6 +30,13 @@ fn open_bookings() -> BrowserTab {
   tab
 }
 
+test "a backup is announced, and its file is named for today" {
+  tab = open_calendar()
+  tab.click("Download a backup")
+  expect heard(tab) == "Your backup is being downloaded."
+  expect tab.downloads().map(it => it.name) == ["running-plan-2027-03-01.json"]
+}
+
 test "clearing the plan calls off a guide who was told, and forgets one who wasn't" {
   tab = open_bookings()
   tab.type("Sign them as", "Jo")

@@ -49,6 +49,20 @@ test "a new guide is checked, read back and then suggested" {
   expect focused(tab).starts_with("Run with Zoë. Thursday at 6 pm")
 }
 
+test "a new guide needs a name, and needn't have any hours" {
+  tab = open_guides()
+  tab.click("Add a guide")
+  tab.type("Name", "   ")
+  tab.click("Save")
+  expect tab.is_focused("Name") and text_of(tab, "#note-name") == "Give the guide a name."
+
+  tab.type("Name", "Cat")
+  tab.type("Fastest pace per km", "5:00")
+  tab.type("Longest distance in km", "10")
+  tab.click("Save")
+  expect heard(tab) == "Saved Cat. No free hours yet."
+}
+
 test "lowering a guide's limit names the runs that no longer fit" {
   tab = open_guides()
   tab.click("Edit Marcus")

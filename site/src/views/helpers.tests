@@ -2,7 +2,7 @@
 // cursor starts on the intervals of Tuesday, March 9.
 import json
 import test_tabs { BrowserTab, css, open_tab, wait }
-import ../rules/fixtures { monday }
+import ../rules/fixtures { ana, ben, free, monday, run, saturday, volunteer }
 import ../rules/free_time { FreeTime }
 import ../rules/guide { Guide }
 import ../rules/plan { Plan }
@@ -36,6 +36,12 @@ pub fn open_as_dated(plan: Plan) -> BrowserTab {
   tab.reload()
   tab.focus(css(".current .entry"))
   tab
+}
+
+// Saturday's long run is 10.5 km, with Ana for 10 km and then Ben. Neither has been told.
+pub fn open_relay() -> BrowserTab {
+  guides = [ana, ben].map(id => volunteer(id, [free(saturday, 7, 12)]))
+  open_plan([run(1, :long, saturday, 105, cover: :relay(ana, ben, 100))], guides)
 }
 
 pub fn stored_text(tab: BrowserTab) -> Text {

@@ -1,6 +1,8 @@
 import test_tabs { css, role }
 import ../rules/fixtures { ana, ben, cat, free, run, saturday, sunday, volunteer }
-import ./helpers { focused, heard, open_calendar, open_plan, press, text_of }
+import ./helpers {
+  back_to_week, focused, go_to, heard, open_calendar, open_plan, open_relay, press, text_of,
+}
 
 with test_tabs
 
@@ -60,6 +62,35 @@ test "when a relay loses a guide, she's asked which" {
   expect focused(tab).ends_with("Saturday at 8:30 am: easy run, 4 km, with Priya.")
   press(tab, "escape")
   expect focused(tab).starts_with("Long run")
+}
+
+test "if neither guide of a relay canceled, nothing changes" {
+  tab = open_relay()
+  press(tab, "c")
+  tab.click("Neither")
+  expect focused(tab)
+    == "Long run, 10.5 km Hard 8 am to 9:03 am, with Ana for 10 km, then Ben for 0.5 km."
+  press(tab, "ctrl+z")
+  expect heard(tab) == "There's nothing to undo."
+  press(tab, "ctrl+shift+z")
+  expect heard(tab) == "There's nothing to redo."
+}
+
+test "clearing a guide's time away doesn't book them again, but they're offered first" {
+  tab = open_plan(
+    [run(1, :long, saturday, 140, cover: :solo(ana))],
+    [volunteer(ana, [free(saturday, 7, 12)])],
+  )
+
+  press(tab, "c escape")
+  go_to(tab, "Guides")
+  tab.click("Clear time away on Saturday, March 13")
+  expect heard(tab) == "Removed Ana's time away on Saturday, March 13."
+  back_to_week(tab)
+  expect focused(tab).ends_with("Needs a guide.")
+  press(tab, "g")
+  expect tab.texts(css(".choice"))[0]
+    == "Run with Ana. Saturday at 8 am: long run, 14 km, with Ana."
 }
 
 test "a run is moved to the hours of a guide who's fast enough" {

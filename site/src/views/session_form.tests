@@ -1,5 +1,5 @@
 import test_tabs { css, role }
-import ./helpers { focused, heard, open_calendar, press, text_of }
+import ./helpers { focused, heard, open_calendar, open_relay, press, stored_plan, text_of }
 
 with test_tabs
 
@@ -43,4 +43,17 @@ test "a form that's left half filled changes nothing, and starts afresh" {
   expect focused(tab).starts_with("Intervals, 7 km")
   press(tab, "up enter")
   expect tab.is_visible(role(:dialog, "Add a session")) and tab.value("Distance in km") == "5"
+}
+
+test "the form refuses a distance that ends at a relay's handover" {
+  tab = open_relay()
+  before = stored_plan(tab)
+  press(tab, "e")
+  tab.type("Distance in km", "10")
+  tab.click("Save")
+  expect tab.is_visible(role(:dialog, "Edit the session")) and tab.is_focused("Distance in km")
+  expect text_of(tab, "#note-distance")
+    == "That ends before the relay's handover. Go further, or choose one guide."
+  tab.click("Cancel")
+  expect stored_plan(tab) == before
 }
