@@ -49,7 +49,7 @@ Question mark lists the keys, and Ctrl+K finds a command by name.
 - **A guide is her own if she adds them, or once she changes an example guide's name or contact,** with or without "Keep this one". They start out told of nothing, and a Clear or a restore calls them off like any other. The example guide whom they replace gets no message for it.
 - **Editing a guide who's already her own leaves them the same person.** If she types Ben's name and number over Ana's, Ben counts as told of Ana's runs, and Ana isn't called off. For another person, she has to remove one guide and add the other.
 - **Clearing the plan calls off her guides.** Each one who was told of a run that hasn't ended gets the message that a removed guide gets, and the rest are forgotten. The example's own guides get none, unless she has pressed "Keep this one". A guide who has been called off is asked again if a backup brings their run back.
-- **"Email" writes to the first email address in a guide's contact,** which is kept as she typed it. If there's none, the message has "Text" where a number can be read, and otherwise just Copy. That goes for an empty contact too. A number can't be read if it has words beside it, apart from a handle such as "@anadiaz".
+- **"Email" writes to the first email address in a guide's contact,** which is kept as she typed it. If there's none, the message has "Text" where a number can be read, and otherwise just Copy. That goes for an empty contact too. A number can't be read if it has words beside it, apart from a handle such as "@anadiaz". Two numbers with only a space between them are read as one.
 - **A file is a backup only if it has everything that this page has always put in one.** Any other is refused before she's asked anything. A real backup restores however old or empty it is.
 - **A change in another tab closes any form or list that's open,** and she's told that nothing in it was saved.
 - **A guide's longest distance is for a day.**
@@ -120,7 +120,7 @@ Messages:
 Clearing and restoring:
 
 - Clearing the plan keeps just the guides who may expect a run that hasn't ended, with all such runs and their latest name and contact.
-- After a restore, a guide counts as told of a planned run only if both this browser and the backup say so. The backup's word is enough if this browser has the example or no sessions, and has no record of writing to a guide of her own. It's also enough for an example guide whom she hasn't kept here, or has replaced.
+- After a restore, a guide counts as told of a planned run only if both this browser and the backup say so. The backup's word is enough if this browser has the example or no sessions, and has no record of writing to a guide of her own. It's also enough for an example guide whom she has replaced here, or hasn't kept while this browser has the example. Any other plan counts as having kept them, so restoring the example over a plan of her own writes requests to its guides.
 - If either says that a guide may expect a run, that's remembered, so they're called off if it has gone or goes later.
 - A call-off that was marked as sent in this browser overrides both of those rules. If the backup brings the run back, the guide is asked again.
 - What her own guides were told, and their call-offs, are kept even if she restores the example.

@@ -186,6 +186,20 @@ test "her own guides' call-offs outlast a restored example, which writes none of
   expect messages(tab) == ["{call_off} Thank you!"]
 }
 
+test "restoring the example over a plan of her own writes requests to the example's guides" {
+  visit = open_tab("/", browser: "phone")
+  back_up(visit)
+  (tab, openings) = if each(true, false) {
+    (open_bookings(), "Hi Priya | Hi Marcus | Hi Elena")
+  } else {
+    (open_plan([], []), "")
+  }
+
+  tab.add_file("plan.json", "application/json", visit.downloads()[0].body)
+  restore_backup(tab)
+  expect messages(tab).map(it => it.cut_text(", Could you guide me").0).join(" | ") == openings
+}
+
 test "the question before a restore doesn't say that messages will go, since a call-off stays" {
   tab = open_bookings()
   tab.click("Mark as sent to Ana")

@@ -219,6 +219,8 @@ test "a message's link writes to the first address in the contact, or else to it
     ("", ""),
     ("202 555 0114", "Text Ana sms:2025550114"),
     ("202 555 0114, @anadiaz", "Text Ana sms:2025550114"),
+    ("555 0114 555 0115", "Text Ana sms:55501145550115"),
+    ("555 0114, 555 0115", ""),
   )
 
   tab = open_calendar()
