@@ -5,8 +5,8 @@ import ./guide { Absence, Guide, GuideId, Hours }
 import ./measures { Distance, Pace }
 import ./session { Cover, Kind, Session, SessionId }
 
-// January 11, 2027.
-pub const monday: Day = 20_832
+// March 8, 2027. Page tests begin a week earlier, so all of this week is still to come.
+pub const monday: Day = 20_888
 pub const tuesday = monday + 1
 pub const wednesday = monday + 2
 pub const thursday = monday + 3
@@ -14,7 +14,11 @@ pub const friday = monday + 4
 pub const saturday = monday + 5
 pub const sunday = monday + 6
 
+pub const six_pm: Minute = 18 * 60
+
 pub fn dawn_of(day: Day) -> Slot { Slot { day, start: 0 } }
+
+pub const dawn = dawn_of(monday)
 
 pub const ana = GuideId(101)
 pub const ben = GuideId(102)

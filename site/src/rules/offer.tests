@@ -1,6 +1,5 @@
-import ./fixtures { ana, free, friday, monday, run, saturday, sunday, thursday, volunteer }
+import ./fixtures { ana, dawn, free, friday, monday, run, saturday, sunday, thursday, volunteer }
 
-const dawn = Slot { day: monday, start: 0 }
 const long = run(1, :long, saturday, 100)
 const tempo = run(2, :tempo, thursday, 60, cover: :treadmill)
 

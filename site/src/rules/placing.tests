@@ -1,9 +1,7 @@
 import ./fit { is_covered }
-import ./fixtures { ana, ben, cat, free, monday, run, saturday, volunteer }
+import ./fixtures { ana, ben, cat, dawn, free, monday, run, saturday, volunteer }
 import ./guide { Hours }
 import ./session { Cover }
-
-const dawn = Slot { day: monday, start: 0 }
 
 // This takes from 8 am to 9:30 am.
 const long = run(1, :long, saturday, 150)

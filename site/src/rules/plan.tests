@@ -1,5 +1,5 @@
 import ./days { week_of }
-import ./fixtures { ana, ben, dawn_of, monday, run, sunday, tuesday, volunteer }
+import ./fixtures { ana, ben, dawn, dawn_of, monday, run, sunday, tuesday, volunteer }
 import ./session { Cover }
 
 fn booked_plan() -> Plan {
@@ -24,8 +24,8 @@ test "a week runs from Monday to Sunday, in order of time" {
 test "a cancellation takes the guide off those days alone, and is recorded once" {
   var plan = booked_plan()
   absence = Absence { first: monday, last: tuesday }
-  plan.cancel(ana, absence, dawn_of(monday))
-  plan.cancel(ana, absence, dawn_of(monday))
+  plan.cancel(ana, absence, dawn)
+  plan.cancel(ana, absence, dawn)
   expect plan.sessions.map(it => it.cover) == [:solo(ana), :unguided, :solo(ben), :treadmill]
   expect plan.guides.map(it => it.absences.size) == [1, 0]
 

@@ -1,12 +1,14 @@
 import random
 import ./concerns { concerns_of }
 import ./days { week_of }
-import ./fixtures { ana, ben, dawn_of, free, monday, run, saturday, tuesday, volunteer }
+import ./fixtures {
+  ana, ben, dawn, dawn_of, free, monday, run, saturday, six_pm, tuesday, volunteer,
+}
 import ./session { Cover, Kind }
 
 test "a copy never takes the id of a run that's in the plan" {
   plan = Plan { sessions: [run(1, :easy, tuesday, 50), run(2, :long, saturday, 140)] }
-  next = repeated(plan, week_of(monday), 1, dawn_of(monday))
+  next = repeated(plan, week_of(monday), 1, dawn)
   expect next.sessions
     == plan.sessions + [run(3, :easy, tuesday + 7, 50), run(4, :long, saturday + 7, 140)]
 }
@@ -15,12 +17,12 @@ test "a guide who can't do both of a day's copies keeps the earlier" {
   plan = Plan {
     sessions: [
       run(1, :easy, tuesday, 60, cover: :solo(ana)),
-      run(2, :tempo, tuesday, 60, cover: :solo(ana), start: 18 * 60),
+      run(2, :tempo, tuesday, 60, cover: :solo(ana), start: six_pm),
     ],
     guides: [volunteer(ana, [free(tuesday, 6, 21)], longest: 100)],
   }
 
-  next = repeated(plan, week_of(monday), 3, dawn_of(monday))
+  next = repeated(plan, week_of(monday), 3, dawn)
   expect next.sessions[2..].map(it => it.cover) == [:solo(ana), :unguided]
 }
 
@@ -34,7 +36,7 @@ test "the longest run is the copied week's own, even if it's a race" {
     limits: Limits { long_run_growth: 0, look_back: 4 },
   }
 
-  next = built_up(plan, week_of(monday), 4, dawn_of(monday))
+  next = built_up(plan, week_of(monday), 4, dawn)
   expect next.sessions[3..].map(it => Int(it.distance)) == [105, 105]
 }
 
@@ -75,7 +77,7 @@ test "a built week agrees with one that's stretched by hand, and breaks no limit
   limits: Limits,
 ) {
   (plan, week) = (drawn_plan(seed, limits), week_of(monday))
-  next = built_up(plan, week, 0, dawn_of(monday))
+  next = built_up(plan, week, 0, dawn)
   (runs, built) = (plan.sessions_in(week), next.sessions_in(week + 1))
   expect next == Plan { ..plan, sessions: plan.sessions + built } and built.size == runs.size
 

@@ -1,7 +1,7 @@
 import random
 import ./days { Day, week_of }
 import ./example { example_plan }
-import ./fixtures { ana, ben, dawn_of, monday, run, volunteer }
+import ./fixtures { ana, ben, dawn, dawn_of, monday, run, volunteer }
 import ./free_time { FreeTime }
 import ./outbox { briefing_for, updates }
 import ./session { Cover, SessionId }
@@ -18,18 +18,18 @@ test "a plan reads back, unless its ids are repeated or lead nowhere" {
 }
 
 // This is a backup from the first version of the page.
-const first_version = `{"plan":{"sessions":[],"guides":[],"limits":{"weekly_growth":10,"long_run_growth":20,"look_back":1,"recovery_days":1}},"told":[{"guide":{"id":101,"name":"Ana","contact":"","fastest":300,"longest":300,"hours":[],"absences":[]},"duties":[{"session":1,"kind":"easy","day":20833,"leg":{"from":480,"to":510,"distance":50},"pace":360,"top_pace":360,"meeting_place":"","part":"whole"}]}],"signature":"Jo","is_example":false}`
+const first_version = `{"plan":{"sessions":[],"guides":[],"limits":{"weekly_growth":10,"long_run_growth":20,"look_back":1,"recovery_days":1}},"told":[{"guide":{"id":101,"name":"Ana","contact":"","fastest":300,"longest":300,"hours":[],"absences":[]},"duties":[{"session":1,"kind":"easy","day":20889,"leg":{"from":480,"to":510,"distance":50},"pace":360,"top_pace":360,"meeting_place":"","part":"whole"}]}],"signature":"Jo","is_example":false}`
 
 test "an old backup opens with its messages" {
   found = read_saved(first_version) else panic("it can't be read")
-  expect updates(found.plan, found.told, dawn_of(monday)).map(it => it.dropped.size) == [1]
+  expect updates(found.plan, found.told, dawn).map(it => it.dropped.size) == [1]
   expect found.plan.free_time == FreeTime {} and found.told[0].guide.notice == 0
 }
 
 expect read_saved(each("", "\{}", "[1]", "not a plan")) is none
 
 fn news(saved: Saved) -> List<Text> {
-  waiting = updates(saved.plan, saved.told, dawn_of(monday))
+  waiting = updates(saved.plan, saved.told, dawn)
   waiting.map(it => "{it.guide.name} +{it.added.size} -{it.dropped.size}")
 }
 
@@ -89,10 +89,10 @@ fn having_told_ana(day: Day) -> Saved {
 
 test "a guide who was called off is asked again, even if the backup has the run on another day" {
   var saved = having_told_ana(monday + 2)
-  saved.clear(dawn_of(monday))
+  saved.clear(dawn)
   _ = saved.record_told(briefing_for(saved.plan, volunteer(ana, [])))
   saved.restore(having_told_ana(monday + 1))
-  expect updates(saved.plan, saved.told, dawn_of(monday)).map(it => it.added.size) == [1]
+  expect updates(saved.plan, saved.told, dawn).map(it => it.added.size) == [1]
 }
 
 test "a guide who was called off is asked again if she moves a restored run back to that day" {
@@ -103,7 +103,7 @@ test "a guide who was called off is asked again if she moves a restored run back
   _ = saved.record_told(briefing_for(saved.plan, volunteer(ana, [])))
   saved.restore(backup)
   saved.change_plan(tuesday_plan)
-  expect updates(saved.plan, saved.told, dawn_of(monday)).map(it => it.added.size) == [1]
+  expect updates(saved.plan, saved.told, dawn).map(it => it.added.size) == [1]
 }
 
 test "notice is waived after a restore only if it's plain what the guide was last told" {
@@ -157,7 +157,7 @@ fn expect_nobody_misled(saved: Saved, expected: [(GuideId, Duty)], now: Slot) {
 test "whatever she does, a guide who has the wrong idea has a message waiting" (seed: u32) {
   var dice = random.new(seed)
   covers: List<Cover> = [:solo(ana), :solo(ben), :relay(ana, ben, 20), :treadmill]
-  var saved = Saved { plan: Plan {} }, now = dawn_of(monday)
+  var saved = Saved { plan: Plan {} }, now = dawn
   var backups = [copy saved, example_backup].list(), expected = List<(GuideId, Duty)>()
   var has_restored = false
   for _ in 0..30 {

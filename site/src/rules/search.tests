@@ -1,14 +1,13 @@
 import ./concerns { concerns_of }
 import ./days { Weekday, week_of }
 import ./fixtures {
-  ana, away, ben, cat, free, friday, monday, office_hours, run, saturday, sunday, thursday, tuesday,
-  volunteer,
+  ana, away, ben, cat, dawn, free, friday, monday, office_hours, run, saturday, six_pm, sunday,
+  thursday, tuesday, volunteer,
 }
 import ./guide { Guide, GuideId, Hours }
 import ./plan { Limits }
 import ./session { Cover, Kind }
 
-const dawn = Slot { day: monday, start: 0 }
 const long = run(1, :long, saturday, 150)
 const sunday_guide = volunteer(ana, [free(sunday, 8, 12)])
 const long_on_sunday = Session { ..long, day: sunday, cover: :solo(ana) }
@@ -217,8 +216,8 @@ test "a run stays on its day if her hours have room for it at an odd minute" {
 }
 
 test "the treadmill is offered on another day only if her free time is what leaves no room" {
-  easy = run(1, :easy, tuesday, 80, start: 18 * 60)
-  on_wednesday = [Slot { day: tuesday + 1, start: 18 * 60 }].list()
+  easy = run(1, :easy, tuesday, 80, start: six_pm)
+  on_wednesday = [Slot { day: tuesday + 1, start: six_pm }].list()
   evening = Slot { day: tuesday, start: each(20 * 60 + 12, 23 * 60 + 50) }
   expect indoor_offers([easy], office_hours, now: evening) == on_wednesday
   expect indoor_offers([easy], FreeTime {}, now: evening).all(it => it.day == tuesday)

@@ -1,5 +1,5 @@
 import test_tabs { BrowserTab, css, open_tab, wait }
-import ../rules/fixtures { ana, ben, first_backup, free, run, saturday, tuesday, volunteer }
+import ../rules/fixtures { ana, ben, first_backup, free, run, saturday, six_pm, tuesday, volunteer }
 import ../rules/guide { Guide }
 import ../views/helpers {
   back_up, clear_plan, focused, go_to, heard, messages, open_calendar, open_plan, restore_backup,
@@ -17,7 +17,7 @@ const call_off = "Hi Ana, I won't need you for the easy run on Tuesday, March 9 
 fn open_bookings() -> BrowserTab {
   tab = open_plan(
     [
-      run(1, :easy, tuesday, 80, cover: :solo(ana), start: 18 * 60),
+      run(1, :easy, tuesday, 80, cover: :solo(ana), start: six_pm),
       run(2, :long, saturday, 160, cover: :solo(ben)),
     ],
     [

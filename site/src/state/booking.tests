@@ -1,19 +1,15 @@
 import random
 import test_tabs { BrowserTab, css, role, wait }
 import ../rules/fixtures {
-  ana, ben, cat, free, run, saturday, thursday, tuesday, volunteer, wednesday,
+  ana, ben, cat, free, run, saturday, six_pm, thursday, tuesday, volunteer, wednesday,
 }
 import ../rules/days { Minute }
 import ../rules/guide { Guide, Notice }
-import ../rules/plan { Plan }
 import ../rules/session { Cover, Kind, Session }
-import ../views/helpers {
-  go_to, heard, march_1, open_as_dated, open_plan, press, stored_plan, text_of,
-}
+import ../views/helpers { go_to, heard, march_1, open_plan, press, stored_plan, text_of }
 
 with test_tabs
 
-const six_pm = 18 * 60
 const ana_on_thursday = volunteer(ana, [free(thursday, 18, 20)], longest: 100)
 const ben_on_tuesday = volunteer(ben, [free(tuesday, 18, 20)], longest: 60)
 
@@ -133,13 +129,13 @@ test "fitting the week takes a relay at an odd minute" {
 
 // It's 9 am, and the easy run takes half an hour. She's on it, and the tempo run is below.
 fn open_today(easy_start: Minute) -> BrowserTab {
-  open_as_dated(Plan {
-    sessions: [
+  open_plan(
+    [
       run(1, :easy, march_1, 50, cover: :solo(ana), start: easy_start),
       run(2, :tempo, march_1, 60, cover: :solo(ana), start: six_pm),
     ],
-    guides: [volunteer(ana, [free(march_1, 7, 21)])],
-  })
+    [volunteer(ana, [free(march_1, 7, 21)])],
+  )
 }
 
 fn covers(tab: BrowserTab) -> List<Cover> { stored_plan(tab).sessions.map(it => it.cover) }
@@ -186,7 +182,7 @@ const march_2 = march_1 + 1
 // It's 9 am on Monday, and Ana is free from 8 am to noon today and tomorrow.
 fn open_with_notice(notice: Notice, long: Session) -> BrowserTab {
   guide = volunteer(ana, [free(march_1, 8, 12), free(march_2, 8, 12)], longest: 250)
-  open_as_dated(Plan { sessions: [long], guides: [Guide { ..guide, notice }] })
+  open_plan([long], [Guide { ..guide, notice }])
 }
 
 test "a guide is offered only from when their notice is up" {
@@ -229,8 +225,7 @@ test "a guide who was told of their leg needs no notice to run it with someone e
     Guide { ..volunteer(id, [free(march_2, 7, 12)], longest: 120), notice }
   })
 
-  sessions = [run(1, :long, march_2, 200, cover: :relay(ana, ben, 100))].list()
-  tab = open_as_dated(Plan { sessions, guides })
+  tab = open_plan([run(1, :long, march_2, 200, cover: :relay(ana, ben, 100))], guides)
   (is_told, is_called_off) = each((true, false), (false, false), (true, true))
   if is_told { mark_sent_to_ana(tab) }
   press(tab, "c")
@@ -275,8 +270,8 @@ test "a copied relay loses both guides if its second leg is too soon" {
   (handover, is_kept) = each((100, true), (99, false))
   morning = [free(march_2, 7, 12)]
   relay = run(1, :long, march_2 - 7, 200, cover: :relay(ana, ben, handover))
-  guides = [volunteer(ana, morning), Guide { ..volunteer(ben, morning), notice: 24 }].list()
-  tab = open_as_dated(Plan { sessions: [relay], guides })
+  guides = [volunteer(ana, morning), Guide { ..volunteer(ben, morning), notice: 24 }]
+  tab = open_plan([relay], guides)
   press(tab, "pageup r")
   expect covers(tab)[1] == if is_kept { relay.cover } else { :unguided }
 }

@@ -1,20 +1,17 @@
 import test_tabs { BrowserTab, css, wait }
 import ../rules/fixtures {
-  ana, away, ben, free, friday, office_hours, run, saturday, sunday, thursday, tuesday, volunteer,
-  wednesday,
+  ana, away, ben, free, friday, office_hours, run, saturday, six_pm, sunday, thursday, tuesday,
+  volunteer, wednesday,
 }
 import ../rules/free_time { FreeTime }
 import ../rules/guide { Hours }
-import ../rules/plan { Plan }
 import ../views/helpers {
-  enter_her_hours, focused, go_to, heard, march_1, mark_her_away, open_as_dated, open_plan, press,
-  stored_plan, text_of,
+  enter_her_hours, focused, go_to, heard, march_1, mark_her_away, open_plan, press, stored_plan,
+  text_of,
 }
 import ../words/entry { free_hours }
 
 with test_tabs
-
-const six_pm = 18 * 60
 
 test "she may move a run out of her free hours, and is told as it goes and comes back" {
   tab = open_plan(
@@ -73,7 +70,7 @@ test "a run outside her free time is a problem until it has ended, even past mid
     (run(1, :long, march_1 - 1, 1000, cover: :treadmill, start: 1410), true),
   )
 
-  tab = open_as_dated(Plan { sessions: [session], free_time: office_hours })
+  tab = open_plan([session], [], free_time: office_hours)
   press(tab, "p")
   expect heard(tab).ends_with("is outside your free hours.") == is_listed
   wait(31m)

@@ -1,5 +1,5 @@
 import test_tabs
-import ../rules/fixtures { ana, free, run, tuesday, volunteer }
+import ../rules/fixtures { ana, free, run, six_pm, tuesday, volunteer }
 import ../views/helpers {
   back_to_week, heard, mark_sent, messages, open_plan, open_relay, press, stored_plan,
 }
@@ -38,7 +38,7 @@ test "a relay that's shortened to its handover calls off its second guide" {
 
 test "a run that goes to the treadmill and back outdoors doesn't get its guide back" {
   tab = open_plan(
-    [run(1, :easy, tuesday, 50, cover: :solo(ana), start: 18 * 60)],
+    [run(1, :easy, tuesday, 50, cover: :solo(ana), start: six_pm)],
     [volunteer(ana, [free(tuesday, 17, 20)])],
   )
 

@@ -1,5 +1,5 @@
 import test_tabs { BrowserTab, css, wait }
-import ../rules/fixtures { ana, ben, free, friday, run, saturday, volunteer }
+import ../rules/fixtures { ana, ben, free, friday, run, saturday, six_pm, volunteer }
 import ../rules/guide { Guide }
 import ../rules/session { Cover }
 import ../views/helpers {
@@ -119,7 +119,7 @@ fn outcome_of(deed: Deed, pause: Duration) -> Text {
   tab = open_plan(
     [
       run(1, :easy, friday, 60, cover: :relay(ana, ben, 30)),
-      run(2, :easy, friday, 50, cover: :solo(ana), start: 18 * 60),
+      run(2, :easy, friday, 50, cover: :solo(ana), start: six_pm),
       run(3, :tempo, friday, 50, start: 12 * 60),
     ],
     [volunteer(ana, hours), Guide { ..volunteer(ben, hours), notice: 168 }],

@@ -1,23 +1,20 @@
 import test_tabs { BrowserTab, css, role }
-import ../rules/fixtures { ana, away, ben, free, run, volunteer }
+import ../rules/fixtures {
+  ana, away, ben, free, monday, run, saturday, six_pm, sunday, thursday, tuesday, volunteer,
+}
 import ../rules/free_time { FreeTime }
 import ../rules/guide { Guide, Hours }
 import ../rules/plan { Limits }
 import ../rules/session { Cover, Session }
 import ../views/helpers {
-  choose_by_name, focused, go_to, heard, march_1, open_as_dated, press, stored_plan, text_of,
+  choose_by_name, focused, go_to, heard, march_1, open_plan, press, stored_plan, text_of,
 }
 
 with test_tabs
 
-const march_8 = march_1 + 7
+const march_8 = monday
 const march_15 = march_1 + 14
 const march_22 = march_1 + 21
-const tuesday = march_8 + 1
-const thursday = march_8 + 3
-const saturday = march_8 + 5
-const sunday = march_8 + 6
-const six_pm = 18 * 60
 
 const all_week = List.filled_by(7, weekday => free(march_8 + weekday, 6, 21))
 
@@ -33,15 +30,15 @@ const usual_week: List<Session> = [
 ]
 
 fn open_week(sessions: [Session], limits: Limits = Limits {}) -> BrowserTab {
-  open_as_dated(Plan { sessions: copy sessions, guides: willing, limits })
+  open_plan(sessions, willing, limits: limits)
 }
 
-fn runs_from(tab: BrowserTab, monday: Int) -> List<Session> {
-  stored_plan(tab).sessions_in(monday / 7)
+fn runs_from(tab: BrowserTab, first_day: Int) -> List<Session> {
+  stored_plan(tab).sessions_in(first_day / 7)
 }
 
-fn distances_from(tab: BrowserTab, monday: Int) -> List<Int> {
-  runs_from(tab, monday).map(it => Int(it.distance))
+fn distances_from(tab: BrowserTab, first_day: Int) -> List<Int> {
+  runs_from(tab, first_day).map(it => Int(it.distance))
 }
 
 test "B builds next week with the same guides, and writes to them" {
@@ -164,11 +161,7 @@ test "a guide is kept only if the longer run is within their distance and their 
   (longest, until, cover) =
     each((110, 546, Cover.solo(ana)), (109, 546, Cover.unguided), (110, 545, Cover.unguided))
   guide = volunteer(ana, [Hours { ..free(saturday, 8, 9), to: until }], longest: longest)
-  tab = open_as_dated(Plan {
-    sessions: [run(1, :long, saturday, 100, cover: :solo(ana))],
-    guides: [guide],
-  })
-
+  tab = open_plan([run(1, :long, saturday, 100, cover: :solo(ana))], [guide])
   press(tab, "b")
   expect runs_from(tab, march_15).map(it => (Int(it.distance), it.cover)) == [(110, cover)]
   expect heard(tab).contains("Saturday's long run needs a guide.") == (cover == :unguided)
@@ -176,8 +169,7 @@ test "a guide is kept only if the longer run is within their distance and their 
 
 test "a relay loses both guides if the extra distance is too much for the second" {
   relay = run(1, :long, saturday, 200, cover: :relay(ana, ben, 100))
-  guides = [willing[0], volunteer(ben, all_week, longest: 119)].list()
-  tab = open_as_dated(Plan { sessions: [relay], guides })
+  tab = open_plan([relay], [willing[0], volunteer(ben, all_week, longest: 119)])
   press(tab, "b w")
   expect heard(tab).contains("Saturday at 8 am: long run, 22 km, with no guide yet.")
 }
@@ -200,7 +192,7 @@ test "a run that's built outside her free time keeps its time and its guide, and
   )
 
   long_run = run(1, :long, saturday, 100, cover: :solo(ana))
-  tab = open_as_dated(Plan { sessions: [long_run], guides: willing, free_time })
+  tab = open_plan([long_run], willing, free_time: free_time)
   press(tab, "b")
   expect heard(tab)
     .starts_with("Built up into the week of March 15. Saturday's long run {problem}.")
@@ -216,7 +208,7 @@ test "a built run loses a guide whose notice it's inside, unless it has begun" {
   )
 
   last_week = run(1, :long, day - 7, 160, cover: :solo(ana), start: start)
-  tab = open_as_dated(Plan { sessions: [last_week], guides: [Guide { ..willing[0], notice: 24 }] })
+  tab = open_plan([last_week], [Guide { ..willing[0], notice: 24 }])
   press(tab, "pageup b")
   expect runs_from(tab, march_1).map(it => (Int(it.distance), it.cover)) == [(176, cover)]
 }

@@ -1,7 +1,7 @@
 import test_tabs { BrowserTab, css }
 import ../rules/fixtures { run }
 import ../rules/plan { Limits, LookBack, Plan }
-import ./helpers { focused, go_to, heard, march_1, open_as_dated, open_calendar, press, text_of }
+import ./helpers { focused, go_to, heard, march_1, open_calendar, open_plan, press, text_of }
 
 with test_tabs
 
@@ -75,7 +75,7 @@ fn open_weeks(weeks: [(Int, Int, Int)], look_back: LookBack = 1) -> BrowserTab {
     run(week * 2 + 1, :long, march_1 + week * 7 + 5, long, cover: :treadmill),
   ])
 
-  tab = open_as_dated(Plan { sessions, limits: Limits { look_back } })
+  tab = open_plan(sessions, [], limits: Limits { look_back })
   for _ in 0..weeks[weeks.size - 1].0 { press(tab, "pagedown") }
   tab
 }

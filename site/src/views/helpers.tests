@@ -1,18 +1,18 @@
-// Page tests start at 9 am on Monday, March 1, 2027, so the example begins on March 8, and the
-// cursor starts on the intervals of Tuesday, March 9.
+// Page tests start at 9 am on Monday, March 1, 2027, so the example begins in the fixtures' week,
+// on March 8, and the cursor starts on the intervals of Tuesday, March 9.
 import json
 import test_tabs { BrowserTab, css, open_tab, wait }
 import ../rules/fixtures { ana, ben, free, monday, run, saturday, volunteer }
 import ../rules/free_time { FreeTime }
 import ../rules/guide { Guide }
-import ../rules/plan { Plan }
+import ../rules/plan { Limits, Plan }
 import ../rules/saved { Saved, read_saved }
 import ../rules/session { Session }
 import ../words/say
 
 const storage_key = "runner-and-guide-weeks"
 
-pub const march_1 = monday + 7 * 7
+pub const march_1 = monday - 7
 
 pub fn open_calendar() -> BrowserTab {
   tab = open_tab("/")
@@ -20,17 +20,14 @@ pub fn open_calendar() -> BrowserTab {
   tab
 }
 
-// Opens a plan that's written in the fixtures' week, which is put off to the week of March 8.
+// She's left on the plan's first session, or on today if that's later.
 pub fn open_plan(
   sessions: [Session],
   guides: [Guide],
   free_time: FreeTime = FreeTime {},
+  limits: Limits = Limits {},
 ) -> BrowserTab {
-  coming = sessions.map(it => Session { ..it, day: it.day + 8 * 7 })
-  open_as_dated(Plan { sessions: coming, guides: copy guides, free_time })
-}
-
-pub fn open_as_dated(plan: Plan) -> BrowserTab {
+  plan = Plan { sessions: copy sessions, guides: copy guides, free_time, limits }
   tab = open_tab("/")
   tab.store(:local, storage_key, json.encode(Saved { plan }))
   tab.reload()

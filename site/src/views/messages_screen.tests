@@ -1,6 +1,6 @@
 import random
 import test_tabs { BrowserTab, css, wait }
-import ../rules/fixtures { ana, free, run, saturday, thursday, tuesday, volunteer }
+import ../rules/fixtures { ana, free, run, saturday, six_pm, thursday, tuesday, volunteer }
 import ../rules/guide { Guide, GuideId }
 import ../rules/session { Session }
 import ./helpers {
@@ -137,8 +137,8 @@ test "nor can one from before another tab wrote to the same guide" {
   expect not first.is_visible("Bring back Priya's message")
 }
 
-const on_tuesday = run(1, :easy, tuesday, 50, cover: :solo(ana), start: 18 * 60)
-const on_thursday = run(2, :easy, thursday, 50, cover: :solo(ana), start: 18 * 60)
+const on_tuesday = run(1, :easy, tuesday, 50, cover: :solo(ana), start: six_pm)
+const on_thursday = run(2, :easy, thursday, 50, cover: :solo(ana), start: six_pm)
 
 fn open_with_ana_told(sessions: [Session]) -> BrowserTab {
   tab = open_plan(sessions, [

@@ -1,5 +1,5 @@
 import test_tabs { css, role }
-import ../rules/fixtures { ana, ben, cat, free, run, saturday, sunday, volunteer }
+import ../rules/fixtures { ana, ben, cat, free, run, saturday, six_pm, sunday, volunteer }
 import ./helpers {
   back_to_week, focused, go_to, heard, open_calendar, open_plan, open_relay, press, text_of,
 }
@@ -158,7 +158,7 @@ test "she isn't told that nothing else fits a race that a relay could run" {
 
 const easy_twice = [
   run(1, :easy, sunday, 50, cover: :solo(ana)),
-  run(2, :easy, sunday, 60, cover: :solo(ana), start: 18 * 60),
+  run(2, :easy, sunday, 60, cover: :solo(ana), start: six_pm),
 ]
 
 const ana_all_sunday = volunteer(ana, [free(sunday, 7, 21)])

@@ -1,7 +1,7 @@
 import random
 import test_tabs { css }
 import ../rules/fixtures {
-  ana, away, free, office_hours, run, saturday, sunday, thursday, tuesday, volunteer,
+  ana, away, free, office_hours, run, saturday, six_pm, sunday, thursday, tuesday, volunteer,
 }
 import ../rules/free_time { FreeTime }
 import ./helpers {
@@ -40,7 +40,7 @@ test "the arrows go on into the next week, and the grid stays one stop for Tab" 
 }
 
 test "Up from a Monday goes to the last of Sunday's sessions" {
-  tab = open_plan([run(1, :easy, sunday, 50), run(2, :tempo, sunday, 60, start: 18 * 60)], [])
+  tab = open_plan([run(1, :easy, sunday, 50), run(2, :tempo, sunday, 60, start: six_pm)], [])
   press(tab, "down down up")
   expect focused(tab).starts_with("Tempo run")
 }
@@ -107,7 +107,7 @@ test "Right gives her own time before the guides', unless she's free at any time
 
 test "the picture shades the time when she isn't free, and has room for all of her hours" {
   hours = office_hours.hours + [free(saturday, 21, 22)]
-  free_time = away(FreeTime { hours }, thursday + 8 * 7, thursday + 8 * 7)
+  free_time = away(FreeTime { hours }, thursday, thursday)
   tab = open_plan([run(1, :easy, tuesday, 50)], [], free_time: free_time)
   (keys, stretches) = each(
     ("left", "8-17 21-24"),

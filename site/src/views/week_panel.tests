@@ -1,5 +1,5 @@
 import test_tabs { css, wait }
-import ../rules/fixtures { run, tuesday }
+import ../rules/fixtures { run, six_pm, tuesday }
 import ./helpers { focused, go_to, heard, open_calendar, open_plan, press, text_of }
 
 with test_tabs
@@ -67,7 +67,7 @@ test "two hard sessions on one day are a problem even if she wants no recovery d
   tab = open_plan(
     [
       run(1, :tempo, tuesday, 60, cover: :treadmill),
-      run(2, :hills, tuesday, 60, cover: :treadmill, start: 18 * 60),
+      run(2, :hills, tuesday, 60, cover: :treadmill, start: six_pm),
     ],
     [],
   )

@@ -1,7 +1,7 @@
 import random
 import ../rules/days { Day, week_of }
 import ../rules/example { example_plan }
-import ../rules/fixtures { ana, ben, dawn_of, friday, monday, run, sunday, volunteer }
+import ../rules/fixtures { ana, ben, dawn, dawn_of, friday, monday, run, sunday, volunteer }
 import ../rules/session { Cover, Kind, Session }
 
 const usual = example_plan(week_of(monday))
@@ -46,13 +46,13 @@ test "an overlap is announced as it comes and goes" {
 test "shortening this week can put next week over her limits" {
   shortened = holding(long.stretched_to(120))
   expect heard(usual, shortened) == [
-    "The week of January 18 is up 11% on 34 km. Your limit is 10%.",
-    "The longest run in the week of January 18 is up 3.5 km. Your limit is 2 km.",
+    "The week of March 15 is up 11% on 34 km. Your limit is 10%.",
+    "The longest run in the week of March 15 is up 3.5 km. Your limit is 2 km.",
     "The week is now 34 km.",
   ]
   expect heard(shortened, usual) == [
-    "The week of January 18 is back within your limit.",
-    "The longest run in the week of January 18 is back within your limit.",
+    "The week of March 15 is back within your limit.",
+    "The longest run in the week of March 15 is back within your limit.",
     "The week is now 36 km.",
   ]
 }
@@ -62,21 +62,21 @@ test "a guide's pace and distance are named when a run outgrows them" {
   expect heard(usual, holding(intervals.stretched_to(125)))[0]
     == "Tuesday's interval session: Priya runs up to 12 km a day, not 12.5."
   expect heard(usual, holding(Session { ..usual.sessions[5], surge: 280 }))
-    == ["The interval session on January 19: Priya runs no faster than 4:45 per km."]
+    == ["The interval session on March 16: Priya runs no faster than 4:45 per km."]
 }
 
 test "a deleted run isn't said to be covered" {
   var without_tempo = usual
   without_tempo.remove_session(usual.sessions[2].id)
   expect heard(usual, without_tempo)
-    == ["The week of January 18 is up 25% on 30 km. Your limit is 10%.", "The week is now 30 km."]
+    == ["The week of March 15 is up 25% on 30 km. Your limit is 10%.", "The week is now 30 km."]
 }
 
 test "runs that are over aren't brought up when their guide leaves" {
   var without_marcus = usual
   without_marcus.remove_guide(long.guides()[0])
-  expect heard(usual, without_marcus, today: monday + 49) == ["The race on March 6 needs a guide."]
-  expect heard(without_marcus, usual, today: monday + 49) == ["The race on March 6 is covered now."]
+  expect heard(usual, without_marcus, today: monday + 49) == ["The race on May 1 needs a guide."]
+  expect heard(without_marcus, usual, today: monday + 49) == ["The race on May 1 is covered now."]
 }
 
 test "a longer recovery gap says how many days she has" {
@@ -84,7 +84,7 @@ test "a longer recovery gap says how many days she has" {
   cautious.limits.recovery_days = 3
   expect heard(usual, cautious)[1..3] == [
     "Only 1 recovery day between Thursday's tempo run and Saturday's long run. You want 3.",
-    "Only 2 recovery days between Saturday's long run and the interval session on January 19. You want 3.",
+    "Only 2 recovery days between Saturday's long run and the interval session on March 16. You want 3.",
   ]
 }
 
@@ -103,8 +103,7 @@ fn crowded_days(seed: u32) -> Plan {
 
 test "each new problem has a sentence of its own, and so does each run that's covered" (seed: u32) {
   plan = crowded_days(seed)
-  warnings =
-    knock_on_effects(Plan {}, plan, week_of(monday), dawn_of(monday)).count(it => it.tone == :worse)
+  warnings = knock_on_effects(Plan {}, plan, week_of(monday), dawn).count(it => it.tone == :worse)
   expect warnings == concerns_of(plan).size
 
   indoors = Plan { ..plan, sessions: plan.sessions.map(it => Session { ..it, cover: :treadmill }) }

@@ -1,14 +1,12 @@
 import random
 import ../rules/days { Minute, Slot }
-import ../rules/fixtures { ana, ben, cat, monday, run, saturday, sunday, volunteer }
+import ../rules/fixtures { ana, ben, cat, dawn, monday, run, saturday, sunday, volunteer }
 import ../rules/guide { Absence }
 import ../rules/measures { Distance }
 import ../rules/outbox { briefing_for, updates }
 import ../rules/plan { Plan }
 import ../rules/saved { Saved }
 import ../rules/session { Cover, Session, SessionId }
-
-const dawn = Slot { day: monday, start: 0 }
 
 const long = Session {
   ..run(1, :long, saturday, 150, cover: :solo(ana)),
@@ -35,21 +33,21 @@ test "a guide who cancels is thanked, and each guide of the relay gets their own
   })
 
   expect written == [
-    "Hi Ana, Thanks for telling me that you can't make the long run on Saturday, January 16 at 8 am. "
+    "Hi Ana, Thanks for telling me that you can't make the long run on Saturday, March 13 at 8 am. "
       + "I've taken you off it. Thank you! Jo",
     "Hi Ben, Could you guide me on this run? "
-      + "Saturday, January 16, 8 am to 8:36 am: long run, 6 km at 6:00 per km. We'd meet at the pier. "
+      + "Saturday, March 13, 8 am to 8:36 am: long run, 6 km at 6:00 per km. We'd meet at the pier. "
       + "It's a relay, and you'd hand over to Cat after 6 km. Thank you! Jo",
     "Hi Cat, Could you guide me on this run? "
-      + "Saturday, January 16, 8:36 am to 9:30 am: long run, 9 km at 6:00 per km. "
+      + "Saturday, March 13, 8:36 am to 9:30 am: long run, 9 km at 6:00 per km. "
       + "It's a relay, and you'd take over from Ben, 6 km into the route from the pier. Thank you! Jo",
   ]
 }
 
 test "a run that has changed is given as it was and as it is" {
   expect letters_after(it => it.put_session(Session { ..long, day: sunday, surge: 330 })) == [
-    "Hi Ana, I've changed the long run on Saturday, January 16 at 8 am. Does this work instead? "
-      + "Sunday, January 17, 8 am to 9:30 am: long run, 15 km at 6:00 per km, 5:30 at its fastest. "
+    "Hi Ana, I've changed the long run on Saturday, March 13 at 8 am. Does this work instead? "
+      + "Sunday, March 14, 8 am to 9:30 am: long run, 15 km at 6:00 per km, 5:30 at its fastest. "
       + "We'd meet at the pier. Thank you! Jo",
   ]
 }
@@ -57,12 +55,12 @@ test "a run that has changed is given as it was and as it is" {
 test "a guide who takes over after midnight is given that day's date" {
   night = Session { ..long, start: 23 * 60 + 30, cover: :relay(ana, ben, 100) }
   expect letters_after(it => it.put_session(night))[1]
-    .contains("Sunday, January 17, 12:30 am to 1 am")
+    .contains("Sunday, March 14, 12:30 am to 1 am")
 }
 
 test "a guide who's removed is still told not to come" {
   expect letters_after(it => it.remove_guide(ana)) == [
-    "Hi Ana, I won't need you for the long run on Saturday, January 16 at 8 am after all. Thank you! Jo",
+    "Hi Ana, I won't need you for the long run on Saturday, March 13 at 8 am after all. Thank you! Jo",
   ]
 }
 
@@ -113,8 +111,7 @@ test "each guide's message names just the runs of theirs that changed" (seed: u3
       expect text.contains(now.meeting_place) == (now != was and now.guides().has(id))
 
       due = if was.guides().get(1) == id { was.start + 30 } else { was.start }
-      expect text.contains("January 16 at {say.clock(due)}")
-        == (now != was and was.guides().has(id))
+      expect text.contains("March 13 at {say.clock(due)}") == (now != was and was.guides().has(id))
     }
   }
 }
