@@ -1,6 +1,9 @@
 import random
 import test_tabs { css, open_blank_tab, open_tab, role }
-import ./views/helpers { focused, go_to, heard, open_calendar, press, text_of }
+import ./views/helpers {
+  back_up, choose_backup, choose_file, clear_plan, focused, go_to, heard, open_calendar, press,
+  restore_backup, storage_key, text_of,
+}
 
 with test_tabs
 
@@ -34,19 +37,15 @@ test "her own plan starts empty, with no messages for the example's guides" {
 test "a backup brings back the plan and its unsent messages, and another file does nothing" {
   tab = open_calendar()
   press(tab, "=")
-  tab.click("Download a backup")
-  tab.add_file("plan.json", "application/json", tab.downloads()[0].body)
-  tab.add_file("other.json", "application/json", "[]".bytes)
-  tab.click("Clear the plan")
-  tab.click("Clear it")
+  back_up(tab)
+  clear_plan(tab)
 
-  tab.type(css("input[type=file]"), "other.json")
+  choose_file(tab, "[]")
   expect heard(tab).starts_with("That file isn't a backup")
-  tab.type(css("input[type=file]"), "plan.json")
+  choose_backup(tab)
   press(tab, "escape")
   expect tab.count(css("article")) == 0
-  tab.type(css("input[type=file]"), "plan.json")
-  tab.click("Replace it")
+  restore_backup(tab)
   expect heard(tab) == "Restored 38 sessions. A message is ready for Priya."
     and text_of(tab, ".count") == "1 to send"
   go_to(tab, "Calendar")
@@ -55,7 +54,7 @@ test "a backup brings back the plan and its unsent messages, and another file do
 
 test "she's told if what was saved can't be read" {
   tab = open_tab("/")
-  tab.store(:local, "runner-and-guide-weeks", "garbled")
+  tab.store(:local, storage_key, "garbled")
   tab.reload()
   expect text_of(tab, "main [role=alert]").starts_with("Your saved plan couldn't be read")
 }

@@ -1,5 +1,5 @@
 import ./fit { is_covered }
-import ./fixtures { ana, ben, cat, dawn, free, monday, run, saturday, volunteer }
+import ./fixtures { ana, ben, cat, dawn, free, run, saturday, volunteer }
 import ./guide { Hours }
 import ./session { Cover }
 

@@ -1,5 +1,5 @@
 import ./days { week_of }
-import ./fixtures { ana, ben, dawn, dawn_of, monday, run, sunday, tuesday, volunteer }
+import ./fixtures { ana, ben, dawn, monday, run, sunday, tuesday, volunteer }
 import ./session { Cover }
 
 fn booked_plan() -> Plan {

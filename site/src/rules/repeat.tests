@@ -1,9 +1,7 @@
 import random
 import ./concerns { concerns_of }
 import ./days { week_of }
-import ./fixtures {
-  ana, ben, dawn, dawn_of, free, monday, run, saturday, six_pm, tuesday, volunteer,
-}
+import ./fixtures { ana, ben, dawn, free, monday, run, saturday, six_pm, tuesday, volunteer }
 import ./session { Cover, Kind }
 
 test "a copy never takes the id of a run that's in the plan" {

@@ -1,7 +1,7 @@
 import random
 import ./days { Day, week_of }
 import ./example { example_plan }
-import ./fixtures { ana, ben, dawn, dawn_of, monday, run, volunteer }
+import ./fixtures { ana, ben, dawn, first_backup, monday, run, volunteer }
 import ./free_time { FreeTime }
 import ./outbox { briefing_for, updates }
 import ./session { Cover, SessionId }
@@ -17,11 +17,10 @@ test "a plan reads back, unless its ids are repeated or lead nowhere" {
   expect reread(Plan { ..sample, sessions: sample.sessions + sample.sessions }) is none
 }
 
-// This is a backup from the first version of the page.
-const first_version = `{"plan":{"sessions":[],"guides":[],"limits":{"weekly_growth":10,"long_run_growth":20,"look_back":1,"recovery_days":1}},"told":[{"guide":{"id":101,"name":"Ana","contact":"","fastest":300,"longest":300,"hours":[],"absences":[]},"duties":[{"session":1,"kind":"easy","day":20889,"leg":{"from":480,"to":510,"distance":50},"pace":360,"top_pace":360,"meeting_place":"","part":"whole"}]}],"signature":"Jo","is_example":false}`
-
-test "an old backup opens with its messages" {
-  found = read_saved(first_version) else panic("it can't be read")
+test "a backup from the first version of the page opens with a removed guide's message" {
+  var file = json.Tree.read_json(first_backup) else panic("it isn't JSON")
+  expect file.put_at(["plan", "sessions"], :list([])) and file.put_at(["plan", "guides"], :list([]))
+  found = read_saved(file.json()) else panic("it can't be read")
   expect updates(found.plan, found.told, dawn).map(it => it.dropped.size) == [1]
   expect found.plan.free_time == FreeTime {} and found.told[0].guide.notice == 0
 }

@@ -2,8 +2,8 @@ import test_tabs { BrowserTab, css, open_tab, wait }
 import ../rules/fixtures { ana, ben, first_backup, free, run, saturday, six_pm, tuesday, volunteer }
 import ../rules/guide { Guide }
 import ../views/helpers {
-  back_up, clear_plan, focused, go_to, heard, messages, open_calendar, open_plan, restore_backup,
-  stored_plan, stored_text, text_of,
+  back_up, carry_backup, choose_backup, choose_file, clear_plan, focused, go_to, heard, mark_sent,
+  messages, open_calendar, open_plan, restore_backup, stored_plan, stored_text, text_of,
 }
 
 with test_tabs
@@ -40,7 +40,7 @@ test "a backup is announced, and its file is named for today" {
 test "clearing the plan calls off a guide who was told, and forgets one who wasn't" {
   tab = open_bookings()
   tab.type("Sign them as", "Jo")
-  tab.click("Mark as sent to Ana")
+  mark_sent(tab, "Ana")
   tab.click("Clear the plan")
   expect text_of(tab, "dialog").contains("Booked guides will have messages")
   tab.click("Clear it")
@@ -58,7 +58,7 @@ test "clearing the plan calls off a guide who was told, and forgets one who wasn
 
 test "a guide is called off at their latest name and contact" {
   tab = open_bookings()
-  tab.click("Mark as sent to Ana")
+  mark_sent(tab, "Ana")
   go_to(tab, "Guides")
   tab.click("Edit Ana")
   tab.type("Name", "Anna")
@@ -71,7 +71,7 @@ test "a guide is called off at their latest name and contact" {
 
 test "a call-off waits until the run would have ended, and then the guide is forgotten" {
   before = open_bookings()
-  before.click("Mark as sent to Ana")
+  mark_sent(before, "Ana")
   clear_plan(before)
   before.close()
 
@@ -104,7 +104,7 @@ const ask_ben = "Hi Ben, Could you guide me on this run? "
 // Ana has been told, and then the plan backed up.
 fn open_backed_up() -> BrowserTab {
   tab = open_bookings()
-  tab.click("Mark as sent to Ana")
+  mark_sent(tab, "Ana")
   back_up(tab)
   tab
 }
@@ -113,8 +113,7 @@ test "a guide whose call-off wasn't sent hears nothing when a backup brings thei
   tab = open_backed_up()
   clear_plan(tab)
   if each(false, true) {
-    go_to(tab, "Messages")
-    tab.click("Mark as sent to Ana")
+    mark_sent(tab, "Ana")
     tab.click("Bring back Ana's message")
   }
 
@@ -133,7 +132,7 @@ test "a guide who has been called off is asked again, however the run went" {
   }
 
   expect messages(tab)[0] == "{call_off} Thank you!"
-  tab.click("Mark as sent to Ana")
+  mark_sent(tab, "Ana")
   if is_cleared_after { clear_plan(tab) }
   expect not stored_text(tab).contains("Ana")
 
@@ -147,9 +146,9 @@ test "a guide who has been called off is asked again, however the run went" {
 }
 
 test "in a browser that has written to nobody, the backup's record stands" {
-  file = open_backed_up().downloads()[0].body
+  laptop = open_backed_up()
   tab = open_tab("/", browser: "phone")
-  tab.add_file("plan.json", "application/json", file)
+  carry_backup(laptop, tab)
   if each(false, true) { clear_plan(tab) }
   restore_backup(tab)
   expect messages(tab) == [ask_ben]
@@ -158,7 +157,7 @@ test "in a browser that has written to nobody, the backup's record stands" {
 test "a guide who was told after the backup is called off if the restored run goes" {
   tab = open_bookings()
   back_up(tab)
-  tab.click("Mark as sent to Ana")
+  mark_sent(tab, "Ana")
   restore_backup(tab)
   expect messages(tab) == [ask_ana, ask_ben]
   clear_plan(tab)
@@ -166,15 +165,11 @@ test "a guide who was told after the backup is called off if the restored run go
 }
 
 test "her own guides' call-offs outlast a restored example, which writes none of its own" {
-  file = {
-    visit = open_calendar()
-    back_up(visit)
-    visit.downloads()[0].body
-  }
-
+  visit = open_calendar()
+  back_up(visit)
   tab = open_bookings()
-  tab.click("Mark as sent to Ana")
-  tab.add_file("plan.json", "application/json", file)
+  mark_sent(tab, "Ana")
+  carry_backup(visit, tab)
   restore_backup(tab)
   if each(true, false) { restore_backup(tab) }
   expect messages(tab).has("{call_off} Thank you!")
@@ -195,27 +190,22 @@ test "restoring the example over a plan of her own writes requests to the exampl
     (open_plan([], []), "")
   }
 
-  tab.add_file("plan.json", "application/json", visit.downloads()[0].body)
+  carry_backup(visit, tab)
   restore_backup(tab)
   expect messages(tab).map(it => it.cut_text(", Could you guide me").0).join(" | ") == openings
 }
 
 test "the question before a restore doesn't say that messages will go, since a call-off stays" {
   tab = open_bookings()
-  tab.click("Mark as sent to Ana")
+  mark_sent(tab, "Ana")
   go_to(tab, "Calendar")
   tab.click("Delete")
   back_up(tab)
-  tab.type(css("input[type=file]"), "plan.json")
+  choose_backup(tab)
   expect text_of(tab, "dialog p")
     == "Its sessions and guides will go, and Undo won't bring them back."
   tab.click("Replace it")
   expect messages(tab) == ["{call_off} Thank you!", ask_ben]
-}
-
-fn choose_file(tab: BrowserTab, text: Str) {
-  tab.add_file("chosen.json", "application/json", text.bytes)
-  tab.type(css("input[type=file]"), "chosen.json")
 }
 
 test "another program's file is refused with no question, and her plan is as it was" {

@@ -6,7 +6,9 @@ import ../rules/fixtures {
 import ../rules/days { Minute }
 import ../rules/guide { Guide, Notice }
 import ../rules/session { Cover, Kind, Session }
-import ../views/helpers { go_to, heard, march_1, open_plan, press, stored_plan, text_of }
+import ../views/helpers {
+  back_to_week, go_to, heard, march_1, mark_sent, messages, open_plan, press, stored_plan, text_of,
+}
 
 with test_tabs
 
@@ -114,10 +116,9 @@ test "a relay is offered at an odd minute, and each guide is asked for their own
   ]
 
   press(tab, "enter")
-  go_to(tab, "Messages")
-  messages = tab.texts(css("article"))
-  expect messages[0].contains("Hi Ana,") and messages[0].contains("March 13, 8:03 am to 9 am:")
-  expect messages[1].contains("Hi Ben,") and messages[1].contains("March 13, 9 am to 10:10 am:")
+  letters = messages(tab)
+  expect letters[0].contains("Hi Ana,") and letters[0].contains("March 13, 8:03 am to 9 am:")
+  expect letters[1].contains("Hi Ben,") and letters[1].contains("March 13, 9 am to 10:10 am:")
 }
 
 test "fitting the week takes a relay at an odd minute" {
@@ -227,11 +228,18 @@ test "a guide who was told of their leg needs no notice to run it with someone e
 
   tab = open_plan([run(1, :long, march_2, 200, cover: :relay(ana, ben, 100))], guides)
   (is_told, is_called_off) = each((true, false), (false, false), (true, true))
-  if is_told { mark_sent_to_ana(tab) }
+  if is_told {
+    mark_sent(tab, "Ana")
+    back_to_week(tab)
+  }
+
   press(tab, "c")
   tab.click(role(:button, "Ben"))
   press(tab, "escape")
-  if is_called_off { mark_sent_to_ana(tab) }
+  if is_called_off {
+    mark_sent(tab, "Ana")
+    back_to_week(tab)
+  }
 
   press(tab, "g")
   offered = tab.texts(css(".choice"))
@@ -243,13 +251,6 @@ test "a guide who was told of their leg needs no notice to run it with someone e
     expect offered == ["Run on the treadmill. Tuesday at 8 am: long run, 20 km, on the treadmill."]
     expect heard(tab) == "No guide was found for Tuesday's long run."
   }
-}
-
-fn mark_sent_to_ana(tab: BrowserTab) {
-  go_to(tab, "Messages")
-  tab.click("Mark as sent to Ana")
-  go_to(tab, "Calendar")
-  tab.focus(css(".current .entry"))
 }
 
 test "a copy of a week loses a guide whose notice it's inside, unless the run has begun" {

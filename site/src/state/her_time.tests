@@ -6,8 +6,8 @@ import ../rules/fixtures {
 import ../rules/free_time { FreeTime }
 import ../rules/guide { Hours }
 import ../views/helpers {
-  enter_her_hours, focused, go_to, heard, march_1, mark_her_away, open_plan, press, stored_plan,
-  text_of,
+  back_to_week, enter_her_hours, focused, go_to, heard, march_1, mark_her_away, open_plan, press,
+  stored_plan, text_of,
 }
 import ../words/entry { free_hours }
 
@@ -42,8 +42,7 @@ fn go_away(days_for_ana: [Int]) -> BrowserTab {
   )
 
   mark_her_away(tab, "2027-03-10", last: "2027-03-11")
-  go_to(tab, "Calendar")
-  tab.focus(css(".current .entry"))
+  back_to_week(tab)
   tab
 }
 

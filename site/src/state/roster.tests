@@ -4,10 +4,9 @@ import ../rules/days { Slot }
 import ../rules/example { example_plan }
 import ../rules/guide { Guide }
 import ../rules/outbox { Duty, briefing_for, updates }
-import ../rules/saved { read_saved }
 import ../views/helpers {
-  add_guide, back_up, book, clear_plan, go_to, heard, mark_sent, messages, open_calendar, press,
-  restore_backup, text_of, march_1, stored_plan, stored_text,
+  add_guide, back_up, book, clear_plan, go_to, heard, march_1, mark_sent, messages, open_calendar,
+  press, restore_backup, stored, text_of,
 }
 
 with test_tabs
@@ -113,7 +112,7 @@ const this_morning = Slot { day: march_1, start: 540 }
 
 // `expected` is what her own guides really think, which only a message that's sent can change.
 fn expect_nobody_misled(tab: BrowserTab, expected: [(Text, Duty)]) {
-  saved = read_saved(stored_text(tab)) else panic("the saved plan can't be read")
+  saved = stored(tab)
   waiting = updates(saved.plan, saved.told, this_morning)
   planned = saved.plan.guides
     .filter(it => not made_up.has(who(it)))
@@ -137,7 +136,7 @@ test "however the example becomes her plan, her own guides know only what they'r
   press(tab, "= -")
   back_up(tab)
   for step in 0..12 {
-    saved = read_saved(stored_text(tab)) else panic("the saved plan can't be read")
+    saved = stored(tab)
     match dice.below(12) {
       0..=2 => {
         was = saved.plan.guides.filter(it => made_up.has(who(it))).get(dice.below(2)) else continue
@@ -147,7 +146,7 @@ test "however the example becomes her plan, her own guides know only what they'r
           edit_guide(tab, was.name, was.name, "202 555 02{step}")
         }
 
-        after = read_saved(stored_text(tab)) else panic("the saved plan can't be read")
+        after = stored(tab)
         expect updates(after.plan, after.told, this_morning).all(it => who(it.guide) != who(was))
       }
       3 if not saved.plan.sessions.is_empty() => {

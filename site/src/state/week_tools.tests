@@ -7,7 +7,7 @@ import ../rules/guide { Guide, Hours }
 import ../rules/plan { Limits }
 import ../rules/session { Cover, Session }
 import ../views/helpers {
-  choose_by_name, focused, go_to, heard, march_1, open_plan, press, stored_plan, text_of,
+  choose_by_name, focused, heard, march_1, messages, open_plan, press, stored_plan, text_of,
 }
 
 with test_tabs
@@ -58,8 +58,7 @@ test "B builds next week with the same guides, and writes to them" {
     "Saturday at 8 am: long run, 15.4 km, with Ben.",
   ]
 
-  go_to(tab, "Messages")
-  letters = tab.texts(css(".letter"))
+  letters = messages(tab)
   expect letters[0].contains("Thursday, March 18, 6 pm to 6:43 pm: tempo run, 7.1 km")
   expect letters[1].contains("Saturday, March 20, 8 am to 9:33 am: long run, 15.4 km")
 }

@@ -1,6 +1,6 @@
 import test_tabs { BrowserTab, css }
 import ../rules/fixtures { run }
-import ../rules/plan { Limits, LookBack, Plan }
+import ../rules/plan { Limits, LookBack }
 import ./helpers { focused, go_to, heard, march_1, open_calendar, open_plan, press, text_of }
 
 with test_tabs

@@ -1,5 +1,5 @@
 import random
-import test_tabs { BrowserTab, css, open_tab, role, wait }
+import test_tabs { BrowserTab, css, role, wait }
 import ../rules/fixtures { ana, free, run, saturday, sunday, thursday, tuesday, volunteer }
 import ../state/commands { page_shortcuts, session_shortcuts, week_shortcuts }
 import ./helpers { choose_by_name, focused, go_to, heard, open_calendar, open_plan, press, text_of }

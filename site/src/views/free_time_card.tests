@@ -1,7 +1,8 @@
 import test_tabs { css }
 import ../rules/free_time { FreeTime }
 import ./helpers {
-  enter_her_hours, focused, go_to, heard, mark_her_away, open_plan, press, stored_plan, text_of,
+  back_up, clear_plan, enter_her_hours, focused, go_to, heard, mark_her_away, open_plan, press,
+  restore_backup, stored_plan, text_of,
 }
 
 with test_tabs
@@ -56,12 +57,9 @@ test "her free time is undone, saved, backed up and cleared with the plan" {
   expect text_of(tab, "#her-hours li, .away span")
     == "Monday, 6 am to 8 am. | Away on Sunday, March 14."
 
-  tab.click("Download a backup")
-  tab.add_file("plan.json", "application/json", tab.downloads()[0].body)
-  tab.click("Clear the plan")
-  tab.click("Clear it")
+  back_up(tab)
+  clear_plan(tab)
   expect stored_plan(tab).free_time == FreeTime {}
-  tab.type(css("input[type=file]"), "plan.json")
-  tab.click("Replace it")
+  restore_backup(tab)
   expect stored_plan(tab).free_time == entered
 }

@@ -10,7 +10,7 @@ import ../rules/saved { Saved, read_saved }
 import ../rules/session { Session }
 import ../words/say
 
-const storage_key = "runner-and-guide-weeks"
+pub const storage_key = "runner-and-guide-weeks"
 
 pub const march_1 = monday - 7
 
@@ -45,9 +45,11 @@ pub fn stored_text(tab: BrowserTab) -> Text {
   tab.stored(:local, storage_key) else panic("nothing is saved")
 }
 
-pub fn stored_plan(tab: BrowserTab) -> Plan {
-  read_saved(stored_text(tab))?.plan else panic("the saved plan can't be read")
+pub fn stored(tab: BrowserTab) -> Saved {
+  read_saved(stored_text(tab)) else panic("the saved plan can't be read")
 }
+
+pub fn stored_plan(tab: BrowserTab) -> Plan { stored(tab).plan }
 
 // Presses each of the keys, which have spaces between them.
 pub fn press(tab: BrowserTab, keys: Str) {
@@ -93,14 +95,28 @@ pub fn clear_plan(tab: BrowserTab) {
   tab.click("Clear it")
 }
 
+// The file is kept as plan.json, for the helpers below.
 pub fn back_up(tab: BrowserTab) {
   tab.click("Download a backup")
-  tab.add_file("plan.json", "application/json", tab.downloads().reversed()[0].body)
+  carry_backup(tab, tab)
 }
 
+// Gives one browser the backup that another last downloaded.
+pub fn carry_backup(from: BrowserTab, to: BrowserTab) {
+  to.add_file("plan.json", "application/json", from.downloads().reversed()[0].body)
+}
+
+// She's left at the question.
+pub fn choose_backup(tab: BrowserTab) { tab.type(css("input[type=file]"), "plan.json") }
+
 pub fn restore_backup(tab: BrowserTab) {
-  tab.type(css("input[type=file]"), "plan.json")
+  choose_backup(tab)
   tab.click("Replace it")
+}
+
+pub fn choose_file(tab: BrowserTab, text: Str) {
+  tab.add_file("chosen.json", "application/json", text.bytes)
+  tab.type(css("input[type=file]"), "chosen.json")
 }
 
 pub fn messages(tab: BrowserTab) -> List<Text> {

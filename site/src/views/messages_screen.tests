@@ -32,32 +32,28 @@ test "a relay after a cancellation writes to all three guides" {
 test "a change that's taken back needs no message" {
   tab = open_calendar()
   press(tab, "shift+right = shift+left -")
-  go_to(tab, "Messages")
-  expect tab.count(css("article")) == 0 and text_of(tab, ".empty").starts_with("There's nothing")
+  expect messages(tab).is_empty() and text_of(tab, ".empty").starts_with("There's nothing")
 }
 
 test "undoing a change that a guide has been told of writes to them again" {
   tab = open_calendar()
   press(tab, "t")
-  go_to(tab, "Messages")
-  expect text_of(tab, ".letter").contains("I won't need you")
-  tab.click("Mark as sent to Priya")
+  expect messages(tab) is [call_off] and call_off.contains("I won't need you")
+  mark_sent(tab, "Priya")
   expect heard(tab) == "Priya's message is marked as sent. 0 left."
     and focused(tab) == "Messages to send"
   tab.click("Undo")
-  expect text_of(tab, ".letter").contains("Could you guide me on this run?")
+  expect messages(tab) is [request] and request.contains("Could you guide me on this run?")
 }
 
 test "a message that's marked as sent by mistake can be brought back" {
   tab = open_calendar()
   press(tab, "t")
-  go_to(tab, "Messages")
-  written = text_of(tab, ".letter")
-  tab.click("Mark as sent to Priya")
+  written = messages(tab)
+  mark_sent(tab, "Priya")
   tab.click("Bring back Priya's message")
   tab.reload()
-  go_to(tab, "Messages")
-  expect text_of(tab, ".letter") == written
+  expect messages(tab) == written
 }
 
 test "a run that ended this morning isn't written about, or counted as coming up" {
@@ -74,8 +70,7 @@ test "a run that ended this morning isn't written about, or counted as coming up
   expect text_of(tab, "article:first-child dd:last-child") == "11 runs, 72 km in all."
   tab.click("Time away for Priya")
   tab.click("Save")
-  go_to(tab, "Messages")
-  expect tab.count(css("article")) == 0
+  expect messages(tab).is_empty()
 }
 
 test "a guide who's removed is written to at the name and number that they last had" {
@@ -102,20 +97,17 @@ test "a guide who's removed is written to at the name and number that they last 
 fn restore_after_telling_priya() -> BrowserTab {
   tab = open_calendar()
   tab.click("Keep this one")
-  tab.click("Download a backup")
-  tab.add_file("plan.json", "application/json", tab.downloads()[0].body)
+  back_up(tab)
   tab.click("Day later")
-  go_to(tab, "Messages")
-  tab.click("Mark as sent to Priya")
-  tab.type(css("input[type=file]"), "plan.json")
-  tab.click("Replace it")
+  mark_sent(tab, "Priya")
+  restore_backup(tab)
   tab
 }
 
 test "a guide who has heard of a change since the backup is told that it's taken back" {
   tab = restore_after_telling_priya()
   expect heard(tab) == "Restored 38 sessions. A message is ready for Priya."
-  expect text_of(tab, ".letter").starts_with(
+  expect messages(tab)[0].starts_with(
     "Hi Priya, I've changed the interval session on Wednesday, March 10 at 6:30 am. "
       + "Does this work instead? Tuesday, March 9, 6:30 am"
   )
@@ -128,12 +120,10 @@ test "a message from before a restore can't be brought back over what's known no
 test "nor can one from before another tab wrote to the same guide" {
   (first, second) = (open_calendar(), open_calendar())
   press(first, "shift+down")
-  go_to(first, "Messages")
-  first.click("Mark as sent to Priya")
+  mark_sent(first, "Priya")
   expect first.is_visible("Bring back Priya's message")
   press(second, "shift+down")
-  go_to(second, "Messages")
-  second.click("Mark as sent to Priya")
+  mark_sent(second, "Priya")
   expect not first.is_visible("Bring back Priya's message")
 }
 

@@ -1,4 +1,4 @@
-import test_tabs { css, role }
+import test_tabs { role }
 import ./helpers { focused, heard, open_calendar, open_relay, press, stored_plan, text_of }
 
 with test_tabs

@@ -1,6 +1,6 @@
 import random
 import ../rules/days { Minute, Slot }
-import ../rules/fixtures { ana, ben, cat, dawn, monday, run, saturday, sunday, volunteer }
+import ../rules/fixtures { ana, ben, cat, dawn, run, saturday, sunday, volunteer }
 import ../rules/guide { Absence }
 import ../rules/measures { Distance }
 import ../rules/outbox { briefing_for, updates }
