@@ -129,7 +129,7 @@ test "she's offered every move and swap that fits, the nearest day first" (seed:
   compare_choices(night_owls_week(seed))
 }
 
-test "with her own free time too, and then the treadmill on the nearest day that has room" (
+test "she's offered every move and swap in her free time, and then the nearest treadmill day" (
   seed: u32,
 ) {
   set_time_limit(120s)
@@ -155,7 +155,9 @@ test "fitting a week makes no new problem, and covers another run if any can be"
   check_fitting(night_owls_week(seed))
 }
 
-test "so it does with runs that are outside her free time" (seed: u32) {
+test "fitting a week around her free time makes no new problem, and helps a run if it can" (
+  seed: u32,
+) {
   set_time_limit(120s)
   check_fitting(working_week(seed))
 }

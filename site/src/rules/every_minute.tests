@@ -153,12 +153,12 @@ test "a relay that fits at any minute leaves her with a guided choice that day" 
   compare_with_model(tight_morning(seed))
 }
 
-test "so does a guide who could run it alone" (seed: u32) {
+test "a guide who fits alone at any minute leaves her with a guided choice that day" (seed: u32) {
   set_time_limit(120s)
   compare_with_model(hurried_morning(seed))
 }
 
-test "so does either, at any minute that her hours and their notice allow" (seed: u32) {
+test "a guide or relay is offered if her hours and their notice allow any minute" (seed: u32) {
   set_time_limit(120s)
   compare_with_model(short_notice_morning(seed))
 }

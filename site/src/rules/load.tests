@@ -25,7 +25,7 @@ test "the longest run may grow by exactly the limit" {
     == [false, false, true]
 }
 
-test "an empty week is passed over" {
+test "an empty week is passed over when an increase is measured" {
   expect weeks_of([300, 0, 400]).map(it => it.base?.total) == [none, 300]
 }
 

@@ -24,7 +24,7 @@ test "a guide who can't do both of a day's copies keeps the earlier" {
   expect next.sessions[2..].map(it => it.cover) == [:solo(ana), :unguided]
 }
 
-test "the longest run is the copied week's own, even if it's a race" {
+test "a built week grows from the copied week's own longest run, even if that's a race" {
   plan = Plan {
     sessions: [
       run(1, :long, saturday - 7, 300),

@@ -68,7 +68,7 @@ test "a guide who was saved with an example guide's id is asked, and can be call
   expect news(saved) == ["Ana +0 -12"]
 }
 
-test "such a guide isn't asked again if nothing that they were told came from the example" {
+test "a guide saved with an example guide's id isn't asked again if told only of her own runs" {
   person = ana_as_priya.guides[0]
   plan = Plan { sessions: [run(1, :easy, monday, 50, cover: :solo(person.id))], guides: [person] }
   var written = Saved { plan, told: [briefing_for(plan, person)] }

@@ -127,13 +127,13 @@ test "a relay that fits at no usual start is found at the nearest minute" {
     == Session { ..twenty_km, pace: 360, cover: :relay(ana, ben, 100) }
 }
 
-test "that relay is found at every pace from 5:00 to 7:00" {
+test "a relay of guides whose hours just touch is found at every pace from 5:00 to 7:00" {
   for pace in 300..=420 by 5 {
     expect tight_offers([Session { ..twenty_km, pace }])[0].session.guides() == [ana, ben]
   }
 }
 
-test "of two minutes that are as near, the earlier is taken" {
+test "of two odd minutes that are as near a run's own start, the earlier is offered" {
   // At 6:40 per km, a relay can start at 7:56, 7:58, 8:00, 8:02 and so on. Another run rules out
   // all those before 8:01.
   session = Session { ..twenty_km, pace: 400, start: 483 }

@@ -233,7 +233,7 @@ test "a backup of an empty plan restores" {
   expect heard(tab) == "Restored 0 sessions."
 }
 
-test "so does one from before the page had free time or notice" {
+test "a backup from before the page had free time or notice restores" {
   tab = open_calendar()
   choose_file(tab, first_backup)
   tab.click("Replace it")

@@ -15,7 +15,7 @@ with test_tabs
 const ana_on_thursday = volunteer(ana, [free(thursday, 18, 20)], longest: 100)
 const ben_on_tuesday = volunteer(ben, [free(tuesday, 18, 20)], longest: 60)
 
-test "a run that's moved twice is announced once, and Undo and Redo quote that" {
+test "a run that fitting the week moves twice is announced once, and Undo and Redo quote that" {
   tab = open_plan(
     [run(1, :easy, tuesday, 80, start: six_pm), run(2, :tempo, thursday, 60, start: six_pm)],
     [volunteer(ana, [free(wednesday, 18, 20)], longest: 100), ben_on_tuesday],
@@ -33,7 +33,7 @@ test "a run that's moved twice is announced once, and Undo and Redo quote that" 
   expect heard(tab) == "Redone: “{runs}” {effects}"
 }
 
-test "a run that makes way twice is announced in the place of its first move" {
+test "fitting the week announces a run that makes way twice in the place of its first move" {
   tab = open_plan(
     [
       run(1, :easy, tuesday, 80, start: six_pm),
@@ -52,7 +52,7 @@ test "a run that makes way twice is announced in the place of its first move" {
       + "Messages are ready for Ana and Ben."
 }
 
-test "a run that's swapped away and back again isn't announced" {
+test "fitting the week doesn't announce a run that's swapped away and back again" {
   tab = open_plan(
     [
       run(1, :easy, tuesday, 80, start: six_pm),
@@ -71,7 +71,7 @@ test "a run that's swapped away and back again isn't announced" {
 }
 
 // Five runs are crowded into three days, so that a run is often moved by more than one swap.
-test "the runs that she hears are just those that changed in the saved plan" (seed: u32) {
+test "fitting the week announces just the runs that changed in the saved plan" (seed: u32) {
   set_time_limit(120s)
   var dice = random.new(seed)
   kinds: List<Kind> = [:easy, :easy, :tempo]
@@ -197,7 +197,7 @@ test "a guide is offered only from when their notice is up" {
   expect heard(tab).starts_with(guided.first() else "No guide was found for Saturday's long run.")
 }
 
-test "short notice is the last of the reasons" {
+test "short notice is the last of the reasons that a guide doesn't fit" {
   (distance, start, reason) = each(
     (160, 480, "Ana needs 24 hours' notice."),
     (160, 540, "Ana could."),
@@ -211,7 +211,7 @@ test "short notice is the last of the reasons" {
   expect text_of(tab, ".reasons li") == reason
 }
 
-test "she may book a guide sooner herself, and that's no problem" {
+test "she may book a guide at less than their notice herself, and that's no problem" {
   tab = open_with_notice(24, run(1, :long, march_2, 160))
   press(tab, "e")
   tab.type("Guide or treadmill", "Ana")

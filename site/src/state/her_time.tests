@@ -146,7 +146,7 @@ test "fitting the week moves a guided run off a day that she's away" {
     == "Tuesday at 6 pm: tempo run, 6 km, with Ana. Tuesday's tempo run fits your free time now."
 }
 
-test "it says whether a time or a guide is missing, and changes nothing" {
+test "a week that can't be fitted is left alone, and she hears if a time or a guide is missing" {
   (day_for_ana, missing) = each((thursday, "time"), (wednesday, "guide"))
   tab = go_away([day_for_ana])
   before = stored_plan(tab)
@@ -198,7 +198,7 @@ test "with no room on its own day, the treadmill is offered on the earlier of tw
     == "{on_monday} Monday's easy run is covered now. Monday's easy run fits your free time now."
 }
 
-test "that's the last choice, and passes over a day that she's away or needs for recovery" {
+test "the treadmill on another day comes last, and avoids her days away and her recovery gap" {
   expect choices(go_away([tuesday, wednesday, thursday, friday])) == [
     "Move to Tuesday. Tuesday at 6 pm: tempo run, 6 km, with Ana.",
     "Move to Tuesday, on the treadmill. Tuesday at 6 pm: tempo run, 6 km, on the treadmill.",

@@ -66,7 +66,7 @@ test "a new name or contact makes an example guide her own, and other edits don'
   expect messages(tab).map(it => it.cut('?').0).join(" | ") == openings
 }
 
-test "a replacement can be undone, and she keeps her place on its card" {
+test "replacing an example guide can be undone, and she keeps her place on their card" {
   tab = open_calendar()
   if each(true, false) { tab.click("Keep this one") }
   edit_guide(tab, "Priya", "Ana", "202 555 0101")

@@ -53,7 +53,7 @@ test "a choice that lapsed while the device slept isn't applied" {
   expect heard(tab) == too_late and focused(tab).starts_with("Long run")
 }
 
-test "a list that's open is brought up to date as she comes back, and Enter takes no other choice" {
+test "open choices are brought up to date as the device wakes, and Enter takes no other" {
   tab = open_long_run(:solo(ben), [ana_on_fridays, ben_on_saturdays])
   press(tab, "c")
   before = stored_plan(tab)
@@ -87,7 +87,7 @@ test "a swap lapses when the other run begins" {
   expect day_of_run(tab) == day % 7 and (heard(tab) == too_late) == (day == saturday)
 }
 
-test "nor does fitting the week move a run to a day that's over" {
+test "just after the device wakes, fitting the week moves no run to a day that's over" {
   tab = open_long_run(:unguided, [ana_on_fridays])
   WallClock.sleep_for(until_saturday_at_7)
   wait(2s)

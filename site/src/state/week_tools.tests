@@ -63,7 +63,7 @@ test "B builds next week with the same guides, and writes to them" {
   expect letters[1].contains("Saturday, March 20, 8 am to 9:33 am: long run, 15.4 km")
 }
 
-test "B again builds the week after, and one Undo takes back one press" {
+test "B twice builds two weeks, and one Undo takes back one press" {
   tab = open_week(usual_week)
   press(tab, "b b")
   expect heard(tab).starts_with("Built up into the week of March 22. The week is now 30.7 km.")
@@ -77,7 +77,7 @@ test "B again builds the week after, and one Undo takes back one press" {
   expect stored_plan(tab) == built and text_of(tab, "#week-title") == "Week of March 22"
 }
 
-test "growth is rounded down, and stops at her longest run's increase and at 200 km" {
+test "a built run's growth is rounded down, and stops at her longest run's increase and at 200 km" {
   (long_run, longer) = each((240, 260), (1990, 2000), (2000, 2000))
   tab = open_week([
     run(1, :easy, tuesday, 9, cover: :treadmill),
@@ -88,7 +88,7 @@ test "growth is rounded down, and stops at her longest run's increase and at 200
   expect distances_from(tab, march_15) == [9, longer]
 }
 
-test "the runs grow by her own limits" {
+test "a built week's runs grow by her own limits" {
   (limits, expected) = each(
     (Limits { long_run_growth: 0 }, [55, 71, 140]),
     (Limits { weekly_growth: 0 }, [50, 65, 140]),
@@ -100,7 +100,7 @@ test "the runs grow by her own limits" {
   expect distances_from(tab, march_15) == expected and tab.is_visible("Nothing in this week.")
 }
 
-test "a race keeps its distance, and a run with no guide still needs one" {
+test "in a built week a race keeps its distance, and a run with no guide still needs one" {
   tab = open_week([
     run(1, :easy, tuesday, 80, start: six_pm),
     run(2, :race, sunday, 100, cover: :solo(ana), start: 9 * 60),
@@ -111,14 +111,14 @@ test "a race keeps its distance, and a run with no guide still needs one" {
   expect heard(tab).contains("Tuesday's easy run needs a guide.")
 }
 
-test "a relay keeps its handover" {
+test "a built relay keeps its handover" {
   tab = open_week([run(1, :long, saturday, 200, cover: :relay(ana, ben, 100))])
   press(tab, "b w")
   expect tab.texts(css(".sentences li"))[1]
     == "Saturday at 8 am: long run, 22 km, with Ana for 10 km, then Ben for 12 km."
 }
 
-test "B refuses where R does, and changes nothing" {
+test "B and R refuse an empty week or a next week that has sessions, and change nothing" {
   key = each("b", "r")
   tab = open_week(usual_week + [run(4, :easy, march_15 + 6, 30, cover: :treadmill)])
   before = stored_plan(tab)
@@ -130,20 +130,20 @@ test "B refuses where R does, and changes nothing" {
   expect heard(tab) == "There's nothing to undo."
 }
 
-test "neither goes past the end of the calendar" {
+test "neither B nor R goes past the end of the calendar" {
   tab = open_week([run(1, :easy, 12_000 * 7 - 1, 50)])
   press(tab, each("b", "r"))
   expect heard(tab) == "The calendar ends there." and stored_plan(tab).sessions.size == 1
 }
 
-test "R still copies the distances as they are" {
+test "R copies a week's distances as they are" {
   tab = open_week(usual_week)
   press(tab, "r")
   expect heard(tab).starts_with("Copied to the week of March 15.")
   expect distances_from(tab, march_15) == [50, 65, 140]
 }
 
-test "building has a button, is in the list of keys, and can be found by name" {
+test "building next week has a button, is in the list of keys, and can be found by name" {
   tab = open_week(usual_week)
   press(tab, "?")
   expect tab.has_text(role(:dialog), "Build next week from this one")
@@ -156,7 +156,7 @@ test "building has a button, is in the list of keys, and can be found by name" {
 }
 
 // The long run grows from 10 km to 11, and so ends at 9:06 am.
-test "a guide is kept only if the longer run is within their distance and their hours" {
+test "a built run keeps its guide only if it's still within their distance and their hours" {
   (longest, until, cover) =
     each((110, 546, Cover.solo(ana)), (109, 546, Cover.unguided), (110, 545, Cover.unguided))
   guide = volunteer(ana, [Hours { ..free(saturday, 8, 9), to: until }], longest: longest)
@@ -166,14 +166,14 @@ test "a guide is kept only if the longer run is within their distance and their 
   expect heard(tab).contains("Saturday's long run needs a guide.") == (cover == :unguided)
 }
 
-test "a relay loses both guides if the extra distance is too much for the second" {
+test "a built relay loses both guides if the extra distance is too much for the second" {
   relay = run(1, :long, saturday, 200, cover: :relay(ana, ben, 100))
   tab = open_plan([relay], [willing[0], volunteer(ben, all_week, longest: 119)])
   press(tab, "b w")
   expect heard(tab).contains("Saturday at 8 am: long run, 22 km, with no guide yet.")
 }
 
-test "a run that grows into the next is announced, and their guide isn't booked twice" {
+test "a built run that grows into the next is announced, and their guide isn't booked twice" {
   tab = open_week([
     run(1, :easy, saturday, 100, cover: :solo(ana)),
     run(2, :easy, saturday, 50, cover: :solo(ana), start: 9 * 60),

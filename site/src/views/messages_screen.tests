@@ -117,7 +117,7 @@ test "a message from before a restore can't be brought back over what's known no
   expect not restore_after_telling_priya().is_visible("Bring back Priya's message")
 }
 
-test "nor can one from before another tab wrote to the same guide" {
+test "a message can't be brought back once another tab has written to the same guide" {
   (first, second) = (open_calendar(), open_calendar())
   press(first, "shift+down")
   mark_sent(first, "Priya")

@@ -2,23 +2,23 @@ import ./say
 
 fn hours(text: Str) -> Text? { say.spans(try free_hours(text, 0)) }
 
-test "distances" {
+test "a typed distance is read to a tenth of a kilometer, or refused" {
   expect distance("8") == 80 and distance(" 21,1 KM ") == 211 and distance("0.5") == 5
   expect distance(each("", "0", "-5", "5.25", "5.", "200.1", "far", "99999999999999999999")) is none
 }
 
-test "paces" {
+test "a typed pace is read as minutes and seconds, or refused" {
   expect pace("5:30") == 330 and pace("5.30") == 330 and pace("6") == 360
   expect pace(each("", "5.5", "5:60", "1:59", "20:01", "5:30:00")) is none
 }
 
-test "times of day" {
+test "a typed time is read on the 12-hour or the 24-hour clock, or refused" {
   expect clock("7") == 420 and clock("6:30 PM") == 1110 and clock("18.30") == 1110
   expect clock("12am") == 0 and clock("12 pm") == 720
   expect clock(each("", "24:00", "13 pm", "0 am", "7:5", "noonish")) is none
 }
 
-test "free hours" {
+test "typed free hours are read, sorted and joined, or refused" {
   expect hours("") == ""
   expect hours("5-8 pm, 6:30–8") == "6:30 am to 8 am and 5 pm to 8 pm"
   expect hours("9-1pm") == "9 am to 1 pm" and hours("12-2pm") == "12 pm to 2 pm"
