@@ -1,6 +1,6 @@
 // The choices for a session that needs a guide.
 import widgets/dialog { Dialog }
-import ../rules/fit { is_covered, solo_misfit }
+import ../rules/fit { solo_misfit }
 import ../rules/notice { LastTold, can_ask }
 import ../rules/offer { Offer }
 import ../rules/search { offers_for }
@@ -11,14 +11,12 @@ import ../state/store
 import ../state/today
 import ../state/voice
 import ../words/describe
-import ../words/offer_words { details, headline }
+import ../words/offer_words { details, headline, introduction }
 import ../words/say
 
 pub view OffersDialog(run: Session, follows_cancellation: Bool) {
   live told = store.everything.last_told(run.week())
   live offers = offers_for(store.current, run, today.now, told: @told)
-  live is_outside_her_time =
-    not store.current.free_time.allows(run) and not run.has_ended(today.now)
 
   // The dialog takes the focus if the choice that she's on lapses.
   <Dialog
@@ -31,20 +29,7 @@ pub view OffersDialog(run: Session, follows_cancellation: Bool) {
     <p id="offers-intro">
       // Announcements aren't heard from behind a dialog, so the latest is repeated here.
       if follows_cancellation { "{voice.shown.map(it => it.text).join(" ")} " }
-      if @offers.is_empty() and @is_outside_her_time {
-        "Nothing fits in what's left of this week. Try a shorter run, or change your free time."
-      } else if @offers.is_empty() and is_covered(store.current, run) {
-        if run.cover is :solo(_) and not run.has_begun(today.now) {
-          "It's covered as it is, and no other guide was found. A relay is looked for if this one cancels."
-        } else {
-          "It's covered as it is, and nothing else fits."
-        }
-      } else if @offers.is_empty() {
-        "Nothing fits in what's left of this week. Try a shorter or slower run, or add a guide."
-      } else {
-        "{@offers.size.with_noun("choice", "choices")}. The week stays at "
-        "{say.distance(store.current.distance_in(run.week()))}, and no hard session moves into your recovery gap."
-      }
+      {introduction(store.current, run, @offers.size, today.now)}
     </p>
     <ul class="offers">
       for suggestion in @offers key key_of(suggestion) {

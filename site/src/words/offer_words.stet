@@ -1,9 +1,28 @@
-// A suggestion in words.
+// Her choices in words.
+import ../rules/days { Slot }
+import ../rules/fit { is_covered }
 import ../rules/offer { Offer }
 import ../rules/plan { Plan }
 import ../rules/session { Session }
 import ./describe { name_of, session_in_brief }
 import ./say
+
+// What she hears before the list of `count` choices for a run, or in place of an empty one.
+pub fn introduction(plan: Plan, run: Session, count: Int, now: Slot) -> Text {
+  if count > 0 {
+    total = say.distance(plan.distance_in(run.week()))
+    "{count.with_noun("choice", "choices")}. The week stays at {total}, "
+      + "and no hard session moves into your recovery gap."
+  } else if not plan.free_time.allows(run) and not run.has_ended(now) {
+    "Nothing fits in what's left of this week. Try a shorter run, or change your free time."
+  } else if not is_covered(plan, run) {
+    "Nothing fits in what's left of this week. Try a shorter or slower run, or add a guide."
+  } else if run.cover is :solo(_) and not run.has_begun(now) {
+    "It's covered as it is, and no other guide was found. A relay is looked for if this one cancels."
+  } else {
+    "It's covered as it is, and nothing else fits."
+  }
+}
 
 // `was` is the session as it stands in `plan`.
 pub fn headline(plan: Plan, was: Session, suggestion: Offer) -> Text {
