@@ -7,7 +7,7 @@ import ../words/session_draft { new_session }
 import ./booking
 import ./cursor
 import ./dialogs
-import ./nudges
+import ./schedule
 import ./screens
 import ./store
 import ./today
@@ -122,17 +122,17 @@ fn perform_on(run: Session, command: SessionCommand) {
     :guide_canceled => booking.begin_cancellation(run)
     :read_out => voice.tell(describe.session_facts(store.current, run).join(" "))
     :open => dialogs.open(:session_form(run))
-    :day_earlier => nudges.move_by_days(run, -1)
-    :day_later => nudges.move_by_days(run, 1)
-    :start_earlier => nudges.move_by_minutes(run, -15)
-    :start_later => nudges.move_by_minutes(run, 15)
-    :shorter => nudges.stretch(run, -5)
-    :longer => nudges.stretch(run, 5)
-    :slower => nudges.change_pace(run, 5)
-    :faster => nudges.change_pace(run, -5)
-    :switch_place => nudges.switch_place(run)
+    :day_earlier => schedule.move_by_days(run, -1)
+    :day_later => schedule.move_by_days(run, 1)
+    :start_earlier => schedule.move_by_minutes(run, -15)
+    :start_later => schedule.move_by_minutes(run, 15)
+    :shorter => schedule.stretch(run, -5)
+    :longer => schedule.stretch(run, 5)
+    :slower => schedule.change_pace(run, 5)
+    :faster => schedule.change_pace(run, -5)
+    :switch_place => schedule.switch_place(run)
     :delete => {
-      nudges.delete(run)
+      schedule.delete(run)
       cursor.focus()
     }
   }

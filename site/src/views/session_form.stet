@@ -2,7 +2,7 @@ import ../rules/days { days_of }
 import ../rules/session { Cover, Kind, Session }
 import ../state/cursor
 import ../state/dialogs
-import ../state/nudges
+import ../state/schedule
 import ../state/store
 import ../words/describe
 import ../words/entry { Mistake }
@@ -22,7 +22,7 @@ pub view SessionForm(run: Session) {
     }
 
     dialogs.close()
-    nudges.save(finished, "Saved. {describe.session_in_brief(store.current, finished)}")
+    schedule.save(finished)
     cursor.focus()
   }
 

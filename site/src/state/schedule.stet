@@ -1,4 +1,4 @@
-// The small changes that one key makes to a session.
+// Changes to her sessions, by their form or by one key.
 import ../rules/days { Day, Minute }
 import ../rules/measures { Distance, Pace }
 import ../rules/session { Session }
@@ -9,23 +9,27 @@ import ./store
 import ./today
 import ./voice
 
-pub fn save(run: Session, summary: Str) {
+fn put(run: Session, summary: Str) {
   var next = copy store.current
   next.put_session(run)
   store.commit(next, summary, row: Row.of(run))
 }
 
+pub fn save(run: Session) {
+  put(run, "Saved. {describe.session_in_brief(store.current, run)}")
+}
+
 pub fn move_by_days(run: Session, days: Int) {
   day = Day.of(run.day + days) else return voice.tell("The calendar ends there.")
   warning = if day < today.now.day { ", which is in the past" } else { "" }
-  save(Session { ..run, day }, "{run.kind.title} moved to {say.date(day)}{warning}.")
+  put(Session { ..run, day }, "{run.kind.title} moved to {say.date(day)}{warning}.")
 }
 
 pub fn move_by_minutes(run: Session, minutes: Int) {
   start =
     Minute.of(run.start + minutes) else return voice.tell("That would start it on another day.")
   moved = Session { ..run, start }
-  save(moved, "Now {say.span(start, moved.end())}.")
+  put(moved, "Now {say.span(start, moved.end())}.")
 }
 
 pub fn stretch(run: Session, tenths: Int) {
@@ -39,7 +43,7 @@ pub fn stretch(run: Session, tenths: Int) {
     " {describe.cover(store.current, stretched)} alone"
   }
 
-  save(stretched, "Now {say.distance(distance)}{company}, ending at {say.clock(stretched.end())}.")
+  put(stretched, "Now {say.distance(distance)}{company}, ending at {say.clock(stretched.end())}.")
 }
 
 pub fn change_pace(run: Session, seconds: Int) {
@@ -47,14 +51,14 @@ pub fn change_pace(run: Session, seconds: Int) {
     else return voice.tell("It can't be any {if seconds < 0 { "faster" } else { "slower" }}.")
 
   changed = Session { ..run, pace }
-  save(changed, "Now {say.pace(pace)}, ending at {say.clock(changed.end())}.")
+  put(changed, "Now {say.pace(pace)}, ending at {say.clock(changed.end())}.")
 }
 
 pub fn switch_place(run: Session) {
   if run.cover == :treadmill {
-    save(Session { ..run, cover: :unguided }, "{run.kind.title} moved outdoors.")
+    put(Session { ..run, cover: :unguided }, "{run.kind.title} moved outdoors.")
   } else {
-    save(Session { ..run, cover: :treadmill }, "{run.kind.title} moved to the treadmill.")
+    put(Session { ..run, cover: :treadmill }, "{run.kind.title} moved to the treadmill.")
   }
 }
 
