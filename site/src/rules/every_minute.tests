@@ -3,11 +3,11 @@
 // tenths of a second, and never rounded.
 import random
 import ./days { Slot }
+import ./duty { briefing_for }
 import ./fixtures { ana, ben, cat, run, saturday, volunteer }
 import ./free_time { FreeTime }
 import ./guide { Guide, Hours }
 import ./notice { LastTold }
-import ./outbox { briefing_for }
 import ./plan { Plan }
 import ./search { offers_for }
 import ./session { Cover, Session }

@@ -1,8 +1,8 @@
 // Whether it's too soon to ask a guide. This binds only what the page suggests, so it isn't a
 // Misfit, and is never a problem in her list.
 import ./days { Slot, minutes_per_day }
+import ./duty { Duty }
 import ./guide { Guide, GuideId }
-import ./outbox { Duty }
 import ./plan { Plan }
 import ./session { Leg, Session }
 

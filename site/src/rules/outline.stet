@@ -1,6 +1,7 @@
 // What a message says of each run. A guide sees no ids, and knows a run by its day and start.
 import ./days { Slot }
-import ./outbox { Briefing, Duty, Update, is_planned, start_together, updates }
+import ./duty { Briefing, Duty, is_planned, start_together }
+import ./outbox { Update, updates }
 import ./plan { Plan }
 
 pub data Change { was: Duty, next: Duty }

@@ -1,14 +1,15 @@
 // What's kept in the browser, and in a backup file.
 import json { Json }
 import ./days { Slot, Week, week_of }
+import ./duty {
+  Briefing, CallOff, Duty, has_heard, is_planned, known_to, may_expect, still_matters,
+}
 import ./example { is_example_guide, is_example_run, is_someone_else }
 import ./guide { Guide, GuideId }
+import ./lists { joined }
 import ./notice { LastTold }
-import ./outbox {
-  Briefing, CallOff, Duty, after_call_offs, has_heard, is_planned, is_safe_to_assume, joined,
-  known_to, may_expect, reconciled, still_matters,
-}
 import ./plan { Plan, has_sound_ids }
+import ./reconcile { after_call_offs, is_safe_to_assume, reconciled }
 
 // `called_off` knows a guide only by their id, so it can outlast them and the plan. `own_guides`
 // has those that she had written to before she restored the example over her own plan.
@@ -56,7 +57,8 @@ pub fn Saved.change_plan(edit self, plan: Plan) {
   @plan = plan
 }
 
-// Notes what a guide now knows, and returns what they knew before.
+// Notes what a guide now knows, and returns what they knew before. Any run that they expected and
+// no longer do is noted as called off.
 pub fn Saved.record_told(edit self, briefing: Briefing) -> Briefing {
   claim every call: CallOff {
     was_called_off = (old @called_off).has(call)
@@ -70,9 +72,31 @@ pub fn Saved.record_told(edit self, briefing: Briefing) -> Briefing {
   }
 
   id = briefing.guide.id
-  earlier = outbox.record_told(edit @told, briefing)
+  earlier = replace_briefing(edit @told, briefing)
   @called_off = joined(@called_off, earlier.expected().map(duty => CallOff { guide: id, duty }))
   @called_off.retain(it => it.guide != id or not briefing.expects(it.duty))
+  earlier
+}
+
+// Puts it in place of that guide's last one, which is returned.
+fn replace_briefing(edit told: List<Briefing>, briefing: Briefing) -> Briefing {
+  spec id = briefing.guide.id
+  claim every duty: Duty {
+    has_heard(told, id, duty) == briefing.duties.has(duty)
+      and may_expect(told, id, duty) == briefing.expects(duty)
+  }
+
+  claim result.guide == briefing.guide and every duty: Duty {
+    result.duties.has(duty) == has_heard(old told, id, duty)
+      and result.expects(duty) == may_expect(old told, id, duty)
+  }
+
+  // Marking one message as sent never loses another guide's.
+  claim told.filter(it => it.guide.id != id) == (old told).filter(it => it.guide.id != id)
+
+  earlier = known_to(briefing.guide, told)
+  told.retain(it => it.guide.id != briefing.guide.id)
+  if not briefing.expected().is_empty() { told.push(briefing) }
   earlier
 }
 

@@ -1,9 +1,10 @@
 import random
 import ./days { Day, week_of }
+import ./duty { briefing_for }
 import ./example { example_plan }
 import ./fixtures { ana, ben, dawn, first_backup, monday, run, volunteer }
 import ./free_time { FreeTime }
-import ./outbox { briefing_for, updates }
+import ./outbox { updates }
 import ./session { Cover, SessionId }
 
 const sample = example_plan(week_of(monday))

@@ -1,9 +1,10 @@
 import random
 import test_tabs { BrowserTab, css }
 import ../rules/days { Slot }
+import ../rules/duty { Duty, briefing_for }
 import ../rules/example { example_plan }
 import ../rules/guide { Guide }
-import ../rules/outbox { Duty, briefing_for, updates }
+import ../rules/outbox { updates }
 import ../views/helpers {
   add_guide, back_up, book, clear_plan, go_to, heard, march_1, mark_sent, messages, open_calendar,
   press, restore_backup, stored, text_of,

@@ -3,8 +3,10 @@ import storage
 import extra/undo { History }
 import ../rules/concerns { concerns_of }
 import ../rules/days { week_of }
+import ../rules/duty { Briefing, briefing_for }
 import ../rules/example { example_plan, is_someone_else }
-import ../rules/outbox { Briefing, briefing_for, updates }
+import ../rules/guide { Guide }
+import ../rules/outbox { updates }
 import ../rules/plan { Plan }
 import ../rules/saved { Saved, are_ids_sound, read_saved }
 import ../words/describe
@@ -129,9 +131,16 @@ fn messages_ready() -> Sentence {
 
 // Returns what the guide knew before. This is outside the history, since Undo can't unsend a
 // message.
-pub fn record_told(briefing: Briefing) -> Briefing {
+pub fn mark_sent(person: Guide) -> Briefing {
   today.catch_up()
+  briefing = briefing_for(@current, person)
   @slot.change(saved => saved.record_told(briefing))
+}
+
+// Takes back a `mark_sent`, given what that returned.
+pub fn bring_back(earlier: Briefing) {
+  today.catch_up()
+  _ = @slot.change(saved => saved.record_told(earlier))
 }
 
 pub fn clear() {

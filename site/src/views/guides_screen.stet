@@ -1,7 +1,7 @@
 // A card for each guide.
 import icons { Icon }
+import ../rules/duty { briefing_for }
 import ../rules/guide { Absence, Guide, GuideId }
-import ../rules/outbox { briefing_for }
 import ../state/dialogs
 import ../state/roster
 import ../state/store

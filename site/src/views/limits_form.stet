@@ -50,4 +50,3 @@ pub view LimitsForm() {
     </div>
   </FormDialog>
 }
-

@@ -1,7 +1,8 @@
 // A message for each guide whose runs have changed. The page only writes them, and she sends them.
 import icons { Icon }
+import ../rules/duty { Briefing }
 import ../rules/guide { Guide }
-import ../rules/outbox { Briefing, Update, briefing_for }
+import ../rules/outbox { Update }
 import ../state/store
 import ../state/voice
 import ../words/contact { email_in, number_in }
@@ -18,13 +19,13 @@ pub view MessagesScreen() {
   }
 
   fn mark_sent(person: Guide) {
-    @last_sent = store.record_told(briefing_for(store.current, person))
+    @last_sent = store.mark_sent(person)
     voice.tell("{person.name}'s message is marked as sent. {store.unsent.size} left.")
     Window.focus("messages-title")
   }
 
   fn bring_back(earlier: Briefing) {
-    _ = store.record_told(earlier)
+    store.bring_back(earlier)
     @last_sent = none
     voice.tell("{earlier.guide.name}'s message is back.")
     Window.focus("messages-title")

@@ -1,6 +1,7 @@
 // The message that she sends to a guide.
 import ../rules/days { minutes_per_day }
-import ../rules/outbox { Duty, Update }
+import ../rules/duty { Duty }
+import ../rules/outbox { Update }
 import ../rules/outline { Outline, outline_of }
 import ./say
 

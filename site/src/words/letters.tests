@@ -1,9 +1,10 @@
 import random
 import ../rules/days { Minute, Slot }
+import ../rules/duty { briefing_for }
 import ../rules/fixtures { ana, ben, cat, dawn, run, saturday, sunday, volunteer }
 import ../rules/guide { Absence }
 import ../rules/measures { Distance }
-import ../rules/outbox { briefing_for, updates }
+import ../rules/outbox { updates }
 import ../rules/plan { Plan }
 import ../rules/saved { Saved }
 import ../rules/session { Cover, Session, SessionId }
