@@ -1,13 +1,58 @@
 // Whether it's too soon to ask a guide. This binds only what the page suggests, so it isn't a
 // Misfit, and is never a problem in her list.
-import ./days { Slot, minutes_per_day }
-import ./duty { Duty }
+import ./days { Slot, Week, minutes_per_day, week_of }
+import ./duty { Briefing, CallOff, Duty, has_heard, known_to, may_expect }
 import ./guide { Guide, GuideId }
 import ./plan { Plan }
+import ./saved { Saved }
 import ./session { Leg, Session }
 
 // What a guide was last told of one run.
 pub data LastTold { guide: GuideId, duty: Duty }
+
+// The guide has heard this and hasn't been called off it, as they have off any other account of the
+// run. After a restore there may be no such account, since the two records can differ.
+spec fn is_last_word(saved: Saved, id: GuideId, duty: Duty) -> Bool {
+  has_heard(saved.told, id, duty) and every other: Duty {
+    if other.session == duty.session and may_expect(saved.told, id, other) {
+      saved.called_off.has(CallOff { guide: id, duty: other }) == (other != duty)
+    }
+  }
+}
+
+// What the guides were last told of that week's runs.
+pub fn last_told_in(saved: Saved, week: Week) -> List<LastTold> {
+  claim every last: LastTold {
+    result.has(last) == (last.duty.day / 7 == week and is_last_word(saved, last.guide, last.duty))
+  }
+
+  saved.told.flat_map(briefing => last_told_to(saved, briefing.guide, week))
+}
+
+fn last_told_to(saved: Saved, guide: Guide, week: Week) -> List<LastTold> {
+  claim every last: LastTold {
+    result.has(last)
+      == (last.guide == guide.id
+        and last.duty.day / 7 == week
+        and is_last_word(saved, guide.id, last.duty))
+  }
+
+  known = known_to(guide, saved.told)
+  known.duties
+    .filter(duty => week_of(duty.day) == week and is_only_account(duty, known, saved.called_off))
+    .map(duty => LastTold { guide: guide.id, duty })
+}
+
+fn is_only_account(duty: Duty, known: Briefing, called_off: [CallOff]) -> Bool {
+  claim result == every other: Duty {
+    if other.session == duty.session and known.expects(other) {
+      called_off.has(CallOff { guide: known.guide.id, duty: other }) == (other != duty)
+    }
+  }
+
+  accounts = known.expected().filter(it => it.session == duty.session)
+  accounts.all(it => called_off.has(CallOff { guide: known.guide.id, duty: it }) == (it != duty))
+}
 
 // The rule, written out apart from the code that applies it.
 pub spec fn has_notice(guide: Guide, leg: Leg, run: Session, now: Slot, told: [LastTold]) -> Bool {

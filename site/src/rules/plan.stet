@@ -45,6 +45,16 @@ pub spec fn names_known_guides(plan: Plan, session: Session) -> Bool {
   }
 }
 
+pub fn are_ids_sound(plan: Plan) -> Bool {
+  claim result == has_sound_ids(plan)
+
+  sessions = Set.of(plan.sessions.map(it => it.id))
+  guides = Set.of(plan.guides.map(it => it.id))
+  sessions.size == plan.sessions.size
+    and guides.size == plan.guides.size
+    and plan.sessions.all(session => session.guides().all(id => guides.has(id)))
+}
+
 pub fn Plan.session(self, id: SessionId) -> Session? { @sessions.first_where(it => it.id == id) }
 
 pub fn Plan.guide(self, id: GuideId) -> Guide? {

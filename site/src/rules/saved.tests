@@ -1,82 +1,14 @@
+// What her guides are taken to know, through changes, messages, Clears and restores.
 import random
-import ./days { Day, week_of }
+import ./clearing { clear }
+import ./days { Day, Slot, week_of }
 import ./duty { briefing_for }
 import ./example { example_plan }
-import ./fixtures { ana, ben, dawn, first_backup, monday, run, volunteer }
-import ./free_time { FreeTime }
+import ./fixtures { ana, ben, dawn, monday, run, volunteer }
+import ./notice { last_told_in }
 import ./outbox { updates }
+import ./restoring { restore }
 import ./session { Cover, SessionId }
-
-const sample = example_plan(week_of(monday))
-
-fn reread(written: Plan) -> Plan? { read_saved(json.encode(Saved { plan: written }))?.plan }
-
-test "a plan reads back, unless its ids are repeated or lead nowhere" {
-  expect reread(sample) == sample
-  expect reread(Plan { ..sample, guides: [] }) is none
-  expect reread(Plan { ..sample, guides: sample.guides + sample.guides }) is none
-  expect reread(Plan { ..sample, sessions: sample.sessions + sample.sessions }) is none
-}
-
-test "a backup from the first version of the page opens with a removed guide's message" {
-  var file = json.Tree.read_json(first_backup) else panic("it isn't JSON")
-  expect file.put_at(["plan", "sessions"], :list([])) and file.put_at(["plan", "guides"], :list([]))
-  found = read_saved(file.json()) else panic("it can't be read")
-  expect updates(found.plan, found.told, dawn).map(it => it.dropped.size) == [1]
-  expect found.plan.free_time == FreeTime {} and found.told[0].guide.notice == 0
-}
-
-expect read_saved(each("", "\{}", "[1]", "not a plan")) is none
-
-fn news(saved: Saved) -> List<Text> {
-  waiting = updates(saved.plan, saved.told, dawn)
-  waiting.map(it => "{it.guide.name} +{it.added.size} -{it.dropped.size}")
-}
-
-fn reopened(saved: Saved) -> Saved {
-  read_saved(json.encode(saved)) else panic("it can't be read")
-}
-
-const first_visit = Saved {
-  plan: sample,
-  told: sample.guides.map(it => briefing_for(sample, it)),
-  is_example: true,
-}
-
-// An earlier version of the page saved this when she typed Ana over Priya.
-const ana_as_priya = Plan {
-  ..sample,
-  guides: sample.guides.map(it => if it.name == "Priya" {
-    Guide { ..it, name: "Ana" }
-  } else {
-    it
-  }),
-}
-
-test "a guide who was saved with an example guide's id is asked, and can be called off" {
-  var written = Saved { ..first_visit, is_example: each(true, false) }
-  for _ in 0..each(1, 2) { written.change_plan(ana_as_priya) }
-  var saved = reopened(written)
-  expect news(saved) == ["Ana +12 -0"]
-
-  _ = saved.record_told(briefing_for(saved.plan, saved.plan.guides[0]))
-  expect reopened(saved) == saved and news(saved).is_empty()
-
-  var restored = copy saved
-  restored.restore(reopened(written))
-  expect news(restored) == ["Ana +12 -0"]
-  saved.restore(first_visit)
-  expect news(saved) == ["Ana +0 -12"]
-}
-
-test "a guide saved with an example guide's id isn't asked again if told only of her own runs" {
-  person = ana_as_priya.guides[0]
-  plan = Plan { sessions: [run(1, :easy, monday, 50, cover: :solo(person.id))], guides: [person] }
-  var written = Saved { plan, told: [briefing_for(plan, person)] }
-  expect news(reopened(written)).is_empty()
-  written.change_plan(Plan {})
-  expect news(reopened(written)) == ["Ana +0 -1"]
-}
 
 fn having_told_ana(day: Day) -> Saved {
   plan = Plan {
@@ -89,9 +21,9 @@ fn having_told_ana(day: Day) -> Saved {
 
 test "a guide who was called off is asked again, even if the backup has the run on another day" {
   var saved = having_told_ana(monday + 2)
-  saved.clear(dawn)
+  clear(edit saved, dawn)
   _ = saved.record_told(briefing_for(saved.plan, volunteer(ana, [])))
-  saved.restore(having_told_ana(monday + 1))
+  restore(edit saved, having_told_ana(monday + 1))
   expect updates(saved.plan, saved.told, dawn).map(it => it.added.size) == [1]
 }
 
@@ -101,7 +33,7 @@ test "a guide who was called off is asked again if she moves a restored run back
   saved.change_plan(having_told_ana(monday + 2).plan)
   backup = copy saved
   _ = saved.record_told(briefing_for(saved.plan, volunteer(ana, [])))
-  saved.restore(backup)
+  restore(edit saved, backup)
   saved.change_plan(tuesday_plan)
   expect updates(saved.plan, saved.told, dawn).map(it => it.added.size) == [1]
 }
@@ -120,13 +52,13 @@ test "notice is waived after a restore only if it's plain what the guide was las
   )
 
   var saved = copy start
-  saved.restore(backup)
-  expect saved.last_told(week_of(monday)).map(it => Int(it.duty.day)) == days
+  restore(edit saved, backup)
+  expect last_told_in(saved, week_of(monday)).map(it => Int(it.duty.day)) == days
 }
 
 const real_guides = [volunteer(ana, []), volunteer(ben, [])]
 
-const priya = sample.guides[0]
+const priya = example_plan(0).guides[0]
 
 const example_backup = {
   plan = Plan { sessions: [run(9, :easy, monday + 2, 50, cover: :solo(priya.id))], guides: [priya] }
@@ -182,10 +114,10 @@ test "whatever she does, a guide who has the wrong idea has a message waiting" (
       }
       5 => backups.push(copy saved)
       6 | 7 => {
-        saved.restore(backups[dice.below(backups.size)])
+        restore(edit saved, backups[dice.below(backups.size)])
         has_restored = true
       }
-      8 => saved.clear(now)
+      8 => clear(edit saved, now)
       else => now = Slot { day: now.day + dice.below(4) / 3, start: 0 }
     }
 
@@ -193,7 +125,7 @@ test "whatever she does, a guide who has the wrong idea has a message waiting" (
 
     // A guide's notice is waived only for a time that they really expect, and for every such time
     // unless a restore has left it in doubt.
-    waived = saved.last_told(week_of(monday)).map(it => (it.guide, it.duty))
+    waived = last_told_in(saved, week_of(monday)).map(it => (it.guide, it.duty))
     expect waived.all(
       ((id, duty)) => id == priya.id or duty.is_over(now) or expected.has((id, duty))
     )

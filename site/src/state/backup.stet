@@ -2,8 +2,8 @@
 import browser
 import json
 import widgets/dialog
-import ../rules/backup_file { read_backup }
 import ../rules/days { date_of }
+import ../rules/reading { read_backup }
 import ./screens
 import ./store
 import ./today

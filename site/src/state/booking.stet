@@ -1,6 +1,7 @@
 // Losing a guide, and finding one.
 import ../rules/fit { is_covered }
 import ../rules/guide { Absence, GuideId }
+import ../rules/notice { last_told_in }
 import ../rules/offer { Offer }
 import ../rules/search { fit_week, wanting_guides }
 import ../rules/session { Session }
@@ -31,7 +32,7 @@ pub fn accept(suggestion: Offer) {
   today.catch_up()
   dialogs.close()
   run = suggestion.session
-  told = store.everything.last_told(run.week())
+  told = last_told_in(store.everything, run.week())
   if suggestion.taken(store.current, today.now, told) is some(next) {
     store.commit(next, details(store.current, suggestion).join(" "), row: Row.of(run))
   } else {
@@ -47,7 +48,7 @@ pub fn fit_this_week() {
   }
 
   var next = copy store.current
-  told = store.everything.last_told(cursor.week)
+  told = last_told_in(store.everything, cursor.week)
   changed = fit_week(edit next, cursor.week, today.now, told: told)
   var sentences = changed.map(it => describe.session_in_brief(next, it))
   for run in wanting_guides(next, cursor.week, today.now) {

@@ -1,14 +1,17 @@
 // Her plan, which is saved in the browser. Every change to it is announced, and can be undone.
 import storage
 import extra/undo { History }
+import ../rules/clearing
 import ../rules/concerns { concerns_of }
 import ../rules/days { week_of }
 import ../rules/duty { Briefing, briefing_for }
 import ../rules/example { example_plan, is_someone_else }
 import ../rules/guide { Guide }
 import ../rules/outbox { updates }
-import ../rules/plan { Plan }
-import ../rules/saved { Saved, are_ids_sound, read_saved }
+import ../rules/plan { Plan, are_ids_sound }
+import ../rules/reading { read_saved }
+import ../rules/restoring
+import ../rules/saved { Saved }
 import ../words/describe
 import ../words/effects { Sentence, knock_on_effects }
 import ../words/say
@@ -146,14 +149,14 @@ pub fn bring_back(earlier: Briefing) {
 pub fn clear() {
   today.catch_up()
   var next = copy @everything
-  next.clear(today.now)
+  clearing.clear(edit next, today.now)
   replace_everything(next)
 }
 
 pub fn restore(backup: Saved) {
   today.catch_up()
   var next = copy @everything
-  next.restore(backup)
+  restoring.restore(edit next, backup)
   replace_everything(next)
   announce_with_messages("Restored {@current.sessions.size.with_noun("session", "sessions")}.")
 }

@@ -6,7 +6,8 @@ import ../rules/fixtures { ana, ben, free, monday, run, saturday, volunteer }
 import ../rules/free_time { FreeTime }
 import ../rules/guide { Guide }
 import ../rules/plan { Limits, Plan }
-import ../rules/saved { Saved, read_saved }
+import ../rules/reading { read_saved }
+import ../rules/saved { Saved }
 import ../rules/session { Session }
 import ../words/say
 

@@ -1,7 +1,7 @@
 // The choices for a session that needs a guide.
 import widgets/dialog { Dialog }
 import ../rules/fit { solo_misfit }
-import ../rules/notice { LastTold, can_ask }
+import ../rules/notice { LastTold, can_ask, last_told_in }
 import ../rules/offer { Offer }
 import ../rules/search { offers_for }
 import ../rules/session { Session }
@@ -15,7 +15,7 @@ import ../words/offer_words { details, headline, introduction }
 import ../words/say
 
 pub view OffersDialog(run: Session, follows_cancellation: Bool) {
-  live told = store.everything.last_told(run.week())
+  live told = last_told_in(store.everything, run.week())
   live offers = offers_for(store.current, run, today.now, told: @told)
 
   // The dialog takes the focus if the choice that she's on lapses.

@@ -6,6 +6,7 @@ import ../rules/guide { Absence }
 import ../rules/measures { Distance }
 import ../rules/outbox { updates }
 import ../rules/plan { Plan }
+import ../rules/restoring { restore }
 import ../rules/saved { Saved }
 import ../rules/session { Cover, Session, SessionId }
 
@@ -196,7 +197,7 @@ test "a guide who reads each message expects just the runs that she's counting o
         saved.change_plan(plan)
       }
       7 => backups.push(copy saved)
-      8 => saved.restore(backups[dice.below(backups.size)])
+      8 => restore(edit saved, backups[dice.below(backups.size)])
       else => {
         briefing = briefing_for(plan, guides[who])
         planned = briefing.duties.map(details)
