@@ -10,13 +10,8 @@ const marcus = GuideId(2)
 const elena = GuideId(3)
 const tom = GuideId(4)
 
-// Every other guide has a random id.
+// ownership.stet says which ids other guides have, and when one of these four is hers.
 pub fn is_example_guide(id: GuideId) -> Bool { priya <= id <= tom }
-
-// They have an example guide's id, but not that guide's name and contact.
-pub fn is_someone_else(guide: Guide) -> Bool {
-  guides().any(it => it.id == guide.id and (it.name, it.contact) != (guide.name, guide.contact))
-}
 
 const long_runs: List<Distance> = [140, 155, 170, 120, 185, 200, 140]
 const half_marathon = 211
@@ -48,7 +43,7 @@ pub fn example_plan(first_week: Week) -> Plan {
     }
   }
 
-  Plan { sessions, guides: guides(), limits: Limits { look_back: 2 } }
+  Plan { sessions, guides: example_guides(), limits: Limits { look_back: 2 } }
 }
 
 // The days are counted from the week's Monday, and the ids are filled in later.
@@ -93,7 +88,7 @@ fn race_week() -> List<Session> {
   [intervals, easy, Session { ..long, kind: :race, pace: 355, meeting_place: "the bag drop" }]
 }
 
-fn guides() -> List<Guide> {
+pub fn example_guides() -> List<Guide> {
   [
     Guide {
       id: priya,

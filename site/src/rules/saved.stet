@@ -1,13 +1,13 @@
 // What's kept in the browser, and in a backup file.
 import json { Json }
 import ./duty { Briefing, CallOff, Duty, has_heard, known_to, may_expect }
-import ./example { is_example_guide }
 import ./guide { GuideId }
 import ./lists { joined }
 import ./plan { Plan }
 
-// `called_off` knows a guide only by their id, so it can outlast them and the plan. `own_guides`
-// has those that she had written to before she restored the example over her own plan.
+// `called_off` knows a guide only by their id, so it can outlast them and the plan. `is_example`
+// holds until she keeps or clears the example, and `own_guides` has those that she had written to
+// before she restored it over her own plan. ownership.stet says what follows from those two.
 pub data Saved {
   plan: Plan,
   told: List<Briefing> = [],
@@ -18,20 +18,6 @@ pub data Saved {
 }
 
 Saved is Json
-
-// The example's guides are taken for real only if she keeps it and doesn't replace them. Otherwise
-// nothing that they were told outlasts it.
-pub fn Saved.is_real(self, id: GuideId) -> Bool {
-  claim result or is_example_guide(id)
-
-  if not is_example_guide(id) { return true }
-  not @plan.has_replaced(id) and (not @is_example or @own_guides.has(id))
-}
-
-pub fn Saved.has_real_guides(self) -> Bool {
-  guides = @plan.guides + @told.map(it => it.guide)
-  not @is_example or not @own_guides.is_empty() or guides.any(it => @is_real(it.id))
-}
 
 // Every change to the plan comes through here.
 pub fn Saved.change_plan(edit self, plan: Plan) {

@@ -3,6 +3,7 @@ import browser
 import json
 import widgets/dialog
 import ../rules/days { date_of }
+import ../rules/ownership { may_have_her_guides }
 import ../rules/reading { read_backup }
 import ./screens
 import ./store
@@ -39,7 +40,7 @@ pub action restore(file: File) {
 pub action start_afresh() {
   skip if running
 
-  detail = if store.everything.has_real_guides() { guides_will_hear } else { all_will_go }
+  detail = if may_have_her_guides(store.everything) { guides_will_hear } else { all_will_go }
   if await is_sure("Clear this plan and start your own?", detail, "Clear it") {
     store.clear()
     screens.show(:guides)

@@ -1,6 +1,6 @@
 // Changes to her guides.
-import ../rules/example { is_someone_else }
 import ../rules/guide { Absence, Guide, GuideId }
+import ../rules/ownership { is_typed_over }
 import ../rules/session { SessionId }
 import ../words/describe
 import ../words/say
@@ -10,7 +10,7 @@ import ./today
 // The hours are read back, so that she hears it if "5-8" was taken for the morning.
 pub fn save(person: Guide) {
   var next = copy store.current
-  if is_someone_else(person) {
+  if is_typed_over(person) {
     next.replace_guide(person.id, Guide { ..person, id: GuideId(store.new_id()) })
   } else {
     next.put_guide(person)

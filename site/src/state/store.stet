@@ -5,9 +5,10 @@ import ../rules/clearing
 import ../rules/concerns { concerns_of }
 import ../rules/days { week_of }
 import ../rules/duty { Briefing, briefing_for }
-import ../rules/example { example_plan, is_someone_else }
+import ../rules/example { example_plan }
 import ../rules/guide { Guide }
 import ../rules/outbox { updates }
+import ../rules/ownership { is_typed_over }
 import ../rules/plan { Plan, are_ids_sound }
 import ../rules/reading { read_saved }
 import ../rules/restoring
@@ -51,7 +52,7 @@ pub live open_concerns = @all_concerns.filter(it => not it.is_over(today.now))
 tested claim are_ids_sound(@current)
 
 // What the example's guides start out told of is kept under their ids, so nobody else may have one.
-tested claim not @current.guides.any(is_someone_else)
+tested claim not @current.guides.any(is_typed_over)
 
 // Undo, or a dialog that was opened before, would erase the plan that has taken this one's place.
 fn forget_old_plan() {
