@@ -138,7 +138,7 @@ test "she's offered every move and swap in her free time, and then the nearest t
 
 fn compare_choices(take plan: Plan) {
   plan.sessions[0].cover = :unguided
-  offered = offers_for(plan, plan.sessions[0], eve).map(offer => {
+  offered = offers_for(plan, plan.sessions[0], eve, []).map(offer => {
     if offer.partner is some(partner) { return Choice.swap(partner.id) }
     if offer.session.cover == :treadmill {
       Choice.indoors(offer.session.day)
@@ -169,7 +169,7 @@ fn is_wanting(plan: Plan, session: Session) -> Bool {
 
 fn check_fitting(plan: Plan) {
   var fitted = copy plan
-  _ = fit_week(edit fitted, week_of(monday), eve)
+  _ = fit_week(edit fitted, week_of(monday), eve, [])
 
   known = concerns_of(plan)
   expect concerns_of(fitted).all(concern => known.any(it => it.is_same_matter(concern)))

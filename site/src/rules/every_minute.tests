@@ -25,11 +25,11 @@ data Morning {
   guides: List<Guide>,
   now: Slot,
   her_hours: List<Hours> = [],
-  told: List<LastTold> = [],
+  last_told: List<LastTold> = [],
 }
 
 fn Morning.has_warning(self, guide: Guide, from: Int, to: Int) -> Bool {
-  from >= (@now.start + guide.notice * 60) * minute or @told.any(it => {
+  from >= (@now.start + guide.notice * 60) * minute or @last_told.any(it => {
     (it.guide, it.duty.session, it.duty.day) == (guide.id, @session.id, saturday)
       and it.duty.leg.from * minute <= from
       and to <= it.duty.leg.to * minute
@@ -127,7 +127,7 @@ fn short_notice_morning(seed: u32) -> Morning {
     notice: [0, 1, 1, 2, 48][dice.below(5)],
   })
 
-  told = guides.flat_map(guide => {
+  last_told = guides.flat_map(guide => {
     was = Session {
       ..if dice.below(6) == 0 { morning.other } else { morning.session },
       day: saturday + dice.below(6) / 5,
@@ -145,7 +145,7 @@ fn short_notice_morning(seed: u32) -> Morning {
     Hours { weekday: 5, from, to: from + morning.session.minutes() - 1 + dice.below(20) }
   })
 
-  Morning { ..morning, guides, her_hours, told }
+  Morning { ..morning, guides, her_hours, last_told }
 }
 
 test "a relay that fits at any minute leaves her with a guided choice that day" (seed: u32) {
@@ -171,7 +171,7 @@ fn compare_with_model(morning: Morning) {
     free_time: FreeTime { hours: morning.her_hours },
   }
 
-  offered = offers_for(plan, session, morning.now, told: morning.told)
+  offered = offers_for(plan, session, morning.now, morning.last_told)
     .map(it => it.session)
     .filter(it => it.cover != :treadmill)
   expect offered.all(it => it.day == saturday and morning.covers_at(it.start).has(it.cover))

@@ -39,14 +39,14 @@ pub spec fn respects_guides(plan: Plan, offer: Offer) -> Bool {
   }
 }
 
-pub fn Offer.is_safe(self, plan: Plan, now: Slot, told: [LastTold] = []) -> Bool {
+pub fn Offer.is_safe(self, plan: Plan, now: Slot, last_told: [LastTold]) -> Bool {
   claim if result { respects_guides(plan, self) }
   claim if result { keeps_recovery(plan, @applied_to(plan)) }
   claim if result { keeps_weekly_distance(plan, @applied_to(plan)) }
   claim if result { keeps_her_training(plan, @applied_to(plan), now) }
   claim if result { keeps_runs_apart(plan, @applied_to(plan)) }
   claim if result { keeps_her_free_time(plan, @applied_to(plan)) }
-  claim if result { keeps_notice(plan, @applied_to(plan), now, told) }
+  claim if result { keeps_notice(plan, @applied_to(plan), now, last_told) }
   claim if result { keeps_races(plan, @applied_to(plan)) }
   claim if result { takes_no_shortcut(plan, @applied_to(plan)) }
   claim if result and has_sound_ids(plan) { has_sound_ids(@applied_to(plan)) }
@@ -55,28 +55,30 @@ pub fn Offer.is_safe(self, plan: Plan, now: Slot, told: [LastTold] = []) -> Bool
   }
 
   after = @applied_to(plan)
-  plan.sessions.all(was => not @changes(was) or may_become(was, @version_of(was), after, now, told))
+  plan.sessions.all(
+    was => not @changes(was) or may_become(was, @version_of(was), after, now, last_told)
+  )
 }
 
 // The plan after she takes it, or none if it has lapsed since it was listed.
-pub fn Offer.taken(self, plan: Plan, now: Slot, told: [LastTold]) -> Plan? {
+pub fn Offer.taken(self, plan: Plan, now: Slot, last_told: [LastTold]) -> Plan? {
   claim if result is some(next) {
     next == @applied_to(plan)
       and keeps_her_training(plan, next, now)
-      and keeps_notice(plan, next, now, told)
+      and keeps_notice(plan, next, now, last_told)
   }
 
   // A run that has begun isn't swapped away. Any other choice that's still safe is taken.
   claim (result is none)
-    == (not @is_safe(plan, now, told: told) or any was in plan.sessions {
+    == (not @is_safe(plan, now, last_told) or any was in plan.sessions {
       was.id == @partner?.id and (was.day, was.start) <= (now.day, now.start)
     })
 
   has_partner_begun = plan.sessions.any(it => it.id == @partner?.id and it.has_begun(now))
-  if has_partner_begun or not @is_safe(plan, now, told: told) { none } else { @applied_to(plan) }
+  if has_partner_begun or not @is_safe(plan, now, last_told) { none } else { @applied_to(plan) }
 }
 
-fn may_become(was: Session, next: Session, after: Plan, now: Slot, told: [LastTold]) -> Bool {
+fn may_become(was: Session, next: Session, after: Plan, now: Slot, last_told: [LastTold]) -> Bool {
   is_same_workout = next.kind == was.kind
     and next.distance == was.distance
     and next.pace == was.pace
@@ -87,7 +89,7 @@ fn may_become(was: Session, next: Session, after: Plan, now: Slot, told: [LastTo
     and not next.has_begun(now)
     and after.free_time.allows(next)
     and is_covered(after, next)
-    and can_ask_guides(after, next, now, told)
+    and can_ask_guides(after, next, now, last_told)
     and (next.day == was.day or has_recovery(next, after))
     and after.sessions.all(it => it.id == next.id or not it.overlaps(next))
     and (was.kind != :race or (next.slot() == was.slot() and next.cover != :treadmill))

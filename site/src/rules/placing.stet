@@ -22,12 +22,12 @@ pub spec fn is_version_of(way: Session, session: Session) -> Bool {
 
 // It has a guide or two, who are within their limits and have their notice, and each leg of a relay
 // is at least 1 km.
-pub spec fn is_guided(plan: Plan, way: Session, now: Slot, told: [LastTold]) -> Bool {
+pub spec fn is_guided(plan: Plan, way: Session, now: Slot, last_told: [LastTold]) -> Bool {
   match way.cover {
-    :solo(only) => can_run(plan, only, way.leg_until(way.distance), way, now, told)
+    :solo(only) => can_run(plan, only, way.leg_until(way.distance), way, now, last_told)
     :relay(first, second, handover) => 10 <= handover <= way.distance - 10
-      and can_run(plan, first, way.leg_until(handover), way, now, told)
-      and can_run(plan, second, way.leg_after(handover), way, now, told)
+      and can_run(plan, first, way.leg_until(handover), way, now, last_told)
+      and can_run(plan, second, way.leg_after(handover), way, now, last_told)
     else => false
   }
 }
@@ -38,10 +38,10 @@ spec fn can_run(
   leg: Leg,
   way: Session,
   now: Slot,
-  told: [LastTold],
+  last_told: [LastTold],
 ) -> Bool {
   any guide in plan.guides {
-    guide.id == id and can_take(plan, guide, leg, way, now, told)
+    guide.id == id and can_take(plan, guide, leg, way, now, last_told)
   }
 }
 
@@ -50,9 +50,9 @@ spec fn is_guided_version(
   plan: Plan,
   timed: Session,
   now: Slot,
-  told: [LastTold],
+  last_told: [LastTold],
 ) -> Bool {
-  is_version_of(way, timed) and way.slot() == timed.slot() and is_guided(plan, way, now, told)
+  is_version_of(way, timed) and way.slot() == timed.slot() and is_guided(plan, way, now, last_told)
 }
 
 pub spec fn is_placement(
@@ -61,12 +61,12 @@ pub spec fn is_placement(
   session: Session,
   day: Day,
   now: Slot,
-  told: [LastTold],
+  last_told: [LastTold],
 ) -> Bool {
   is_version_of(way, session)
     and way.day == day
     and may_start(plan, way, now)
-    and is_guided(plan, way, now, told)
+    and is_guided(plan, way, now, last_told)
 }
 
 pub spec fn is_usual_start(start: Minute, plan: Plan, session: Session, day: Day) -> Bool {
@@ -187,12 +187,12 @@ pub fn placements(
   session: Session,
   day: Day,
   now: Slot,
-  told: [LastTold],
+  last_told: [LastTold],
 ) -> List<Session> {
   // She isn't left without a guide on a day when one fits, or a relay does.
   claim every start: Minute {
     timed = Session { ..session, day, start }
-    if may_start(plan, timed, now) and can_be_guided(plan, timed, now, told) {
+    if may_start(plan, timed, now) and can_be_guided(plan, timed, now, last_told) {
       not result.is_empty()
     }
   }
@@ -203,7 +203,7 @@ pub fn placements(
     every guide in plan.guides {
       if is_usual_start(start, plan, session, day)
           and may_start(plan, timed, now)
-          and solo_fits(plan, guide, timed, now, told) {
+          and solo_fits(plan, guide, timed, now, last_told) {
         any way in result { way.cover == :solo(guide.id) }
       }
     }
@@ -211,40 +211,44 @@ pub fn placements(
 
   // A race can't move, so its own start mustn't be passed over.
   claim if may_start(plan, Session { ..session, day }, now)
-      and can_be_guided(plan, Session { ..session, day }, now, told) {
+      and can_be_guided(plan, Session { ..session, day }, now, last_told) {
     any way in result { way.start == session.start }
   }
 
-  claim every way in result { is_placement(way, plan, session, day, now, told) }
+  claim every way in result { is_placement(way, plan, session, day, now, last_told) }
 
   // Trying every pair of guides at every handover is slow, so it's done for one start at most.
   tested claim relays.calls.size <= 1
 
   guides = plan.guides.filter(guide => not guide.hours_on(day).is_empty())
   var found = List<Session>()
-  starts = guided_starts(plan, Session { ..session, day }, now, told)
+  starts = guided_starts(plan, Session { ..session, day }, now, last_told)
   times = open_times(plan, session, day, now)
   for at, timed in times {
     invariant at > 0 or found.is_empty()
-    invariant if at > 0 and can_be_guided(plan, times[0], now, told) {
+    invariant if at > 0 and can_be_guided(plan, times[0], now, last_told) {
       any way in found { way.start == times[0].start }
     }
 
     invariant every tried in times[..at] {
       every guide in plan.guides {
-        if solo_fits(plan, guide, tried, now, told) {
+        if solo_fits(plan, guide, tried, now, last_told) {
           any way in found { way.cover == :solo(guide.id) }
         }
       }
     }
 
-    if starts.has(timed.start) { add_ways(edit found, plan, guides, timed, now, told) }
-    prove if at == 0 and can_be_guided(plan, timed, now, told) {
+    if starts.has(timed.start) { add_ways(edit found, plan, guides, timed, now, last_told) }
+    prove if at == 0 and can_be_guided(plan, timed, now, last_told) {
       found.size > 0 and found[0].start == timed.start
     }
   }
 
-  if found.is_empty() { nearest_ways(starts, plan, guides, session, day, now, told) } else { found }
+  if found.is_empty() {
+    nearest_ways(starts, plan, guides, session, day, now, last_told)
+  } else {
+    found
+  }
 }
 
 fn can_suggest(
@@ -253,11 +257,11 @@ fn can_suggest(
   leg: Leg,
   run: Session,
   now: Slot,
-  told: [LastTold],
+  last_told: [LastTold],
 ) -> Bool {
-  claim result == can_take(plan, guide, leg, run, now, told)
+  claim result == can_take(plan, guide, leg, run, now, last_told)
 
-  misfit(guide, leg, run, plan.sessions) is none and can_ask(guide, leg, run, now, told)
+  misfit(guide, leg, run, plan.sessions) is none and can_ask(guide, leg, run, now, last_told)
 }
 
 // Adds the ways that are new at this start. `guides` are those who have any free hours that day.
@@ -267,43 +271,43 @@ fn add_ways(
   guides: [Guide],
   timed: Session,
   now: Slot,
-  told: [LastTold],
+  last_told: [LastTold],
 ) {
   proved require guides == plan.guides.filter(guide => not guide.hours_on(timed.day).is_empty())
   claim every way in old found { found.has(way) }
   claim every way in found {
-    (old found).has(way) or is_guided_version(way, plan, timed, now, told)
+    (old found).has(way) or is_guided_version(way, plan, timed, now, last_told)
   }
 
-  claim if can_be_guided(plan, timed, now, told) { not found.is_empty() }
+  claim if can_be_guided(plan, timed, now, last_told) { not found.is_empty() }
   claim every guide in plan.guides {
-    if solo_fits(plan, guide, timed, now, told) {
+    if solo_fits(plan, guide, timed, now, last_told) {
       any way in found { way.cover == :solo(guide.id) }
     }
   }
 
   for at, guide in guides {
     invariant every way in found {
-      (old found).has(way) or is_guided_version(way, plan, timed, now, told)
+      (old found).has(way) or is_guided_version(way, plan, timed, now, last_told)
     }
 
     invariant every tried in guides[..at] {
-      if solo_fits(plan, tried, timed, now, told) {
+      if solo_fits(plan, tried, timed, now, last_told) {
         any way in found { way.cover == :solo(tried.id) }
       }
     }
 
     is_new = found.all(it => it.cover != :solo(guide.id))
-    if is_new and can_suggest(plan, guide, timed.leg_until(timed.distance), timed, now, told) {
+    if is_new and can_suggest(plan, guide, timed.leg_until(timed.distance), timed, now, last_told) {
       found.push(Session { ..timed, cover: :solo(guide.id) })
     }
   }
 
-  prove if any_relay_fits(plan, plan.guides, timed, now, told) {
-    any_relay_fits(plan, guides, timed, now, told)
+  prove if any_relay_fits(plan, plan.guides, timed, now, last_told) {
+    any_relay_fits(plan, guides, timed, now, last_told)
   }
 
-  if found.is_empty() { found = relays(plan, guides, timed, now, told) }
+  if found.is_empty() { found = relays(plan, guides, timed, now, last_told) }
 }
 
 // The ways at the start nearest to the session's own time that has any, or the earlier of two.
@@ -314,24 +318,24 @@ fn nearest_ways(
   session: Session,
   day: Day,
   now: Slot,
-  told: [LastTold],
+  last_told: [LastTold],
 ) -> List<Session> {
   proved require guides == plan.guides.filter(guide => not guide.hours_on(day).is_empty())
   claim every start in starts {
     timed = Session { ..session, day, start }
-    if may_start(plan, timed, now) and can_be_guided(plan, timed, now, told) {
+    if may_start(plan, timed, now) and can_be_guided(plan, timed, now, last_told) {
       not result.is_empty()
     }
   }
 
-  claim every way in result { is_placement(way, plan, session, day, now, told) }
+  claim every way in result { is_placement(way, plan, session, day, now, last_told) }
 
   times = open_times_among(starts, plan, session, day, now)
   for at, timed in times {
-    invariant every tried in times[..at] { not can_be_guided(plan, tried, now, told) }
+    invariant every tried in times[..at] { not can_be_guided(plan, tried, now, last_told) }
 
     var found = List<Session>()
-    add_ways(edit found, plan, guides, timed, now, told)
+    add_ways(edit found, plan, guides, timed, now, last_told)
     if not found.is_empty() { return found }
   }
 
@@ -344,11 +348,11 @@ spec fn has_no_partner(
   others: [Guide],
   session: Session,
   now: Slot,
-  told: [LastTold],
+  last_told: [LastTold],
 ) -> Bool {
   every other in others {
-    not relay_fits(plan, guide, other, session, now, told)
-      and not relay_fits(plan, other, guide, session, now, told)
+    not relay_fits(plan, guide, other, session, now, last_told)
+      and not relay_fits(plan, other, guide, session, now, last_told)
   }
 }
 
@@ -358,25 +362,26 @@ fn relays(
   guides: [Guide],
   session: Session,
   now: Slot,
-  told: [LastTold],
+  last_told: [LastTold],
 ) -> List<Session> {
   proved require every guide in guides { plan.guides.has(guide) }
-  claim if any_relay_fits(plan, guides, session, now, told) { not result.is_empty() }
-  claim every way in result { is_guided_version(way, plan, session, now, told) }
+  claim if any_relay_fits(plan, guides, session, now, last_told) { not result.is_empty() }
+  claim every way in result { is_guided_version(way, plan, session, now, last_told) }
 
   var found = List<Session>()
   for at, one in guides {
-    invariant not found.is_empty()
-      or every tried in guides[..at] { has_no_partner(plan, tried, guides, session, now, told) }
+    invariant not found.is_empty() or every tried in guides[..at] {
+      has_no_partner(plan, tried, guides, session, now, last_told)
+    }
 
     for next in at + 1..guides.size {
       invariant not found.is_empty()
-        or has_no_partner(plan, one, guides[..next], session, now, told)
+        or has_no_partner(plan, one, guides[..next], session, now, last_told)
 
       other = guides[next]
-      if relay(plan, one, other, session, now, told) is some(shared) {
+      if relay(plan, one, other, session, now, last_told) is some(shared) {
         found.push(shared)
-      } else if relay(plan, other, one, session, now, told) is some(shared) {
+      } else if relay(plan, other, one, session, now, last_told) is some(shared) {
         found.push(shared)
       }
     }
@@ -392,24 +397,24 @@ fn relay(
   second: Guide,
   session: Session,
   now: Slot,
-  told: [LastTold],
+  last_told: [LastTold],
 ) -> Session? {
   proved require plan.guides.has(first) and plan.guides.has(second)
-  claim if relay_fits(plan, first, second, session, now, told) { result is not none }
-  claim if result is some(way) { is_guided_version(way, plan, session, now, told) }
+  claim if relay_fits(plan, first, second, session, now, last_told) { result is not none }
+  claim if result is some(way) { is_guided_version(way, plan, session, now, last_told) }
 
   var handovers = List<Distance>()
   for handover in shortest_leg..=session.distance - shortest_leg {
     invariant every tried in 10..handover {
-      if can_take(plan, second, session.leg_after(tried), session, now, told) {
+      if can_take(plan, second, session.leg_after(tried), session, now, last_told) {
         not handovers.is_empty()
       }
     }
 
     // A guide who can't get this far can't get any further.
-    if not can_suggest(plan, first, session.leg_until(handover), session, now, told) { break }
+    if not can_suggest(plan, first, session.leg_until(handover), session, now, last_told) { break }
 
-    if can_suggest(plan, second, session.leg_after(handover), session, now, told) {
+    if can_suggest(plan, second, session.leg_after(handover), session, now, last_told) {
       handovers.push(handover)
     }
   }

@@ -76,10 +76,11 @@ pub spec fn keeps_her_free_time(plan: Plan, changed: Plan) -> Bool {
 }
 
 // No guide is asked for a part of a changed run at less than their notice.
-pub spec fn keeps_notice(plan: Plan, changed: Plan, now: Slot, told: [LastTold]) -> Bool {
+pub spec fn keeps_notice(plan: Plan, changed: Plan, now: Slot, last_told: [LastTold]) -> Bool {
   after = changed.sessions
-  after.size == plan.sessions.size
-    and every i, was in plan.sessions { after[i] == was or gives_notice(plan, after[i], now, told) }
+  after.size == plan.sessions.size and every i, was in plan.sessions {
+    after[i] == was or gives_notice(plan, after[i], now, last_told)
+  }
 }
 
 // A race keeps its day and its start, and isn't sent indoors.

@@ -22,14 +22,14 @@ import ./starts { any_relay_fits, can_be_guided, solo_fits }
 part proofs/search
 
 // Every suggestion on the page comes from here. Those that disturb her week least come first.
-pub fn offers_for(plan: Plan, session: Session, now: Slot, told: [LastTold] = []) -> List<Offer> {
+pub fn offers_for(plan: Plan, session: Session, now: Slot, last_told: [LastTold]) -> List<Offer> {
   claim every offer in result { respects_guides(plan, offer) }
   claim every offer in result { keeps_recovery(plan, offer.applied_to(plan)) }
   claim every offer in result { keeps_weekly_distance(plan, offer.applied_to(plan)) }
   claim every offer in result { keeps_her_training(plan, offer.applied_to(plan), now) }
   claim every offer in result { keeps_runs_apart(plan, offer.applied_to(plan)) }
   claim every offer in result { keeps_her_free_time(plan, offer.applied_to(plan)) }
-  claim every offer in result { keeps_notice(plan, offer.applied_to(plan), now, told) }
+  claim every offer in result { keeps_notice(plan, offer.applied_to(plan), now, last_told) }
   claim every offer in result { keeps_races(plan, offer.applied_to(plan)) }
   claim every offer in result { takes_no_shortcut(plan, offer.applied_to(plan)) }
   claim if has_sound_ids(plan) {
@@ -41,18 +41,23 @@ pub fn offers_for(plan: Plan, session: Session, now: Slot, told: [LastTold] = []
   // If the run can be guided on its own day, or on a rest day that it may move to, she's offered
   // that. A race has to fit at its own start.
   spec is_hers = has_sound_ids(plan) and plan.sessions.has(session)
-  claim if is_hers and session.kind != :race and has_a_way(plan, session, session.day, now, told) {
-    is_settled(plan, session, now, told) or any offer in result { guides_on(offer, session.day) }
+  claim if is_hers
+      and session.kind != :race
+      and has_a_way(plan, session, session.day, now, last_told) {
+    is_settled(plan, session, now, last_told)
+      or any offer in result { guides_on(offer, session.day) }
   }
 
-  claim if is_hers and fits_on_time(plan, session, now, told) {
-    is_settled(plan, session, now, told) or any offer in result {
+  claim if is_hers and fits_on_time(plan, session, now, last_told) {
+    is_settled(plan, session, now, last_told) or any offer in result {
       guides_on(offer, session.day) and offer.session.start == session.start
     }
   }
 
   claim every day: Day {
-    if is_hers and may_move_to(plan, session, day) and has_a_way(plan, session, day, now, told) {
+    if is_hers
+        and may_move_to(plan, session, day)
+        and has_a_way(plan, session, day, now, last_told) {
       any offer in result { guides_on(offer, day) }
     }
   }
@@ -62,68 +67,70 @@ pub fn offers_for(plan: Plan, session: Session, now: Slot, told: [LastTold] = []
     every offer in result { does_what_it_shows(offer, plan, offer.applied_to(plan)) }
   }
 
-  proposed = proposals(plan, session, now, told)
+  proposed = proposals(plan, session, now, last_told)
   prove every offer in proposed {
-    if is_hers and is_good(offer, plan, session, now, told) { offer.is_safe(plan, now, told: told) }
+    if is_hers and is_good(offer, plan, session, now, last_told) {
+      offer.is_safe(plan, now, last_told)
+    }
   } by {
-    good_offers_pass(offer, plan, session, now, told)
+    good_offers_pass(offer, plan, session, now, last_told)
   }
 
-  proposed.filter(it => it.session != session and it.is_safe(plan, now, told: told))
+  proposed.filter(it => it.session != session and it.is_safe(plan, now, last_told))
 }
 
-fn proposals(plan: Plan, session: Session, now: Slot, told: [LastTold]) -> List<Offer> {
+fn proposals(plan: Plan, session: Session, now: Slot, last_told: [LastTold]) -> List<Offer> {
   claim every offer in result { is_choice_for(offer, plan, session, now) }
-  claim if session.kind != :race and has_a_way(plan, session, session.day, now, told) {
+  claim if session.kind != :race and has_a_way(plan, session, session.day, now, last_told) {
     any offer in result {
-      is_good(offer, plan, session, now, told) and offer.session.day == session.day
+      is_good(offer, plan, session, now, last_told) and offer.session.day == session.day
     }
   }
 
-  claim if fits_on_time(plan, session, now, told) {
+  claim if fits_on_time(plan, session, now, last_told) {
     any offer in result {
-      is_good(offer, plan, session, now, told) and offer.session.slot() == session.slot()
+      is_good(offer, plan, session, now, last_told) and offer.session.slot() == session.slot()
     }
   }
 
   claim every day: Day {
-    if may_move_to(plan, session, day) and has_a_way(plan, session, day, now, told) {
+    if may_move_to(plan, session, day) and has_a_way(plan, session, day, now, last_told) {
       any offer in result {
-        is_good(offer, plan, session, now, told) and offer.session.day == day
+        is_good(offer, plan, session, now, last_told) and offer.session.day == day
       }
     }
   }
 
-  var found = ways_on(plan, session, session.day, now, told).map(it => Offer { session: it })
+  var found = ways_on(plan, session, session.day, now, last_told).map(it => Offer { session: it })
 
-  prove if session.kind != :race and has_a_way(plan, session, session.day, now, told) {
+  prove if session.kind != :race and has_a_way(plan, session, session.day, now, last_told) {
     found.size > 0
-      and is_good(found[0], plan, session, now, told)
+      and is_good(found[0], plan, session, now, last_told)
       and found[0].session.day == session.day
   }
 
   // A race starts when its organizers say, and can't be run indoors.
   if session.kind == :race { return found.filter(it => it.session.start == session.start) }
 
-  found.append(moves_and_swaps(plan, session, now, told))
+  found.append(moves_and_swaps(plan, session, now, last_told))
 
   that_day = around(plan, session.day, [session])
   if on_treadmill(that_day, session, session.day, now) is some(inside) {
     found.push(Offer { session: inside })
   } else if is_crowded_out(that_day, session, now)
-      and indoors_on_rest_day(plan, session, now) is some(moved) {
+      and indoors_on_rest_day(plan, session, now, last_told) is some(moved) {
     found.push(moved)
   }
 
   found
 }
 
-fn moves_and_swaps(plan: Plan, session: Session, now: Slot, told: [LastTold]) -> List<Offer> {
+fn moves_and_swaps(plan: Plan, session: Session, now: Slot, last_told: [LastTold]) -> List<Offer> {
   claim every offer in result { is_choice_for(offer, plan, session, now) }
   claim every day: Day {
-    if may_move_to(plan, session, day) and has_a_way(plan, session, day, now, told) {
+    if may_move_to(plan, session, day) and has_a_way(plan, session, day, now, last_told) {
       any offer in result {
-        is_good(offer, plan, session, now, told) and offer.session.day == day
+        is_good(offer, plan, session, now, last_told) and offer.session.day == day
       }
     }
   }
@@ -135,7 +142,7 @@ fn moves_and_swaps(plan: Plan, session: Session, now: Slot, told: [LastTold]) ->
     if may_move_to(plan, session, day) { nearest_first.has(day) }
   }
 
-  nearest_first.flat_map(day => moves_to(plan, session, day, now, told))
+  nearest_first.flat_map(day => moves_to(plan, session, day, now, last_told))
 }
 
 // The rest of its week, the nearest day first, and the earlier of two.
@@ -145,46 +152,64 @@ fn other_days(session: Session) -> List<Day> {
 }
 
 // A session can move to a rest day, or swap with one that's there, so no day gets a second run.
-fn moves_to(plan: Plan, session: Session, day: Day, now: Slot, told: [LastTold]) -> List<Offer> {
+fn moves_to(
+  plan: Plan,
+  session: Session,
+  day: Day,
+  now: Slot,
+  last_told: [LastTold],
+) -> List<Offer> {
   proved require day != session.day and day / 7 == session.day / 7
   claim every offer in result { is_choice_for(offer, plan, session, now) }
-  claim if may_move_to(plan, session, day) and has_a_way(plan, session, day, now, told) {
+  claim if may_move_to(plan, session, day) and has_a_way(plan, session, day, now, last_told) {
     any offer in result {
-      is_good(offer, plan, session, now, told) and offer.session.day == day
+      is_good(offer, plan, session, now, last_told) and offer.session.day == day
     }
   }
 
   partners = plan.sessions_on(day)
   if not partners.is_empty() {
-    return partners.filter_map(it => swap(plan, session, it, now, told))
+    return partners.filter_map(it => swap(plan, session, it, now, last_told))
   }
 
-  ways = ways_on(plan, session, day, now, told)
+  ways = ways_on(plan, session, day, now, last_told)
   moved = ways.first() else return []
   [Offer { session: moved }]
 }
 
 // This searches a trimmed plan, but its claims are about the whole one.
-fn ways_on(plan: Plan, session: Session, day: Day, now: Slot, told: [LastTold]) -> List<Session> {
-  claim every way in result { is_placement(way, plan, session, day, now, told) }
-  claim if has_a_way(plan, session, day, now, told) { not result.is_empty() }
-  claim if day == session.day and fits_on_time(plan, session, now, told) {
+fn ways_on(
+  plan: Plan,
+  session: Session,
+  day: Day,
+  now: Slot,
+  last_told: [LastTold],
+) -> List<Session> {
+  claim every way in result { is_placement(way, plan, session, day, now, last_told) }
+  claim if has_a_way(plan, session, day, now, last_told) { not result.is_empty() }
+  claim if day == session.day and fits_on_time(plan, session, now, last_told) {
     any way in result { way.start == session.start }
   }
 
   trimmed = around(plan, day, [session])
   prove every timed: Session {
     if timed.id == session.id and timed.day == day {
-      are_alike_for(timed, trimmed, plan, now, told)
+      are_alike_for(timed, trimmed, plan, now, last_told)
     }
   } by {
-    trimming_changes_nothing(timed, trimmed, plan, session, now, told)
+    trimming_changes_nothing(timed, trimmed, plan, session, now, last_told)
   }
 
-  placements(trimmed, session, day, now, told)
+  placements(trimmed, session, day, now, last_told)
 }
 
-fn swap(plan: Plan, session: Session, partner: Session, now: Slot, told: [LastTold]) -> Offer? {
+fn swap(
+  plan: Plan,
+  session: Session,
+  partner: Session,
+  now: Slot,
+  last_told: [LastTold],
+) -> Offer? {
   proved require plan.sessions.has(partner)
     and partner.day != session.day
     and partner.week() == session.week()
@@ -192,13 +217,14 @@ fn swap(plan: Plan, session: Session, partner: Session, now: Slot, told: [LastTo
 
   if partner.kind == :race or partner.has_begun(now) { return none }
 
-  ways = placements(around(plan, partner.day, [session, partner]), session, partner.day, now, told)
+  ways =
+    placements(around(plan, partner.day, [session, partner]), session, partner.day, now, last_told)
   moved = try ways.first()
 
   // On the treadmill the partner can go on past midnight, and so into the run that it swaps with.
   var vacated = around(plan, session.day, [session, partner])
   vacated.put_session(moved)
-  Offer { session: moved, partner: try make_way(vacated, partner, session, now, told) }
+  Offer { session: moved, partner: try make_way(vacated, partner, session, now, last_told) }
 }
 
 // Moves `partner` to the day of `session`, with the guide that it has if they can come. An outdoor
@@ -208,12 +234,12 @@ fn make_way(
   partner: Session,
   session: Session,
   now: Slot,
-  told: [LastTold],
+  last_told: [LastTold],
 ) -> Session? {
   claim if result is some(next) { makes_way(partner, next, session) }
 
   if partner.cover != :treadmill {
-    ways = placements(plan, partner, session.day, now, told)
+    ways = placements(plan, partner, session.day, now, last_told)
     if ways.min_by(it => it.cover != partner.cover) is some(guided) { return guided }
     if partner.kind.is_hard or not session.kind.is_hard { return none }
   }
@@ -238,14 +264,14 @@ fn is_crowded_out(plan: Plan, session: Session, now: Slot) -> Bool {
 }
 
 // The treadmill on the nearest rest day that has room, and keeps her recovery gap.
-fn indoors_on_rest_day(plan: Plan, session: Session, now: Slot) -> Offer? {
+fn indoors_on_rest_day(plan: Plan, session: Session, now: Slot, last_told: [LastTold]) -> Offer? {
   claim if result is some(offer) { is_choice_for(offer, plan, session, now) }
 
   for day in other_days(session) {
     if not plan.sessions_on(day).is_empty() { continue }
     inside = on_treadmill(around(plan, day, [session]), session, day, now) else continue
     offer = Offer { session: inside }
-    if offer.is_safe(plan, now) { return offer }
+    if offer.is_safe(plan, now, last_told) { return offer }
   }
 
   none
@@ -278,7 +304,7 @@ pub fn wanting_guides(plan: Plan, week: Week, now: Slot) -> List<Session> {
 
 // Takes the best guided offer for each run that needs one, and returns the runs that changed, in
 // the order that the offers first named them. A later swap may move a run again, or put it back.
-pub fn fit_week(edit plan: Plan, week: Week, now: Slot, told: [LastTold] = []) -> List<Session> {
+pub fn fit_week(edit plan: Plan, week: Week, now: Slot, last_told: [LastTold]) -> List<Session> {
   // The plan that's left keeps each rule that a single offer does.
   claim if has_sound_ids(old plan) { overtaxes_no_guide(old plan, plan) and has_sound_ids(plan) }
   claim keeps_recovery(old plan, plan)
@@ -286,7 +312,7 @@ pub fn fit_week(edit plan: Plan, week: Week, now: Slot, told: [LastTold] = []) -
   claim keeps_her_training(old plan, plan, now)
   claim keeps_runs_apart(old plan, plan)
   claim keeps_her_free_time(old plan, plan)
-  claim keeps_notice(old plan, plan, now, told)
+  claim keeps_notice(old plan, plan, now, last_told)
   claim keeps_races(old plan, plan)
   claim takes_no_shortcut(old plan, plan)
   claim if has_sound_ids(old plan) { stays_in_bounds(old plan, plan, week, now) }
@@ -312,7 +338,7 @@ pub fn fit_week(edit plan: Plan, week: Week, now: Slot, told: [LastTold] = []) -
     invariant keeps_her_training(old plan, plan, now)
     invariant keeps_runs_apart(old plan, plan)
     invariant keeps_her_free_time(old plan, plan)
-    invariant keeps_notice(old plan, plan, now, told)
+    invariant keeps_notice(old plan, plan, now, last_told)
     invariant keeps_races(old plan, plan)
     invariant takes_no_shortcut(old plan, plan)
     invariant if has_sound_ids(old plan) { stays_in_bounds(old plan, plan, week, now) }
@@ -321,7 +347,7 @@ pub fn fit_week(edit plan: Plan, week: Week, now: Slot, told: [LastTold] = []) -
 
     // An earlier swap may have fitted it already.
     if not needs_fitting(plan, session) { continue }
-    offers = offers_for(plan, session, now, told: told)
+    offers = offers_for(plan, session, now, last_told)
     offer = offers.first_where(it => it.session.cover != :treadmill) else continue
     prove if has_sound_ids(old plan) { session.week() == week and not session.has_begun(now) }
     prove if has_sound_ids(old plan) { stays_in_bounds(plan, offer.applied_to(plan), week, now) }

@@ -15,13 +15,13 @@ const indoors = Offer { session: Session { ..long, cover: :treadmill } }
 
 test "another guide comes first, then another day, then the treadmill" {
   plan = Plan { sessions: [long], guides: [sunday_guide, volunteer(ben, [free(saturday, 8, 10)])] }
-  expect offers_for(plan, long, dawn).map(it => it.session)
+  expect offers_for(plan, long, dawn, []).map(it => it.session)
     == [Session { ..long, cover: :solo(ben) }, long_on_sunday, indoors.session]
 }
 
 test "an easy run goes indoors to make way for a key one, and never the other way round" {
   easy = run(2, :easy, sunday, 50, cover: :solo(ana))
-  expect offers_for(Plan { sessions: [long, easy], guides: [sunday_guide] }, long, dawn) == [
+  expect offers_for(Plan { sessions: [long, easy], guides: [sunday_guide] }, long, dawn, []) == [
     Offer {
       session: long_on_sunday,
       partner: Session { ..easy, day: saturday, cover: :treadmill },
@@ -31,7 +31,7 @@ test "an easy run goes indoors to make way for a key one, and never the other wa
 
   stranded = run(2, :easy, saturday, 50)
   plan = Plan { sessions: [long_on_sunday, stranded], guides: [sunday_guide] }
-  expect offers_for(plan, stranded, dawn).map(it => it.session.cover) == [:treadmill]
+  expect offers_for(plan, stranded, dawn, []).map(it => it.session.cover) == [:treadmill]
 }
 
 test "the other run of a swap keeps its guide if they can come" {
@@ -46,14 +46,14 @@ test "the other run of a swap keeps its guide if they can come" {
     ],
   }
 
-  expect offers_for(plan, long, dawn)[0].partner == Session { ..easy, day: saturday }
+  expect offers_for(plan, long, dawn, [])[0].partner == Session { ..easy, day: saturday }
 }
 
 test "the two runs of a swap don't run into each other across midnight" {
   // At its own time, this would go on until 12:42 am.
   late = run(2, :easy, sunday, 120, cover: :treadmill, start: 23 * 60 + 30)
   plan = Plan { sessions: [long, late], guides: [volunteer(ana, [free(sunday, 0, 2)])] }
-  expect offers_for(plan, long, dawn)[0] == Offer {
+  expect offers_for(plan, long, dawn, [])[0] == Offer {
     session: Session { ..long_on_sunday, start: 30 },
     partner: Session { ..late, day: saturday, start: 23 * 60 + 15 },
   }
@@ -65,9 +65,9 @@ test "a day inside the recovery gap isn't offered" {
     guides: [volunteer(ana, [free(friday, 8, 12)])],
   }
 
-  expect offers_for(plan, long, dawn) == [indoors]
+  expect offers_for(plan, long, dawn, []) == [indoors]
   plan.limits.recovery_days = 0
-  expect offers_for(plan, long, dawn).map(it => it.session.day) == [friday, saturday]
+  expect offers_for(plan, long, dawn, []).map(it => it.session.day) == [friday, saturday]
 }
 
 test "a run that she has already begun isn't swapped" {
@@ -76,12 +76,12 @@ test "a run that she has already begun isn't swapped" {
     guides: [volunteer(ana, [free(tuesday, 17, 20)])],
   }
 
-  expect offers_for(plan, long, Slot { day: tuesday, start: 479 }).size == 2
-  expect offers_for(plan, long, Slot { day: tuesday, start: 480 }) == [indoors]
+  expect offers_for(plan, long, Slot { day: tuesday, start: 479 }, []).size == 2
+  expect offers_for(plan, long, Slot { day: tuesday, start: 480 }, []) == [indoors]
 }
 
 test "if her guide doesn't turn up, the treadmill is offered for later that day" {
-  offers = offers_for(Plan { sessions: [long] }, long, Slot { day: saturday, start: 490 })
+  offers = offers_for(Plan { sessions: [long] }, long, Slot { day: saturday, start: 490 }, [])
   expect offers.map(it => it.session) == [Session { ..indoors.session, start: 495 }]
 }
 
@@ -92,14 +92,14 @@ test "a race is never moved or sent indoors" {
     guides: [sunday_guide, volunteer(ben, [free(saturday, 7, 9)], longest: 100)],
   }
 
-  expect offers_for(plan, race, dawn).is_empty()
-  expect offers_for(plan, plan.sessions[0], dawn).all(it => it.partner is none)
+  expect offers_for(plan, race, dawn, []).is_empty()
+  expect offers_for(plan, plan.sessions[0], dawn, []).all(it => it.partner is none)
 }
 
 test "fitting a week gives the only guide to the key session" {
   easy = run(2, :easy, tuesday, 160)
   var plan = Plan { sessions: [easy, long], guides: [sunday_guide] }
-  expect fit_week(edit plan, week_of(monday), dawn).size == 1
+  expect fit_week(edit plan, week_of(monday), dawn, []).size == 1
   expect plan.sessions == [easy, long_on_sunday]
 }
 
@@ -115,7 +115,12 @@ fn tight_offers(
   second: Guide = ben_from_nine,
   now: Slot = dawn,
 ) -> List<Offer> {
-  offers_for(Plan { sessions: copy sessions, guides: [ana_until_nine, second] }, sessions[0], now)
+  offers_for(
+    Plan { sessions: copy sessions, guides: [ana_until_nine, second] },
+    sessions[0],
+    now,
+    [],
+  )
 }
 
 test "a relay that fits at no usual start is found at the nearest minute" {
@@ -185,8 +190,8 @@ test "a guide who can run it alone only from an odd minute is offered" {
   warm_up = run(2, :easy, saturday, 30, cover: :treadmill, start: 420)
   var plan = Plan { sessions: [session, warm_up], guides: [volunteer(ana, [free(saturday, 7, 9)])] }
   guided = Session { ..session, start: 444, cover: :solo(ana) }
-  expect offers_for(plan, session, dawn)[0].session == guided
-  expect fit_week(edit plan, week_of(monday), dawn) == [guided]
+  expect offers_for(plan, session, dawn, [])[0].session == guided
+  expect fit_week(edit plan, week_of(monday), dawn, []) == [guided]
 }
 
 test "she isn't kept waiting when no two of forty guides can cover a marathon" {
@@ -195,14 +200,14 @@ test "she isn't kept waiting when no two of forty guides can cover a marathon" {
   guides =
     List.filled_by(40, id => Guide { ..volunteer(ana, hours, longest: 200), id: GuideId(id) })
   var plan = Plan { sessions: [marathon], guides }
-  expect offers_for(plan, marathon, dawn).map(it => it.session.cover) == [:treadmill]
-  expect fit_week(edit plan, week_of(monday), dawn).is_empty()
+  expect offers_for(plan, marathon, dawn, []).map(it => it.session.cover) == [:treadmill]
+  expect fit_week(edit plan, week_of(monday), dawn, []).is_empty()
 }
 
 // The offers for the first of the sessions, when she has no guides.
 fn indoor_offers(sessions: [Session], free_time: FreeTime, now: Slot = dawn) -> List<Slot> {
   plan = Plan { sessions: copy sessions, free_time }
-  offers_for(plan, sessions[0], now).map(it => it.session.slot())
+  offers_for(plan, sessions[0], now, []).map(it => it.session.slot())
 }
 
 test "a run stays on its day if her hours have room for it at an odd minute" {
@@ -270,8 +275,8 @@ test "taking an offer never gives her a new problem" (
   session = plan.sessions.first() else return
 
   var fitted = plan
-  _ = fit_week(edit fitted, session.week(), dawn)
-  outcomes = offers_for(plan, session, dawn).map(it => it.applied_to(plan)) + [fitted]
+  _ = fit_week(edit fitted, session.week(), dawn, [])
+  outcomes = offers_for(plan, session, dawn, []).map(it => it.applied_to(plan)) + [fitted]
 
   known = concerns_of(plan)
   for outcome in outcomes {

@@ -9,17 +9,23 @@ import ./session { Session }
 import ./starts { can_be_guided }
 
 // On that day, one guide or a relay fits at some whole minute.
-pub spec fn has_a_way(plan: Plan, session: Session, day: Day, now: Slot, told: [LastTold]) -> Bool {
+pub spec fn has_a_way(
+  plan: Plan,
+  session: Session,
+  day: Day,
+  now: Slot,
+  last_told: [LastTold],
+) -> Bool {
   opaque
   any start: Minute {
     timed = Session { ..session, day, start }
-    may_start(plan, timed, now) and can_be_guided(plan, timed, now, told)
+    may_start(plan, timed, now) and can_be_guided(plan, timed, now, last_told)
   }
 }
 
 // The run could be guided just when it's planned for.
-pub spec fn fits_on_time(plan: Plan, session: Session, now: Slot, told: [LastTold]) -> Bool {
-  may_start(plan, session, now) and can_be_guided(plan, session, now, told)
+pub spec fn fits_on_time(plan: Plan, session: Session, now: Slot, last_told: [LastTold]) -> Bool {
+  may_start(plan, session, now) and can_be_guided(plan, session, now, last_told)
 }
 
 // It's a rest day of the same week, on which the run would have her recovery gap.
@@ -41,8 +47,8 @@ pub spec fn guides_on(offer: Offer, day: Day) -> Bool {
 }
 
 // She isn't offered the arrangement that she has, which may be the only one that's found.
-pub spec fn is_settled(plan: Plan, session: Session, now: Slot, told: [LastTold]) -> Bool {
-  is_placement(session, plan, session, session.day, now, told)
+pub spec fn is_settled(plan: Plan, session: Session, now: Slot, last_told: [LastTold]) -> Bool {
+  is_placement(session, plan, session, session.day, now, last_told)
 }
 
 pub spec fn has_no_short_leg(run: Session) -> Bool {

@@ -18,9 +18,9 @@ pub spec fn can_take(
   leg: Leg,
   run: Session,
   now: Slot,
-  told: [LastTold],
+  last_told: [LastTold],
 ) -> Bool {
-  is_within_limits(guide, leg, run, plan.sessions) and has_notice(guide, leg, run, now, told)
+  is_within_limits(guide, leg, run, plan.sessions) and has_notice(guide, leg, run, now, last_told)
 }
 
 // Two guides can each run at least a kilometer of the session, at its present time.
@@ -30,11 +30,11 @@ pub spec fn relay_fits(
   second: Guide,
   session: Session,
   now: Slot,
-  told: [LastTold],
+  last_told: [LastTold],
 ) -> Bool {
   first.id != second.id and any handover in 10..=session.distance - 10 {
-    can_take(plan, first, session.leg_until(handover), session, now, told)
-      and can_take(plan, second, session.leg_after(handover), session, now, told)
+    can_take(plan, first, session.leg_until(handover), session, now, last_told)
+      and can_take(plan, second, session.leg_after(handover), session, now, last_told)
   }
 }
 
@@ -43,10 +43,10 @@ pub spec fn any_relay_fits(
   guides: [Guide],
   session: Session,
   now: Slot,
-  told: [LastTold],
+  last_told: [LastTold],
 ) -> Bool {
   any first in guides {
-    any second in guides { relay_fits(plan, first, second, session, now, told) }
+    any second in guides { relay_fits(plan, first, second, session, now, last_told) }
   }
 }
 
@@ -55,15 +55,15 @@ pub spec fn solo_fits(
   guide: Guide,
   timed: Session,
   now: Slot,
-  told: [LastTold],
+  last_told: [LastTold],
 ) -> Bool {
-  can_take(plan, guide, timed.leg_until(timed.distance), timed, now, told)
+  can_take(plan, guide, timed.leg_until(timed.distance), timed, now, last_told)
 }
 
-pub spec fn can_be_guided(plan: Plan, timed: Session, now: Slot, told: [LastTold]) -> Bool {
+pub spec fn can_be_guided(plan: Plan, timed: Session, now: Slot, last_told: [LastTold]) -> Bool {
   opaque
-  any_relay_fits(plan, plan.guides, timed, now, told)
-    or any guide in plan.guides { solo_fits(plan, guide, timed, now, told) }
+  any_relay_fits(plan, plan.guides, timed, now, last_told)
+    or any guide in plan.guides { solo_fits(plan, guide, timed, now, last_told) }
 }
 
 // Some free hours that a guide who's fast enough can be asked for, and how far they can still run
@@ -90,16 +90,21 @@ spec fn can_share(first: Opening, second: Opening, session: Session) -> Bool {
 data Pairing { first: Span, second: Span, nearest: Int, furthest: Int }
 
 // The minutes of the session's day at which one guide or two could run it, the earliest first.
-pub fn guided_starts(plan: Plan, session: Session, now: Slot, told: [LastTold]) -> List<Minute> {
+pub fn guided_starts(
+  plan: Plan,
+  session: Session,
+  now: Slot,
+  last_told: [LastTold],
+) -> List<Minute> {
   claim every start: Minute {
-    if can_be_guided(plan, Session { ..session, start }, now, told) { result.has(start) }
+    if can_be_guided(plan, Session { ..session, start }, now, last_told) { result.has(start) }
   }
 
-  openings = plan.guides.flat_map(guide => openings_of(plan, guide, session, now, told))
+  openings = plan.guides.flat_map(guide => openings_of(plan, guide, session, now, last_told))
   pairings = pairings_of(openings, session)
 
   prove every start: Minute {
-    if any_relay_fits(plan, plan.guides, Session { ..session, start }, now, told) {
+    if any_relay_fits(plan, plan.guides, Session { ..session, start }, now, last_told) {
       any first in openings {
         any second in openings { can_share(first, second, Session { ..session, start }) }
       }
@@ -108,7 +113,7 @@ pub fn guided_starts(plan: Plan, session: Session, now: Slot, told: [LastTold]) 
 
   prove every start: Minute {
     every guide in plan.guides {
-      if solo_fits(plan, guide, Session { ..session, start }, now, told) {
+      if solo_fits(plan, guide, Session { ..session, start }, now, last_told) {
         any opening in openings { opening.can_start(session, start) }
       }
     }
@@ -117,7 +122,8 @@ pub fn guided_starts(plan: Plan, session: Session, now: Slot, told: [LastTold]) 
   var starts = List<Minute>()
   for start in 0..minutes_per_day {
     invariant every earlier: Minute {
-      if earlier < start and can_be_guided(plan, Session { ..session, start: earlier }, now, told) {
+      if earlier < start
+          and can_be_guided(plan, Session { ..session, start: earlier }, now, last_told) {
         starts.has(earlier)
       }
     }
@@ -134,11 +140,11 @@ fn openings_of(
   guide: Guide,
   session: Session,
   now: Slot,
-  told: [LastTold],
+  last_told: [LastTold],
 ) -> List<Opening> {
   claim every start: Minute {
     every leg: Leg {
-      if can_take(plan, guide, leg, Session { ..session, start }, now, told) {
+      if can_take(plan, guide, leg, Session { ..session, start }, now, last_told) {
         any opening in result { opening.guide == guide.id and opening.holds(leg) }
       }
     }
@@ -146,7 +152,7 @@ fn openings_of(
 
   if session.top_pace() < guide.fastest { return [] }
   spare = guide.longest - distance_beside(guide.id, session, plan.sessions)
-  spans = spans_to_ask(guide, session, now, told)
+  spans = spans_to_ask(guide, session, now, last_told)
   guide.hours_on(session.day).flat_map(free => spans.map(span => {
     hours = Span { from: max(free.from, span.from), to: min(free.to, span.to) }
     Opening { guide: guide.id, hours, spare }

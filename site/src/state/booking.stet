@@ -32,8 +32,8 @@ pub fn accept(suggestion: Offer) {
   today.catch_up()
   dialogs.close()
   run = suggestion.session
-  told = last_told_in(store.everything, run.week())
-  if suggestion.taken(store.current, today.now, told) is some(next) {
+  last_told = last_told_in(store.everything, run.week())
+  if suggestion.taken(store.current, today.now, last_told) is some(next) {
     store.commit(next, details(store.current, suggestion).join(" "), row: Row.of(run))
   } else {
     voice.tell("It's too late for that choice now. Find a guide again for those that are left.")
@@ -48,8 +48,8 @@ pub fn fit_this_week() {
   }
 
   var next = copy store.current
-  told = last_told_in(store.everything, cursor.week)
-  changed = fit_week(edit next, cursor.week, today.now, told: told)
+  last_told = last_told_in(store.everything, cursor.week)
+  changed = fit_week(edit next, cursor.week, today.now, last_told)
   var sentences = changed.map(it => describe.session_in_brief(next, it))
   for run in wanting_guides(next, cursor.week, today.now) {
     missing = if is_covered(next, run) { "time" } else { "guide" }

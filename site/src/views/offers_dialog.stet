@@ -15,8 +15,8 @@ import ../words/offer_words { details, headline, introduction }
 import ../words/say
 
 pub view OffersDialog(run: Session, follows_cancellation: Bool) {
-  live told = last_told_in(store.everything, run.week())
-  live offers = offers_for(store.current, run, today.now, told: @told)
+  live last_told = last_told_in(store.everything, run.week())
+  live offers = offers_for(store.current, run, today.now, @last_told)
 
   // The dialog takes the focus if the choice that she's on lapses.
   <Dialog
@@ -36,7 +36,7 @@ pub view OffersDialog(run: Session, follows_cancellation: Bool) {
         <li><Choice run={run} suggestion={suggestion}/></li>
       }
     </ul>
-    <Reasons run={run} told={@told}/>
+    <Reasons run={run} last_told={@last_told}/>
     <footer><button on.click={dialogs.close()}>"Decide later"</button></footer>
   </Dialog>
 }
@@ -55,7 +55,7 @@ view Choice(run: Session, suggestion: Offer) {
   </button>
 }
 
-view Reasons(run: Session, told: [LastTold]) {
+view Reasons(run: Session, last_told: [LastTold]) {
   if store.current.guides.is_empty() { return }
   <details>
     <summary>"Who could run all of it on {say.slot(run.slot())}?"</summary>
@@ -63,7 +63,7 @@ view Reasons(run: Session, told: [LastTold]) {
       for person in store.current.guides {
         if solo_misfit(store.current, person, run) is some(reason) {
           <li>"{person.name} {describe.misfit(person, reason)}."</li>
-        } else if not can_ask(person, run.leg_until(run.distance), run, today.now, told) {
+        } else if not can_ask(person, run.leg_until(run.distance), run, today.now, last_told) {
           <li>"{person.name} needs {say.notice(person.notice)}."</li>
         } else {
           <li>"{person.name} could."</li>

@@ -6,14 +6,15 @@ spec fn are_alike_for(
   trimmed: Plan,
   plan: Plan,
   now: Slot,
-  told: [LastTold],
+  last_told: [LastTold],
 ) -> Bool {
   may_start(trimmed, timed, now) == may_start(plan, timed, now)
-    and is_guided(trimmed, timed, now, told) == is_guided(plan, timed, now, told)
-    and any_relay_fits(trimmed, plan.guides, timed, now, told)
-      == any_relay_fits(plan, plan.guides, timed, now, told)
+    and is_guided(trimmed, timed, now, last_told) == is_guided(plan, timed, now, last_told)
+    and any_relay_fits(trimmed, plan.guides, timed, now, last_told)
+      == any_relay_fits(plan, plan.guides, timed, now, last_told)
     and every guide in plan.guides {
-      solo_fits(trimmed, guide, timed, now, told) == solo_fits(plan, guide, timed, now, told)
+      solo_fits(trimmed, guide, timed, now, last_told)
+        == solo_fits(plan, guide, timed, now, last_told)
     }
 }
 
@@ -23,12 +24,12 @@ proof fn trimming_changes_nothing(
   plan: Plan,
   session: Session,
   now: Slot,
-  told: [LastTold],
+  last_told: [LastTold],
 ) {
   require timed.id == session.id, trimmed.guides == plan.guides, trimmed.free_time == plan.free_time
   require trimmed.sessions
     == plan.sessions.filter(it => (it.day - timed.day).abs() <= 3 and it != session)
-  claim are_alike_for(timed, trimmed, plan, now, told)
+  claim are_alike_for(timed, trimmed, plan, now, last_told)
 
   // The longest run takes less than three days.
   prove every other in plan.sessions {
@@ -52,18 +53,32 @@ proof fn trimming_changes_nothing(
 }
 
 // It changes just the one run, to a way of guiding it on a day and at a time that it may have.
-spec fn is_good(offer: Offer, plan: Plan, session: Session, now: Slot, told: [LastTold]) -> Bool {
+spec fn is_good(
+  offer: Offer,
+  plan: Plan,
+  session: Session,
+  now: Slot,
+  last_told: [LastTold],
+) -> Bool {
   opaque
   way = offer.session
   offer.partner is none
-    and is_placement(way, plan, session, way.day, now, told)
+    and is_placement(way, plan, session, way.day, now, last_told)
     and (way.day == session.day or may_move_to(plan, session, way.day))
     and (session.kind != :race or way.start == session.start)
 }
 
-proof fn good_offers_pass(offer: Offer, plan: Plan, session: Session, now: Slot, told: [LastTold]) {
-  require has_sound_ids(plan), plan.sessions.has(session), is_good(offer, plan, session, now, told)
-  claim offer.is_safe(plan, now, told: told)
+proof fn good_offers_pass(
+  offer: Offer,
+  plan: Plan,
+  session: Session,
+  now: Slot,
+  last_told: [LastTold],
+) {
+  require has_sound_ids(plan),
+    plan.sessions.has(session),
+    is_good(offer, plan, session, now, last_told)
+  claim offer.is_safe(plan, now, last_told)
 
   spec way = offer.session
   spec after = offer.applied_to(plan)
