@@ -5,10 +5,7 @@ import ./fit { has_fitting_guides, is_covered, is_within_limits, share_beside }
 import ./guide { Guide }
 import ./notice { LastTold, can_ask_guides }
 import ./plan { Plan, has_sound_ids }
-import ./promises {
-  keeps_her_free_time, keeps_her_training, keeps_notice, keeps_races, keeps_recovery,
-  keeps_runs_apart, keeps_weekly_distance, overtaxes_no_guide, takes_no_shortcut,
-}
+import ./promises { keeps_every_promise, keeps_her_training, keeps_notice, overtaxes_no_guide }
 import ./session { Leg, Session }
 
 part proofs/offer
@@ -41,17 +38,8 @@ pub spec fn respects_guides(plan: Plan, offer: Offer) -> Bool {
 
 pub fn Offer.is_safe(self, plan: Plan, now: Slot, last_told: [LastTold]) -> Bool {
   claim if result { respects_guides(plan, self) }
-  claim if result { keeps_recovery(plan, @applied_to(plan)) }
-  claim if result { keeps_weekly_distance(plan, @applied_to(plan)) }
-  claim if result { keeps_her_training(plan, @applied_to(plan), now) }
-  claim if result { keeps_runs_apart(plan, @applied_to(plan)) }
-  claim if result { keeps_her_free_time(plan, @applied_to(plan)) }
-  claim if result { keeps_notice(plan, @applied_to(plan), now, last_told) }
-  claim if result { keeps_races(plan, @applied_to(plan)) }
-  claim if result { takes_no_shortcut(plan, @applied_to(plan)) }
-  claim if result and has_sound_ids(plan) { has_sound_ids(@applied_to(plan)) }
-  claim if result and has_sound_ids(plan) { overtaxes_no_guide(plan, @applied_to(plan)) } by {
-    other_runs_still_fit(plan, self)
+  claim if result { keeps_every_promise(plan, @applied_to(plan), now, last_told) } by {
+    if has_sound_ids(plan) { other_runs_still_fit(plan, self) }
   }
 
   after = @applied_to(plan)

@@ -5,8 +5,27 @@ import ./days { Slot, Week }
 import ./fit { is_within_limits }
 import ./free_time { has_time_for }
 import ./notice { LastTold, gives_notice }
-import ./plan { Plan, week_distance }
+import ./plan { Plan, has_sound_ids, week_distance }
 import ./session { are_apart }
+
+// The check of an offer, her choices and "Fit all guides" each claim this, so a promise that's
+// added here binds them all.
+pub spec fn keeps_every_promise(
+  plan: Plan,
+  changed: Plan,
+  now: Slot,
+  last_told: [LastTold],
+) -> Bool {
+  takes_no_shortcut(plan, changed)
+    and keeps_recovery(plan, changed)
+    and keeps_weekly_distance(plan, changed)
+    and keeps_her_training(plan, changed, now)
+    and keeps_runs_apart(plan, changed)
+    and keeps_her_free_time(plan, changed)
+    and keeps_notice(plan, changed, now, last_told)
+    and keeps_races(plan, changed)
+    and if has_sound_ids(plan) { overtaxes_no_guide(plan, changed) and has_sound_ids(changed) }
+}
 
 // If a guide is beyond their limits on a run, then she had booked it so herself. This covers the
 // runs that don't change too, since a new run could use up their guide's distance.

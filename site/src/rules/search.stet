@@ -8,10 +8,7 @@ import ./notice { LastTold }
 import ./offer { Offer, respects_guides }
 import ./placing { is_guided, is_placement, may_start, open_minutes, open_times, placements }
 import ./plan { Plan, has_sound_ids }
-import ./promises {
-  keeps_her_free_time, keeps_her_training, keeps_notice, keeps_races, keeps_recovery,
-  keeps_runs_apart, keeps_weekly_distance, overtaxes_no_guide, takes_no_shortcut,
-}
+import ./promises { keeps_every_promise }
 import ./search_specs {
   does_what_it_shows, fits_on_time, guides_on, has_a_way, is_choice_for, is_settled, makes_way,
   may_move_to, stays_in_bounds,
@@ -24,38 +21,28 @@ part proofs/search
 // Every suggestion on the page comes from here. Those that disturb her week least come first.
 pub fn offers_for(plan: Plan, session: Session, now: Slot, last_told: [LastTold]) -> List<Offer> {
   claim every offer in result { respects_guides(plan, offer) }
-  claim every offer in result { keeps_recovery(plan, offer.applied_to(plan)) }
-  claim every offer in result { keeps_weekly_distance(plan, offer.applied_to(plan)) }
-  claim every offer in result { keeps_her_training(plan, offer.applied_to(plan), now) }
-  claim every offer in result { keeps_runs_apart(plan, offer.applied_to(plan)) }
-  claim every offer in result { keeps_her_free_time(plan, offer.applied_to(plan)) }
-  claim every offer in result { keeps_notice(plan, offer.applied_to(plan), now, last_told) }
-  claim every offer in result { keeps_races(plan, offer.applied_to(plan)) }
-  claim every offer in result { takes_no_shortcut(plan, offer.applied_to(plan)) }
-  claim if has_sound_ids(plan) {
-    every offer in result {
-      overtaxes_no_guide(plan, offer.applied_to(plan)) and has_sound_ids(offer.applied_to(plan))
-    }
+  claim every offer in result {
+    keeps_every_promise(plan, offer.applied_to(plan), now, last_told)
   }
 
   // If the run can be guided on its own day, or on a rest day that it may move to, she's offered
   // that. A race has to fit at its own start.
-  spec is_hers = has_sound_ids(plan) and plan.sessions.has(session)
-  claim if is_hers
+  spec is_in_plan = has_sound_ids(plan) and plan.sessions.has(session)
+  claim if is_in_plan
       and session.kind != :race
       and has_a_way(plan, session, session.day, now, last_told) {
     is_settled(plan, session, now, last_told)
       or any offer in result { guides_on(offer, session.day) }
   }
 
-  claim if is_hers and fits_on_time(plan, session, now, last_told) {
+  claim if is_in_plan and fits_on_time(plan, session, now, last_told) {
     is_settled(plan, session, now, last_told) or any offer in result {
       guides_on(offer, session.day) and offer.session.start == session.start
     }
   }
 
   claim every day: Day {
-    if is_hers
+    if is_in_plan
         and may_move_to(plan, session, day)
         and has_a_way(plan, session, day, now, last_told) {
       any offer in result { guides_on(offer, day) }
@@ -63,13 +50,13 @@ pub fn offers_for(plan: Plan, session: Session, now: Slot, last_told: [LastTold]
   }
 
   claim every offer in result { is_choice_for(offer, plan, session, now) }
-  claim if is_hers {
+  claim if is_in_plan {
     every offer in result { does_what_it_shows(offer, plan, offer.applied_to(plan)) }
   }
 
   proposed = proposals(plan, session, now, last_told)
   prove every offer in proposed {
-    if is_hers and is_good(offer, plan, session, now, last_told) {
+    if is_in_plan and is_good(offer, plan, session, now, last_told) {
       offer.is_safe(plan, now, last_told)
     }
   } by {
@@ -305,16 +292,8 @@ pub fn wanting_guides(plan: Plan, week: Week, now: Slot) -> List<Session> {
 // Takes the best guided offer for each run that needs one, and returns the runs that changed, in
 // the order that the offers first named them. A later swap may move a run again, or put it back.
 pub fn fit_week(edit plan: Plan, week: Week, now: Slot, last_told: [LastTold]) -> List<Session> {
-  // The plan that's left keeps each rule that a single offer does.
-  claim if has_sound_ids(old plan) { overtaxes_no_guide(old plan, plan) and has_sound_ids(plan) }
-  claim keeps_recovery(old plan, plan)
-  claim keeps_weekly_distance(old plan, plan)
-  claim keeps_her_training(old plan, plan, now)
-  claim keeps_runs_apart(old plan, plan)
-  claim keeps_her_free_time(old plan, plan)
-  claim keeps_notice(old plan, plan, now, last_told)
-  claim keeps_races(old plan, plan)
-  claim takes_no_shortcut(old plan, plan)
+  // The plan that's left keeps each promise that a single offer does.
+  claim keeps_every_promise(old plan, plan, now, last_told)
   claim if has_sound_ids(old plan) { stays_in_bounds(old plan, plan, week, now) }
 
   // She's told only of runs that are in the plan, and that aren't as they began.
@@ -329,18 +308,7 @@ pub fn fit_week(edit plan: Plan, week: Week, now: Slot, last_told: [LastTold]) -
   before = plan.sessions
   var named = List<SessionId>()
   for id in wanting_guides(plan, week, now).map(it => it.id) {
-    invariant if has_sound_ids(old plan) {
-      overtaxes_no_guide(old plan, plan) and has_sound_ids(plan)
-    }
-
-    invariant keeps_recovery(old plan, plan)
-    invariant keeps_weekly_distance(old plan, plan)
-    invariant keeps_her_training(old plan, plan, now)
-    invariant keeps_runs_apart(old plan, plan)
-    invariant keeps_her_free_time(old plan, plan)
-    invariant keeps_notice(old plan, plan, now, last_told)
-    invariant keeps_races(old plan, plan)
-    invariant takes_no_shortcut(old plan, plan)
+    invariant keeps_every_promise(old plan, plan, now, last_told)
     invariant if has_sound_ids(old plan) { stays_in_bounds(old plan, plan, week, now) }
 
     session = plan.session(id) else panic("an offer removed a session")
