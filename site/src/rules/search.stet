@@ -1,6 +1,6 @@
 // Works out what to suggest for a session that has lost its guide. The search only proposes, and
 // `Offer.is_safe` decides.
-import ./days { Day, Slot, Week, days_of }
+import ./days { Day, Slot, Week, days_of, minutes_per_day }
 import ./fit { is_covered, is_within_limits, limits_survive_trimming, share_beside }
 import ./free_time { FreeTime, has_time_for }
 import ./guide { Guide }
@@ -264,10 +264,17 @@ fn indoors_on_rest_day(plan: Plan, session: Session, now: Slot, last_told: [Last
   none
 }
 
+// No run ends more than this many days after the day that it starts, even the longest at the
+// slowest pace. So two that start further apart can't overlap.
+const most_days_running = 3
+
+claim every run: Session { run.end() <= (most_days_running + 1) * minutes_per_day }
+
 // The plan with just the sessions that could get in the way on that day, which keeps a search
 // quick.
 fn around(plan: Plan, day: Day, moving: [Session]) -> Plan {
-  sessions = plan.sessions.filter(it => (it.day - day).abs() <= 3 and not moving.has(it))
+  sessions =
+    plan.sessions.filter(it => (it.day - day).abs() <= most_days_running and not moving.has(it))
   Plan { sessions, guides: plan.guides, limits: plan.limits, free_time: plan.free_time }
 }
 

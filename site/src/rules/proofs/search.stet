@@ -28,12 +28,12 @@ proof fn trimming_changes_nothing(
 ) {
   require timed.id == session.id, trimmed.guides == plan.guides, trimmed.free_time == plan.free_time
   require trimmed.sessions
-    == plan.sessions.filter(it => (it.day - timed.day).abs() <= 3 and it != session)
+    == plan.sessions.filter(it => (it.day - timed.day).abs() <= most_days_running and it != session)
   claim are_alike_for(timed, trimmed, plan, now, last_told)
 
-  // The longest run takes less than three days.
+  // The runs that were trimmed away are too far off to overlap it.
   prove every other in plan.sessions {
-    (other.day - timed.day).abs() <= 3 or are_apart(other, timed)
+    (other.day - timed.day).abs() <= most_days_running or are_apart(other, timed)
   }
 
   prove every guide: Guide {
@@ -47,7 +47,7 @@ proof fn trimming_changes_nothing(
       leg,
       timed,
       plan.sessions,
-      it => (it.day - timed.day).abs() <= 3 and it != session,
+      it => (it.day - timed.day).abs() <= most_days_running and it != session,
     )
   }
 }
