@@ -19,7 +19,6 @@ const guides_will_hear = "{plan_will_go} "
   + "Booked guides will have messages to call them off, if they've been told of a run."
 
 pub fn download() {
-  today.catch_up()
   Files.download(
     File([json.encode(store.everything)], "running-plan-{date_of(today.now.day)}.json")
   )
@@ -52,6 +51,9 @@ pub action start_afresh() {
   }
 }
 
+// The device may sleep while the question is open.
 fn is_sure(question: Str, detail: Str, accept: Str) -> Bool {
-  await dialog.confirm(question, detail: detail, accept: accept, is_destructive: true)
+  is_accepted = await dialog.confirm(question, detail: detail, accept: accept, is_destructive: true)
+  if is_accepted { today.catch_up() }
+  is_accepted
 }

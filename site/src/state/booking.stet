@@ -29,7 +29,6 @@ pub fn cancel(run: Session, id: GuideId) {
 }
 
 pub fn accept(suggestion: Offer) {
-  today.catch_up()
   dialogs.close()
   run = suggestion.session
   last_told = last_told_in(store.everything, run.week())

@@ -26,7 +26,6 @@ pub fn remove(person: Guide) {
 }
 
 pub fn mark_away(person: Guide, absence: Absence, named: SessionId? = none) {
-  today.catch_up()
   var next = copy store.current
   next.cancel(person.id, absence, today.now, named: named)
   store.commit(next, "{person.name} is marked as away {say.absence(absence)}.")

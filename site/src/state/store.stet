@@ -81,7 +81,6 @@ fn present_version() -> Version { Version { plan: @current, change: @latest_chan
 
 // Saves `next`, and says what was done and then each effect of it. The cursor goes to `row`.
 pub fn commit(next: Plan, summary: Str, row: Row? = none) {
-  today.catch_up()
   if next == @current { return voice.tell(summary) }
   @history.record(present_version())
   change = Change { summary, from: cursor.row, to: row else cursor.row }
@@ -136,26 +135,20 @@ fn messages_ready() -> Sentence {
 // Returns what the guide knew before. This is outside the history, since Undo can't unsend a
 // message.
 pub fn mark_sent(person: Guide) -> Briefing {
-  today.catch_up()
   briefing = briefing_for(@current, person)
   @slot.change(saved => saved.record_told(briefing))
 }
 
 // Takes back a `mark_sent`, given what that returned.
-pub fn bring_back(earlier: Briefing) {
-  today.catch_up()
-  _ = @slot.change(saved => saved.record_told(earlier))
-}
+pub fn bring_back(earlier: Briefing) { _ = @slot.change(saved => saved.record_told(earlier)) }
 
 pub fn clear() {
-  today.catch_up()
   var next = copy @everything
   clearing.clear(edit next, today.now)
   replace_everything(next)
 }
 
 pub fn restore(backup: Saved) {
-  today.catch_up()
   var next = copy @everything
   restoring.restore(edit next, backup)
   replace_everything(next)

@@ -13,7 +13,14 @@ pub DeviceClock is WallClock {
   fn now(self) -> Moment { Clock.now() }
 }
 
-// This can be days behind just after the device wakes. So whatever she does calls `catch_up` first.
+// This can be days behind just after the device wakes. So `catch_up` is called where she comes in,
+// and everything further in just reads `now`. There are five ways in:
+// - `commands.perform`, for each command, by its key, its button or its name.
+// - `screens.show`, for a change of screen.
+// - `FormDialog`, as any form is saved.
+// - `backup.is_sure`, for her yes to a Clear or a restore.
+// - `TimelyButton`, for any other button that changes the plan or her messages, or reads `now`.
+// So a new command, screen or form needs no call of its own.
 pub var now = read_clock()
 
 pub fn catch_up() { @now = read_clock() }

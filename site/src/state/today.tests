@@ -3,16 +3,19 @@ import ../rules/fixtures { ana, ben, free, friday, run, saturday, six_pm, volunt
 import ../rules/guide { Guide }
 import ../rules/session { Cover }
 import ../views/helpers {
-  back_to_week, back_up, clear_plan, focused, go_to, heard, mark_sent, open_plan, press,
-  restore_backup, stored_plan,
+  back_to_week, back_up, clear_plan, focused, go_to, heard, mark_sent, open_calendar, open_plan,
+  press, restore_backup, stored_plan,
 }
 import ./commands { SessionCommand, WeekCommand }
 
 // It begins at 6 pm on Thursday, March 11, and no timer notices the time that it's asleep.
-shared type SleepyClock { ahead: Duration = 24h * 10 + 9h }
+shared type SleepyClock { ahead: Duration = 24h * 10 + 9h, readings: Int = 0 }
 
 SleepyClock is WallClock {
-  fn now(self) -> Moment { Clock.now() + @ahead }
+  fn now(edit self) -> Moment {
+    @readings += 1
+    Clock.now() + @ahead
+  }
 }
 
 fn SleepyClock.sleep_for(edit self, time: Duration) { @ahead += time }
@@ -159,4 +162,43 @@ test "whatever she does as the device wakes, it's as if the page had been awake"
   at_once = outcome_of(deed, 0s)
   WallClock.set_to(thursday_evening)
   expect at_once == outcome_of(deed, 40s)
+}
+
+fn readings_in(deed: fn()) -> Int {
+  before = WallClock.readings
+  deed()
+  WallClock.readings - before
+}
+
+test "a command's key reads the clock just once" {
+  keys = each(SessionCommand.all.map(it => it.keys) + WeekCommand.all.map(it => it.keys))
+  tab = open_calendar()
+  expect readings_in(() => press(tab, keys.replace("plus", "+"))) == 1
+}
+
+// Each path has the buttons that she presses, and it's the last that's counted.
+test "a button that goes by the time reads the clock just once" {
+  (screen, path) = each(
+    ("Calendar", "Today"),
+    ("Calendar", "Try it on a long run"),
+    ("Calendar", "Download a backup"),
+    ("Calendar", "Edit > Save"),
+    ("Guides", "Remove Tom"),
+    ("Guides", "Edit Tom > Save"),
+    ("Guides", "Time away for Tom > Save"),
+    ("Guides", "Time away for Tom > Save > Clear time away on Tuesday, March 16"),
+    ("Build-up", "Change your limits > Save"),
+    ("Build-up", "Change your free hours > Save"),
+    ("Build-up", "Mark time away > Save > Clear time away on Tuesday, March 16"),
+    ("Build-up", "Week of March 22"),
+    ("Messages", "Mark as sent to Priya"),
+    ("Messages", "Mark as sent to Priya > Bring back Priya's message"),
+  )
+
+  tab = open_calendar()
+  press(tab, "=")
+  go_to(tab, screen)
+  labels = path.split_text(" > ").list()
+  for label in labels[..labels.size - 1] { tab.click(label) }
+  expect readings_in(() => tab.click(labels[labels.size - 1])) == 1
 }

@@ -21,10 +21,7 @@ pub fn turn_to(day: Int) {
   voice.tell(@heading)
 }
 
-pub fn turn_to_today() {
-  today.catch_up()
-  turn_to(today.now.day)
-}
+pub fn turn_to_today() { turn_to(today.now.day) }
 
 pub fn read_week() {
   (current, week) = (store.current, cursor.week)

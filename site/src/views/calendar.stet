@@ -8,6 +8,7 @@ import ../state/week_tools
 import ../words/describe
 import ../words/say
 import ./session_panel { SessionPanel }
+import ./timely_button { TimelyButton }
 import ./week_grid { WeekGrid }
 import ./week_panel { WeekPanel }
 
@@ -44,7 +45,7 @@ view WeekHeader() {
       >
         <Icon name={icons.chevron_left}/>
       </button>
-      <button on.click={week_tools.turn_to_today()}>"Today"</button>
+      <TimelyButton on.press={week_tools.turn_to_today()}>"Today"</TimelyButton>
       <button class="icon" aria-label="Next week" on.click={week_tools.turn_to(cursor.row.day + 7)}>
         <Icon name={icons.chevron_right}/>
       </button>

@@ -1,6 +1,7 @@
 // The pieces that every form is made of.
 import widgets/dialog { AlertDialog }
 import ../state/dialogs
+import ../state/today
 import ../words/entry { Mistake }
 
 // The hint and any mistake are the field's description, so a screen reader gives them after its
@@ -33,9 +34,14 @@ pub fn focus_field(mistake: Mistake) { Window.focus("field-{mistake.field}") }
 
 // An AlertDialog ignores a stray click outside it, which would otherwise lose what she has typed.
 pub view FormDialog(title: Str, on.save, children: view()) {
+  fn submit() {
+    today.catch_up()
+    on.save()
+  }
+
   <AlertDialog role="dialog" aria-labelledby="form-title" on.close={dialogs.close()}>
     <h2 id="form-title">{title}</h2>
-    <form on.submit={on.save()}>
+    <form on.submit={submit()}>
       children()
       <footer>
         <button class="primary">"Save"</button>

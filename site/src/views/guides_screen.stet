@@ -10,6 +10,7 @@ import ../words/describe
 import ../words/say
 import ./time_parts { TimeAway }
 import ./timeline { hue_of }
+import ./timely_button { TimelyButton }
 
 pub view GuidesScreen() {
   <div class="stack">
@@ -82,7 +83,7 @@ view GuideCard(person: Guide) {
       >
         "Time away"
       </button>
-      <button aria-label="Remove {person.name}" on.click={remove()}>"Remove"</button>
+      <TimelyButton aria-label="Remove {person.name}" on.press={remove()}>"Remove"</TimelyButton>
     </div>
   </article>
 }

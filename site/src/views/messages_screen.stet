@@ -7,6 +7,7 @@ import ../state/store
 import ../state/voice
 import ../words/contact { email_in, number_in }
 import ../words/letters { letter }
+import ./timely_button { TimelyButton }
 
 pub view MessagesScreen() {
   // What the last guide knew before their message was marked as sent, in case that was a slip.
@@ -54,7 +55,9 @@ pub view MessagesScreen() {
     </div>
     if @last_sent is some(earlier) {
       <p>
-        <button on.click={bring_back(earlier)}>"Bring back {earlier.guide.name}'s message"</button>
+        <TimelyButton on.press={bring_back(earlier)}>
+          "Bring back {earlier.guide.name}'s message"
+        </TimelyButton>
       </p>
     }
   </div>
@@ -72,9 +75,9 @@ view Message(update: Update, on.sent) {
       <button aria-label="Copy {@name}'s message" on.click={copy_text(@text)}>
         <Icon name={icons.clipboard}/>"Copy"
       </button>
-      <button aria-label="Mark as sent to {@name}" on.click={on.sent()}>
+      <TimelyButton aria-label="Mark as sent to {@name}" on.press={on.sent()}>
         <Icon name={icons.check}/>"Mark as sent"
-      </button>
+      </TimelyButton>
     </div>
   </article>
 }

@@ -5,9 +5,9 @@ import ../state/cursor { Row }
 import ../state/store
 import ../state/today
 import ../state/voice
+import ./timely_button { TimelyButton }
 
 fn try_a_long_run() {
-  today.catch_up()
   run = store.current.sessions.first_where(
     it => it.kind == :long and not it.guides().is_empty() and not it.has_begun(today.now)
   ) else return voice.tell("There's no guided long run to come.")
@@ -32,7 +32,9 @@ pub view Welcome() {
       "This plan is an example."
     </p>
     <div class="row">
-      <button class="wide-only" on.click={try_a_long_run()}>"Try it on a long run"</button>
+      <TimelyButton class="wide-only" on.press={try_a_long_run()}>
+        "Try it on a long run"
+      </TimelyButton>
       <button on.click={backup.start_afresh()}>"Start my own plan"</button>
       <button on.click={dismiss()}>"Keep this one"</button>
     </div>
@@ -51,7 +53,7 @@ pub view BackupControls() {
   <footer>
     <h2>"Your plan is kept only in this browser"</h2>
     <div class="row">
-      <button on.click={backup.download()}>"Download a backup"</button>
+      <TimelyButton on.press={backup.download()}>"Download a backup"</TimelyButton>
       <button on.click={backup.start_afresh()}>"Clear the plan"</button>
       <FileButton
         accept=".json"

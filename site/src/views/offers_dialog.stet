@@ -13,6 +13,7 @@ import ../state/voice
 import ../words/describe
 import ../words/offer_words { details, headline, introduction }
 import ../words/say
+import ./timely_button { TimelyButton }
 
 pub view OffersDialog(run: Session, follows_cancellation: Bool) {
   live last_told = last_told_in(store.everything, run.week())
@@ -47,12 +48,12 @@ fn key_of(suggestion: Offer) -> Text {
 }
 
 view Choice(run: Session, suggestion: Offer) {
-  <button class="plain choice" on.click={booking.accept(suggestion)}>
+  <TimelyButton class="plain choice" on.press={booking.accept(suggestion)}>
     <strong>"{headline(store.current, run, suggestion)}. "</strong>
     for index, sentence in details(store.current, suggestion) key index {
       <span>"{sentence} "</span>
     }
-  </button>
+  </TimelyButton>
 }
 
 view Reasons(run: Session, last_told: [LastTold]) {
@@ -78,9 +79,9 @@ pub view WhoCanceledDialog(run: Session) {
     <h2 id="who-title">"Who canceled?"</h2>
     <div class="row">
       for id in run.guides() key Int(id) {
-        <button class="primary" on.click={booking.cancel(run, id)}>
+        <TimelyButton class="primary" on.press={booking.cancel(run, id)}>
           {describe.name_of(store.current, id)}
-        </button>
+        </TimelyButton>
       }
       <button on.click={dialogs.close()}>"Neither"</button>
     </div>

@@ -8,6 +8,7 @@ import ../state/today
 import ../words/entry { Mistake }
 import ../words/say
 import ./form_parts { Field, FormDialog }
+import ./timely_button { TimelyButton }
 
 pub view HoursFields(edit hours: List<Text>, mistake: Mistake?) {
   <fieldset>
@@ -64,13 +65,13 @@ pub view TimeAway(absences: [Absence], on.clear: Absence) {
   for absence in absences if absence.last >= today.now.day key "{absence.first}-{absence.last}" {
     <p class="away">
       <span>"Away {say.absence(absence)}."</span>
-      <button
+      <TimelyButton
         class="small"
         aria-label="Clear time away {say.absence(absence)}"
-        on.click={on.clear(absence)}
+        on.press={on.clear(absence)}
       >
         "Clear"
-      </button>
+      </TimelyButton>
     </p>
   }
 }
