@@ -202,3 +202,15 @@ test "a button that goes by the time reads the clock just once" {
   for label in labels[..labels.size - 1] { tab.click(label) }
   expect readings_in(() => tab.click(labels[labels.size - 1])) == 1
 }
+
+// Until something is saved, the example begins on whichever Monday is next.
+test "a form that's saved after the device sleeps into a new week is as if it had been awake" {
+  tab = open_calendar()
+  go_to(tab, "Build-up")
+  tab.click("Change your limits")
+  tab.type("Recovery days", "0")
+  WallClock.sleep_for(24h * 4)
+  wait(each(0s, 40s))
+  tab.click("Save")
+  expect heard(tab) == "Your limits are saved."
+}
