@@ -7,4 +7,4 @@
 }
 
 .row { --gap: 0.35rem; }
-.row > * { padding-inline: 0.6rem; }
+.row > :global(*) { padding-inline: 0.6rem; }
