@@ -1,8 +1,8 @@
 import random
-import test_tabs { css, open_blank_tab, open_tab, role }
+import test_tabs { css, open_blank_tab, open_tab, role, wait }
 import ./views/helpers {
-  back_up, choose_backup, choose_file, clear_plan, focused, go_to, heard, open_calendar, press,
-  restore_backup, storage_key, text_of,
+  back_up, choose_backup, choose_file, clear_plan, focused, go_to, heard, messages, open_calendar,
+  press, restore_backup, storage_key, text_of,
 }
 
 with test_tabs
@@ -15,6 +15,23 @@ test "the first Tab skips to the week, and the welcome leads to a long run" {
   expect focused(tab).starts_with("Long run, 14 km")
   tab.click("Keep this one")
   expect focused(tab).starts_with("Long run") and not tab.is_visible("Try it on a long run")
+}
+
+test "README.md's example runs as shown, on any day of the week" {
+  wait(24h * each(0..7))
+  tab = open_tab("/")
+  tab.click("Try it on a long run")
+  expect focused(tab) == "Long run, 14 km Hard 8 am to 9:29 am, with Marcus."
+  press(tab, "c")
+  expect tab.count(css(".choice")) == 3
+  expect focused(tab)
+    == "Relay of Priya and Elena. Saturday at 8 am: long run, 14 km, with Priya for 7 km, then Elena for 7 km."
+  press(tab, "enter")
+  expect heard(tab).ends_with("Messages are ready for Priya, Marcus and Elena.")
+  expect messages(tab) is [to_priya, to_marcus, to_elena]
+    and to_priya.starts_with("Hi Priya, Could you guide me")
+    and to_marcus.contains("I've taken you off it.")
+    and to_elena.starts_with("Hi Elena, Could you guide me")
 }
 
 test "her own plan starts empty, with no messages for the example's guides" {
